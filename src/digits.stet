@@ -1,0 +1,112 @@
+// Decimal numbers of any length. Everything here takes time in proportion to the digits that were
+// written, whatever the exponent is.
+
+pub type Digit = u8 where it <= 9
+
+// The value is 0.DIGITS times 10^point. Each value has just one form, so `==` compares values.
+pub data Digits { negative: Bool, digits: List<Digit>, point: Int }
+  where if digits.size == 0 {
+    not negative and point == 0
+  } else {
+    digits[0] != 0 and digits[digits.size - 1] != 0
+  }
+
+// An exponent has at most 18 digits, so that adding a count of digits to it fits in an Int.
+const max_exponent = 999_999_999_999_999_999
+
+// A number that would need more zeros than this beside its digits is printed with an exponent.
+const max_printed_zeros = 24
+
+// Returns 0.DIGITS times 10^point, where the digits may begin or end with zeros.
+pub fn Digits.new(negative: Bool, take digits: List<Digit>, point: Int) -> Digits {
+  first = digits.find_where(digit => digit != 0)
+    else return Digits { negative: false, digits: [], point: 0 }
+
+  digits.remove_range(0, first)
+  while digits.last() == 0 { _ = digits.pop() }
+  Digits { negative, digits, point: point - first }
+}
+
+// Reads text such as 12, -0.50, .5 or +1.5E-7, or returns none if it isn't a number.
+pub fn Digits.parse(text: [u8]) -> Digits? {
+  negative = text.first() == '-'
+  unsigned = if negative or text.first() == '+' { text[1..] } else { text }
+  (mantissa, exponent_text) = unsigned.cut_in(ascii_set("eE"))
+  exponent = if exponent_text is some(written) { try written.to_int() } else { 0 }
+  if not (-max_exponent <= exponent <= max_exponent) { return none }
+
+  point = mantissa.find_or_end('.')
+  var digits = List<Digit>()
+  digits.reserve(mantissa.size)
+  for at, byte in mantissa {
+    if at != point { digits.push(try Digit.of(Int(byte) - '0')) }
+  }
+
+  if digits.is_empty() { return none }
+  Digits(negative, digits, point + exponent)
+}
+
+pub fn Digits.is_zero(self) -> Bool { @digits.is_empty() }
+
+// How many digits it needs after the point.
+pub fn Digits.places(self) -> Int { max(@digits.size - @point, 0) }
+
+pub fn Digits.is_below(self, other: Digits) -> Bool {
+  if @negative != other.negative { return @negative }
+  if @negative { other.is_nearer_zero(self) } else { @is_nearer_zero(other) }
+}
+
+fn Digits.is_nearer_zero(self, other: Digits) -> Bool {
+  if @is_zero() or other.is_zero() { return not other.is_zero() }
+  if @point != other.point { @point < other.point } else { @digits < other.digits }
+}
+
+// Keeps the first `count` digits, and so rounds toward zero.
+pub fn Digits.truncated(self, count: Size) -> Digits {
+  Digits(@negative, @digits.first_items(count), @point)
+}
+
+// Keeps the first `count` digits, and rounds away from zero if there were more.
+pub fn Digits.raised(self, count: Size) -> Digits {
+  if count >= @digits.size { return self }
+  last = @digits[..count].find_last_where(digit => digit != 9)
+    else return Digits(@negative, [1], @point + 1)
+
+  var kept = copy @digits[..last + 1]
+  kept[last] += 1
+  Digits(@negative, kept, @point)
+}
+
+// Rounds to `places` digits after the point. A half goes away from zero, as in SQL.
+pub fn Digits.rounded(self, places: Size) -> Digits {
+  count = @point + places
+  if count >= @digits.size { return self }
+  if count < 0 { return @truncated(0) }
+  if @digits[count] >= 5 { @raised(count) } else { @truncated(count) }
+}
+
+pub Digits is Shown {
+  fn text(self) -> Text {
+    if @is_zero() { return "0" }
+    sign = if @negative { "-" } else { "" }
+    if @point < -max_printed_zeros or @point > @digits.size + max_printed_zeros {
+      "{sign}{spell(@digits, 1)}e{@point - 1}"
+    } else if @point <= 0 {
+      "{sign}0.{"0".repeat(-@point)}{spell(@digits, @digits.size)}"
+    } else {
+      "{sign}{spell(@digits, @point)}"
+    }
+  }
+}
+
+// Writes the digits with `whole` of them before the point, adding zeros if there are too few.
+fn spell(digits: [Digit], whole: Int) -> Text {
+  var text = ""
+  for at, digit in digits {
+    if at == whole { text.push('.') }
+    text.push('0' + digit)
+  }
+
+  for _ in digits.size..whole { text.push('0') }
+  text
+}
