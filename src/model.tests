@@ -40,3 +40,39 @@ pub fn value_of(text: Str) -> Fraction {
   top = Integer.parse_decimal("{before}{places}") else panic("not a number")
   over_one(top).scaled(10, ((exponent else "0").to_int() else panic("not a number")) - places.size)
 }
+
+pub fn Fraction.magnitude(self) -> Fraction { Fraction { top: @top.abs(), bottom: @bottom } }
+
+// The smallest n for which the magnitude is below base^n, where the base is 2 or 10.
+fn Fraction.width(self, base: Int) -> Int {
+  bits = @top.magnitude.bit_length() - @bottom.magnitude.bit_length()
+  var width = (if base == 2 { bits } else { bits * 30_103 / 100_000 }) - 2
+  while @magnitude().compare(whole(1).scaled(base, width)) >= 0 { width += 1 }
+  width
+}
+
+// The nearest value in IEEE 754's format of this many bytes, or none if it overflows.
+pub fn to_float(value: Fraction, bytes: Int) -> Fraction? {
+  if value.top.is_zero() { return value }
+  (precision, emax) = match bytes {
+    2 => (11, 15)
+    4 => (24, 127)
+    else => (53, 1023)
+  }
+
+  nearest = value.rounded(2, max(value.width(2), 2 - emax) - precision, :half_even)
+  if nearest.magnitude().compare(whole(1).scaled(2, emax + 1)) < 0 { nearest } else { none }
+}
+
+// The shortest decimal that reads back as the float.
+pub fn shortest(float: Fraction, bytes: Int) -> Fraction {
+  if float.top.is_zero() { return float }
+  var exponent = float.width(10)
+  loop {
+    exponent -= 1
+    for rounding in [Round.half_even, :down, :up] {
+      decimal = float.rounded(10, exponent, rounding)
+      if to_float(decimal, bytes) is some(back) and back.equals(float) { return decimal }
+    }
+  }
+}

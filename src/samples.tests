@@ -1,4 +1,5 @@
 // Generates the text of numbers, favoring the kinds that are hard to get right.
+import big { Integer }
 import random { Rng }
 
 // Runs of 0 and 9 make carries, and a 5 makes ties.
@@ -9,7 +10,7 @@ fn any_digits(edit rng: Rng, count: Int) -> Text {
   text
 }
 
-pub fn any_number(edit rng: Rng) -> Text {
+fn any_decimal(edit rng: Rng) -> Text {
   count = 1 + rng.below([6, 10, 20, 20, 45][rng.below(5)])
   before = if rng.below(3) == 0 { count } else { rng.below(count + 1) }
   var text = "{["", "", "-", "+"][rng.below(4)]}{any_digits(edit rng, before)}"
@@ -20,6 +21,19 @@ pub fn any_number(edit rng: Rng) -> Text {
   }
 
   text
+}
+
+// A float, the midpoint of two or an integer type's limit, or else a number just beside one.
+fn any_binary_edge(edit rng: Rng) -> Text {
+  bits = [1, 1, 4, 11, 12, 24, 25, 53, 54][rng.below(9)]
+  mantissa = Integer.from_int((1 << bits) - 1 - rng.below(2) * rng.below(1 << (bits - 1)))
+  twos = if rng.below(4) == 0 { (8 << rng.below(5)) - rng.below(2) } else { rng.below(50) - 30 }
+  exact = mantissa.mul(Integer.from_int(if twos < 0 { 5 } else { 2 }).pow(twos.abs()))
+  "{["", "-"][rng.below(2)]}{exact.add_int([0, 0, 1, -1][rng.below(4)])}e{min(twos, 0)}"
+}
+
+pub fn any_number(edit rng: Rng) -> Text {
+  if rng.below(3) == 0 { any_binary_edge(edit rng) } else { any_decimal(edit rng) }
 }
 
 pub fn numbers(seed: u64, count: Size) -> List<Text> {

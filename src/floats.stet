@@ -1,0 +1,77 @@
+// The binary floating-point formats of IEEE 754, worked out in integers.
+import ./binary { Binary }
+import ./digits { Digits }
+
+// `precision` counts the mantissa's bits. The smallest positive value is 2^min_exponent, and every
+// finite one is below 2^max_width.
+pub table Format | bytes: Int | precision: Int | min_exponent: Int | max_width: Int {
+  float16        | 2          | 11             | -24               | 16
+  float32        | 4          | 24             | -149              | 128
+  float64        | 8          | 53             | -1074             | 1024
+}
+
+// The magnitude mantissa * 2^exponent. The exponent is the lowest that the format allows, so `==`
+// compares values.
+pub data Float { mantissa: u64, exponent: Int }
+
+pub data Rounded { float: Float, is_exact: Bool }
+
+pub fn Float.to_digits(self) -> Digits { binary.to_digits(@mantissa, @exponent) }
+
+// Returns the nearest float, or none if the number overflows.
+pub inline fn Format.round(self, number: Binary) -> Rounded? {
+  exponent = max(number.width - @precision, @min_exponent)
+  dropped = 64 - (number.width - exponent)
+  if dropped > 64 {
+    return Rounded { float: Float { mantissa: 0, exponent }, is_exact: false }
+  }
+
+  (mantissa, is_exact) = drop_bits(number.top, dropped, number.is_cut)
+  carry = Int(mantissa >> @precision)
+  if exponent + carry + @precision > @max_width { return none }
+  Rounded { float: Float { mantissa: mantissa >> carry, exponent: exponent + carry }, is_exact }
+}
+
+// Divides by 2^count, rounding to the nearest and a tie to even. Also says whether that was exact.
+inline fn drop_bits(word: u64, count: Int, is_cut: Bool) -> (u64, Bool) {
+  require 2 <= count <= 64
+
+  halves = word >> (count - 1)
+  has_rest = is_cut | ((word <<% (65 - count)) != 0)
+  kept = halves >> 1
+  (kept + (halves & (kept | u64(has_rest)) & 1), ((halves & 1) == 0) & (not has_rest))
+}
+
+// Whether the float below is only half as far away as the one above, as it is at a power of two.
+pub fn Format.has_near_neighbor(self, float: Float) -> Bool {
+  float.mantissa == u64(1) << (@precision - 1) and float.exponent > @min_exponent
+}
+
+// Returns what the float prints as: the shortest decimal that reads back as it. Of two such, that's
+// the nearer, and of two that are as near, the even one.
+pub fn Format.printed(self, float: Float) -> Digits {
+  exact = float.to_digits()
+  if exact.is_zero() { return exact }
+
+  // The numbers that round to this float reach halfway to each neighbor.
+  quarters_down: u64 = if @has_near_neighbor(float) { 1 } else { 2 }
+  low = binary.to_digits(4 * float.mantissa - quarters_down, float.exponent - 2)
+  high = binary.to_digits(4 * float.mantissa + 2, float.exponent - 2)
+  wins_ties = float.mantissa % 2 == 0
+
+  for count in 1..exact.digits.size {
+    (down, up) = (exact.truncated(count), exact.raised(count))
+    down_reads_back = low.is_below(down) or (wins_ties and low == down)
+    up_reads_back = up.is_below(high) or (wins_ties and up == high)
+    if down_reads_back and up_reads_back {
+      is_tie = exact.digits[count..] == [5]
+      goes_up = if is_tie { exact.digits[count - 1] % 2 == 1 } else { exact.digits[count] >= 5 }
+      return if goes_up { up } else { down }
+    }
+
+    if down_reads_back { return down }
+    if up_reads_back { return up }
+  }
+
+  exact
+}
