@@ -48,8 +48,7 @@ pub fn Digits.parse(text: [u8]) -> Digits? {
 
 pub fn Digits.is_zero(self) -> Bool { @digits.is_empty() }
 
-// How many digits it needs after the point.
-pub fn Digits.places(self) -> Int { max(@digits.size - @point, 0) }
+pub fn Digits.with_sign(self, negative: Bool) -> Digits { Digits(negative, @digits, @point) }
 
 pub fn Digits.is_below(self, other: Digits) -> Bool {
   if @negative != other.negative { return @negative }

@@ -3,11 +3,13 @@ import ./binary { Binary }
 import ./digits { Digits }
 
 // `precision` counts the mantissa's bits. The smallest positive value is 2^min_exponent, and every
-// finite one is below 2^max_width.
-pub table Format | bytes: Int | precision: Int | min_exponent: Int | max_width: Int {
-  float16        | 2          | 11             | -24               | 16
-  float32        | 4          | 24             | -149              | 128
-  float64        | 8          | 53             | -1074             | 1024
+// finite one is below 2^max_width. A decimal of up to `safe_digits` prints back from any normal
+// float, and no float prints more than `max_digits`.
+pub table Format | bytes: Int | precision: Int | min_exponent: Int | max_width: Int
+    | safe_digits: Int | max_digits: Int {
+  float16 | 2 | 11 | -24   | 16   | 3  | 5
+  float32 | 4 | 24 | -149  | 128  | 6  | 9
+  float64 | 8 | 53 | -1074 | 1024 | 15 | 17
 }
 
 // The magnitude mantissa * 2^exponent. The exponent is the lowest that the format allows, so `==`
@@ -41,6 +43,8 @@ inline fn drop_bits(word: u64, count: Int, is_cut: Bool) -> (u64, Bool) {
   kept = halves >> 1
   (kept + (halves & (kept | u64(has_rest)) & 1), ((halves & 1) == 0) & (not has_rest))
 }
+
+pub fn Format.is_normal(self, float: Float) -> Bool { (float.mantissa >> (@precision - 1)) != 0 }
 
 // Whether the float below is only half as far away as the one above, as it is at a power of two.
 pub fn Format.has_near_neighbor(self, float: Float) -> Bool {

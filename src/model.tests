@@ -76,3 +76,42 @@ pub fn shortest(float: Fraction, bytes: Int) -> Fraction {
     }
   }
 }
+
+fn number_in(text: Str) -> Int { text.to_int() else panic("not a type") }
+
+fn within(value: Fraction, low: Fraction, end: Fraction) -> Fraction? {
+  if value.compare(low) >= 0 and value.compare(end) < 0 { value } else { none }
+}
+
+// What the type with this name holds in place of the value, or none if it's out of range.
+pub fn held(name: Str, value: Fraction) -> Fraction? {
+  if name.strip_prefix("float") is some(bits) { return to_float(value, number_in(bits) / 8) }
+  if name.strip_prefix("uint") is some(bits) {
+    return within(value.rounded(10, 0, :half_up), whole(0), whole(1).scaled(2, number_in(bits)))
+  }
+
+  if name.strip_prefix("int") is some(bits) {
+    top = number_in(bits) - 1
+    return within(value.rounded(10, 0, :half_up), whole(-1).scaled(2, top), whole(1).scaled(2, top))
+  }
+
+  (precision, some(scale)) =
+    name.trim_prefix("decimal(").trim_suffix(")").cut(',') else panic("not a type")
+
+  nearest = value.rounded(10, -number_in(scale), :half_up)
+  end = whole(1).scaled(10, number_in(precision) - number_in(scale))
+  if nearest.magnitude().compare(end) < 0 { nearest } else { none }
+}
+
+// What the type prints after it has stored the value.
+pub fn printed(name: Str, value: Fraction) -> Fraction? {
+  stored = try held(name, value)
+  bits = name.strip_prefix("float") else return stored
+  shortest(stored, number_in(bits) / 8)
+}
+
+pub fn is_exact(name: Str, value: Fraction) -> Bool { held(name, value)?.equals(value) else false }
+
+pub fn prints_back(name: Str, value: Fraction) -> Bool {
+  printed(name, value)?.equals(value) else false
+}

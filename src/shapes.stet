@@ -1,0 +1,77 @@
+// A value's shape is all that any type's verdict on it depends on. A column has few shapes however
+// many rows it has, so counting them judges every type in one pass, even a decimal whose scale is
+// only chosen at the end.
+import ./binary { Binary }
+import ./digits { Digits }
+import ./floats { Float, Format }
+
+pub type Verdict =
+  | exact        // It's held exactly, and prints back.
+  | misprinted   // It's held exactly, but prints as a shorter number.
+  | prints_back  // It's held as another number, but prints back.
+  | damaged      // It comes back as another number, or can't be stored.
+
+// A count stops at 255, which is more than any type has room for.
+pub data Shape {
+  negative: Bool = false,
+  bits: u8 = 0,  // What a whole number needs in two's complement, apart from the sign.
+  whole_digits: u8 = 0,
+  places: u8 = 0,
+  as_floats: [Verdict; 3] = [:exact; 3],
+}
+
+pub fn Shape.as_float(self, format: Format) -> Verdict { @as_floats[Int(format)] }
+
+pub fn Shape.of_digits(number: Digits) -> Shape {
+  if number.is_zero() { return Shape {} }
+  measure(number.negative, number.digits.size, number.point, Binary.of(number), (format, float) => {
+    printed = format.printed(float)
+    printed.point == number.point and printed.digits == number.digits
+  })
+}
+
+// Finds the shape of a number that has `count` significant digits, the first of them `point` places
+// before the point. `prints_as` says whether a float prints as that number.
+inline fn measure(
+  negative: Bool,
+  count: Int,
+  point: Int,
+  magnitude: Binary,
+  prints_as: fn(Format, Float) -> Bool,
+) -> Shape {
+  places = max(count - point, 0)
+  is_power_of_two = (magnitude.top == 1 << 63) & (not magnitude.is_cut)
+  Shape {
+    negative,
+    bits: if places > 0 { 0 } else { capped(magnitude.width - Int(negative & is_power_of_two)) },
+    whole_digits: capped(max(point, 0)),
+    places: capped(places),
+    as_floats: [
+      float_verdict(:float16, count, magnitude, prints_as),
+      float_verdict(:float32, count, magnitude, prints_as),
+      float_verdict(:float64, count, magnitude, prints_as),
+    ],
+  }
+}
+
+fn capped(count: Int) -> u8 { u8(min(count, 255)) }
+
+inline fn float_verdict(
+  format: Format,
+  count: Int,
+  magnitude: Binary,
+  prints_as: fn(Format, Float) -> Bool,
+) -> Verdict {
+  nearest = format.round(magnitude) else return :damaged
+  prints_back = (count <= format.safe_digits and format.is_normal(nearest.float))
+    or (count <= format.max_digits and prints_as(format, nearest.float))
+
+  verdict(nearest.is_exact, prints_back)
+}
+
+table verdict(is_exact: Bool, prints_back: Bool) -> Verdict {
+  true  | true  => :exact
+  true  | false => :misprinted
+  false | true  => :prints_back
+  false | false => :damaged
+}

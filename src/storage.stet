@@ -1,0 +1,94 @@
+// The types that a column can be stored in, and what each does to a value.
+import ./binary { Binary }
+import ./digits { Digits }
+import ./floats { Format }
+import ./shapes { Shape, Verdict }
+
+pub table IntegerType | bytes: Int | is_signed: Bool {
+  int8                | 1          | true
+  uint8               | 1          | false
+  int16               | 2          | true
+  uint16              | 2          | false
+  int32               | 4          | true
+  uint32              | 4          | false
+  int64               | 8          | true
+  uint64              | 8          | false
+  int128              | 16         | true
+  uint128             | 16         | false
+}
+
+pub type Precision = Int where 1 <= it <= 76
+
+// SQL's decimal: `precision` digits, of which `scale` are after the point.
+pub data DecimalType { precision: Precision, scale: Int } where 0 <= scale <= precision
+
+pub type Storage = integer(IntegerType) | decimal(DecimalType) | float(Format)
+
+// What a value becomes.
+pub data Stored { value: Digits, printed: Digits }
+
+pub Storage is Shown {
+  fn text(self) -> Text {
+    match self {
+      :integer(integer) => integer.name
+      :decimal(decimal) => "decimal({decimal.precision},{decimal.scale})"
+      :float(format) => format.name
+    }
+  }
+}
+
+pub fn Storage.bytes(self) -> Int {
+  match self {
+    :integer(integer) => integer.bytes
+    :decimal(decimal) => decimal_bytes(decimal.precision)
+    :float(format) => format.bytes
+  }
+}
+
+table decimal_bytes(precision: Precision) -> Int {
+  1..=9   => 4
+  10..=18 => 8
+  19..=38 => 16
+  else    => 32
+}
+
+pub fn Storage.verdict(self, shape: Shape) -> Verdict {
+  fits = match self {
+    :float(format) => return shape.as_float(format)
+    :integer(integer) => integer.holds(shape)
+    :decimal(decimal) => decimal.holds(shape)
+  }
+
+  if fits { :exact } else { :damaged }
+}
+
+fn IntegerType.holds(self, shape: Shape) -> Bool {
+  shape.places == 0
+    and (@is_signed or not shape.negative)
+    and shape.bits <= 8 * @bytes - Int(@is_signed)
+}
+
+pub fn DecimalType.holds(self, shape: Shape) -> Bool {
+  shape.places <= @scale and shape.whole_digits <= @precision - @scale
+}
+
+// Returns none if the number is out of range, once it's rounded.
+pub fn Storage.store(self, number: Digits) -> Stored? {
+  value = match self {
+    :float(format) => return store_float(format, number)
+    :integer(_) => number.rounded(0)
+    :decimal(decimal) => number.rounded(decimal.scale)
+  }
+
+  if @verdict(Shape.of_digits(value)) is :damaged { return none }
+  Stored { value, printed: value }
+}
+
+fn store_float(format: Format, number: Digits) -> Stored? {
+  if number.is_zero() { return Stored { value: number, printed: number } }
+  nearest = try format.round(Binary.of(number))
+  Stored {
+    value: nearest.float.to_digits().with_sign(number.negative),
+    printed: format.printed(nearest.float).with_sign(number.negative),
+  }
+}
