@@ -1,0 +1,160 @@
+// Reads CSV without copying its cells. A Splitter cuts a stream into blocks of whole rows, so that
+// each block can be read on a core of its own.
+//
+// Quoting is as in RFC 4180, except that a quote inside an unquoted cell is an ordinary character.
+
+pub type Separator = Ascii where it != '"' and it != '\r' and it != '\n'
+
+pub table Problem  | message: Str {
+  unclosed_quote   | "a quote isn't closed"
+  text_after_quote | "there's text after a closing quote"
+  wrong_width      | "this row doesn't have as many cells as the first"
+  bare_return      | "lines have to end in LF or CR LF, and not in CR alone"
+}
+
+pub data Malformed { line: Int, problem: Problem }
+
+pub data Block { bytes: List<u8>, separator: Separator, first_line: Int }
+
+// Passes each cell's line, column and text to `visit`. A cell's line is where its row begins. Blank
+// lines are skipped, unless there's just one column, when they're empty cells.
+pub inline fn Block.each_cell(self, width: Int, visit: fn(Int, Int, [u8])) {
+  var cursor = @cursor()
+  while cursor.at < @bytes.size {
+    if width > 1 and cursor.skip_line_end() { continue }
+    line = cursor.line
+    count = cursor.read_row((column, text) => {
+      if column < width { visit(line, column, text) }
+    })
+
+    if count != width { fail Malformed { line, problem: :wrong_width } }
+  }
+}
+
+// Returns the cells of the first row, and a block of the other rows.
+pub fn Block.split_first_row(self) -> (List<Text>, Block) {
+  var cursor = @cursor(), cells = List<Text>()
+  _ = cursor.read_row((_, text) => cells.push(text.utf8_lossy()))
+  (cells, Block { bytes: @bytes[cursor.at..], separator: @separator, first_line: cursor.line })
+}
+
+type Cursor { bytes: [u8], separator: Separator, line: Int, at: Size = 0 }
+
+fn Block.cursor(self) -> Cursor {
+  Cursor { bytes: @bytes, separator: @separator, line: @first_line }
+}
+
+// Returns how many cells the row has.
+inline fn Cursor.read_row(edit self, visit: fn(Int, [u8])) -> Int {
+  bytes = @bytes
+  var count = 0
+  loop {
+    start = @at
+    if bytes.get(start) == '"' {
+      has_doubled_quotes = @skip_quoted()
+      inside = bytes[start + 1..@at - 1]
+      if has_doubled_quotes {
+        visit(count, inside.replace(`""`, `"`))
+      } else {
+        visit(count, inside)
+      }
+    } else {
+      @at = end_of_unquoted(bytes, start, @separator)
+      visit(count, bytes[start..@at])
+    }
+
+    count += 1
+    if bytes.get(@at) == @separator {
+      @at += 1
+    } else if @at == bytes.size or @skip_line_end() {
+      return count
+    } else {
+      problem: Problem = if bytes[@at] == '\r' { :bare_return } else { :text_after_quote }
+      fail Malformed { line: @line, problem }
+    }
+  }
+}
+
+inline fn end_of_unquoted(bytes: [u8], start: Size, separator: u8) -> Size {
+  var at = start
+  while at < bytes.size and bytes[at] != separator and bytes[at] != '\n' and bytes[at] != '\r' {
+    at += 1
+  }
+
+  at
+}
+
+// Moves past the quoted cell that begins here, and returns whether it has a doubled quote.
+fn Cursor.skip_quoted(edit self) -> Bool {
+  var end = @at + 1, has_doubled_quotes = false
+  loop {
+    length = @bytes[end..].find('"') else fail Malformed { line: @line, problem: :unclosed_quote }
+    end += length + 1
+    if @bytes.get(end) != '"' { break }
+    has_doubled_quotes = true
+    end += 1
+  }
+
+  @line += @bytes[@at..end].count(byte => byte == '\n')
+  @at = end
+  has_doubled_quotes
+}
+
+// Moves past the LF or CR LF that's here, or returns false if there's none.
+inline fn Cursor.skip_line_end(edit self) -> Bool {
+  end = @at + Int(@bytes[@at] == '\r')
+  if @bytes.get(end) != '\n' { return false }
+  @at = end + 1
+  @line += 1
+  true
+}
+
+// Where the bytes so far have left off. A quote opens a cell anywhere but in an unquoted one, since
+// just after a closing quote, it's the second half of a doubled one.
+type Position = quote_may_open | in_unquoted | in_quoted
+
+pub type Splitter {
+  separator: Separator,
+  pending: List<u8> = [],
+  position: Position = :quote_may_open,
+  pub readonly ready: Size = 0,  // How many of the pending bytes are whole rows.
+  pub readonly line: Int = 1,    // The line on which the pending bytes begin.
+}
+
+pub fn Splitter.new(separator: Separator) -> Splitter { Splitter { separator } }
+
+pub fn Splitter.add(edit self, chunk: [u8]) {
+  var at = 0
+  while at < chunk.size {
+    run = chunk[at..at + chunk[at..].find_or_end('"')]
+    if @position is not :in_quoted and run.last() is some(last) {
+      if run.find_last('\n') is some(offset) { @ready = @pending.size + at + offset + 1 }
+      @position = if last == @separator or last == '\n' { :quote_may_open } else { :in_unquoted }
+    }
+
+    at += run.size + 1
+    if at <= chunk.size { @position = after_quote(@position) }
+  }
+
+  @pending.extend(chunk)
+}
+
+table after_quote(position: Position) -> Position {
+  :quote_may_open => :in_quoted
+  :in_quoted      => :quote_may_open
+  :in_unquoted    => :in_unquoted
+}
+
+// Says that the input has ended, so that a last row needs no line end.
+pub fn Splitter.finish(edit self) { @ready = @pending.size }
+
+// Removes the rows that are ready.
+pub fn Splitter.take_block(edit self) -> Block {
+  rest = @pending.split_off(@ready)
+  block = Block { bytes: replace(edit @pending, rest), separator: @separator, first_line: @line }
+  @ready = 0
+  @line += count_lines(block.bytes)
+  block
+}
+
+simd fn count_lines(bytes: [u8]) -> Int { bytes.count(byte => byte == '\n') }
