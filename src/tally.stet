@@ -18,5 +18,12 @@ pub fn Tally.add(edit self, shape: Shape?, line: Int, text: [u8]) {
   group.count += 1
 }
 
+// Adds the tally of the cells that come next.
+pub fn Tally.append(edit self, later: Tally) {
+  for shape, group in later.by_shape {
+    @by_shape.get_or_insert_by(shape, () => Group { ..group, count: 0 }).count += group.count
+  }
+}
+
 // The groups are in the order of their first cells.
 pub fn Tally.groups(self) -> List<Group> { @by_shape.values() }

@@ -1,0 +1,104 @@
+// Writes the report that a person reads.
+import printf
+import unicode
+import ./choice { Assessment, Candidate, Promise }
+import ./digits { Digits }
+import ./input { Source }
+import ./shapes { Verdict }
+import ./storage { Storage }
+import ./survey { Column, Survey }
+import ./tally { Cell, Group }
+
+// A longer value is shown without its middle.
+const max_shown_bytes = 64
+
+pub fn write(survey: Survey, candidates: [Candidate], promise: Promise) -> Text {
+  var report = "Promise: {wording(promise)}\n"
+  for at, column in survey.columns {
+    report.add("\n{printf.replace_control_chars(survey.names[at])}: ")
+    report.add(section(column, candidates, promise, survey.sources).join("\n  ") + "\n")
+  }
+
+  report
+}
+
+table wording(promise: Promise) -> Str {
+  :exact  => "every value is held exactly"
+  :prints => "every value prints back as the same number"
+}
+
+fn section(
+  column: Column,
+  candidates: [Candidate],
+  promise: Promise,
+  sources: [Source],
+) -> List<Text> {
+  groups = column.tally.groups()
+  values = groups.sum(group => group.count)
+  census = "values: {values.with_commas()}, missing: {column.missing.with_commas()}"
+  if groups is [only] and only.shape is none {
+    return ["no candidate fits", census, not_a_number(only.first, sources)]
+  }
+
+  assessments = choice.assess(groups, candidates, promise)
+  best = choice.recommend(assessments)
+  var cells: List<List<Text>> = [["type", "bytes", "exact", "prints back", "damaged", "result"]]
+  for assessment in assessments {
+    storage = assessment.storage
+    cells.push([
+      "{storage}",
+      "{storage.bytes()}",
+      count(groups, storage, [:exact, :misprinted]),
+      count(groups, storage, [:prints_back]),
+      count(groups, storage, [:damaged]),
+      outcome(assessment, best, sources),
+    ])
+  }
+
+  heading = best.map(storage => "use {storage}") else "no candidate fits"
+  var lines: List<Text> = [heading, census]
+  layout = unicode.format_table(cells, [:left, :right, :right, :right, :right])
+  for line in layout.lines() { lines.push(line) }
+  lines
+}
+
+fn count(groups: [Group], storage: Storage, verdicts: [Verdict]) -> Text {
+  groups
+    .sum(group => if verdicts.has(choice.verdict_on(storage, group)) { group.count } else { 0 })
+    .with_commas()
+}
+
+fn outcome(assessment: Assessment, best: Storage?, sources: [Source]) -> Text {
+  cell = assessment.breach
+    else return if best == assessment.storage { "recommended" } else { "fits" }
+  number = Digits.parse(cell.text) else return not_a_number(cell, sources)
+  "{locate(cell.line, sources)}: {shortened(cell.text.utf8_lossy())} {fate(assessment.storage, number)}"
+}
+
+fn not_a_number(cell: Cell, sources: [Source]) -> Text {
+  "{locate(cell.line, sources)}: \"{shortened(cell.text.utf8_lossy())}\" isn't a number"
+}
+
+fn fate(storage: Storage, number: Digits) -> Text {
+  stored = storage.store(number) else return "is out of range"
+  (value, printed) = (shortened("{stored.value}"), shortened("{stored.printed}"))
+  if stored.value == number {
+    "is held exactly, but prints as {printed}"
+  } else if stored.printed == number {
+    "prints back, but is held as {value}"
+  } else {
+    "comes back as {printed}"
+  }
+}
+
+fn locate(line: Int, sources: [Source]) -> Text {
+  if sources.size == 1 { return "line {line}" }
+  source = sources.last_where(it => it.lines_before < line) else panic("lines count from 1")
+  "{printf.replace_control_chars(source.name)}:{line - source.lines_before}"
+}
+
+fn shortened(text: Str) -> Text {
+  safe = printf.replace_control_chars(text)
+  if safe.size <= max_shown_bytes { return safe }
+  "{safe.first_bytes(max_shown_bytes - 23)}...{safe.last_bytes(20)}"
+}
