@@ -1,7 +1,7 @@
 // Chooses a column's type from its tally.
 import ./floats { Format }
 import ./shapes { Verdict }
-import ./storage { DecimalType, IntegerType, Precision, Storage }
+import ./storage { DecimalType, IntegerType, Precision, Storage, decimal_bytes }
 import ./tally { Cell, Group }
 
 pub type Promise = exact | prints
@@ -15,8 +15,34 @@ pub data Assessment { storage: Storage, breach: Cell? }
 // The most digits that a decimal holds in 32, 64, 128 and 256 bits.
 const full_precisions: List<Precision> = [9, 18, 38, 76]
 
-// Among types of one size, the earlier one here is preferred.
-pub fn all_candidates() -> List<Candidate> {
+// The candidates that a name on the command line stands for.
+pub data Candidates { name: Text, members: List<Candidate> }
+
+pub Candidates is Shown, FromText {
+  misfit = "must be int, uint, decimal, float, or a type such as int32 or decimal(12,2)"
+
+  fn text(self) -> Text { @name }
+
+  fn read(name: Str) -> Candidates? {
+    if Storage.read(name) is some(given) { return Candidates { name, members: [:given(given)] } }
+    members = all_candidates().filter(candidate => candidate.is_among(name))
+    if members.is_empty() { none } else { Candidates { name, members } }
+  }
+}
+
+fn Candidate.is_among(self, name: Str) -> Bool {
+  match self {
+    :given(given) => "{given}" == "{name}{8 * given.bytes()}"
+    :fitted(precision) => name == "decimal" or name == "decimal{8 * decimal_bytes(precision)}"
+  }
+}
+
+// Lists each candidate once, in the order that they were named. With no names, it lists them all.
+pub fn candidates(named: [Candidates]) -> List<Candidate> {
+  if named.is_empty() { all_candidates() } else { Set.of(named.flat_map(it => it.members)).keys() }
+}
+
+fn all_candidates() -> List<Candidate> {
   IntegerType.all.map(integer => Candidate.given(:integer(integer)))
     + full_precisions.map(precision => Candidate.fitted(precision))
     + Format.all.map(format => Candidate.given(:float(format)))
@@ -33,7 +59,7 @@ pub fn verdict_on(storage: Storage, group: Group) -> Verdict {
   if group.shape is some(shape) { storage.verdict(shape) } else { :damaged }
 }
 
-// Assesses the candidates, smallest first.
+// Assesses the candidates, smallest first. Those of one size keep their order.
 pub fn assess(groups: [Group], candidates: [Candidate], promise: Promise) -> List<Assessment> {
   var types = candidates.map(candidate => candidate.resolve(groups))
   types.sort_by_int(storage => storage.bytes())

@@ -5,7 +5,7 @@ import ./rows { Block, Malformed, Separator, Splitter }
 const batch_bytes = 1 << 20
 const byte_order_mark = "\u{feff}"
 
-pub data Dialect { separator: Separator = ',', has_header: Bool = true }
+pub data Dialect { separator: Separator, has_header: Bool }
 
 pub data BadInput { message: Text }
 

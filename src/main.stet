@@ -1,19 +1,40 @@
 import cli
 import io
 import system
-import ./choice { Promise }
+import ./choice { Candidates, Promise }
 import ./input { BadInput, Dialect, Input }
 import ./report
+import ./rows { Separator }
+import ./selection { Selection, UnknownColumn }
 import ./survey { Survey }
 
 // Recommends the smallest numeric type for each column of a CSV file, and shows what the others
 // would do to its values.
 data Options {
   files: List<cli.FileOrDash>,  // files with the same columns, or else standard input
-  promise: Promise = :exact,    // whether values must be held exactly, or just print back
+  promise: Promise = :exact,  // whether values must be held exactly, or just print back
+  types: List<Candidates>,  // try only these: int, uint, decimal, float, int32, decimal(12,2)...
+  columns: List<Text>,  // judge only these columns
+  nulls: List<Text>,  // treat this text as a missing value, like an empty cell
+  separator: SeparatorName = :comma,  // what's between the cells
+  no_header: Bool,  // the first row is data, and the columns are named 1, 2, 3...
 }
 
-Options is cli.Cli { files as "FILE", promise as "-p --promise" }
+Options is cli.Cli {
+  files as "FILE",
+  promise as "-p --promise",
+  types as "-t --type TYPE",
+  columns as "-c --column NAME",
+  nulls as "--null TEXT",
+  separator as "-s --separator"
+}
+
+table SeparatorName | byte: Separator {
+  comma             | ','
+  tab               | '\t'
+  semicolon         | ';'
+  pipe              | '|'
+}
 
 type OutputLost { cause: io.Error }
 
@@ -24,8 +45,12 @@ fn print(text: Str) {
 fn run(options: Options) {
   var paths = options.files.map(file => file.path())
   if paths.is_empty() { paths.push(none) }
-  input = Input.open(paths, Dialect {})
-  print(report.write(Survey.of(input), choice.all_candidates(), options.promise))
+  dialect = Dialect { separator: options.separator.byte, has_header: not options.no_header }
+  input = Input.open(paths, dialect)
+  selection = Selection(input.names, options.columns, options.nulls)
+  print(
+    report.write(Survey.of(input, selection), choice.candidates(options.types), options.promise)
+  )
 }
 
 fn complain(exit_code: u8, message: Str) -> u8 {
@@ -37,6 +62,7 @@ fn main() -> u8 {
   run(options) catch failure {
     return match failure {
       BadInput(bad) => complain(1, bad.message)
+      UnknownColumn(column) => complain(2, "there's no column named {column.name}")
       io.Error(e) => complain(2, "{e}")
       OutputLost(lost) if lost.cause.reason is :closed => 141  // As after SIGPIPE.
       OutputLost(lost) => complain(3, "the output is incomplete: {lost.cause}")

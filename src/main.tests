@@ -84,3 +84,30 @@ test "a reader that goes away ends the tool with 141" with scenarios {
     expect process.wait_for_exit(1m) == 141
   })
 }
+
+test "--type chooses the candidates, and the first named wins a tie" with scenarios {
+  with_tool(() => {
+    expect printed("-t float32 -t int32 -t decimal64 -t decimal(3,1) -t float32", "x\n100\n")[5..]
+      == [
+        "float32 4 1 0 0 recommended",
+        "int32 4 1 0 0 fits",
+        "decimal(3,1) 4 0 0 1 line 2: 100 is out of range",
+        "decimal(18,0) 8 1 0 0 fits",
+      ]
+
+    expect printed("-t int -t decimal", "x\n200\n").has("x: use int16")
+    for name in ["int7", "in", "decimal(77,0)", "decimal(2,3)", "decimal(2,-1)"] {
+      expect run_command("-t {name} orders.csv").exit_code == 2
+    }
+  })
+}
+
+test "columns, nulls and the dialect can be chosen" with scenarios {
+  with_tool(() => {
+    expect printed(
+      "--no-header -s tab -c 2 --null NA --null -999 -t int8",
+      "a,b\t5\nc\tNA\nd\t-999",
+    )[2..4] == ["2: use int8", "values: 1, missing: 2"]
+    expect run_command("-c cost orders.csv") == refusal(2, "there's no column named cost")
+  })
+}

@@ -14,8 +14,8 @@ const max_shown_bytes = 64
 
 pub fn write(survey: Survey, candidates: [Candidate], promise: Promise) -> Text {
   var report = "Promise: {wording(promise)}\n"
-  for at, column in survey.columns {
-    report.add("\n{printf.replace_control_chars(survey.names[at])}: ")
+  for (name, column) in survey.columns {
+    report.add("\n{printf.replace_control_chars(name)}: ")
     report.add(section(column, candidates, promise, survey.sources).join("\n  ") + "\n")
   }
 

@@ -31,10 +31,10 @@ pub inline fn Block.each_cell(self, width: Int, visit: fn(Int, Int, [u8])) {
   }
 }
 
-// Returns the cells of the first row, and a block of the other rows.
+// Returns the cells of the first row, trimmed, and a block of the other rows.
 pub fn Block.split_first_row(self) -> (List<Text>, Block) {
   var cursor = @cursor(), cells = List<Text>()
-  _ = cursor.read_row((_, text) => cells.push(text.utf8_lossy()))
+  _ = cursor.read_row((_, text) => cells.push(text.trim().utf8_lossy()))
   (cells, Block { bytes: @bytes[cursor.at..], separator: @separator, first_line: cursor.line })
 }
 

@@ -37,6 +37,19 @@ pub Storage is Shown {
   }
 }
 
+pub Storage is FromText {
+  misfit = "must be a type such as int32, decimal(12,2) or float64"
+
+  fn read(text: Str) -> Storage? {
+    if IntegerType.from_name(text) is some(integer) { return :integer(integer) }
+    if Format.from_name(text) is some(format) { return :float(format) }
+    (first, second) = (try text.strip_prefix("decimal(")?.strip_suffix(")")).cut(',')
+    precision = try Precision.of(try first.trim().to_int())
+    scale = try (second else "0").trim().to_int()
+    if 0 <= scale <= precision { :decimal(DecimalType { precision, scale }) } else { none }
+  }
+}
+
 pub fn Storage.bytes(self) -> Int {
   match self {
     :integer(integer) => integer.bytes
@@ -45,7 +58,7 @@ pub fn Storage.bytes(self) -> Int {
   }
 }
 
-table decimal_bytes(precision: Precision) -> Int {
+pub table decimal_bytes(precision: Precision) -> Int {
   1..=9   => 4
   10..=18 => 8
   19..=38 => 16

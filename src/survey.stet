@@ -2,41 +2,49 @@
 import cores
 import ./digits { Digits }
 import ./input { Batch, Input, Source }
+import ./selection { Selection }
 import ./shapes { Shape }
 import ./tally { Tally }
 
-pub data Survey { names: List<Text>, columns: List<Column>, sources: List<Source> }
+// It has the wanted columns, each with its name.
+pub data Survey { columns: List<(Text, Column)>, sources: List<Source> }
 
 pub data Column { tally: Tally = Tally(), missing: Int = 0 }
 
-pub fn Survey.of(take input: Input) -> Survey {
+pub fn Survey.of(take input: Input, selection: Selection) -> Survey {
   width = input.names.size
   (columns, finished) = cores.fold_stream(
     input,
     Input.next,
     :in_order,
     List.filled(width, Column {}),
-    batch => survey_batch(batch, width),
+    batch => survey_batch(batch, selection),
     (edit columns, take later) => {
       for at, column in take later { columns[at].append(column) }
     },
   )
 
-  Survey { names: finished.names, columns, sources: finished.sources }
+  var wanted = List<(Text, Column)>()
+  for at, column in take columns {
+    if selection.is_wanted[at] { wanted.push((finished.names[at], column)) }
+  }
+
+  Survey { columns: wanted, sources: finished.sources }
 }
 
-fn survey_batch(batch: Batch, width: Size) -> List<Column> {
-  var columns = List.filled(width, Column {})
-  batch.each_cell((line, at, text) => columns[at].add(line, text.trim()))
+fn survey_batch(batch: Batch, selection: Selection) -> List<Column> {
+  var columns = selection.is_wanted.map(_ => Column {})
+  batch.each_cell((line, at, cell) => {
+    if not selection.is_wanted[at] { return }
+    text = cell.trim()
+    if selection.is_missing(text) { columns[at].missing += 1 } else { columns[at].add(line, text) }
+  })
+
   columns
 }
 
 fn Column.add(edit self, line: Int, text: [u8]) {
-  if text.is_empty() {
-    @missing += 1
-  } else {
-    @tally.add(Digits.parse(text).map(number => Shape.of_digits(number)), line, text)
-  }
+  @tally.add(Digits.parse(text).map(number => Shape.of_digits(number)), line, text)
 }
 
 fn Column.append(edit self, take later: Column) {
