@@ -14,12 +14,18 @@ pub fn Natural.new(word: u64) -> Natural {
   Natural { words: if word == 0 { [] } else { [word] } }
 }
 
+pub fn to_word(decimal: [Digit]) -> u64 {
+  require decimal.size <= word_digits
+
+  var word = u64(0)
+  for digit in decimal { word = word * 10 + digit }
+  word
+}
+
 pub fn Natural.from_digits(decimal: [Digit]) -> Natural {
   var number = Natural(0)
   for group in decimal.chunks(word_digits) {
-    var word = u64(0)
-    for digit in group { word = word * 10 + digit }
-    number.multiply_add(powers_of_ten[group.size], word)
+    number.multiply_add(powers_of_ten[group.size], to_word(group))
   }
 
   number

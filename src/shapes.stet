@@ -4,6 +4,7 @@
 import ./binary { Binary }
 import ./digits { Digits }
 import ./floats { Float, Format }
+import ./word { Word }
 
 pub type Verdict =
   | exact        // It's held exactly, and prints back.
@@ -27,6 +28,13 @@ pub fn Shape.of_digits(number: Digits) -> Shape {
   measure(number.negative, number.digits.size, number.point, Binary.of(number), (format, float) => {
     printed = format.printed(float)
     printed.point == number.point and printed.digits == number.digits
+  })
+}
+
+pub inline fn Shape.of_word(number: Word) -> Shape {
+  if number.digits == 0 { return Shape {} }
+  measure(number.negative, number.count, number.point(), number.to_binary(), (format, float) => {
+    number.is_printed_by(format, float)
   })
 }
 

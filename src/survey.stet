@@ -1,9 +1,8 @@
 // Tallies every column, a batch of rows at a time, on all cores.
 import cores
-import ./digits { Digits }
 import ./input { Batch, Input, Source }
+import ./number { Number }
 import ./selection { Selection }
-import ./shapes { Shape }
 import ./tally { Tally }
 
 // It has the wanted columns, each with its name.
@@ -44,7 +43,7 @@ fn survey_batch(batch: Batch, selection: Selection) -> List<Column> {
 }
 
 fn Column.add(edit self, line: Int, text: [u8]) {
-  @tally.add(Digits.parse(text).map(number => Shape.of_digits(number)), line, text)
+  @tally.add(Number.parse(text)?.shape(), line, text)
 }
 
 fn Column.append(edit self, take later: Column) {

@@ -1,0 +1,153 @@
+// The single-word path, for a number of up to 19 significant digits and a modest exponent. It
+// allocates nothing, and its answers are exact.
+import ./binary { Binary }
+import ./digits { Digits }
+import ./floats { Float, Format }
+import ./natural { Natural, powers_of_five, powers_of_ten, word_digits, word_fives }
+
+type Exponent = i8 where -word_fives <= it <= word_fives
+type DigitCount = u8 where it <= word_digits
+
+// The value is digits * 10^exponent, and `count` says how many digits there are. They don't end in
+// 0, and zero has only default fields, so `==` compares values.
+pub type Word {
+  pub readonly digits: u64 = 0,
+  pub readonly count: DigitCount = 0,
+  pub readonly exponent: Exponent = 0,
+  pub readonly negative: Bool = false,
+}
+
+// Returns digits * 10^exponent, or none if the exponent is out of reach.
+inline fn Word.of(negative: Bool, digits: u64, exponent: Int) -> Word? {
+  if digits == 0 { return Word {} }
+  var trimmed = digits, raised = exponent
+  while trimmed % 10 == 0 {
+    trimmed /= 10
+    raised += 1
+  }
+
+  Word {
+    negative,
+    digits: trimmed,
+    count: count_digits(trimmed),
+    exponent: try Exponent.of(raised),
+  }
+}
+
+inline fn count_digits(digits: u64) -> DigitCount {
+  estimate = (digits.bit_width() * 1233) >> 12  // 1233 / 4096 is just below log10(2).
+  u8(estimate + Int(digits >= powers_of_ten[estimate]))
+}
+
+// Returns none for text that's too long for this path, as well as for text that isn't a number.
+pub inline fn Word.parse(text: [u8]) -> Word? {
+  first = try text.first()
+  start = Int((first == '-') | (first == '+'))
+  var digits = u64(0), exponent = 0
+  var at = read_digits(text, start, edit digits)
+  var count = at - start
+  if text.get(at) == '.' {
+    end = read_digits(text, at + 1, edit digits)
+    exponent = at + 1 - end
+    count -= exponent
+    at = end
+  }
+
+  if count == 0 { return none }
+  if count > word_digits and at - text.skip(start, ascii_set("0.")) > word_digits { return none }
+  if at < text.size {
+    if text[at].lower_ascii() != 'e' { return none }
+    exponent += try i8.of(try text[at + 1..].to_int())
+  }
+
+  Word.of(first == '-', digits, exponent)
+}
+
+// Appends a run of digits to `number`, and returns where it ends. The number wraps if there are too
+// many, which the caller tells by counting them.
+inline fn read_digits(text: [u8], start: Size, edit number: u64) -> Size {
+  var at = start
+  while at + 8 <= text.size and eight_digits(text.load_le64(at)) is some(group) {
+    number = (number *% 100_000_000) +% group
+    at += 8
+  }
+
+  while at < text.size and text[at].is_digit() {
+    number = (number *% 10) +% u64(text[at] - '0')
+    at += 1
+  }
+
+  at
+}
+
+// Returns the number that eight bytes spell, the first in the lowest, or none unless all are
+// digits.
+inline fn eight_digits(bytes: u64) -> u64? {
+  ones = bytes ^ 0x3030_3030_3030_3030
+  if (((ones +% 0x7676_7676_7676_7676) | ones) & 0x8080_8080_8080_8080) != 0 { return none }
+  twos = ((ones *% 10) +% (ones >> 8)) & 0x00ff_00ff_00ff_00ff
+  fours = ((twos *% 100) +% (twos >> 16)) & 0x0000_ffff_0000_ffff
+  ((fours *% 10_000) +% (fours >> 32)) & 0xffff_ffff
+}
+
+// Returns none if the number doesn't fit.
+pub fn Word.from_digits(number: Digits) -> Word? {
+  if number.digits.size > word_digits { return none }
+  Word.of(number.negative, natural.to_word(number.digits), number.point - number.digits.size)
+}
+
+pub fn Word.to_digits(self) -> Digits {
+  decimal = Natural(@digits).into_digits()
+  point = decimal.size + @exponent
+  Digits(@negative, decimal, point)
+}
+
+// The value is 0.DIGITS times 10^point.
+pub fn Word.point(self) -> Int { Int(@count) + @exponent }
+
+// Converts the magnitude, by one multiplication or one division.
+pub inline fn Word.to_binary(self) -> Binary {
+  require @digits > 0
+
+  fives = powers_of_five[Int(@exponent).abs()]
+  (number, factor) = (@digits <<% @digits.leading_zeros(), fives <<% fives.leading_zeros())
+  width = @digits.bit_width() + @exponent
+  if @exponent == 0 { return Binary { top: number, width, is_cut: false } }
+  if @exponent < 0 {
+    // The quotient has 64 bits if the dividend's high word is just below the divisor.
+    halved = Int(number >= factor)
+    (top, remainder) = (number >> halved).div_wide((number & u64(halved)) << 63, factor)
+    return Binary { top, width: width - fives.bit_width() + halved, is_cut: remainder != 0 }
+  }
+
+  (high, low) = (number.mul_high(factor), number *% factor)
+  doubled = Int(high < 1 << 63)
+  top = (high << doubled) | ((low >> 63) & u64(doubled))
+  Binary { top, width: width + fives.bit_width() - doubled, is_cut: (low <<% doubled) != 0 }
+}
+
+// Whether the float that's nearest to this number prints as it. That's so unless a shorter decimal
+// reads back as the same float, or a nearer one of the same length does.
+pub inline fn Word.is_printed_by(self, format: Format, float: Float) -> Bool {
+  if float.mantissa == 0 { return false }
+
+  // In a unit that makes both whole, `step` is the number's last digit and `gap` the float's last
+  // bit.
+  var step = i128(powers_of_five[max(Int(@exponent), 0)])
+  var gap = i128(powers_of_five[max(-Int(@exponent), 0)])
+  twos = @exponent - float.exponent
+  if twos >= 0 { step <<= twos } else { gap <<= -twos }
+
+  // These are how far the number is above the float, and how far another could be and read back.
+  error = step * @digits - gap * float.mantissa
+  is_odd = float.mantissa & 1
+  reach_up = (gap - is_odd) >> 1
+  reach_down = if format.has_near_neighbor(float) { gap >> 2 } else { reach_up }
+
+  last = @digits % 10
+  shorter_below = error - step * last
+  if (shorter_below >= -reach_down) | (shorter_below + step * 10 <= reach_up) { return false }
+
+  is_nearest = 2 * error.abs() + (last & 1) <= step
+  is_nearest or (error > 0 and error - step < -reach_down)
+}
