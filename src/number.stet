@@ -20,3 +20,31 @@ pub inline fn Number.shape(self) -> Shape {
     :long(long) => Shape.of_digits(long)
   }
 }
+
+pub fn Number.from_int(value: Int) -> Number { :word(Word.from_int(value)) }
+
+// Returns none unless it's a whole number that fits.
+pub inline fn Number.to_int(self) -> Int? {
+  if self is :word(short) { short.to_int() } else { none }
+}
+
+pub fn Number.to_digits(self) -> Digits {
+  match self {
+    :word(short) => short.to_digits()
+    :long(long) => long
+  }
+}
+
+pub fn Number.is_below(self, other: Number) -> Bool {
+  if self is :word(a) and other is :word(b) { return a.is_below(b) }
+  if self is :long(a) and other is :long(b) { return a.is_below(b) }
+  @to_digits().is_below(other.to_digits())
+}
+
+// Rounds to `places` digits after the point, and a half away from zero.
+pub fn Number.rounded(self, places: Size) -> Number {
+  match self {
+    :word(short) => :word(short.rounded(places))
+    :long(long) => Number.of(long.rounded(places))
+  }
+}

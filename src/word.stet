@@ -102,8 +102,42 @@ pub fn Word.to_digits(self) -> Digits {
   Digits(@negative, decimal, point)
 }
 
+pub fn Word.from_int(value: Int) -> Word {
+  Word.of(value < 0, u64(i128(value).abs()), 0) else panic("an Int ends in at most 18 zeros")
+}
+
+// Returns none unless it's a whole number that fits.
+pub inline fn Word.to_int(self) -> Int? {
+  if @exponent < 0 or @point() > word_digits { return none }
+  magnitude = i128(@digits * powers_of_ten[@exponent])
+  Int.of(if @negative { -magnitude } else { magnitude })
+}
+
 // The value is 0.DIGITS times 10^point.
 pub fn Word.point(self) -> Int { Int(@count) + @exponent }
+
+pub fn Word.is_below(self, other: Word) -> Bool {
+  if @negative != other.negative { return @negative }
+  if @negative { other.is_nearer_zero(self) } else { @is_nearer_zero(other) }
+}
+
+fn Word.is_nearer_zero(self, other: Word) -> Bool {
+  if @digits == 0 or other.digits == 0 { return other.digits != 0 }
+  if @point() != other.point() { @point() < other.point() } else { @aligned() < other.aligned() }
+}
+
+// The digits, followed by as many zeros as fit.
+fn Word.aligned(self) -> u64 { @digits * powers_of_ten[word_digits - @count] }
+
+// Rounds to `places` digits after the point, and a half away from zero.
+pub fn Word.rounded(self, places: Size) -> Word {
+  dropped = -Int(@exponent) - places
+  if dropped <= 0 { return self }
+  if dropped > @count { return Word {} }
+  unit = powers_of_ten[dropped]
+  Word.of(@negative, (@digits + unit / 2) / unit, -places)
+    else panic("a word with a fraction is below 10^18")
+}
 
 // Converts the magnitude, by one multiplication or one division.
 pub inline fn Word.to_binary(self) -> Binary {

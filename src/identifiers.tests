@@ -1,0 +1,38 @@
+test leading_zeros {
+  "007"   => 2
+  "-00.5" => 1
+  "000"   => 2
+  "0.05"  => 0
+  "100"   => 0
+}
+
+test "each identifier is listed once, in order, with its first line" {
+  cells = "7 007 1e30 -2.5 7.0 -03 007.00 6.5 1000000000000000000000000000000 -3 7".words().list()
+  batch_size = each(1, 4, 99)
+  var all = Identifiers(), line = 0
+  for texts in cells.chunks(batch_size) {
+    var batch = Identifiers()
+    for text in texts {
+      line += 1
+      value = Number.parse(text) else panic("not a number")
+      batch.add(Identifier { value, zeros: leading_zeros(text), line })
+    }
+
+    all.append(batch)
+  }
+
+  all.sort()
+  var listed = List<Text>()
+  all.each_in_order(it => listed.push("{it}@{it.line}"))
+  expect listed.join(" ") == "-3@10 -03@6 -2.5@4 6.5@8 7@1 007@2 1e30@3"
+}
+
+test "repeats don't pile up" {
+  var all = Identifiers(), batch = Identifiers()
+  for line in 0..10 {
+    batch.add(Identifier { value: Number.from_int(line), zeros: line % 2, line })
+  }
+
+  for _ in 0..100 { all.append(batch) }
+  expect all.count() < 20
+}
