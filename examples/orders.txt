@@ -20,6 +20,9 @@ order_id: use int64
   uint128           16      3            0        0  fits
   decimal(38,0)     16      3            0        0  fits
   decimal(76,0)     32      3            0        0  fits
+  different identifiers: 3
+    in float32: 3 merge into 1, as 9007199254740992 (line 2) and 9007199254740993 (line 3) both become 9007199254740992
+    in float64: 2 merge into 1, as 9007199254740992 (line 2) and 9007199254740993 (line 3) both become 9007199254740992
 
 price: use decimal(9,2)
   values: 3, missing: 0
@@ -65,6 +68,7 @@ weight: use float16
 
 zip: use int32
   values: 3, missing: 0
+  line 2: 02134 has leading zeros, which no numeric type keeps
   type           bytes  exact  prints back  damaged  result
   int8               1      0            0        3  line 2: 02134 is out of range
   uint8              1      0            0        3  line 2: 02134 is out of range
@@ -83,3 +87,5 @@ zip: use int32
   uint128           16      3            0        0  fits
   decimal(38,0)     16      3            0        0  fits
   decimal(76,0)     32      3            0        0  fits
+  different identifiers: 3
+    in int16, uint16, float16, int32, uint32, decimal(9,0), float32, int64, uint64, decimal(18,0), float64, int128, uint128, decimal(38,0), decimal(76,0): 2 merge into 1, as 2134 (line 3) and 02134 (line 2) both become 2134

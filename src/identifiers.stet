@@ -80,3 +80,15 @@ pub inline fn Identifiers.each_in_order<E>(self, visit: fn(Identifier) fails E) 
 
   for identifier in @others[next..] { visit(identifier) }
 }
+
+// Whether any two differ only in their leading zeros.
+pub fn Identifiers.has_equal_values(self) -> Bool {
+  if @others.all(it => it.zeros == 0) { return false }
+  var previous: Number? = none, found = false
+  @each_in_order(identifier => {
+    if previous == identifier.value { found = true }
+    previous = identifier.value
+  })
+
+  found
+}

@@ -5,8 +5,8 @@ import ./choice { Candidates, Promise }
 import ./input { BadInput, Dialect, Input }
 import ./report
 import ./rows { Separator }
-import ./selection { Selection, UnknownColumn }
-import ./survey { Survey }
+import ./selection { Selection, UnknownColumn, marks }
+import ./survey { Survey, Tracking }
 
 // Recommends the smallest numeric type for each column of a CSV file, and shows what the others
 // would do to its values.
@@ -15,16 +15,19 @@ data Options {
   promise: Promise = :exact,  // whether values must be held exactly, or just print back
   types: List<Candidates>,  // try only these: int, uint, decimal, float, int32, decimal(12,2)...
   columns: List<Text>,  // judge only these columns
+  ids: List<Text>,  // look for merges in these columns, and not in all of whole numbers
+  no_ids: Bool,  // don't look for merges, so that memory doesn't grow
   nulls: List<Text>,  // treat this text as a missing value, like an empty cell
   separator: SeparatorName = :comma,  // what's between the cells
   no_header: Bool,  // the first row is data, and the columns are named 1, 2, 3...
-}
+} where not no_ids or ids.is_empty(), "--id and --no-ids can't be used together"
 
 Options is cli.Cli {
   files as "FILE",
   promise as "-p --promise",
   types as "-t --type TYPE",
   columns as "-c --column NAME",
+  ids as "--id NAME",
   nulls as "--null TEXT",
   separator as "-s --separator"
 }
@@ -48,9 +51,14 @@ fn run(options: Options) {
   dialect = Dialect { separator: options.separator.byte, has_header: not options.no_header }
   input = Input.open(paths, dialect)
   selection = Selection(input.names, options.columns, options.nulls)
-  print(
-    report.write(Survey.of(input, selection), choice.candidates(options.types), options.promise)
-  )
+  tracking = options.tracking(input.names)
+  survey = Survey.of(input, selection, tracking)
+  print(report.write(survey, choice.candidates(options.types), options.promise))
+}
+
+fn Options.tracking(self, names: [Text]) -> List<Tracking> {
+  usual: Tracking = if @no_ids or not @ids.is_empty() { :off } else { :if_all_whole }
+  marks(names, @ids).map(is_named => if is_named { Tracking.on } else { usual })
 }
 
 fn complain(exit_code: u8, message: Str) -> u8 {

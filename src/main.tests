@@ -87,7 +87,10 @@ test "a reader that goes away ends the tool with 141" with scenarios {
 
 test "--type chooses the candidates, and the first named wins a tie" with scenarios {
   with_tool(() => {
-    expect printed("-t float32 -t int32 -t decimal64 -t decimal(3,1) -t float32", "x\n100\n")[5..]
+    expect printed(
+      "--no-ids -t float32 -t int32 -t decimal64 -t decimal(3,1) -t float32",
+      "x\n100\n",
+    )[5..]
       == [
         "float32 4 1 0 0 recommended",
         "int32 4 1 0 0 fits",
@@ -110,4 +113,19 @@ test "columns, nulls and the dialect can be chosen" with scenarios {
     )[2..4] == ["2: use int8", "values: 1, missing: 2"]
     expect run_command("-c cost orders.csv") == refusal(2, "there's no column named cost")
   })
+}
+
+test "whole numbers are identifiers, unless the user says which columns are" with scenarios {
+  with_tool(() => {
+    input = "id,time\n2049,2048\n2048,2048.5\n2049,1\n"
+    id = "in float16: 2 merge into 1, as 2048 (line 3) and 2049 (line 2) both become 2048"
+    time = "in float16: 2 merge into 1, as 2048 (line 2) and 2048.5 (line 3) both become 2048"
+    expect merge_lines("-t float", input) == [id]
+    expect merge_lines("-t float --id time", input) == [time]
+    expect merge_lines("-t float --no-ids", input).is_empty()
+  })
+}
+
+fn merge_lines(arguments: Str, input: Str) -> List<Text> {
+  printed(arguments, input).filter(line => line.contains("merge"))
 }

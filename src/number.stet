@@ -1,4 +1,5 @@
 // A number in whichever form suits its length.
+import ./binary { Binary }
 import ./digits { Digits }
 import ./shapes { Shape }
 import ./word { Word }
@@ -32,6 +33,14 @@ pub fn Number.to_digits(self) -> Digits {
   match self {
     :word(short) => short.to_digits()
     :long(long) => long
+  }
+}
+
+// Returns whether it's negative, and its magnitude, or none if it's zero.
+pub inline fn Number.to_binary(self) -> (Bool, Binary)? {
+  match self {
+    :word(short) => if short.digits == 0 { none } else { (short.negative, short.to_binary()) }
+    :long(long) => (long.negative, Binary.of(long))
   }
 }
 

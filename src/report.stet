@@ -2,8 +2,10 @@
 import printf
 import unicode
 import ./choice { Assessment, Candidate, Promise }
-import ./digits { Digits }
+import ./identifiers { Identifier, Identifiers }
 import ./input { Source }
+import ./merges { Merges }
+import ./number { Number }
 import ./shapes { Verdict }
 import ./storage { Storage }
 import ./survey { Column, Survey }
@@ -42,6 +44,22 @@ fn section(
 
   assessments = choice.assess(groups, candidates, promise)
   best = choice.recommend(assessments)
+  heading = best.map(storage => "use {storage}") else "no candidate fits"
+  var lines: List<Text> = [heading, census]
+  if column.first_padded is some(cell) {
+    lines.push("{cite(cell, sources)} has leading zeros, which no numeric type keeps")
+  }
+
+  lines.append(type_table(groups, assessments, sources))
+  if column.identifiers is some(seen) and seen.count() > 0 {
+    lines.append(merge_lines(seen, groups, assessments.map(it => it.storage), sources))
+  }
+
+  lines
+}
+
+fn type_table(groups: [Group], assessments: [Assessment], sources: [Source]) -> List<Text> {
+  best = choice.recommend(assessments)
   var cells: List<List<Text>> = [["type", "bytes", "exact", "prints back", "damaged", "result"]]
   for assessment in assessments {
     storage = assessment.storage
@@ -55,11 +73,45 @@ fn section(
     ])
   }
 
-  heading = best.map(storage => "use {storage}") else "no candidate fits"
-  var lines: List<Text> = [heading, census]
   layout = unicode.format_table(cells, [:left, :right, :right, :right, :right])
-  for line in layout.lines() { lines.push(line) }
-  lines
+  layout.lines().map(line => "{line}")
+}
+
+// Types that have the same story share a line.
+fn merge_lines(
+  seen: Identifiers,
+  groups: [Group],
+  types: [Storage],
+  sources: [Source],
+) -> List<Text> {
+  var types_by_story = Map<Text, List<Text>>()
+  for at, summary in merges.summarize(seen, groups, types) {
+    merged = summary else continue
+    types_by_story.get_or_insert(merge_story(merged, types[at], sources), []).push("{types[at]}")
+  }
+
+  heading = "different identifiers: {seen.count().with_commas()}"
+  if types_by_story.is_empty() {
+    return ["{heading}, and no candidate merges any that it can store"]
+  }
+
+  [heading] + types_by_story.map((story, names) => "  in {names.join(", ")}: {story}")
+}
+
+fn merge_story(merged: Merges, storage: Storage, sources: [Source]) -> Text {
+  (first, second) = merged.example
+  stored = storage.store(first.value) else panic("only what's stored can merge")
+  pair = "{cite_identifier(first, sources)} and {cite_identifier(second, sources)}"
+  totals = "{merged.count.with_commas()} merge into {merged.values.with_commas()}"
+  "{totals}, as {pair} both become {shortened("{stored.value}")}"
+}
+
+fn cite_identifier(identifier: Identifier, sources: [Source]) -> Text {
+  "{shortened("{identifier}")} ({locate(identifier.line, sources)})"
+}
+
+fn cite(cell: Cell, sources: [Source]) -> Text {
+  "{locate(cell.line, sources)}: {shortened(cell.text.utf8_lossy())}"
 }
 
 fn count(groups: [Group], storage: Storage, verdicts: [Verdict]) -> Text {
@@ -71,20 +123,20 @@ fn count(groups: [Group], storage: Storage, verdicts: [Verdict]) -> Text {
 fn outcome(assessment: Assessment, best: Storage?, sources: [Source]) -> Text {
   cell = assessment.breach
     else return if best == assessment.storage { "recommended" } else { "fits" }
-  number = Digits.parse(cell.text) else return not_a_number(cell, sources)
-  "{locate(cell.line, sources)}: {shortened(cell.text.utf8_lossy())} {fate(assessment.storage, number)}"
+  number = Number.parse(cell.text) else return not_a_number(cell, sources)
+  "{cite(cell, sources)} {fate(assessment.storage, number)}"
 }
 
 fn not_a_number(cell: Cell, sources: [Source]) -> Text {
   "{locate(cell.line, sources)}: \"{shortened(cell.text.utf8_lossy())}\" isn't a number"
 }
 
-fn fate(storage: Storage, number: Digits) -> Text {
+fn fate(storage: Storage, number: Number) -> Text {
   stored = storage.store(number) else return "is out of range"
   (value, printed) = (shortened("{stored.value}"), shortened("{stored.printed}"))
-  if stored.value == number {
+  if stored.value == number.to_digits() {
     "is held exactly, but prints as {printed}"
-  } else if stored.printed == number {
+  } else if stored.printed == number.to_digits() {
     "prints back, but is held as {value}"
   } else {
     "comes back as {printed}"

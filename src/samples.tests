@@ -40,3 +40,12 @@ pub fn numbers(seed: u64, count: Size) -> List<Text> {
   var rng = random.new(seed)
   List.filled_by(count, _ => any_number(edit rng))
 }
+
+// Unpadded numbers that differ only in their last two digits.
+pub fn neighbors(seed: u64, count: Size) -> List<Text> {
+  var rng = random.new(seed)
+  length = rng.below(24)
+  stem = "{["", "-"][rng.below(2)]}{1 + rng.below(9)}{any_digits(edit rng, length)}"
+  exponent = rng.below(2) * (rng.below(40) - 32)
+  List.filled_by(count, _ => "{stem}{rng.below(100).zero_pad(2)}e{exponent}")
+}

@@ -1,7 +1,7 @@
 // The types that a column can be stored in, and what each does to a value.
-import ./binary { Binary }
 import ./digits { Digits }
-import ./floats { Format }
+import ./floats { Float, Format }
+import ./number { Number }
 import ./shapes { Shape, Verdict }
 
 pub table IntegerType | bytes: Int | is_signed: Bool {
@@ -24,7 +24,10 @@ pub data DecimalType { precision: Precision, scale: Int } where 0 <= scale <= pr
 
 pub type Storage = integer(IntegerType) | decimal(DecimalType) | float(Format)
 
-// What a value becomes.
+// What a type holds. Two values become equal just if their slots are.
+pub type Slot = exactly(Number) | float(Format, negative: Bool, Float)
+
+// A slot, written in decimal.
 pub data Stored { value: Digits, printed: Digits }
 
 pub Storage is Shown {
@@ -85,23 +88,40 @@ pub fn DecimalType.holds(self, shape: Shape) -> Bool {
   shape.places <= @scale and shape.whole_digits <= @precision - @scale
 }
 
+// Whether a value of this shape might come back as another number.
+pub fn Storage.may_round(self, shape: Shape) -> Bool {
+  match self {
+    :float(format) => shape.as_float(format) is :misprinted | :damaged
+    :integer(_) => shape.places > 0
+    :decimal(decimal) => shape.places > decimal.scale
+  }
+}
+
 // Returns none if the number is out of range, once it's rounded.
-pub fn Storage.store(self, number: Digits) -> Stored? {
+pub fn Storage.slot(self, number: Number) -> Slot? {
   value = match self {
-    :float(format) => return store_float(format, number)
+    :float(format) => return float_slot(format, number)
     :integer(_) => number.rounded(0)
     :decimal(decimal) => number.rounded(decimal.scale)
   }
 
-  if @verdict(Shape.of_digits(value)) is :damaged { return none }
-  Stored { value, printed: value }
+  if @verdict(value.shape()) is :damaged { none } else { :exactly(value) }
 }
 
-fn store_float(format: Format, number: Digits) -> Stored? {
-  if number.is_zero() { return Stored { value: number, printed: number } }
-  nearest = try format.round(Binary.of(number))
-  Stored {
-    value: nearest.float.to_digits().with_sign(number.negative),
-    printed: format.printed(nearest.float).with_sign(number.negative),
+fn float_slot(format: Format, number: Number) -> Slot? {
+  (negative, magnitude) = number.to_binary() else return :exactly(number)
+  float = (try format.round(magnitude)).float
+
+  // A float has two zeros, which are equal.
+  if float.mantissa == 0 { :exactly(Number.from_int(0)) } else { :float(format, negative, float) }
+}
+
+pub fn Storage.store(self, number: Number) -> Stored? {
+  match try @slot(number) {
+    :exactly(value) => Stored { value: value.to_digits(), printed: value.to_digits() }
+    :float(format, negative, float) => Stored {
+      value: float.to_digits().with_sign(negative),
+      printed: format.printed(float).with_sign(negative),
+    }
   }
 }

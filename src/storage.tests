@@ -1,14 +1,15 @@
 import ./model { value_of }
 import ./samples
+import ./binary
 
 const money = Storage.decimal(DecimalType { precision: 5, scale: 2 })
 
-fn parsed(text: Str) -> Digits { Digits.parse(text) else panic("not a number") }
+fn parsed(text: Str) -> Number { Number.parse(text) else panic("not a number") }
 
 fn outcome(storage: Storage, text: Str) -> (Verdict, Text) {
   number = parsed(text)
   stored = storage.store(number).map(it => "{it.value}") else "out of range"
-  (storage.verdict(Shape.of_digits(number)), stored)
+  (storage.verdict(number.shape()), stored)
 }
 
 test outcome {
@@ -40,7 +41,7 @@ test "every type's verdict and stored value agree with the model" (
 
   for text in samples.numbers(seed, 5) {
     (number, value) = (parsed(text), value_of(text))
-    shape = Shape.of_digits(number)
+    shape = number.shape()
     for storage in types {
       (name, verdict) = ("{storage}", storage.verdict(shape))
       expect (verdict is :exact | :misprinted) == model.is_exact(name, value)

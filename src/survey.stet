@@ -1,26 +1,34 @@
 // Tallies every column, a batch of rows at a time, on all cores.
 import cores
+import ./identifiers { Identifier, Identifiers, leading_zeros }
 import ./input { Batch, Input, Source }
 import ./number { Number }
 import ./selection { Selection }
-import ./tally { Tally }
+import ./tally { Cell, Tally }
 
 // It has the wanted columns, each with its name.
 pub data Survey { columns: List<(Text, Column)>, sources: List<Source> }
 
-pub data Column { tally: Tally = Tally(), missing: Int = 0 }
+// When a column's values count as identifiers.
+pub type Tracking = off | if_all_whole | on
 
-pub fn Survey.of(take input: Input, selection: Selection) -> Survey {
-  width = input.names.size
+pub data Column {
+  tracking: Tracking,
+  identifiers: Identifiers?,
+  tally: Tally = Tally(),
+  missing: Int = 0,
+  first_padded: Cell? = none,  // The first number that has leading zeros.
+}
+
+pub fn Survey.of(take input: Input, selection: Selection, tracking: [Tracking]) -> Survey {
+  empty = tracking.map(Column.new)
   (columns, finished) = cores.fold_stream(
     input,
     Input.next,
     :in_order,
-    List.filled(width, Column {}),
-    batch => survey_batch(batch, selection),
-    (edit columns, take later) => {
-      for at, column in take later { columns[at].append(column) }
-    },
+    empty,
+    batch => survey_batch(batch, selection, empty),
+    (edit columns, take later) => columns.parallel_each((at, edit it) => it.append(later[at])),
   )
 
   var wanted = List<(Text, Column)>()
@@ -28,11 +36,11 @@ pub fn Survey.of(take input: Input, selection: Selection) -> Survey {
     if selection.is_wanted[at] { wanted.push((finished.names[at], column)) }
   }
 
+  wanted.parallel_each((_, edit named) => named.1.finish())
   Survey { columns: wanted, sources: finished.sources }
 }
 
-fn survey_batch(batch: Batch, selection: Selection) -> List<Column> {
-  var columns = selection.is_wanted.map(_ => Column {})
+fn survey_batch(batch: Batch, selection: Selection, take columns: List<Column>) -> List<Column> {
   batch.each_cell((line, at, cell) => {
     if not selection.is_wanted[at] { return }
     text = cell.trim()
@@ -42,11 +50,38 @@ fn survey_batch(batch: Batch, selection: Selection) -> List<Column> {
   columns
 }
 
-fn Column.add(edit self, line: Int, text: [u8]) {
-  @tally.add(Number.parse(text)?.shape(), line, text)
+fn Column.new(tracking: Tracking) -> Column {
+  Column { tracking, identifiers: if tracking is :off { none } else { Identifiers() } }
 }
 
-fn Column.append(edit self, take later: Column) {
+fn Column.add(edit self, line: Int, text: [u8]) {
+  value = Number.parse(text) else {
+    @tally.add(none, line, text)
+    return
+  }
+
+  (shape, zeros) = (value.shape(), leading_zeros(text))
+  @tally.add(shape, line, text)
+  if zeros > 0 and @first_padded is none { @first_padded = Cell { line, text } }
+  edit seen = @identifiers else return
+  if shape.places > 0 and @tracking is :if_all_whole {
+    @identifiers = none
+  } else {
+    seen.add(Identifier { value, zeros, line })
+  }
+}
+
+fn Column.append(edit self, later: Column) {
   @missing += later.missing
   @tally.append(later.tally)
+  if @first_padded is none { @first_padded = later.first_padded }
+  if edit @identifiers is some(seen) and later.identifiers is some(more) {
+    seen.append(more)
+  } else {
+    @identifiers = none
+  }
+}
+
+fn Column.finish(edit self) {
+  if edit @identifiers is some(seen) { seen.sort() }
 }
