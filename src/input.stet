@@ -12,8 +12,14 @@ pub data BadInput { message: Text }
 // Lines are numbered on from one file to the next, so that one number says where a cell is.
 pub data Source { name: Text, lines_before: Int }
 
+// Returns the name of the file that has this line, and the line's number there.
+pub fn locate(sources: [Source], line: Int) -> (Str, Int) {
+  source = sources.last_where(it => it.lines_before < line) else panic("lines count from 1")
+  (source.name, line - source.lines_before)
+}
+
 // Whole rows from one file.
-pub type Batch { source: Source, block: Block, width: Int }
+pub type Batch { pub readonly source: Source, block: Block, width: Int }
 
 // Passes each cell's line, column and text to `visit`.
 pub inline fn Batch.each_cell(self, visit: fn(Int, Int, [u8])) {

@@ -3,9 +3,12 @@ import io
 import system
 import ./choice { Candidates, Promise }
 import ./input { BadInput, Dialect, Input }
+import ./listings
+import ./output { OutputLost, print }
 import ./report
 import ./rows { Separator }
 import ./selection { Selection, UnknownColumn, marks }
+import ./storage { Storage }
 import ./survey { Survey, Tracking }
 
 // Recommends the smallest numeric type for each column of a CSV file, and shows what the others
@@ -14,18 +17,24 @@ data Options {
   files: List<cli.FileOrDash>,  // files with the same columns, or else standard input
   promise: Promise = :exact,  // whether values must be held exactly, or just print back
   types: List<Candidates>,  // try only these: int, uint, decimal, float, int32, decimal(12,2)...
+  changes: Storage?,  // list every value that this type changes, in place of the report
+  merges: Storage?,  // list every set of values that this type makes equal
   columns: List<Text>,  // judge only these columns
   ids: List<Text>,  // look for merges in these columns, and not in all of whole numbers
   no_ids: Bool,  // don't look for merges, so that memory doesn't grow
   nulls: List<Text>,  // treat this text as a missing value, like an empty cell
   separator: SeparatorName = :comma,  // what's between the cells
   no_header: Bool,  // the first row is data, and the columns are named 1, 2, 3...
-} where not no_ids or ids.is_empty(), "--id and --no-ids can't be used together"
+}
+  where changes is none or merges is none, "--changes and --merges can't be used together",
+    not no_ids or (ids.is_empty() and merges is none), "--no-ids rules out --id and --merges"
 
 Options is cli.Cli {
   files as "FILE",
   promise as "-p --promise",
   types as "-t --type TYPE",
+  changes as "--changes TYPE",
+  merges as "--merges TYPE",
   columns as "-c --column NAME",
   ids as "--id NAME",
   nulls as "--null TEXT",
@@ -39,12 +48,6 @@ table SeparatorName | byte: Separator {
   pipe              | '|'
 }
 
-type OutputLost { cause: io.Error }
-
-fn print(text: Str) {
-  io.write_stdout(text) catch cause { fail OutputLost { cause } }
-}
-
 fn run(options: Options) {
   var paths = options.files.map(file => file.path())
   if paths.is_empty() { paths.push(none) }
@@ -52,12 +55,22 @@ fn run(options: Options) {
   input = Input.open(paths, dialect)
   selection = Selection(input.names, options.columns, options.nulls)
   tracking = options.tracking(input.names)
+  if options.changes is some(storage) { return listings.print_changes(input, selection, storage) }
+
   survey = Survey.of(input, selection, tracking)
+  if options.merges is some(storage) { return listings.print_merges(survey, storage) }
   print(report.write(survey, choice.candidates(options.types), options.promise))
 }
 
 fn Options.tracking(self, names: [Text]) -> List<Tracking> {
-  usual: Tracking = if @no_ids or not @ids.is_empty() { :off } else { :if_all_whole }
+  usual: Tracking = if @no_ids or not @ids.is_empty() {
+    :off
+  } else if @merges is not none {
+    :on
+  } else {
+    :if_all_whole
+  }
+
   marks(names, @ids).map(is_named => if is_named { Tracking.on } else { usual })
 }
 

@@ -1,6 +1,7 @@
 // Finds the identifiers that a type makes equal. Rounding never reverses an order, so those are
 // neighbors once they're sorted.
 import parallel
+import ./digits { Digits }
 import ./identifiers { Identifier, Identifiers }
 import ./storage { Slot, Storage }
 import ./tally { Group }
@@ -27,6 +28,11 @@ pub fn each_merged<E>(column: Identifiers, storage: Storage, visit: fn(Int, Iden
 
     visit(sets, identifier)
   })
+}
+
+// Returns what a merged identifier becomes.
+pub fn merged_value(identifier: Identifier, storage: Storage) -> Digits {
+  storage.store(identifier.value)?.value else panic("only what's stored can merge")
 }
 
 // Says what each of the types merges in a column with this tally.

@@ -3,7 +3,7 @@ import printf
 import unicode
 import ./choice { Assessment, Candidate, Promise }
 import ./identifiers { Identifier, Identifiers }
-import ./input { Source }
+import ./input { Source, locate }
 import ./merges { Merges }
 import ./number { Number }
 import ./shapes { Verdict }
@@ -100,18 +100,17 @@ fn merge_lines(
 
 fn merge_story(merged: Merges, storage: Storage, sources: [Source]) -> Text {
   (first, second) = merged.example
-  stored = storage.store(first.value) else panic("only what's stored can merge")
   pair = "{cite_identifier(first, sources)} and {cite_identifier(second, sources)}"
   totals = "{merged.count.with_commas()} merge into {merged.values.with_commas()}"
-  "{totals}, as {pair} both become {shortened("{stored.value}")}"
+  "{totals}, as {pair} both become {shortened("{merges.merged_value(first, storage)}")}"
 }
 
 fn cite_identifier(identifier: Identifier, sources: [Source]) -> Text {
-  "{shortened("{identifier}")} ({locate(identifier.line, sources)})"
+  "{shortened("{identifier}")} ({place(identifier.line, sources)})"
 }
 
 fn cite(cell: Cell, sources: [Source]) -> Text {
-  "{locate(cell.line, sources)}: {shortened(cell.text.utf8_lossy())}"
+  "{place(cell.line, sources)}: {shortened(cell.text.utf8_lossy())}"
 }
 
 fn count(groups: [Group], storage: Storage, verdicts: [Verdict]) -> Text {
@@ -128,7 +127,7 @@ fn outcome(assessment: Assessment, best: Storage?, sources: [Source]) -> Text {
 }
 
 fn not_a_number(cell: Cell, sources: [Source]) -> Text {
-  "{locate(cell.line, sources)}: \"{shortened(cell.text.utf8_lossy())}\" isn't a number"
+  "{place(cell.line, sources)}: \"{shortened(cell.text.utf8_lossy())}\" isn't a number"
 }
 
 fn fate(storage: Storage, number: Number) -> Text {
@@ -143,10 +142,10 @@ fn fate(storage: Storage, number: Number) -> Text {
   }
 }
 
-fn locate(line: Int, sources: [Source]) -> Text {
+fn place(line: Int, sources: [Source]) -> Text {
   if sources.size == 1 { return "line {line}" }
-  source = sources.last_where(it => it.lines_before < line) else panic("lines count from 1")
-  "{printf.replace_control_chars(source.name)}:{line - source.lines_before}"
+  (file, line_in_file) = locate(sources, line)
+  "{printf.replace_control_chars(file)}:{line_in_file}"
 }
 
 fn shortened(text: Str) -> Text {

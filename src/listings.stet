@@ -1,0 +1,68 @@
+// Lists, as CSV, every value that one type would change or merge.
+import cores
+import csv
+import ./input { Batch, Input, locate }
+import ./merges
+import ./number { Number }
+import ./output { print }
+import ./selection { Selection }
+import ./storage { Storage }
+import ./survey { Survey }
+
+const flush_bytes = 1 << 16
+
+pub fn print_changes(take input: Input, selection: Selection, storage: Storage) {
+  print("column,file,line,value,verdict,held_as,prints_as\n")
+  names = input.names
+  _ = cores.fold_stream(
+    input,
+    Input.next,
+    :in_order,
+    (),
+    batch => changes_in(batch, names, selection, storage),
+    (edit _, take rows) => print(rows),
+  )
+}
+
+fn changes_in(batch: Batch, names: [Text], selection: Selection, storage: Storage) -> Text {
+  var rows = ""
+  batch.each_cell((line, at, cell) => {
+    text = cell.trim()
+    if not selection.is_wanted[at] or selection.is_missing(text) { return }
+    (verdict, held, printed) = change(storage, text) else return
+    (file, line_in_file) = (batch.source.name, "{line - batch.source.lines_before}")
+    add_row(edit rows, [names[at], file, line_in_file, text.utf8_lossy(), verdict, held, printed])
+  })
+
+  rows
+}
+
+// Returns the verdict, what's held and what that prints as, or none if the value doesn't change.
+fn change(storage: Storage, text: [u8]) -> (Text, Text, Text)? {
+  number = Number.parse(text) else return ("not_a_number", "", "")
+  verdict = storage.verdict(number.shape())
+  if verdict is :exact { return none }
+  stored = storage.store(number) else return ("out_of_range", "", "")
+  (verdict.name, "{stored.value}", "{stored.printed}")
+}
+
+pub fn print_merges(survey: Survey, storage: Storage) {
+  var rows = "column,file,line,value,set,held_as\n"
+  for (name, column) in survey.columns {
+    seen = column.identifiers else continue
+    var last_set = 0, held = ""
+    merges.each_merged(seen, storage, (set, identifier) => {
+      if set != last_set {
+        (last_set, held) = (set, "{merges.merged_value(identifier, storage)}")
+      }
+
+      (file, line) = locate(survey.sources, identifier.line)
+      add_row(edit rows, [name, file, "{line}", "{identifier}", "{set}", held])
+      if rows.size >= flush_bytes { print(replace(edit rows, "")) }
+    })
+  }
+
+  print(rows)
+}
+
+fn add_row(edit rows: Text, cells: [Text]) { csv.add_exact_row(edit rows, cells, ',', :lf) }
