@@ -31,6 +31,8 @@ pub fn Digits.new(negative: Bool, take digits: List<Digit>, point: Int) -> Digit
 pub fn Digits.parse(text: [u8]) -> Digits? {
   negative = text.first() == '-'
   unsigned = if negative or text.first() == '+' { text[1..] } else { text }
+  if unsigned.first() is not some('0'..='9' | '.') { return none }  // This makes words cheap.
+
   (mantissa, exponent_text) = unsigned.cut_in(ascii_set("eE"))
   exponent = if exponent_text is some(written) { try written.to_int() } else { 0 }
   if not (-max_exponent <= exponent <= max_exponent) { return none }

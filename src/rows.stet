@@ -77,11 +77,25 @@ inline fn Cursor.read_row(edit self, visit: fn(Int, [u8])) -> Int {
 
 inline fn end_of_unquoted(bytes: [u8], start: Size, separator: u8) -> Size {
   var at = start
+  while at + 8 <= bytes.size {
+    eight = bytes.load_le64(at)
+    found = first_match(eight, separator) | first_match(eight, '\n') | first_match(eight, '\r')
+    if found != 0 { return at + found.trailing_zeros() / 8 }
+    at += 8
+  }
+
   while at < bytes.size and bytes[at] != separator and bytes[at] != '\n' and bytes[at] != '\r' {
     at += 1
   }
 
   at
+}
+
+// The result's lowest 1 is in the first of the eight bytes that matches. It's 0 if none does.
+inline fn first_match(eight: u64, byte: u8) -> u64 {
+  ones: u64 = 0x0101_0101_0101_0101
+  differences = eight ^ (ones * byte)
+  (differences -% ones) & ~differences & (ones * 0x80)
 }
 
 // Moves past the quoted cell that begins here, and returns whether it has a doubled quote.

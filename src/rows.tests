@@ -37,6 +37,8 @@ test "malformed input is refused, with its line" {
 }
 
 table Piece       | text: Str {
+  digits          | "1234567"
+  accent          | "\u{10a}"
   digit           | "1"
   quote           | "\""
   comma           | ","

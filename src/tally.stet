@@ -6,12 +6,12 @@ pub data Cell { line: Int, text: List<u8> }
 // The shape is none for cells that aren't numbers.
 pub data Group { shape: Shape?, count: Int, first: Cell }
 
-pub type Tally { by_shape: Map<Shape?, Group> = Map() }
+pub type Tally { by_shape: Map<Int, Group> = Map() }
 
 pub fn Tally.new() -> Tally { Tally {} }
 
-pub fn Tally.add(edit self, shape: Shape?, line: Int, text: [u8]) {
-  edit group = @by_shape.get_or_insert_by(shape, () => {
+pub inline fn Tally.add(edit self, shape: Shape?, line: Int, text: [u8]) {
+  edit group = @by_shape.get_or_insert_by(key_of(shape), () => {
     Group { shape, count: 0, first: Cell { line, text } }
   })
 
@@ -20,10 +20,22 @@ pub fn Tally.add(edit self, shape: Shape?, line: Int, text: [u8]) {
 
 // Adds the tally of the cells that come next.
 pub fn Tally.append(edit self, later: Tally) {
-  for shape, group in later.by_shape {
-    @by_shape.get_or_insert_by(shape, () => Group { ..group, count: 0 }).count += group.count
+  for key, group in later.by_shape {
+    @by_shape.get_or_insert_by(key, () => Group { ..group, count: 0 }).count += group.count
   }
 }
 
 // The groups are in the order of their first cells.
 pub fn Tally.groups(self) -> List<Group> { @by_shape.values() }
+
+// A number hashes several times as fast as a record does.
+inline fn key_of(cell_shape: Shape?) -> Int {
+  shape = cell_shape else return -1
+  floats = 16 * Int(shape.as_floats[0]) + 4 * Int(shape.as_floats[1]) + Int(shape.as_floats[2])
+  counts = 65_536 * Int(shape.bits) + 256 * Int(shape.whole_digits) + Int(shape.places)
+  128 * counts + 64 * Int(shape.negative) + floats
+}
+
+pub proof fn shapes_have_different_keys(a: Shape?, b: Shape?) {
+  claim (key_of(a) == key_of(b)) == (a == b)
+}
