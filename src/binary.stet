@@ -49,3 +49,19 @@ pub fn to_digits(mantissa: u64, exponent: Int) -> Digits {
   point = decimal.size + min(exponent, 0)
   Digits(false, decimal, point)
 }
+
+// Like `to_digits`, but after the first 20 or so digits, it may have just a 1 in place of the rest.
+// That compares with any shorter number as they would, and a tiny float has hundreds of digits.
+pub fn to_leading_digits(mantissa: u64, exponent: Int) -> Digits {
+  // A bit is worth just under 0.302 digits.
+  places = 22 - (mantissa.bit_width() + exponent) * 302 / 1000
+  if exponent >= 0 or places >= -exponent { return to_digits(mantissa, exponent) }
+
+  var scaled = Natural(mantissa)
+  scaled.multiply_by_fives(places)
+  has_more = scaled.divide_by_twos(-exponent - places)
+  var decimal = scaled.into_digits()
+  point = decimal.size - places
+  if has_more { decimal.push(1) }
+  Digits(false, decimal, point)
+}

@@ -54,22 +54,22 @@ pub fn Format.has_near_neighbor(self, float: Float) -> Bool {
 // Returns what the float prints as: the shortest decimal that reads back as it. Of two such, that's
 // the nearer, and of two that are as near, the even one.
 pub fn Format.printed(self, float: Float) -> Digits {
-  exact = float.to_digits()
-  if exact.is_zero() { return exact }
+  value = binary.to_leading_digits(float.mantissa, float.exponent)
+  if value.is_zero() { return value }
 
   // The numbers that round to this float reach halfway to each neighbor.
   quarters_down: u64 = if @has_near_neighbor(float) { 1 } else { 2 }
-  low = binary.to_digits(4 * float.mantissa - quarters_down, float.exponent - 2)
-  high = binary.to_digits(4 * float.mantissa + 2, float.exponent - 2)
+  low = binary.to_leading_digits(4 * float.mantissa - quarters_down, float.exponent - 2)
+  high = binary.to_leading_digits(4 * float.mantissa + 2, float.exponent - 2)
   wins_ties = float.mantissa % 2 == 0
 
-  for count in 1..exact.digits.size {
-    (down, up) = (exact.truncated(count), exact.raised(count))
+  for count in 1..value.digits.size {
+    (down, up) = (value.truncated(count), value.raised(count))
     down_reads_back = low.is_below(down) or (wins_ties and low == down)
     up_reads_back = up.is_below(high) or (wins_ties and up == high)
     if down_reads_back and up_reads_back {
-      is_tie = exact.digits[count..] == [5]
-      goes_up = if is_tie { exact.digits[count - 1] % 2 == 1 } else { exact.digits[count] >= 5 }
+      is_tie = value.digits[count..] == [5]
+      goes_up = if is_tie { value.digits[count - 1] % 2 == 1 } else { value.digits[count] >= 5 }
       return if goes_up { up } else { down }
     }
 
@@ -77,5 +77,5 @@ pub fn Format.printed(self, float: Float) -> Digits {
     if up_reads_back { return up }
   }
 
-  exact
+  value  // It's short, so these are all of its digits.
 }

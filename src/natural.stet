@@ -33,16 +33,20 @@ pub fn Natural.from_digits(decimal: [Digit]) -> Natural {
 
 // The result may begin with zeros.
 pub fn Natural.into_digits(take self) -> List<Digit> {
-  var decimal = List<Digit>()
+  // A digit takes more than three bits.
+  var decimal = List<Digit>.filled(@bit_width().ceil_div(3), 0)
+  var end = decimal.size
   while not @words.is_empty() {
-    var group = @divide(powers_of_ten[word_digits])
-    for _ in 0..word_digits {
-      decimal.push(u8(group % 10))
+    var group = @divide(powers_of_ten[word_digits]), at = end
+    while group > 0 {
+      at -= 1
+      decimal[at] = u8(group % 10)
       group /= 10
     }
+
+    end -= word_digits
   }
 
-  decimal.reverse()
   decimal
 }
 
@@ -71,6 +75,14 @@ pub fn Natural.multiply_by_fives(edit self, count: Size) {
   for done in 0..count by word_fives {
     @multiply_add(powers_of_five[min(count - done, word_fives)], 0)
   }
+}
+
+// Rounds down, and returns whether there was a remainder.
+pub fn Natural.divide_by_twos(edit self, count: Size) -> Bool {
+  dropped = min(count / 64, @words.size)
+  has_remainder = @words[..dropped].any(word => word != 0)
+  @words.remove_range(0, dropped)
+  @divide(u64(1) << (count % 64)) != 0 or has_remainder
 }
 
 // Rounds down, and returns whether there was a remainder.

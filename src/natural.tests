@@ -12,6 +12,10 @@ test "multiplying and dividing agree with the library" (words: List<u64>, count:
   doubled.multiply_by_twos(count)
   expect doubled.model() == start.model().shl(count)
 
+  var halved = copy start
+  expect halved.divide_by_twos(count) == not start.model().low_bits(count).is_zero()
+  expect halved.model() == start.model().shr(count)
+
   product.multiply_by_fives(count)
   expect product.model() == start.model().mul(power)
   expect not product.divide_by_fives(count) and product == start
