@@ -1,0 +1,50 @@
+#!/usr/bin/env python3
+"""Runs the built program on many rows, on a huge value and on many columns."""
+import os
+import subprocess
+
+
+def run(text, *arguments, cores=4):
+    ran = subprocess.run(
+        [os.environ["PROGRAM"], *arguments], env={**os.environ, "STET_CORES": str(cores)},
+        input=text, stdout=subprocess.PIPE, text=True, check=True,
+    )
+    return [" ".join(line.split()) for line in ran.stdout.splitlines()]
+
+
+def expect(lines, *wanted):
+    for line in wanted:
+        assert line in lines, "\n".join([f"expected: {line}", *lines])
+
+
+# These make dozens of batches. Each row takes two lines, so row n begins on line 2n + 2.
+count = 2_000_000
+rows = "id,note,size\n" + "".join(f'{16_000_000 + n},"a\n,b",{n % 100}\n' for n in range(count))
+rows += "16777217,,0.001"
+report = run(rows)
+expect(
+    report,
+    "id: use int32",
+    "float32 4 1,388,608 0 611,393 line 1554436: 16777217 comes back as 16777216",
+    "different identifiers: 2,000,000",
+    "in float32: 917,087 merge into 305,696, as 16777216 (line 1554434) and 16777217"
+    " (line 1554436) both become 16777216",
+    "size: use decimal(9,3)",
+    "int8 1 2,000,000 0 1 line 4000002: 0.001 comes back as 0",
+)
+assert sum(line.startswith("different identifiers") for line in report) == 1
+assert run(rows, cores=1) == report
+
+changed = [int(line.split(",")[2]) for line in run(rows, "--changes", "float32", "-c", "id")[1:]]
+assert changed == [2 * n + 2 for n in range(777_217, count, 2)] + [2 * count + 2]
+
+zeros = "0" * 20_000_000
+expect(
+    run(f"same,differs\n1,1\n1.{zeros},1.{zeros}1\n", "--id", "differs"),
+    "same: use int8",
+    "differs: no candidate fits",
+    "different identifiers: 2",
+)
+
+row = ",".join(str(n) for n in range(1, 5001)) + "\n"
+expect(run(row * 200, "--no-header"), "255: use uint8", "5000: use int16")
