@@ -1,6 +1,6 @@
 // Chooses a column's type from its tally.
 import ./floats { Format }
-import ./shapes { Verdict }
+import ./shapes { Shape, Verdict }
 import ./storage { DecimalType, IntegerType, Precision, Storage, decimal_bytes }
 import ./tally { Cell, Group }
 
@@ -59,19 +59,69 @@ pub fn verdict_on(storage: Storage, group: Group) -> Verdict {
   if group.shape is some(shape) { storage.verdict(shape) } else { :damaged }
 }
 
+spec fn fits(storage: Storage, groups: [Group], promise: Promise) -> Bool {
+  every group in groups { keeps(promise, verdict_on(storage, group)) }
+}
+
+// A type is rejected just if it doesn't fit, and then by a tallied cell that breaks it.
+spec fn is_justified(assessment: Assessment, groups: [Group], promise: Promise) -> Bool {
+  cell = assessment.breach else return fits(assessment.storage, groups, promise)
+  any group in groups {
+    group.first == cell and not keeps(promise, verdict_on(assessment.storage, group))
+  }
+}
+
 // Assesses the candidates, smallest first. Those of one size keep their order.
 pub fn assess(groups: [Group], candidates: [Candidate], promise: Promise) -> List<Assessment> {
+  claim every it in result { is_justified(it, groups, promise) }
+  claim every it in result {
+    any candidate in candidates { it.storage == candidate.resolve(groups) }
+  }
+
+  claim every candidate in candidates {
+    any it in result { it.storage == candidate.resolve(groups) }
+  }
+
+  claim every j in 0..result.size {
+    every i in 0..j { result[i].storage.bytes() <= result[j].storage.bytes() }
+  }
+
   var types = candidates.map(candidate => candidate.resolve(groups))
   types.sort_by_int(storage => storage.bytes())
-  types.map(storage => Assessment { storage, breach: first_breach(groups, storage, promise) })
+  types.map(storage => assess_type(groups, storage, promise))
 }
 
 pub fn recommend(assessments: [Assessment]) -> Storage? {
   assessments.first_where(assessment => assessment.breach is none)?.storage
 }
 
-fn first_breach(groups: [Group], storage: Storage, promise: Promise) -> Cell? {
-  groups.first_where(group => not keeps(promise, verdict_on(storage, group)))?.first
+pub proof fn recommends_the_smallest_fit(groups: [Group], offered: [Candidate], promise: Promise) {
+  claim if recommend(assess(groups, offered, promise)) is some(best) {
+    fits(best, groups, promise) and any candidate in offered { best == candidate.resolve(groups) }
+  }
+
+  claim every candidate in offered {
+    if fits(candidate.resolve(groups), groups, promise) {
+      recommend(assess(groups, offered, promise)) is some(best)
+        and best.bytes() <= candidate.resolve(groups).bytes()
+    }
+  }
+}
+
+// Whatever the promise is, nobody is told to use a type that damages a value or can't store a cell.
+pub proof fn never_recommends_damage(groups: [Group], offered: [Candidate], promise: Promise) {
+  claim if recommend(assess(groups, offered, promise)) is some(best) {
+    every group in groups {
+      group.shape is some(shape) and best.verdict(shape) is not :damaged
+    }
+  }
+}
+
+fn assess_type(groups: [Group], storage: Storage, promise: Promise) -> Assessment {
+  claim result.storage == storage and is_justified(result, groups, promise)
+
+  breach = groups.first_where(group => not keeps(promise, verdict_on(storage, group)))?.first
+  Assessment { storage, breach }
 }
 
 fn Candidate.resolve(self, groups: [Group]) -> Storage {
@@ -84,12 +134,30 @@ fn Candidate.resolve(self, groups: [Group]) -> Storage {
 // If no scale holds every value, this leaves room for the largest, so that values are rounded
 // before any is out of range.
 fn fit_decimal(groups: [Group], precision: Precision) -> DecimalType {
-  var whole_digits = u8(0), places = u8(0)
-  for group in groups {
-    shape = group.shape else continue
-    whole_digits = max(whole_digits, shape.whole_digits)
-    places = max(places, shape.places)
+  claim result.precision == precision
+  claim every other: DecimalType, promise: Promise {
+    if other.precision == precision and fits(:decimal(other), groups, promise) {
+      fits(:decimal(result), groups, promise)
+    }
   }
 
-  DecimalType { precision, scale: min(Int(places), max(precision - whole_digits, 0)) }
+  whole_digits = most(groups, shape => shape.whole_digits)
+  places = most(groups, shape => shape.places)
+  DecimalType { precision, scale: min(places, max(precision - whole_digits, 0)) }
+}
+
+inline fn most(groups: [Group], measure: pure fn(Shape) -> u8) -> Int {
+  claim every group in groups {
+    if group.shape is some(shape) { measure(shape) <= result }
+  }
+
+  claim result == 0
+    or any group in groups { group.shape is some(shape) and measure(shape) == result }
+
+  var largest = u8(0)
+  for group in groups {
+    if group.shape is some(shape) { largest = max(largest, measure(shape)) }
+  }
+
+  largest
 }

@@ -38,6 +38,11 @@ pub inline fn Format.round(self, number: Binary) -> Rounded? {
 inline fn drop_bits(word: u64, count: Int, is_cut: Bool) -> (u64, Bool) {
   require 2 <= count <= 64
 
+  // The bits that were cut count as a half, since they're between 0 and 1.
+  spec error = 2 * (word - result.0 * (1 << count)) + Int(is_cut)
+  claim error.abs() < 1 << count or (error.abs() == 1 << count and result.0 % 2 == 0)
+  claim result.1 == (error == 0)
+
   halves = word >> (count - 1)
   has_rest = is_cut | ((word <<% (65 - count)) != 0)
   kept = halves >> 1

@@ -10,6 +10,24 @@ pub const powers_of_five: List<u64> = List.filled_by(word_fives + 1, n => u64(5)
 // A whole number in base 2^64, with its lowest word first. Its highest word isn't 0.
 pub type Natural { words: List<u64> }
 
+spec fn value_of(words: [u64]) -> Int {
+  highest = words.last() else return 0
+  value_of(words[..words.size - 1]) + highest * weight(words.size - 1)
+}
+
+spec fn weight(position: Int) -> Int {
+  if position <= 0 { 1 } else { weight(position - 1) * (1 << 64) }
+}
+
+proof fn one_word_changes(before: [u64], after: [u64], at: Int) {
+  require 0 <= at < before.size, after.size == before.size
+  require every i in 0..before.size { i == at or after[i] == before[i] }
+  claim value_of(after) == value_of(before) + (after[at] - before[at]) * weight(at)
+
+  last = before.size - 1
+  if at < last { one_word_changes(before[..last], after[..last], at) }
+}
+
 pub fn Natural.new(word: u64) -> Natural {
   Natural { words: if word == 0 { [] } else { [word] } }
 }
@@ -96,18 +114,35 @@ pub fn Natural.divide_by_fives(edit self, count: Size) -> Bool {
 }
 
 fn Natural.multiply_add(edit self, factor: u64, addend: u64) {
+  claim value_of(@words) == value_of(old @words) * factor + addend
+
   var carry = addend
-  for edit word in @words { (carry, word) = multiply_words(word, factor, carry) }
+  for at in 0..@words.size {
+    invariant @words[at..] == (old @words)[at..]
+    invariant value_of(@words[..at]) + carry * weight(at)
+      == value_of((old @words)[..at]) * factor + addend
+
+    (carry, @words[at]) = multiply_words(@words[at], factor, carry)
+  }
+
   if carry != 0 { @words.push(carry) }
 }
 
 // Returns the remainder.
 fn Natural.divide(edit self, divisor: u64) -> u64 {
   require divisor > 0
+  claim value_of(@words) * divisor + result == value_of(old @words) and result < divisor
 
   var remainder = u64(0)
   for at in reverse 0..@words.size {
+    invariant remainder < divisor and @words[..at] == (old @words)[..at]
+    invariant (value_of(@words) - value_of(@words[..at])) * divisor + remainder * weight(at)
+      == value_of(old @words) - value_of(@words[..at])
+
+    spec before = @words
     (@words[at], remainder) = remainder.div_wide(@words[at], divisor)
+    proof one_word_changes(before, @words, at)
+    prove value_of(before[..at + 1]) == value_of(@words[..at]) + before[at] * weight(at)
   }
 
   if @words.last() == 0 { _ = @words.pop() }

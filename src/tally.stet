@@ -7,10 +7,19 @@ pub data Cell { line: Int, text: List<u8> }
 pub data Group { shape: Shape?, count: Int, first: Cell }
 
 pub type Tally { by_shape: Map<Int, Group> = Map() }
+  claim every key, group in @by_shape { key == key_of(group.shape) }
 
 pub fn Tally.new() -> Tally { Tally {} }
 
+spec fn Tally.first_with(self, shape: Shape?) -> Cell? { @by_shape.get(key_of(shape))?.first }
+
 pub inline fn Tally.add(edit self, shape: Shape?, line: Int, text: [u8]) {
+  // The cell's shape is remembered, no other is forgotten, and no cell is made up.
+  claim @first_with(shape) == ((old self).first_with(shape) else Cell { line, text })
+  claim every other: Shape? {
+    if other != shape { @first_with(other) == (old self).first_with(other) }
+  }
+
   edit group = @by_shape.get_or_insert_by(key_of(shape), () => {
     Group { shape, count: 0, first: Cell { line, text } }
   })
@@ -20,7 +29,17 @@ pub inline fn Tally.add(edit self, shape: Shape?, line: Int, text: [u8]) {
 
 // Adds the tally of the cells that come next.
 pub fn Tally.append(edit self, later: Tally) {
+  claim every shape: Shape? {
+    @first_with(shape) == ((old self).first_with(shape) else later.first_with(shape))
+  }
+
   for key, group in later.by_shape {
+    invariant every k: Int {
+      @by_shape.get(k)?.first
+        == ((old @by_shape).get(k)?.first
+          else if _rest.has(k) { none } else { later.by_shape.get(k)?.first })
+    }
+
     @by_shape.get_or_insert_by(key, () => Group { ..group, count: 0 }).count += group.count
   }
 }
