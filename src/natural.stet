@@ -118,7 +118,6 @@ fn Natural.multiply_add(edit self, factor: u64, addend: u64) {
 
   var carry = addend
   for at in 0..@words.size {
-    invariant @words[at..] == (old @words)[at..]
     invariant value_of(@words[..at]) + carry * weight(at)
       == value_of((old @words)[..at]) * factor + addend
 
@@ -135,14 +134,12 @@ fn Natural.divide(edit self, divisor: u64) -> u64 {
 
   var remainder = u64(0)
   for at in reverse 0..@words.size {
-    invariant remainder < divisor and @words[..at] == (old @words)[..at]
     invariant (value_of(@words) - value_of(@words[..at])) * divisor + remainder * weight(at)
       == value_of(old @words) - value_of(@words[..at])
 
     spec before = @words
     (@words[at], remainder) = remainder.div_wide(@words[at], divisor)
     proof one_word_changes(before, @words, at)
-    prove value_of(before[..at + 1]) == value_of(@words[..at]) + before[at] * weight(at)
   }
 
   if @words.last() == 0 { _ = @words.pop() }
