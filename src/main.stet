@@ -4,6 +4,7 @@ import system
 import ./choice { Candidates, Promise }
 import ./input { BadInput, Dialect, Input }
 import ./listings
+import ./number { Number }
 import ./output { OutputLost, print }
 import ./report
 import ./rows { Separator }
@@ -53,6 +54,10 @@ fn run(options: Options) {
   if paths.is_empty() { paths.push(none) }
   dialect = Dialect { separator: options.separator.byte, has_header: not options.no_header }
   input = Input.open(paths, dialect)
+  if dialect.has_header and input.names.any(name => Number.parse(name) is not none) {
+    io.print_error("coltype: the first row was read as names. If it's data, add --no-header")
+  }
+
   selection = Selection(input.names, options.columns, options.nulls)
   tracking = options.tracking(input.names)
   if options.changes is some(storage) { return listings.print_changes(input, selection, storage) }

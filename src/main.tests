@@ -166,3 +166,11 @@ test "--merges lists each set of values that become equal" with scenarios {
     expect run_command("--merges int8 --no-ids a").exit_code == 2
   })
 }
+
+test "a first row that looks like data isn't skipped in silence" with scenarios {
+  with_tool(() => {
+    ran = run_command("", input: "300\n1\n")
+    expect ran.exit_code == 0 and ran.stdout.contains("300: use int8")
+    expect ran.stderr == "coltype: the first row was read as names. If it's data, add --no-header\n"
+  })
+}
