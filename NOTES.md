@@ -20,3 +20,23 @@
 5. A short value gets the same answer on the fast path as it would on the slow one.
 6. The identifiers that are shown as merged are just those that would become equal.
 7. The recommended type never makes two different values equal.
+
+## Other rules
+- A number has an optional sign, digits with an optional point, and an optional exponent. Spaces
+  around a cell or a column's name are ignored. `NaN`, `inf`, `1,000` and `$5` aren't numbers, and
+  nor is one whose exponent has over 18 significant digits.
+- A cell that isn't a number rejects every type. A column with no numbers gets one line for them all.
+- A missing value rejects no type, so an empty column gets the smallest candidate.
+- `-0` is the value 0, and `7`, `+7`, `7.0` and `0.7e1` are one identifier.
+- Among types of one size, the first named by `-t` wins, or else int, uint, decimal and then float.
+- A decimal takes 4 bytes for up to 9 digits, 8 for 18, 16 for 38 and 32 for 76.
+- If no scale fits, a decimal is shown with the largest that leaves room for the biggest value, or 0.
+- Integers and decimals round a half away from zero, and floats round it to even.
+- A value that's out of range counts as damaged. It isn't stored, so it merges with nothing.
+- The report's "exact" count includes values that are held exactly but print as another number.
+- The report shows a value of over 64 bytes without its middle. The listings show every digit.
+- A row is named by the line on which it begins, and an identifier by its first row.
+- Blank lines are skipped, but in a file with one column they're missing values.
+- A malformed row, an empty file or a file with other columns stops the run with no report.
+  `--changes` prints as it reads, so it may have listed earlier rows by then.
+- A header that has a number for a name gets a warning, in case it's really data.
