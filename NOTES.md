@@ -30,7 +30,8 @@
 - `-0` is the value 0, and `7`, `+7`, `7.0` and `0.7e1` are one identifier.
 - Among types of one size, the first named by `-t` wins, or else int, uint, decimal and then float.
 - A decimal takes 4 bytes for up to 9 digits, 8 for 18, 16 for 38 and 32 for 76.
-- If no scale fits, a decimal is shown with the largest that leaves room for the biggest value, or 0.
+- If no scale holds a column's numbers, a decimal is shown with the largest scale that leaves room
+  for the biggest of them, or else 0.
 - Integers and decimals round a half away from zero, and floats round it to even.
 - A value that's out of range counts as damaged. It isn't stored, so it merges with nothing.
 - The report's "exact" count includes values that are held exactly but print as another number.

@@ -59,15 +59,24 @@ pub fn verdict_on(storage: Storage, group: Group) -> Verdict {
   if group.shape is some(shape) { storage.verdict(shape) } else { :damaged }
 }
 
+// This restates `keeps` and `verdict_on`, so that a slip in them can't also change the claims.
+spec fn suits(storage: Storage, group: Group, promise: Promise) -> Bool {
+  shape = group.shape else return false
+  match promise {
+    :exact => storage.verdict(shape) is :exact | :misprinted
+    :prints => storage.verdict(shape) is :exact | :prints_back
+  }
+}
+
 spec fn fits(storage: Storage, groups: [Group], promise: Promise) -> Bool {
-  every group in groups { keeps(promise, verdict_on(storage, group)) }
+  every group in groups { suits(storage, group, promise) }
 }
 
 // A type is rejected just if it doesn't fit, and then by a tallied cell that breaks it.
 spec fn is_justified(assessment: Assessment, groups: [Group], promise: Promise) -> Bool {
   cell = assessment.breach else return fits(assessment.storage, groups, promise)
   any group in groups {
-    group.first == cell and not keeps(promise, verdict_on(assessment.storage, group))
+    group.first == cell and not suits(assessment.storage, group, promise)
   }
 }
 
