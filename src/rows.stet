@@ -171,4 +171,4 @@ pub fn Splitter.take_block(edit self) -> Block {
   block
 }
 
-simd fn count_lines(bytes: [u8]) -> Int { bytes.count(byte => byte == '\n') }
+pub simd fn count_lines(bytes: [u8]) -> Int { bytes.count(byte => byte == '\n') }

@@ -49,3 +49,31 @@ pub fn neighbors(seed: u64, count: Size) -> List<Text> {
   exponent = rng.below(2) * (rng.below(40) - 32)
   List.filled_by(count, _ => "{stem}{rng.below(100).zero_pad(2)}e{exponent}")
 }
+
+const words: List<Text> = ["", "", " ", "NA", "2024-02-29", "a, b", "two\nlines", `5" disk`, "\r"]
+
+fn any_cell(edit rng: Rng, take text: Text) -> Text {
+  if text.find_in(ascii_set(",\"\r\n")) is none and rng.below(8) > 0 { return text }
+  "\"{text.replace(`"`, `""`)}\""
+}
+
+// Well-formed CSV, in which every row has its line end.
+pub fn any_rows(edit rng: Rng, width: Size, count: Size) -> Text {
+  var text = ""
+  for _ in 0..count {
+    cells = List.filled_by(width, _ => {
+      cell = if rng.below(2) == 0 { any_number(edit rng) } else { words[rng.below(words.size)] }
+      any_cell(edit rng, cell)
+    })
+
+    text.add(cells.join(",") + ["\n", "\r\n"][rng.below(2)])
+  }
+
+  text
+}
+
+// Adds one byte that means something in CSV.
+pub fn damaged(edit rng: Rng, take text: Text) -> Text {
+  text.insert(rng.below(text.size + 1), ["\"", ",", "\n", "\r", "x"][rng.below(5)])
+  text
+}
