@@ -1,0 +1,77 @@
+import random
+import ./digits { Digits }
+import ./identifiers { leading_zeros }
+import ./samples
+
+pub data Sheet { text: Box<[u8; 1 << 16]>, spans: Plane }
+
+// Lays the cells out as a grid would, with the last repeated to fill the strip.
+pub fn sheet_of(cells: [Text]) -> Sheet {
+  var sheet = Sheet { text: Box.of(['7'; 1 << 16]), spans: [0; strip_size] }, at = margin
+  for lane, cell in cells {
+    sheet.text[at..at + cell.size].copy_from(cell.bytes)
+    sheet.spans[lane..].fill(grid.span_of(at, at + cell.size))
+    at += cell.size + 1
+  }
+
+  sheet
+}
+
+// Says of each cell whether it's plain, once it has checked those that are.
+fn are_plain(cells: [Text]) -> List<Bool> {
+  sheet = sheet_of(cells)
+  var read = Numerals {}
+  longest = cells.map(cell => cell.size).max() else 0
+  most_digits = read.read(sheet.text, sheet.spans, cells.size.ceil_div(16), longest)
+  List.filled_by(cells.size, at => {
+    if (read.flags[at] & not_plain) != 0 { return false }
+    spelled = [read.high[at], read.middle[at], read.low[at]].map(it => it.zero_pad(8)).join("")
+    sign = if (read.flags[at] & negative) != 0 { "-" } else { "" }
+    expect Digits.parse("{sign}{spelled}e-{read.places[at]}") == Digits.parse(cells[at])
+    expect read.digits[at] == spelled.trim_start_chars("0").size <= most_digits
+    expect read.zeros[at] == leading_zeros(cells[at])
+    expect ((read.flags[at] & padded) != 0) == (read.zeros[at] > 0)
+    trimmed = spelled.trim_end_chars("0")
+    expect read.low[at] == 0
+      or read.ending[at] == 16 * (24 - trimmed.size) + trimmed[trimmed.size - 1] - '0'
+    true
+  })
+}
+
+fn is_plain(cell: Str) -> Bool { are_plain([cell])[0] }
+
+test is_plain {
+  "0"                         => true
+  "-.5"                       => true
+  "+007."                     => true
+  "999999999999999999999999"  => true
+  ".99999999999999999999999"  => true
+  "-999999999999999999999999" => false
+  "-"                         => false
+  "."                         => false
+  "-."                        => false
+  "--1"                       => false
+  "1.2.3"                     => false
+  "1.234.5"                   => false
+  "1e5"                       => false
+  " 1"                        => false
+  "1:"                        => false
+  "/1"                        => false
+}
+
+test "a cell of 256 digits and more isn't mistaken for a short one" {
+  expect not is_plain("1".repeat(each(255..260)))
+}
+
+test "just the plain numerals are read" (seed: u64) {
+  var rng = random.new(seed)
+  limit = 1 + rng.below(28)
+  cells = List.filled_by(20, _ => {
+    number = "{samples.any_number(edit rng).first_bytes(limit)}"
+    if rng.below(5) == 0 { samples.damaged(edit rng, number) } else { number }
+  })
+
+  expect are_plain(cells) == cells.map(cell => {
+    cell.size <= max_bytes and not cell.has('e') and Digits.parse(cell) is not none
+  })
+}

@@ -1,0 +1,41 @@
+// Sixteen cells are worked on side by side, each in a lane of a vector.
+
+pub type Lanes = [u32; 16]
+
+// How many of a column's cells are gathered at once.
+pub const strip_size = 256
+
+// A number for each of those cells.
+pub type Plane = [u32; strip_size]
+
+// How many vectors it takes to hold a strip's cells.
+pub type Vectors = Int where 0 <= it <= strip_size / 16
+
+pub inline fn lanes(value: fn(Int) -> u32) -> Lanes {
+  var row = [u32(0); 16]
+  for k in 0..16 { row[k] = value(k) }
+  row
+}
+
+pub inline fn load(plane: Plane, vector: Int) -> Lanes { lanes(k => plane[16 * vector + k]) }
+
+pub inline fn store(edit plane: Plane, vector: Int, row: Lanes) {
+  for k in 0..16 { plane[16 * vector + k] = row[k] }
+}
+
+// The same vector, as bytes.
+pub type LaneBytes = [u8; 64]
+
+pub inline fn bytes(value: fn(Int) -> u8) -> LaneBytes {
+  var row = [u8(0); 64]
+  for k in 0..64 { row[k] = value(k) }
+  row
+}
+
+pub inline fn to_bytes(row: Lanes) -> LaneBytes {
+  var bytes_of_row = [u8(0); 64]
+  for k in 0..16 { bytes_of_row.store_le32(4 * k, row[k]) }
+  bytes_of_row
+}
+
+pub inline fn to_lanes(row: LaneBytes) -> Lanes { lanes(k => row.load_le32(4 * k)) }
