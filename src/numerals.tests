@@ -3,23 +3,9 @@ import ./digits { Digits }
 import ./identifiers { leading_zeros }
 import ./samples
 
-pub data Sheet { text: Box<[u8; 1 << 16]>, spans: Plane }
-
-// Lays the cells out as a grid would, with the last repeated to fill the strip.
-pub fn sheet_of(cells: [Text]) -> Sheet {
-  var sheet = Sheet { text: Box.of(['7'; 1 << 16]), spans: [0; strip_size] }, at = margin
-  for lane, cell in cells {
-    sheet.text[at..at + cell.size].copy_from(cell.bytes)
-    sheet.spans[lane..].fill(grid.span_of(at, at + cell.size))
-    at += cell.size + 1
-  }
-
-  sheet
-}
-
 // Says of each cell whether it's plain, once it has checked those that are.
 fn are_plain(cells: [Text]) -> List<Bool> {
-  sheet = sheet_of(cells)
+  sheet = samples.sheet_of(cells)
   var read = Numerals {}
   longest = cells.map(cell => cell.size).max() else 0
   most_digits = read.read(sheet.text, sheet.spans, cells.size.ceil_div(16), longest)

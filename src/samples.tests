@@ -1,6 +1,8 @@
 // Generates the text of numbers, favoring the kinds that are hard to get right.
 import big { Integer }
 import random { Rng }
+import ./grid { margin }
+import ./vectors { Plane, strip_size }
 
 // Runs of 0 and 9 make carries, and a 5 makes ties.
 fn any_digits(edit rng: Rng, count: Int) -> Text {
@@ -76,4 +78,18 @@ pub fn any_rows(edit rng: Rng, width: Size, count: Size) -> Text {
 pub fn damaged(edit rng: Rng, take text: Text) -> Text {
   text.insert(rng.below(text.size + 1), ["\"", ",", "\n", "\r", "x"][rng.below(5)])
   text
+}
+
+pub data Sheet { text: Box<[u8; 1 << 16]>, spans: Plane }
+
+// Lays the cells out as a grid would, with the last repeated to fill the strip.
+pub fn sheet_of(cells: [Text]) -> Sheet {
+  var sheet = Sheet { text: Box.of(['7'; 1 << 16]), spans: [0; strip_size] }, at = margin
+  for lane, cell in cells {
+    sheet.text[at..at + cell.size].copy_from(cell.bytes)
+    sheet.spans[lane..].fill(grid.span_of(at, at + cell.size))
+    at += cell.size + 1
+  }
+
+  sheet
 }
