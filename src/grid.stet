@@ -3,6 +3,7 @@
 // in an unquoted cell or a mistake, is left to rows.stet.
 import masks
 import ./rows { Separator }
+import ./vectors { Lanes, lanes }
 
 // A window's text begins this far in, so that whole words can be loaded from before a cell's end.
 pub const margin = 64
@@ -22,6 +23,11 @@ pub inline fn span_of(start: Int, end: Int) -> Span { u32(start - 1) | (u32(end)
 pub inline fn start_of(span: Span) -> Int { Int(span & 0xffff) + 1 }
 
 pub inline fn end_of(span: Span) -> Int { Int(span >> 16) }
+
+// A span never ends before it starts, so this doesn't really wrap.
+pub inline fn sizes_of(spans: Lanes) -> Lanes {
+  lanes(k => (spans[k] >> 16) -% (spans[k] & 0xffff) -% 1)
+}
 
 // Each mask has a bit for each byte in a block of 64. The window's first block is at index 1, so
 // that every block has one before it.
@@ -88,6 +94,16 @@ pub inline fn Grid.lines_before(self, row: Int) -> Int {
 // This includes the cell's quotes, and the CR of a CR LF.
 pub inline fn Grid.span(self, row: Int, column: Int) -> Span {
   @ends.load_le32(2 * (row * @width + column))
+}
+
+// Copies the spans of a column's cells, from a row on.
+pub inline fn Grid.copy_spans(self, column: Int, first_row: Int, edit spans: [Span]) {
+  (ends, step) = (@ends[..], 2 * @width)
+  var at = first_row * step + 2 * column
+  for edit span in spans {
+    span = ends.load_le32(at)
+    at += step
+  }
 }
 
 // Leaves those out of a span. Doubled quotes are still doubled.

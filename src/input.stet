@@ -19,7 +19,7 @@ pub fn locate(sources: [Source], line: Int) -> (Str, Int) {
 }
 
 // Whole rows from one file.
-pub type Batch { pub readonly source: Source, block: Block, width: Int }
+pub type Batch { pub readonly source: Source, pub readonly block: Block, width: Int }
 
 // Passes each cell's line, column and text to `visit`.
 pub inline fn Batch.each_cell(self, visit: fn(Int, Int, [u8])) {
@@ -29,7 +29,7 @@ pub inline fn Batch.each_cell(self, visit: fn(Int, Int, [u8])) {
   }
 }
 
-fn Source.explain(self, malformed: Malformed) -> BadInput {
+pub fn Source.explain(self, malformed: Malformed) -> BadInput {
   BadInput { message: "{@name}:{malformed.line}: {malformed.problem.message}" }
 }
 

@@ -2,6 +2,7 @@ import cli
 import io
 import system
 import ./choice { Candidates, Promise }
+import ./columns { Tracking }
 import ./input { BadInput, Dialect, Input }
 import ./listings
 import ./number { Number }
@@ -10,7 +11,7 @@ import ./report
 import ./rows { Separator }
 import ./selection { Selection, UnknownColumn, marks }
 import ./storage { Storage }
-import ./survey { Survey, Tracking }
+import ./survey { Survey }
 
 // Recommends the smallest numeric type for each column of a CSV file, and shows what the others
 // would do to its values.

@@ -3,7 +3,8 @@
 // its flags, so the arithmetic here wraps.
 import ./grid { Span, margin }
 import ./vectors {
-  LaneBytes, Lanes, Plane, Vectors, bytes, lanes, load, store, strip_size, to_bytes, to_lanes,
+  LaneBytes, Lanes, Plane, Vectors, bytes, lanes, largest, load, store, strip_size, to_bytes,
+  to_lanes,
 }
 
 pub const max_bytes = 24
@@ -63,8 +64,7 @@ simd fn read_quads<quads>(
 
   var most_digits = [u32(0); 16]
   for vector in 0..vectors {
-    span = load(spans, vector)
-    size = lanes(k => (span[k] >> 16) -% (span[k] & 0xffff) -% 1)
+    size = grid.sizes_of(load(spans, vector))
     var raw = [[u32(0); 16]; quads]
     for q in 0..quads {
       raw[q] = lanes(k => u32.wrap(out.words[q / 2][16 * vector + k] >> (32 - 32 * (q % 2))))
@@ -127,9 +127,7 @@ simd fn read_quads<quads>(
     most_digits = lanes(k => max(most_digits[k], count[k]))
   }
 
-  var most: u32 = 0
-  for k in 0..16 { most = max(most, most_digits[k]) }
-  most
+  largest(most_digits)
 }
 
 // A cell's last byte is in place 1.

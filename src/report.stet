@@ -2,13 +2,14 @@
 import printf
 import unicode
 import ./choice { Assessment, Candidate, Promise }
+import ./columns { Column }
 import ./identifiers { Identifier, Identifiers }
 import ./input { Source, locate }
 import ./merges { Merges }
 import ./number { Number }
 import ./shapes { Verdict }
 import ./storage { Storage }
-import ./survey { Column, Survey }
+import ./survey { Survey }
 import ./tally { Cell, Group }
 
 // A longer value is shown without its middle.

@@ -56,8 +56,10 @@ const words: List<Text> = ["", "", " ", "NA", "2024-02-29", "a, b", "two\nlines"
 
 fn any_cell(edit rng: Rng, take text: Text) -> Text {
   if text.find_in(ascii_set(",\"\r\n")) is none and rng.below(8) > 0 { return text }
-  "\"{text.replace(`"`, `""`)}\""
+  quoted(text)
 }
+
+fn quoted(text: Str) -> Text { "\"{text.replace(`"`, `""`)}\"" }
 
 // Well-formed CSV, in which every row has its line end.
 pub fn any_rows(edit rng: Rng, width: Size, count: Size) -> Text {
@@ -92,4 +94,39 @@ pub fn sheet_of(cells: [Text]) -> Sheet {
   }
 
   sheet
+}
+
+// Cells that are alike, as in a real column. `row` lets them rise.
+fn cell_of_kind(edit rng: Rng, kind: Int, row: Int) -> Text {
+  match kind {
+    0 => "{1_541_815_603_606_036_480 + 100 * row + rng.below(100)}"
+    1 => "{16_777_000 + row / 2}"
+    2 => "{rng.below(3000).zero_pad(1 + rng.below(5))}"
+    3 => "{["", "-"][rng.below(2)]}{rng.below(3000)}.{any_digits(edit rng, 2)}"
+    4 => "0.{any_digits(edit rng, 16 + rng.below(2))}"
+    5 => "{["", "-"][rng.below(2)]}894401429446191{any_digits(edit rng, 5)}"
+    6 => "20{any_digits(edit rng, 2)}-01-1{rng.below(10)}"
+    7 => "{rng.below(40) - 2}{["", ".0"][rng.below(2)]}"
+    8 => words[rng.below(words.size)]
+    else => any_number(edit rng)
+  }
+}
+
+// A table in which each column mostly has one kind of cell, written in one way.
+pub fn any_table(edit rng: Rng, width: Size, count: Size) -> Text {
+  styles = List.filled_by(width, _ => (rng.below(10), rng.below(6), [5, 50, 9999][rng.below(3)]))
+  line_end = ["\n", "\r\n"][rng.below(2)]
+  var text = ""
+  for row in 0..count {
+    cells = styles.map(((usual, style, rarity)) => {
+      kind = if rng.below(rarity) == 0 { rng.below(10) } else { usual }
+      cell = cell_of_kind(edit rng, kind, row)
+      if style == 0 or cell.find_in(ascii_set(",\"\r\n")) is not none { return quoted(cell) }
+      if style == 1 { " {cell}" } else if style == 2 and rng.below(5) > 0 { "" } else { cell }
+    })
+
+    text.add(cells.join(",") + line_end)
+  }
+
+  text
 }

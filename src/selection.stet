@@ -19,3 +19,7 @@ pub fn marks(names: [Text], chosen: [Text]) -> List<Bool> {
 pub inline fn Selection.is_missing(self, text: [u8]) -> Bool {
   text.is_empty() or @nulls.any(null => null.bytes == text)
 }
+
+pub fn Selection.has_nulls(self) -> Bool { not @nulls.is_empty() }
+
+pub fn Selection.has_quoted_null(self) -> Bool { @nulls.any(null => null.has('"')) }

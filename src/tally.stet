@@ -27,6 +27,14 @@ pub inline fn Tally.add(edit self, shape: Shape?, line: Int, text: [u8]) {
   group.count += 1
 }
 
+// Counts more cells of a shape that has been added already.
+pub fn Tally.add_repeats(edit self, shape: Shape?, count: Int) {
+  claim every other: Shape? { @first_with(other) == (old self).first_with(other) }
+
+  edit group = @by_shape.get(key_of(shape)) else panic("a repeat comes after its first cell")
+  group.count += count
+}
+
 // Adds the tally of the cells that come next.
 pub fn Tally.append(edit self, later: Tally) {
   claim every shape: Shape? {

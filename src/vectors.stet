@@ -23,6 +23,12 @@ pub inline fn store(edit plane: Plane, vector: Int, row: Lanes) {
   for k in 0..16 { plane[16 * vector + k] = row[k] }
 }
 
+pub inline fn largest(row: Lanes) -> u32 {
+  var most: u32 = 0
+  for k in 0..16 { most = max(most, row[k]) }
+  most
+}
+
 // The same vector, as bytes.
 pub type LaneBytes = [u8; 64]
 

@@ -1,0 +1,61 @@
+// What's known of one column, and the plain way to add a cell to it.
+import ./identifiers { Identifier, Identifiers, leading_zeros }
+import ./number { Number }
+import ./shapes { Shape }
+import ./tally { Cell, Tally }
+
+// When a column's values count as identifiers.
+pub type Tracking = off | if_all_whole | on
+
+pub data Column {
+  tracking: Tracking,
+  identifiers: Identifiers?,
+  tally: Tally = Tally(),
+  missing: Int = 0,
+  first_padded: Cell? = none,  // The first number that has leading zeros.
+}
+
+pub fn Column.new(tracking: Tracking) -> Column {
+  Column { tracking, identifiers: if tracking is :off { none } else { Identifiers() } }
+}
+
+// The text has been trimmed, and isn't missing.
+pub fn Column.add(edit self, line: Int, text: [u8]) {
+  value = Number.parse(text)
+  _ = @count(line, text, value)
+  if value is some(number) { @identify(line, text, number) }
+}
+
+// Tallies a cell, and returns its shape.
+pub inline fn Column.count(edit self, line: Int, text: [u8], value: Number?) -> Shape? {
+  number = value else {
+    @tally.add(none, line, text)
+    return none
+  }
+
+  shape = number.shape()
+  @tally.add(shape, line, text)
+  if @first_padded is none and leading_zeros(text) > 0 { @first_padded = Cell { line, text } }
+  if shape.places > 0 and @tracking is :if_all_whole { @identifiers = none }
+  shape
+}
+
+pub inline fn Column.identify(edit self, line: Int, text: [u8], value: Number) {
+  edit seen = @identifiers else return
+  seen.add(Identifier { value, zeros: leading_zeros(text), line })
+}
+
+pub fn Column.append(edit self, later: Column) {
+  @missing += later.missing
+  @tally.append(later.tally)
+  if @first_padded is none { @first_padded = later.first_padded }
+  if edit @identifiers is some(seen) and later.identifiers is some(more) {
+    seen.append(more)
+  } else {
+    @identifiers = none
+  }
+}
+
+pub fn Column.finish(edit self) {
+  if edit @identifiers is some(seen) { seen.sort() }
+}

@@ -1,0 +1,103 @@
+// Tallies a run of rows, a window at a time. It uses a grid wherever the rows are regular, and
+// otherwise reads them a cell at a time.
+import ./columns { Column }
+import ./grid { Grid, Width, capacity, margin }
+import ./rows { Block, Malformed, Separator, Splitter }
+import ./selection { Selection }
+import ./strips { Counter, Place, Strip }
+import ./vectors { strip_size }
+
+// With fewer rows than this in a full window, strips cost more than they save.
+const fewest_rows = 4
+
+pub type Scanner {
+  pub readonly lines: Int,  // The line on which the next row begins.
+  separator: Separator,
+  selection: Selection,
+  counters: List<Counter>,
+  grid: Grid,
+  strip: Box<Strip> = Box.of(Strip()),
+  window: Size = capacity / 2,  // It's adjusted to hold about one strip's rows.
+}
+
+pub fn Scanner.new(
+  separator: Separator,
+  selection: Selection,
+  columns: [Column],
+  lines: Int,
+) -> Scanner {
+  counters = columns.map(column => Counter(column))
+  Scanner { lines, separator, selection, counters, grid: Grid(separator, columns.size) }
+}
+
+pub fn Scanner.finish(take self) -> List<Column> {
+  var columns = List<Column>()
+  for counter in take @counters { columns.push(counter.finish()) }
+  columns
+}
+
+// Reads the next rows from `start`, and returns where they end. It returns `start` if no row ends
+// by `end`. If the input ends there, the last row needs no line end. `read` fills a buffer with the
+// bytes from an offset.
+pub fn Scanner.advance<E>(
+  edit self,
+  start: Int,
+  end: Int,
+  is_last: Bool,
+  read: fn(Int, edit [u8]) fails E,
+) -> Int {
+  size = min(@window, end - start)
+  read(start, edit @grid.bytes[margin..margin + size])
+  used = @grid.index(size)
+  if used > 0 {
+    @window = (used * (strip_size - 4) / @grid.rows).clamp(1024, capacity)
+  }
+
+  if used > 0
+      and (@grid.rows >= fewest_rows or size < capacity)
+      and not @selection.has_quoted_null() {
+    @tally_grid()
+    return start + used
+  }
+
+  @window = capacity
+  var splitter = Splitter(@separator), at = start
+  while splitter.ready == 0 and at < end {
+    edit buffer = @grid.bytes[margin..margin + min(capacity, end - at)]
+    read(at, edit buffer)
+    splitter.add(buffer)
+    at += buffer.size
+  }
+
+  if is_last and at == end { splitter.finish() }
+  block = Block { ..splitter.take_block(), first_line: @lines }
+  @tally_block(block)
+  @lines += splitter.line - 1
+  start + block.bytes.size
+}
+
+fn Scanner.tally_grid(edit self) {
+  for first_row in 0..@grid.rows by strip_size {
+    rows = min(@grid.rows - first_row, strip_size)
+    for column, edit counter in @counters {
+      if not @selection.is_wanted[column] { continue }
+      @strip.tally(
+        @grid,
+        Place { column, first_row, rows, first_line: @lines },
+        @selection,
+        edit counter,
+      )
+    }
+  }
+
+  @lines += @grid.lines_before(@grid.rows)
+}
+
+fn Scanner.tally_block(edit self, block: Block) {
+  block.each_cell(@counters.size, (line, at, cell) => {
+    if not @selection.is_wanted[at] { return }
+    text = cell.trim()
+    edit column = @counters[at].column
+    if @selection.is_missing(text) { column.missing += 1 } else { column.add(line, text) }
+  })
+}

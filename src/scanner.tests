@@ -1,0 +1,91 @@
+import random
+import ./columns { Tracking }
+import ./samples
+import ./tally { Cell, Group }
+
+data Outcome { groups: List<Group>, missing: Int, padded: Cell?, identifiers: List<(Text, Int)>? }
+
+fn outcome(take column: Column) -> Outcome {
+  column.finish()
+  identifiers = column.identifiers.map(seen => {
+    var listed = List<(Text, Int)>()
+    seen.each_in_order(it => listed.push(("{it}", it.line)))
+    listed
+  })
+
+  Outcome {
+    groups: column.tally.groups(),
+    missing: column.missing,
+    padded: column.first_padded,
+    identifiers,
+  }
+}
+
+// This is how every cell used to be read.
+fn plainly(text: Str, selection: Selection, take columns: List<Column>) -> List<Outcome> {
+  block = Block { bytes: text.bytes, separator: ',', first_line: 1 }
+  block.each_cell(columns.size, (line, at, cell) => {
+    if not selection.is_wanted[at] { return }
+    if selection.is_missing(cell.trim()) {
+      columns[at].missing += 1
+    } else {
+      columns[at].add(line, cell.trim())
+    }
+  })
+
+  columns.map(column => outcome(column))
+}
+
+fn scanned(text: Str, selection: Selection, columns: [Column]) -> List<Outcome> {
+  var scanner = Scanner(',', selection, columns, 1), at = 0
+  while at < text.size {
+    at = scanner.advance(at, text.size, true, (from, edit buffer) => {
+      buffer.copy_from(text.bytes[from..from + buffer.size])
+    })
+  }
+
+  scanner.finish().map(column => outcome(column))
+}
+
+fn compare(text: Str, width: Int, tracking: Tracking, nulls: [Text] = []) {
+  selection = Selection { is_wanted: List.filled(width, true), nulls }
+  columns = List.filled(width, Column(tracking))
+  expected = plainly(text, selection, columns) catch e {
+    expect scanned(text, selection, columns) fails Malformed { .. }
+    _ = scanned(text, selection, columns) catch found {
+      expect found == e
+      []
+    }
+
+    return
+  }
+
+  expect scanned(text, selection, columns) == expected
+}
+
+test "tables are tallied as on the plain path" (seed: u64, tracking: Tracking) {
+  var rng = random.new(seed)
+  width = 1 + rng.below(3)
+  text = samples.any_table(edit rng, width, [1, 17, 70, 300][rng.below(4)])
+  nulls: List<List<Text>> = [[], [], ["NA", "7"], [`5" disk`]]
+  compare(text, width, tracking, nulls[rng.below(4)])
+}
+
+test "damaged tables are tallied or refused as on the plain path" (seed: u64) {
+  var rng = random.new(seed)
+  width = 1 + rng.below(3)
+  compare(samples.damaged(edit rng, samples.any_rows(edit rng, width, 20)), width, :if_all_whole)
+}
+
+test "text is told from numbers in a column that begins with it" {
+  compare(
+    "id\n1e5\n1E-5\n-1\n1e1_0\n1-1\n1/2\n1.2.3\n \n\"5\"\n5 \n123456789x\nx12345678\n",
+    1,
+    :on,
+  )
+}
+
+test "rows that are longer than a window, between short ones" {
+  short = "1,2\n".repeat(600)
+  compare("{short}3,\"{"x\n".repeat(capacity)}\"\n{short}{"0".repeat(2000)}1,5\n{short}6,7", 2, :on)
+}

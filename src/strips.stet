@@ -1,0 +1,275 @@
+// Tallies a strip, which is one column's cells in some rows of a grid. The first cell that has a
+// fingerprint takes the plain path, as does any that has none, and the others are only counted.
+import masks
+import ./columns { Column }
+import ./fingerprints { Fingerprint, Fingerprints, unsure, unused }
+import ./grid { Grid, Span, sizes_of }
+import ./number { Number }
+import ./numerals { Numerals }
+import ./selection { Selection }
+import ./shapes { Shape }
+import ./vectors { Plane, Vectors, bytes, lanes, largest, load, strip_size }
+
+// How many cells had this fingerprint, after the first.
+data Repeat { fingerprint: Fingerprint, shape: Shape?, count: Int = 0 }
+
+// A column, and the cells that are yet to be added to its tally.
+pub type Counter {
+  pub column: Column,
+  repeats: List<Repeat> = [],  // The commoner ones tend to come first.
+}
+
+pub fn Counter.new(take column: Column) -> Counter { Counter { column } }
+
+pub fn Counter.finish(take self) -> Column {
+  var column = take @column
+  for repeat in @repeats { column.tally.add_repeats(repeat.shape, repeat.count) }
+  column
+}
+
+// Where a strip is. `first_line` is the line on which the grid begins.
+pub data Place { column: Int, first_row: Int, rows: Count, first_line: Int }
+
+type Count = Int where 0 <= it <= strip_size
+
+// A bit for each lane, with a number for each vector.
+type Marks = [u16; strip_size / 16]
+
+// It's only scratch space, which any strip can use.
+pub type Strip {
+  count: Count = 0,  // How many cells are left to judge.
+  spans: Plane = [0; strip_size],
+  rows: [u8; strip_size] = [0; strip_size],  // Each cell's row, counting from the strip's first.
+  numbers: Numerals = Numerals {},
+  fingerprints: Fingerprints = [0; strip_size],
+}
+
+pub fn Strip.new() -> Strip { Strip {} }
+
+pub fn Strip.tally(
+  edit self,
+  grid: Grid,
+  place: Place,
+  selection: Selection,
+  edit counter: Counter,
+) {
+  var longest = @gather(grid, place)
+  if @count > 0 and (selection.has_nulls() or @is_wrapped(grid)) {
+    longest = @unwrap(grid, selection)
+  }
+
+  counter.column.missing += place.rows - @count
+  if @count > 0 and (text_marks(grid.bytes, @spans, 1)[0] & 1) != 0 {
+    @count_text(grid, place, edit counter.column)
+  }
+
+  if @count == 0 { return }
+
+  most_digits = @numbers.read(grid.bytes, @spans, @vectors(), longest)
+  fingerprints.find(@numbers, @vectors(), most_digits, edit @fingerprints)
+  @fingerprints[@count..@count.round_up(64)].fill(unused)
+  @count_numbers(grid, place, selection, edit counter)
+  if counter.column.identifiers is not none {
+    for lane in 0..@count {
+      @with_cell(grid, place, lane, (line, text) => {
+        if Number.parse(text) is some(value) { counter.column.identify(line, text, value) }
+      })
+    }
+  }
+}
+
+inline fn Strip.vectors(self) -> Vectors { (@count + 15) / 16 }
+
+inline fn Strip.with_cell(self, grid: Grid, place: Place, lane: Int, visit: fn(Int, [u8])) {
+  row = place.first_row + @rows[lane]
+  grid.with_cell(
+    row,
+    place.column,
+    cell => visit(place.first_line + grid.lines_before(row), cell.trim()),
+  )
+}
+
+// Finds the cells that aren't empty, and returns the size of the longest.
+simd fn Strip.gather(edit self, grid: Grid, place: Place) -> Int {
+  grid.copy_spans(place.column, place.first_row, edit @spans[..place.rows])
+  for row in 0..strip_size { @rows[row] = u8(row) }
+  @end_at(place.rows)
+
+  var longest = [u32(0); 16], empty: Marks = [0; strip_size / 16], any_empty: u16 = 0
+  for vector in 0..@vectors() {
+    sizes = sizes_of(load(@spans, vector))
+    longest = lanes(k => max(longest[k], sizes[k]))
+    empty[vector] = masks.bitmask_x16(k => sizes[k] == 0)
+    any_empty |= empty[vector]
+  }
+
+  if any_empty != 0 { @remove(empty) }
+  largest(longest)
+}
+
+// The rest of the last vector repeats a cell, so that every lane has one.
+inline fn Strip.end_at(edit self, count: Count) {
+  @count = count
+  for lane in count..16 * @vectors() { @spans[lane] = @spans[0] }
+}
+
+simd fn Strip.remove(edit self, marks: Marks) {
+  var count = 0
+  for first in 0..@count by 64 {
+    var kept: u64 = 0
+    for k in 0..4 { kept |= u64(~marks[first / 16 + k]) << (16 * k) }
+    if @count - first < 64 { kept &= (u64(1) << (@count - first)) - 1 }
+    while kept != 0 {
+      lane = first + masks.first_set_bit(kept)
+      (@spans[count], @rows[count]) = (@spans[lane], @rows[lane])
+      count += 1
+      kept = masks.clear_first_set_bit(kept)
+    }
+  }
+
+  @end_at(count)
+}
+
+// Whether the cells seem to have quotes, spaces or CRs around them. If only a few do, it's quicker
+// to leave those to the plain path.
+fn Strip.is_wrapped(self, grid: Grid) -> Bool {
+  [0, @count / 2, @count - 1].all(lane => trimmed(grid, @spans[lane]) != @spans[lane])
+}
+
+inline fn trimmed(cells: Grid, span: Span) -> Span {
+  inside = cells.inside(span)
+  var start = grid.start_of(inside), end = grid.end_of(inside)
+  while start < end and cells.bytes[start].is_space() { start += 1 }
+  while start < end and cells.bytes[end - 1].is_space() { end -= 1 }
+  grid.span_of(start, end)
+}
+
+// Trims each cell and removes the missing ones. Returns the size of the longest that's left.
+fn Strip.unwrap(edit self, grid: Grid, selection: Selection) -> Int {
+  var count = 0, longest = 0
+  for lane in 0..@count {
+    span = trimmed(grid, @spans[lane])
+    text = grid.text(span)
+    if selection.is_missing(text) { continue }
+    (@spans[count], @rows[count]) = (span, @rows[lane])
+    (count, longest) = (count + 1, max(longest, text.size))
+  }
+
+  @end_at(count)
+  longest
+}
+
+// Tallies and removes the cells that clearly aren't numbers, which include the first.
+fn Strip.count_text(edit self, grid: Grid, place: Place, edit column: Column) {
+  @with_cell(grid, place, 0, (line, text) => column.tally.add(none, line, text))
+  before = @count
+  @remove(text_marks(grid.bytes, @spans, @vectors()))
+  column.tally.add_repeats(none, before - @count - 1)
+}
+
+// Marks the cells whose last eight bytes have a letter or the like, or a hyphen after a digit.
+simd fn text_marks(text: [u8; 1 << 16], spans: Plane, vectors: Vectors) -> Marks {
+  var marks: Marks = [0; strip_size / 16]
+  for half in 0..2 * vectors {
+    var words = [u64(0); 8], tails = [u8(0); 64], before = [u8(0); 64]
+    for k in 0..8 {
+      words[k] = text.load_le64(grid.end_of(spans[8 * half + k]) - 8)
+    }
+
+    for k in 0..8 {
+      span = u64(spans[8 * half + k])
+      size = (span >> 16) -% (span & 0xffff) -% 1
+      words[k] >>= (64 - 8 * min(size, 8)) & 63
+    }
+
+    for k in 0..8 { tails.store_le64(8 * k, words[k]) }
+    for k in 0..8 { before.store_le64(8 * k, words[k] <<% 8) }
+    signs = bytes(k => {
+      is_letter = (tails[k] > '9') & ((tails[k] | 0x20) != 'e')
+      u8(is_letter | (tails[k] == '/') | ((tails[k] == '-') & ((before[k] ^ '0') <= 9)))
+    })
+
+    var found: u16 = 0
+    for k in 0..8 { words[k] = signs.load_le64(8 * k) }
+    for k in 0..8 {
+      found |= if words[k] != 0 { u16(1) << k } else { 0 }
+    }
+
+    marks[half / 2] |= found << (8 * (half % 2))
+  }
+
+  marks
+}
+
+fn Strip.count_numbers(
+  self,
+  grid: Grid,
+  place: Place,
+  selection: Selection,
+  edit counter: Counter,
+) {
+  known = counter.repeats.size
+  left = count_repeats(@fingerprints, @count, edit counter.repeats)
+  for word, marks in left {
+    var lanes_left = marks
+    while lanes_left != 0 {
+      lane = 64 * word + masks.first_set_bit(lanes_left)
+      lanes_left = masks.clear_first_set_bit(lanes_left)
+      fingerprint = @fingerprints[lane]
+      if edit counter.repeats[known..].first_where(it => it.fingerprint == fingerprint)
+          is some(repeat) {
+        repeat.count += 1
+        continue
+      }
+
+      @with_cell(grid, place, lane, (line, text) => {
+        if selection.is_missing(text) {
+          counter.column.missing += 1
+          return
+        }
+
+        shape = counter.column.count(line, text, Number.parse(text))
+        if fingerprint != unsure { counter.repeats.push(Repeat { fingerprint, shape }) }
+      })
+    }
+  }
+}
+
+// Counts the lanes that have a fingerprint which was seen before, and marks the others.
+simd fn count_repeats(
+  found: Fingerprints,
+  count: Count,
+  edit repeats: [Repeat],
+) -> [u64; strip_size / 64] {
+  words = (count + 63) / 64
+  var marks = [u64(0); strip_size / 64], left = count
+  for word in 0..words {
+    marks[word] = matches(found, word, unsure)
+    left -= marks[word].count_ones()
+  }
+
+  for at in 0..repeats.size {
+    if left == 0 { break }
+    var total = 0
+    for word in 0..words {
+      total += matches(found, word, repeats[at].fingerprint).count_ones()
+    }
+
+    repeats[at].count += total
+    left -= total
+    if at > 0 and repeats[at].count > 2 * repeats[at - 1].count { repeats.swap(at - 1, at) }
+  }
+
+  if left == 0 { return marks }
+  for word in 0..words {
+    var seen = matches(found, word, unused)
+    for repeat in repeats { seen |= matches(found, word, repeat.fingerprint) }
+    marks[word] = ~seen
+  }
+
+  marks
+}
+
+inline fn matches(found: Fingerprints, word: Int, wanted: Fingerprint) -> u64 {
+  masks.bitmask_x64(k => found[64 * word + k] == wanted)
+}
