@@ -45,6 +45,15 @@ pub inline fn Column.identify(edit self, line: Int, text: [u8], value: Number) {
   seen.add(Identifier { value, zeros: leading_zeros(text), line })
 }
 
+// Adds to the number of every line.
+pub fn Column.moved_down(take self, lines: Int) -> Column {
+  var column = self
+  column.tally.move_down(lines)
+  if edit column.first_padded is some(cell) { cell.line += lines }
+  if edit column.identifiers is some(seen) { seen.move_down(lines) }
+  column
+}
+
 pub fn Column.append(edit self, later: Column) {
   @missing += later.missing
   @tally.append(later.tally)

@@ -48,6 +48,11 @@ pub inline fn Identifiers.add(edit self, take identifier: Identifier) {
   }
 }
 
+pub fn Identifiers.move_down(edit self, lines: Int) {
+  for edit entry in @compact { entry.line += lines }
+  for edit identifier in @others { identifier.line += lines }
+}
+
 // Sorting whenever the count has doubled keeps memory in proportion to the different identifiers.
 pub fn Identifiers.append(edit self, later: Identifiers) {
   @compact.extend(later.compact)

@@ -2,10 +2,10 @@
 import io
 import ./rows { Block, Malformed, Separator, Splitter }
 
-const batch_bytes = 1 << 20
 const byte_order_mark = "\u{feff}"
 
-pub data Dialect { separator: Separator, has_header: Bool }
+// A core is given about `batch_bytes` at a time. Only tests change that.
+pub data Dialect { separator: Separator, has_header: Bool, batch_bytes: Size = 1 << 20 }
 
 pub data BadInput { message: Text }
 
@@ -33,11 +33,26 @@ pub fn Source.explain(self, malformed: Malformed) -> BadInput {
   BadInput { message: "{@name}:{malformed.line}: {malformed.problem.message}" }
 }
 
+// What's left of a large file, from the start of a row on the given line.
+pub type Remainder {
+  pub readonly source: Source,
+  pub readonly line: Int,
+  pub readonly start: Int,
+  pub readonly end: Int,
+  pub readonly piece_bytes: Size,
+  file: io.File,
+}
+
+// Like a Reader, it fails if the file has become shorter.
+pub fn Remainder.read(self, at: Int, edit buffer: [u8]) {
+  if @file.read_at(at, edit buffer) < buffer.size { fail @file.error(:busy) }
+}
+
 pub type Input {
   pub readonly names: List<Text>,
   pub readonly sources: List<Source>,  // The files that have been opened so far.
   paths: List<Path?>,                  // None is standard input.
-  dialect: Dialect,
+  pub readonly dialect: Dialect,
   file: OpenFile,
 }
 
@@ -48,9 +63,32 @@ pub fn Input.open(take paths: List<Path?>, dialect: Dialect) -> Input {
   Input { names, sources: [file.source], paths, dialect, file }
 }
 
+// Like `next`, but it also returns none at the remainder of a large file.
+pub fn Input.next_unless_large(edit self) -> Batch? {
+  if @file.large is not none and @file.first_block is none { none } else { @next() }
+}
+
+// The caller has to read it, and then call `end_file`.
+pub fn Input.take_remainder(edit self) -> Remainder? {
+  file = try @file.large.take()
+  Remainder {
+    source: @file.source,
+    line: @file.splitter.line,
+    start: @file.reader.position() - @file.splitter.pending_size(),
+    end: @file.reader.size() else panic("a large file has a size"),
+    piece_bytes: 2 * @dialect.batch_bytes,
+    file,
+  }
+}
+
+pub fn Input.end_file(edit self, last_line: Int) {
+  @file.splitter.skip_to(last_line)
+  @file.has_ended = true
+}
+
 pub fn Input.next(edit self) -> Batch? {
   loop {
-    if @file.next() is some(block) {
+    if @file.next(@dialect.batch_bytes) is some(block) {
       return Batch { source: @file.source, block, width: @names.size }
     }
 
@@ -71,25 +109,39 @@ type OpenFile {
   source: Source,
   reader: io.Reader,
   splitter: Splitter,
+  large: io.File?,             // The same file, if it's worth reading in pieces.
   first_block: Block? = none,  // The rows that were read along with the header.
   has_ended: Bool = false,
 }
 
 // Also returns the names of the file's columns.
 fn OpenFile.open(path: Path?, dialect: Dialect, lines_before: Int) -> (OpenFile, List<Text>) {
-  var reader = io.reader_or_stdin(path)
+  var (reader, large) = open_reader(path, 4 * dialect.batch_bytes)
+  first_bytes = if large is none { dialect.batch_bytes } else { 1 }
   _ = reader.fill(byte_order_mark.size)
   if reader.buffered().starts_with(byte_order_mark) { reader.skip(byte_order_mark.size) }
 
   source = Source { name: reader.name, lines_before }
-  var file = OpenFile { source, reader, splitter: Splitter(dialect.separator) }
-  block = file.next() else fail BadInput { message: "{source.name}: it's empty" }
+  var file = OpenFile { source, reader, splitter: Splitter(dialect.separator), large }
+  block = file.next(first_bytes) else fail BadInput { message: "{source.name}: it's empty" }
   (cells, rest) = block.split_first_row() catch e { fail source.explain(e) }
   file.first_block = if dialect.has_header { rest } else { block }
   (file, if dialect.has_header { cells } else { List.filled_by(cells.size, at => "{at + 1}") })
 }
 
-fn OpenFile.next(edit self) -> Block? {
+// Also opens it as a File, if it's a regular one of more than `large_bytes`.
+fn open_reader(path: Path?, large_bytes: Int) -> (io.Reader, io.File?) {
+  if path is some(named) {
+    reader = io.reader(named)
+    is_large = reader.size() is some(size) and size > large_bytes
+    return (reader, if is_large { io.open(named) } else { none })
+  }
+
+  file = io.open_stdin() else return (io.stdin(), none)
+  if file.size() > large_bytes { (file.reader(), file) } else { (file.into_reader(), none) }
+}
+
+fn OpenFile.next(edit self, batch_bytes: Int) -> Block? {
   if @first_block is not none { return @first_block.take() }
   while @splitter.ready < batch_bytes and not @has_ended {
     size = @reader.fill(1)

@@ -162,6 +162,11 @@ table after_quote(position: Position) -> Position {
 // Says that the input has ended, so that a last row needs no line end.
 pub fn Splitter.finish(edit self) { @ready = @pending.size }
 
+pub fn Splitter.pending_size(self) -> Size { @pending.size }
+
+// Drops what's pending, once the input has been read in some other way up to this line.
+pub fn Splitter.skip_to(edit self, line: Int) { self = Splitter { separator: @separator, line } }
+
 // Removes the rows that are ready.
 pub fn Splitter.take_block(edit self) -> Block {
   rest = @pending.split_off(@ready)

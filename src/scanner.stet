@@ -10,6 +10,9 @@ import ./vectors { strip_size }
 // With fewer rows than this in a full window, strips cost more than they save.
 const fewest_rows = 4
 
+// What to read, and the empty columns to begin with.
+pub data Plan { separator: Separator, selection: Selection, columns: List<Column> }
+
 pub type Scanner {
   pub readonly lines: Int,  // The line on which the next row begins.
   separator: Separator,
@@ -20,14 +23,14 @@ pub type Scanner {
   window: Size = capacity / 2,  // It's adjusted to hold about one strip's rows.
 }
 
-pub fn Scanner.new(
-  separator: Separator,
-  selection: Selection,
-  columns: [Column],
-  lines: Int,
-) -> Scanner {
-  counters = columns.map(column => Counter(column))
-  Scanner { lines, separator, selection, counters, grid: Grid(separator, columns.size) }
+pub fn Scanner.new(plan: Plan, lines: Int) -> Scanner {
+  Scanner {
+    lines,
+    separator: plan.separator,
+    selection: plan.selection,
+    counters: plan.columns.map(column => Counter(column)),
+    grid: Grid(plan.separator, plan.columns.size),
+  }
 }
 
 pub fn Scanner.finish(take self) -> List<Column> {

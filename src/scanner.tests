@@ -37,7 +37,7 @@ fn plainly(text: Str, selection: Selection, take columns: List<Column>) -> List<
 }
 
 fn scanned(text: Str, selection: Selection, columns: [Column]) -> List<Outcome> {
-  var scanner = Scanner(',', selection, columns, 1), at = 0
+  var scanner = Scanner(Plan { separator: ',', selection, columns }, 1), at = 0
   while at < text.size {
     at = scanner.advance(at, text.size, true, (from, edit buffer) => {
       buffer.copy_from(text.bytes[from..from + buffer.size])

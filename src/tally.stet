@@ -35,6 +35,11 @@ pub fn Tally.add_repeats(edit self, shape: Shape?, count: Int) {
   group.count += count
 }
 
+// Adds to the number of every line.
+pub fn Tally.move_down(edit self, lines: Int) {
+  for _, edit group in @by_shape { group.first.line += lines }
+}
+
 // Adds the tally of the cells that come next.
 pub fn Tally.append(edit self, later: Tally) {
   claim every shape: Shape? {

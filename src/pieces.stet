@@ -1,0 +1,111 @@
+// Tallies a large file on all cores, each of which reads pieces of it for itself.
+//
+// Where a row begins depends on every quote before it, so each cut between pieces is a guess. The
+// piece before the cut shows whether it was right, and if not, the piece after it is read again.
+import cores
+import ./columns { Column }
+import ./grid { Grid, margin }
+import ./input { Remainder }
+import ./rows { Malformed }
+import ./scanner { Plan, Scanner }
+
+const sample_bytes = 8 << 10
+const most_guesses = 16
+
+data Range { start: Int, end: Int }
+
+// The tally of a range's whole rows, which end at `stopped`. Its lines count from 0.
+data Piece { range: Range, stopped: Int, lines: Int, columns: List<Column>, malformed: Malformed? }
+
+// The rows before the offset `at` have been added. A row that no piece has ended isn't read again
+// before `retry_at`, which doubles, so that a huge row takes linear time.
+data Progress { columns: List<Column>, at: Int, line: Int, retry_at: Int = 0 }
+
+// Adds the rest of the file to `columns`. Also returns the line that it ends on.
+pub fn tally(rest: Remainder, plan: Plan, take columns: List<Column>) -> (List<Column>, Int) {
+  (progress, _) = cores.fold_stream(
+    Cutter { at: rest.start, grid: Grid(plan.separator, plan.columns.size) },
+    (edit cutter) => cutter.next(rest),
+    :in_order,
+    Progress { columns, at: rest.start, line: rest.line },
+    range => scan(rest, range, plan),
+    (edit progress, take piece) => {
+      if piece.range.start == progress.at { return progress.add(piece, rest) }
+      if piece.range.end < min(progress.retry_at, rest.end) { return }
+      progress.add(scan(rest, Range { ..piece.range, start: progress.at }, plan), rest)
+    },
+  )
+
+  (take progress.columns, progress.line)
+}
+
+fn scan(rest: Remainder, range: Range, plan: Plan) -> Piece {
+  var scanner = Scanner(plan, 0), at = range.start
+  while at < range.end {
+    next = scanner.advance(
+      at,
+      range.end,
+      range.end == rest.end,
+      (from, edit buffer) => rest.read(from, edit buffer),
+    ) catch Malformed(malformed) {
+      return Piece { range, stopped: at, lines: 0, columns: [], malformed }
+    }
+
+    if next == at { break }
+    at = next
+  }
+
+  Piece { range, stopped: at, lines: scanner.lines, columns: scanner.finish(), malformed: none }
+}
+
+fn Progress.add(edit self, take piece: Piece, rest: Remainder) {
+  if piece.malformed is some(malformed) {
+    fail rest.source.explain(Malformed { ..malformed, line: @line + malformed.line })
+  }
+
+  for at, later in take piece.columns {
+    @columns[at].append(later.moved_down(rest.source.lines_before + @line))
+  }
+
+  @line += piece.lines
+  @at = piece.stopped
+  @retry_at = 2 * piece.range.end - piece.stopped
+}
+
+type Cutter { at: Int, grid: Grid }
+
+fn Cutter.next(edit self, rest: Remainder) -> Range? {
+  if @at == rest.end { return none }
+  start = @at
+  @at = @guess_row_start(rest, min(start + rest.piece_bytes, rest.end))
+  Range { start, end: @at }
+}
+
+// Returns the start of a line soon after `from`, and if it can, one that regular rows follow.
+fn Cutter.guess_row_start(edit self, rest: Remainder, from: Int) -> Int {
+  var first: Int? = none, at = from
+  for _ in 0..most_guesses {
+    at = @next_line(rest, at)
+    if at == rest.end { break }
+    if @grid.index(@sample(rest, at)) > 0 { return at }
+    first = first else at
+  }
+
+  first else rest.end
+}
+
+fn Cutter.next_line(edit self, rest: Remainder, from: Int) -> Int {
+  for at in from..rest.end by sample_bytes {
+    size = @sample(rest, at)
+    if @grid.bytes[margin..margin + size].find('\n') is some(offset) { return at + offset + 1 }
+  }
+
+  rest.end
+}
+
+// Reads some bytes into the grid, and returns how many.
+fn Cutter.sample(edit self, rest: Remainder, at: Int) -> Size {
+  size = min(sample_bytes, rest.end - at)
+  rest.read(at, edit @grid.bytes[margin..margin + size])
+  size
+}
