@@ -54,11 +54,11 @@ pub fn Column.moved_down(take self, lines: Int) -> Column {
   column
 }
 
-pub fn Column.append(edit self, later: Column) {
+pub fn Column.append(edit self, take later: Column) {
   @missing += later.missing
   @tally.append(later.tally)
   if @first_padded is none { @first_padded = later.first_padded }
-  if edit @identifiers is some(seen) and later.identifiers is some(more) {
+  if edit @identifiers is some(seen) and take later.identifiers is some(more) {
     seen.append(more)
   } else {
     @identifiers = none

@@ -1,5 +1,7 @@
 // The different identifiers in a column, in order of value.
 import parallel
+import ./census { Census }
+import ./entries { Entry, Store, max_digits, max_zeros }
 import ./number { Number }
 
 // 007 and 7 are different identifiers, but 7 and 7.0 are the same. `line` is where it first
@@ -14,7 +16,17 @@ pub Identifier is Shown {
 }
 
 fn Identifier.is_before(self, other: Identifier) -> Bool {
-  if @value == other.value { @zeros < other.zeros } else { @value.is_below(other.value) }
+  if @value != other.value { return @value.is_below(other.value) }
+  (@zeros, @line) < (other.zeros, other.line)
+}
+
+pub fn Identifier.of(entry: Entry) -> Identifier {
+  Identifier { value: Number.from_whole(entry.value()), zeros: entry.zeros(), line: entry.line }
+}
+
+// Returns none unless it's a whole number that an entry has room for.
+pub inline fn Identifier.to_entry(self) -> Entry? {
+  if @zeros > max_zeros { none } else { Entry(try @value.to_whole(max_digits), @zeros, @line) }
 }
 
 // Counts the zeros that pad a number's text. The one in 0 or 0.5 doesn't.
@@ -25,70 +37,111 @@ pub inline fn leading_zeros(text: [u8]) -> Int {
   at - start
 }
 
-// Most identifiers are unpadded and fit in an Int, and these take less room and sort faster.
-data Compact { value: Int, line: Int }
+// Entries are sorted and packed once there are this many.
+const run_size = 1 << 15
+
+// Repeats among fewer entries than this take too little room to be worth a sort.
+const ample_entries = 1 << 20
 
 pub type Identifiers {
-  compact: List<Compact> = [],
-  others: List<Identifier> = [],
-  sorted_count: Int = 0,  // How many there were after the last sort.
+  pending: List<Entry> = [],
+  store: Store = Store(),
+  others: List<Identifier> = [],  // Those that can't be entries.
+  sorted_entries: Int = 0,        // How many of each there were after the last sort.
+  sorted_others: Int = 0,
 }
 
 pub fn Identifiers.new() -> Identifiers { Identifiers {} }
 
 // This includes repeats, until they're sorted.
-pub fn Identifiers.count(self) -> Int { @compact.size + @others.size }
+pub fn Identifiers.count(self) -> Int { @pending.size + @store.count + @others.size }
 
-// Identifiers have to be added in the order of their lines.
 pub inline fn Identifiers.add(edit self, take identifier: Identifier) {
-  if identifier.zeros == 0 and identifier.value.to_int() is some(value) {
-    @compact.push(Compact { value, line: identifier.line })
-  } else {
-    @others.push(identifier)
-  }
+  if identifier.to_entry() is some(entry) { @add_entry(entry) } else { @others.push(identifier) }
+}
+
+pub inline fn Identifiers.add_entry(edit self, entry: Entry) {
+  @pending.push(entry)
+  if @pending.size >= run_size { @store.add(edit @pending) }
+}
+
+// Makes them as small as it can without a full sort.
+pub fn Identifiers.pack(edit self) {
+  @store.add(edit @pending)
+  @pending.shrink_to_fit()
 }
 
 pub fn Identifiers.move_down(edit self, lines: Int) {
-  for edit entry in @compact { entry.line += lines }
+  for edit entry in @pending { entry.line += lines }
+  @store.move_down(lines)
   for edit identifier in @others { identifier.line += lines }
 }
 
 // Sorting whenever the count has doubled keeps memory in proportion to the different identifiers.
-pub fn Identifiers.append(edit self, later: Identifiers) {
-  @compact.extend(later.compact)
-  @others.extend(later.others)
-  if @count() >= 2 * @sorted_count { @sort() }
+pub fn Identifiers.append(edit self, take later: Identifiers, ample: Int = ample_entries) {
+  later.pack()
+  @store.append(take later.store)
+  @others.append(take later.others)
+  if @store.count >= max(2 * @sorted_entries, ample) { @sort_entries() }
+  if @others.size >= 2 * @sorted_others { @sort_others() }
 }
 
-// Sorts them, and drops repeats. The sorts are stable, so each keeps its first line.
+// Sorts them, and drops repeats. Each keeps its first line.
 pub fn Identifiers.sort(edit self) {
-  @compact.sort_by_int(it => it.value)
-  @compact.dedup_by(it => it.value)
+  @sort_entries()
+  @sort_others()
+}
+
+fn Identifiers.sort_entries(edit self) {
+  @pack()
+  @store.sort()
+  @sorted_entries = @store.count
+}
+
+fn Identifiers.sort_others(edit self) {
+  if @others.size == @sorted_others { return }
   parallel.sort_owned(edit @others, (a, b) => a.is_before(b))
   @others.dedup_by(it => (it.value, it.zeros))
-  @sorted_count = @count()
+  @sorted_others = @others.size
 }
 
 pub inline fn Identifiers.each_in_order<E>(self, visit: fn(Identifier) fails E) {
-  require @count() == @sorted_count
+  require @count() == @sorted_entries + @sorted_others
 
   var next = 0
-  for entry in @compact {
-    identifier = Identifier { value: Number.from_int(entry.value), zeros: 0, line: entry.line }
-    while next < @others.size and @others[next].is_before(identifier) {
-      visit(@others[next])
-      next += 1
-    }
+  for block in @store.blocks {
+    block.each(entry => {
+      identifier = Identifier.of(entry)
+      while next < @others.size and @others[next].is_before(identifier) {
+        visit(@others[next])
+        next += 1
+      }
 
-    visit(identifier)
+      visit(identifier)
+    })
   }
 
   for identifier in @others[next..] { visit(identifier) }
 }
 
+// Returns none unless there are some, and all of them are entries.
+pub fn Identifiers.census(self) -> Census? {
+  require @count() == @sorted_entries + @sorted_others
+
+  if not @others.is_empty() { return none }
+  parts = parallel.map(@store.blocks.chunks(32).list(), blocks => {
+    var run = List<Entry>()
+    for block in blocks { block.each(entry => run.push(entry)) }
+    Census.of(run)
+  })
+
+  var whole = copy try parts.first()
+  for part in parts[1..] { whole.append(part) }
+  whole
+}
+
 // Whether any two differ only in their leading zeros.
 pub fn Identifiers.has_equal_values(self) -> Bool {
-  if @others.all(it => it.zeros == 0) { return false }
   var previous: Number? = none, found = false
   @each_in_order(identifier => {
     if previous == identifier.value { found = true }

@@ -33,6 +33,6 @@ test "repeats don't pile up" {
     batch.add(Identifier { value: Number.from_int(line), zeros: line % 2, line })
   }
 
-  for _ in 0..100 { all.append(batch) }
+  for _ in 0..100 { all.append(batch, ample: 0) }
   expect all.count() < 20
 }

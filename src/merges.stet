@@ -1,6 +1,7 @@
 // Finds the identifiers that a type makes equal. Rounding never reverses an order, so those are
 // neighbors once they're sorted.
 import parallel
+import ./census { Ties }
 import ./digits { Digits }
 import ./identifiers { Identifier, Identifiers }
 import ./storage { Slot, Storage }
@@ -37,12 +38,23 @@ pub fn merged_value(identifier: Identifier, storage: Storage) -> Digits {
 
 // Says what each of the types merges in a column with this tally.
 pub fn summarize(column: Identifiers, groups: [Group], types: [Storage]) -> List<Merges?> {
-  has_equal_values = column.has_equal_values()
+  census = column.census()
+  has_equal_values = census?.has_equal_values else column.has_equal_values()
   parallel.map(types, storage => {
+    if storage is :float(format) and census is some(counted) {
+      return Merges.of(counted.by_format[Int(format)])
+    }
+
     // If each value comes back as itself or isn't stored, different values stay different.
     may_round = groups.any(group => group.shape is some(shape) and storage.may_round(shape))
     if may_round or has_equal_values { count_merged(column, storage) } else { none }
   })
+}
+
+fn Merges.of(ties: Ties) -> Merges? {
+  (first, second) = try ties.lowest
+  example = (Identifier.of(first), Identifier.of(second))
+  Merges { count: ties.count + ties.sets, values: ties.sets, example }
 }
 
 fn count_merged(column: Identifiers, storage: Storage) -> Merges? {

@@ -1,3 +1,4 @@
+import random
 import ./choice
 import ./identifiers { leading_zeros }
 import ./model { value_of }
@@ -62,4 +63,19 @@ test "merges agree with comparing every pair in the model" (seed: u64, promise: 
       expect if equal.size > 1 { listed == equal } else { listed.is_empty() }
     }
   }
+}
+
+test "a census finds what looking at every identifier does" (seed: u64) {
+  var rng = random.new(seed)
+  edge = i128([1, -1][rng.below(2)]) << [0, 11, 12, 16, 24, 25, 53, 56, 63, 64, 79][rng.below(11)]
+  step = max(edge.abs() >> [11, 24, 53, 99][rng.below(4)] >> 1, 1)
+  cells = List.filled_by(1 + rng.below(40), _ => {
+    value = edge + step * (rng.below(50) - 25) + rng.below(3) - 1
+    "{if value < 0 { "-" } else { "" }}{"0".repeat(rng.below(9) / 8)}{value.abs()}"
+  })
+
+  (column, groups) = column_of(cells)
+  types = choice.assess(groups, choice.candidates([]), :exact).map(it => it.storage)
+  expect column.census()?.has_equal_values == column.has_equal_values()
+  expect summarize(column, groups, types) == types.map(storage => count_merged(column, storage))
 }

@@ -24,9 +24,33 @@ pub inline fn Number.shape(self) -> Shape {
 
 pub fn Number.from_int(value: Int) -> Number { :word(Word.from_int(value)) }
 
-// Returns none unless it's a whole number that fits.
-pub inline fn Number.to_int(self) -> Int? {
-  if self is :word(short) { short.to_int() } else { none }
+pub fn Number.from_whole(value: i128) -> Number {
+  if Int.of(value) is some(short) { return Number.from_int(short) }
+  Number.parse("{value}") else panic("an integer's text is a number")
+}
+
+// Returns none unless it's a whole number of at most this many digits.
+pub inline fn Number.to_whole(self, max_digits: Int) -> i128? {
+  require max_digits <= 38
+
+  match self {
+    :word(short) => {
+      if short.exponent < 0 or short.point() > max_digits { return none }
+      scaled(short.negative, short.digits, short.exponent)
+    }
+    :long(long) => {
+      if not (long.digits.size <= long.point <= max_digits) { return none }
+      var digits: i128 = 0
+      for digit in long.digits { digits = 10 * digits + digit }
+      scaled(long.negative, digits, long.point - long.digits.size)
+    }
+  }
+}
+
+inline fn scaled(negative: Bool, digits: i128, zeros: Int) -> i128 {
+  var magnitude = digits
+  for _ in 0..zeros { magnitude *= 10 }
+  if negative { -magnitude } else { magnitude }
 }
 
 pub fn Number.to_digits(self) -> Digits {

@@ -24,6 +24,7 @@ pub fn Counter.new(take column: Column) -> Counter { Counter { column } }
 pub fn Counter.finish(take self) -> Column {
   var column = take @column
   for repeat in @repeats { column.tally.add_repeats(repeat.shape, repeat.count) }
+  if edit column.identifiers is some(seen) { seen.pack() }
   column
 }
 

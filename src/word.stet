@@ -106,13 +106,6 @@ pub fn Word.from_int(value: Int) -> Word {
   Word.of(value < 0, u64(i128(value).abs()), 0) else panic("an Int ends in at most 18 zeros")
 }
 
-// Returns none unless it's a whole number that fits.
-pub inline fn Word.to_int(self) -> Int? {
-  if @exponent < 0 or @point() > word_digits { return none }
-  magnitude = i128(@digits * powers_of_ten[@exponent])
-  Int.of(if @negative { -magnitude } else { magnitude })
-}
-
 // The value is 0.DIGITS times 10^point.
 pub fn Word.point(self) -> Int { Int(@count) + @exponent }
 
