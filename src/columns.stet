@@ -1,5 +1,6 @@
-// What's known of one column, and the plain way to add a cell to it.
-import ./identifiers { Identifier, Identifiers, leading_zeros }
+// What's known of one column.
+import ./collector
+import ./identifiers { Identifiers, leading_zeros }
 import ./number { Number }
 import ./shapes { Shape }
 import ./tally { Cell, Tally }
@@ -19,13 +20,6 @@ pub fn Column.new(tracking: Tracking) -> Column {
   Column { tracking, identifiers: if tracking is :off { none } else { Identifiers() } }
 }
 
-// The text has been trimmed, and isn't missing.
-pub fn Column.add(edit self, line: Int, text: [u8]) {
-  value = Number.parse(text)
-  _ = @count(line, text, value)
-  if value is some(number) { @identify(line, text, number) }
-}
-
 // Tallies a cell, and returns its shape.
 pub inline fn Column.count(edit self, line: Int, text: [u8], value: Number?) -> Shape? {
   number = value else {
@@ -40,13 +34,8 @@ pub inline fn Column.count(edit self, line: Int, text: [u8], value: Number?) -> 
   shape
 }
 
-pub inline fn Column.identify(edit self, line: Int, text: [u8], value: Number) {
-  edit seen = @identifiers else return
-  seen.add(Identifier { value, zeros: leading_zeros(text), line })
-}
-
 // Adds to the number of every line.
-pub fn Column.moved_down(take self, lines: Int) -> Column {
+fn Column.moved_down(take self, lines: Int) -> Column {
   var column = self
   column.tally.move_down(lines)
   if edit column.first_padded is some(cell) { cell.line += lines }
@@ -54,7 +43,7 @@ pub fn Column.moved_down(take self, lines: Int) -> Column {
   column
 }
 
-pub fn Column.append(edit self, take later: Column) {
+fn Column.append(edit self, take later: Column) {
   @missing += later.missing
   @tally.append(later.tally)
   if @first_padded is none { @first_padded = later.first_padded }
@@ -67,4 +56,15 @@ pub fn Column.append(edit self, take later: Column) {
 
 pub fn Column.finish(edit self) {
   if edit @identifiers is some(seen) { seen.sort() }
+}
+
+// Adds the tally of the rows that come next, whose lines count from 0, and begin on `first_line`.
+pub fn append_all(edit columns: [Column], take later: List<Column>, first_line: Int) {
+  for at, column in take later {
+    if columns[at].identifiers is not none and column.identifiers is some(found) {
+      collector.teach(at, found)
+    }
+
+    columns[at].append(column.moved_down(first_line))
+  }
 }

@@ -45,7 +45,7 @@ const ample_entries = 1 << 20
 
 pub type Identifiers {
   pending: List<Entry> = [],
-  store: Store = Store(),
+  pub readonly store: Store = Store(),
   others: List<Identifier> = [],  // Those that can't be entries.
   sorted_entries: Int = 0,        // How many of each there were after the last sort.
   sorted_others: Int = 0,

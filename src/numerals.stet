@@ -48,6 +48,17 @@ pub fn Numerals.read(
   }
 }
 
+// Whether they're all plain, and have no digits after a point.
+pub simd fn Numerals.are_whole(self, vectors: Vectors) -> Bool {
+  var faults = [u32(0); 16]
+  for vector in 0..vectors {
+    (flags, places) = (load(@flags, vector), load(@places, vector))
+    faults = lanes(k => faults[k] | (flags[k] & not_plain) | places[k])
+  }
+
+  largest(faults) == 0
+}
+
 // A quad is four bytes. They're counted back from a cell's end, as a byte's place is.
 simd fn read_quads<quads>(
   edit out: Numerals,

@@ -3,7 +3,7 @@
 // Where a row begins depends on every quote before it, so each cut between pieces is a guess. The
 // piece before the cut shows whether it was right, and if not, the piece after it is read again.
 import cores
-import ./columns { Column }
+import ./columns { Column, append_all }
 import ./grid { Grid, margin }
 import ./input { Remainder }
 import ./rows { Malformed }
@@ -40,7 +40,7 @@ pub fn tally(rest: Remainder, plan: Plan, take columns: List<Column>) -> (List<C
 }
 
 fn scan(rest: Remainder, range: Range, plan: Plan) -> Piece {
-  var scanner = Scanner(plan, 0), at = range.start
+  var scanner = Scanner(plan), at = range.start
   while at < range.end {
     next = scanner.advance(
       at,
@@ -63,10 +63,7 @@ fn Progress.add(edit self, take piece: Piece, rest: Remainder) {
     fail rest.source.explain(Malformed { ..malformed, line: @line + malformed.line })
   }
 
-  for at, later in take piece.columns {
-    @columns[at].append(later.moved_down(rest.source.lines_before + @line))
-  }
-
+  append_all(edit @columns, take piece.columns, rest.source.lines_before + @line)
   @line += piece.lines
   @at = piece.stopped
   @retry_at = 2 * piece.range.end - piece.stopped

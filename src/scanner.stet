@@ -1,5 +1,6 @@
 // Tallies a run of rows, a window at a time. It uses a grid wherever the rows are regular, and
 // otherwise reads them a cell at a time.
+import ./collector
 import ./columns { Column }
 import ./grid { Grid, Width, capacity, margin }
 import ./rows { Block, Malformed, Separator, Splitter }
@@ -14,7 +15,7 @@ const fewest_rows = 4
 pub data Plan { separator: Separator, selection: Selection, columns: List<Column> }
 
 pub type Scanner {
-  pub readonly lines: Int,  // The line on which the next row begins.
+  pub readonly lines: Int = 0,  // How many it has read. Its cells' lines count from 0.
   separator: Separator,
   selection: Selection,
   counters: List<Counter>,
@@ -23,9 +24,8 @@ pub type Scanner {
   window: Size = capacity / 2,  // It's adjusted to hold about one strip's rows.
 }
 
-pub fn Scanner.new(plan: Plan, lines: Int) -> Scanner {
+pub fn Scanner.new(plan: Plan) -> Scanner {
   Scanner {
-    lines,
     separator: plan.separator,
     selection: plan.selection,
     counters: plan.columns.map(column => Counter(column)),
@@ -35,6 +35,7 @@ pub fn Scanner.new(plan: Plan, lines: Int) -> Scanner {
 
 pub fn Scanner.finish(take self) -> List<Column> {
   var columns = List<Column>()
+  @sift(1)
   for counter in take @counters { columns.push(counter.finish()) }
   columns
 }
@@ -49,6 +50,7 @@ pub fn Scanner.advance<E>(
   is_last: Bool,
   read: fn(Int, edit [u8]) fails E,
 ) -> Int {
+  @sift(collector.batch_size)
   size = min(@window, end - start)
   read(start, edit @grid.bytes[margin..margin + size])
   used = @grid.index(size)
@@ -79,6 +81,10 @@ pub fn Scanner.advance<E>(
   start + block.bytes.size
 }
 
+fn Scanner.sift(edit self, at_least: Int) {
+  for column, edit counter in @counters { counter.sift(column, at_least) }
+}
+
 fn Scanner.tally_grid(edit self) {
   for first_row in 0..@grid.rows by strip_size {
     rows = min(@grid.rows - first_row, strip_size)
@@ -100,7 +106,7 @@ fn Scanner.tally_block(edit self, block: Block) {
   block.each_cell(@counters.size, (line, at, cell) => {
     if not @selection.is_wanted[at] { return }
     text = cell.trim()
-    edit column = @counters[at].column
-    if @selection.is_missing(text) { column.missing += 1 } else { column.add(line, text) }
+    edit counter = @counters[at]
+    if @selection.is_missing(text) { counter.column.missing += 1 } else { counter.add(line, text) }
   })
 }

@@ -1,7 +1,12 @@
 import random
 import ./columns { Tracking }
+import ./filter { Filter, Seen }
+import ./identifiers { Identifier, leading_zeros }
+import ./number { Number }
 import ./samples
 import ./tally { Cell, Group }
+
+with Seen = Filter()
 
 data Outcome { groups: List<Group>, missing: Int, padded: Cell?, identifiers: List<(Text, Int)>? }
 
@@ -23,21 +28,29 @@ fn outcome(take column: Column) -> Outcome {
 
 // This is how every cell used to be read.
 fn plainly(text: Str, selection: Selection, take columns: List<Column>) -> List<Outcome> {
-  block = Block { bytes: text.bytes, separator: ',', first_line: 1 }
+  block = Block { bytes: text.bytes, separator: ',', first_line: 0 }
   block.each_cell(columns.size, (line, at, cell) => {
     if not selection.is_wanted[at] { return }
     if selection.is_missing(cell.trim()) {
       columns[at].missing += 1
     } else {
-      columns[at].add(line, cell.trim())
+      add_cell(edit columns[at], line, cell.trim())
     }
   })
 
   columns.map(column => outcome(column))
 }
 
+fn add_cell(edit column: Column, line: Int, text: [u8]) {
+  number = Number.parse(text)
+  _ = column.count(line, text, number)
+  if edit column.identifiers is some(seen) and number is some(value) {
+    seen.add(Identifier { value, zeros: leading_zeros(text), line })
+  }
+}
+
 fn scanned(text: Str, selection: Selection, columns: [Column]) -> List<Outcome> {
-  var scanner = Scanner(Plan { separator: ',', selection, columns }, 1), at = 0
+  var scanner = Scanner(Plan { separator: ',', selection, columns }), at = 0
   while at < text.size {
     at = scanner.advance(at, text.size, true, (from, edit buffer) => {
       buffer.copy_from(text.bytes[from..from + buffer.size])

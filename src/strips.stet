@@ -1,9 +1,12 @@
 // Tallies a strip, which is one column's cells in some rows of a grid. The first cell that has a
 // fingerprint takes the plain path, as does any that has none, and the others are only counted.
 import masks
+import ./collector
 import ./columns { Column }
 import ./fingerprints { Fingerprint, Fingerprints, unsure, unused }
 import ./grid { Grid, Span, sizes_of }
+import ./identifiers { Identifier, leading_zeros }
+import ./keys { Keys }
 import ./number { Number }
 import ./numerals { Numerals }
 import ./selection { Selection }
@@ -16,10 +19,34 @@ data Repeat { fingerprint: Fingerprint, shape: Shape?, count: Int = 0 }
 // A column, and the cells that are yet to be added to its tally.
 pub type Counter {
   pub column: Column,
+  pub keys: Keys = Keys(),     // Whole identifiers that are yet to be sifted.
   repeats: List<Repeat> = [],  // The commoner ones tend to come first.
 }
 
 pub fn Counter.new(take column: Column) -> Counter { Counter { column } }
+
+// This is the plain path. The text has been trimmed, and isn't missing.
+pub fn Counter.add(edit self, line: Int, text: [u8]) {
+  value = Number.parse(text)
+  _ = @column.count(line, text, value)
+  if value is some(number) { @identify(line, text, number) }
+}
+
+inline fn Counter.identify(edit self, line: Int, text: [u8], value: Number) {
+  edit seen = @column.identifiers else return
+  identifier = Identifier { value, zeros: leading_zeros(text), line }
+  if identifier.to_entry() is some(entry) { @keys.push(entry) } else { seen.add(identifier) }
+}
+
+// Sifts the keys, if there are at least this many.
+pub fn Counter.sift(edit self, column: Int, at_least: Int) {
+  if @keys.size() < at_least { return }
+  if edit @column.identifiers is some(seen) {
+    collector.sift(column, edit @keys, edit seen)
+  } else {
+    @keys.clear()
+  }
+}
 
 pub fn Counter.finish(take self) -> Column {
   var column = take @column
@@ -41,6 +68,7 @@ pub type Strip {
   count: Count = 0,  // How many cells are left to judge.
   spans: Plane = [0; strip_size],
   rows: [u8; strip_size] = [0; strip_size],  // Each cell's row, counting from the strip's first.
+  lines: [Int; strip_size] = [0; strip_size],
   numbers: Numerals = Numerals {},
   fingerprints: Fingerprints = [0; strip_size],
 }
@@ -70,12 +98,23 @@ pub fn Strip.tally(
   fingerprints.find(@numbers, @vectors(), most_digits, edit @fingerprints)
   @fingerprints[@count..@count.round_up(64)].fill(unused)
   @count_numbers(grid, place, selection, edit counter)
-  if counter.column.identifiers is not none {
-    for lane in 0..@count {
-      @with_cell(grid, place, lane, (line, text) => {
-        if Number.parse(text) is some(value) { counter.column.identify(line, text, value) }
-      })
-    }
+  if counter.column.identifiers is not none { @identify(grid, place, edit counter) }
+}
+
+simd fn Strip.identify(edit self, grid: Grid, place: Place, edit counter: Counter) {
+  if @numbers.are_whole(@vectors()) {
+    grid.copy_lines(place.first_line, place.first_row, @rows[..@count], edit @lines[..@count])
+    return counter.keys.extend(@numbers, @lines[..@count])
+  }
+
+  @identify_singly(grid, place, edit counter)
+}
+
+fn Strip.identify_singly(self, grid: Grid, place: Place, edit counter: Counter) {
+  for lane in 0..@count {
+    @with_cell(grid, place, lane, (line, text) => {
+      if Number.parse(text) is some(value) { counter.identify(line, text, value) }
+    })
   }
 }
 
