@@ -1,6 +1,7 @@
 // Counts what each float format merges in a sorted run of whole identifiers. The counts of two runs
 // can be joined, so no more than a block of them has to be at hand.
-import ./entries { Entry, bit_width }
+import masks
+import ./entries { Entry }
 import ./floats { Format }
 
 // A tie is two neighbors that become equal, and a set is an unbroken row of ties.
@@ -20,32 +21,86 @@ pub data Census {
   by_format: [Ties; 3],
 }
 
+// A value's leading bits, laid out like a float's: its sign, then how many bits it has, and then 55
+// more after its highest. The last of those is also set if any later one is. Rounding a code is
+// like rounding the value, since a carry out of the bits raises the count.
+type Code = u64
+
+const code_bits = 55
+const sign_bit: Code = 1 << 63
+
+// No identifier has this many bits, so a code that does can fill a list without making a tie.
+const too_wide = 128
+
+inline fn code_of_word(word: u64) -> Code {
+  zeros = u64(word.leading_zeros())
+  rest = word <<% (zeros & 63) <<% 1
+  ((64 - zeros) << code_bits) | (rest >> (64 - code_bits)) | u64((rest <<% code_bits) != 0)
+}
+
+inline fn code_of(value: i128) -> Code {
+  magnitude = value.abs()
+  cut = u64(magnitude >> 64).bit_width()
+  word = u64(magnitude >> cut) | u64((u64.wrap(magnitude) & ((u64(1) << cut) - 1)) != 0)
+  (code_of_word(word) + (u64(cut) << code_bits)) | (if value < 0 { sign_bit } else { 0 })
+}
+
 // The keys have to rise.
 pub fn Census.of(run: [Entry]) -> Census {
   require not run.is_empty()
 
+  has_equal_values = any at in 1..run.size { run[at - 1].value() == run[at].value() }
+  codes = run.map(entry => code_of(entry.value()))
+  Census { ..Census.of_codes(codes, at => run[at]), has_equal_values }
+}
+
+// Does the same for rising identifiers that have no sign or leading zeros.
+pub inline fn Census.of_words(take words: List<u64>, entry_at: fn(Int) -> Entry) -> Census {
+  encode(edit words)
+  Census.of_codes(words, entry_at)
+}
+
+simd fn encode(edit words: [u64]) {
+  for edit word in words { word = code_of_word(word) }
+}
+
+inline fn Census.of_codes(take codes: List<Code>, entry_at: fn(Int) -> Entry) -> Census {
+  count = codes.size
+  codes.grow_to((count - 1).round_up(64) + 1, u64(too_wide) << code_bits)
+  var by_format = [Ties {}; 3]
+  for format in Format.all {
+    by_format[Int(format)] = Ties.of(tie_marks(codes, format), count, entry_at)
+  }
+
   Census {
-    count: run.size,
-    first: run[0],
-    last: run[run.size - 1],
-    has_equal_values: any at in 1..run.size { run[at - 1].value() == run[at].value() },
-    by_format: [ties_in(run, :float16), ties_in(run, :float32), ties_in(run, :float64)],
+    count,
+    first: entry_at(0),
+    last: entry_at(count - 1),
+    has_equal_values: false,
+    by_format,
   }
 }
 
-inline fn ties_in(run: [Entry], format: Format) -> Ties {
-  var marks = List<u64>.filled(run.size.ceil_div(64), 0), previous = held(run[0].value(), format)
-  for at in 0..run.size - 1 {
-    next = held(run[at + 1].value(), format)
-    marks[at / 64] |= u64((next == previous) & is_finite(next, format)) << (at % 64)
-    previous = next
+simd fn tie_marks(codes: [Code], format: Format) -> List<u64> {
+  infinity = u64(min(format.max_width + 1, too_wide)) << code_bits
+  if infinity <= codes[0] < sign_bit { return [] }
+
+  unit = u64(1) << (code_bits + 1 - format.precision)
+  var marks = List<u64>.filled(codes.size / 64, 0), held = List<u64>.filled(codes.size, 0)
+  for at, code in codes {
+    held[at] = (code +% (unit / 2 - 1) +% u64((code & unit) != 0)) & (0 -% unit)
   }
 
-  Ties.of(marks, run.size, at => run[at])
+  for word, edit mask in marks {
+    row = held[64 * word..64 * word + 65]
+    mask = masks.bitmask_x64(k => (row[k] == row[k + 1]) & ((row[k] & ~sign_bit) < infinity))
+  }
+
+  marks
 }
 
 // Bit i of `marks` says whether identifier i is tied with the next, and there are `size` of those.
-pub inline fn Ties.of(marks: [u64], size: Int, entry_at: fn(Int) -> Entry) -> Ties {
+inline fn Ties.of(marks: [u64], size: Int, entry_at: fn(Int) -> Entry) -> Ties {
   word = marks.find_where(it => it != 0) else return Ties {}
   lowest = 64 * word + marks[word].trailing_zeros()
   var count = 0, sets = 0, carry: u64 = 0
@@ -65,16 +120,24 @@ pub inline fn Ties.of(marks: [u64], size: Int, entry_at: fn(Int) -> Entry) -> Ti
   }
 }
 
-// Rounds to the format's precision, with a tie to even, however large the value is.
-inline fn held(value: i128, format: Format) -> i128 {
-  dropped = bit_width(value.abs()) - format.precision
-  if dropped <= 0 { return value }
-  unit = i128(1) << dropped
-  (value + (unit >> 1) - 1 + Int((value & unit) != 0)) & -unit
+pub fn Census.move_down(edit self, lines: Int) {
+  @first.line += lines
+  @last.line += lines
+  for edit ties in @by_format {
+    if edit ties.lowest is some(pair) {
+      (pair.0.line, pair.1.line) = (pair.0.line + lines, pair.1.line + lines)
+    }
+  }
 }
 
-inline fn is_finite(value: i128, format: Format) -> Bool {
-  bit_width(value.abs()) <= format.max_width
+pub fn join_all(runs: [Census?]) -> Census? {
+  var whole: Census? = none
+  for run in runs {
+    later = run else continue
+    if edit whole is some(census) { census.append(later) } else { whole = later }
+  }
+
+  whole
 }
 
 // Adds a run that begins with this one's last identifier, or above it.

@@ -20,13 +20,8 @@ test "runs can be joined anywhere, even inside a repeat" (seed: u64) {
     Entry { key, line }
   })
 
-  var joined: Census? = none
-  for chunk in cells.chunks(1 + rng.below(5)) {
-    run = census_without_repeats(chunk)
-    if edit joined is some(census) { census.append(run) } else { joined = copy run }
-  }
-
-  expect joined == census_without_repeats(cells)
+  runs = cells.chunks(1 + rng.below(5)).map(chunk => some(census_without_repeats(chunk)))
+  expect join_all(runs) == census_without_repeats(cells)
 }
 
 fn census_without_repeats(take run: List<Entry>) -> Census {

@@ -1,4 +1,5 @@
 // Gathers a column's whole identifiers as they're read, and keeps those that may be new.
+import ./census { Census }
 import ./filter { Seen }
 import ./identifiers { Identifiers }
 import ./keys { Keys }
@@ -6,10 +7,24 @@ import ./keys { Keys }
 // The cores share the filters, so they ask about this many keys at once.
 pub const batch_size = 2048
 
-// Moves the keys that the column's filter doesn't know into `seen`, and drops the others.
-pub fn sift(column: Int, edit keys: Keys, edit seen: Identifiers) {
-  for at in Seen.unknown(column, keys) { seen.add_entry(keys.entry(at)) }
+// Moves the keys that the column's filter doesn't know into `seen`, and drops the others. If they
+// rise and their rows can be read again, it only counts them.
+pub fn sift(column: Int, edit keys: Keys, edit seen: Identifiers, can_reread: Bool) {
+  if can_reread
+      and Seen.is_rising(column)
+      and keys.census() is some(run)
+      and is_worth_forgetting(run, keys, seen) {
+    seen.forget(run)
+  } else {
+    for at in Seen.unknown(column, keys) { seen.add_entry(keys.entry(at)) }
+  }
+
   keys.clear()
+}
+
+// A few values that repeat are cheap to keep, and it would be a pity to read a file twice for them.
+fn is_worth_forgetting(run: Census, keys: Keys, seen: Identifiers) -> Bool {
+  seen.kept() == 0 and (seen.forgotten is not :nothing or 16 * run.count >= keys.size())
 }
 
 // Call this in the order of the rows, once it's certain that they were read correctly.

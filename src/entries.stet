@@ -78,7 +78,7 @@ fn sort(edit entries: [Entry]) {
 
 const small_bucket: u32 = 16
 
-pub inline fn bit_width(number: i128) -> Int {
+inline fn bit_width(number: i128) -> Int {
   require number >= 0
 
   high = u64(number >> 64)

@@ -8,6 +8,10 @@ pub port Seen {
   unknown(column: Int, keys: Keys) -> List<u32>
   is_full(column: Int) -> Bool
   learn(column: Int, keys: Keys)
+
+  // Whether the column's identifiers have risen so far, so that they're worth forgetting.
+  is_rising(column: Int) -> Bool
+  note_fall(column: Int)
 }
 
 // A bucket is a cache line. It has its keys' first words, then their second words, and so on.
@@ -26,7 +30,7 @@ const max_keys = 1 << 21
 
 type Table { width: Width = 1, homes: u32 = 0, buckets: List<Bucket> = [], count: Int = 0 }
 
-pub locked type Filter { table: Table = Table {} }
+pub locked type Filter { table: Table = Table {}, has_fallen: Bool = false }
 
 pub fn Filter.new() -> Filter { Filter {} }
 
@@ -37,6 +41,10 @@ pub Filter is Seen {
   fn is_full(self, _column: Int) -> Bool { @table.count >= max_keys }
 
   fn learn(edit self, _column: Int, keys: Keys) { @table.learn(keys) }
+
+  fn is_rising(self, _column: Int) -> Bool { not @has_fallen }
+
+  fn note_fall(edit self, _column: Int) { @has_fallen = true }
 }
 
 fn Table.unknown(self, keys: Keys) -> List<u32> {

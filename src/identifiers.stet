@@ -1,6 +1,6 @@
 // The different identifiers in a column, in order of value.
 import parallel
-import ./census { Census }
+import ./census { Census, join_all }
 import ./entries { Entry, Store, max_digits, max_zeros }
 import ./number { Number }
 
@@ -43,7 +43,25 @@ const run_size = 1 << 15
 // Repeats among fewer entries than this take too little room to be worth a sort.
 const ample_entries = 1 << 20
 
+// Identifiers that rise from row to row can be counted as they pass, and then forgotten. If others
+// turn out to fall among them, the count is `spoiled`, and their rows have to be read again.
+pub type Forgotten = nothing | counted(Census) | spoiled
+
+fn Forgotten.append(edit self, later: Forgotten) {
+  if self is :nothing {
+    self = later
+  } else if edit self is :counted(census)
+      and later is :counted(more)
+      and census.last.key <= more.first.key {
+    census.append(more)
+  } else if later is not :nothing {
+    self = :spoiled
+  }
+}
+
 pub type Identifiers {
+  pub readonly forgotten: Forgotten = :nothing,
+  pub readonly census: Census? = none,  // After a sort, it covers them all, if they're all entries.
   pending: List<Entry> = [],
   pub readonly store: Store = Store(),
   others: List<Identifier> = [],  // Those that can't be entries.
@@ -54,7 +72,17 @@ pub type Identifiers {
 pub fn Identifiers.new() -> Identifiers { Identifiers {} }
 
 // This includes repeats, until they're sorted.
-pub fn Identifiers.count(self) -> Int { @pending.size + @store.count + @others.size }
+pub fn Identifiers.count(self) -> Int { @census?.count else @kept() }
+
+pub fn Identifiers.kept(self) -> Int { @pending.size + @store.count + @others.size }
+
+pub fn Identifiers.forget(edit self, run: Census) { @forgotten.append(:counted(run)) }
+
+// Makes up for what was forgotten, which `again` has all of.
+pub fn Identifiers.recall(edit self, take again: Identifiers) {
+  @forgotten = :nothing
+  @append(again)
+}
 
 pub inline fn Identifiers.add(edit self, take identifier: Identifier) {
   if identifier.to_entry() is some(entry) { @add_entry(entry) } else { @others.push(identifier) }
@@ -74,12 +102,14 @@ pub fn Identifiers.pack(edit self) {
 pub fn Identifiers.move_down(edit self, lines: Int) {
   for edit entry in @pending { entry.line += lines }
   @store.move_down(lines)
+  if edit @forgotten is :counted(census) { census.move_down(lines) }
   for edit identifier in @others { identifier.line += lines }
 }
 
 // Sorting whenever the count has doubled keeps memory in proportion to the different identifiers.
 pub fn Identifiers.append(edit self, take later: Identifiers, ample: Int = ample_entries) {
   later.pack()
+  @forgotten.append(later.forgotten)
   @store.append(take later.store)
   @others.append(take later.others)
   if @store.count >= max(2 * @sorted_entries, ample) { @sort_entries() }
@@ -90,6 +120,12 @@ pub fn Identifiers.append(edit self, take later: Identifiers, ample: Int = ample
 pub fn Identifiers.sort(edit self) {
   @sort_entries()
   @sort_others()
+  @census = @take_census()
+
+  // With equal values, every type merges some, and only floats' merges were counted.
+  if @forgotten is :counted(_) and @census?.has_equal_values != false {
+    (@forgotten, @census) = (:spoiled, none)
+  }
 }
 
 fn Identifiers.sort_entries(edit self) {
@@ -106,7 +142,7 @@ fn Identifiers.sort_others(edit self) {
 }
 
 pub inline fn Identifiers.each_in_order<E>(self, visit: fn(Identifier) fails E) {
-  require @count() == @sorted_entries + @sorted_others
+  require @kept() == @sorted_entries + @sorted_others, @forgotten is :nothing
 
   var next = 0
   for block in @store.blocks {
@@ -124,20 +160,27 @@ pub inline fn Identifiers.each_in_order<E>(self, visit: fn(Identifier) fails E) 
   for identifier in @others[next..] { visit(identifier) }
 }
 
-// Returns none unless there are some, and all of them are entries.
-pub fn Identifiers.census(self) -> Census? {
-  require @count() == @sorted_entries + @sorted_others
+fn Identifiers.take_census(self) -> Census? {
+  if not @others.is_empty() or @forgotten is :spoiled { return none }
+  :counted(middle) = @forgotten else return census_of(@store, _ => true)
 
-  if not @others.is_empty() { return none }
-  parts = parallel.map(@store.blocks.chunks(32).list(), blocks => {
+  below = census_of(@store, it => (it.key, it.line) < (middle.first.key, middle.first.line))
+  above = census_of(@store, it => (it.key, it.line) > (middle.last.key, middle.last.line))
+  if (below?.count else 0) + (above?.count else 0) < @store.count { return none }
+  join_all([below, middle, above])
+}
+
+inline fn census_of(store: Store, is_included: pure fn(Entry) -> Bool) -> Census? {
+  join_all(parallel.map(store.blocks.chunks(8).list(), blocks => {
     var run = List<Entry>()
-    for block in blocks { block.each(entry => run.push(entry)) }
-    Census.of(run)
-  })
+    for block in blocks {
+      block.each(entry => {
+        if is_included(entry) { run.push(entry) }
+      })
+    }
 
-  var whole = copy try parts.first()
-  for part in parts[1..] { whole.append(part) }
-  whole
+    if run.is_empty() { none } else { Census.of(run) }
+  }))
 }
 
 // Whether any two differ only in their leading zeros.

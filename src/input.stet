@@ -48,6 +48,8 @@ pub fn Remainder.read(self, at: Int, edit buffer: [u8]) {
   if @file.read_at(at, edit buffer) < buffer.size { fail @file.error(:busy) }
 }
 
+pub fn Remainder.changed(self) -> io.Error { @file.error(:changed) }
+
 pub type Input {
   pub readonly names: List<Text>,
   pub readonly sources: List<Source>,  // The files that have been opened so far.

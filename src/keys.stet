@@ -1,4 +1,5 @@
 // A batch of whole identifiers, in the form that vectors read them in.
+import ./census { Census }
 import ./entries { Entry }
 import ./numerals { Numerals, negative }
 import ./vectors { Plane, lanes, load, store, strip_size }
@@ -42,6 +43,37 @@ pub simd fn Keys.width(self) -> Int {
   for word in @words[1] { second |= word }
   for word in @words[2] { third |= word }
   if third != 0 { 3 } else if second != 0 { 2 } else { 1 }
+}
+
+// Returns their census, if they never fall.
+pub fn Keys.census(self) -> Census? {
+  if any at in 1..min(@size(), 8) { @entry(at).key < @entry(at - 1).key } { return none }
+  if @rising_words() is some(words) { return Census.of_words(words, at => @entry(at)) }
+
+  var run = List.filled_by(@size(), at => @entry(at))
+  if not run.is_sorted_by(entry => entry.key) { return none }
+  run.dedup_by(entry => entry.key)
+  Census.of(run)
+}
+
+// Returns their values, if they rise, and have up to 19 digits and no sign or leading zeros.
+simd fn Keys.rising_words(self) -> List<u64>? {
+  size = @size()
+  (first, second, third) = (@words[0][..size], @words[1][..size], @words[2][..size])
+  var marks: u32 = 0, highest: u32 = 0, falls: u64 = 0, words = List<u64>()
+  words.reserve(size + 64)
+  for at in 0..size {
+    marks |= first[at] | second[at]
+    highest = max(highest, third[at])
+  }
+
+  if marks > group_mask or highest > 999 { return none }
+  for at in 0..size {
+    words.push(((u64(third[at]) * group + second[at]) *% group) +% u64(first[at]))
+  }
+
+  for at in 1..words.size { falls |= u64(words[at] <= words[at - 1]) }
+  if falls == 0 { words } else { none }
 }
 
 pub inline fn Keys.push(edit self, entry: Entry) { @push_key(key_of(entry), entry.line) }

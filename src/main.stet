@@ -63,7 +63,7 @@ fn run(options: Options) {
   tracking = options.tracking(input.names)
   if options.changes is some(storage) { return listings.print_changes(input, selection, storage) }
 
-  survey = Survey.of(input, selection, tracking)
+  survey = Survey.of(input, selection, tracking, keeps_all: options.merges is not none)
   if options.merges is some(storage) { return listings.print_merges(survey, storage) }
   print(report.write(survey, choice.candidates(options.types), options.promise))
 }

@@ -38,7 +38,7 @@ pub fn merged_value(identifier: Identifier, storage: Storage) -> Digits {
 
 // Says what each of the types merges in a column with this tally.
 pub fn summarize(column: Identifiers, groups: [Group], types: [Storage]) -> List<Merges?> {
-  census = column.census()
+  census = column.census
   has_equal_values = census?.has_equal_values else column.has_equal_values()
   parallel.map(types, storage => {
     if storage is :float(format) and census is some(counted) {

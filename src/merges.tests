@@ -76,6 +76,6 @@ test "a census finds what looking at every identifier does" (seed: u64) {
 
   (column, groups) = column_of(cells)
   types = choice.assess(groups, choice.candidates([]), :exact).map(it => it.storage)
-  expect column.census()?.has_equal_values == column.has_equal_values()
+  expect column.census?.has_equal_values == column.has_equal_values()
   expect summarize(column, groups, types) == types.map(storage => count_merged(column, storage))
 }

@@ -4,6 +4,7 @@
 // piece before the cut shows whether it was right, and if not, the piece after it is read again.
 import cores
 import ./columns { Column, append_all }
+import ./filter { Seen }
 import ./grid { Grid, margin }
 import ./input { Remainder }
 import ./rows { Malformed }
@@ -12,18 +13,27 @@ import ./scanner { Plan, Scanner }
 const sample_bytes = 8 << 10
 const most_guesses = 16
 
-data Range { start: Int, end: Int }
+pub data Range { start: Int, end: Int }
 
 // The tally of a range's whole rows, which end at `stopped`. Its lines count from 0.
 data Piece { range: Range, stopped: Int, lines: Int, columns: List<Column>, malformed: Malformed? }
 
+// A piece in which the identifiers of these columns were forgotten.
+pub data Lapse { range: Range, first_line: Int, lines: Int, columns: List<Int> }
+
 // The rows before the offset `at` have been added. A row that no piece has ended isn't read again
 // before `retry_at`, which doubles, so that a huge row takes linear time.
-data Progress { columns: List<Column>, at: Int, line: Int, retry_at: Int = 0 }
+pub data Progress {
+  columns: List<Column>,
+  lapses: List<Lapse> = [],
+  at: Int,
+  line: Int,
+  retry_at: Int = 0,
+}
 
-// Adds the rest of the file to `columns`. Also returns the line that it ends on.
-pub fn tally(rest: Remainder, plan: Plan, take columns: List<Column>) -> (List<Column>, Int) {
-  (progress, _) = cores.fold_stream(
+// Adds the rest of the file to `columns`.
+pub fn tally(rest: Remainder, plan: Plan, take columns: List<Column>) -> Progress {
+  (finished, _) = cores.fold_stream(
     Cutter { at: rest.start, grid: Grid(plan.separator, plan.columns.size) },
     (edit cutter) => cutter.next(rest),
     :in_order,
@@ -36,7 +46,27 @@ pub fn tally(rest: Remainder, plan: Plan, take columns: List<Column>) -> (List<C
     },
   )
 
-  (take progress.columns, progress.line)
+  finished
+}
+
+// Adds those pieces to `columns`, if they forgot anything in a column that the plan wants.
+pub fn reread(
+  rest: Remainder,
+  lapses: [Lapse],
+  plan: Plan,
+  take columns: List<Column>,
+) -> List<Column> {
+  cores.fold(
+    lapses.filter(lapse => lapse.columns.any(at => plan.selection.is_wanted[at])),
+    :in_order,
+    columns,
+    lapse => {
+      piece = scan(rest, lapse.range, plan)
+      if piece.stopped != lapse.range.end or piece.lines != lapse.lines { fail rest.changed() }
+      (take piece.columns, lapse.first_line)
+    },
+    (edit total, take later) => append_all(edit total, take later.0, later.1),
+  )
 }
 
 fn scan(rest: Remainder, range: Range, plan: Plan) -> Piece {
@@ -63,7 +93,21 @@ fn Progress.add(edit self, take piece: Piece, rest: Remainder) {
     fail rest.source.explain(Malformed { ..malformed, line: @line + malformed.line })
   }
 
-  append_all(edit @columns, take piece.columns, rest.source.lines_before + @line)
+  first_line = rest.source.lines_before + @line
+  var forgetful = List<Int>()
+  for at, column in piece.columns {
+    found = column.identifiers else continue
+    if found.forgotten is not :nothing { forgetful.push(at) }
+    has_fallen = found.kept() > 0 or @columns[at].identifiers?.forgotten == :spoiled
+    if has_fallen and Seen.is_rising(at) { Seen.note_fall(at) }
+  }
+
+  if not forgetful.is_empty() {
+    range = Range { start: @at, end: piece.stopped }
+    @lapses.push(Lapse { range, first_line, lines: piece.lines, columns: forgetful })
+  }
+
+  append_all(edit @columns, take piece.columns, first_line)
   @line += piece.lines
   @at = piece.stopped
   @retry_at = 2 * piece.range.end - piece.stopped

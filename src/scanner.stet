@@ -12,12 +12,18 @@ import ./vectors { strip_size }
 const fewest_rows = 4
 
 // What to read, and the empty columns to begin with.
-pub data Plan { separator: Separator, selection: Selection, columns: List<Column> }
+pub data Plan {
+  separator: Separator,
+  selection: Selection,
+  columns: List<Column>,
+  can_reread: Bool = false,
+}
 
 pub type Scanner {
   pub readonly lines: Int = 0,  // How many it has read. Its cells' lines count from 0.
   separator: Separator,
   selection: Selection,
+  can_reread: Bool,
   counters: List<Counter>,
   grid: Grid,
   strip: Box<Strip> = Box.of(Strip()),
@@ -28,6 +34,7 @@ pub fn Scanner.new(plan: Plan) -> Scanner {
   Scanner {
     separator: plan.separator,
     selection: plan.selection,
+    can_reread: plan.can_reread,
     counters: plan.columns.map(column => Counter(column)),
     grid: Grid(plan.separator, plan.columns.size),
   }
@@ -82,7 +89,7 @@ pub fn Scanner.advance<E>(
 }
 
 fn Scanner.sift(edit self, at_least: Int) {
-  for column, edit counter in @counters { counter.sift(column, at_least) }
+  for column, edit counter in @counters { counter.sift(column, at_least, @can_reread) }
 }
 
 fn Scanner.tally_grid(edit self) {

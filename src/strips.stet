@@ -39,10 +39,10 @@ inline fn Counter.identify(edit self, line: Int, text: [u8], value: Number) {
 }
 
 // Sifts the keys, if there are at least this many.
-pub fn Counter.sift(edit self, column: Int, at_least: Int) {
+pub fn Counter.sift(edit self, column: Int, at_least: Int, can_reread: Bool) {
   if @keys.size() < at_least { return }
   if edit @column.identifiers is some(seen) {
-    collector.sift(column, edit @keys, edit seen)
+    collector.sift(column, edit @keys, edit seen, can_reread)
   } else {
     @keys.clear()
   }

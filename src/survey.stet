@@ -2,8 +2,8 @@
 import cores
 import ./columns { Column, Tracking, append_all }
 import ./filter { Filter, Seen }
-import ./input { Batch, Input, Source }
-import ./pieces
+import ./input { Batch, Input, Remainder, Source }
+import ./pieces { Lapse }
 import ./rows { Malformed }
 import ./scanner { Plan, Scanner }
 import ./selection { Selection }
@@ -11,27 +11,72 @@ import ./selection { Selection }
 // It has the wanted columns, each with its name.
 pub data Survey { columns: List<(Text, Column)>, sources: List<Source> }
 
-pub fn Survey.of(take input: Input, selection: Selection, tracking: [Tracking]) -> Survey {
+// A file stays open if it may have to be read again, and a process can only have so many.
+const most_open_files = 64
+
+// A large file in which some identifiers were forgotten.
+type Rereadable { rest: Remainder, lapses: List<Lapse> }
+
+// Unless `keeps_all` is set, a column's identifiers may only have been counted, and not be at hand.
+pub fn Survey.of(
+  take input: Input,
+  selection: Selection,
+  tracking: [Tracking],
+  keeps_all: Bool,
+) -> Survey {
   plan = Plan { separator: input.dialect.separator, selection, columns: tracking.map(Column.new) }
-  (columns, finished) = with Seen = tracking.map(_ => Filter()) { tally(input, plan) }
+  var open_files = List<Rereadable>()
+  var (columns, finished) = with Seen = tracking.map(_ => Filter()) {
+    tally(input, plan, if keeps_all { 0 } else { most_open_files }, edit open_files)
+  }
+
+  columns.parallel_each((_, edit column) => column.finish())
+  recall_forgotten(edit columns, open_files, plan)
 
   var wanted = List<(Text, Column)>()
   for at, column in take columns {
     if selection.is_wanted[at] { wanted.push((finished.names[at], column)) }
   }
 
-  wanted.parallel_each((_, edit named) => named.1.finish())
   Survey { columns: wanted, sources: finished.sources }
 }
 
-fn tally(take input: Input, plan: Plan) -> (List<Column>, Input) {
-  var columns = copy plan.columns, unread = input
+fn tally(
+  take input: Input,
+  plan: Plan,
+  most_open: Int,
+  edit open_files: List<Rereadable>,
+) -> (List<Column>, Input) {
+  var columns = copy plan.columns, unread = input, in_pieces = copy plan
   loop {
     (columns, unread) = tally_batches(unread, plan, columns)
     rest = unread.take_remainder() else return (columns, unread)
-    (tallied, last_line) = pieces.tally(rest, plan, columns)
-    columns = tallied
-    unread.end_file(last_line)
+    in_pieces.can_reread = open_files.size < most_open
+    progress = pieces.tally(rest, in_pieces, columns)
+    unread.end_file(progress.line)
+    columns = take progress.columns
+    if not progress.lapses.is_empty() {
+      open_files.push(Rereadable { rest, lapses: take progress.lapses })
+    }
+  }
+}
+
+// Reads the rows again whose identifiers shouldn't have been forgotten.
+fn recall_forgotten(edit columns: [Column], open_files: [Rereadable], first_plan: Plan) {
+  is_wanted = columns.map(column => column.identifiers?.forgotten == :spoiled)
+  if not is_wanted.has(true) { return }
+
+  plan = Plan { ..first_plan, selection: Selection { ..first_plan.selection, is_wanted } }
+  var again = copy plan.columns
+  with Seen = columns.map(_ => Filter()) {
+    for file in open_files { again = pieces.reread(file.rest, file.lapses, plan, again) }
+  }
+
+  for at, column in take again {
+    if is_wanted[at] and edit columns[at].identifiers is some(seen) {
+      seen.recall(take column.identifiers else fail open_files[0].rest.changed())
+      seen.sort()
+    }
   }
 }
 

@@ -16,7 +16,11 @@ fn outcome(paths: [Path], batch_bytes: Size) -> Text {
     input = Input.open(paths.map(path => some(path)), dialect)
     (selection, tracking) =
       (Selection(input.names, [], []), input.names.map(_ => Tracking.if_all_whole))
-    report.write(Survey.of(input, selection, tracking), choice.candidates([]), :exact)
+    report.write(
+      Survey.of(input, selection, tracking, keeps_all: false),
+      choice.candidates([]),
+      :exact,
+    )
   } catch BadInput(bad) {
     bad.message
   }
@@ -44,4 +48,31 @@ test "the report doesn't depend on how the files are cut" (seed: u64) {
 test "a quoted cell that looks like rows isn't taken for them" {
   save("a", 2, "1,\"{"300,4\n".repeat(200)}\"\n200,5\n{each("", "1,\"2\n3,4\n", "7,1e9")}")
   compare(["a", "a"], each(8, 100))
+}
+
+// Rising identifiers, with `odd` in the place of one of them.
+fn rising(first: Int, step: Int, odd_row: Int, odd: Str) -> Text {
+  List
+    .filled_by(150, row => if row == odd_row { "{odd}\n" } else { "{first + row * step / 2}\n" })
+    .join("")
+}
+
+test "rising identifiers are counted without being kept" {
+  save("a", 1, rising(16_777_200, each(1, 2), -1, ""))
+  input = Input.open([some("a")], Dialect { separator: ',', has_header: false, batch_bytes: 50 })
+  survey = Survey.of(input, Selection(input.names, [], []), [:if_all_whole], keeps_all: false)
+  expect survey.columns[0].1.identifiers?.kept() == 0
+  compare(["a"], 50)
+}
+
+test "identifiers that stop rising are read again" (seed: u64) {
+  var rng = random.new(seed)
+  first = [-70, 2000, 1 << 24, 1 << 54][rng.below(4)]
+  near = first + rng.below(200)
+  odd = ["{near}", "{near}.0", "0{near.abs()}", "1e30", "0.5", "x", "0"][rng.below(7)]
+  save("a", 1, rising(first, 1 + rng.below(3), rng.below(300), odd))
+  io.save("b", "{first + rng.below(400) - 100}\n")
+  save("c", 1, rising(first + rng.below(400) - 100, 2, -1, ""))
+  paths: List<Path> = ["b", "a", "c", "b"]
+  compare(paths[rng.below(2)..2 + rng.below(3)], 10 + rng.below(100))
 }
