@@ -4,6 +4,7 @@
 // This works from a value's leading bits, which are approximate. Wherever the error could matter,
 // and for some rare kinds of value, the answer is `unsure`. The arithmetic wraps, since a lane goes
 // through every step even if it's unsure or isn't a number.
+import masks
 import ./floats { Format }
 import ./numerals { Numerals, negative, not_plain, padded }
 import ./vectors { Lanes, Vectors, lanes, load, strip_size }
@@ -62,31 +63,66 @@ const inverse_fives = table_of(at => {
 
 const most_fives = table_of(at => u32(0xffff_ffff / 5.pow(min(at, 8))))
 
-// By a number's count of significant digits: how many formats are sure to print it back, and the
-// precision of the one that has to be tried, or 0.
-const safe_formats = table_of(count => u32(Format.all.count(it => count <= it.safe_digits)))
+// By a number's count of significant digits, how many formats are sure to print it back.
+const safe_formats = table_of(count => u32(Format.all.count(it => count <= it.safe_digits)) << 2)
 
+// By that count, the precision of the format that has to be tried, or 0.
 const tried_precisions = table_of(count => {
   u32(Format.all.first_where(it => it.safe_digits < count <= it.max_digits)?.precision else 0)
 })
 
+// By how many bits a binary fraction has from its highest 1 to its lowest, how many formats hold
+// it.
+const holding_formats = table_of(span => u32(Format.all.count(it => span <= it.precision)) << 4)
+
 // A value is about (top, next, last) * 2^(width - bias - 96), where `top` has its highest bit set.
 data Leading { width: Lanes, top: Lanes, next: Lanes, last: Lanes }
 
-pub fn find(numbers: Numerals, vectors: Vectors, most_digits: u32, edit out: Fingerprints) {
-  if most_digits <= 9 {
-    find_short(numbers, vectors, edit out)
-  } else {
-    find_long(numbers, vectors, edit out)
+pub fn find(numbers: Numerals, vectors: Vectors, edit out: Fingerprints) {
+  match (numbers.most_digits <= 9, numbers.are_whole) {
+    (true, true) => find_short_wholes(numbers, vectors, edit out)
+    (true, false) => find_short(numbers, vectors, edit out)
+    (false, true) => find_long_wholes(numbers, vectors, edit out)
+    (false, false) => find_long(numbers, vectors, edit out)
   }
 }
 
-// The digits fit in 32 bits, and a product of 64 is precise enough.
+// What a kernel may assume: that the digits fit in 32 bits, or that the numbers are whole, so that
+// their leading bits are exact.
+data Known { is_short: Bool, is_whole: Bool }
+
+inline fn save(edit out: Fingerprints, vector: Int, keys: Lanes) {
+  for k in 0..16 { out[16 * vector + k] = u16.wrap(keys[k]) }
+}
+
+inline fn short_digits(numbers: Numerals, vector: Int) -> Lanes {
+  (low, middle) = (load(numbers.low, vector), load(numbers.middle, vector))
+  lanes(k => (middle[k] *% 100_000_000) +% low[k])
+}
+
+simd fn find_short_wholes(numbers: Numerals, vectors: Vectors, edit out: Fingerprints) {
+  for vector in 0..vectors {
+    digits = short_digits(numbers, vector)
+    shift = lanes(k => u32(digits[k].leading_zeros()) & 31)
+    top = lanes(k => digits[k] <<% (shift[k] & 31))
+    value = Leading {
+      width: lanes(k => (bias + 32) -% shift[k]),
+      top,
+      next: [0; 16],
+      last: [0; 16],
+    }
+
+    save(edit out, vector, fingerprint(numbers, vector, digits, value, Known {
+      is_short: true,
+      is_whole: true,
+    }))
+  }
+}
+
+// A product of 64 bits is precise enough.
 simd fn find_short(numbers: Numerals, vectors: Vectors, edit out: Fingerprints) {
   for vector in 0..vectors {
-    (low, middle) = (load(numbers.low, vector), load(numbers.middle, vector))
-    places = load(numbers.places, vector)
-    digits = lanes(k => (middle[k] *% 100_000_000) +% low[k])
+    (digits, places) = (short_digits(numbers, vector), load(numbers.places, vector))
     power = lanes(k => unit_power -% places[k])
     (tops, middles) = (look_up(power_tops, power), look_up(power_middles, power))
     shift = lanes(k => u32(digits[k].leading_zeros()) & 31)
@@ -97,10 +133,68 @@ simd fn find_short(numbers: Numerals, vectors: Vectors, edit out: Fingerprints) 
     next = lanes(k => (scaled[k] *% tops[k]) +% part[k])
     top = lanes(k => high_half(scaled[k], tops[k]) +% u32(next[k] < part[k]))
     widths = look_up(power_widths, power)
-    product = Leading { width: lanes(k => widths[k] +% 32 -% shift[k]), top, next, last: [0; 16] }
-    keys = fingerprint(numbers, vector, digits, normalized(product), false)
-    for k in 0..16 { out[16 * vector + k] = u16.wrap(keys[k]) }
+    value = normalized(Leading {
+      width: lanes(k => widths[k] +% 32 -% shift[k]),
+      top,
+      next,
+      last: [0; 16],
+    })
+
+    save(edit out, vector, fingerprint(numbers, vector, digits, value, Known {
+      is_short: true,
+      is_whole: false,
+    }))
   }
+}
+
+// The digits make a number of three words, of which the first may be 0, or the first two.
+simd fn find_long_wholes(numbers: Numerals, vectors: Vectors, edit out: Fingerprints) {
+  for vector in 0..vectors {
+    (low, middle) = (load(numbers.low, vector), load(numbers.middle, vector))
+    (upper_high, upper_low) = append_group(load(numbers.high, vector), middle)
+    (carry, third) = append_group(upper_low, low)
+    (first, second) = append_group(upper_high, carry)
+    a = lanes(k => if first[k] != 0 {
+      first[k]
+    } else if second[k] != 0 {
+      second[k]
+    } else {
+      third[k]
+    })
+
+    b = lanes(k => if first[k] != 0 { second[k] } else if second[k] != 0 { third[k] } else { 0 })
+    c = lanes(k => if first[k] != 0 { third[k] } else { 0 })
+    word_bits = lanes(k => if first[k] != 0 {
+      bias + 96
+    } else if second[k] != 0 {
+      bias + 64
+    } else {
+      bias + 32
+    })
+
+    shift = lanes(k => u32(a[k].leading_zeros()) & 31)
+    value = Leading {
+      width: lanes(k => word_bits[k] -% shift[k]),
+      top: lanes(k => shift_in(a[k], b[k], shift[k])),
+      next: lanes(k => shift_in(b[k], c[k], shift[k])),
+      last: lanes(k => c[k] <<% (shift[k] & 31)),
+    }
+
+    save(edit out, vector, fingerprint(numbers, vector, third, value, Known {
+      is_short: false,
+      is_whole: true,
+    }))
+  }
+}
+
+// Returns the high and low words of number * 10^8 + group.
+inline fn append_group(number: Lanes, group: Lanes) -> (Lanes, Lanes) {
+  low = lanes(k => (number[k] *% 100_000_000) +% group[k])
+  (lanes(k => high_half(number[k], 100_000_000) +% u32(low[k] < group[k])), low)
+}
+
+inline fn shift_in(word: u32, next: u32, count: u32) -> u32 {
+  (word <<% (count & 31)) | (next >> 1 >> (~count & 31))
 }
 
 // From this value of `high` on, the digits may not fit in 64 bits, so the last eight are left out.
@@ -137,8 +231,8 @@ simd fn find_long(numbers: Numerals, vectors: Vectors, edit out: Fingerprints) {
     }
 
     product.width = lanes(k => product.width[k] +% widths[k])
-    keys = fingerprint(numbers, vector, low_bits, normalized(product), true)
-    for k in 0..16 { out[16 * vector + k] = u16.wrap(keys[k]) }
+    known = Known { is_short: false, is_whole: false }
+    save(edit out, vector, fingerprint(numbers, vector, low_bits, normalized(product), known))
   }
 }
 
@@ -155,78 +249,95 @@ inline fn normalized(product: Leading) -> Leading {
   }
 }
 
+// From its highest bits, a fingerprint has five for the count of whole digits, and five for the
+// places plus 7 or else a whole number's bits modulo 8, which with its digits is enough to tell
+// them. Then come two for how many formats hold it, two for how many print it, and two for its
+// flags.
+//
 // `low_bits` are the lowest 32 of the number that the digits spell.
 inline fn fingerprint(
   numbers: Numerals,
   vector: Int,
   low_bits: Lanes,
   value: Leading,
-  is_long: Bool,
+  known: Known,
 ) -> Lanes {
   (low, flags) = (load(numbers.low, vector), load(numbers.flags, vector))
-  (digits, places) = (load(numbers.digits, vector), load(numbers.places, vector))
-  (ending, high) = (load(numbers.ending, vector), load(numbers.high, vector))
+  (digits, ending) = (load(numbers.digits, vector), load(numbers.ending, vector))
+  places = if known.is_whole { [u32(0); 16] } else { load(numbers.places, vector) }
   count = lanes(k => digits[k] -% (ending[k] >> 4))
   last_power = lanes(k => (ending[k] >> 4) +% unit_power -% places[k])
+  precision = look_up(tried_precisions, count)
+
+  // Any bit that's set above a fingerprint's makes it unsure.
+  var key = look_up(safe_formats, count)
+  key = lanes(k => {
+    whole_digits = max(digits[k], places[k]) - places[k]
+    extent = if (not known.is_whole) & (last_power[k] < unit_power) {
+      (7 + unit_power) -% last_power[k]
+    } else {
+      0
+    }
+
+    key[k] | (whole_digits <<% 11) | (extent <<% 6) | flags[k]
+  })
 
   // A float holds it exactly if the fives divide out, and few enough bits are left.
   (inverse, most) = (look_up(inverse_fives, places), look_up(most_fives, places))
-  is_binary = lanes(k => u32((low[k] *% inverse[k]) <= most[k]))
-  span = lanes(k => {
-    lowest_bit = low_bits[k] & (0 -% low_bits[k])
-    value.width[k] +% places[k] +% u32(lowest_bit.leading_zeros()) -% (bias + 31)
-  })
+  quotient = lanes(k => low[k] *% inverse[k])
+  if known.is_whole or masks.bitmask_x16(k => quotient[k] <= most[k]) != 0 {
+    span = lanes(k => {
+      lowest_bit = low_bits[k] & (0 -% low_bits[k])
+      value.width[k] +% places[k] +% u32(lowest_bit.leading_zeros()) -% (bias + 31)
+    })
 
-  exact_formats = lanes(k => {
-    formats = u32(span[k] <= u32(Format.float16.precision))
-      + u32(span[k] <= u32(Format.float32.precision))
-      + u32(span[k] <= u32(Format.float64.precision))
+    holding = look_up(holding_formats, lanes(k => min(span[k], 31)))
+    key = lanes(k => {
+      is_negative_power = ((flags[k] & negative) != 0) & (span[k] == 1)
+      bits = if is_negative_power { value.width[k] -% 1 } else { value.width[k] }
+      extent = if known.is_whole | (last_power[k] >= unit_power) { (bits & 7) << 6 } else { 0 }
+      formats = if (not known.is_short) & (span[k] > u32(Format.float64.precision)) {
+        0
+      } else {
+        holding[k]
+      }
 
-    if is_binary[k] != 0 { formats } else { 0 }
-  })
+      if (low[k] == 0) | (places[k] > 8) | ((not known.is_short) & (low_bits[k] == 0)) {
+        if known.is_whole | (quotient[k] <= most[k]) { u32(unsure) } else { key[k] }
+      } else if known.is_whole | (quotient[k] <= most[k]) {
+        key[k] | formats | extent
+      } else {
+        key[k]
+      }
+    })
+  }
 
-  precision = look_up(tried_precisions, count)
-  trial = try_printing(value, precision, last_power, lanes(k => ending[k] & 15), is_long)
-  safe = look_up(safe_formats, count)
+  if masks.bitmask_x16(k => precision[k] != 0) != 0 {
+    trial = try_printing(value, precision, last_power, lanes(k => ending[k] & 15), known)
+    key = lanes(k => if precision[k] != 0 { key[k] +% trial[k] } else { key[k] })
+  }
+
+  high = load(numbers.high, vector)
   lanes(k => {
-    is_tried = precision[k] != 0
-    printing_formats = safe[k] +% u32(is_tried & (trial[k] == prints_back))
-    whole_digits = max(digits[k], places[k]) - places[k]
-
-    // A whole number's bits are always within a few of three for each digit.
-    is_negative_power = ((flags[k] & negative) != 0) & (span[k] == 1)
-    bits = value.width[k]
-      -% (bias - 4)
-      -% u32(is_negative_power)
-      -% (whole_digits +% whole_digits +% whole_digits)
-    extent = if last_power[k] < unit_power { 15 + unit_power - last_power[k] } else { bits }
-    sizes = (whole_digits <<% 11) +% (whole_digits <<% 9) +% (extent <<% 6)
-    key = sizes | (exact_formats[k] <<% 4) | (printing_formats <<% 2) | flags[k]
-
     is_subnormal = (value.width[k] <= bias - 14) & (count[k] <= u32(Format.float16.max_digits))
-    is_cut = is_long & (high[k] >= too_high) & (is_tried | ((value.top[k] <<% 1) +% 256 <= 512))
-    is_unsure = (is_tried & (trial[k] == too_close))
-      | is_subnormal
-      | is_cut
-      | (low[k] == 0)
-      | (is_long & (low_bits[k] == 0))
-      | ((is_binary[k] != 0) & (places[k] > 8))
-
-    if flags[k] >= not_plain {
-      u32(unsure)
-    } else if digits[k] == 0 {
+    is_cut = (not known.is_short)
+      & (high[k] >= too_high)
+      & ((precision[k] != 0) | ((value.top[k] <<% 1) +% 256 <= 512))
+    found = if digits[k] == 0 {
       flags[k] & padded
-    } else if is_unsure {
+    } else if (not known.is_whole) & (is_subnormal | is_cut) {
       u32(unsure)
     } else {
-      key
+      min(key[k], unsure)
     }
+
+    if (not known.is_whole) & (flags[k] >= not_plain) { u32(unsure) } else { found }
   })
 }
 
-// These are the results of a trial, along with 0.
-const prints_back: u32 = 1
-const too_close: u32 = 2
+// A trial adds one of these to a fingerprint, or 0.
+const prints_back: u32 = 4
+const too_close: u32 = 1 << 16
 
 // Distances are in the float's last bit, which is 2^25. Errors add up to less than `tolerance`.
 const half_bit: i32 = 1 << 24
@@ -238,11 +349,11 @@ inline fn try_printing(
   precision: Lanes,
   last_power: Lanes,
   last_digit: Lanes,
-  is_long: Bool,
+  known: Known,
 ) -> Lanes {
   (tops, widths) = (look_up(power_tops, last_power), look_up(power_widths, last_power))
   lanes(k => {
-    is_double = is_long & (precision[k] > 32)
+    is_double = (not known.is_short) & (precision[k] > 32)
     upper = if is_double { value.next[k] } else { value.top[k] }
     lower = if is_double { value.last[k] } else { value.next[k] }
     kept = precision[k] & 31
@@ -268,6 +379,6 @@ inline fn try_printing(
     // The floats are unevenly spaced at a power of two.
     reach = (u32(1) << 31) >> ((min(precision[k], 30) -% 1) & 31)
     is_near_power = ((value.top[k] <<% 1) +% reach) <= (reach <<% 1)
-    if is_doubtful | is_near_power { too_close } else { u32(is_printed) }
+    if is_doubtful | is_near_power { too_close } else if is_printed { prints_back } else { 0 }
   })
 }

@@ -8,13 +8,19 @@ import ./word { Word }
 
 // A fingerprint stands for just one shape, and says whether there are leading zeros.
 fn meaning(key: Int) -> (Shape, Bool) {
-  (whole_digits, extent) = (key / 64 / 40, key / 64 % 40)
-  bits = if 0 < extent < 16 { extent - 4 + 3 * whole_digits } else { 0 }
+  (whole_digits, extent) = (key >> 11, (key >> 6) & 31)
+  fewest_bits = max(3 * whole_digits - 3, whole_digits * 10 / 3 - 5)
+  bits = if whole_digits > 0 and extent < 8 {
+    fewest_bits + (extent - fewest_bits).floor_mod(8)
+  } else {
+    0
+  }
+
   var shape = Shape {
-    negative: key & 1 != 0,
+    negative: key & 2 != 0,
     bits: u8(bits),
     whole_digits: u8(whole_digits),
-    places: u8(max(extent - 15, 0)),
+    places: u8(max(extent - 7, 0)),
   }
 
   verdicts: [Verdict; 4] = [:damaged, :prints_back, :misprinted, :exact]
@@ -26,17 +32,25 @@ fn meaning(key: Int) -> (Shape, Bool) {
   }
 
   if bits > Format.float16.max_width { shape.as_floats[0] = :damaged }
-  (shape, key & 2 != 0)
+  (shape, key & 1 != 0)
 }
 
-// Compares both kernels with the plain path, and returns how many cells they're sure of.
+// Compares each kernel that applies with the plain path, and returns how many cells they're sure
+// of.
 fn sure_count(cells: [Text]) -> Int {
   var count = 0, numbers = Numerals {}, found = [unused; strip_size]
   for strip in cells.chunks(strip_size) {
     (sheet, vectors) = (samples.sheet_of(strip), strip.size.ceil_div(16))
-    most_digits = numbers.read(sheet.text, sheet.spans, vectors, numerals.max_bytes)
-    for digits in [24, most_digits] {
-      find(numbers, vectors, digits, edit found)
+    numbers.read(sheet.text, sheet.spans, vectors, numerals.max_bytes, true)
+    (most_digits, are_whole) = (numbers.most_digits, numbers.are_whole)
+    for kernel in [
+      (u32(24), false),
+      (u32(24), are_whole),
+      (most_digits, false),
+      (most_digits, are_whole),
+    ] {
+      (numbers.most_digits, numbers.are_whole) = kernel
+      find(numbers, vectors, edit found)
       for at, cell in strip {
         if found[at] == unsure { continue }
         (shape, is_padded) = meaning(found[at])
@@ -130,4 +144,17 @@ test "ordinary values hardly ever need the plain path" {
   })
 
   expect sure_count(cells) > 950
+}
+
+test "whole numbers that have few bits set, and their neighbors" (seed: u64) {
+  var rng = random.new(seed)
+  most_bits = [12, 29, 64, 79][rng.below(4)]
+  _ = sure_count(List.filled_by(32, _ => {
+    width = 1 + rng.below(most_bits)
+    span = min([1, 10, 11, 12, 23, 24, 25, 52, 53, 54][rng.below(10)], width)
+    number = (i128((1 << (span - 1)) + rng.below(1 << (span - 1))) << (width - span))
+      + [0, 0, 1, -1][rng.below(4)]
+    unit = 10.pow(rng.below(2) * rng.below(8))
+    "{["", "-"][rng.below(2)]}{number / unit * unit}"
+  }))
 }

@@ -8,6 +8,11 @@ import ./vectors { Lanes, lanes }
 // A window's text begins this far in, so that whole words can be loaded from before a cell's end.
 pub const margin = 64
 
+// Positions count from here. So whatever a position is, it has three words before it.
+const origin = 32
+
+pub type Window = [u8; (1 << 16) + margin]
+
 // The most text that a window holds. Any position in it fits in a u16.
 pub const capacity = 63 * 1024
 
@@ -18,11 +23,13 @@ pub type Width = Int where it >= 1
 // A cell is after the position in the low half, and before the one in the high half.
 pub type Span = u32
 
-pub inline fn span_of(start: Int, end: Int) -> Span { u32(start - 1) | (u32(end) << 16) }
+pub inline fn span_of(start: Int, end: Int) -> Span {
+  u32(start - 1 - origin) | (u32(end - origin) << 16)
+}
 
-pub inline fn start_of(span: Span) -> Int { Int(span & 0xffff) + 1 }
+pub inline fn start_of(span: Span) -> Int { origin + Int(span & 0xffff) + 1 }
 
-pub inline fn end_of(span: Span) -> Int { Int(span >> 16) }
+pub inline fn end_of(span: Span) -> Int { origin + Int(span >> 16) }
 
 // A span never ends before it starts, so this doesn't really wrap.
 pub inline fn sizes_of(spans: Lanes) -> Lanes {
@@ -41,7 +48,7 @@ type Masks {
 }
 
 pub type Grid {
-  pub bytes: Box<[u8; 1 << 16]> = Box.of([0; 1 << 16]),
+  pub bytes: Box<Window> = Box.of([0; (1 << 16) + margin]),
   pub readonly rows: Size = 0,
   pub readonly width: Width,
   separator: Separator,
@@ -66,7 +73,7 @@ pub fn Grid.index(edit self, size: Size) -> Size {
   if rows > cells / @width { return 0 }
 
   @ends.grow_to(2 * (cells + 16), 0)
-  list_ends(@masks.delimiters[1..=blocks], edit @ends)
+  list_ends(@masks, blocks, edit @ends)
   if not every_row_ends_a_line(@bytes, @ends, rows, @width) { return 0 }
 
   @rows = rows
@@ -75,7 +82,7 @@ pub fn Grid.index(edit self, size: Size) -> Size {
   @row_start(rows) - margin
 }
 
-fn Grid.row_start(self, row: Int) -> Int { Int(@ends.load_le16(2 * row * @width)) + 1 }
+fn Grid.row_start(self, row: Int) -> Int { origin + Int(@ends.load_le16(2 * row * @width)) + 1 }
 
 fn Grid.number_lines(edit self) {
   var line = 0
@@ -116,12 +123,16 @@ pub inline fn Grid.span(self, row: Int, column: Int) -> Span {
 
 // Copies the spans of a column's cells, from a row on.
 pub inline fn Grid.copy_spans(self, column: Int, first_row: Int, edit spans: [Span]) {
-  (ends, step) = (@ends[..], 2 * @width)
-  var at = first_row * step + 2 * column
-  for edit span in spans {
-    span = ends.load_le32(at)
-    at += step
+  step = 2 * Int(u16(@width))  // A row in a window has no more cells than that.
+  ends = @ends[first_row * step + 2 * column..]
+  var at = 0, row = 0
+  while row + 4 <= spans.size {
+    four = ends[at..at + 3 * step + 4]
+    for k in 0..4 { spans[row + k] = four.load_le32(k * step) }
+    (at, row) = (at + 4 * step, row + 4)
   }
+
+  for last in row..spans.size { spans[last] = ends.load_le32(last * step) }
 }
 
 // Leaves those out of a span. Doubled quotes are still doubled.
@@ -146,7 +157,7 @@ pub inline fn Grid.with_cell<R: Owned>(self, row: Int, column: Int, visit: fn([u
 }
 
 // This leaves all ones in `quoted` for a block that begins inside quotes, and otherwise 0.
-simd fn find_marks(bytes: [u8; 1 << 16], blocks: Size, separator: u8, edit found: Masks) {
+simd fn find_marks(bytes: Window, blocks: Size, separator: u8, edit found: Masks) {
   require blocks <= max_blocks
 
   var parity: u64 = 0
@@ -204,32 +215,57 @@ inline fn running_parity(mask: u64) -> u64 {
 // Marks the bytes that come just after a marked one.
 inline fn following(mask: u64, block_before: u64) -> u64 { (mask <<% 1) | (block_before >> 63) }
 
-// It writes eight positions at a time, and the next block overwrites any that were too many.
-simd fn list_ends(delimiters: [u64], edit ends: [u8]) {
-  require delimiters.size <= max_blocks
+// It finds eight ends in each block, side by side, and the next block overwrites any that were too
+// many. A block that has more gets the rest one at a time.
+simd fn list_ends(found: Masks, blocks: Size, edit ends: [u8]) {
+  require blocks <= max_blocks
 
-  ends.store_le16(0, margin - 1)
-  var at: Size = 2
-  for block, mask in delimiters {
-    var left = mask, to = at
-    loop {
-      edit eight = ends[to..to + 16]
-      for k in 0..8 {
-        eight.store_le16(2 * k, u16(margin + 64 * block + masks.first_set_bit(left)))
-        left = masks.clear_first_set_bit(left)
+  ends.store_le16(0, margin - origin - 1)
+  var at: Size = 2, fours = [[u64(0); 48]; 2], others = [u64(0); 48]
+  for first in 0..blocks by 48 {
+    delimiters = found.delimiters[1 + first..1 + first + 48]
+    for eight in 0..48 by 8 {
+      var left = [u64(0); 8]
+      for k in 0..8 { left[k] = delimiters[eight + k] }
+      for half in 0..2 {
+        var four = [u64(0); 8]
+        for _ in 0..4 {
+          for k in 0..8 {
+            four[k] = (four[k] >> 16) | (u64(left[k].trailing_zeros()) << 48)
+          }
+
+          for k in 0..8 { left[k] &= left[k] -% 1 }
+        }
+
+        for k in 0..8 {
+          fours[half][eight + k] = four[k]
+            +% (in_each_quarter(64 * (first + eight)) +% in_each_quarter(margin - origin + 64 * k))
+        }
       }
 
-      if left == 0 { break }
-      to += 16
+      for k in 0..8 { others[eight + k] = left[k] }
     }
 
-    at += 2 * mask.count_ones()
+    for block in 0..min(48, blocks - first) {
+      edit next = ends[at..at + 16]
+      next.store_le64(0, fours[0][block])
+      next.store_le64(8, fours[1][block])
+      var left = others[block], to = at + 16
+      while left != 0 {
+        ends.store_le16(to, u16(margin - origin + 64 * (first + block) + masks.first_set_bit(left)))
+        (left, to) = (masks.clear_first_set_bit(left), to + 2)
+      }
+
+      at += 2 * delimiters[block].count_ones()
+    }
   }
 }
 
-fn every_row_ends_a_line(bytes: [u8; 1 << 16], ends: [u8], rows: Int, width: Width) -> Bool {
+inline fn in_each_quarter(position: Int) -> u64 { u64(u16(position)) * 0x0001_0001_0001_0001 }
+
+fn every_row_ends_a_line(bytes: Window, ends: [u8], rows: Int, width: Width) -> Bool {
   for row in 1..=rows {
-    if bytes[Int(ends.load_le16(2 * row * width))] != '\n' { return false }
+    if bytes[origin + Int(ends.load_le16(2 * row * width))] != '\n' { return false }
   }
 
   true

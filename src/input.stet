@@ -78,7 +78,7 @@ pub fn Input.take_remainder(edit self) -> Remainder? {
     line: @file.splitter.line,
     start: @file.reader.position() - @file.splitter.pending_size(),
     end: @file.reader.size() else panic("a large file has a size"),
-    piece_bytes: 2 * @dialect.batch_bytes,
+    piece_bytes: @dialect.batch_bytes,
     file,
   }
 }

@@ -97,7 +97,8 @@ pub simd fn Keys.extend(edit self, numbers: Numerals, lines: [Int]) {
       edit second,
       vector,
       lanes(
-        k => middle[k] | (if digits[k] != 0 { (flags[k] & negative) << group_bits } else { 0 })
+        k => middle[k]
+          | (if digits[k] != 0 { ((flags[k] & negative) / negative) << group_bits } else { 0 })
       ),
     )
   }

@@ -8,13 +8,15 @@ fn are_plain(cells: [Text]) -> List<Bool> {
   sheet = samples.sheet_of(cells)
   var read = Numerals {}
   longest = cells.map(cell => cell.size).max() else 0
-  most_digits = read.read(sheet.text, sheet.spans, cells.size.ceil_div(16), longest)
+  read.read(sheet.text, sheet.spans, cells.size.ceil_div(16), longest, each(false, true))
+  expect read.has_only_digits
+    == cells.all(it => it.size <= max_bytes and it.bytes.all(byte => byte.is_digit()))
   List.filled_by(cells.size, at => {
     if (read.flags[at] & not_plain) != 0 { return false }
     spelled = [read.high[at], read.middle[at], read.low[at]].map(it => it.zero_pad(8)).join("")
     sign = if (read.flags[at] & negative) != 0 { "-" } else { "" }
     expect Digits.parse("{sign}{spelled}e-{read.places[at]}") == Digits.parse(cells[at])
-    expect read.digits[at] == spelled.trim_start_chars("0").size <= most_digits
+    expect read.digits[at] == spelled.trim_start_chars("0").size <= read.most_digits
     expect read.zeros[at] == leading_zeros(cells[at])
     expect ((read.flags[at] & padded) != 0) == (read.zeros[at] > 0)
     trimmed = spelled.trim_end_chars("0")

@@ -118,7 +118,12 @@ type Cutter { at: Int, grid: Grid }
 fn Cutter.next(edit self, rest: Remainder) -> Range? {
   if @at == rest.end { return none }
   start = @at
-  @at = @guess_row_start(rest, min(start + rest.piece_bytes, rest.end))
+
+  // Pieces are small at first, while the filters have much to learn, and again at the end, so that
+  // the cores finish together.
+  size = min((start - rest.start) / 64, (rest.end - start) / 8)
+    .clamp(rest.piece_bytes, 8 * rest.piece_bytes)
+  @at = @guess_row_start(rest, min(start + size, rest.end))
   Range { start, end: @at }
 }
 

@@ -1,7 +1,7 @@
 // Generates the text of numbers, favoring the kinds that are hard to get right.
 import big { Integer }
 import random { Rng }
-import ./grid { margin }
+import ./grid { Window, margin }
 import ./vectors { Plane, strip_size }
 
 // Runs of 0 and 9 make carries, and a 5 makes ties.
@@ -82,11 +82,11 @@ pub fn damaged(edit rng: Rng, take text: Text) -> Text {
   text
 }
 
-pub data Sheet { text: Box<[u8; 1 << 16]>, spans: Plane }
+pub data Sheet { text: Box<Window>, spans: Plane }
 
 // Lays the cells out as a grid would, with the last repeated to fill the strip.
 pub fn sheet_of(cells: [Text]) -> Sheet {
-  var sheet = Sheet { text: Box.of(['7'; 1 << 16]), spans: [0; strip_size] }, at = margin
+  var sheet = Sheet { text: Box.of(['7'; (1 << 16) + margin]), spans: [0; strip_size] }, at = margin
   for lane, cell in cells {
     sheet.text[at..at + cell.size].copy_from(cell.bytes)
     sheet.spans[lane..].fill(grid.span_of(at, at + cell.size))

@@ -4,14 +4,14 @@ import masks
 import ./collector
 import ./columns { Column }
 import ./fingerprints { Fingerprint, Fingerprints, unsure, unused }
-import ./grid { Grid, Span, sizes_of }
+import ./grid { Grid, Span, Window, sizes_of }
 import ./identifiers { Identifier, leading_zeros }
 import ./keys { Keys }
 import ./number { Number }
 import ./numerals { Numerals }
 import ./selection { Selection }
 import ./shapes { Shape }
-import ./vectors { Plane, Vectors, bytes, lanes, largest, load, strip_size }
+import ./vectors { Plane, Vectors, bytes, lanes, largest, load, strip_size, to_bytes, to_lanes }
 
 // How many cells had this fingerprint, after the first.
 data Repeat { fingerprint: Fingerprint, shape: Shape?, count: Int = 0 }
@@ -19,8 +19,9 @@ data Repeat { fingerprint: Fingerprint, shape: Shape?, count: Int = 0 }
 // A column, and the cells that are yet to be added to its tally.
 pub type Counter {
   pub column: Column,
-  pub keys: Keys = Keys(),     // Whole identifiers that are yet to be sifted.
-  repeats: List<Repeat> = [],  // The commoner ones tend to come first.
+  pub keys: Keys = Keys(),        // Whole identifiers that are yet to be sifted.
+  had_only_digits: Bool = false,  // If its last strip did, the next probably does.
+  repeats: List<Repeat> = [],     // The commoner ones tend to come first.
 }
 
 pub fn Counter.new(take column: Column) -> Counter { Counter { column } }
@@ -94,15 +95,16 @@ pub fn Strip.tally(
 
   if @count == 0 { return }
 
-  most_digits = @numbers.read(grid.bytes, @spans, @vectors(), longest)
-  fingerprints.find(@numbers, @vectors(), most_digits, edit @fingerprints)
+  @numbers.read(grid.bytes, @spans, @vectors(), longest, counter.had_only_digits)
+  counter.had_only_digits = @numbers.has_only_digits
+  fingerprints.find(@numbers, @vectors(), edit @fingerprints)
   @fingerprints[@count..@count.round_up(64)].fill(unused)
   @count_numbers(grid, place, selection, edit counter)
   if counter.column.identifiers is not none { @identify(grid, place, edit counter) }
 }
 
 simd fn Strip.identify(edit self, grid: Grid, place: Place, edit counter: Counter) {
-  if @numbers.are_whole(@vectors()) {
+  if @numbers.are_whole {
     grid.copy_lines(place.first_line, place.first_row, @rows[..@count], edit @lines[..@count])
     return counter.keys.extend(@numbers, @lines[..@count])
   }
@@ -208,34 +210,33 @@ fn Strip.count_text(edit self, grid: Grid, place: Place, edit column: Column) {
 }
 
 // Marks the cells whose last eight bytes have a letter or the like, or a hyphen after a digit.
-simd fn text_marks(text: [u8; 1 << 16], spans: Plane, vectors: Vectors) -> Marks {
-  var marks: Marks = [0; strip_size / 16]
-  for half in 0..2 * vectors {
-    var words = [u64(0); 8], tails = [u8(0); 64], before = [u8(0); 64]
-    for k in 0..8 {
-      words[k] = text.load_le64(grid.end_of(spans[8 * half + k]) - 8)
+simd fn text_marks(text: Window, spans: Plane, vectors: Vectors) -> Marks {
+  var marks: Marks = [0; strip_size / 16], words = [u64(0); strip_size]
+  for vector in 0..vectors {
+    for at in 16 * vector..16 * vector + 16 {
+      words[at] = text.load_le64(grid.end_of(spans[at]) - 8)
+    }
+  }
+
+  for vector in 0..vectors {
+    reach = numerals.reach_of(sizes_of(load(spans, vector)))
+    var signs = [u8(0); 64], before = [u32(0); 16]
+    for quad in reverse 0..2 {
+      raw = to_bytes(lanes(k => u32.wrap(words[16 * vector + k] >> (32 - 32 * quad))))
+      own = bytes(k => if numerals.place(quad, k) <= reach[k] { raw[k] } else { 0 })
+      joined = to_lanes(own)
+      previous = to_bytes(lanes(k => (joined[k] <<% 8) | (before[k] >> 24)))
+      signs = bytes(k => {
+        is_letter = (own[k] > '9') & ((own[k] | 0x20) != 'e')
+        is_hyphen = (own[k] == '-') & ((previous[k] ^ '0') <= 9)
+        if is_letter | is_hyphen | (own[k] == '/') { 1 } else { signs[k] }
+      })
+
+      before = joined
     }
 
-    for k in 0..8 {
-      span = u64(spans[8 * half + k])
-      size = (span >> 16) -% (span & 0xffff) -% 1
-      words[k] >>= (64 - 8 * min(size, 8)) & 63
-    }
-
-    for k in 0..8 { tails.store_le64(8 * k, words[k]) }
-    for k in 0..8 { before.store_le64(8 * k, words[k] <<% 8) }
-    signs = bytes(k => {
-      is_letter = (tails[k] > '9') & ((tails[k] | 0x20) != 'e')
-      u8(is_letter | (tails[k] == '/') | ((tails[k] == '-') & ((before[k] ^ '0') <= 9)))
-    })
-
-    var found: u16 = 0
-    for k in 0..8 { words[k] = signs.load_le64(8 * k) }
-    for k in 0..8 {
-      found |= if words[k] != 0 { u16(1) << k } else { 0 }
-    }
-
-    marks[half / 2] |= found << (8 * (half % 2))
+    found = to_lanes(signs)
+    marks[vector] = masks.bitmask_x16(k => found[k] != 0)
   }
 
   marks
