@@ -16,7 +16,9 @@ pub fn sift(column: Int, edit keys: Keys, edit seen: Identifiers, can_reread: Bo
       and is_worth_forgetting(run, keys, seen) {
     seen.forget(run)
   } else {
-    for at in Seen.unknown(column, keys) { seen.add_entry(keys.entry(at)) }
+    unknown = Seen.unknown(column, keys)
+    for at in unknown { seen.add_entry(keys.entry(at)) }
+    seen.dropped += keys.size() - unknown.size
   }
 
   keys.clear()
@@ -29,11 +31,8 @@ fn is_worth_forgetting(run: Census, keys: Keys, seen: Identifiers) -> Bool {
 
 // Call this in the order of the rows, once it's certain that they were read correctly.
 pub fn teach(column: Int, found: Identifiers) {
+  if found.store.count == 0 or Seen.is_full(column) { return }
   var keys = Keys()
-  for blocks in found.store.blocks.chunks(64) {
-    if Seen.is_full(column) { return }
-    for block in blocks { block.each(entry => keys.push(entry)) }
-    Seen.learn(column, keys)
-    keys.clear()
-  }
+  for block in found.store.blocks { block.each(entry => keys.push_value(entry)) }
+  Seen.learn(column, keys, found.dropped)
 }

@@ -98,24 +98,6 @@ pub inline fn Grid.lines_before(self, row: Int) -> Int {
   if @lines.is_empty() { row } else { @lines[row] }
 }
 
-// Finds the line of each of these rows, which count from `first_row`.
-pub inline fn Grid.copy_lines(
-  self,
-  first_line: Int,
-  first_row: Int,
-  offsets: [u8],
-  edit lines: [Int],
-) {
-  require lines.size == offsets.size
-
-  if @lines.is_empty() {
-    first = Size(first_line + first_row)
-    for at, offset in offsets { lines[at] = first + offset }
-  } else {
-    for at, offset in offsets { lines[at] = first_line + @lines[first_row + offset] }
-  }
-}
-
 // This includes the cell's quotes, and the CR of a CR LF.
 pub inline fn Grid.span(self, row: Int, column: Int) -> Span {
   @ends.load_le32(2 * (row * @width + column))

@@ -62,6 +62,7 @@ fn Forgotten.append(edit self, later: Forgotten) {
 pub type Identifiers {
   pub readonly forgotten: Forgotten = :nothing,
   pub readonly census: Census? = none,  // After a sort, it covers them all, if they're all entries.
+  pub dropped: Int = 0,                 // How many repeats the filter kept from being added.
   pending: List<Entry> = [],
   pub readonly store: Store = Store(),
   others: List<Identifier> = [],  // Those that can't be entries.

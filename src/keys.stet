@@ -2,17 +2,20 @@
 import ./census { Census }
 import ./entries { Entry }
 import ./numerals { Numerals, negative }
-import ./vectors { Plane, lanes, load, store, strip_size }
+import ./vectors { strip_size }
 
 // These are the three groups of eight digits, from the lowest. The first word also has the count of
 // leading zeros, and the second has the sign, so a short identifier's later words are 0.
 pub type Key = [u32; 3]
 
-const group: u32 = 100_000_000
-const group_bits = 27
-const group_mask: u32 = (1 << group_bits) - 1
+// How many words a key needs.
+pub type Width = Int where 1 <= it <= 3
 
-pub inline fn key_of(entry: Entry) -> Key {
+const group: u32 = 100_000_000
+pub const group_bits = 27
+pub const group_mask: u32 = (1 << group_bits) - 1
+
+inline fn key_of(entry: Entry) -> Key {
   magnitude = entry.value().abs()
   (upper, low) = u64(magnitude >> 64).div_wide(u64.wrap(magnitude), group)
   [
@@ -22,27 +25,99 @@ pub inline fn key_of(entry: Entry) -> Key {
   ]
 }
 
-pub type Keys { pub readonly words: [List<u32>; 3] = [[], [], []], lines: List<Int> = [] }
+// From this key on, each is on the line after the one before.
+data Stretch { first: Int, line: Int }
+
+pub type Keys {
+  pub readonly width: Width = 1,
+  pub readonly words: [List<u32>; 3] = [[], [], []],  // Those past the width are empty.
+  stretches: List<Stretch> = [],
+}
 
 pub fn Keys.new() -> Keys { Keys {} }
 
-pub inline fn Keys.size(self) -> Size { @lines.size }
+pub inline fn Keys.size(self) -> Size { @words[0].size }
 
-pub inline fn Keys.key(self, at: Int) -> Key { [@words[0][at], @words[1][at], @words[2][at]] }
+pub inline fn Keys.key(self, at: Int) -> Key {
+  [
+    @words[0][at],
+    if @width > 1 { @words[1][at] } else { 0 },
+    if @width > 2 { @words[2][at] } else { 0 },
+  ]
+}
 
 pub inline fn Keys.entry(self, at: Int) -> Entry {
   key = @key(at)
   upper = u64(key[2]) * group + (key[1] & group_mask)
   magnitude = i128(upper) * group + (key[0] & group_mask)
-  Entry(if key[1] > group_mask { -magnitude } else { magnitude }, key[0] >> group_bits, @lines[at])
+  stretch = @stretches[@stretches.partition_point(it => it.first <= at) - 1]
+  Entry(
+    if key[1] > group_mask { -magnitude } else { magnitude },
+    key[0] >> group_bits,
+    stretch.line + at - stretch.first,
+  )
 }
 
-// How many words the longest key needs.
-pub simd fn Keys.width(self) -> Int {
-  var second: u32 = 0, third: u32 = 0
-  for word in @words[1] { second |= word }
-  for word in @words[2] { third |= word }
-  if third != 0 { 3 } else if second != 0 { 2 } else { 1 }
+pub fn Keys.widen(edit self, width: Width) {
+  for word in @width..width { @words[word].grow_to(@size(), 0) }
+  @width = max(@width, width)
+}
+
+pub inline fn Keys.push(edit self, entry: Entry) {
+  @set_line(@size(), entry.line)
+  @push_key(key_of(entry))
+}
+
+// These two leave the key's line unknown.
+pub inline fn Keys.push_value(edit self, entry: Entry) { @push_key(key_of(entry)) }
+
+pub inline fn Keys.push_key(edit self, key: Key) {
+  width = if key[2] != 0 { 3 } else if key[1] != 0 { 2 } else { 1 }
+  if width > @width { @widen(width) }
+  @words[0].push(key[0])
+  if @width > 1 { @words[1].push(key[1]) }
+  if @width > 2 { @words[2].push(key[2]) }
+}
+
+// Says which line a key is on. Later keys are on the lines after it, unless they're set too.
+pub inline fn Keys.set_line(edit self, at: Int, line: Int) {
+  if @stretches.last() is some(last) and line - last.line == at - last.first { return }
+  @stretches.push(Stretch { first: at, line })
+}
+
+// Adds the first `count` numerals, which are whole. The caller sets their lines.
+pub simd fn Keys.extend(edit self, numbers: Numerals, count: Size) {
+  require count <= strip_size
+
+  @widen(
+    if numbers.most_digits > 16 {
+      3
+    } else if numbers.most_digits > 8 or numbers.has_negatives {
+      2
+    } else {
+      1
+    }
+  )
+  edit first = @words[0]
+  for at in 0..count {
+    first.push(numbers.low[at] | (numbers.zeros[at] <<% group_bits))
+  }
+
+  if @width > 2 { @words[2].extend(numbers.high[..count]) }
+  if @width == 1 { return }
+  if not numbers.has_negatives { return @words[1].extend(numbers.middle[..count]) }
+
+  edit second = @words[1]
+  for at in 0..count {
+    is_negative = ((numbers.flags[at] & negative) != 0) & (numbers.digits[at] != 0)
+    second.push(numbers.middle[at] | (u32(is_negative) << group_bits))
+  }
+}
+
+pub fn Keys.clear(edit self) {
+  for edit plane in @words { plane.clear() }
+  @stretches.clear()
+  @width = 1
 }
 
 // Returns their census, if they never fall.
@@ -58,58 +133,28 @@ pub fn Keys.census(self) -> Census? {
 
 // Returns their values, if they rise, and have up to 19 digits and no sign or leading zeros.
 simd fn Keys.rising_words(self) -> List<u64>? {
-  size = @size()
-  (first, second, third) = (@words[0][..size], @words[1][..size], @words[2][..size])
-  var marks: u32 = 0, highest: u32 = 0, falls: u64 = 0, words = List<u64>()
-  words.reserve(size + 64)
-  for at in 0..size {
-    marks |= first[at] | second[at]
-    highest = max(highest, third[at])
+  if largest(@words[0]) > group_mask
+      or largest(@words[1]) > group_mask
+      or largest(@words[2]) > 999 {
+    return none
   }
 
-  if marks > group_mask or highest > 999 { return none }
-  for at in 0..size {
-    words.push(((u64(third[at]) * group + second[at]) *% group) +% u64(first[at]))
+  var words = List<u64>(), falls: u64 = 0
+  words.reserve(@size() + 64)
+  for digits in @words[@width - 1] { words.push(digits) }
+  for word in reverse 0..@width - 1 {
+    groups = @words[word][..words.size]
+
+    // The sum has at most 19 digits, so it doesn't really wrap.
+    for at, edit value in words { value = (value *% group) +% u64(groups[at]) }
   }
 
   for at in 1..words.size { falls |= u64(words[at] <= words[at - 1]) }
   if falls == 0 { words } else { none }
 }
 
-pub inline fn Keys.push(edit self, entry: Entry) { @push_key(key_of(entry), entry.line) }
-
-pub inline fn Keys.push_key(edit self, key: Key, line: Int) {
-  for word in 0..3 { @words[word].push(key[word]) }
-  @lines.push(line)
-}
-
-// Adds the first `lines.size` numerals, which are plain and have no places.
-pub simd fn Keys.extend(edit self, numbers: Numerals, lines: [Int]) {
-  require lines.size <= strip_size
-
-  var first: Plane = [0; strip_size], second: Plane = [0; strip_size]
-  for vector in 0..(lines.size + 15) / 16 {
-    (low, zeros) = (load(numbers.low, vector), load(numbers.zeros, vector))
-    (middle, flags) = (load(numbers.middle, vector), load(numbers.flags, vector))
-    digits = load(numbers.digits, vector)
-    store(edit first, vector, lanes(k => low[k] | (zeros[k] <<% group_bits)))
-    store(
-      edit second,
-      vector,
-      lanes(
-        k => middle[k]
-          | (if digits[k] != 0 { ((flags[k] & negative) / negative) << group_bits } else { 0 })
-      ),
-    )
-  }
-
-  @words[0].extend(first[..lines.size])
-  @words[1].extend(second[..lines.size])
-  @words[2].extend(numbers.high[..lines.size])
-  @lines.extend(lines)
-}
-
-pub fn Keys.clear(edit self) {
-  for edit plane in @words { plane.clear() }
-  @lines.clear()
+pub simd fn largest(words: [u32]) -> u32 {
+  var most: u32 = 0
+  for word in words { most = max(most, word) }
+  most
 }

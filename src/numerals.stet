@@ -28,8 +28,9 @@ pub data Numerals {
   // The cells' bytes, from the last eight back.
 
   most_digits: u32 = 0,
-  are_whole: Bool = false,        // Whether all are plain, and have no digits after a point.
-  has_only_digits: Bool = false,  // Whether they have no sign or point either.
+  are_whole: Bool = false,  // Whether all are plain, and have no digits after a point.
+  has_negatives: Bool = false,
+  has_only_digits: Bool = false,  // Whether they're whole, and have no sign or point.
 
   // The cells' bytes, from the last word back.
   words: [[u64; strip_size]; 3] = [[0; strip_size]; 3],
@@ -167,6 +168,7 @@ inline fn convert<quads>(edit out: Numerals, spans: Plane, vectors: Vectors, onl
 
   out.most_digits = largest(most_digits)
   out.are_whole = largest(lanes(k => (all_flags[k] & not_plain) | all_places[k])) == 0
+  out.has_negatives = largest(lanes(k => all_flags[k] & negative)) != 0
   out.has_only_digits = out.are_whole and largest(symbols) == 0
 }
 

@@ -69,7 +69,6 @@ pub type Strip {
   count: Count = 0,  // How many cells are left to judge.
   spans: Plane = [0; strip_size],
   rows: [u8; strip_size] = [0; strip_size],  // Each cell's row, counting from the strip's first.
-  lines: [Int; strip_size] = [0; strip_size],
   numbers: Numerals = Numerals {},
   fingerprints: Fingerprints = [0; strip_size],
 }
@@ -103,13 +102,14 @@ pub fn Strip.tally(
   if counter.column.identifiers is not none { @identify(grid, place, edit counter) }
 }
 
-simd fn Strip.identify(edit self, grid: Grid, place: Place, edit counter: Counter) {
-  if @numbers.are_whole {
-    grid.copy_lines(place.first_line, place.first_row, @rows[..@count], edit @lines[..@count])
-    return counter.keys.extend(@numbers, @lines[..@count])
+fn Strip.identify(self, grid: Grid, place: Place, edit counter: Counter) {
+  if not @numbers.are_whole { return @identify_singly(grid, place, edit counter) }
+  first = counter.keys.size()
+  counter.keys.extend(@numbers, @count)
+  is_one_stretch = @line(grid, place, @count - 1) - @line(grid, place, 0) == @count - 1
+  for lane in 0..if is_one_stretch { 1 } else { @count } {
+    counter.keys.set_line(first + lane, @line(grid, place, lane))
   }
-
-  @identify_singly(grid, place, edit counter)
 }
 
 fn Strip.identify_singly(self, grid: Grid, place: Place, edit counter: Counter) {
@@ -122,13 +122,13 @@ fn Strip.identify_singly(self, grid: Grid, place: Place, edit counter: Counter) 
 
 inline fn Strip.vectors(self) -> Vectors { (@count + 15) / 16 }
 
+inline fn Strip.line(self, grid: Grid, place: Place, lane: Int) -> Int {
+  place.first_line + grid.lines_before(place.first_row + @rows[lane])
+}
+
 inline fn Strip.with_cell(self, grid: Grid, place: Place, lane: Int, visit: fn(Int, [u8])) {
-  row = place.first_row + @rows[lane]
-  grid.with_cell(
-    row,
-    place.column,
-    cell => visit(place.first_line + grid.lines_before(row), cell.trim()),
-  )
+  line = @line(grid, place, lane)
+  grid.with_cell(place.first_row + @rows[lane], place.column, cell => visit(line, cell.trim()))
 }
 
 // Finds the cells that aren't empty, and returns the size of the longest.
