@@ -31,8 +31,8 @@ fn is_worth_forgetting(run: Census, keys: Keys, seen: Identifiers) -> Bool {
 
 // Call this in the order of the rows, once it's certain that they were read correctly.
 pub fn teach(column: Int, found: Identifiers) {
-  if found.store.count == 0 or Seen.is_full(column) { return }
+  if found.kept() == 0 or Seen.is_full(column) { return }
   var keys = Keys()
-  for block in found.store.blocks { block.each(entry => keys.push_value(entry)) }
+  found.each_entry(entry => keys.push_value(entry))
   Seen.learn(column, keys, found.dropped)
 }

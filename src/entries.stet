@@ -149,15 +149,16 @@ fn Block.new(entries: [Entry]) -> Block {
   }
 }
 
-pub inline fn Block.each<E>(self, visit: fn(Entry) fails E) {
-  var entry = @first
-  for at in 0..@count {
-    if at > 0 {
-      entry.key += (i128(@high_gaps.get(at - 1)) << max_width) + @low_gaps.get(at - 1)
-      entry.line += @line_gaps.get(at - 1)
-    }
+pub inline fn Block.each<E>(self, visit: fn(Entry) fails E) { @each_below(i128.max_value(), visit) }
 
+inline fn Block.each_below<E>(self, limit: i128, visit: fn(Entry) fails E) {
+  var entry = @first, at = 0
+  while entry.key < limit {
     visit(entry)
+    if at == @count - 1 { break }
+    entry.key += (i128(@high_gaps.get(at)) << max_width) + @low_gaps.get(at)
+    entry.line += @line_gaps.get(at)
+    at += 1
   }
 }
 
@@ -210,8 +211,8 @@ fn Store.part(self, from: i128, to: i128) -> Store {
   for block in @blocks {
     if block.first.key >= to { break }
     if block.last_key < from { continue }
-    block.each(entry => {
-      if (from <= entry.key) & (entry.key < to) { entries.push(entry) }
+    block.each_below(to, entry => {
+      if entry.key >= from { entries.push(entry) }
     })
   }
 

@@ -52,9 +52,9 @@ type Memory {
 
 fn Memory.unknown(self, keys: Keys) -> List<u32> {
   match @set {
-    :dense(bitmap) if keys.width == 1 => bitmap.missing(keys)
-    :hashed(table) if table.can_hold(keys) => table.missing(keys)
-    else => List.filled_by(keys.size(), at => u32(at))
+    :empty => keys.positions()
+    :dense(bitmap) => bitmap.missing(keys)
+    :hashed(table) => table.missing(keys)
   }
 }
 
@@ -66,7 +66,7 @@ fn Memory.learn(edit self, keys: Keys, repeats: Int) {
   fits = match @set {
     :empty => false
     :dense(bitmap) => bitmap.can_hold(keys)
-    :hashed(table) => table.can_hold(keys) and @count + keys.size() <= table.room
+    :hashed(table) => table.can_hold(keys) and max(@count + keys.size(), @expected) <= table.room
   }
 
   if not fits { @rebuild(@count + keys.size()) }
@@ -74,7 +74,7 @@ fn Memory.learn(edit self, keys: Keys, repeats: Int) {
 
   // If a tenth of these rows were known, it has probably seen a tenth of the identifiers.
   known = repeats + keys.size() - added
-  @expected = if known >= 100 { Int(i128(@count) * (known + added) / known) } else { 0 }
+  @expected = if known >= 100 { min(@count * (known + added) / known, max_keys) } else { 0 }
   @count += added
 }
 
@@ -83,7 +83,7 @@ fn Memory.rebuild(edit self, needed: Int) {
   room = if @expected == 0 {
     2 * needed
   } else {
-    (@expected + @expected / 5).clamp(needed + needed / 2, 8 * needed)
+    max(@expected + @expected / 4, needed + needed / 2)
   }
 
   range = @spread.most - @spread.least

@@ -38,7 +38,7 @@ pub inline fn leading_zeros(text: [u8]) -> Int {
 }
 
 // Entries are sorted and packed once there are this many.
-const run_size = 1 << 15
+const run_size = 1 << 12
 
 // Repeats among fewer entries than this take too little room to be worth a sort.
 const ample_entries = 1 << 20
@@ -64,7 +64,7 @@ pub type Identifiers {
   pub readonly census: Census? = none,  // After a sort, it covers them all, if they're all entries.
   pub dropped: Int = 0,                 // How many repeats the filter kept from being added.
   pending: List<Entry> = [],
-  pub readonly store: Store = Store(),
+  store: Store = Store(),
   others: List<Identifier> = [],  // Those that can't be entries.
   sorted_entries: Int = 0,        // How many of each there were after the last sort.
   sorted_others: Int = 0,
@@ -94,9 +94,15 @@ pub inline fn Identifiers.add_entry(edit self, entry: Entry) {
   if @pending.size >= run_size { @store.add(edit @pending) }
 }
 
-// Makes them as small as it can without a full sort.
+// Visits the entries in no order, and with any repeats.
+pub inline fn Identifiers.each_entry(self, visit: fn(Entry)) {
+  for block in @store.blocks { block.each(visit) }
+  for entry in @pending { visit(entry) }
+}
+
+// Packs the pending entries, unless they're too few to make a good run.
 pub fn Identifiers.pack(edit self) {
-  @store.add(edit @pending)
+  if @pending.size >= run_size / 4 { @store.add(edit @pending) }
   @pending.shrink_to_fit()
 }
 
@@ -109,11 +115,11 @@ pub fn Identifiers.move_down(edit self, lines: Int) {
 
 // Sorting whenever the count has doubled keeps memory in proportion to the different identifiers.
 pub fn Identifiers.append(edit self, take later: Identifiers, ample: Int = ample_entries) {
-  later.pack()
+  for entry in later.pending { @add_entry(entry) }
   @forgotten.append(later.forgotten)
   @store.append(take later.store)
   @others.append(take later.others)
-  if @store.count >= max(2 * @sorted_entries, ample) { @sort_entries() }
+  if @store.count + @pending.size >= max(2 * @sorted_entries, ample) { @sort_entries() }
   if @others.size >= 2 * @sorted_others { @sort_others() }
 }
 
@@ -130,7 +136,7 @@ pub fn Identifiers.sort(edit self) {
 }
 
 fn Identifiers.sort_entries(edit self) {
-  @pack()
+  @store.add(edit @pending)
   @store.sort()
   @sorted_entries = @store.count
 }

@@ -5,7 +5,7 @@ import ./rows { Block, Malformed, Separator, Splitter }
 const byte_order_mark = "\u{feff}"
 
 // A core is given about `batch_bytes` at a time. Only tests change that.
-pub data Dialect { separator: Separator, has_header: Bool, batch_bytes: Size = 1 << 20 }
+pub data Dialect { separator: Separator, has_header: Bool, batch_bytes: Size = 1 << 19 }
 
 pub data BadInput { message: Text }
 

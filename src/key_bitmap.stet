@@ -34,8 +34,7 @@ pub fn Bitmap.can_hold(self, keys: Keys) -> Bool {
 
 // Returns the positions of the keys that it doesn't have.
 pub fn Bitmap.missing(self, keys: Keys) -> List<u32> {
-  require keys.width == 1
-
+  if keys.width > 1 { return keys.positions() }
   var missed = List<u32>()
   (least, marks) = (Int(@least), @marks[..])
   for at, word in keys.words[0] {
@@ -50,7 +49,7 @@ pub fn Bitmap.missing(self, keys: Keys) -> List<u32> {
 
 // Returns how many of them were new.
 pub fn Bitmap.insert(edit self, keys: Keys) -> Int {
-  require @can_hold(keys)
+  require keys.width == 1
 
   var added = 0
   for word in keys.words[0] {

@@ -28,7 +28,7 @@ pub fn Table.new(room: Int, key_width: Width, third: u32) -> Table {
   moves = (third >> spare_bits) + 1
   most_moves = if third == 0 { 1 } else { moves + moves / 4 }
   width: Width = if key_width == 3 and room >= 200 * Int(most_moves) { 2 } else { key_width }
-  homes = u32((4 * room).ceil_div(3 * (16 / width)))
+  homes = u32((8 * room).ceil_div(7 * (16 / width)))
   Table {
     width,
     most_third: match width {
@@ -51,8 +51,7 @@ pub fn Table.can_hold(self, keys: Keys) -> Bool {
 
 // Returns the positions of the keys that it doesn't have.
 pub fn Table.missing(self, keys: Keys) -> List<u32> {
-  require @can_hold(keys)
-
+  if not @can_hold(keys) { return keys.positions() }
   match @width {
     1 => missing_in<1>(self, keys)
     2 => missing_in<2>(self, keys)
@@ -62,8 +61,7 @@ pub fn Table.missing(self, keys: Keys) -> List<u32> {
 
 // Returns how many of them were new.
 pub fn Table.insert(edit self, keys: Keys) -> Int {
-  require @can_hold(keys)
-
+  if not @can_hold(keys) { panic("a key doesn't fit the table") }
   match @width {
     1 => insert_in<1>(edit self, keys)
     2 => insert_in<2>(edit self, keys)
@@ -181,19 +179,22 @@ inline fn has<width>(buckets: [Bucket], home: u32, stored: Key) -> Bool {
 simd fn insert_in<width>(edit table: Table, keys: Keys) -> Int {
   located = locate<width>(keys, table.homes)
   slots = 16 / width
-  var added = 0
+  var known = 0
   for at, home in located.homes {
     if at + lead < located.homes.size { table.buckets.prefetch(located.homes[at + lead]) }
     stored = stored_at<width>(keys, located, at)
     for edit bucket in table.buckets[Int(home)..Int(home) + max_probes] {
-      if holds<width>(bucket, stored) { break }
+      if holds<width>(bucket, stored) {
+        known += 1
+        break
+      }
+
       slot = masks.first_set_bit(masks.bitmask_x16(k => bucket[k] == vacant))
       if slot >= slots { continue }
       for word in 0..width { bucket[slots * word + slot] = stored[word] }
-      added += 1
       break
     }
   }
 
-  added
+  keys.size() - known
 }

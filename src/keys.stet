@@ -38,6 +38,8 @@ pub fn Keys.new() -> Keys { Keys {} }
 
 pub inline fn Keys.size(self) -> Size { @words[0].size }
 
+pub fn Keys.positions(self) -> List<u32> { List.filled_by(@size(), at => u32(at)) }
+
 pub inline fn Keys.key(self, at: Int) -> Key {
   [
     @words[0][at],

@@ -122,7 +122,7 @@ fn Cutter.next(edit self, rest: Remainder) -> Range? {
   // Pieces are small at first, while the filters have much to learn, and again at the end, so that
   // the cores finish together.
   size = min((start - rest.start) / 64, (rest.end - start) / 8)
-    .clamp(rest.piece_bytes, 8 * rest.piece_bytes)
+    .clamp(rest.piece_bytes, 16 * rest.piece_bytes)
   @at = @guess_row_start(rest, min(start + size, rest.end))
   Range { start, end: @at }
 }

@@ -79,7 +79,7 @@ fn compare(text: Str, width: Int, tracking: Tracking, nulls: [Text] = []) {
 test "tables are tallied as on the plain path" (seed: u64, tracking: Tracking) {
   var rng = random.new(seed)
   width = 1 + rng.below(3)
-  text = samples.any_table(edit rng, width, [1, 17, 70, 300][rng.below(4)])
+  text = samples.any_table(edit rng, width, [1, 17, 70, 600][rng.below(4)])
   nulls: List<List<Text>> = [[], [], ["NA", "7"], [`5" disk`]]
   compare(text, width, tracking, nulls[rng.below(4)])
 }

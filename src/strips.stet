@@ -68,7 +68,7 @@ type Marks = [u16; strip_size / 16]
 pub type Strip {
   count: Count = 0,  // How many cells are left to judge.
   spans: Plane = [0; strip_size],
-  rows: [u8; strip_size] = [0; strip_size],  // Each cell's row, counting from the strip's first.
+  rows: [u16; strip_size] = [0; strip_size],  // Each cell's row, counting from the strip's first.
   numbers: Numerals = Numerals {},
   fingerprints: Fingerprints = [0; strip_size],
 }
@@ -88,7 +88,7 @@ pub fn Strip.tally(
   }
 
   counter.column.missing += place.rows - @count
-  if @count > 0 and (text_marks(grid.bytes, @spans, 1)[0] & 1) != 0 {
+  if @count > 0 and is_clearly_text(grid.text(@spans[0])) {
     @count_text(grid, place, edit counter.column)
   }
 
@@ -134,7 +134,7 @@ inline fn Strip.with_cell(self, grid: Grid, place: Place, lane: Int, visit: fn(I
 // Finds the cells that aren't empty, and returns the size of the longest.
 simd fn Strip.gather(edit self, grid: Grid, place: Place) -> Int {
   grid.copy_spans(place.column, place.first_row, edit @spans[..place.rows])
-  for row in 0..strip_size { @rows[row] = u8(row) }
+  for row in 0..strip_size { @rows[row] = u16(row) }
   @end_at(place.rows)
 
   var longest = [u32(0); 16], empty: Marks = [0; strip_size / 16], any_empty: u16 = 0
@@ -205,13 +205,32 @@ fn Strip.unwrap(edit self, grid: Grid, selection: Selection) -> Int {
 fn Strip.count_text(edit self, grid: Grid, place: Place, edit column: Column) {
   @with_cell(grid, place, 0, (line, text) => column.tally.add(none, line, text))
   before = @count
-  @remove(text_marks(grid.bytes, @spans, @vectors()))
+  @remove(text_marks(grid.bytes, @spans, @vectors(), edit @numbers.words[0]))
   column.tally.add_repeats(none, before - @count - 1)
 }
 
-// Marks the cells whose last eight bytes have a letter or the like, or a hyphen after a digit.
-simd fn text_marks(text: Window, spans: Plane, vectors: Vectors) -> Marks {
-  var marks: Marks = [0; strip_size / 16], words = [u64(0); strip_size]
+// Whether its last eight bytes have one that no number has there.
+fn is_clearly_text(cell: [u8]) -> Bool {
+  tail = cell.last_items(8)
+  any at in 0..tail.size {
+    is_alien(tail[at], if at > 0 { tail[at - 1] } else { 0 })
+  }
+}
+
+// These are the letters apart from e, some punctuation, and a hyphen after a digit, as in a date.
+inline fn is_alien(byte: u8, previous: u8) -> Bool {
+  is_letter = (byte > '9') & ((byte | 0x20) != 'e')
+  is_letter | (byte == '/') | ((byte == '-') & ((previous ^ '0') <= 9))
+}
+
+// Marks the cells that are clearly text.
+simd fn text_marks(
+  text: Window,
+  spans: Plane,
+  vectors: Vectors,
+  edit words: [u64; strip_size],
+) -> Marks {
+  var marks: Marks = [0; strip_size / 16]
   for vector in 0..vectors {
     for at in 16 * vector..16 * vector + 16 {
       words[at] = text.load_le64(grid.end_of(spans[at]) - 8)
@@ -226,12 +245,7 @@ simd fn text_marks(text: Window, spans: Plane, vectors: Vectors) -> Marks {
       own = bytes(k => if numerals.place(quad, k) <= reach[k] { raw[k] } else { 0 })
       joined = to_lanes(own)
       previous = to_bytes(lanes(k => (joined[k] <<% 8) | (before[k] >> 24)))
-      signs = bytes(k => {
-        is_letter = (own[k] > '9') & ((own[k] | 0x20) != 'e')
-        is_hyphen = (own[k] == '-') & ((previous[k] ^ '0') <= 9)
-        if is_letter | is_hyphen | (own[k] == '/') { 1 } else { signs[k] }
-      })
-
+      signs = bytes(k => if is_alien(own[k], previous[k]) { 1 } else { signs[k] })
       before = joined
     }
 

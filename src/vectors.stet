@@ -3,7 +3,7 @@
 pub type Lanes = [u32; 16]
 
 // How many of a column's cells are gathered at once.
-pub const strip_size = 256
+pub const strip_size = 512
 
 // A number for each of those cells.
 pub type Plane = [u32; strip_size]
