@@ -30,8 +30,12 @@ fn is_worth_forgetting(run: Census, keys: Keys, seen: Identifiers) -> Bool {
 }
 
 // Call this in the order of the rows, once it's certain that they were read correctly.
-pub fn teach(column: Int, found: Identifiers) {
-  if found.kept() == 0 or Seen.is_full(column) { return }
+pub fn teach(column: Int, earlier: Identifiers, found: Identifiers) {
+  // In a table that's wide and short, filters would cost more than they save.
+  if found.kept() == 0 or earlier.added + found.added < batch_size or Seen.is_full(column) {
+    return
+  }
+
   var keys = Keys()
   found.each_entry(entry => keys.push_value(entry))
   Seen.learn(column, keys, found.dropped)

@@ -61,8 +61,8 @@ pub fn Column.finish(edit self) {
 // Adds the tally of the rows that come next, whose lines count from 0, and begin on `first_line`.
 pub fn append_all(edit columns: [Column], take later: List<Column>, first_line: Int) {
   for at, column in take later {
-    if columns[at].identifiers is not none and column.identifiers is some(found) {
-      collector.teach(at, found)
+    if columns[at].identifiers is some(earlier) and column.identifiers is some(found) {
+      collector.teach(at, earlier, found)
     }
 
     columns[at].append(column.moved_down(first_line))

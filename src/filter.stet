@@ -22,15 +22,18 @@ pub locked type Filter { memory: Memory = Memory {}, has_fallen: Bool = false }
 
 pub fn Filter.new() -> Filter { Filter {} }
 
-// A column with more different identifiers than this probably has no repeats.
+// It learns no more than about this many.
 const max_keys = 1 << 21
+
+// It gives up on a column that has had this many with hardly a repeat.
+const trial_keys = 1 << 18
 
 pub Filter is Seen {
   fn unknown(self, _column: Int, keys: Keys) -> List<u32> { @memory.unknown(keys) }
 
   fn learn(edit self, _column: Int, keys: Keys, repeats: Int) { @memory.learn(keys, repeats) }
 
-  fn is_full(self, _column: Int) -> Bool { @memory.count >= max_keys }
+  fn is_full(self, _column: Int) -> Bool { @memory.is_full }
 
   fn is_rising(self, _column: Int) -> Bool { not @has_fallen }
 
@@ -42,6 +45,8 @@ type KeySet = empty | dense(Bitmap) | hashed(Table)
 type Memory {
   set: KeySet = :empty,
   count: Int = 0,
+  repeats: Int = 0,
+  is_full: Bool = false,
   expected: Int = 0,  // How many the column seems to have in all, or 0 if there's no telling.
 
   // These describe every key that it has been taught.
@@ -59,7 +64,7 @@ fn Memory.unknown(self, keys: Keys) -> List<u32> {
 }
 
 fn Memory.learn(edit self, keys: Keys, repeats: Int) {
-  if keys.size() == 0 { return }
+  if keys.size() == 0 or @is_full { return }
   @width = max(@width, keys.width)
   @spread = @spread.with_keys(keys)
   @most_third = max(@most_third, largest(keys.words[2]))
@@ -76,6 +81,9 @@ fn Memory.learn(edit self, keys: Keys, repeats: Int) {
   known = repeats + keys.size() - added
   @expected = if known >= 100 { min(@count * (known + added) / known, max_keys) } else { 0 }
   @count += added
+  @repeats += known
+  @is_full = @count >= max_keys
+  if @count >= trial_keys and @repeats < @count / 100 { self = Memory { is_full: true } }
 }
 
 // Growing straight to the size that's expected saves time, and holding two large tables at once.

@@ -53,3 +53,10 @@ test "a table that stores two words tells apart keys that differ only in their t
   expect listed.words[2].sorted() == keys_of(taught).words[2]
   expect not table.can_hold(keys_of([Entry(999 * unit, 0, 0)]))
 }
+
+test "it gives up on a column that has no repeats" {
+  var memory = Memory { count: trial_keys }
+  keys = keys_of([Entry(7, 0, 0)])
+  memory.learn(keys, 0)
+  expect memory.is_full and memory.unknown(keys) == [0]
+}

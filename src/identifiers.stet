@@ -38,7 +38,10 @@ pub inline fn leading_zeros(text: [u8]) -> Int {
 }
 
 // Entries are sorted and packed once there are this many.
-const run_size = 1 << 12
+const run_size = 1 << 15
+
+// Fewer than this wait to be packed with later ones, since many short runs are slow to sort.
+const short_run = 1 << 10
 
 // Repeats among fewer entries than this take too little room to be worth a sort.
 const ample_entries = 1 << 20
@@ -63,9 +66,11 @@ pub type Identifiers {
   pub readonly forgotten: Forgotten = :nothing,
   pub readonly census: Census? = none,  // After a sort, it covers them all, if they're all entries.
   pub dropped: Int = 0,                 // How many repeats the filter kept from being added.
+  pub readonly added: Int = 0,          // How many entries were, with their repeats.
   pending: List<Entry> = [],
   store: Store = Store(),
   others: List<Identifier> = [],  // Those that can't be entries.
+  had_repeats: Bool = false,      // Whether the last sort dropped many entries.
   sorted_entries: Int = 0,        // How many of each there were after the last sort.
   sorted_others: Int = 0,
 }
@@ -91,6 +96,7 @@ pub inline fn Identifiers.add(edit self, take identifier: Identifier) {
 
 pub inline fn Identifiers.add_entry(edit self, entry: Entry) {
   @pending.push(entry)
+  @added += 1
   if @pending.size >= run_size { @store.add(edit @pending) }
 }
 
@@ -102,7 +108,7 @@ pub inline fn Identifiers.each_entry(self, visit: fn(Entry)) {
 
 // Packs the pending entries, unless they're too few to make a good run.
 pub fn Identifiers.pack(edit self) {
-  if @pending.size >= run_size / 4 { @store.add(edit @pending) }
+  if @pending.size >= short_run or @store.count > 0 { @store.add(edit @pending) }
   @pending.shrink_to_fit()
 }
 
@@ -113,13 +119,21 @@ pub fn Identifiers.move_down(edit self, lines: Int) {
   for edit identifier in @others { identifier.line += lines }
 }
 
-// Sorting whenever the count has doubled keeps memory in proportion to the different identifiers.
+// Sorting whenever the count has multiplied keeps memory in proportion to the different
+// identifiers.
 pub fn Identifiers.append(edit self, take later: Identifiers, ample: Int = ample_entries) {
-  for entry in later.pending { @add_entry(entry) }
+  @added += later.added
+  @pending.append(take later.pending)
+  if later.store.count > 0
+      or @pending.size >= (@store.count / 8).clamp(short_run / 4, 4 * short_run) {
+    @store.add(edit @pending)
+  }
+
   @forgotten.append(later.forgotten)
   @store.append(take later.store)
   @others.append(take later.others)
-  if @store.count + @pending.size >= max(2 * @sorted_entries, ample) { @sort_entries() }
+  growth = if @had_repeats { 2 } else { 8 }
+  if @store.count + @pending.size >= max(growth * @sorted_entries, ample) { @sort_entries() }
   if @others.size >= 2 * @sorted_others { @sort_others() }
 }
 
@@ -137,7 +151,9 @@ pub fn Identifiers.sort(edit self) {
 
 fn Identifiers.sort_entries(edit self) {
   @store.add(edit @pending)
+  before = @store.count
   @store.sort()
+  @had_repeats = 8 * @store.count < 7 * before
   @sorted_entries = @store.count
 }
 

@@ -65,6 +65,9 @@ pub fn Input.open(take paths: List<Path?>, dialect: Dialect) -> Input {
   Input { names, sources: [file.source], paths, dialect, file }
 }
 
+// A batch has a cost for each column, so a wide table's are larger.
+fn Input.batch_bytes(self) -> Size { @dialect.batch_bytes * (1 + min(@names.size / 1000, 7)) }
+
 // Like `next`, but it also returns none at the remainder of a large file.
 pub fn Input.next_unless_large(edit self) -> Batch? {
   if @file.large is not none and @file.first_block is none { none } else { @next() }
@@ -78,7 +81,7 @@ pub fn Input.take_remainder(edit self) -> Remainder? {
     line: @file.splitter.line,
     start: @file.reader.position() - @file.splitter.pending_size(),
     end: @file.reader.size() else panic("a large file has a size"),
-    piece_bytes: @dialect.batch_bytes,
+    piece_bytes: @batch_bytes(),
     file,
   }
 }
@@ -90,7 +93,7 @@ pub fn Input.end_file(edit self, last_line: Int) {
 
 pub fn Input.next(edit self) -> Batch? {
   loop {
-    if @file.next(@dialect.batch_bytes) is some(block) {
+    if @file.next(@batch_bytes()) is some(block) {
       return Batch { source: @file.source, block, width: @names.size }
     }
 

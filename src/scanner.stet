@@ -9,7 +9,7 @@ import ./strips { Counter, Place, Strip }
 import ./vectors { strip_size }
 
 // With fewer rows than this in a full window, strips cost more than they save.
-const fewest_rows = 4
+const fewest_rows = 2
 
 // What to read, and the empty columns to begin with.
 pub data Plan {
