@@ -24,7 +24,7 @@ pub data Census {
 // A value's leading bits, laid out like a float's: its sign, then how many bits it has, and then 55
 // more after its highest. The last of those is also set if any later one is. Rounding a code is
 // like rounding the value, since a carry out of the bits raises the count.
-type Code = u64
+type Code = u64 where it < 7 << 61
 
 const code_bits = 55
 const sign_bit: Code = 1 << 63
@@ -55,13 +55,15 @@ pub fn Census.of(run: [Entry]) -> Census {
 }
 
 // Does the same for rising identifiers that have no sign or leading zeros.
-pub inline fn Census.of_words(take words: List<u64>, entry_at: fn(Int) -> Entry) -> Census {
-  encode(edit words)
-  Census.of_codes(words, entry_at)
+pub inline fn Census.of_words(words: [u64], entry_at: fn(Int) -> Entry) -> Census {
+  Census.of_codes(codes_of(words), entry_at)
 }
 
-simd fn encode(edit words: [u64]) {
-  for edit word in words { word = code_of_word(word) }
+simd fn codes_of(words: [u64]) -> List<Code> {
+  var codes = List<Code>()
+  codes.reserve(words.size + 64)
+  for word in words { codes.push(code_of_word(word)) }
+  codes
 }
 
 inline fn Census.of_codes(take codes: List<Code>, entry_at: fn(Int) -> Entry) -> Census {
@@ -81,14 +83,17 @@ inline fn Census.of_codes(take codes: List<Code>, entry_at: fn(Int) -> Entry) ->
   }
 }
 
+// A format's last bit, in a code.
+type Unit = u64 where 2 <= it <= 1 << code_bits
+
 simd fn tie_marks(codes: [Code], format: Format) -> List<u64> {
   infinity = u64(min(format.max_width + 1, too_wide)) << code_bits
   if infinity <= codes[0] < sign_bit { return [] }
 
-  unit = u64(1) << (code_bits + 1 - format.precision)
+  unit: Unit = u64(1) << (code_bits + 1 - format.precision)
   var marks = List<u64>.filled(codes.size / 64, 0), held = List<u64>.filled(codes.size, 0)
   for at, code in codes {
-    held[at] = (code +% (unit / 2 - 1) +% u64((code & unit) != 0)) & (0 -% unit)
+    held[at] = (code + (unit / 2 - 1 + u64((code & unit) != 0))) & ~(unit - 1)
   }
 
   for word, edit mask in marks {

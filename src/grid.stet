@@ -31,10 +31,9 @@ pub inline fn start_of(span: Span) -> Int { origin + Int(span & 0xffff) + 1 }
 
 pub inline fn end_of(span: Span) -> Int { origin + Int(span >> 16) }
 
-// A span never ends before it starts, so this doesn't really wrap.
-pub inline fn sizes_of(spans: Lanes) -> Lanes {
-  lanes(k => (spans[k] >> 16) -% (spans[k] & 0xffff) -% 1)
-}
+pub inline fn size_of(span: Span) -> i32 { i32(span >> 16) - i32(span & 0xffff) - 1 }
+
+pub inline fn sizes_of(spans: Lanes) -> Lanes { lanes(k => u32(size_of(spans[k]))) }
 
 // Each mask has a bit for each byte in a block of 64. The window's first block is at index 1, so
 // that every block has one before it.
@@ -167,8 +166,8 @@ simd fn resolve_quotes(edit found: Masks, blocks: Size) -> (Int, Int, Bool)? {
     delimiters = (found.delimiters[block] | found.line_feeds[block]) & ~quoted
     found.quoted[block] = quoted
     found.delimiters[block] = delimiters
-    rows = rows +% u64((found.line_feeds[block] & ~quoted).count_ones())
-    cells = cells +% u64(delimiters.count_ones())
+    rows += u64((found.line_feeds[block] & ~quoted).count_ones())
+    cells += u64(delimiters.count_ones())
     quoted_lines |= found.line_feeds[block] & quoted
   }
 
@@ -221,7 +220,7 @@ simd fn list_ends(found: Masks, blocks: Size, edit ends: [u8]) {
 
         for k in 0..8 {
           fours[half][eight + k] = four[k]
-            +% (in_each_quarter(64 * (first + eight)) +% in_each_quarter(margin - origin + 64 * k))
+            + (in_each_quarter(64 * (first + eight)) + in_each_quarter(margin - origin + 64 * k))
         }
       }
 

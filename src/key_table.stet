@@ -15,10 +15,13 @@ const max_probes: u32 = 8
 // rest move the key's home along by a multiple of `max_probes`, so that they needn't be stored.
 const spare_bits = 4
 
+// How many buckets a hash can pick. A filter stops growing long before this limit.
+type Homes = u32 where it < 1 << 31
+
 pub type Table {
   width: Width,     // How many words it stores of each key.
   most_third: u32,  // The largest third word that it can hold.
-  homes: u32,
+  homes: Homes,
   buckets: List<Bucket>,
   pub readonly room: Int,
 }
@@ -82,7 +85,7 @@ pub inline fn Table.each(self, visit: fn(Key)) {
         moves = (u32(at) - hashed<2>([first, second, 0], @homes)) / max_probes
         visit([
           first,
-          second <<% spare_bits >> spare_bits,
+          second & (u32.max_value() >> spare_bits),
           (moves << spare_bits) | (second >> (32 - spare_bits)),
         ])
       }
@@ -90,7 +93,7 @@ pub inline fn Table.each(self, visit: fn(Key)) {
   }
 }
 
-inline fn hashed<width>(stored: Key, homes: u32) -> u32 {
+inline fn hashed<width>(stored: Key, homes: Homes) -> u32 {
   var hash = stored[0] *% 0x9e37_79b1
   for word in 1..width { hash = (hash.rotate_left(15) ^ stored[word]) *% 0x85eb_ca6b }
   u32((u64(hash) * u64(homes)) >> 32)
@@ -99,7 +102,7 @@ inline fn hashed<width>(stored: Key, homes: u32) -> u32 {
 // The keys' homes, and the words that are stored of them after the first.
 data Located { homes: List<u32> = [], second: List<u32> = [], third: List<u32> = [] }
 
-inline fn locate<width>(keys: Keys, homes: u32) -> Located {
+inline fn locate<width>(keys: Keys, homes: Homes) -> Located {
   size = keys.size()
   var second = List<u32>(), third = List<u32>(), found = List<u32>()
   if width > 1 {
@@ -122,7 +125,7 @@ inline fn locate<width>(keys: Keys, homes: u32) -> Located {
     stored: Key = if width > 1 { [first[at], middles[at], highs[at]] } else { [first[at], 0, 0] }
     found.push(
       hashed<width>(stored, homes)
-        +% (if width == 2 { (stored[2] >> spare_bits) * max_probes } else { 0 })
+        + (if width == 2 { (stored[2] >> spare_bits) * max_probes } else { 0 })
     )
   }
 

@@ -1,7 +1,7 @@
 // A batch of whole identifiers, in the form that vectors read them in.
 import ./census { Census }
 import ./entries { Entry }
-import ./numerals { Numerals, negative }
+import ./numerals { Numerals, negative, padded }
 import ./vectors { strip_size }
 
 // These are the three groups of eight digits, from the lowest. The first word also has the count of
@@ -94,25 +94,24 @@ pub simd fn Keys.extend(edit self, numbers: Numerals, count: Size) {
   @widen(
     if numbers.most_digits > 16 {
       3
-    } else if numbers.most_digits > 8 or numbers.has_negatives {
+    } else if numbers.most_digits > 8 or numbers.has(negative) {
       2
     } else {
       1
     }
   )
-  edit first = @words[0]
-  for at in 0..count {
-    first.push(numbers.low[at] | (numbers.zeros[at] <<% group_bits))
+  start = @size()
+  @words[0].extend(numbers.low[..count])
+  if @width > 1 { @words[1].extend(numbers.middle[..count]) }
+  if @width > 2 { @words[2].extend(numbers.high[..count]) }
+  if numbers.has(padded) {
+    for at, edit word in @words[0][start..start + count] { word |= numbers.zeros[at] << group_bits }
   }
 
-  if @width > 2 { @words[2].extend(numbers.high[..count]) }
-  if @width == 1 { return }
-  if not numbers.has_negatives { return @words[1].extend(numbers.middle[..count]) }
-
-  edit second = @words[1]
-  for at in 0..count {
-    is_negative = ((numbers.flags[at] & negative) != 0) & (numbers.digits[at] != 0)
-    second.push(numbers.middle[at] | (u32(is_negative) << group_bits))
+  if numbers.has(negative) {
+    for at, edit word in @words[1][start..start + count] {
+      word |= u32(((numbers.flags[at] & negative) != 0) & (numbers.digits[at] != 0)) << group_bits
+    }
   }
 }
 
@@ -133,6 +132,9 @@ pub fn Keys.census(self) -> Census? {
   Census.of(run)
 }
 
+// The digits before a group, in a number that has up to 19.
+type Upper = u64 where it < 100_000_000_000
+
 // Returns their values, if they rise, and have up to 19 digits and no sign or leading zeros.
 simd fn Keys.rising_words(self) -> List<u64>? {
   if largest(@words[0]) > group_mask
@@ -142,13 +144,11 @@ simd fn Keys.rising_words(self) -> List<u64>? {
   }
 
   var words = List<u64>(), falls: u64 = 0
-  words.reserve(@size() + 64)
+  words.reserve(@size())
   for digits in @words[@width - 1] { words.push(digits) }
   for word in reverse 0..@width - 1 {
     groups = @words[word][..words.size]
-
-    // The sum has at most 19 digits, so it doesn't really wrap.
-    for at, edit value in words { value = (value *% group) +% u64(groups[at]) }
+    for at, edit value in words { value = u64(Upper(value)) * group + groups[at] }
   }
 
   for at in 1..words.size { falls |= u64(words[at] <= words[at - 1]) }

@@ -4,7 +4,7 @@
 import ./grid { Window }
 import ./vectors {
   LaneBytes, Lanes, Plane, Vectors, bytes, lanes, largest, load, store, strip_size, to_bytes,
-  to_lanes,
+  to_lanes, union,
 }
 
 pub const max_bytes = 24
@@ -29,7 +29,7 @@ pub data Numerals {
 
   most_digits: u32 = 0,
   are_whole: Bool = false,  // Whether all are plain, and have no digits after a point.
-  has_negatives: Bool = false,
+  any_flags: u32 = 0,
   has_only_digits: Bool = false,  // Whether they're whole, and have no sign or point.
 
   // The cells' bytes, from the last word back.
@@ -56,6 +56,8 @@ pub fn Numerals.read(
     else => read_quads<6>(edit self, text, spans, vectors, tries_digits)
   }
 }
+
+pub fn Numerals.has(self, flag: u32) -> Bool { (@any_flags & flag) != 0 }
 
 // A quad is four bytes. They're counted back from a cell's end, as a byte's place is.
 simd fn read_quads<quads>(
@@ -167,9 +169,9 @@ inline fn convert<quads>(edit out: Numerals, spans: Plane, vectors: Vectors, onl
   }
 
   out.most_digits = largest(most_digits)
-  out.are_whole = largest(lanes(k => (all_flags[k] & not_plain) | all_places[k])) == 0
-  out.has_negatives = largest(lanes(k => all_flags[k] & negative)) != 0
-  out.has_only_digits = out.are_whole and largest(symbols) == 0
+  out.any_flags = union(all_flags)
+  out.are_whole = (out.any_flags & not_plain) == 0 and union(all_places) == 0
+  out.has_only_digits = out.are_whole and union(symbols) == 0
 }
 
 // A byte of a cell that has this size is inside it if its place is at most the result's byte.

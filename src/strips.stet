@@ -4,7 +4,7 @@ import masks
 import ./collector
 import ./columns { Column }
 import ./fingerprints { Fingerprint, Fingerprints, unsure, unused }
-import ./grid { Grid, Span, Window, sizes_of }
+import ./grid { Grid, Span, Window, size_of, sizes_of }
 import ./identifiers { Identifier, leading_zeros }
 import ./keys { Keys }
 import ./number { Number }
@@ -137,16 +137,18 @@ simd fn Strip.gather(edit self, grid: Grid, place: Place) -> Int {
   for row in 0..strip_size { @rows[row] = u16(row) }
   @end_at(place.rows)
 
-  var longest = [u32(0); 16], empty: Marks = [0; strip_size / 16], any_empty: u16 = 0
+  var longest = [i32(0); 16], empty: Marks = [0; strip_size / 16], any_empty: u16 = 0
   for vector in 0..@vectors() {
-    sizes = sizes_of(load(@spans, vector))
-    longest = lanes(k => max(longest[k], sizes[k]))
+    spans = load(@spans, vector)
+    var sizes = [i32(0); 16]
+    for k in 0..16 { sizes[k] = size_of(spans[k]) }
+    for k in 0..16 { longest[k] = max(longest[k], sizes[k]) }
     empty[vector] = masks.bitmask_x16(k => sizes[k] == 0)
     any_empty |= empty[vector]
   }
 
   if any_empty != 0 { @remove(empty) }
-  largest(longest)
+  largest(lanes(k => u32(longest[k])))
 }
 
 // The rest of the last vector repeats a cell, so that every lane has one.

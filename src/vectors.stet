@@ -29,6 +29,12 @@ pub inline fn largest(row: Lanes) -> u32 {
   most
 }
 
+pub inline fn union(row: Lanes) -> u32 {
+  var bits: u32 = 0
+  for k in 0..16 { bits |= row[k] }
+  bits
+}
+
 // The same vector, as bytes.
 pub type LaneBytes = [u8; 64]
 
