@@ -2,10 +2,11 @@
 // otherwise reads them a cell at a time.
 import ./collector
 import ./columns { Column }
+import ./counter { Counter }
 import ./grid { Grid, Width, capacity, margin }
 import ./rows { Block, Malformed, Separator, Splitter }
 import ./selection { Selection }
-import ./strips { Counter, Place, Strip }
+import ./strips { Place, Strip }
 import ./vectors { strip_size }
 
 // With fewer rows than this in a full window, strips cost more than they save.

@@ -1,68 +1,22 @@
 // Tallies a strip, which is one column's cells in some rows of a grid. The first cell that has a
 // fingerprint takes the plain path, as does any that has none, and the others are only counted.
 import masks
-import ./collector
 import ./columns { Column }
+import ./counter { Counter, Repeat }
 import ./fingerprints { Fingerprint, Fingerprints, unsure, unused }
 import ./grid { Grid, Span, Window, size_of, sizes_of }
-import ./identifiers { Identifier, leading_zeros }
-import ./keys { Keys }
 import ./number { Number }
 import ./numerals { Numerals }
 import ./selection { Selection }
-import ./shapes { Shape }
-import ./vectors { Plane, Vectors, bytes, lanes, largest, load, strip_size, to_bytes, to_lanes }
-
-// How many cells had this fingerprint, after the first.
-data Repeat { fingerprint: Fingerprint, shape: Shape?, count: Int = 0 }
-
-// A column, and the cells that are yet to be added to its tally.
-pub type Counter {
-  pub column: Column,
-  pub keys: Keys = Keys(),        // Whole identifiers that are yet to be sifted.
-  had_only_digits: Bool = false,  // If its last strip did, the next probably does.
-  repeats: List<Repeat> = [],     // The commoner ones tend to come first.
-}
-
-pub fn Counter.new(take column: Column) -> Counter { Counter { column } }
-
-// This is the plain path. The text has been trimmed, and isn't missing.
-pub fn Counter.add(edit self, line: Int, text: [u8]) {
-  value = Number.parse(text)
-  _ = @column.count(line, text, value)
-  if value is some(number) { @identify(line, text, number) }
-}
-
-inline fn Counter.identify(edit self, line: Int, text: [u8], value: Number) {
-  edit seen = @column.identifiers else return
-  identifier = Identifier { value, zeros: leading_zeros(text), line }
-  if identifier.to_entry() is some(entry) { @keys.push(entry) } else { seen.add(identifier) }
-}
-
-// Sifts the keys, if there are at least this many.
-pub fn Counter.sift(edit self, column: Int, at_least: Int, can_reread: Bool) {
-  if @keys.size() < at_least { return }
-  if edit @column.identifiers is some(seen) {
-    collector.sift(column, edit @keys, edit seen, can_reread)
-  } else {
-    @keys.clear()
-  }
-}
-
-pub fn Counter.finish(take self) -> Column {
-  var column = take @column
-  for repeat in @repeats { column.tally.add_repeats(repeat.shape, repeat.count) }
-  if edit column.identifiers is some(seen) { seen.pack() }
-  column
+import ./text_cells { is_clearly_text, text_marks }
+import ./vectors {
+  Marks, Plane, Vectors, bytes, lanes, largest, load, strip_size, to_bytes, to_lanes,
 }
 
 // Where a strip is. `first_line` is the line on which the grid begins.
 pub data Place { column: Int, first_row: Int, rows: Count, first_line: Int }
 
 type Count = Int where 0 <= it <= strip_size
-
-// A bit for each lane, with a number for each vector.
-type Marks = [u16; strip_size / 16]
 
 // It's only scratch space, which any strip can use.
 pub type Strip {
@@ -209,53 +163,6 @@ fn Strip.count_text(edit self, grid: Grid, place: Place, edit column: Column) {
   before = @count
   @remove(text_marks(grid.bytes, @spans, @vectors(), edit @numbers.words[0]))
   column.tally.add_repeats(none, before - @count - 1)
-}
-
-// Whether its last eight bytes have one that no number has there.
-fn is_clearly_text(cell: [u8]) -> Bool {
-  tail = cell.last_items(8)
-  any at in 0..tail.size {
-    is_alien(tail[at], if at > 0 { tail[at - 1] } else { 0 })
-  }
-}
-
-// These are the letters apart from e, some punctuation, and a hyphen after a digit, as in a date.
-inline fn is_alien(byte: u8, previous: u8) -> Bool {
-  is_letter = (byte > '9') & ((byte | 0x20) != 'e')
-  is_letter | (byte == '/') | ((byte == '-') & ((previous ^ '0') <= 9))
-}
-
-// Marks the cells that are clearly text.
-simd fn text_marks(
-  text: Window,
-  spans: Plane,
-  vectors: Vectors,
-  edit words: [u64; strip_size],
-) -> Marks {
-  var marks: Marks = [0; strip_size / 16]
-  for vector in 0..vectors {
-    for at in 16 * vector..16 * vector + 16 {
-      words[at] = text.load_le64(grid.end_of(spans[at]) - 8)
-    }
-  }
-
-  for vector in 0..vectors {
-    reach = numerals.reach_of(sizes_of(load(spans, vector)))
-    var signs = [u8(0); 64], before = [u32(0); 16]
-    for quad in reverse 0..2 {
-      raw = to_bytes(lanes(k => u32.wrap(words[16 * vector + k] >> (32 - 32 * quad))))
-      own = bytes(k => if numerals.place(quad, k) <= reach[k] { raw[k] } else { 0 })
-      joined = to_lanes(own)
-      previous = to_bytes(lanes(k => (joined[k] <<% 8) | (before[k] >> 24)))
-      signs = bytes(k => if is_alien(own[k], previous[k]) { 1 } else { signs[k] })
-      before = joined
-    }
-
-    found = to_lanes(signs)
-    marks[vector] = masks.bitmask_x16(k => found[k] != 0)
-  }
-
-  marks
 }
 
 fn Strip.count_numbers(

@@ -8,6 +8,9 @@ pub const strip_size = 512
 // A number for each of those cells.
 pub type Plane = [u32; strip_size]
 
+// A bit for each of them, with a number for each vector.
+pub type Marks = [u16; strip_size / 16]
+
 // How many vectors it takes to hold a strip's cells.
 pub type Vectors = Int where 0 <= it <= strip_size / 16
 
@@ -51,3 +54,16 @@ pub inline fn to_bytes(row: Lanes) -> LaneBytes {
 }
 
 pub inline fn to_lanes(row: LaneBytes) -> Lanes { lanes(k => row.load_le32(4 * k)) }
+
+// A table has an entry for every value that five bits can have.
+pub type Table = [u32; 32]
+
+pub fn table_of(entry: fn(Int) -> u32) -> Table {
+  var entries = [u32(0); 32]
+  for at in 0..32 { entries[at] = entry(at) }
+  entries
+}
+
+pub inline fn look_up(entries: Table, index: Lanes) -> Lanes {
+  lanes(k => entries[Int(index[k] & 31)])
+}

@@ -1,0 +1,51 @@
+// A column while some rows are being read into it.
+import ./collector
+import ./columns { Column }
+import ./fingerprints { Fingerprint }
+import ./identifiers { Identifier, leading_zeros }
+import ./keys { Keys }
+import ./number { Number }
+import ./shapes { Shape }
+
+// How many cells had this fingerprint, after the first.
+pub data Repeat { fingerprint: Fingerprint, shape: Shape?, count: Int = 0 }
+
+// A column, and the cells that are yet to be added to its tally.
+pub data Counter {
+  column: Column,
+  keys: Keys = Keys(),            // Whole identifiers that are yet to be sifted.
+  had_only_digits: Bool = false,  // If its last strip did, the next probably does.
+  repeats: List<Repeat> = [],     // The commoner ones tend to come first.
+}
+
+pub fn Counter.new(take column: Column) -> Counter { Counter { column } }
+
+// This is the plain path. The text has been trimmed, and isn't missing.
+pub fn Counter.add(edit self, line: Int, text: [u8]) {
+  value = Number.parse(text)
+  _ = @column.count(line, text, value)
+  if value is some(number) { @identify(line, text, number) }
+}
+
+pub inline fn Counter.identify(edit self, line: Int, text: [u8], value: Number) {
+  edit seen = @column.identifiers else return
+  identifier = Identifier { value, zeros: leading_zeros(text), line }
+  if identifier.to_entry() is some(entry) { @keys.push(entry) } else { seen.add(identifier) }
+}
+
+// Sifts the keys, if there are at least this many.
+pub fn Counter.sift(edit self, column: Int, at_least: Int, can_reread: Bool) {
+  if @keys.size() < at_least { return }
+  if edit @column.identifiers is some(seen) {
+    collector.sift(column, edit @keys, edit seen, can_reread)
+  } else {
+    @keys.clear()
+  }
+}
+
+pub fn Counter.finish(take self) -> Column {
+  var column = take @column
+  for repeat in @repeats { column.tally.add_repeats(repeat.shape, repeat.count) }
+  if edit column.identifiers is some(seen) { seen.pack() }
+  column
+}
