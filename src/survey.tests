@@ -76,3 +76,23 @@ test "identifiers that stop rising are read again" (seed: u64) {
   paths: List<Path> = ["b", "a", "c", "b"]
   compare(paths[rng.below(2)..2 + rng.below(3)], 10 + rng.below(100))
 }
+
+test "the report is the same whichever core gets to the filters first" {
+  rows = List.filled_by(40, row => "{16_777_216 + row},{2048 + row * 7 % 9}\n").join("")
+  save("a", 2, rows.repeat(2))
+  expected = outcome(["a"], 1 << 20)
+  simulate(only: [], () => { expect outcome(["a"], 60) == expected })
+}
+
+test "a file that has changed by its second reading gives no report" {
+  save("a", 1, rising(5000, 2, 149, "5001"))
+  var input =
+    Input.open([some("a")], Dialect { separator: ',', has_header: false, batch_bytes: 50 })
+  plan = Plan { separator: ',', selection: Selection(input.names, [], []), columns: [Column(:on)] }
+  var open_files = List<Rereadable>()
+  var (columns, _) = with Seen = Filter() { tally(input, plan, 1, edit open_files) }
+  columns[0].finish()
+  size = io.read("a").size
+  io.open_to_write("a").write_at(size - 500, "\n\n")
+  expect recall_forgotten(edit columns, open_files, plan) fails io.Error { reason: :changed, .. }
+}

@@ -1,6 +1,7 @@
 #!/usr/bin/env python3
 """Runs the built program on many rows, on a huge value and on many columns."""
 import os
+import random
 import subprocess
 
 
@@ -34,6 +35,31 @@ expect(
 )
 assert sum(line.startswith("different identifiers") for line in report) == 1
 assert run(rows, cores=1) == report
+
+
+def run_on_file(text):
+    """A file is read in pieces by all the cores at once, and a pipe is read in order."""
+    with open("rows.csv", "w") as file:
+        file.write(text)
+    return run("", "rows.csv")
+
+
+# Its last id is a repeat, so the ids before it, which rise, have to be read again.
+assert run_on_file(rows) == report
+with open("rows.csv") as file:
+    redirected = subprocess.run([os.environ["PROGRAM"]], stdin=file, stdout=subprocess.PIPE, text=True)
+assert [" ".join(line.split()) for line in redirected.stdout.splitlines()] == report
+
+# The cores share a filter for each column. These need a bitmap, each width of table, and none.
+rng = random.Random(1)
+pools = [[rng.randrange(top) for _ in range(50_000)] for top in (10**5, 10**8, 10**15, 10**20, 10**24)]
+drawn = [rng.choices(pool, k=400_000) for pool in pools] + [rng.sample(range(10**9), 400_000)]
+drawn.append([2**60 + 100 * n for n in range(400_000)])
+text = "a,b,c,d,e,f,g\n" + "".join(",".join(map(str, row)) + "\n" for row in zip(*drawn))
+shared = run_on_file(text)
+assert shared == run(text, cores=1)
+counts = [line.split()[2].rstrip(",") for line in shared if line.startswith("different")]
+assert counts == [f"{len(set(column)):,}" for column in drawn], counts
 
 changed = [int(line.split(",")[2]) for line in run(rows, "--changes", "float32", "-c", "id")[1:]]
 assert changed == [2 * n + 2 for n in range(777_217, count, 2)] + [2 * count + 2]
