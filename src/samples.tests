@@ -1,7 +1,9 @@
 // Generates the text of numbers, favoring the kinds that are hard to get right.
 import big { Integer }
 import random { Rng }
+import ./entries { Entry }
 import ./grid { Window, margin }
+import ./keys { Keys }
 import ./vectors { Plane, strip_size }
 
 // Runs of 0 and 9 make carries, and a 5 makes ties.
@@ -129,4 +131,26 @@ pub fn any_table(edit rng: Rng, width: Size, count: Size) -> Text {
   }
 
   text
+}
+
+pub fn keys_of(entries: [Entry]) -> Keys {
+  var keys = Keys()
+  for entry in entries { keys.push(entry) }
+  keys
+}
+
+// These have many words in common. With no groups, they're close together.
+pub fn any_entry(edit rng: Rng, groups: Int, line: Int) -> Entry {
+  if groups == 0 { return Entry(500 + rng.below(100), rng.below(8), line) }
+  var value: i128 = 0
+  for _ in 0..groups {
+    value =
+      value * 100_000_000 + [0, 1, 17, rng.below(50), 99_999_999][rng.below(4 + Int(value > 0))]
+  }
+
+  Entry(
+    if groups > 1 and rng.below(4) == 0 { -value } else { value },
+    [0, 1, 31][rng.below(3)],
+    line,
+  )
 }
