@@ -17,7 +17,7 @@
 2. No smaller candidate would have kept it.
 3. Each rejected type comes with a row that's really in my file, and really breaks it.
 4. Values are compared exactly, however many digits they were written with.
-5. A short value gets the same answer on the fast path as it would on the slow one.
+5. A value gets the same answer on a fast path as it would on the slow one.
 6. The identifiers that are shown as merged are just those that would become equal.
 7. The recommended type never makes two different values equal.
 
@@ -25,7 +25,8 @@
 - A number has an optional sign, digits with an optional point, and an optional exponent. Spaces
   around a cell or a column's name are ignored. `NaN`, `inf`, `1,000` and `$5` aren't numbers, and
   nor is one whose exponent has over 18 significant digits.
-- A cell that isn't a number rejects every type. A column with no numbers gets one line for them all.
+- A cell that isn't a number rejects every type. A column with no numbers gets one line for them
+  all.
 - A missing value rejects no type, so an empty column gets the smallest candidate.
 - `-0` is the value 0, and `7`, `+7`, `7.0` and `0.7e1` are one identifier.
 - Among types of one size, the first named by `-t` wins, or else int, uint, decimal and then float.
@@ -41,3 +42,6 @@
 - A malformed row, an empty file or a file with other columns stops the run with no report.
   `--changes` prints as it reads, so it may have listed earlier rows by then.
 - A header that has a number for a name gets a warning, in case it's really data.
+- Part of a large file may be read twice, if its identifiers rise for a while and then stop. If
+  those rows no longer fit the first reading, the run stops with exit code 2 and no report. A change
+  that leaves their lines and their form alone isn't noticed.

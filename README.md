@@ -62,22 +62,44 @@ arithmetic (src/natural.stet). No floating-point instruction decides anything. E
 to a small *shape* that settles every type's verdict (src/shapes.stet), and a column is just a count
 of its shapes, along with its different identifiers.
 
-On four cores, ten million rows of six columns (630 MB) take 1.7 s and 13 MB with `--no-ids`.
-Finding the merges among their 20 million identifiers brings that to 4 s and 470 MB.
+Most cells never take either path themselves. Regular rows are read a column at a time, sixteen
+cells to a vector, and each plain numeral of up to 24 bytes gets a *fingerprint* that stands for
+just one shape (src/strips.stet). The first cell with a fingerprint is judged as above, and the
+others are counted. A cell with an exponent, or one that's too close to call, is judged by itself.
+
+Each core reads its own pieces of a large file (src/pieces.stet). Repeated identifiers are dropped
+as they're read (src/filter.stet), and the rest are packed. Those that rise from row to row are only
+counted, and if they stop rising, their rows are read a second time. A pipe's are always kept.
+
+## Speed
+`python3 bench/orders.py 20000000` writes 20 million orders in twelve columns (2.6 GB). These are
+the times on four cores with AVX-512, once the file is in memory. With only AVX2 they're about 60%
+longer.
+
+| Run | Time | Memory |
+|-|-|-|
+| The report, with merges | 0.6 s | 27 MB |
+| With `--no-ids` | 0.4 s | 5 MB |
+| With merges, if the last row repeats an order id from the middle | 1.3 s | 150 MB |
+| With merges, from a pipe | 1.9 s | 87 MB |
 
 ## What's proved
 - Given a column's tally of shapes, the recommended type keeps the promise for each of them and
   damages none, and no smaller candidate keeps it. A type is recommended whenever one fits.
 - Each rejected type comes with a tallied cell whose shape breaks the promise.
 - A fitted decimal is only rejected if no scale would do.
-- Adding a cell to a tally, or joining two tallies, loses no shape and keeps each one's first cell.
+- Adding a cell to a tally, counting its repeats or joining two tallies loses no shape, and keeps
+  each one's first cell.
 - Multiplying and dividing a multiword number by a word are exact, and dropping a word's low bits
   rounds to the nearest, with ties to even.
 
 ## What's only tested
 - Reading a value, finding its shape and each type's verdict on it, and finding merges. These are
   compared with a model in exact fractions, and for float16, float64 and a decimal, with Python.
-- That the single-word path agrees with the multiword one.
+- That the single-word path agrees with the multiword one, and the vector code with both. So it's
+  only tested that a cell which is just counted has the shape that it's counted under.
+- That the report is the same however a file is cut into pieces, and whether identifiers are kept,
+  dropped as repeats or only counted.
 - That the recommended type never merges different values.
 - Reading CSV, counting rows, numbering lines, and writing the report and the listings.
 

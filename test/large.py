@@ -47,12 +47,12 @@ def run_on_file(text):
 # Its last id is a repeat, so the ids before it, which rise, have to be read again.
 assert run_on_file(rows) == report
 with open("rows.csv") as file:
-    redirected = subprocess.run([os.environ["PROGRAM"]], stdin=file, stdout=subprocess.PIPE, text=True)
-assert [" ".join(line.split()) for line in redirected.stdout.splitlines()] == report
+    redirected = subprocess.check_output([os.environ["PROGRAM"]], stdin=file, text=True)
+assert [" ".join(line.split()) for line in redirected.splitlines()] == report
 
 # The cores share a filter for each column. These need a bitmap, each width of table, and none.
 rng = random.Random(1)
-pools = [[rng.randrange(top) for _ in range(50_000)] for top in (10**5, 10**8, 10**15, 10**20, 10**24)]
+pools = [[rng.randrange(10**digits) for _ in range(50_000)] for digits in (5, 8, 15, 20, 24)]
 drawn = [rng.choices(pool, k=400_000) for pool in pools] + [rng.sample(range(10**9), 400_000)]
 drawn.append([2**60 + 100 * n for n in range(400_000)])
 text = "a,b,c,d,e,f,g\n" + "".join(",".join(map(str, row)) + "\n" for row in zip(*drawn))
