@@ -43,5 +43,6 @@
   `--changes` prints as it reads, so it may have listed earlier rows by then.
 - A header that has a number for a name gets a warning, in case it's really data.
 - Part of a large file may be read twice, if its identifiers rise for a while and then stop. If
-  those rows no longer fit the first reading, the run stops with exit code 2 and no report. A change
-  that leaves their lines and their form alone isn't noticed.
+  those rows have changed since the first reading, as a 64-bit checksum tells, the run stops with
+  exit code 2 and no report.
+- A file isn't locked. If it's edited during a run, each row is reported as it was when it was read.

@@ -16,10 +16,17 @@ const most_guesses = 16
 pub data Range { start: Int, end: Int }
 
 // The tally of a range's whole rows, which end at `stopped`. Its lines count from 0.
-data Piece { range: Range, stopped: Int, lines: Int, columns: List<Column>, malformed: Malformed? }
+data Piece {
+  range: Range,
+  stopped: Int,
+  lines: Int = 0,
+  checksum: u64? = none,
+  columns: List<Column> = [],
+  malformed: Malformed? = none,
+}
 
 // A piece in which the identifiers of these columns were forgotten.
-pub data Lapse { range: Range, first_line: Int, lines: Int, columns: List<Int> }
+pub data Lapse { range: Range, first_line: Int, checksum: u64, columns: List<Int> }
 
 // The rows before the offset `at` have been added. A row that no piece has ended isn't read again
 // before `retry_at`, which doubles, so that a huge row takes linear time.
@@ -49,7 +56,8 @@ pub fn tally(rest: Remainder, plan: Plan, take columns: List<Column>) -> Progres
   finished
 }
 
-// Adds those pieces to `columns`, if they forgot anything in a column that the plan wants.
+// Adds those pieces to `columns`, if they forgot anything in a column that the plan wants. It
+// fails unless their bytes are the same as before, or the report would mix two states of the file.
 pub fn reread(
   rest: Remainder,
   lapses: [Lapse],
@@ -62,7 +70,10 @@ pub fn reread(
     columns,
     lapse => {
       piece = scan(rest, lapse.range, plan)
-      if piece.stopped != lapse.range.end or piece.lines != lapse.lines { fail rest.changed() }
+      if piece.stopped != lapse.range.end or piece.checksum != lapse.checksum {
+        fail rest.changed()
+      }
+
       (take piece.columns, lapse.first_line)
     },
     (edit total, take later) => append_all(edit total, take later.0, later.1),
@@ -78,14 +89,15 @@ fn scan(rest: Remainder, range: Range, plan: Plan) -> Piece {
       range.end == rest.end,
       (from, edit buffer) => rest.read(from, edit buffer),
     ) catch Malformed(malformed) {
-      return Piece { range, stopped: at, lines: 0, columns: [], malformed }
+      return Piece { range, stopped: at, malformed }
     }
 
     if next == at { break }
     at = next
   }
 
-  Piece { range, stopped: at, lines: scanner.lines, columns: scanner.finish(), malformed: none }
+  (lines, checksum) = (scanner.lines, scanner.checksum)
+  Piece { range, stopped: at, lines, checksum, columns: scanner.finish() }
 }
 
 fn Progress.add(edit self, take piece: Piece, rest: Remainder) {
@@ -104,7 +116,8 @@ fn Progress.add(edit self, take piece: Piece, rest: Remainder) {
 
   if not forgetful.is_empty() {
     range = Range { start: @at, end: piece.stopped }
-    @lapses.push(Lapse { range, first_line, lines: piece.lines, columns: forgetful })
+    checksum = piece.checksum else panic("a piece that has identifiers has a checksum")
+    @lapses.push(Lapse { range, first_line, checksum, columns: forgetful })
   }
 
   append_all(edit @columns, take piece.columns, first_line)

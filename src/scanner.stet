@@ -1,5 +1,6 @@
 // Tallies a run of rows, a window at a time. It uses a grid wherever the rows are regular, and
 // otherwise reads them a cell at a time.
+import crc
 import ./collector
 import ./columns { Column }
 import ./counter { Counter }
@@ -22,6 +23,9 @@ pub data Plan {
 
 pub type Scanner {
   pub readonly lines: Int = 0,  // How many it has read. Its cells' lines count from 0.
+
+  // Of the bytes of those lines. Only identifiers are read twice, so without any it's none.
+  pub readonly checksum: u64?,
   separator: Separator,
   selection: Selection,
   can_reread: Bool,
@@ -33,6 +37,7 @@ pub type Scanner {
 
 pub fn Scanner.new(plan: Plan) -> Scanner {
   Scanner {
+    checksum: if plan.columns.any(column => column.identifiers is not none) { 0 } else { none },
     separator: plan.separator,
     selection: plan.selection,
     can_reread: plan.can_reread,
@@ -69,6 +74,7 @@ pub fn Scanner.advance<E>(
   if used > 0
       and (@grid.rows >= fewest_rows or size < capacity)
       and not @selection.has_quoted_null() {
+    @checksum = @checksum.map(sum => crc.crc64(sum, @grid.bytes[margin..margin + used]))
     @tally_grid()
     return start + used
   }
@@ -84,6 +90,7 @@ pub fn Scanner.advance<E>(
 
   if is_last and at == end { splitter.finish() }
   block = Block { ..splitter.take_block(), first_line: @lines }
+  @checksum = @checksum.map(sum => crc.crc64(sum, block.bytes))
   @tally_block(block)
   @lines += splitter.line - 1
   start + block.bytes.size

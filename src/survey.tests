@@ -84,15 +84,44 @@ test "the report is the same whichever core gets to the filters first" {
   simulate(only: [], () => { expect outcome(["a"], 60) == expected })
 }
 
+// Returns the report on a file that has `bytes` written into it between its two readings.
+fn report_with_edit(path: Path, at: Int, bytes: [u8]) -> Text {
+  var input =
+    Input.open([some(path)], Dialect { separator: ',', has_header: false, batch_bytes: 50 })
+  selection = Selection(input.names, [], [])
+  plan = Plan { separator: ',', selection, columns: [Column(:if_all_whole)] }
+  var open_files = List<Rereadable>()
+  var (columns, finished) = with Seen = Filter() { tally(input, plan, 1, edit open_files) }
+  columns[0].finish()
+  expect columns[0].identifiers?.forgotten == :spoiled
+
+  io.open_to_write(path).write_at(at, bytes)
+  recall_forgotten(edit columns, open_files, plan)
+  survey = Survey { columns: [("1", columns[0])], sources: finished.sources }
+  report.write(survey, choice.candidates([]), :exact)
+}
+
 test "a file that has changed by its second reading gives no report" {
   save("a", 1, rising(5000, 2, 149, "5001"))
-  var input =
-    Input.open([some("a")], Dialect { separator: ',', has_header: false, batch_bytes: 50 })
-  plan = Plan { separator: ',', selection: Selection(input.names, [], []), columns: [Column(:on)] }
-  var open_files = List<Rereadable>()
-  var (columns, _) = with Seen = Filter() { tally(input, plan, 1, edit open_files) }
-  columns[0].finish()
-  size = io.read("a").size
-  io.open_to_write("a").write_at(size - 500, "\n\n")
-  expect recall_forgotten(edit columns, open_files, plan) fails io.Error { reason: :changed, .. }
+
+  // All but the first leave every row where it was, and the last swaps two.
+  edited = each("\n\n", "5051", "9", "0", "x", "5051\n5050")
+  at = io.read("a").size - 500
+  expect report_with_edit("a", at, edited) fails io.Error { reason: :changed, .. }
+}
+
+test "a report never mixes two states of a file" (seed: u64) {
+  var rng = random.new(seed)
+  rows = rising(5000, 2, 149, "5001")
+  save("a", 1, if rng.below(2) == 0 { rows } else { rows.replace("0\n", "0\n\" \"\n") })
+  before = outcome(["a"], 1 << 20)
+  at = io.read("a").size - 1 - rng.below(rows.size)
+  is_same = rng.below(4) == 0
+  byte = if is_same { io.read("a")[at] } else { "0123456789.-\n\""[rng.below(14)] }
+  text = report_with_edit("a", at, [byte]) catch e {
+    expect e is io.Error { reason: :changed, .. } and not is_same
+    return
+  }
+
+  expect text == before
 }
