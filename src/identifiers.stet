@@ -121,7 +121,10 @@ pub fn Identifiers.move_down(edit self, lines: Int) {
 
 // Sorting whenever the count has multiplied keeps memory in proportion to the different
 // identifiers.
-pub fn Identifiers.append(edit self, take later: Identifiers, ample: Int = ample_entries) {
+pub fn Identifiers.append(edit self, take later: Identifiers) {
+  // It never holds more than a million, or eight times what was left by the last sort.
+  claim @kept() <= max(1 << 20, 8 * @sorted_entries) + 2 * @sorted_others
+
   @added += later.added
   @pending.append(take later.pending)
   if later.store.count > 0
@@ -133,7 +136,10 @@ pub fn Identifiers.append(edit self, take later: Identifiers, ample: Int = ample
   @store.append(take later.store)
   @others.append(take later.others)
   growth = if @had_repeats { 2 } else { 8 }
-  if @store.count + @pending.size >= max(growth * @sorted_entries, ample) { @sort_entries() }
+  if @store.count + @pending.size >= max(growth * @sorted_entries, ample_entries) {
+    @sort_entries()
+  }
+
   if @others.size >= 2 * @sorted_others { @sort_others() }
 }
 

@@ -27,12 +27,37 @@ test "each identifier is listed once, in order, with its first line" {
   expect listed.join(" ") == "-3@10 -03@6 -2.5@4 6.5@8 7@1 007@2 1e30@3"
 }
 
-test "repeats don't pile up" {
-  var all = Identifiers(), batch = Identifiers()
-  for line in 0..10 {
-    batch.add(Identifier { value: Number.from_int(line), zeros: line % 2, line })
+fn batch_of(values: [Int]) -> Identifiers {
+  var batch = Identifiers()
+  for line, value in values {
+    batch.add(Identifier { value: Number.from_int(value), zeros: 0, line })
   }
 
-  for _ in 0..100 { all.append(batch, ample: 0) }
-  expect all.count() < 20
+  batch.pack()
+  batch
+}
+
+test "repeats don't pile up" {
+  set_time_limit(120s)
+  var all = Identifiers()
+  batch = batch_of(List.filled_by(10_000, at => 7 * at))
+  for _ in 0..250 {
+    all.append(batch)
+    expect all.kept() < 1 << 20
+  }
+
+  all.sort()
+  expect all.kept() == 10_000
+}
+
+test "nor do those that can't be entries" {
+  var all = Identifiers(), batch = Identifiers()
+  for line in 0..10 {
+    batch.add(Identifier { value: Number.from_int(line), zeros: 40, line })
+  }
+
+  for _ in 0..100 {
+    all.append(batch)
+    expect all.kept() < 20
+  }
 }
