@@ -3,7 +3,7 @@ import ./collector
 import ./identifiers { Identifiers, leading_zeros }
 import ./number { Number }
 import ./shapes { Shape }
-import ./tally { Cell, Tally }
+import ./tally { Cell, Tally, is_moved }
 
 // When a column's values count as identifiers.
 pub type Tracking = off | if_all_whole | on
@@ -22,6 +22,13 @@ pub fn Column.new(tracking: Tracking) -> Column {
 
 // Tallies a cell, and returns its shape.
 pub inline fn Column.count(edit self, line: Int, text: [u8], value: Number?) -> Shape? {
+  claim if value is some(number) { result == number.shape() } else { result is none }
+  claim @tally.first_with(result) == ((old @tally).first_with(result) else Cell { line, text })
+  claim every other: Shape? {
+    @tally.count_with(other) == (old @tally).count_with(other) + Int(other == result)
+      and (other == result or @tally.first_with(other) == (old @tally).first_with(other))
+  }
+
   number = value else {
     @tally.add(none, line, text)
     return none
@@ -58,9 +65,33 @@ pub fn Column.finish(edit self) {
   if edit @identifiers is some(seen) { seen.sort() }
 }
 
+// Whether it has the cells of `earlier`, and then those of `later`, whose lines count from
+// `first_line`.
+spec fn Column.is_join(self, earlier: Column, later: Column, first_line: Int) -> Bool {
+  @missing == earlier.missing + later.missing and every shape: Shape? {
+    @tally.count_with(shape) == earlier.tally.count_with(shape) + later.tally.count_with(shape)
+      and if earlier.tally.first_with(shape) is some(first) {
+        @tally.first_with(shape) == first
+      } else {
+        is_moved(@tally.first_with(shape), later.tally.first_with(shape), first_line)
+      }
+  }
+}
+
 // Adds the tally of the rows that come next, whose lines count from 0, and begin on `first_line`.
 pub fn append_all(edit columns: [Column], take later: List<Column>, first_line: Int) {
+  require later.size == columns.size
+  claim every at in 0..columns.size {
+    columns[at].is_join((old columns)[at], later[at], first_line)
+  }
+
   for at, column in take later {
+    invariant every i in 0..at {
+      columns[i].is_join((old columns)[i], (old later)[i], first_line)
+    }
+
+    invariant every i in at..columns.size { identical(columns[i], (old columns)[i]) }
+
     if columns[at].identifiers is some(earlier) and column.identifiers is some(found) {
       collector.teach(at, earlier, found)
     }

@@ -43,9 +43,30 @@ pub fn Counter.sift(edit self, column: Int, at_least: Int, can_reread: Bool) {
   }
 }
 
+spec fn counted(repeats: [Repeat], shape: Shape?) -> Int {
+  repeats.sum(repeat => if repeat.shape == shape { repeat.count } else { 0 })
+}
+
 pub fn Counter.finish(take self) -> Column {
+  claim every shape: Shape? {
+    result.tally.first_with(shape) == @column.tally.first_with(shape)
+      and result.tally.count_with(shape)
+        == @column.tally.count_with(shape) + counted(@repeats, shape)
+  }
+
+  spec before = @column.tally
+  repeats = take @repeats
   var column = take @column
-  for repeat in @repeats { column.tally.add_repeats(repeat.shape, repeat.count) }
+  for at, repeat in repeats {
+    invariant every shape: Shape? {
+      column.tally.first_with(shape) == before.first_with(shape)
+        and column.tally.count_with(shape)
+          == before.count_with(shape) + counted(repeats[..at], shape)
+    }
+
+    column.tally.add_repeats(repeat.shape, repeat.count)
+  }
+
   if edit column.identifiers is some(seen) { seen.pack() }
   column
 }
