@@ -2,7 +2,7 @@
 import ./floats { Format }
 import ./shapes { Shape, Verdict }
 import ./storage { DecimalType, IntegerType, Precision, Storage, decimal_bytes }
-import ./tally { Cell, Group }
+import ./tally { Cell, Group, Tally }
 
 pub type Promise = exact | prints
 
@@ -72,11 +72,13 @@ spec fn fits(storage: Storage, groups: [Group], promise: Promise) -> Bool {
   every group in groups { suits(storage, group, promise) }
 }
 
-// A type is rejected just if it doesn't fit, and then by a tallied cell that breaks it.
+// A type is rejected just if it doesn't fit, and then by the first group that breaks it.
 spec fn is_justified(assessment: Assessment, groups: [Group], promise: Promise) -> Bool {
   cell = assessment.breach else return fits(assessment.storage, groups, promise)
-  any group in groups {
-    group.first == cell and not suits(assessment.storage, group, promise)
+  any at in 0..groups.size {
+    groups[at].first == cell
+      and not suits(assessment.storage, groups[at], promise)
+      and every i in 0..at { suits(assessment.storage, groups[i], promise) }
   }
 }
 
@@ -95,9 +97,23 @@ pub fn assess(groups: [Group], candidates: [Candidate], promise: Promise) -> Lis
     every i in 0..j { result[i].storage.bytes() <= result[j].storage.bytes() }
   }
 
-  var types = candidates.map(candidate => candidate.resolve(groups))
-  types.sort_by_int(storage => storage.bytes())
-  types.map(storage => assess_type(groups, storage, promise))
+  by_size(groups, candidates)
+    .map(at => assess_type(groups, candidates[at].resolve(groups), promise))
+}
+
+// Returns the candidates' positions, in order of size and then of position.
+fn by_size(groups: [Group], candidates: [Candidate]) -> List<Int> {
+  claim every at in result { 0 <= at < candidates.size }
+  claim every at in 0..candidates.size { result.has(at) }
+  claim every j in 0..result.size {
+    every i in 0..j {
+      (candidates[result[i]].resolve(groups).bytes(), result[i])
+        <= (candidates[result[j]].resolve(groups).bytes(), result[j])
+    }
+  }
+
+  sizes = candidates.map(candidate => candidate.resolve(groups).bytes())
+  List.filled_by(sizes.size, at => at).sorted_by(at => (sizes[at], at))
 }
 
 pub fn recommend(assessments: [Assessment]) -> Storage? {
@@ -113,6 +129,41 @@ pub proof fn recommends_the_smallest_fit(groups: [Group], offered: [Candidate], 
     if fits(candidate.resolve(groups), groups, promise) {
       recommend(assess(groups, offered, promise)) is some(best)
         and best.bytes() <= candidate.resolve(groups).bytes()
+    }
+  }
+}
+
+pub proof fn the_first_named_wins_a_tie(groups: [Group], offered: [Candidate], promise: Promise) {
+  claim if recommend(assess(groups, offered, promise)) is some(best) {
+    any at in 0..offered.size {
+      offered[at].resolve(groups) == best and every i in 0..at {
+        offered[i].resolve(groups).bytes() != best.bytes()
+          or not fits(offered[i].resolve(groups), groups, promise)
+      }
+    }
+  }
+
+  order = by_size(groups, offered)
+  assessments = assess(groups, offered, promise)
+  prove assessments.size == order.size
+  prove every k in 0..order.size { assessments[k].storage == offered[order[k]].resolve(groups) }
+  if assessments.find_where(it => it.breach is none) is some(winner) {
+    best = offered[order[winner]].resolve(groups)
+    prove recommend(assessments) == best
+    prove every k in 0..winner { not fits(offered[order[k]].resolve(groups), groups, promise) }
+    prove every i in 0..order[winner] {
+      offered[i].resolve(groups).bytes() != best.bytes()
+        or not fits(offered[i].resolve(groups), groups, promise)
+    }
+  }
+}
+
+// No cell that breaks a type is on an earlier line than the one that's shown.
+pub proof fn cites_the_earliest_breach(column: Tally, offered: [Candidate], promise: Promise) {
+  claim every it in assess(column.groups(), offered, promise) {
+    every group in column.groups() {
+      suits(it.storage, group, promise)
+        or (it.breach is some(cell) and cell.line <= group.first.line)
     }
   }
 }

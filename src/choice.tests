@@ -33,6 +33,15 @@ test recommended {
   "0.5 1073741824 1073741800", :prints => "decimal(18,1)"
 }
 
+test "among types of one size, it's int, uint, decimal and then float, or else as they're named" {
+  expect assess_cells([], :exact).map(it => "{it.storage}").join(" ")
+    == "int8 uint8 int16 uint16 float16 int32 uint32 decimal(9,0) float32 int64 uint64 "
+      + "decimal(18,0) float64 int128 uint128 decimal(38,0) decimal(76,0)"
+
+  named = ["float32", "decimal32", "int32", "float32"].filter_map(name => Candidates.read(name))
+  expect candidates(named) == [:given(:float(:float32)), :fitted(9), :given(:integer(:int32))]
+}
+
 fn model_keeps(name: Str, promise: Promise, cell: Str) -> Bool {
   match promise {
     :exact => model.is_exact(name, value_of(cell))
