@@ -1,5 +1,6 @@
 // Decimal numbers of any length. Everything here takes time in proportion to the digits that were
 // written, whatever the exponent is.
+import ./exact { Value }
 
 pub type Digit = u8 where it <= 9
 
@@ -10,6 +11,21 @@ pub data Digits { negative: Bool, digits: List<Digit>, point: Int }
   } else {
     digits[0] != 0 and digits[digits.size - 1] != 0
   }
+
+// The whole number that some digits spell.
+pub spec fn spelled(digits: [Digit]) -> Int {
+  claim 0 <= result < pow10(digits.size)
+  claim digits.size == 0 or digits[0] == 0 or result >= pow10(digits.size - 1)
+
+  last = digits.last() else return 0
+  10 * spelled(digits[..digits.size - 1]) + last
+}
+
+pub spec fn Digits.value(self) -> Value {
+  claim @digits.size == 0 or result.has_digits(@digits.size)
+
+  Value { negative: @negative, digits: spelled(@digits), exponent: @point - @digits.size }
+}
 
 // An exponent has at most 18 digits, so that adding a count of digits to it fits in an Int.
 const max_exponent = 999_999_999_999_999_999

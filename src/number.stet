@@ -1,11 +1,19 @@
 // A number in whichever form suits its length.
 import ./binary { Binary }
 import ./digits { Digits }
+import ./exact { Value }
 import ./shapes { Shape }
 import ./word { Word }
 
 // A value is a word whenever it fits in one, so `==` compares values.
 pub type Number = word(Word) | long(Box<Digits>)
+
+pub spec fn Number.value(self) -> Value {
+  match self {
+    :word(short) => short.value()
+    :long(long) => long.value()
+  }
+}
 
 pub fn Number.of(take number: Digits) -> Number {
   if Word.from_digits(number) is some(short) { :word(short) } else { :long(Box.of(number)) }
@@ -16,6 +24,8 @@ pub inline fn Number.parse(text: [u8]) -> Number? {
 }
 
 pub inline fn Number.shape(self) -> Shape {
+  claim result.counts_digits_of(@value())
+
   match self {
     :word(short) => Shape.of_word(short)
     :long(long) => Shape.of_digits(long)

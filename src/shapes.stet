@@ -3,6 +3,7 @@
 // only chosen at the end.
 import ./binary { Binary }
 import ./digits { Digits }
+import ./exact { Value, places_needed, whole_digits_needed }
 import ./floats { Float, Format }
 import ./word { Word }
 
@@ -21,9 +22,22 @@ pub data Shape {
   as_floats: [Verdict; 3] = [:exact; 3],
 }
 
+// Whether its counts of digits are the fewest that the value can be written with.
+pub spec fn Shape.counts_digits_of(self, value: Value) -> Bool {
+  every n in 0..255 {
+    (@places <= n) == value.fits_places(n) and (@whole_digits <= n) == value.is_under(pow10(n))
+  }
+}
+
 pub fn Shape.as_float(self, format: Format) -> Verdict { @as_floats[Int(format)] }
 
 pub fn Shape.of_digits(number: Digits) -> Shape {
+  claim result.counts_digits_of(number.value()) by {
+    if not number.is_zero() {
+      digits_are_counted(result, number.value(), number.digits.size)
+    }
+  }
+
   if number.is_zero() { return Shape {} }
   measure(number.negative, number.digits.size, number.point, Binary.of(number), (format, float) => {
     printed = format.printed(float)
@@ -32,6 +46,10 @@ pub fn Shape.of_digits(number: Digits) -> Shape {
 }
 
 pub inline fn Shape.of_word(number: Word) -> Shape {
+  claim result.counts_digits_of(number.value()) by {
+    if number.digits != 0 { digits_are_counted(result, number.value(), number.count) }
+  }
+
   if number.digits == 0 { return Shape {} }
   measure(number.negative, number.count, number.point(), number.to_binary(), (format, float) => {
     number.is_printed_by(format, float)
@@ -82,4 +100,19 @@ table verdict(is_exact: Bool, prints_back: Bool) -> Verdict {
   true  | false => :misprinted
   false | true  => :prints_back
   false | false => :damaged
+}
+
+proof fn digits_are_counted(shape: Shape, value: Value, count: Int) {
+  require value.has_digits(count)
+  require shape.places == min(max(-value.exponent, 0), 255)
+  require shape.whole_digits == min(max(count + value.exponent, 0), 255)
+  claim shape.counts_digits_of(value)
+
+  prove every n in 0..255 {
+    (shape.places <= n) == value.fits_places(n)
+      and (shape.whole_digits <= n) == value.is_under(pow10(n))
+  } by {
+    places_needed(value, count, n)
+    whole_digits_needed(value, count, n)
+  }
 }

@@ -1,5 +1,6 @@
 // The types that a column can be stored in, and what each does to a value.
 import ./digits { Digits }
+import ./exact { Value }
 import ./floats { Float, Format }
 import ./number { Number }
 import ./shapes { Shape, Verdict }
@@ -76,6 +77,18 @@ pub fn Storage.verdict(self, shape: Shape) -> Verdict {
   }
 
   if fits { :exact } else { :damaged }
+}
+
+// This is SQL's rule. It doesn't mention shapes.
+pub spec fn DecimalType.has(self, value: Value) -> Bool {
+  value.fits_places(@scale) and value.is_under(pow10(@precision - @scale))
+}
+
+pub proof fn decimals_are_judged_by_value(decimal: DecimalType, number: Number) {
+  claim if number.shape() returns shape {
+    Storage.decimal(decimal).verdict(shape)
+      == if decimal.has(number.value()) { Verdict.exact } else { :damaged }
+  }
 }
 
 fn IntegerType.holds(self, shape: Shape) -> Bool {

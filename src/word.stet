@@ -2,6 +2,7 @@
 // allocates nothing, and its answers are exact.
 import ./binary { Binary }
 import ./digits { Digits }
+import ./exact { Value }
 import ./floats { Float, Format }
 import ./natural { Natural, powers_of_five, powers_of_ten, word_digits, word_fives }
 
@@ -16,12 +17,23 @@ pub type Word {
   pub readonly exponent: Exponent = 0,
   pub readonly negative: Bool = false,
 }
+  claim if @digits == 0 {
+    @count == 0 and @exponent == 0 and not @negative
+  } else {
+    @count >= 1 and pow10(@count - 1) <= @digits < pow10(@count) and @digits % 10 != 0
+  }
+
+pub spec fn Word.value(self) -> Value {
+  Value { negative: @negative, digits: @digits, exponent: @exponent }
+}
 
 // Returns digits * 10^exponent, or none if the exponent is out of reach.
 inline fn Word.of(negative: Bool, digits: u64, exponent: Int) -> Word? {
   if digits == 0 { return Word {} }
   var trimmed = digits, raised = exponent
   while trimmed % 10 == 0 {
+    invariant trimmed > 0
+
     trimmed /= 10
     raised += 1
   }
@@ -35,6 +47,9 @@ inline fn Word.of(negative: Bool, digits: u64, exponent: Int) -> Word? {
 }
 
 inline fn count_digits(digits: u64) -> DigitCount {
+  proved require digits > 0
+  claim result >= 1 and pow10(result - 1) <= digits < pow10(result)
+
   estimate = (digits.bit_width() * 1233) >> 12  // 1233 / 4096 is just below log10(2).
   u8(estimate + Int(digits >= powers_of_ten[estimate]))
 }
