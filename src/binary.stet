@@ -1,10 +1,19 @@
 // A number's leading bits, which are all that it takes to round it to any binary type.
-import ./digits { Digits }
+part proofs/binary
+
+import ./digits { Digit, Digits, spelled }
+import ./exact {
+  Value, cancel, is_quotient, is_scaled, pow5, quotients_chain, rescale, tens_are_fives_and_twos,
+}
 import ./natural { Natural }
 
 // A positive number that's top * 2^(width - 64), or less than a unit of `top` more if it's cut.
 // So `width` is how many bits it has before the point.
 pub data Binary { top: u64, width: Int, is_cut: Bool } where top >= 1 << 63
+
+pub spec fn Binary.leads(self, value: Value) -> Bool {
+  is_scaled(@top, @is_cut, value.top(), value.bottom(), 64 - @width)
+}
 
 // Every candidate overflows above 10^400 and rounds to 0 below 10^-400, so a number that's further
 // out has the same fate as one that's just there.
@@ -17,23 +26,64 @@ const deciding_digits = 1000
 // Converts the number's magnitude.
 pub fn Binary.of(number: Digits) -> Binary {
   require not number.is_zero()
+  claim if is_within_reach(number) { result.leads(number.value()) }
 
   deciding = number.digits.first_items(deciding_digits)
   exponent = number.point.clamp(-max_point, max_point) - deciding.size
-  var scaled = Natural.from_digits(deciding), twos = exponent
-  var is_cut = deciding.size < number.digits.size
+  leading = Binary.of_decimal(deciding, exponent)
+  Binary { ..leading, is_cut: leading.is_cut or deciding.size < number.digits.size }
+}
+
+pub spec fn is_within_reach(number: Digits) -> Bool {
+  number.digits.size <= 1000 and -400 <= number.point <= 400
+}
+
+// Converts DIGITS times 10^exponent.
+fn Binary.of_decimal(decimal: [Digit], exponent: Int) -> Binary {
+  proved require spelled(decimal) > 0
+  spec value = Value { negative: false, digits: spelled(decimal), exponent }
+  claim result.leads(value)
+
+  var scaled = Natural.from_digits(decimal)
   if exponent >= 0 {
     scaled.multiply_by_fives(exponent)
-  } else {
-    // A five takes less than 7/3 bits, so this leaves at least 64 in the quotient.
-    shift = max(66 - exponent * 7 / 3 - scaled.bit_width(), 0)
-    scaled.multiply_by_twos(shift)
-    twos -= shift
-    if scaled.divide_by_fives(-exponent) { is_cut = true }
+    (top, is_cut) = scaled.leading_bits()
+    width = scaled.bit_width()
+    proof fives_suffice(
+      Binary { top, width: width + exponent, is_cut },
+      value,
+      max(64 - width, 0),
+      max(width - 64, 0),
+    )
+    return Binary { top, width: width + exponent, is_cut }
   }
 
+  // A five takes less than 7/3 bits, so this leaves at least 64 in the quotient.
+  shift = max(66 - exponent * 7 / 3 - scaled.bit_width(), 0)
+  proof shift_is_enough(scaled.value(), scaled.bit_width(), shift, -exponent)
+  scaled.multiply_by_twos(shift)
+  has_remainder = scaled.divide_by_fives(-exponent)
+  proof cancel(pow2(63), scaled.value() + 1, pow5(-exponent))
+  prove scaled.value() >= pow2(63)
   (top, has_more) = scaled.leading_bits()
-  Binary { top, width: scaled.bit_width() + twos, is_cut: is_cut or has_more }
+  width = scaled.bit_width()
+  prove width >= 64 by {
+    if width < 64 { pow2_grows(width, 63) }
+  }
+
+  prove is_quotient(top, has_more, scaled.value(), pow2(width - 64))
+  proof quotients_chain(
+    value.digits * pow2(shift),
+    pow5(-exponent),
+    scaled.value(),
+    has_remainder,
+    pow2(width - 64),
+    top,
+    has_more,
+  )
+  leading = Binary { top, width: width + exponent - shift, is_cut: has_remainder or has_more }
+  proof fives_suffice(leading, value, shift, width - 64)
+  leading
 }
 
 // Returns mantissa * 2^exponent, exactly.

@@ -68,6 +68,68 @@ pub proof fn whole_digits_needed(value: Value, count: Int, whole: Int) {
   }
 }
 
+// Whether top / bottom rounds down to `whole`, and `is_cut` says if that loses anything.
+pub spec fn is_quotient(whole: Int, is_cut: Bool, top: Int, bottom: Int) -> Bool {
+  whole * bottom <= top < (whole + 1) * bottom and is_cut == (top != whole * bottom)
+}
+
+// The same, for top / bottom * 2^twos.
+pub spec fn is_scaled(whole: Int, is_cut: Bool, top: Int, bottom: Int, twos: Int) -> Bool {
+  is_quotient(whole, is_cut, top * pow2(twos), bottom * pow2(-twos))
+}
+
+pub proof fn common_factor(whole: Int, is_cut: Bool, top: Int, bottom: Int, factor: Int) {
+  require factor > 0
+  claim is_quotient(whole, is_cut, top * factor, bottom * factor)
+    == is_quotient(whole, is_cut, top, bottom)
+
+  cancel(top, whole * bottom, factor)
+  cancel(top, (whole + 1) * bottom, factor)
+}
+
+pub proof fn rescale(whole: Int, is_cut: Bool, top: Int, bottom: Int, up: Int, down: Int) {
+  require up >= 0, down >= 0
+  claim is_quotient(whole, is_cut, top * pow2(up), bottom * pow2(down))
+    == is_scaled(whole, is_cut, top, bottom, up - down)
+
+  shared = min(up, down)
+  pow2_of_sum(up - shared, shared)
+  pow2_of_sum(down - shared, shared)
+  prove pow2(up - shared) == pow2(up - down) and pow2(down - shared) == pow2(down - up)
+  common_factor(whole, is_cut, top * pow2(up - down), bottom * pow2(down - up), pow2(shared))
+}
+
+// Dividing by one number and then by another is dividing by their product.
+pub proof fn quotients_chain(
+  top: Int,
+  first: Int,
+  middle: Int,
+  was_cut: Bool,
+  second: Int,
+  whole: Int,
+  is_cut: Bool,
+) {
+  require first > 0, second > 0
+  require is_quotient(middle, was_cut, top, first), is_quotient(whole, is_cut, middle, second)
+  claim is_quotient(whole, was_cut or is_cut, top, first * second)
+
+  cancel(whole * second, middle, first)
+  cancel(middle + 1, (whole + 1) * second, first)
+}
+
+pub spec fn pow5(n: Int) -> Int {
+  claim result > 0
+
+  if n <= 0 { 1 } else { 5 * pow5(n - 1) }
+}
+
+pub proof fn pow5_of_sum(m: Int, n: Int) {
+  require m >= 0, n >= 0
+  claim pow5(m + n) == pow5(m) * pow5(n)
+}
+
+pub proof fn tens_are_fives_and_twos(n: Int) { claim pow10(n) == pow5(n) * pow2(n) }
+
 pub proof fn cancel(a: Int, b: Int, factor: Int) {
   require factor > 0
   claim (a * factor < b * factor) == (a < b) and (a * factor == b * factor) == (a == b)

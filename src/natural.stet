@@ -1,5 +1,8 @@
 // Multiword arithmetic: just the operations that convert between decimal and binary.
-import ./digits { Digit }
+part proofs/natural
+
+import ./digits { Digit, spelled }
+import ./exact { cancel, is_quotient, is_scaled, pow5, pow5_of_sum, quotients_chain, rescale }
 
 pub const word_digits = 19  // Any number of this many digits fits in a word.
 pub const word_fives = 27   // This is the largest power of five that fits.
@@ -9,41 +12,55 @@ pub const powers_of_five: List<u64> = List.filled_by(word_fives + 1, n => u64(5)
 
 // A whole number in base 2^64, with its lowest word first. Its highest word isn't 0.
 pub type Natural { words: List<u64> }
+  claim @words.last() != 0
+
+pub spec fn Natural.value(self) -> Int { value_of(@words) }
 
 spec fn value_of(words: [u64]) -> Int {
+  claim 0 <= result < weight(words.size)
+
   highest = words.last() else return 0
   value_of(words[..words.size - 1]) + highest * weight(words.size - 1)
 }
 
 spec fn weight(position: Int) -> Int {
+  claim result > 0
+
   if position <= 0 { 1 } else { weight(position - 1) * (1 << 64) }
 }
 
-proof fn one_word_changes(before: [u64], after: [u64], at: Int) {
-  require 0 <= at < before.size, after.size == before.size
-  require every i in 0..before.size { i == at or after[i] == before[i] }
-  claim value_of(after) == value_of(before) + (after[at] - before[at]) * weight(at)
-
-  last = before.size - 1
-  if at < last { one_word_changes(before[..last], after[..last], at) }
-}
-
 pub fn Natural.new(word: u64) -> Natural {
+  claim result.value() == word
+
   Natural { words: if word == 0 { [] } else { [word] } }
 }
 
 pub fn to_word(decimal: [Digit]) -> u64 {
   require decimal.size <= word_digits
+  claim result == spelled(decimal)
 
   var word = u64(0)
-  for digit in decimal { word = word * 10 + digit }
+  for at, digit in decimal {
+    invariant word == spelled(decimal[..at])
+
+    word = word * 10 + digit
+  }
+
   word
 }
 
 pub fn Natural.from_digits(decimal: [Digit]) -> Natural {
-  var number = Natural(0)
-  for group in decimal.chunks(word_digits) {
+  claim result.value() == spelled(decimal)
+
+  var number = Natural(0), at = 0
+  while at < decimal.size {
+    invariant 0 <= at <= decimal.size and number.value() == spelled(decimal[..at])
+
+    group = decimal[at..min(at + word_digits, decimal.size)]
+    proof spelled_in_two(decimal[..at + group.size], at)
+    proof tables_hold_powers(group.size)
     number.multiply_add(powers_of_ten[group.size], to_word(group))
+    at += group.size
   }
 
   number
@@ -69,29 +86,72 @@ pub fn Natural.into_digits(take self) -> List<Digit> {
 }
 
 pub fn Natural.bit_width(self) -> Int {
+  claim if @value() == 0 {
+    result == 0
+  } else {
+    result >= 1 and pow2(result - 1) <= @value() < pow2(result)
+  }
+
+  proof if @words.size > 0 { width_of(@words) }
+
   highest = @words.last() else return 0
   64 * (@words.size - 1) + highest.bit_width()
 }
 
 // Returns the 64 bits that begin at the highest 1, and whether there's a 1 below them.
 pub fn Natural.leading_bits(self) -> (u64, Bool) {
+  proved require @value() > 0
+  claim result.0 >= 1 << 63 and is_scaled(result.0, result.1, @value(), 1, 64 - @bit_width())
+
   last = @words.size - 1
   shift = @words[last].leading_zeros()
+  proof pow2_is_shift(shift)
   if last == 0 { return (@words[0] << shift, false) }
-  next = @words[last - 1]
-  top = (@words[last] << shift) | (next >> 1 >> (63 - shift))
-  (top, (next <<% shift) != 0 or @words[..last - 1].any(word => word != 0))
+  (top, rest) = shift_words(@words[last], @words[last - 1], shift)
+  proof two_words_lead(@words, shift, top, rest)
+  proof is_zero_throughout(@words[..last - 1])
+  (top, rest != 0 or @words[..last - 1].any(word => word != 0))
+}
+
+inline fn shift_words(high: u64, low: u64, shift: Int) -> (u64, u64) {
+  proved require high > 0 and shift == high.leading_zeros()
+  claim (high * (1 << 64) + low) * (1 << shift) == result.0 * (1 << 64) + result.1 by {
+    cases shift
+  }
+
+  claim result.0 >= 1 << 63 and result.1 + (1 << shift) <= 1 << 64 by { cases shift }
+
+  ((high << shift) | (low >> 1 >> (63 - shift)), low <<% shift)
 }
 
 pub fn Natural.multiply_by_twos(edit self, count: Size) {
+  claim @value() == (old self).value() * pow2(count)
+
   if @words.is_empty() { return }
   @multiply_add(u64(1) << (count % 64), 0)
-  for _ in 0..count / 64 { @words.insert(0, 0) }
+  proof pow2_is_shift(count % 64)
+  for done in 0..count / 64 {
+    invariant @words.size > 0 and @words.last() != 0
+    invariant value_of(@words) == (old self).value() * pow2(count % 64 + 64 * done)
+
+    proof low_word_added(@words)
+    proof pow2_of_sum(count % 64 + 64 * done, 64)
+    @words.insert(0, 0)
+  }
 }
 
 pub fn Natural.multiply_by_fives(edit self, count: Size) {
-  for done in 0..count by word_fives {
-    @multiply_add(powers_of_five[min(count - done, word_fives)], 0)
+  claim @value() == (old self).value() * pow5(count)
+
+  var done = 0
+  while done < count {
+    invariant 0 <= done <= count and @value() == (old self).value() * pow5(done)
+
+    step = min(count - done, word_fives)
+    proof tables_hold_powers(step)
+    proof pow5_of_sum(done, step)
+    @multiply_add(powers_of_five[step], 0)
+    done += step
   }
 }
 
@@ -105,15 +165,36 @@ pub fn Natural.divide_by_twos(edit self, count: Size) -> Bool {
 
 // Rounds down, and returns whether there was a remainder.
 pub fn Natural.divide_by_fives(edit self, count: Size) -> Bool {
-  var has_remainder = false
-  for done in 0..count by word_fives {
-    if @divide(powers_of_five[min(count - done, word_fives)]) != 0 { has_remainder = true }
+  claim is_quotient(@value(), result, (old self).value(), pow5(count))
+
+  var has_remainder = false, done = 0
+  while done < count {
+    invariant 0 <= done <= count
+      and is_quotient(@value(), has_remainder, (old self).value(), pow5(done))
+
+    step = min(count - done, word_fives)
+    proof tables_hold_powers(step)
+    proof pow5_of_sum(done, step)
+    spec before = @value()
+    remainder = @divide(powers_of_five[step])
+    proof quotients_chain(
+      (old self).value(),
+      pow5(done),
+      before,
+      has_remainder,
+      pow5(step),
+      @value(),
+      remainder != 0,
+    )
+    if remainder != 0 { has_remainder = true }
+    done += step
   }
 
   has_remainder
 }
 
 fn Natural.multiply_add(edit self, factor: u64, addend: u64) {
+  proved require factor > 0
   claim value_of(@words) == value_of(old @words) * factor + addend
 
   var carry = addend

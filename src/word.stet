@@ -1,8 +1,8 @@
 // The single-word path, for a number of up to 19 significant digits and a modest exponent. It
 // allocates nothing, and its answers are exact.
-import ./binary { Binary }
+import ./binary { Binary, fives_suffice }
 import ./digits { Digits }
-import ./exact { Value }
+import ./exact { Value, is_quotient, pow5 }
 import ./floats { Float, Format }
 import ./natural { Natural, powers_of_five, powers_of_ten, word_digits, word_fives }
 
@@ -150,22 +150,57 @@ pub fn Word.rounded(self, places: Size) -> Word {
 // Converts the magnitude, by one multiplication or one division.
 pub inline fn Word.to_binary(self) -> Binary {
   require @digits > 0
+  claim result.leads(@value())
 
   fives = powers_of_five[Int(@exponent).abs()]
-  (number, factor) = (@digits <<% @digits.leading_zeros(), fives <<% fives.leading_zeros())
+  proof natural.tables_hold_powers(Int(@exponent).abs())
+  (number, factor) = (normalized(@digits), normalized(fives))
+  spec up = 64 - @digits.bit_width()
+  spec also = 64 - fives.bit_width()
   width = @digits.bit_width() + @exponent
-  if @exponent == 0 { return Binary { top: number, width, is_cut: false } }
+  if @exponent == 0 {
+    proof fives_suffice(Binary { top: number, width, is_cut: false }, @value(), up, 0)
+    return Binary { top: number, width, is_cut: false }
+  }
+
   if @exponent < 0 {
     // The quotient has 64 bits if the dividend's high word is just below the divisor.
     halved = Int(number >= factor)
     (top, remainder) = (number >> halved).div_wide((number & u64(halved)) << 63, factor)
-    return Binary { top, width: width - fives.bit_width() + halved, is_cut: remainder != 0 }
+    prove top * factor + remainder == number * pow2(64 - halved) by { cases halved }
+    proof pow2_of_sum(up, 64 - halved)
+    quotient = Binary { top, width: width - fives.bit_width() + halved, is_cut: remainder != 0 }
+    proof fives_suffice(quotient, @value(), up + 64 - halved, also)
+    return quotient
   }
 
   (high, low) = (number.mul_high(factor), number *% factor)
   doubled = Int(high < 1 << 63)
   top = (high << doubled) | ((low >> 63) & u64(doubled))
-  Binary { top, width: width + fives.bit_width() - doubled, is_cut: (low <<% doubled) != 0 }
+  prove high * (1 << 64) + low == number * factor
+  prove top * (1 << 64) + (low <<% doubled) == (high * (1 << 64) + low) * pow2(doubled) by {
+    cases doubled
+  }
+
+  proof pow2_of_sum(up, also)
+  proof pow2_of_sum(up + also, doubled)
+  product = Binary {
+    top,
+    width: width + fives.bit_width() - doubled,
+    is_cut: (low <<% doubled) != 0,
+  }
+
+  proof fives_suffice(product, @value(), up + also + doubled, 64)
+  product
+}
+
+// Moves a word's highest 1 to the top.
+inline fn normalized(word: u64) -> u64 {
+  proved require word > 0
+  claim result >= 1 << 63 and result == word * pow2(64 - word.bit_width())
+
+  proof pow2_is_shift(word.leading_zeros())
+  word <<% word.leading_zeros()
 }
 
 // Whether the float that's nearest to this number prints as it. That's so unless a shorter decimal
