@@ -27,10 +27,22 @@ const deciding_digits = 1000
 pub fn Binary.of(number: Digits) -> Binary {
   require not number.is_zero()
   claim if is_within_reach(number) { result.leads(number.value()) }
+  claim number.point <= 400 or result.width > 1100
+  claim number.point >= -400 or result.width < -1100
+  claim number.digits.size <= 1000 or result.is_cut
 
   deciding = number.digits.first_items(deciding_digits)
   exponent = number.point.clamp(-max_point, max_point) - deciding.size
   leading = Binary.of_decimal(deciding, exponent)
+  spec nearer = Value { negative: false, digits: spelled(deciding), exponent }
+  proof if number.point > max_point {
+    large_is_wide(nearer, deciding.size, 399)
+    width_is_exact(leading, nearer, 3 * 399)
+  } else if number.point < -max_point {
+    small_is_narrow(nearer, deciding.size, 400)
+    width_is_exact(leading, nearer, -3 * 400)
+  }
+
   Binary { ..leading, is_cut: leading.is_cut or deciding.size < number.digits.size }
 }
 

@@ -17,6 +17,15 @@ pub spec fn Value.is_under(self, limit: Int) -> Bool { @top() < limit * @bottom(
 
 pub spec fn Value.is_at_most(self, limit: Int) -> Bool { @top() <= limit * @bottom() }
 
+// These compare it with 2^twos, and with mantissa * 2^twos.
+pub spec fn Value.is_under_power(self, twos: Int) -> Bool {
+  @top() * pow2(-twos) < @bottom() * pow2(twos)
+}
+
+pub spec fn Value.is_binary(self, mantissa: Int, twos: Int) -> Bool {
+  @top() * pow2(-twos) == mantissa * @bottom() * pow2(twos)
+}
+
 // Whether it has this many digits, and the last of them isn't 0.
 pub spec fn Value.has_digits(self, count: Int) -> Bool {
   count >= 1 and pow10(count - 1) <= @digits < pow10(count) and @digits % 10 != 0

@@ -24,7 +24,7 @@ pub inline fn Number.parse(text: [u8]) -> Number? {
 }
 
 pub inline fn Number.shape(self) -> Shape {
-  claim result.counts_digits_of(@value())
+  claim result.counts_digits_of(@value()) and result.counts_bits_of(@value())
 
   match self {
     :word(short) => Shape.of_word(short)

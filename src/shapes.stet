@@ -1,9 +1,11 @@
 // A value's shape is all that any type's verdict on it depends on. A column has few shapes however
 // many rows it has, so counting them judges every type in one pass, even a decimal whose scale is
 // only chosen at the end.
-import ./binary { Binary }
+part proofs/shapes
+
+import ./binary { Binary, large_is_wide, width_is_exact }
 import ./digits { Digits }
-import ./exact { Value, places_needed, whole_digits_needed }
+import ./exact { Value, cancel, places_needed, whole_digits_needed }
 import ./floats { Float, Format }
 import ./word { Word }
 
@@ -29,9 +31,29 @@ pub spec fn Shape.counts_digits_of(self, value: Value) -> Bool {
   }
 }
 
+// Whether it has the value's sign, and if that's whole, the fewest bits that it can be written
+// with.
+pub spec fn Shape.counts_bits_of(self, value: Value) -> Bool {
+  @negative == value.negative
+    and (@places > 0 or every n in 0..255 { (@bits <= n) == fits_bits(value, n) })
+}
+
+// Whether it's at least -2^n, and below 2^n.
+pub spec fn fits_bits(value: Value, n: Int) -> Bool {
+  if value.negative { value.is_at_most(pow2(n)) } else { value.is_under(pow2(n)) }
+}
+
 pub fn Shape.as_float(self, format: Format) -> Verdict { @as_floats[Int(format)] }
 
 pub fn Shape.of_digits(number: Digits) -> Shape {
+  claim result.counts_bits_of(number.value()) by {
+    if number.point > 400 {
+      bits_overflow(result, number.value(), number.digits.size)
+    } else if not number.is_zero() and result.places == 0 {
+      bits_are_counted(result, number.value(), Binary.of(number))
+    }
+  }
+
   claim result.counts_digits_of(number.value()) by {
     if not number.is_zero() {
       digits_are_counted(result, number.value(), number.digits.size)
@@ -46,6 +68,12 @@ pub fn Shape.of_digits(number: Digits) -> Shape {
 }
 
 pub inline fn Shape.of_word(number: Word) -> Shape {
+  claim result.counts_bits_of(number.value()) by {
+    if number.digits != 0 and result.places == 0 {
+      bits_are_counted(result, number.value(), number.to_binary())
+    }
+  }
+
   claim result.counts_digits_of(number.value()) by {
     if number.digits != 0 { digits_are_counted(result, number.value(), number.count) }
   }
@@ -100,19 +128,4 @@ table verdict(is_exact: Bool, prints_back: Bool) -> Verdict {
   true  | false => :misprinted
   false | true  => :prints_back
   false | false => :damaged
-}
-
-proof fn digits_are_counted(shape: Shape, value: Value, count: Int) {
-  require value.has_digits(count)
-  require shape.places == min(max(-value.exponent, 0), 255)
-  require shape.whole_digits == min(max(count + value.exponent, 0), 255)
-  claim shape.counts_digits_of(value)
-
-  prove every n in 0..255 {
-    (shape.places <= n) == value.fits_places(n)
-      and (shape.whole_digits <= n) == value.is_under(pow10(n))
-  } by {
-    places_needed(value, count, n)
-    whole_digits_needed(value, count, n)
-  }
 }

@@ -79,6 +79,30 @@ pub fn Storage.verdict(self, shape: Shape) -> Verdict {
   if fits { :exact } else { :damaged }
 }
 
+// A whole number from the type's least to its greatest.
+pub spec fn IntegerType.has(self, value: Value) -> Bool {
+  range = pow2(8 * @bytes)
+  (least, end) = if @is_signed { (-range / 2, range / 2) } else { (0, range) }
+  top = if value.negative { -value.top() } else { value.top() }
+  value.fits_places(0) and least * value.bottom() <= top < end * value.bottom()
+}
+
+pub proof fn integers_are_judged_by_value(integer: IntegerType, number: Number) {
+  claim if number.shape() returns shape {
+    Storage.integer(integer).verdict(shape)
+      == if integer.has(number.value()) { Verdict.exact } else { :damaged }
+  }
+
+  if number.shape() returns shape {
+    value = number.value()
+    bits = 8 * integer.bytes - Int(integer.is_signed)
+    prove pow2(8 * integer.bytes) == 2 * pow2(8 * integer.bytes - 1)
+    prove value.top() >= 0 and (value.top() > 0 or not value.negative)
+    prove (shape.places == 0) == value.fits_places(0)
+    prove shape.places > 0 or (shape.bits <= bits) == shapes.fits_bits(value, bits)
+  }
+}
+
 // This is SQL's rule. It doesn't mention shapes.
 pub spec fn DecimalType.has(self, value: Value) -> Bool {
   value.fits_places(@scale) and value.is_under(pow10(@precision - @scale))

@@ -52,3 +52,151 @@ proof fn shift_is_enough(number: Int, width: Int, shift: Int, fives: Int) {
   pow2_grows(64 + fives * 7 / 3, width - 1 + shift)
   cancel(pow2(width - 1), number, pow2(shift))
 }
+
+// The value and mantissa * 2^twos compare as their leading bits do, at the value's scale.
+proof fn compare_at_scale(leading: Binary, value: Value, mantissa: Int, twos: Int) {
+  spec gap = twos + 64 - leading.width
+  spec left = value.top() * pow2(64 - leading.width) * pow2(-gap)
+  spec right = mantissa * pow2(gap) * (value.bottom() * pow2(leading.width - 64))
+  claim (value.top() * pow2(-twos) < mantissa * value.bottom() * pow2(twos)) == (left < right)
+  claim value.is_binary(mantissa, twos) == (left == right)
+
+  (own, apart) = (64 - leading.width, twos + 64 - leading.width)
+  (up, down) = (max(own, 0) + max(-apart, 0), max(-own, 0) + max(apart, 0))
+  shared = min(up, down)
+  powers_gather(own, -apart)
+  powers_gather(-own, apart)
+  powers_gather(-twos, shared)
+  powers_gather(twos, shared)
+  prove pow2(own) * pow2(-apart) == pow2(-twos) * pow2(shared)
+  prove pow2(-own) * pow2(apart) == pow2(twos) * pow2(shared)
+  multiply_both_sides(pow2(own) * pow2(-apart), pow2(-twos) * pow2(shared), value.top())
+  multiply_both_sides(
+    pow2(-own) * pow2(apart),
+    pow2(twos) * pow2(shared),
+    mantissa * value.bottom(),
+  )
+  cancel(value.top() * pow2(-twos), mantissa * value.bottom() * pow2(twos), pow2(shared))
+}
+
+proof fn powers_gather(m: Int, n: Int) {
+  claim pow2(m) * pow2(n) == pow2(max(m, 0) + max(n, 0))
+
+  pow2_of_sum(max(m, 0), max(n, 0))
+}
+
+// Leading bits tell how a value compares with any number that has no lower bit than they do.
+pub proof fn compare_with_leading(leading: Binary, value: Value, mantissa: Int, twos: Int) {
+  require leading.leads(value), twos + 64 - leading.width >= 0
+
+  spec aligned = mantissa * pow2(twos + 64 - leading.width)
+  claim (value.top() * pow2(-twos) < mantissa * value.bottom() * pow2(twos))
+    == (leading.top < aligned)
+  claim value.is_binary(mantissa, twos) == (leading.top == aligned and not leading.is_cut)
+
+  compare_at_scale(leading, value, mantissa, twos)
+  prove pow2(-(twos + 64 - leading.width)) == 1
+  unit = value.bottom() * pow2(leading.width - 64)
+  compare_quotient(
+    leading.top,
+    leading.is_cut,
+    value.top() * pow2(64 - leading.width),
+    unit,
+    mantissa * pow2(twos + 64 - leading.width),
+  )
+}
+
+proof fn compare_quotient(whole: Int, is_cut: Bool, top: Int, bottom: Int, other: Int) {
+  require bottom > 0, is_quotient(whole, is_cut, top, bottom)
+  claim (top < other * bottom) == (whole < other)
+  claim (top == other * bottom) == (whole == other and not is_cut)
+
+  cancel(whole, other, bottom)
+  cancel(other, whole + 1, bottom)
+}
+
+// A value is above any number of up to 64 bits that has a lower bit than its leading ones do.
+pub proof fn is_above_finer(leading: Binary, value: Value, mantissa: u64, twos: Int) {
+  require leading.leads(value), twos + 64 - leading.width < 0
+  claim value.top() * pow2(-twos) > mantissa * value.bottom() * pow2(twos)
+
+  compare_at_scale(leading, value, mantissa, twos)
+  gap = twos + 64 - leading.width
+  prove pow2(gap) == 1 and pow2(-gap) >= 2
+  (scaled, unit) =
+    (value.top() * pow2(64 - leading.width), value.bottom() * pow2(leading.width - 64))
+  prove unit > 0
+  cancel(1 << 63, leading.top, unit)
+  cancel(mantissa, 1 << 64, unit)
+  cancel(2, pow2(-gap), scaled)
+}
+
+pub proof fn width_is_exact(leading: Binary, value: Value, twos: Int) {
+  require leading.leads(value)
+  claim value.is_under_power(twos) == (leading.width <= twos)
+  claim value.is_binary(1, twos)
+    == (leading.width == twos + 1 and leading.top == 1 << 63 and not leading.is_cut)
+
+  gap = twos + 64 - leading.width
+  if gap < 0 {
+    is_above_finer(leading, value, 1, twos)
+  } else {
+    compare_with_leading(leading, value, 1, twos)
+    pow2_is_shift(gap)
+    if gap >= 64 { pow2_grows(64, gap) }
+    if gap <= 62 { pow2_grows(gap, 62) }
+  }
+}
+
+// So the single-word path and the multiword one find the same bits for the same value.
+pub proof fn leading_bits_are_unique(a: Binary, b: Binary, value: Value) {
+  require a.leads(value), b.leads(value)
+  claim a == b
+
+  width_is_exact(a, value, a.width)
+  width_is_exact(b, value, a.width)
+  width_is_exact(a, value, b.width)
+  width_is_exact(b, value, b.width)
+  compare_with_leading(a, value, a.top, a.width - 64)
+  compare_with_leading(b, value, a.top, a.width - 64)
+  compare_with_leading(a, value, b.top, a.width - 64)
+  compare_with_leading(b, value, b.top, a.width - 64)
+}
+
+// A digit is worth more than three bits.
+proof fn bits_of_tens(tens: Int) {
+  require tens >= 0
+  claim pow2(3 * tens) <= pow10(tens)
+
+  if tens > 0 {
+    bits_of_tens(tens - 1)
+    pow2_of_sum(3 * (tens - 1), 3)
+  }
+}
+
+pub proof fn large_is_wide(value: Value, count: Int, tens: Int) {
+  require count >= 1, value.digits >= pow10(count - 1), 0 <= tens < count + value.exponent
+  claim not value.is_under_power(3 * tens)
+
+  (up, down) = (max(value.exponent, 0), max(-value.exponent, 0))
+  prove pow10(value.exponent) == pow10(up) and pow10(-value.exponent) == pow10(down)
+  bits_of_tens(tens)
+  pow10_of_sum(count - 1, up)
+  pow10_of_sum(tens, down)
+  pow10_grows(tens + down, count - 1 + up)
+  cancel(pow10(count - 1), value.digits, pow10(up))
+  cancel(pow2(3 * tens), pow10(tens), pow10(down))
+}
+
+proof fn small_is_narrow(value: Value, count: Int, tens: Int) {
+  require count >= 0,
+    0 <= value.digits < pow10(count),
+    tens >= 0,
+    count + value.exponent + tens == 0
+  claim value.is_under_power(-3 * tens)
+
+  bits_of_tens(tens)
+  pow10_of_sum(count, tens)
+  cancel(value.digits, pow10(count), pow10(tens))
+  product_grows(value.digits, pow2(3 * tens), value.digits, pow10(tens))
+}
