@@ -15,6 +15,16 @@ pub spec fn Binary.leads(self, value: Value) -> Bool {
   is_scaled(@top, @is_cut, value.top(), value.bottom(), 64 - @width)
 }
 
+// Whether the number that it leads is mantissa * 2^twos, for a mantissa that fits in a word.
+pub spec fn Binary.is_exactly(self, mantissa: Int, twos: Int) -> Bool {
+  twos + 64 - @width >= 0 and @top == mantissa * pow2(twos + 64 - @width) and not @is_cut
+}
+
+// And whether it's below that.
+pub spec fn Binary.is_under(self, mantissa: Int, twos: Int) -> Bool {
+  twos + 64 - @width >= 0 and @top < mantissa * pow2(twos + 64 - @width)
+}
+
 // Every candidate overflows above 10^400 and rounds to 0 below 10^-400, so a number that's further
 // out has the same fate as one that's just there.
 const max_point = 400

@@ -22,6 +22,10 @@ pub spec fn Value.is_under_power(self, twos: Int) -> Bool {
   @top() * pow2(-twos) < @bottom() * pow2(twos)
 }
 
+pub spec fn Value.is_under_binary(self, mantissa: Int, twos: Int) -> Bool {
+  @top() * pow2(-twos) < mantissa * @bottom() * pow2(twos)
+}
+
 pub spec fn Value.is_binary(self, mantissa: Int, twos: Int) -> Bool {
   @top() * pow2(-twos) == mantissa * @bottom() * pow2(twos)
 }

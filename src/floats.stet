@@ -1,6 +1,9 @@
 // The binary floating-point formats of IEEE 754, worked out in integers.
-import ./binary { Binary }
+part proofs/floats
+
+import ./binary { Binary, leading_bits_decide }
 import ./digits { Digits }
+import ./exact { Value }
 
 // `precision` counts the mantissa's bits. The smallest positive value is 2^min_exponent, and every
 // finite one is below 2^max_width. A decimal of up to `safe_digits` prints back from any normal
@@ -19,6 +22,59 @@ pub data Float { mantissa: u64, exponent: Int }
 pub data Rounded { float: Float, is_exact: Bool }
 
 pub fn Float.to_digits(self) -> Digits { binary.to_digits(@mantissa, @exponent) }
+
+// Whether the format has this float, though perhaps with a lower exponent.
+pub spec fn Format.has_float(self, float: Float) -> Bool {
+  float.mantissa < 1 << @precision and @min_exponent <= float.exponent <= @max_width - @precision
+}
+
+pub spec fn Format.has(self, value: Value) -> Bool {
+  any float: Float {
+    @has_float(float) and value.is_binary(float.mantissa, float.exponent)
+  }
+}
+
+// Whether the value is nearer to this float than to either neighbor, or as near if it's the even
+// one. The limits are in quarters of its last bit.
+spec fn Format.is_nearest(self, float: Float, value: Value) -> Bool {
+  (twos, is_even) = (float.exponent - 2, float.mantissa % 2 == 0)
+  is_closer_below = float.mantissa == 1 << (@precision - 1) and float.exponent > @min_exponent
+  low = 4 * float.mantissa - if is_closer_below { 1 } else { 2 }
+  high = 4 * float.mantissa + 2
+  @has_float(float)
+    and (float.mantissa >= 1 << (@precision - 1) or float.exponent == @min_exponent)
+    and (float.mantissa == 0 or not value.is_under_binary(low, twos))
+    and (is_even or not value.is_binary(low, twos))
+    and (value.is_under_binary(high, twos) or (is_even and value.is_binary(high, twos)))
+}
+
+// From halfway past the largest float, a number rounds to infinity.
+spec fn Format.overflows(self, value: Value) -> Bool {
+  not value.is_under_binary((2 << @precision) - 1, @max_width - @precision - 1)
+}
+
+pub proof fn rounds_to_the_nearest(format: Format, leading: Binary, value: Value) {
+  require leading.leads(value)
+  claim (format.round(leading) is none) == format.overflows(value)
+  claim if format.round(leading) is some(rounded) { format.is_nearest(rounded.float, value) }
+
+  leading_bits_decide(
+    leading,
+    value,
+    u64((2 << format.precision) - 1),
+    format.max_width - format.precision - 1,
+  )
+  overflow_by_bits(format, leading)
+  if format.round(leading) is some(rounded) {
+    Float { mantissa, exponent } = rounded.float
+    nearest_by_bits(format, leading)
+    leading_bits_decide(leading, value, 4 * mantissa + 2, exponent - 2)
+    if mantissa > 0 {
+      leading_bits_decide(leading, value, 4 * mantissa - 1, exponent - 2)
+      leading_bits_decide(leading, value, 4 * mantissa - 2, exponent - 2)
+    }
+  }
+}
 
 // Returns the nearest float, or none if the number overflows.
 pub inline fn Format.round(self, number: Binary) -> Rounded? {

@@ -24,6 +24,8 @@ pub inline fn Number.parse(text: [u8]) -> Number? {
 }
 
 pub inline fn Number.shape(self) -> Shape {
+  claim result.finds_floats_of(@value())
+
   claim result.counts_digits_of(@value()) and result.counts_bits_of(@value())
 
   match self {

@@ -6,7 +6,7 @@ part proofs/shapes
 import ./binary { Binary, large_is_wide, width_is_exact }
 import ./digits { Digits }
 import ./exact { Value, cancel, places_needed, whole_digits_needed }
-import ./floats { Float, Format }
+import ./floats { Float, Format, exact_just_if_held, floats_are_within_reach }
 import ./word { Word }
 
 pub type Verdict =
@@ -43,9 +43,26 @@ pub spec fn fits_bits(value: Value, n: Int) -> Bool {
   if value.negative { value.is_at_most(pow2(n)) } else { value.is_under(pow2(n)) }
 }
 
+// Whether it says of just the formats that have the value that they hold it.
+pub spec fn Shape.finds_floats_of(self, value: Value) -> Bool {
+  every format: Format {
+    (@as_float(format) is :exact | :misprinted) == format.has(value)
+  }
+}
+
 pub fn Shape.as_float(self, format: Format) -> Verdict { @as_floats[Int(format)] }
 
 pub fn Shape.of_digits(number: Digits) -> Shape {
+  claim result.finds_floats_of(number.value()) by {
+    if number.is_zero() {
+      zero_is_held(number.value())
+    } else if binary.is_within_reach(number) {
+      floats_are_found(result, number.value(), Binary.of(number))
+    } else {
+      no_float_is_found(result, number.value(), number.digits.size)
+    }
+  }
+
   claim result.counts_bits_of(number.value()) by {
     if number.point > 400 {
       bits_overflow(result, number.value(), number.digits.size)
@@ -68,6 +85,14 @@ pub fn Shape.of_digits(number: Digits) -> Shape {
 }
 
 pub inline fn Shape.of_word(number: Word) -> Shape {
+  claim result.finds_floats_of(number.value()) by {
+    if number.digits == 0 {
+      zero_is_held(number.value())
+    } else {
+      floats_are_found(result, number.value(), number.to_binary())
+    }
+  }
+
   claim result.counts_bits_of(number.value()) by {
     if number.digits != 0 and result.places == 0 {
       bits_are_counted(result, number.value(), number.to_binary())
@@ -116,6 +141,8 @@ inline fn float_verdict(
   magnitude: Binary,
   prints_as: fn(Format, Float) -> Bool,
 ) -> Verdict {
+  claim (result is :exact | :misprinted) == (format.round(magnitude)?.is_exact == true)
+
   nearest = format.round(magnitude) else return :damaged
   prints_back = (count <= format.safe_digits and format.is_normal(nearest.float))
     or (count <= format.max_digits and prints_as(format, nearest.float))

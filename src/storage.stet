@@ -79,6 +79,25 @@ pub fn Storage.verdict(self, shape: Shape) -> Verdict {
   if fits { :exact } else { :damaged }
 }
 
+// Whether the value is one of the type's own. This doesn't mention shapes.
+pub spec fn Storage.has(self, value: Value) -> Bool {
+  match self {
+    :integer(integer) => integer.has(value)
+    :decimal(decimal) => decimal.has(value)
+    :float(format) => format.has(value)
+  }
+}
+
+pub proof fn is_judged_by_value(storage: Storage, number: Number) {
+  claim if number.shape() returns shape {
+    (storage.verdict(shape) is :exact | :misprinted) == storage.has(number.value())
+      and (storage is :float(_) or storage.verdict(shape) is :exact | :damaged)
+  }
+
+  if storage is :integer(integer) { integers_are_judged_by_value(integer, number) }
+  if storage is :decimal(decimal) { decimals_are_judged_by_value(decimal, number) }
+}
+
 // A whole number from the type's least to its greatest.
 pub spec fn IntegerType.has(self, value: Value) -> Bool {
   range = pow2(8 * @bytes)
@@ -103,7 +122,7 @@ pub proof fn integers_are_judged_by_value(integer: IntegerType, number: Number) 
   }
 }
 
-// This is SQL's rule. It doesn't mention shapes.
+// This is SQL's rule.
 pub spec fn DecimalType.has(self, value: Value) -> Bool {
   value.fits_places(@scale) and value.is_under(pow10(@precision - @scale))
 }

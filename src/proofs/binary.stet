@@ -131,6 +131,18 @@ pub proof fn is_above_finer(leading: Binary, value: Value, mantissa: u64, twos: 
   cancel(2, pow2(-gap), scaled)
 }
 
+pub proof fn leading_bits_decide(leading: Binary, value: Value, mantissa: u64, twos: Int) {
+  require leading.leads(value)
+  claim value.is_binary(mantissa, twos) == leading.is_exactly(mantissa, twos)
+  claim value.is_under_binary(mantissa, twos) == leading.is_under(mantissa, twos)
+
+  if twos + 64 - leading.width < 0 {
+    is_above_finer(leading, value, mantissa, twos)
+  } else {
+    compare_with_leading(leading, value, mantissa, twos)
+  }
+}
+
 pub proof fn width_is_exact(leading: Binary, value: Value, twos: Int) {
   require leading.leads(value)
   claim value.is_under_power(twos) == (leading.width <= twos)
@@ -199,4 +211,75 @@ proof fn small_is_narrow(value: Value, count: Int, tens: Int) {
   pow10_of_sum(count, tens)
   cancel(value.digits, pow10(count), pow10(tens))
   product_grows(value.digits, pow2(3 * tens), value.digits, pow10(tens))
+}
+
+pub proof fn is_within_reach_if_binary(value: Value, count: Int, mantissa: u64, twos: Int) {
+  require value.has_digits(count), value.is_binary(mantissa, twos), -1074 <= twos <= 1024
+  claim count <= 1000 and -400 <= count + value.exponent <= 400
+
+  point = count + value.exponent
+  prove value.top() > 0
+  prove mantissa > 0
+  leading = Binary {
+    top: mantissa <<% mantissa.leading_zeros(),
+    width: mantissa.bit_width() + twos,
+    is_cut: false,
+  }
+
+  binary_leads(value, mantissa, twos, leading)
+  if point > 400 {
+    large_is_wide(value, count, 399)
+    width_is_exact(leading, value, 3 * 399)
+  } else if point < -400 {
+    small_is_narrow(value, count, -point)
+    width_is_exact(leading, value, 3 * point)
+  } else if count > 1000 {
+    fraction_is_short(value.digits, -value.exponent, mantissa, twos, 1074)
+    bits_of_tens(900)
+    pow2_grows(64 + 1074 * 7 / 3 + 1, 3 * 900)
+    pow10_grows(900, count - 1)
+  }
+}
+
+proof fn binary_leads(value: Value, mantissa: u64, twos: Int, leading: Binary) {
+  require mantissa > 0, value.is_binary(mantissa, twos), not leading.is_cut
+  require leading.top == mantissa <<% mantissa.leading_zeros(),
+    leading.width == mantissa.bit_width() + twos
+  claim leading.leads(value)
+
+  gap = twos + 64 - leading.width
+  pow2_is_shift(gap)
+  prove leading.top == mantissa * pow2(gap) and pow2(-gap) == 1
+  compare_at_scale(leading, value, mantissa, twos)
+  prove value.bottom() * pow2(leading.width - 64) > 0
+}
+
+// A binary fraction ends within as many places as it has bits after the point.
+proof fn fraction_is_short(digits: Int, places: Int, mantissa: u64, twos: Int, most: Int) {
+  require digits > 0, digits % 10 != 0, places > 0, most >= 0, twos >= -most
+  require digits * pow2(-twos) == mantissa * pow10(places) * pow2(twos)
+  claim digits < pow2(64 + most * 7 / 3 + 1)
+
+  bits = max(-twos, 0)
+  prove pow2(-twos) == pow2(bits)
+  if places > bits {
+    pow10_of_sum(places - bits - 1, bits)
+    tens_are_fives_and_twos(bits)
+    tenth = mantissa * pow10(places - bits - 1) * pow5(bits) * pow2(twos)
+    prove pow10(places) == 10 * pow10(places - bits - 1) * pow5(bits) * pow2(bits)
+    prove digits * pow2(bits) == 10 * tenth * pow2(bits)
+    cancel(digits, 10 * tenth, pow2(bits))
+  } else {
+    tens_are_fives_and_twos(places)
+    pow2_grows(places, bits)
+    prove pow2(twos) == 1
+    cancel(pow2(places), pow2(bits), digits)
+    prove digits * pow2(places) <= mantissa * pow5(places) * pow2(places)
+    cancel(mantissa * pow5(places), digits, pow2(places))
+    bits_of_fives(places)
+    pow2_grows(places * 7 / 3 + 1, most * 7 / 3 + 1)
+    pow2_of_sum(64, most * 7 / 3 + 1)
+    pow2_is_shift(64)
+    cancel(mantissa, 1 << 64, pow5(places))
+  }
 }

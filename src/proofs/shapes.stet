@@ -40,3 +40,38 @@ proof fn bits_overflow(shape: Shape, value: Value, count: Int) {
     cancel(pow2(n), pow2(255), value.bottom())
   }
 }
+
+proof fn zero_is_held(value: Value) {
+  require value.digits == 0
+  claim every format: Format { format.has(value) }
+
+  zero = Float { mantissa: 0, exponent: 0 }
+  prove every format: Format {
+    format.has_float(zero) and value.is_binary(zero.mantissa, zero.exponent)
+  }
+}
+
+proof fn floats_are_found(shape: Shape, value: Value, leading: Binary) {
+  require leading.leads(value), every format: Format { format.round(leading) returns _ }
+  require every format: Format {
+    (shape.as_float(format) is :exact | :misprinted) == (format.round(leading)?.is_exact == true)
+  }
+
+  claim shape.finds_floats_of(value)
+
+  prove every format: Format {
+    format.has(value) == (format.round(leading)?.is_exact == true)
+  } by {
+    exact_just_if_held(format, leading, value)
+  }
+}
+
+proof fn no_float_is_found(shape: Shape, value: Value, count: Int) {
+  require value.has_digits(count), count > 1000 or not (-400 <= count + value.exponent <= 400)
+  require every format: Format { shape.as_float(format) is :prints_back | :damaged }
+  claim shape.finds_floats_of(value)
+
+  prove every format: Format { not format.has(value) } by {
+    floats_are_within_reach(format, value, count)
+  }
+}
