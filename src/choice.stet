@@ -1,7 +1,13 @@
 // Chooses a column's type from its tally.
+part proofs/choice
+
 import ./floats { Format }
+import ./number { Number }
 import ./shapes { Shape, Verdict }
-import ./storage { DecimalType, IntegerType, Precision, Storage, decimal_bytes }
+import ./storage {
+  DecimalType, IntegerType, Precision, Storage, decimal_bytes, held_values_stay_apart,
+  is_judged_by_value,
+}
 import ./tally { Cell, Group, Tally }
 
 pub type Promise = exact | prints
@@ -118,63 +124,6 @@ fn by_size(groups: [Group], candidates: [Candidate]) -> List<Int> {
 
 pub fn recommend(assessments: [Assessment]) -> Storage? {
   assessments.first_where(assessment => assessment.breach is none)?.storage
-}
-
-pub proof fn recommends_the_smallest_fit(groups: [Group], offered: [Candidate], promise: Promise) {
-  claim if recommend(assess(groups, offered, promise)) is some(best) {
-    fits(best, groups, promise) and any candidate in offered { best == candidate.resolve(groups) }
-  }
-
-  claim every candidate in offered {
-    if fits(candidate.resolve(groups), groups, promise) {
-      recommend(assess(groups, offered, promise)) is some(best)
-        and best.bytes() <= candidate.resolve(groups).bytes()
-    }
-  }
-}
-
-pub proof fn the_first_named_wins_a_tie(groups: [Group], offered: [Candidate], promise: Promise) {
-  claim if recommend(assess(groups, offered, promise)) is some(best) {
-    any at in 0..offered.size {
-      offered[at].resolve(groups) == best and every i in 0..at {
-        offered[i].resolve(groups).bytes() != best.bytes()
-          or not fits(offered[i].resolve(groups), groups, promise)
-      }
-    }
-  }
-
-  order = by_size(groups, offered)
-  assessments = assess(groups, offered, promise)
-  prove assessments.size == order.size
-  prove every k in 0..order.size { assessments[k].storage == offered[order[k]].resolve(groups) }
-  if assessments.find_where(it => it.breach is none) is some(winner) {
-    best = offered[order[winner]].resolve(groups)
-    prove recommend(assessments) == best
-    prove every k in 0..winner { not fits(offered[order[k]].resolve(groups), groups, promise) }
-    prove every i in 0..order[winner] {
-      offered[i].resolve(groups).bytes() != best.bytes()
-        or not fits(offered[i].resolve(groups), groups, promise)
-    }
-  }
-}
-
-// No cell that breaks a type is on an earlier line than the one that's shown.
-pub proof fn cites_the_earliest_breach(column: Tally, offered: [Candidate], promise: Promise) {
-  claim every it in assess(column.groups(), offered, promise) {
-    every group in column.groups() {
-      suits(it.storage, group, promise)
-        or (it.breach is some(cell) and cell.line <= group.first.line)
-    }
-  }
-}
-
-// Whatever the promise is, nobody is told to use a type that damages a value or can't store a cell.
-pub proof fn never_recommends_damage(groups: [Group], offered: [Candidate], promise: Promise) {
-  claim if recommend(assess(groups, offered, promise)) is some(best) {
-    every group in groups {
-      group.shape is some(shape) and best.verdict(shape) is not :damaged
-    }
-  }
 }
 
 fn assess_type(groups: [Group], storage: Storage, promise: Promise) -> Assessment {

@@ -9,6 +9,10 @@ pub spec fn Value.top(self) -> Int { @digits * pow10(@exponent) }
 
 pub spec fn Value.bottom(self) -> Int { pow10(-@exponent) }
 
+pub spec fn Value.equals(self, other: Value) -> Bool {
+  @negative == other.negative and @top() * other.bottom() == other.top() * @bottom()
+}
+
 // Whether it can be written with this many digits after the point.
 pub spec fn Value.fits_places(self, places: Int) -> Bool { @top() * pow10(places) % @bottom() == 0 }
 
@@ -33,6 +37,18 @@ pub spec fn Value.is_binary(self, mantissa: Int, twos: Int) -> Bool {
 // Whether it has this many digits, and the last of them isn't 0.
 pub spec fn Value.has_digits(self, count: Int) -> Bool {
   count >= 1 and pow10(count - 1) <= @digits < pow10(count) and @digits % 10 != 0
+}
+
+// Returns digits * 10^exponent, without the zeros that end its digits.
+pub spec fn shortest(negative: Bool, digits: Int, exponent: Int) -> Value {
+  decreases max(digits, 0)
+
+  if digits <= 0 { return Value { negative: false, digits: 0, exponent: 0 } }
+  if digits % 10 == 0 {
+    shortest(negative, digits / 10, exponent + 1)
+  } else {
+    Value { negative, digits, exponent }
+  }
 }
 
 pub proof fn places_needed(value: Value, count: Int, places: Int) {
@@ -142,6 +158,15 @@ pub proof fn pow5_of_sum(m: Int, n: Int) {
 }
 
 pub proof fn tens_are_fives_and_twos(n: Int) { claim pow10(n) == pow5(n) * pow2(n) }
+
+pub proof fn same_binary(a: Value, b: Value, mantissa: Int, twos: Int) {
+  require a.negative == b.negative, a.is_binary(mantissa, twos), b.is_binary(mantissa, twos)
+  claim a.equals(b)
+
+  multiply_both_sides(a.top() * pow2(-twos), mantissa * a.bottom() * pow2(twos), b.bottom())
+  multiply_both_sides(b.top() * pow2(-twos), mantissa * b.bottom() * pow2(twos), a.bottom())
+  cancel(a.top() * b.bottom(), b.top() * a.bottom(), pow2(-twos))
+}
 
 pub proof fn cancel(a: Int, b: Int, factor: Int) {
   require factor > 0

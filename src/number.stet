@@ -16,6 +16,8 @@ pub spec fn Number.value(self) -> Value {
 }
 
 pub fn Number.of(take number: Digits) -> Number {
+  claim result.value() == number.value()
+
   if Word.from_digits(number) is some(short) { :word(short) } else { :long(Box.of(number)) }
 }
 

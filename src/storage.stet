@@ -1,4 +1,6 @@
 // The types that a column can be stored in, and what each does to a value.
+part proofs/storage
+
 import ./digits { Digits }
 import ./exact { Value }
 import ./floats { Float, Format }
@@ -88,16 +90,6 @@ pub spec fn Storage.has(self, value: Value) -> Bool {
   }
 }
 
-pub proof fn is_judged_by_value(storage: Storage, number: Number) {
-  claim if number.shape() returns shape {
-    (storage.verdict(shape) is :exact | :misprinted) == storage.has(number.value())
-      and (storage is :float(_) or storage.verdict(shape) is :exact | :damaged)
-  }
-
-  if storage is :integer(integer) { integers_are_judged_by_value(integer, number) }
-  if storage is :decimal(decimal) { decimals_are_judged_by_value(decimal, number) }
-}
-
 // A whole number from the type's least to its greatest.
 pub spec fn IntegerType.has(self, value: Value) -> Bool {
   range = pow2(8 * @bytes)
@@ -106,32 +98,9 @@ pub spec fn IntegerType.has(self, value: Value) -> Bool {
   value.fits_places(0) and least * value.bottom() <= top < end * value.bottom()
 }
 
-pub proof fn integers_are_judged_by_value(integer: IntegerType, number: Number) {
-  claim if number.shape() returns shape {
-    Storage.integer(integer).verdict(shape)
-      == if integer.has(number.value()) { Verdict.exact } else { :damaged }
-  }
-
-  if number.shape() returns shape {
-    value = number.value()
-    bits = 8 * integer.bytes - Int(integer.is_signed)
-    prove pow2(8 * integer.bytes) == 2 * pow2(8 * integer.bytes - 1)
-    prove value.top() >= 0 and (value.top() > 0 or not value.negative)
-    prove (shape.places == 0) == value.fits_places(0)
-    prove shape.places > 0 or (shape.bits <= bits) == shapes.fits_bits(value, bits)
-  }
-}
-
 // This is SQL's rule.
 pub spec fn DecimalType.has(self, value: Value) -> Bool {
   value.fits_places(@scale) and value.is_under(pow10(@precision - @scale))
-}
-
-pub proof fn decimals_are_judged_by_value(decimal: DecimalType, number: Number) {
-  claim if number.shape() returns shape {
-    Storage.decimal(decimal).verdict(shape)
-      == if decimal.has(number.value()) { Verdict.exact } else { :damaged }
-  }
 }
 
 fn IntegerType.holds(self, shape: Shape) -> Bool {

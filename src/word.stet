@@ -2,7 +2,7 @@
 // allocates nothing, and its answers are exact.
 import ./binary { Binary, fives_suffice }
 import ./digits { Digits }
-import ./exact { Value, is_quotient, pow5 }
+import ./exact { Value, is_quotient, pow5, shortest }
 import ./floats { Float, Format }
 import ./natural { Natural, powers_of_five, powers_of_ten, word_digits, word_fives }
 
@@ -29,10 +29,13 @@ pub spec fn Word.value(self) -> Value {
 
 // Returns digits * 10^exponent, or none if the exponent is out of reach.
 inline fn Word.of(negative: Bool, digits: u64, exponent: Int) -> Word? {
+  claim if result is some(word) { word.value() == shortest(negative, digits, exponent) }
+
   if digits == 0 { return Word {} }
   var trimmed = digits, raised = exponent
   while trimmed % 10 == 0 {
     invariant trimmed > 0
+      and shortest(negative, trimmed, raised) == shortest(negative, digits, exponent)
 
     trimmed /= 10
     raised += 1
@@ -107,6 +110,8 @@ inline fn eight_digits(bytes: u64) -> u64? {
 
 // Returns none if the number doesn't fit.
 pub fn Word.from_digits(number: Digits) -> Word? {
+  claim if result is some(word) { word.value() == number.value() }
+
   if number.digits.size > word_digits { return none }
   Word.of(number.negative, natural.to_word(number.digits), number.point - number.digits.size)
 }

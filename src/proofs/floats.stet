@@ -91,6 +91,9 @@ pub proof fn floats_are_within_reach(format: Format, value: Value, count: Int) {
 pub proof fn exact_just_if_held(format: Format, leading: Binary, value: Value) {
   require leading.leads(value)
   claim (format.round(leading)?.is_exact == true) == format.has(value)
+  claim if format.round(leading) is some(rounded) and rounded.is_exact {
+    rounded.float.mantissa > 0 and value.is_binary(rounded.float.mantissa, rounded.float.exponent)
+  }
 
   nearest_by_bits(format, leading)
   if format.round(leading) is some(rounded) {
