@@ -1,6 +1,9 @@
 // Decimal numbers of any length. Everything here takes time in proportion to the digits that were
 // written, whatever the exponent is.
-import ./exact { Value }
+part proofs/digits
+
+import ./exact { Value, shortest }
+import ./notation { digits_in, end_of_digits, written }
 
 pub type Digit = u8 where it <= 9
 
@@ -35,28 +38,56 @@ const max_printed_zeros = 24
 
 // Returns 0.DIGITS times 10^point, where the digits may begin or end with zeros.
 pub fn Digits.new(negative: Bool, take digits: List<Digit>, point: Int) -> Digits {
-  first = digits.find_where(digit => digit != 0)
-    else return Digits { negative: false, digits: [], point: 0 }
+  spec value = shortest(negative, spelled(old digits), point - (old digits).size)
+  claim result.value() == value
 
+  first = digits.find_where(digit => digit != 0) else {
+    proof zeros_spell_nothing(digits, digits.size)
+    return Digits { negative: false, digits: [], point: 0 }
+  }
+
+  proof zeros_spell_nothing(digits, first)
   digits.remove_range(0, first)
-  while digits.last() == 0 { _ = digits.pop() }
+  while digits.last() == 0 {
+    invariant digits.size > 0 and digits[0] != 0
+    invariant shortest(negative, spelled(digits), point - first - digits.size) == value
+
+    _ = digits.pop()
+  }
+
   Digits { negative, digits, point: point - first }
 }
 
 // Reads text such as 12, -0.50, .5 or +1.5E-7, or returns none if it isn't a number.
 pub fn Digits.parse(text: [u8]) -> Digits? {
+  claim if result is some(number) { written(text) == number.value() } else { written(text) is none }
+
   negative = text.first() == '-'
   unsigned = if negative or text.first() == '+' { text[1..] } else { text }
   if unsigned.first() is not some('0'..='9' | '.') { return none }  // This makes words cheap.
 
   (mantissa, exponent_text) = unsigned.cut_in(ascii_set("eE"))
-  exponent = if exponent_text is some(written) { try written.to_int() } else { 0 }
+  point = mantissa.find_or_end('.')
+  spec start = text.size - unsigned.size
+  prove every i in 0..mantissa.size { mantissa[i] == text[start + i] }
+  prove every i in start..start + mantissa.size { text[i] == mantissa[i - start] }
+  proof read_in_parts(text, start, start + point, start + mantissa.size)
+  prove if exponent_text is some(rest) {
+    rest == text[start + mantissa.size + 1..]
+  } else {
+    start + mantissa.size == text.size
+  }
+
+  exponent = if exponent_text is some(rest) { try rest.to_int() } else { 0 }
   if not (-max_exponent <= exponent <= max_exponent) { return none }
 
-  point = mantissa.find_or_end('.')
   var digits = List<Digit>()
   digits.reserve(mantissa.size)
   for at, byte in mantissa {
+    invariant spelled(digits) == digits_in(text, start, start + at)
+    invariant digits.size == at - Int(point < at)
+    invariant every i in start..start + at { i == start + point or '0' <= text[i] <= '9' }
+
     if at != point { digits.push(try Digit.of(Int(byte) - '0')) }
   }
 

@@ -51,6 +51,24 @@ pub spec fn shortest(negative: Bool, digits: Int, exponent: Int) -> Value {
   }
 }
 
+pub proof fn shortest_is_the_same(negative: Bool, digits: Int, exponent: Int) {
+  require digits > 0
+  decreases digits
+  claim shortest(negative, digits, exponent).equals(Value { negative, digits, exponent })
+
+  if digits % 10 == 0 {
+    shortest_is_the_same(negative, digits / 10, exponent + 1)
+    short = shortest(negative, digits, exponent)
+    if exponent < 0 {
+      prove pow10(-exponent) == 10 * pow10(-exponent - 1)
+    } else {
+      prove pow10(exponent + 1) == 10 * pow10(exponent)
+    }
+
+    prove short.top() * pow10(-exponent - 1) == digits / 10 * pow10(exponent + 1) * short.bottom()
+  }
+}
+
 pub proof fn places_needed(value: Value, count: Int, places: Int) {
   require value.has_digits(count), places >= 0
   claim value.fits_places(places) == (value.exponent + places >= 0)

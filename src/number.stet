@@ -2,6 +2,7 @@
 import ./binary { Binary }
 import ./digits { Digits }
 import ./exact { Value }
+import ./notation { written }
 import ./shapes { Shape }
 import ./word { Word }
 
@@ -22,6 +23,8 @@ pub fn Number.of(take number: Digits) -> Number {
 }
 
 pub inline fn Number.parse(text: [u8]) -> Number? {
+  claim if result is some(number) { written(text) == number.value() } else { written(text) is none }
+
   if Word.parse(text) is some(short) { :word(short) } else { Number.of(try Digits.parse(text)) }
 }
 

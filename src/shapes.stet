@@ -35,7 +35,11 @@ pub spec fn Shape.counts_digits_of(self, value: Value) -> Bool {
 // with.
 pub spec fn Shape.counts_bits_of(self, value: Value) -> Bool {
   @negative == value.negative
-    and (@places > 0 or every n in 0..255 { (@bits <= n) == fits_bits(value, n) })
+    and if @places > 0 {
+      @bits == 0
+    } else {
+      every n in 0..255 { (@bits <= n) == fits_bits(value, n) }
+    }
 }
 
 // Whether it's at least -2^n, and below 2^n.
@@ -107,6 +111,31 @@ pub inline fn Shape.of_word(number: Word) -> Shape {
   measure(number.negative, number.count, number.point(), number.to_binary(), (format, float) => {
     number.is_printed_by(format, float)
   })
+}
+
+// The two paths read the same value, and find the same shape, except perhaps for whether a float
+// prints it back.
+pub proof fn both_paths_agree(text: [u8]) {
+  claim if Word.parse(text) returns some(short) and Digits.parse(text) returns parsed {
+    parsed is some(long) and long.value() == short.value()
+  }
+
+  claim if Word.parse(text) returns some(short)
+      and Digits.parse(text) returns some(long)
+      and Shape.of_word(short) returns fast
+      and Shape.of_digits(long) returns slow {
+    Shape { ..fast, as_floats: slow.as_floats } == slow and every format: Format {
+      (fast.as_float(format) is :exact | :misprinted)
+        == (slow.as_float(format) is :exact | :misprinted)
+    }
+  }
+
+  if Word.parse(text) returns some(short)
+      and Digits.parse(text) returns some(long)
+      and Shape.of_word(short) returns fast
+      and Shape.of_digits(long) returns slow {
+    one_shape_fits(fast, slow, short.value())
+  }
 }
 
 // Finds the shape of a number that has `count` significant digits, the first of them `point` places

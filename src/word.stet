@@ -1,10 +1,13 @@
 // The single-word path, for a number of up to 19 significant digits and a modest exponent. It
 // allocates nothing, and its answers are exact.
+part proofs/word
+
 import ./binary { Binary, fives_suffice }
 import ./digits { Digits }
 import ./exact { Value, is_quotient, pow5, shortest }
 import ./floats { Float, Format }
 import ./natural { Natural, powers_of_five, powers_of_ten, word_digits, word_fives }
+import ./notation { digits_in, end_of_digits, written }
 
 type Exponent = i8 where -word_fives <= it <= word_fives
 type DigitCount = u8 where it <= word_digits
@@ -59,13 +62,16 @@ inline fn count_digits(digits: u64) -> DigitCount {
 
 // Returns none for text that's too long for this path, as well as for text that isn't a number.
 pub inline fn Word.parse(text: [u8]) -> Word? {
+  claim if result is some(word) { written(text) == word.value() }
+
   first = try text.first()
   start = Int((first == '-') | (first == '+'))
   var digits = u64(0), exponent = 0
-  var at = read_digits(text, start, edit digits)
+  var at = read_digits(text, start, edit digits, proof_only(start))
+  spec point = at
   var count = at - start
   if text.get(at) == '.' {
-    end = read_digits(text, at + 1, edit digits)
+    end = read_digits(text, at + 1, edit digits, proof_only(start))
     exponent = at + 1 - end
     count -= exponent
     at = end
@@ -73,6 +79,14 @@ pub inline fn Word.parse(text: [u8]) -> Word? {
 
   if count == 0 { return none }
   if count > word_digits and at - text.skip(start, ascii_set("0.")) > word_digits { return none }
+  proof nothing_wrapped(
+    text,
+    start,
+    point,
+    at,
+    if count > word_digits { text.skip(start, ascii_set("0.")) } else { start },
+  )
+  prove digits == digits_in(text, start, at)
   if at < text.size {
     if text[at].lower_ascii() != 'e' { return none }
     exponent += try i8.of(try text[at + 1..].to_int())
@@ -83,14 +97,28 @@ pub inline fn Word.parse(text: [u8]) -> Word? {
 
 // Appends a run of digits to `number`, and returns where it ends. The number wraps if there are too
 // many, which the caller tells by counting them.
-inline fn read_digits(text: [u8], start: Size, edit number: u64) -> Size {
+inline fn read_digits(text: [u8], start: Size, edit number: u64, first: ProofOnly<Int>) -> Size {
+  proved require 0 <= first <= start <= text.size
+    and number == digits_in(text, first, start) % (1 << 64)
+  claim result == end_of_digits(text, start)
+    and number == digits_in(text, first, result) % (1 << 64)
+
   var at = start
   while at + 8 <= text.size and eight_digits(text.load_le64(at)) is some(group) {
+    invariant start <= at <= text.size and every i in start..at { '0' <= text[i] <= '9' }
+    invariant number == digits_in(text, first, at) % (1 << 64)
+
+    proof eight_more(text, first, at)
+    proof wraps_along(number, digits_in(text, first, at), 100_000_000, group)
     number = (number *% 100_000_000) +% group
     at += 8
   }
 
   while at < text.size and text[at].is_digit() {
+    invariant start <= at <= text.size and every i in start..at { '0' <= text[i] <= '9' }
+    invariant number == digits_in(text, first, at) % (1 << 64)
+
+    proof wraps_along(number, digits_in(text, first, at), 10, u64(text[at] - '0'))
     number = (number *% 10) +% u64(text[at] - '0')
     at += 1
   }
@@ -101,6 +129,12 @@ inline fn read_digits(text: [u8], start: Size, edit number: u64) -> Size {
 // Returns the number that eight bytes spell, the first in the lowest, or none unless all are
 // digits.
 inline fn eight_digits(bytes: u64) -> u64? {
+  claim if result is not none {
+    every k in 0..8 { '0' <= byte_of(bytes, k) <= '9' }
+  } by bits
+
+  claim if result is some(group) { group == spelled_by(bytes) } by bits
+
   ones = bytes ^ 0x3030_3030_3030_3030
   if (((ones +% 0x7676_7676_7676_7676) | ones) & 0x8080_8080_8080_8080) != 0 { return none }
   twos = ((ones *% 10) +% (ones >> 8)) & 0x00ff_00ff_00ff_00ff

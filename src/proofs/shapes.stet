@@ -16,7 +16,7 @@ proof fn digits_are_counted(shape: Shape, value: Value, count: Int) {
 }
 
 proof fn bits_are_counted(shape: Shape, value: Value, leading: Binary) {
-  require leading.leads(value), shape.negative == value.negative
+  require leading.leads(value), shape.negative == value.negative, shape.places == 0
   require shape.bits == min(
     leading.width - Int(value.negative and leading.top == 1 << 63 and not leading.is_cut),
     255,
@@ -31,7 +31,7 @@ proof fn bits_are_counted(shape: Shape, value: Value, leading: Binary) {
 
 proof fn bits_overflow(shape: Shape, value: Value, count: Int) {
   require value.has_digits(count), count + value.exponent > 400, shape.negative == value.negative
-  require shape.places > 0 or shape.bits == 255
+  require shape.bits == if shape.places > 0 { 0 } else { 255 }
   claim shape.counts_bits_of(value)
 
   large_is_wide(value, count, 85)
@@ -74,4 +74,22 @@ proof fn no_float_is_found(shape: Shape, value: Value, count: Int) {
   prove every format: Format { not format.has(value) } by {
     floats_are_within_reach(format, value, count)
   }
+}
+
+proof fn one_shape_fits(a: Shape, b: Shape, value: Value) {
+  require a.counts_digits_of(value),
+    a.counts_bits_of(value),
+    b.counts_digits_of(value),
+    b.counts_bits_of(value)
+  claim a.negative == b.negative
+    and a.places == b.places
+    and a.whole_digits == b.whole_digits
+    and a.bits == b.bits
+
+  (places, whole, bits) =
+    (min(a.places, b.places), min(a.whole_digits, b.whole_digits), min(a.bits, b.bits))
+  prove places == 255 or value.fits_places(places)
+  prove whole == 255 or value.is_under(pow10(whole))
+  prove a.places == b.places
+  prove bits == 255 or a.places > 0 or fits_bits(value, bits)
 }
