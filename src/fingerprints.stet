@@ -4,11 +4,15 @@
 // This works from a value's leading bits, which are approximate. Wherever the error could matter,
 // and for some rare kinds of value, the answer is `unsure`. The arithmetic wraps, since a lane goes
 // through every step even if it's unsure or isn't a number.
+part proofs/fingerprints
+
 import masks
-import ./floats { Format }
+import ./exact { cancel }
+import ./floats { Float, Format }
 import ./leading { Leading, bias, power_tops, power_widths, too_high, unit_power }
 import ./numerals { Numerals, negative, not_plain, padded }
 import ./vectors { Lanes, Vectors, lanes, load, look_up, strip_size, table_of }
+import ./word { Distances, Word }
 
 pub type Fingerprint = u16
 
@@ -150,9 +154,15 @@ inline fn fingerprint(numbers: Numerals, vector: Int, value: Leading, known: Kno
 const prints_back: u32 = 4
 const too_close: u32 = 1 << 16
 
-// Distances are in the float's last bit, which is 2^25. Errors add up to less than `tolerance`.
+// A word's Distances, in a unit that makes the float's last bit 2^25. Rounding errors add up to
+// less than `tolerance`.
+data Estimate { error: i32, step: i32, is_odd: Bool }
+
 const half_bit: i32 = 1 << 24
 const tolerance: i32 = 16
+
+// Any step of more than one bit has the same result.
+const longest_step: u32 = 1 << 26
 
 // Makes the test in `Word.is_printed_by`, for a last digit that's worth 10^(last_power - 23).
 inline fn try_printing(
@@ -164,32 +174,53 @@ inline fn try_printing(
 ) -> Lanes {
   (tops, widths) = (look_up(power_tops, last_power), look_up(power_widths, last_power))
   lanes(k => {
-    is_double = (not known.is_short) & (precision[k] > 32)
-    upper = if is_double { value.next[k] } else { value.top[k] }
-    lower = if is_double { value.last[k] } else { value.next[k] }
-    kept = precision[k] & 31
-    fraction = (upper <<% kept) | (lower >> ((32 - kept) & 31))
-    is_odd = (((upper >> ((32 - kept) & 31)) ^ (fraction >> 31)) & 1) != 0
-    error = i32.wrap(fraction) >> 7
-
-    // Any step of more than one bit has the same result.
-    shift = value.width[k] +% 7 -% precision[k] -% widths[k]
-    step = i32(min(tops[k] >> (shift & 31), 1 << 26))
-    below = error -% (step *% i32.wrap(last_digit[k]))
-    shorter = min(0 -% below, below +% (8 * step + 2 * step)) -% half_bit
-    nearer = step - 2 * max(error, -error)
-
-    is_printed = (shorter > (if is_odd { -tolerance } else { tolerance }))
-      & (nearer > (if (last_digit[k] & 1) != 0 { tolerance } else { -tolerance }))
-
-    // From 10^-7 to 10^4, distances that differ at all do so by much more than the tolerance.
-    is_tie = (u32.wrap(shorter +% tolerance) <= u32(2 * tolerance))
-      | (u32.wrap(nearer +% tolerance) <= u32(2 * tolerance))
-    is_doubtful = is_tie & ((last_power[k] -% (unit_power - 7)) > 11)
-
-    // The floats are unevenly spaced at a power of two.
-    reach = (u32(1) << 31) >> ((min(precision[k], 30) -% 1) & 31)
-    is_near_power = ((value.top[k] <<% 1) +% reach) <= (reach <<% 1)
-    if is_doubtful | is_near_power { too_close } else if is_printed { prints_back } else { 0 }
+    found = estimate(value, k, precision[k], tops[k], widths[k], known)
+    answer = trial(found, last_digit[k], trusts_ties(last_power[k]))
+    if is_near_power(value.top[k], precision[k]) { too_close } else { answer }
   })
+}
+
+// `top` and `width` are the leading bits of what the last digit in lane `k` is worth.
+inline fn estimate(
+  value: Leading,
+  k: Int,
+  precision: u32,
+  top: u32,
+  width: u32,
+  known: Known,
+) -> Estimate {
+  is_double = (not known.is_short) & (precision > 32)
+  upper = if is_double { value.next[k] } else { value.top[k] }
+  lower = if is_double { value.last[k] } else { value.next[k] }
+  kept = precision & 31
+  fraction = (upper <<% kept) | (lower >> ((32 - kept) & 31))
+  shift = value.width[k] +% 7 -% precision -% width
+  Estimate {
+    error: i32.wrap(fraction) >> 7,
+    step: i32(min(top >> (shift & 31), longest_step)),
+    is_odd: (((upper >> ((32 - kept) & 31)) ^ (fraction >> 31)) & 1) != 0,
+  }
+}
+
+inline fn trial(found: Estimate, last_digit: u32, is_trusted: Bool) -> u32 {
+  Estimate { error, step, is_odd } = found
+  below = error -% (step *% i32.wrap(last_digit))
+  shorter = min(0 -% below, below +% (8 * step + 2 * step)) -% half_bit
+  nearer = step - 2 * max(error, -error)
+
+  is_printed = (shorter > (if is_odd { -tolerance } else { tolerance }))
+    & (nearer > (if (last_digit & 1) != 0 { tolerance } else { -tolerance }))
+
+  is_tie = (u32.wrap(shorter +% tolerance) <= u32(2 * tolerance))
+    | (u32.wrap(nearer +% tolerance) <= u32(2 * tolerance))
+  if is_tie & (not is_trusted) { too_close } else if is_printed { prints_back } else { 0 }
+}
+
+// From 10^-7 to 10^4, distances that differ at all do so by much more than the tolerance.
+inline fn trusts_ties(last_power: u32) -> Bool { (last_power -% (unit_power - 7)) <= 11 }
+
+// The floats are unevenly spaced at a power of two.
+inline fn is_near_power(top: u32, precision: u32) -> Bool {
+  reach = (u32(1) << 31) >> ((min(precision, 30) -% 1) & 31)
+  ((top <<% 1) +% reach) <= (reach <<% 1)
 }

@@ -245,25 +245,30 @@ inline fn normalized(word: u64) -> u64 {
 // Whether the float that's nearest to this number prints as it. That's so unless a shorter decimal
 // reads back as the same float, or a nearer one of the same length does.
 pub inline fn Word.is_printed_by(self, format: Format, float: Float) -> Bool {
-  if float.mantissa == 0 { return false }
+  float.mantissa != 0 and @distances(float).is_printed(format.has_near_neighbor(float))
+}
 
-  // In a unit that makes both whole, `step` is the number's last digit and `gap` the float's last
-  // bit.
+// In a unit that makes both whole, `step` is a number's last digit, `gap` is a float's last bit,
+// and `error` is how far the number is above the float.
+pub data Distances { step: i128, gap: i128, error: i128, last_digit: u64, is_odd: Bool }
+
+pub inline fn Word.distances(self, float: Float) -> Distances {
   var step = i128(powers_of_five[max(Int(@exponent), 0)])
   var gap = i128(powers_of_five[max(-Int(@exponent), 0)])
   twos = @exponent - float.exponent
   if twos >= 0 { step <<= twos } else { gap <<= -twos }
-
-  // These are how far the number is above the float, and how far another could be and read back.
   error = step * @digits - gap * float.mantissa
-  is_odd = float.mantissa & 1
-  reach_up = (gap - is_odd) >> 1
-  reach_down = if format.has_near_neighbor(float) { gap >> 2 } else { reach_up }
+  Distances { step, gap, error, last_digit: @digits % 10, is_odd: (float.mantissa & 1) != 0 }
+}
 
-  last = @digits % 10
-  shorter_below = error - step * last
-  if (shorter_below >= -reach_down) | (shorter_below + step * 10 <= reach_up) { return false }
+pub inline fn Distances.is_printed(self, has_near_neighbor: Bool) -> Bool {
+  // These are how far another number could be from the float, and read back.
+  reach_up = (@gap - Int(@is_odd)) >> 1
+  reach_down = if has_near_neighbor { @gap >> 2 } else { reach_up }
 
-  is_nearest = 2 * error.abs() + (last & 1) <= step
-  is_nearest or (error > 0 and error - step < -reach_down)
+  shorter_below = @error - @step * @last_digit
+  if (shorter_below >= -reach_down) | (shorter_below + @step * 10 <= reach_up) { return false }
+
+  is_nearest = 2 * @error.abs() + (@last_digit & 1) <= @step
+  is_nearest or (@error > 0 and @error - @step < -reach_down)
 }
