@@ -59,15 +59,17 @@ data Known { is_short: Bool, is_whole: Bool }
 
 inline fn find_all(numbers: Numerals, vectors: Vectors, known: Known, edit out: Fingerprints) {
   for vector in 0..vectors {
-    value = match (known.is_short, known.is_whole) {
-      (true, true) => Leading.of_short_wholes(numbers, vector)
-      (true, false) => Leading.of_short(numbers, vector)
-      (false, true) => Leading.of_long_wholes(numbers, vector)
-      (false, false) => Leading.of_long(numbers, vector)
-    }
-
-    keys = fingerprint(numbers, vector, value, known)
+    keys = fingerprint(numbers, vector, leading_bits(numbers, vector, known), known)
     for k in 0..16 { out[16 * vector + k] = u16.wrap(keys[k]) }
+  }
+}
+
+inline fn leading_bits(numbers: Numerals, vector: Int, known: Known) -> Leading {
+  match (known.is_short, known.is_whole) {
+    (true, true) => Leading.of_short_wholes(numbers, vector)
+    (true, false) => Leading.of_short(numbers, vector)
+    (false, true) => Leading.of_long_wholes(numbers, vector)
+    (false, false) => Leading.of_long(numbers, vector)
   }
 }
 

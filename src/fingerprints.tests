@@ -1,9 +1,11 @@
 import random { Rng }
 import ./floats { Float }
 import ./identifiers { leading_zeros }
+import ./model
 import ./number { Number }
 import ./samples
 import ./shapes { Shape, Verdict }
+import ./ties
 import ./word { Word }
 
 // A fingerprint stands for just one shape, and says whether there are leading zeros.
@@ -35,13 +37,14 @@ fn meaning(key: Int) -> (Shape, Bool) {
   (shape, key & 1 != 0)
 }
 
-// Compares each kernel that applies with the plain path, and returns how many cells they're sure
-// of.
-fn sure_count(cells: [Text]) -> Int {
+// Runs each kernel that applies, and visits the cells that it's sure of, with their fingerprints,
+// their vectors' leading bits and their lanes. Returns how many the last kernel is sure of.
+fn each_sure(cells: [Text], visit: fn(Str, Fingerprint, Leading, Int, Known)) -> Int {
   var count = 0, numbers = Numerals {}, found = [unused; strip_size]
   for strip in cells.chunks(strip_size) {
     (sheet, vectors) = (samples.sheet_of(strip), strip.size.ceil_div(16))
-    numbers.read(sheet.text, sheet.spans, vectors, numerals.max_bytes, true)
+    longest = max(strip.map(cell => cell.size).max() else 0, numerals.max_bytes)
+    numbers.read(sheet.text, sheet.spans, vectors, longest, true)
     (most_digits, are_whole) = (numbers.most_digits, numbers.are_whole)
     for kernel in [
       (u32(24), false),
@@ -51,11 +54,10 @@ fn sure_count(cells: [Text]) -> Int {
     ] {
       (numbers.most_digits, numbers.are_whole) = kernel
       find(numbers, vectors, edit found)
+      known = Known { is_short: kernel.0 <= 9, is_whole: kernel.1 }
+      values = List.filled_by(vectors, vector => leading_bits(numbers, vector, known))
       for at, cell in strip {
-        if found[at] == unsure { continue }
-        (shape, is_padded) = meaning(found[at])
-        expect (cell, Number.parse(cell)?.shape(), leading_zeros(cell) > 0)
-          == (cell, shape, is_padded)
+        if found[at] != unsure { visit(cell, found[at], values[at / 16], at % 16, known) }
       }
     }
 
@@ -63,6 +65,15 @@ fn sure_count(cells: [Text]) -> Int {
   }
 
   count
+}
+
+// Compares each kernel that applies with the plain path, and returns how many cells they're sure
+// of.
+fn sure_count(cells: [Text]) -> Int {
+  each_sure(cells, (cell, key, _, _, _) => {
+    (shape, is_padded) = meaning(key)
+    expect (cell, Number.parse(cell)?.shape(), leading_zeros(cell) > 0) == (cell, shape, is_padded)
+  })
 }
 
 fn is_sure(cell: Str) -> Bool { sure_count([cell]) == 1 }
@@ -157,4 +168,93 @@ test "whole numbers that have few bits set, and their neighbors" (seed: u64) {
     unit = 10.pow(rng.below(2) * rng.below(8))
     "{["", "-"][rng.below(2)]}{number / unit * unit}"
   }))
+}
+
+// Each list is short, so that its cells often suit a kernel for short or whole numbers.
+fn close_calls(edit rng: Rng, format: Format, exponent: Int) -> List<Text> {
+  is_plain = rng.below(2) == 0
+  ties.near_a_tie(edit rng, format, exponent).map(digits => {
+    if is_plain {
+      without_exponent("{digits}", exponent)
+    } else {
+      written(edit rng, "{digits}", exponent)
+    }
+  })
+}
+
+fn without_exponent(digits: Str, exponent: Int) -> Text {
+  if exponent >= 0 { return "{digits}{"0".repeat(exponent)}" }
+  all = digits.pad_start(-exponent, '0')
+  "{all[..all.size + exponent]}.{all[all.size + exponent..]}"
+}
+
+// These are on both sides of the range in which ties are trusted.
+test "close calls at every power of ten" {
+  set_time_limit(120s)
+  (format, exponent) = (each(Format.all), each(-23..=8))
+  var rng = random.new(u64(exponent + 23))
+  for _ in 0..100 { _ = sure_count(close_calls(edit rng, format, exponent)) }
+}
+
+fn any_close_calls(seed: u64, format: Format) -> List<Text> {
+  var rng = random.new(seed)
+  close_calls(
+    edit rng,
+    format,
+    if format is :float16 { rng.below(11) - 9 } else { rng.below(32) - 23 },
+  )
+}
+
+test "close calls" (seed: u64, format: Format) { _ = sure_count(any_close_calls(seed, format)) }
+
+// The proof of `trial` starts from this.
+test "an estimate is within one unit" (seed: u64, format: Format) {
+  var estimates = List<(Estimate, Distances)>()
+  _ = each_sure(any_close_calls(seed, format), (cell, _, value, lane, known) => {
+    some(:word(number)) = Number.parse(cell) else panic("these fit in a word")
+    if not (format.safe_digits < number.count <= format.max_digits) { return }
+    nearest = format.round(number.to_binary()) else return
+    expect not format.has_near_neighbor(nearest.float)
+
+    power = number.exponent + Int(unit_power)
+    found =
+      estimate(value, lane, u32(format.precision), power_tops[power], power_widths[power], known)
+    estimates.push((found, number.distances(nearest.float)))
+  })
+
+  claim every (found, exact) in estimates { is_plausible(exact) and is_close(found, exact) }
+}
+
+test "leading bits are never too low, and only their last few can be too high" (seed: u64) {
+  var rng = random.new(seed)
+  limit = [9, 19, 23][rng.below(3)]
+  cells = List.filled_by(16, _ => {
+    // A multiple of a power of five has few bits, so the least shortfall would change them all.
+    places = rng.below(2) * rng.below(limit + 1)
+    fives = i128(5.pow(rng.below(2) * places))
+    var digits = i128(0)
+    for _ in 0..=rng.below(limit) { digits = 10 * digits + rng.below(10) }
+    without_exponent("{max(digits / fives, 1) * fives}", -places)
+  })
+
+  sheet = samples.sheet_of(cells)
+  var numbers = Numerals {}
+  numbers.read(sheet.text, sheet.spans, 1, numerals.max_bytes, false)
+  for known in [
+    Known { is_short: false, is_whole: false },
+    Known { is_short: numbers.most_digits <= 9, is_whole: false },
+  ] {
+    value = leading_bits(numbers, 0, known)
+    for k, cell in cells {
+      if numbers.high[k] >= too_high { continue }
+      bits = (i128(value.top[k]) << 64) + (i128(value.next[k]) << 32) + value.last[k]
+      twos = Int(value.width[k]) - bias - 96
+      least = bits - if known.is_short { i128(4) << 32 } else { 10 }
+      exact = model.value_of(cell).scaled(2, -twos)
+      expect value.top[k] >= 1 << 31
+      expect model.value_of("{least}").compare(exact)
+        <= 0
+        <= model.value_of("{bits}").compare(exact)
+    }
+  }
 }

@@ -1,6 +1,7 @@
 import random
 import ./samples
 import ./shapes { Shape }
+import ./ties
 
 // Checks the single-word path against the multiword one, and returns whether it took the text.
 fn is_short(text: Str) -> Bool {
@@ -55,5 +56,15 @@ test "both paths agree beside what a float prints as" (seed: u64, format: Format
 test "both paths agree on the smallest float16 values" {
   for digits in 1..1000 {
     expect is_short("{digits}e-9") and is_short("{digits}e-8") and is_short("{digits}e-7")
+  }
+}
+
+test "both paths agree on close calls" (seed: u64, format: Format) {
+  var rng = random.new(seed)
+  for _ in 0..12 {
+    exponent = if format is :float16 { rng.below(11) - 9 } else { rng.below(53) - 27 }
+    for digits in ties.near_a_tie(edit rng, format, exponent) {
+      _ = is_short("{digits}e{exponent}")
+    }
   }
 }
