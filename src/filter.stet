@@ -2,7 +2,7 @@
 // It may forget one, which only costs time, but it never knows one that it wasn't taught.
 import ./key_bitmap { Bitmap, Spread, max_zeros }
 import ./key_table { Table }
-import ./keys { Key, Keys, Width, largest }
+import ./keys { Key, Keys, Width, is_valid, largest }
 
 // All cores share a Filter for each column. Only rows before those being read have been taught.
 pub port Seen {
@@ -11,6 +11,8 @@ pub port Seen {
 
   // `repeats` is how many it knew among the rows that these came from.
   learn(column: Int, keys: Keys, repeats: Int)
+    proved require keys.are_valid()
+
   is_full(column: Int) -> Bool
 
   // Whether the column's identifiers have risen so far, so that they're worth forgetting.
@@ -42,6 +44,14 @@ pub Filter is Seen {
 
 type KeySet = empty | dense(Bitmap) | hashed(Table)
 
+spec fn KeySet.has(self, key: Key) -> Bool {
+  match self {
+    :empty => false
+    :dense(bitmap) => bitmap.has(key)
+    :hashed(table) => table.has(key)
+  }
+}
+
 type Memory {
   set: KeySet = :empty,
   count: Int = 0,
@@ -54,8 +64,13 @@ type Memory {
   spread: Spread = Spread {},
   most_third: u32 = 0,
 }
+  claim every key: Key {
+    if @set.has(key) { is_valid(key) }
+  }
 
 fn Memory.unknown(self, keys: Keys) -> List<u32> {
+  claim keys.only_drop(result, key => @set.has(key))
+
   match @set {
     :empty => keys.positions()
     :dense(bitmap) => bitmap.missing(keys)
@@ -64,6 +79,11 @@ fn Memory.unknown(self, keys: Keys) -> List<u32> {
 }
 
 fn Memory.learn(edit self, keys: Keys, repeats: Int) {
+  proved require keys.are_valid()
+  claim every key: Key {
+    if @set.has(key) { (old @set).has(key) or keys.has(key) }
+  }
+
   if keys.size() == 0 or @is_full { return }
   @width = max(@width, keys.width)
   @spread = @spread.with_keys(keys)
@@ -88,6 +108,10 @@ fn Memory.learn(edit self, keys: Keys, repeats: Int) {
 
 // Growing straight to the size that's expected saves time, and holding two large tables at once.
 fn Memory.rebuild(edit self, needed: Int) {
+  claim every key: Key {
+    if @set.has(key) { (old @set).has(key) }
+  }
+
   room = if @expected == 0 {
     2 * needed
   } else {
@@ -102,7 +126,14 @@ fn Memory.rebuild(edit self, needed: Int) {
   }
 
   var batch = Keys()
-  replace(edit @set, fresh).each(key => {
+  earlier = replace(edit @set, fresh)
+  earlier.each(key => {
+    invariant every at in 0..batch.size() { earlier.has(batch.key(at)) }
+    invariant every other: Key {
+      if @set.has(other) { earlier.has(other) }
+    }
+
+    prove earlier.has(key)
     batch.push_key(key)
     if batch.size() < 2048 { return }
     _ = @set.insert(batch)
@@ -113,6 +144,11 @@ fn Memory.rebuild(edit self, needed: Int) {
 }
 
 fn KeySet.insert(edit self, keys: Keys) -> Int {
+  proved require keys.are_valid()
+  claim every key: Key {
+    if @has(key) { (old self).has(key) or keys.has(key) }
+  }
+
   match edit self {
     :empty => panic("it's rebuilt first")
     :dense(bitmap) => bitmap.insert(keys)

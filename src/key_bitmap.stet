@@ -3,8 +3,18 @@
 import ./keys { Key, Keys, group_bits, group_mask }
 
 pub type Bitmap { least: u32, marks: List<u8> }
+  claim every at, mark in @marks { mark == 0 or @least + at <= group_mask }
+
+pub spec fn Bitmap.has(self, key: Key) -> Bool {
+  key[1] == 0
+    and key[2] == 0
+    and @marks.get((key[0] & group_mask) - @least) is some(mark)
+    and ((u32(mark) >> (key[0] >> group_bits)) & 1) != 0
+}
 
 pub fn Bitmap.new(least: u32, most: u32) -> Bitmap {
+  claim every key: Key { not result.has(key) }
+
   Bitmap { least, marks: List.filled(most - least + 1, 0) }
 }
 
@@ -34,10 +44,16 @@ pub fn Bitmap.can_hold(self, keys: Keys) -> Bool {
 
 // Returns the positions of the keys that it doesn't have.
 pub fn Bitmap.missing(self, keys: Keys) -> List<u32> {
+  claim keys.only_drop(result, key => @has(key))
+
   if keys.width > 1 { return keys.positions() }
   var missed = List<u32>()
   (least, marks) = (Int(@least), @marks[..])
   for at, word in keys.words[0] {
+    invariant every i in 0..at {
+      (any it in missed { it == i }) or @has(keys.key(i))
+    }
+
     if not (marks.get(Int(word & group_mask) - least) is some(mark)
         and ((u32(mark) >> (word >> group_bits)) & 1) != 0) {
       missed.push(u32(at))
@@ -50,13 +66,27 @@ pub fn Bitmap.missing(self, keys: Keys) -> List<u32> {
 // Returns how many of them were new.
 pub fn Bitmap.insert(edit self, keys: Keys) -> Int {
   require keys.width == 1
+  claim every key: Key {
+    if @has(key) { (old self).has(key) or keys.has(key) }
+  }
 
   var added = 0
-  for word in keys.words[0] {
+  for at, word in keys.words[0] {
+    invariant @least == old @least
+    invariant every i, mark in @marks { mark == 0 or @least + i <= group_mask }
+    invariant every key: Key {
+      if @has(key) { (old self).has(key) or keys.has(key) }
+    }
+
+    prove keys.key(at) == [word, 0, 0]
+    spec before = self
     edit mark = @marks[Int((word & group_mask) - @least)]
     bit = u8(1) << (word >> group_bits)
     added += Int((mark & bit) == 0)
     mark |= bit
+    prove every key: Key {
+      if @has(key) { before.has(key) or key == [word, 0, 0] }
+    }
   }
 
   added

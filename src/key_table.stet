@@ -1,6 +1,8 @@
 // A hash table of keys, in which a key is nearly always in the first cache line that's tried.
+part proofs/key_table
+
 import masks
-import ./keys { Key, Keys, Width, largest }
+import ./keys { Key, Keys, Width, is_valid, largest }
 
 // A bucket has its keys' first words, then their second words, and so on.
 type Bucket = [u32; 16]
@@ -25,9 +27,16 @@ pub type Table {
   buckets: List<Bucket>,
   pub readonly room: Int,
 }
+  claim @width > 1 or @most_third == 0
+
+pub spec fn Table.has(self, key: Key) -> Bool {
+  any at in 0..@buckets.size { is_in_bucket(key, @buckets[at], at, @width, @homes) }
+}
 
 // Makes room for `room` keys of this width, whose third words are at most about `third`.
 pub fn Table.new(room: Int, key_width: Width, third: u32) -> Table {
+  claim every key: Key { not result.has(key) }
+
   moves = (third >> spare_bits) + 1
   most_moves = if third == 0 { 1 } else { moves + moves / 4 }
   width: Width = if key_width == 3 and room >= 200 * Int(most_moves) { 2 } else { key_width }
@@ -49,11 +58,15 @@ pub fn Table.new(room: Int, key_width: Width, third: u32) -> Table {
 }
 
 pub fn Table.can_hold(self, keys: Keys) -> Bool {
+  claim if result { all_fit(keys, @width) }
+
   (@width > 1 or keys.width == 1) and largest(keys.words[2]) <= @most_third
 }
 
 // Returns the positions of the keys that it doesn't have.
 pub fn Table.missing(self, keys: Keys) -> List<u32> {
+  claim keys.only_drop(result, key => @has(key))
+
   if not @can_hold(keys) { return keys.positions() }
   match @width {
     1 => missing_in<1>(self, keys)
@@ -64,6 +77,11 @@ pub fn Table.missing(self, keys: Keys) -> List<u32> {
 
 // Returns how many of them were new.
 pub fn Table.insert(edit self, keys: Keys) -> Int {
+  proved require keys.are_valid()
+  claim every key: Key {
+    if @has(key) { (old self).has(key) or keys.has(key) }
+  }
+
   if not @can_hold(keys) { panic("a key doesn't fit the table") }
   match @width {
     1 => insert_in<1>(edit self, keys)
@@ -103,6 +121,8 @@ inline fn hashed<width>(stored: Key, homes: Homes) -> u32 {
 data Located { homes: List<u32> = [], second: List<u32> = [], third: List<u32> = [] }
 
 inline fn locate<width>(keys: Keys, homes: Homes) -> Located {
+  claim is_located(result, keys, width, homes)
+
   size = keys.size()
   var second = List<u32>(), third = List<u32>(), found = List<u32>()
   if width > 1 {
@@ -113,7 +133,14 @@ inline fn locate<width>(keys: Keys, homes: Homes) -> Located {
 
   if width == 2 {
     highs = third[..second.size]
-    for at, edit word in second { word |= highs[at] <<% (32 - spare_bits) }
+    for at, edit word in second {
+      invariant second.size == size
+      invariant every i in 0..size {
+        second[i] == if i < at { stored_of(keys.key(i), 2)[1] } else { keys.key(i)[1] }
+      }
+
+      word |= highs[at] <<% (32 - spare_bits)
+    }
   }
 
   (first, middles, highs) = (
@@ -122,6 +149,9 @@ inline fn locate<width>(keys: Keys, homes: Homes) -> Located {
     third[..if width > 1 { size } else { 0 }],
   )
   for at in 0..size {
+    invariant found.size == at
+      and every i in 0..at { found[i] == home_of(keys.key(i), width, homes) }
+
     stored: Key = if width > 1 { [first[at], middles[at], highs[at]] } else { [first[at], 0, 0] }
     found.push(
       hashed<width>(stored, homes)
@@ -146,10 +176,19 @@ const lead = 24
 // The first loop doesn't branch on what it finds, so that many buckets can be on their way from
 // memory at once.
 simd fn missing_in<width>(table: Table, keys: Keys) -> List<u32> {
+  proved require table.width == width and all_fit(keys, width)
+  claim keys.only_drop(result, key => table.has(key))
+
   located = locate<width>(keys, table.homes)
   (buckets, homes) = (table.buckets[..], located.homes[..])
   var missed = List<u32>.filled(homes.size, 0), count = 0
   for at, home in homes {
+    invariant 0 <= count <= at and missed.size == homes.size
+    invariant every i in 0..at {
+      (any j in 0..count { missed[j] == i }) or is_excused(table, keys.key(i))
+    }
+
+    proof found_at(table, keys.key(at), home)
     if at + lead < homes.size { buckets.prefetch(homes[at + lead]) }
     missed[count] = u32(at)
     count += Int(not holds<width>(buckets[Int(home)], stored_at<width>(keys, located, at)))
@@ -157,11 +196,23 @@ simd fn missing_in<width>(table: Table, keys: Keys) -> List<u32> {
 
   missed.truncate(count)
   for at in missed { buckets.prefetch(homes[Int(at)] + 1) }
-  missed.retain(at => not has<width>(buckets, homes[Int(at)], stored_at<width>(keys, located, at)))
+  spec doubtful = missed
+  missed.retain(at => not is_further_on<width>(table, keys, located, at))
+  prove every it in doubtful {
+    (any other in missed { other == it }) or is_excused(table, keys.key(it))
+  }
+
+  prove every i in 0..homes.size {
+    (any it in doubtful { it == i }) or is_excused(table, keys.key(i))
+  }
+
   missed
 }
 
 inline fn holds<width>(bucket: Bucket, stored: Key) -> Bool {
+  proved require every word in width..3 { stored[word] == 0 }
+  claim if result { is_stored(stored, bucket, width) }
+
   var found: u32 = (1 << (16 / width)) - 1
   for word in 0..width {
     found &= u32(masks.bitmask_x16(k => bucket[k] == stored[word])) >> (16 / width * word)
@@ -170,8 +221,14 @@ inline fn holds<width>(bucket: Bucket, stored: Key) -> Bool {
   found != 0
 }
 
-inline fn has<width>(buckets: [Bucket], home: u32, stored: Key) -> Bool {
-  for bucket in buckets[Int(home)..Int(home) + max_probes] {
+inline fn is_further_on<width>(table: Table, keys: Keys, located: Located, at: Int) -> Bool {
+  spec is_sound =
+    table.width == width and all_fit(keys, width) and is_located(located, keys, width, table.homes)
+  claim if result and is_sound { is_excused(table, keys.key(at)) }
+
+  (home, stored) = (Int(located.homes[at]), stored_at<width>(keys, located, at))
+  for probe, bucket in table.buckets[home..home + max_probes] {
+    proof if is_sound { found_at(table, keys.key(at), home + probe) }
     if holds<width>(bucket, stored) { return true }
     if bucket[16 / width - 1] == vacant { return false }
   }
@@ -180,13 +237,26 @@ inline fn has<width>(buckets: [Bucket], home: u32, stored: Key) -> Bool {
 }
 
 simd fn insert_in<width>(edit table: Table, keys: Keys) -> Int {
+  proved require table.width == width and all_fit(keys, width) and keys.are_valid()
+  claim every key: Key {
+    if table.has(key) { (old table).has(key) or keys.has(key) }
+  }
+
   located = locate<width>(keys, table.homes)
   slots = 16 / width
   var known = 0
   for at, home in located.homes {
+    invariant table.width == width and table.homes == (old table).homes
+    invariant every key: Key {
+      if table.has(key) { (old table).has(key) or keys.has(key) }
+    }
+
     if at + lead < located.homes.size { table.buckets.prefetch(located.homes[at + lead]) }
     stored = stored_at<width>(keys, located, at)
-    for edit bucket in table.buckets[Int(home)..Int(home) + max_probes] {
+    spec before = table
+    for probe, edit bucket in table.buckets[Int(home)..Int(home) + max_probes] {
+      invariant identical(table, before)
+
       if holds<width>(bucket, stored) {
         known += 1
         break
@@ -194,7 +264,17 @@ simd fn insert_in<width>(edit table: Table, keys: Keys) -> Int {
 
       slot = masks.first_set_bit(masks.bitmask_x16(k => bucket[k] == vacant))
       if slot >= slots { continue }
+      spec earlier = bucket
       for word in 0..width { bucket[slots * word + slot] = stored[word] }
+      proof adds_one_key(
+        earlier,
+        bucket,
+        slot,
+        keys.key(at),
+        home + probe,
+        width,
+        (old table).homes,
+      )
       break
     }
   }

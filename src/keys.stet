@@ -15,7 +15,12 @@ const group: u32 = 100_000_000
 pub const group_bits = 27
 pub const group_mask: u32 = (1 << group_bits) - 1
 
+// A key has no bits but those, and its first word is never all ones.
+pub spec fn is_valid(key: Key) -> Bool { key[0] != 0xffff_ffff and key[1] < 1 << 28 }
+
 inline fn key_of(entry: Entry) -> Key {
+  claim is_valid(result) and entry_key(result) == entry.key
+
   magnitude = entry.value().abs()
   (upper, low) = u64(magnitude >> 64).div_wide(u64.wrap(magnitude), group)
   [
@@ -23,6 +28,12 @@ inline fn key_of(entry: Entry) -> Key {
     u32(upper % group) | (u32(entry.key < 0) << group_bits),
     u32(upper / group),
   ]
+}
+
+// The entry's key that a key stands for, so no two identifiers have the same one.
+pub spec fn entry_key(key: Key) -> Int {
+  magnitude = (key[2] * group + key[1] % (1 << 27)) * group + key[0] % (1 << 27)
+  32 * (if key[1] >= 1 << 27 { -magnitude } else { magnitude }) + key[0] / (1 << 27)
 }
 
 // From this key on, each is on the line after the one before.
@@ -33,12 +44,33 @@ pub type Keys {
   pub readonly words: [List<u32>; 3] = [[], [], []],  // Those past the width are empty.
   stretches: List<Stretch> = [],
 }
+  claim @words[1].size == if @width > 1 { @words[0].size } else { 0 }
+  claim @words[2].size == if @width > 2 { @words[0].size } else { 0 }
+
+pub spec fn Keys.has(self, key: Key) -> Bool {
+  any at in 0..@size() { @key(at) == key }
+}
+
+pub spec fn Keys.are_valid(self) -> Bool {
+  every at in 0..@size() { is_valid(@key(at)) }
+}
+
+// Whether these are all the positions, except perhaps those of keys that are known.
+pub spec fn Keys.only_drop(self, kept: [u32], is_known: fn(Key) -> Bool) -> Bool {
+  every at in 0..@size() {
+    (any it in kept { it == at }) or not is_valid(@key(at)) or is_known(@key(at))
+  }
+}
 
 pub fn Keys.new() -> Keys { Keys {} }
 
 pub inline fn Keys.size(self) -> Size { @words[0].size }
 
-pub fn Keys.positions(self) -> List<u32> { List.filled_by(@size(), at => u32(at)) }
+pub fn Keys.positions(self) -> List<u32> {
+  claim result.size == @size() and every at in 0..@size() { result[at] == at }
+
+  List.filled_by(@size(), at => u32(at))
+}
 
 pub inline fn Keys.key(self, at: Int) -> Key {
   [
@@ -49,6 +81,8 @@ pub inline fn Keys.key(self, at: Int) -> Key {
 }
 
 pub inline fn Keys.entry(self, at: Int) -> Entry {
+  claim result.key == entry_key(@key(at))
+
   key = @key(at)
   upper = u64(key[2]) * group + (key[1] & group_mask)
   magnitude = i128(upper) * group + (key[0] & group_mask)
@@ -61,7 +95,12 @@ pub inline fn Keys.entry(self, at: Int) -> Entry {
 }
 
 pub fn Keys.widen(edit self, width: Width) {
-  for word in @width..width { @words[word].grow_to(@size(), 0) }
+  claim @width == max(old @width, width) and @size() == (old self).size()
+  claim every at in 0..@size() { @key(at) == (old self).key(at) }
+
+  size = @size()
+  if width > 1 { @words[1].grow_to(size, 0) }
+  if width > 2 { @words[2].grow_to(size, 0) }
   @width = max(@width, width)
 }
 
@@ -74,6 +113,9 @@ pub inline fn Keys.push(edit self, entry: Entry) {
 pub inline fn Keys.push_value(edit self, entry: Entry) { @push_key(key_of(entry)) }
 
 pub inline fn Keys.push_key(edit self, key: Key) {
+  claim @size() == (old self).size() + 1 and @key(@size() - 1) == key
+  claim every at in 0..@size() - 1 { @key(at) == (old self).key(at) }
+
   width = if key[2] != 0 { 3 } else if key[1] != 0 { 2 } else { 1 }
   if width > @width { @widen(width) }
   @words[0].push(key[0])
@@ -116,6 +158,8 @@ pub simd fn Keys.extend(edit self, numbers: Numerals, count: Size) {
 }
 
 pub fn Keys.clear(edit self) {
+  claim @size() == 0
+
   for edit plane in @words { plane.clear() }
   @stretches.clear()
   @width = 1
@@ -156,6 +200,8 @@ simd fn Keys.rising_words(self) -> List<u64>? {
 }
 
 pub simd fn largest(words: [u32]) -> u32 {
+  claim every word in words { word <= result }
+
   var most: u32 = 0
   for word in words { most = max(most, word) }
   most
