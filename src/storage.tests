@@ -1,6 +1,9 @@
+import random
 import ./model { value_of }
 import ./samples
 import ./binary
+import ./natural
+import ./ties
 
 const money = Storage.decimal(DecimalType { precision: 5, scale: 2 })
 
@@ -53,5 +56,55 @@ test "every type's verdict and stored value agree with the model" (
         expect model.held(name, value) is none
       }
     }
+  }
+}
+
+// Every path takes its limits on digits from the same table, so only the model can show a slip
+// there.
+fn check_printing(format: Format, text: Str) {
+  (verdict, value) = (parsed(text).shape().as_float(format), value_of(text))
+  expect (text, verdict is :exact | :prints_back) == (text, model.prints_back(format.name, value))
+}
+
+test "each format prints back some of its longest decimals, and not all that are past the safe ones" {
+  (format, longest, unsafe) = each(
+    (Format.float16, "1000.5", "2049"),
+    (Format.float32, "1000.00006", "8.589973e9"),
+    (Format.float64, "0.30000000000000004", "9007199254740993"),
+  )
+
+  expect parsed(longest).shape().as_float(format) is :exact | :prints_back
+  expect parsed(unsafe).shape().as_float(format) == :damaged
+  check_printing(format, longest)
+  check_printing(format, unsafe)
+}
+
+test "what a float prints as, and its neighbors, are judged as in the model" (
+  seed: u64,
+  format: Format,
+) {
+  var rng = random.new(seed)
+  least = 1 << (format.precision - 1)
+  exponent =
+    format.min_exponent + rng.below(format.max_width - format.precision - format.min_exponent + 1)
+  mantissa =
+    [least + rng.below(least), least, 1 + rng.below(least)][rng.below(2 + Int(rng.below(4) == 0))]
+  float = Float {
+    mantissa: u64(mantissa),
+    exponent: if mantissa < least { format.min_exponent } else { exponent },
+  }
+
+  printed = format.printed(float)
+  digits = Int(natural.to_word(printed.digits))
+  for near in max(digits - 1, 1)..=digits + 1 {
+    check_printing(format, "{near}e{printed.point - printed.digits.size}")
+  }
+}
+
+test "close calls are judged as in the model" (seed: u64, format: Format) {
+  var rng = random.new(seed)
+  exponent = if format is :float16 { rng.below(11) - 9 } else { rng.below(53) - 27 }
+  for digits in ties.near_a_tie(edit rng, format, exponent) {
+    check_printing(format, "{digits}e{exponent}")
   }
 }
