@@ -1,4 +1,7 @@
 // Whole identifiers, packed into a few bytes each.
+part proofs/entries
+
+import lemmas
 import parallel
 
 // A key is an identifier's value times 32, plus how many zeros pad it. So keys are in the same
@@ -10,6 +13,7 @@ pub const max_zeros = 31
 
 pub inline fn Entry.new(value: i128, zeros: Int, line: Int) -> Entry {
   require 0 <= zeros <= max_zeros
+  claim result.value() == value and result.zeros() == zeros and result.line == line
 
   Entry { key: 32 * value + zeros, line }
 }
@@ -92,29 +96,68 @@ type Packed { least: Int, shift: u8, width: u8, bytes: List<u8> }
 const max_width = 56
 
 fn Packed.new(numbers: [Int]) -> Packed {
+  claim every at, number in numbers { result.has(at, number) }
+
   least = numbers.min() else 0
   var spread = 0
-  for number in numbers { spread |= number - least }
+  for at, number in numbers {
+    invariant spread >= 0 and every i in 0..at { (numbers[i] - least) & ~spread == 0 }
+
+    spread |= number - least
+  }
+
   if spread == 0 { return Packed { least, shift: 0, width: 0, bytes: [] } }
 
   shift = spread.trailing_zeros()
   width = (spread >> shift).bit_width()
   if width > max_width { panic("gaps are split to fit, and no input has 2^55 lines") }
+  spec multiples = numbers.map(number => u64.wrap((number -% least) >> shift))
+  prove every i in 0..numbers.size {
+    multiples[i] < 1 << width and least + multiples[i] * (1 << shift) == numbers[i]
+  } by {
+    is_a_multiple(numbers[i] - least, spread)
+  }
+
   var bytes = List<u8>.filled(numbers.size * width / 8 + 8, 0), waiting: u64 = 0, bit = 0
-  for number in numbers {
+  for at, number in numbers {
+    invariant bit == at * width and is_waiting(waiting, bytes, bit)
+    invariant every i in 0..at { has_field(bytes, i * width, width, multiples[i]) }
+
+    spec (before, waited) = (bytes, waiting)
     waiting |= u64((number - least) >> shift) << (bit % 8)
     bytes.store_le64(bit / 8, waiting)
+    proof field_is_added(before, bytes, waited, bit, width, multiples[at])
+    prove every i in 0..at { has_field(bytes, i * width, width, multiples[i]) } by {
+      mul_monotonic(i + 1, at, width)
+      field_is_kept(before, bytes, i * width, width, multiples[i], bit)
+    }
+
     waiting >>= (bit % 8 + width) & ~7
     bit += width
   }
 
-  Packed { least, shift: u8(shift), width: u8(width), bytes }
+  packed = Packed { least, shift: u8(shift), width: u8(width), bytes }
+  prove every i in 0..numbers.size { packed.has(i, numbers[i]) } by {
+    prove has_field(packed.bytes, i * width, width, multiples[i])
+  }
+
+  packed
 }
 
 inline fn Packed.get(self, at: Size) -> Int {
+  claim every number: Int {
+    if @has(at, number) { result == number }
+  }
+
   if @width == 0 { return @least }
   bit = at * @width
   multiple = (@bytes.load_le64(bit / 8) >> (bit % 8)) & ((u64(1) << @width) - 1)
+  prove every other: u64 {
+    if @width <= max_width and has_field(@bytes, bit, @width, other) { multiple == other }
+  } by {
+    field_reads_back(@bytes, bit, @width, other)
+  }
+
   @least + Int(multiple << @shift)
 }
 
@@ -131,9 +174,15 @@ pub type Block {
 }
 
 fn Block.new(entries: [Entry]) -> Block {
+  claim result.has(entries)
+
   var low = [0; block_size], high = [0; block_size], lines = [0; block_size]
   gaps = entries.size - 1
   for at in 0..gaps {
+    invariant every i in 0..at {
+      is_gap(entries[i], entries[i + 1], low[i], high[i], lines[i])
+    }
+
     gap = entries[at + 1].key - entries[at].key
     (low[at], high[at]) = (Int(gap & ((1 << max_width) - 1)), Int(gap >> max_width))
     lines[at] = entries[at + 1].line - entries[at].line
@@ -154,6 +203,10 @@ pub inline fn Block.each<E>(self, visit: fn(Entry) fails E) { @each_below(i128.m
 inline fn Block.each_below<E>(self, limit: i128, visit: fn(Entry) fails E) {
   var entry = @first, at = 0
   while entry.key < limit {
+    invariant every made_of: List<Entry> {
+      if @has(made_of) { 0 <= at < made_of.size and entry == made_of[at] }
+    }
+
     visit(entry)
     if at == @count - 1 { break }
     entry.key += (i128(@high_gaps.get(at)) << max_width) + @low_gaps.get(at)
