@@ -1,5 +1,7 @@
 // Counts what each float format merges in a sorted run of whole identifiers. The counts of two runs
 // can be joined, so no more than a block of them has to be at hand.
+part proofs/census
+
 import masks
 import ./entries { Entry }
 import ./floats { Format }
@@ -139,37 +141,40 @@ pub fn join_all(runs: [Census?]) -> Census? {
   var whole: Census? = none
   for run in runs {
     later = run else continue
-    if edit whole is some(census) { census.append(later) } else { whole = later }
+    whole = if whole is some(census) { census.followed_by(later) } else { later }
   }
 
   whole
 }
 
-// Adds a run that begins with this one's last identifier, or above it.
-pub fn Census.append(edit self, later: Census) {
+// The later run begins with this one's last identifier, or above it.
+pub fn Census.followed_by(self, later: Census) -> Census {
   require @last.key <= later.first.key
 
   is_repeat = @last.key == later.first.key
-  if not is_repeat { @join(Census.of([@last, later.first])) }
-  @join(later)
+  if is_repeat { @joined(later) } else { @joined(Census.of([@last, later.first])).joined(later) }
 }
 
 // Here the two runs share an identifier, whose line is the one that came first.
-fn Census.join(edit self, later: Census) {
-  if later.count == 1 { return }
-  for at, edit ties in @by_format {
-    more = later.by_format[at]
-    ties = Ties {
-      count: ties.count + more.count,
-      sets: ties.sets + more.sets - Int(ties.at_end and more.at_start),
-      at_start: if @count == 1 { more.at_start } else { ties.at_start },
-      at_end: more.at_end,
-      lowest: ties.lowest
-        else more.lowest.map(((a, b)) => (if more.at_start { @last } else { a }, b)),
-    }
+fn Census.joined(self, later: Census) -> Census {
+  if later.count == 1 { return self }
+  Census {
+    count: @count + later.count - 1,
+    first: @first,
+    last: later.last,
+    has_equal_values: @has_equal_values or later.has_equal_values,
+    by_format: [@joined_ties(later, 0), @joined_ties(later, 1), @joined_ties(later, 2)],
   }
+}
 
-  @count += later.count - 1
-  @last = later.last
-  @has_equal_values = @has_equal_values or later.has_equal_values
+fn Census.joined_ties(self, later: Census, format: Int) -> Ties {
+  (ties, more) = (@by_format[format], later.by_format[format])
+  Ties {
+    count: ties.count + more.count,
+    sets: ties.sets + more.sets - Int(ties.at_end and more.at_start),
+    at_start: if @count == 1 { more.at_start } else { ties.at_start },
+    at_end: more.at_end,
+    lowest: ties.lowest
+      else more.lowest.map(((a, b)) => (if more.at_start { @last } else { a }, b)),
+  }
 }

@@ -56,7 +56,7 @@ fn Forgotten.append(edit self, later: Forgotten) {
   } else if edit self is :counted(census)
       and later is :counted(more)
       and census.last.key <= more.first.key {
-    census.append(more)
+    census = census.followed_by(more)
   } else if later is not :nothing {
     self = :spoiled
   }
