@@ -1,11 +1,15 @@
 // These compare a survey of files that are cut into tiny pieces with one that reads each whole.
 import io
-import random
+import random { Rng }
 import system { FakeDisk }
 import ./choice
 import ./input { BadInput, Dialect }
+import ./identifiers { Identifier }
+import ./merges { Merges }
+import ./number { Number }
 import ./report
 import ./samples
+import ./storage { Storage }
 
 with Fs, Disk, FileInfo, FileControl = FakeDisk.new()
 
@@ -124,4 +128,94 @@ test "a report never mixes two states of a file" (seed: u64) {
   }
 
   expect text == before
+}
+
+// Values and their leading zeros, in stretches that rise, repeat earlier rows or are scattered.
+// There are enough of them for a filter to be taught.
+fn any_identifiers(edit rng: Rng) -> List<(Int, Int)> {
+  var rows = List<(Int, Int)>()
+  var next = [-3000, 0, (1 << 24) - 3000, 99_997_000, (1 << 53) - 3000, 1 << 60][rng.below(6)]
+  (lowest, has_zeros) = (next, rng.below(4) == 0)
+  for stretch in 0..6 {
+    kind = if stretch == 0 { 2 * rng.below(2) } else { rng.below(4) }
+    for _ in 0..[1, 300, 1500][if stretch == 0 { 2 } else { rng.below(3) }] {
+      next += rng.below(3)
+      rows.push(match kind {
+        0 | 1 => (next, 0)
+        2 => (lowest + rng.below(4000) - 500, Int(has_zeros) * rng.below(2))
+        else => rows[rng.below(rows.size)]
+      })
+    }
+  }
+
+  rows
+}
+
+// It keeps every row, and compares what each pair of neighbors becomes.
+fn plain_merges(rows: [(Int, Int)], first_line: Int, types: [Storage]) -> (Int, List<Merges?>) {
+  var lines = Map<(Int, Int), Int>()
+  for at, row in rows { _ = lines.get_or_insert(row, first_line + at) }
+  different = lines.keys().sorted().map(row => {
+    Identifier { value: Number.from_int(row.0), zeros: row.1, line: lines[row] }
+  })
+
+  (
+    different.size,
+    types.map(storage => {
+      sets = different
+        .filter(it => storage.slot(it.value) is not none)
+        .chunks_by(it => storage.slot(it.value))
+        .filter(set => set.size > 1)
+      lowest = try sets.first()
+      Merges {
+        count: sets.sum(set => set.size),
+        values: sets.size,
+        example: (lowest[0], lowest[1]),
+      }
+    }),
+  )
+}
+
+fn surveyed_merges(batch_bytes: Size, types: [Storage]) -> (Int, List<Merges?>) {
+  input = Input.open([some("a")], Dialect { separator: ',', has_header: false, batch_bytes })
+  survey = Survey.of(input, Selection(input.names, [], []), [:if_all_whole], keeps_all: false)
+  column = survey.columns[0].1
+  seen = column.identifiers else panic("they're whole")
+  (seen.count(), merges.summarize(seen, column.tally.groups(), types))
+}
+
+const merging_types: List<Storage> = [
+  :float(:float16),
+  :float(:float32),
+  :float(:float64),
+  :integer(:int32),
+]
+
+fn save_identifiers(rows: [(Int, Int)]) {
+  save(
+    "a",
+    1,
+    rows
+      .map(((value, zeros)) => {
+        "{if value < 0 { "-" } else { "" }}{"0".repeat(zeros)}{value.abs()}\n"
+      })
+      .join(""),
+  )
+}
+
+test "filtering, forgetting and reading again find what keeping every row does" (seed: u64) {
+  set_time_limit(120s)
+  var rng = random.new(seed)
+  rows = any_identifiers(edit rng)
+  save_identifiers(rows)
+  expect surveyed_merges(200 + rng.below(3000), merging_types)
+    == plain_merges(rows, 10, merging_types)
+}
+
+test "a filter that cores share drops no first row, whichever of them is ahead" {
+  set_time_limit(120s)
+  rows = List.filled_by(4000, row => (2000 + row * 7919 % 2600, 0))
+  save_identifiers(rows)
+  expected = plain_merges(rows, 10, merging_types[..1])
+  simulate(only: [], () => { expect surveyed_merges(2500, merging_types[..1]) == expected })
 }
