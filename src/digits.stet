@@ -100,11 +100,21 @@ pub fn Digits.is_zero(self) -> Bool { @digits.is_empty() }
 pub fn Digits.with_sign(self, negative: Bool) -> Digits { Digits(negative, @digits, @point) }
 
 pub fn Digits.is_below(self, other: Digits) -> Bool {
+  claim result == @value().is_below(other.value())
+
   if @negative != other.negative { return @negative }
   if @negative { other.is_nearer_zero(self) } else { @is_nearer_zero(other) }
 }
 
 fn Digits.is_nearer_zero(self, other: Digits) -> Bool {
+  claim result == @value().is_nearer_zero(other.value()) by {
+    if not @is_zero() and not other.is_zero() {
+      length = max(@digits.size, other.digits.size)
+      exact.compare_by_point(@value(), @digits.size, other.value(), other.digits.size, length)
+      lists_compare_as_numbers(@digits, other.digits, length)
+    }
+  }
+
   if @is_zero() or other.is_zero() { return not other.is_zero() }
   if @point != other.point { @point < other.point } else { @digits < other.digits }
 }

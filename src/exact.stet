@@ -13,6 +13,15 @@ pub spec fn Value.equals(self, other: Value) -> Bool {
   @negative == other.negative and @top() * other.bottom() == other.top() * @bottom()
 }
 
+pub spec fn Value.is_below(self, other: Value) -> Bool {
+  (if @negative { -@top() } else { @top() }) * other.bottom()
+    < (if other.negative { -other.top() } else { other.top() }) * @bottom()
+}
+
+pub spec fn Value.is_nearer_zero(self, other: Value) -> Bool {
+  @top() * other.bottom() < other.top() * @bottom()
+}
+
 // Whether it can be written with this many digits after the point.
 pub spec fn Value.fits_places(self, places: Int) -> Bool { @top() * pow10(places) % @bottom() == 0 }
 
@@ -176,6 +185,65 @@ pub proof fn pow5_of_sum(m: Int, n: Int) {
 }
 
 pub proof fn tens_are_fives_and_twos(n: Int) { claim pow10(n) == pow5(n) * pow2(n) }
+
+// Two magnitudes compare as their digits do, once both are written in units of 10^unit.
+proof fn compare_in_units(a: Value, b: Value, unit: Int) {
+  require unit <= a.exponent, unit <= b.exponent
+  claim a.is_nearer_zero(b)
+    == (a.digits * pow10(a.exponent - unit) < b.digits * pow10(b.exponent - unit))
+
+  (left, right) =
+    (max(a.exponent, 0) + max(-b.exponent, 0), max(b.exponent, 0) + max(-a.exponent, 0))
+  (shared, least) = (min(left, right), min(a.exponent, b.exponent))
+  (x, y) = (a.digits * pow10(a.exponent - least), b.digits * pow10(b.exponent - least))
+  tens_gather(a.digits, a.exponent, -b.exponent, a.exponent - least, shared)
+  tens_gather(b.digits, b.exponent, -a.exponent, b.exponent - least, shared)
+  tens_gather(a.digits, a.exponent - unit, 0, a.exponent - least, least - unit)
+  tens_gather(b.digits, b.exponent - unit, 0, b.exponent - least, least - unit)
+  cancel(x, y, pow10(shared))
+  cancel(x, y, pow10(least - unit))
+}
+
+proof fn tens_gather(factor: Int, a: Int, b: Int, c: Int, d: Int) {
+  require c >= 0, d >= 0, max(a, 0) + max(b, 0) == c + d
+  claim factor * pow10(a) * pow10(b) == factor * pow10(c) * pow10(d)
+
+  prove pow10(a) == pow10(max(a, 0)) and pow10(b) == pow10(max(b, 0))
+
+  pow10_of_sum(max(a, 0), max(b, 0))
+  pow10_of_sum(c, d)
+  multiply_both_sides(pow10(a) * pow10(b), pow10(c) * pow10(d), factor)
+}
+
+// The place of the first digit decides, and then the digits, filled out with zeros to one `length`.
+pub proof fn compare_by_point(a: Value, a_count: Int, b: Value, b_count: Int, length: Int) {
+  require a.has_digits(a_count), b.has_digits(b_count), length >= a_count, length >= b_count
+
+  spec (a_point, b_point) = (a_count + a.exponent, b_count + b.exponent)
+  claim a.is_nearer_zero(b)
+    == if a_point != b_point {
+      a_point < b_point
+    } else {
+      a.digits * pow10(length - a_count) < b.digits * pow10(length - b_count)
+    }
+
+  unit = min(a_point, b_point) - length
+  compare_in_units(a, b, unit)
+  zeros_add_digits(a.digits, a_count, a.exponent - unit)
+  zeros_add_digits(b.digits, b_count, b.exponent - unit)
+  if a_point < b_point { pow10_grows(a_point - unit, b_point - unit - 1) }
+  if b_point < a_point { pow10_grows(b_point - unit, a_point - unit - 1) }
+}
+
+proof fn zeros_add_digits(digits: Int, count: Int, zeros: Int) {
+  require count >= 1, zeros >= 0, pow10(count - 1) <= digits < pow10(count)
+  claim pow10(count + zeros - 1) <= digits * pow10(zeros) < pow10(count + zeros)
+
+  pow10_of_sum(count - 1, zeros)
+  pow10_of_sum(count, zeros)
+  cancel(pow10(count - 1), digits, pow10(zeros))
+  cancel(digits, pow10(count), pow10(zeros))
+}
 
 pub proof fn same_binary(a: Value, b: Value, mantissa: Int, twos: Int) {
   require a.negative == b.negative, a.is_binary(mantissa, twos), b.is_binary(mantissa, twos)

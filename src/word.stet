@@ -164,11 +164,21 @@ pub fn Word.from_int(value: Int) -> Word {
 pub fn Word.point(self) -> Int { Int(@count) + @exponent }
 
 pub fn Word.is_below(self, other: Word) -> Bool {
+  claim result == @value().is_below(other.value())
+
   if @negative != other.negative { return @negative }
   if @negative { other.is_nearer_zero(self) } else { @is_nearer_zero(other) }
 }
 
 fn Word.is_nearer_zero(self, other: Word) -> Bool {
+  claim result == @value().is_nearer_zero(other.value()) by {
+    if @digits != 0 and other.digits != 0 {
+      exact.compare_by_point(@value(), @count, other.value(), other.count, word_digits)
+      natural.tables_hold_powers(word_digits - @count)
+      natural.tables_hold_powers(word_digits - other.count)
+    }
+  }
+
   if @digits == 0 or other.digits == 0 { return other.digits != 0 }
   if @point() != other.point() { @point() < other.point() } else { @aligned() < other.aligned() }
 }

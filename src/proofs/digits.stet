@@ -33,3 +33,41 @@ proof fn read_in_parts(text: [u8], start: Int, point: Int, end: Int) {
   prove first_end <= point
   if first_end == point and point < end { prove end_of_digits(text, point + 1) <= end }
 }
+
+proof fn first_digit_weighs_most(digits: [Digit]) {
+  require digits.size > 0
+  claim spelled(digits) == digits[0] * pow10(digits.size - 1) + spelled(digits[1..])
+
+  if digits.size > 1 { first_digit_weighs_most(digits[..digits.size - 1]) }
+}
+
+spec fn filled_out(digits: [Digit], length: Int) -> Int {
+  spelled(digits) * pow10(length - digits.size)
+}
+
+proof fn first_digit_leads(digits: [Digit], length: Int) {
+  require 0 < digits.size <= length
+  claim filled_out(digits, length)
+    == digits[0] * pow10(length - 1) + filled_out(digits[1..], length - 1)
+  claim 0 <= filled_out(digits[1..], length - 1) < pow10(length - 1)
+
+  first_digit_weighs_most(digits)
+  pow10_of_sum(digits.size - 1, length - digits.size)
+  exact.cancel(spelled(digits[1..]), pow10(digits.size - 1), pow10(length - digits.size))
+}
+
+proof fn lists_compare_as_numbers(a: [Digit], b: [Digit], length: Int) {
+  require a.size <= length, b.size <= length, b.last() != 0
+  claim (a < b) == (filled_out(a, length) < filled_out(b, length))
+
+  if a.size > 0 and b.size > 0 {
+    first_digit_leads(a, length)
+    first_digit_leads(b, length)
+    lists_compare_as_numbers(a[1..], b[1..], length - 1)
+    exact.cancel(a[0] + 1, b[0], pow10(length - 1))
+    exact.cancel(b[0] + 1, a[0], pow10(length - 1))
+    prove (a < b) == (a[0] < b[0] or (a[0] == b[0] and a[1..] < b[1..]))
+  } else if b.size > 0 {
+    prove spelled(b) > 0
+  }
+}
