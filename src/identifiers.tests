@@ -61,3 +61,35 @@ test "nor do those that can't be entries" {
     expect all.kept() < 20
   }
 }
+
+test "an identifier can have more zeros than an entry has room for" {
+  var all = Identifiers()
+  for zeros in reverse 30..34 {
+    all.add(Identifier { value: Number.from_int(7), zeros, line: zeros })
+  }
+
+  all.add(Identifier { value: Number.from_int(8), zeros: 0, line: 1 })
+  all.sort()
+  var listed = List<(Int, Int)>()
+  all.each_in_order(it => listed.push((it.zeros, it.line)))
+  expect listed == [(30, 30), (31, 31), (32, 32), (33, 33), (0, 1)]
+}
+
+test "one that's kept beside forgotten ones leaves their count right, or else spoils it" {
+  (first, last) = each((2048, 2048), (2048, 2049), (2049, 2052), (2051, 2052))
+  kept = Entry(each(2047..2055), each(0, 1), each(1, 99))
+  run = List.filled_by(last - first + 1, at => Entry(first + at, 0, 10 + at))
+  var seen = Identifiers(), all = Identifiers()
+  seen.forget(Census.of(run))
+  seen.add_entry(kept)
+  seen.sort()
+  for entry in run + [kept] { all.add_entry(entry) }
+  all.sort()
+
+  is_apart = kept.value() < first or kept.value() > last
+  if seen.census is some(census) and all.census is some(expected) {
+    expect (census.count, census.by_format) == (expected.count, expected.by_format)
+  } else {
+    expect seen.forgotten == :spoiled and not is_apart
+  }
+}

@@ -36,7 +36,8 @@ test merged {
 }
 
 test "a float can merge two values without damaging either" {
-  (column, groups) = column_of(["4110", "4112"])
+  // With a fraction there's no census, so the tally decides whether to look for merges.
+  (column, groups) = column_of(["4110", "4112", each("1", "0.5")])
   expect summarize(column, groups, [:float(:float16)])[0]?.count == 2
 }
 

@@ -69,6 +69,16 @@ test "rising identifiers are counted without being kept" {
   compare(["a"], 50)
 }
 
+test "rising identifiers are all kept for a listing" {
+  save("a", 1, rising(2048, 2, -1, ""))
+  input = Input.open([some("a")], Dialect { separator: ',', has_header: false, batch_bytes: 50 })
+  survey = Survey.of(input, Selection(input.names, [], []), [:on], keeps_all: true)
+  seen = survey.columns[0].1.identifiers else panic("they were asked for")
+  var lines = List<Int>()
+  seen.each_in_order(identifier => lines.push(identifier.line))
+  expect lines == List.filled_by(150, row => 10 + row)
+}
+
 test "identifiers that stop rising are read again" (seed: u64) {
   var rng = random.new(seed)
   first = [-70, 2000, 1 << 24, 1 << 54][rng.below(4)]
@@ -106,7 +116,8 @@ fn report_with_edit(path: Path, at: Int, bytes: [u8]) -> Text {
 }
 
 test "a file that has changed by its second reading gives no report" {
-  save("a", 1, rising(5000, 2, 149, "5001"))
+  rows = rising(5000, 2, 149, "5001")
+  save("a", 1, each(rows, rows.replace("5052\n", "5\"52\n")))
 
   // All but the first leave every row where it was, and the last swaps two.
   edited = each("\n\n", "5051", "9", "0", "x", "5051\n5050")
@@ -117,7 +128,9 @@ test "a file that has changed by its second reading gives no report" {
 test "a report never mixes two states of a file" (seed: u64) {
   var rng = random.new(seed)
   rows = rising(5000, 2, 149, "5001")
-  save("a", 1, if rng.below(2) == 0 { rows } else { rows.replace("0\n", "0\n\" \"\n") })
+
+  // A stray quote keeps a piece from being read as a grid.
+  save("a", 1, if rng.below(2) == 0 { rows } else { rows.replace("0\n", "0\n5\" disk\n") })
   before = outcome(["a"], 1 << 20)
   at = io.read("a").size - 1 - rng.below(rows.size)
   is_same = rng.below(4) == 0
