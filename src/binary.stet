@@ -86,23 +86,10 @@ fn Binary.of_decimal(decimal: [Digit], exponent: Int) -> Binary {
   scaled.multiply_by_twos(shift)
   has_remainder = scaled.divide_by_fives(-exponent)
   proof cancel(pow2(63), scaled.value() + 1, pow5(-exponent))
-  prove scaled.value() >= pow2(63)
   (top, has_more) = scaled.leading_bits()
   width = scaled.bit_width()
-  prove width >= 64 by {
-    if width < 64 { pow2_grows(width, 63) }
-  }
-
+  prove width >= 64
   prove is_quotient(top, has_more, scaled.value(), pow2(width - 64))
-  proof quotients_chain(
-    value.digits * pow2(shift),
-    pow5(-exponent),
-    scaled.value(),
-    has_remainder,
-    pow2(width - 64),
-    top,
-    has_more,
-  )
   leading = Binary { top, width: width + exponent - shift, is_cut: has_remainder or has_more }
   proof fives_suffice(leading, value, shift, width - 64)
   leading

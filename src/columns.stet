@@ -86,10 +86,6 @@ pub fn append_all(edit columns: [Column], take later: List<Column>, first_line: 
   }
 
   for at, column in take later {
-    invariant every i in 0..at {
-      columns[i].is_join((old columns)[i], (old later)[i], first_line)
-    }
-
     invariant every i in at..columns.size { identical(columns[i], (old columns)[i]) }
 
     if columns[at].identifiers is some(earlier) and column.identifiers is some(found) {

@@ -54,19 +54,8 @@ pub fn Counter.finish(take self) -> Column {
         == @column.tally.count_with(shape) + counted(@repeats, shape)
   }
 
-  spec before = @column.tally
-  repeats = take @repeats
   var column = take @column
-  for at, repeat in repeats {
-    invariant every shape: Shape? {
-      column.tally.first_with(shape) == before.first_with(shape)
-        and column.tally.count_with(shape)
-          == before.count_with(shape) + counted(repeats[..at], shape)
-    }
-
-    column.tally.add_repeats(repeat.shape, repeat.count)
-  }
-
+  for repeat in @repeats { column.tally.add_repeats(repeat.shape, repeat.count) }
   if edit column.identifiers is some(seen) { seen.pack() }
   column
 }

@@ -69,14 +69,8 @@ pub fn Digits.parse(text: [u8]) -> Digits? {
   (mantissa, exponent_text) = unsigned.cut_in(ascii_set("eE"))
   point = mantissa.find_or_end('.')
   spec start = text.size - unsigned.size
-  prove every i in 0..mantissa.size { mantissa[i] == text[start + i] }
   prove every i in start..start + mantissa.size { text[i] == mantissa[i - start] }
   proof read_in_parts(text, start, start + point, start + mantissa.size)
-  prove if exponent_text is some(rest) {
-    rest == text[start + mantissa.size + 1..]
-  } else {
-    start + mantissa.size == text.size
-  }
 
   exponent = if exponent_text is some(rest) { try rest.to_int() } else { 0 }
   if not (-max_exponent <= exponent <= max_exponent) { return none }
@@ -86,7 +80,6 @@ pub fn Digits.parse(text: [u8]) -> Digits? {
   for at, byte in mantissa {
     invariant spelled(digits) == digits_in(text, start, start + at)
     invariant digits.size == at - Int(point < at)
-    invariant every i in start..start + at { i == start + point or '0' <= text[i] <= '9' }
 
     if at != point { digits.push(try Digit.of(Int(byte) - '0')) }
   }

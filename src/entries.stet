@@ -1,7 +1,6 @@
 // Whole identifiers, packed into a few bytes each.
 part proofs/entries
 
-import lemmas
 import parallel
 
 // A key is an identifier's value times 32, plus how many zeros pad it. So keys are in the same
@@ -179,10 +178,6 @@ fn Block.new(entries: [Entry]) -> Block {
   var low = [0; block_size], high = [0; block_size], lines = [0; block_size]
   gaps = entries.size - 1
   for at in 0..gaps {
-    invariant every i in 0..at {
-      is_gap(entries[i], entries[i + 1], low[i], high[i], lines[i])
-    }
-
     gap = entries[at + 1].key - entries[at].key
     (low[at], high[at]) = (Int(gap & ((1 << max_width) - 1)), Int(gap >> max_width))
     lines[at] = entries[at + 1].line - entries[at].line

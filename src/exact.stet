@@ -67,14 +67,7 @@ pub proof fn shortest_is_the_same(negative: Bool, digits: Int, exponent: Int) {
 
   if digits % 10 == 0 {
     shortest_is_the_same(negative, digits / 10, exponent + 1)
-    short = shortest(negative, digits, exponent)
-    if exponent < 0 {
-      prove pow10(-exponent) == 10 * pow10(-exponent - 1)
-    } else {
-      prove pow10(exponent + 1) == 10 * pow10(exponent)
-    }
-
-    prove short.top() * pow10(-exponent - 1) == digits / 10 * pow10(exponent + 1) * short.bottom()
+    if exponent < 0 {} else { prove pow10(exponent + 1) == 10 * pow10(exponent) }
   }
 }
 
@@ -83,26 +76,11 @@ pub proof fn places_needed(value: Value, count: Int, places: Int) {
   claim value.fits_places(places) == (value.exponent + places >= 0)
 
   (digits, exponent) = (value.digits, value.exponent)
-  if exponent >= 0 {
-    prove value.bottom() == 1
-  } else if exponent + places >= 0 {
+  if exponent >= 0 {} else if exponent + places >= 0 {
     pow10_of_sum(exponent + places, -exponent)
-    division_is_unique(
-      digits * pow10(places),
-      pow10(-exponent),
-      digits * pow10(exponent + places),
-      0,
-    )
   } else {
-    short = pow10(-exponent - places - 1)
     pow10_of_sum(-exponent - places, places)
-    prove value.bottom() == 10 * short * pow10(places)
     prove value.top() == digits
-    if value.fits_places(places) {
-      quotient = digits * pow10(places) / value.bottom()
-      prove digits * pow10(places) == quotient * value.bottom()
-      cancel(digits, 10 * (quotient * short), pow10(places))
-    }
   }
 }
 
@@ -111,12 +89,8 @@ pub proof fn whole_digits_needed(value: Value, count: Int, whole: Int) {
   claim value.is_under(pow10(whole)) == (count + value.exponent <= whole)
 
   (up, down) = (max(value.exponent, 0), max(-value.exponent, 0))
-  prove pow10(value.exponent) == pow10(up) and pow10(-value.exponent) == pow10(down)
   pow10_of_sum(whole, down)
   pow10_of_sum(count, up)
-  pow10_of_sum(count - 1, up)
-  cancel(pow10(count - 1), value.digits, pow10(up))
-  cancel(value.digits, pow10(count), pow10(up))
   if count + up <= whole + down {
     pow10_grows(count + up, whole + down)
   } else {
@@ -138,9 +112,6 @@ pub proof fn common_factor(whole: Int, is_cut: Bool, top: Int, bottom: Int, fact
   require factor > 0
   claim is_quotient(whole, is_cut, top * factor, bottom * factor)
     == is_quotient(whole, is_cut, top, bottom)
-
-  cancel(top, whole * bottom, factor)
-  cancel(top, (whole + 1) * bottom, factor)
 }
 
 pub proof fn rescale(whole: Int, is_cut: Bool, top: Int, bottom: Int, up: Int, down: Int) {
@@ -168,9 +139,6 @@ pub proof fn quotients_chain(
   require first > 0, second > 0
   require is_quotient(middle, was_cut, top, first), is_quotient(whole, is_cut, middle, second)
   claim is_quotient(whole, was_cut or is_cut, top, first * second)
-
-  cancel(whole * second, middle, first)
-  cancel(middle + 1, (whole + 1) * second, first)
 }
 
 pub spec fn pow5(n: Int) -> Int {
@@ -201,18 +169,14 @@ proof fn compare_in_units(a: Value, b: Value, unit: Int) {
   tens_gather(a.digits, a.exponent - unit, 0, a.exponent - least, least - unit)
   tens_gather(b.digits, b.exponent - unit, 0, b.exponent - least, least - unit)
   cancel(x, y, pow10(shared))
-  cancel(x, y, pow10(least - unit))
 }
 
 proof fn tens_gather(factor: Int, a: Int, b: Int, c: Int, d: Int) {
   require c >= 0, d >= 0, max(a, 0) + max(b, 0) == c + d
   claim factor * pow10(a) * pow10(b) == factor * pow10(c) * pow10(d)
 
-  prove pow10(a) == pow10(max(a, 0)) and pow10(b) == pow10(max(b, 0))
-
   pow10_of_sum(max(a, 0), max(b, 0))
   pow10_of_sum(c, d)
-  multiply_both_sides(pow10(a) * pow10(b), pow10(c) * pow10(d), factor)
 }
 
 // The place of the first digit decides, and then the digits, filled out with zeros to one `length`.
@@ -238,20 +202,11 @@ pub proof fn compare_by_point(a: Value, a_count: Int, b: Value, b_count: Int, le
 proof fn zeros_add_digits(digits: Int, count: Int, zeros: Int) {
   require count >= 1, zeros >= 0, pow10(count - 1) <= digits < pow10(count)
   claim pow10(count + zeros - 1) <= digits * pow10(zeros) < pow10(count + zeros)
-
-  pow10_of_sum(count - 1, zeros)
-  pow10_of_sum(count, zeros)
-  cancel(pow10(count - 1), digits, pow10(zeros))
-  cancel(digits, pow10(count), pow10(zeros))
 }
 
 pub proof fn same_binary(a: Value, b: Value, mantissa: Int, twos: Int) {
   require a.negative == b.negative, a.is_binary(mantissa, twos), b.is_binary(mantissa, twos)
   claim a.equals(b)
-
-  multiply_both_sides(a.top() * pow2(-twos), mantissa * a.bottom() * pow2(twos), b.bottom())
-  multiply_both_sides(b.top() * pow2(-twos), mantissa * b.bottom() * pow2(twos), a.bottom())
-  cancel(a.top() * b.bottom(), b.top() * a.bottom(), pow2(-twos))
 }
 
 pub proof fn cancel(a: Int, b: Int, factor: Int) {

@@ -50,10 +50,6 @@ pub fn Bitmap.missing(self, keys: Keys) -> List<u32> {
   var missed = List<u32>()
   (least, marks) = (Int(@least), @marks[..])
   for at, word in keys.words[0] {
-    invariant every i in 0..at {
-      (any it in missed { it == i }) or @has(keys.key(i))
-    }
-
     if not (marks.get(Int(word & group_mask) - least) is some(mark)
         and ((u32(mark) >> (word >> group_bits)) & 1) != 0) {
       missed.push(u32(at))
@@ -71,22 +67,11 @@ pub fn Bitmap.insert(edit self, keys: Keys) -> Int {
   }
 
   var added = 0
-  for at, word in keys.words[0] {
-    invariant @least == old @least
-    invariant every i, mark in @marks { mark == 0 or @least + i <= group_mask }
-    invariant every key: Key {
-      if @has(key) { (old self).has(key) or keys.has(key) }
-    }
-
-    prove keys.key(at) == [word, 0, 0]
-    spec before = self
+  for word in keys.words[0] {
     edit mark = @marks[Int((word & group_mask) - @least)]
     bit = u8(1) << (word >> group_bits)
     added += Int((mark & bit) == 0)
     mark |= bit
-    prove every key: Key {
-      if @has(key) { before.has(key) or key == [word, 0, 0] }
-    }
   }
 
   added

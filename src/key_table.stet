@@ -133,14 +133,7 @@ inline fn locate<width>(keys: Keys, homes: Homes) -> Located {
 
   if width == 2 {
     highs = third[..second.size]
-    for at, edit word in second {
-      invariant second.size == size
-      invariant every i in 0..size {
-        second[i] == if i < at { stored_of(keys.key(i), 2)[1] } else { keys.key(i)[1] }
-      }
-
-      word |= highs[at] <<% (32 - spare_bits)
-    }
+    for at, edit word in second { word |= highs[at] <<% (32 - spare_bits) }
   }
 
   (first, middles, highs) = (
@@ -183,7 +176,6 @@ simd fn missing_in<width>(table: Table, keys: Keys) -> List<u32> {
   (buckets, homes) = (table.buckets[..], located.homes[..])
   var missed = List<u32>.filled(homes.size, 0), count = 0
   for at, home in homes {
-    invariant 0 <= count <= at and missed.size == homes.size
     invariant every i in 0..at {
       (any j in 0..count { missed[j] == i }) or is_excused(table, keys.key(i))
     }
@@ -196,15 +188,7 @@ simd fn missing_in<width>(table: Table, keys: Keys) -> List<u32> {
 
   missed.truncate(count)
   for at in missed { buckets.prefetch(homes[Int(at)] + 1) }
-  spec doubtful = missed
   missed.retain(at => not is_further_on<width>(table, keys, located, at))
-  prove every it in doubtful {
-    (any other in missed { other == it }) or is_excused(table, keys.key(it))
-  }
-
-  prove every i in 0..homes.size {
-    (any it in doubtful { it == i }) or is_excused(table, keys.key(i))
-  }
 
   missed
 }
@@ -246,17 +230,13 @@ simd fn insert_in<width>(edit table: Table, keys: Keys) -> Int {
   slots = 16 / width
   var known = 0
   for at, home in located.homes {
-    invariant table.width == width and table.homes == (old table).homes
     invariant every key: Key {
       if table.has(key) { (old table).has(key) or keys.has(key) }
     }
 
     if at + lead < located.homes.size { table.buckets.prefetch(located.homes[at + lead]) }
     stored = stored_at<width>(keys, located, at)
-    spec before = table
     for probe, edit bucket in table.buckets[Int(home)..Int(home) + max_probes] {
-      invariant identical(table, before)
-
       if holds<width>(bucket, stored) {
         known += 1
         break

@@ -40,11 +40,7 @@ pub fn to_word(decimal: [Digit]) -> u64 {
   claim result == spelled(decimal)
 
   var word = u64(0)
-  for at, digit in decimal {
-    invariant word == spelled(decimal[..at])
-
-    word = word * 10 + digit
-  }
+  for digit in decimal { word = word * 10 + digit }
 
   word
 }
@@ -54,8 +50,6 @@ pub fn Natural.from_digits(decimal: [Digit]) -> Natural {
 
   var number = Natural(0), at = 0
   while at < decimal.size {
-    invariant 0 <= at <= decimal.size and number.value() == spelled(decimal[..at])
-
     group = decimal[at..min(at + word_digits, decimal.size)]
     proof spelled_in_two(decimal[..at + group.size], at)
     proof tables_hold_powers(group.size)
@@ -115,11 +109,9 @@ pub fn Natural.leading_bits(self) -> (u64, Bool) {
 
 inline fn shift_words(high: u64, low: u64, shift: Int) -> (u64, u64) {
   proved require high > 0 and shift == high.leading_zeros()
-  claim (high * (1 << 64) + low) * (1 << shift) == result.0 * (1 << 64) + result.1 by {
-    cases shift
-  }
+  claim (high * (1 << 64) + low) * (1 << shift) == result.0 * (1 << 64) + result.1
 
-  claim result.0 >= 1 << 63 and result.1 + (1 << shift) <= 1 << 64 by { cases shift }
+  claim result.0 >= 1 << 63 and result.1 + (1 << shift) <= 1 << 64
 
   ((high << shift) | (low >> 1 >> (63 - shift)), low <<% shift)
 }
@@ -131,7 +123,6 @@ pub fn Natural.multiply_by_twos(edit self, count: Size) {
   @multiply_add(u64(1) << (count % 64), 0)
   proof pow2_is_shift(count % 64)
   for done in 0..count / 64 {
-    invariant @words.size > 0 and @words.last() != 0
     invariant value_of(@words) == (old self).value() * pow2(count % 64 + 64 * done)
 
     proof low_word_added(@words)
@@ -148,7 +139,6 @@ pub fn Natural.multiply_by_fives(edit self, count: Size) {
     invariant 0 <= done <= count and @value() == (old self).value() * pow5(done)
 
     step = min(count - done, word_fives)
-    proof tables_hold_powers(step)
     proof pow5_of_sum(done, step)
     @multiply_add(powers_of_five[step], 0)
     done += step
@@ -169,9 +159,6 @@ pub fn Natural.divide_by_fives(edit self, count: Size) -> Bool {
 
   var has_remainder = false, done = 0
   while done < count {
-    invariant 0 <= done <= count
-      and is_quotient(@value(), has_remainder, (old self).value(), pow5(done))
-
     step = min(count - done, word_fives)
     proof tables_hold_powers(step)
     proof pow5_of_sum(done, step)

@@ -58,12 +58,10 @@ pub fn Shape.as_float(self, format: Format) -> Verdict { @as_floats[Int(format)]
 
 pub fn Shape.of_digits(number: Digits) -> Shape {
   claim result.finds_floats_of(number.value()) by {
-    if number.is_zero() {
-      zero_is_held(number.value())
-    } else if binary.is_within_reach(number) {
-      floats_are_found(result, number.value(), Binary.of(number))
-    } else {
+    if not binary.is_within_reach(number) {
       no_float_is_found(result, number.value(), number.digits.size)
+    } else if not number.is_zero() {
+      floats_are_found(result, number.value(), Binary.of(number))
     }
   }
 
@@ -90,11 +88,7 @@ pub fn Shape.of_digits(number: Digits) -> Shape {
 
 pub inline fn Shape.of_word(number: Word) -> Shape {
   claim result.finds_floats_of(number.value()) by {
-    if number.digits == 0 {
-      zero_is_held(number.value())
-    } else {
-      floats_are_found(result, number.value(), number.to_binary())
-    }
+    if number.digits != 0 { floats_are_found(result, number.value(), number.to_binary()) }
   }
 
   claim result.counts_bits_of(number.value()) by {

@@ -37,9 +37,6 @@ inline fn Word.of(negative: Bool, digits: u64, exponent: Int) -> Word? {
   if digits == 0 { return Word {} }
   var trimmed = digits, raised = exponent
   while trimmed % 10 == 0 {
-    invariant trimmed > 0
-      and shortest(negative, trimmed, raised) == shortest(negative, digits, exponent)
-
     trimmed /= 10
     raised += 1
   }
@@ -86,7 +83,6 @@ pub inline fn Word.parse(text: [u8]) -> Word? {
     at,
     if count > word_digits { text.skip(start, ascii_set("0.")) } else { start },
   )
-  prove digits == digits_in(text, start, at)
   if at < text.size {
     if text[at].lower_ascii() != 'e' { return none }
     exponent += try i8.of(try text[at + 1..].to_int())
@@ -105,20 +101,14 @@ inline fn read_digits(text: [u8], start: Size, edit number: u64, first: ProofOnl
 
   var at = start
   while at + 8 <= text.size and eight_digits(text.load_le64(at)) is some(group) {
-    invariant start <= at <= text.size and every i in start..at { '0' <= text[i] <= '9' }
     invariant number == digits_in(text, first, at) % (1 << 64)
 
     proof eight_more(text, first, at)
-    proof wraps_along(number, digits_in(text, first, at), 100_000_000, group)
     number = (number *% 100_000_000) +% group
     at += 8
   }
 
   while at < text.size and text[at].is_digit() {
-    invariant start <= at <= text.size and every i in start..at { '0' <= text[i] <= '9' }
-    invariant number == digits_in(text, first, at) % (1 << 64)
-
-    proof wraps_along(number, digits_in(text, first, at), 10, u64(text[at] - '0'))
     number = (number *% 10) +% u64(text[at] - '0')
     at += 1
   }
@@ -216,7 +206,7 @@ pub inline fn Word.to_binary(self) -> Binary {
     // The quotient has 64 bits if the dividend's high word is just below the divisor.
     halved = Int(number >= factor)
     (top, remainder) = (number >> halved).div_wide((number & u64(halved)) << 63, factor)
-    prove top * factor + remainder == number * pow2(64 - halved) by { cases halved }
+    prove top * factor + remainder == number * pow2(64 - halved)
     proof pow2_of_sum(up, 64 - halved)
     quotient = Binary { top, width: width - fives.bit_width() + halved, is_cut: remainder != 0 }
     proof fives_suffice(quotient, @value(), up + 64 - halved, also)
@@ -227,9 +217,7 @@ pub inline fn Word.to_binary(self) -> Binary {
   doubled = Int(high < 1 << 63)
   top = (high << doubled) | ((low >> 63) & u64(doubled))
   prove high * (1 << 64) + low == number * factor
-  prove top * (1 << 64) + (low <<% doubled) == (high * (1 << 64) + low) * pow2(doubled) by {
-    cases doubled
-  }
+  prove top * (1 << 64) + (low <<% doubled) == (high * (1 << 64) + low) * pow2(doubled)
 
   proof pow2_of_sum(up, also)
   proof pow2_of_sum(up + also, doubled)

@@ -22,23 +22,13 @@ pub proof fn fives_suffice(leading: Binary, value: Value, up: Int, down: Int) {
 
 proof fn twos_gather(factor: Int, tens: Int, twos: Int) {
   claim factor * pow10(tens) * pow2(twos) == factor * pow5(tens) * pow2(max(tens, 0) + max(twos, 0))
-
-  tens_are_fives_and_twos(tens)
-  pow2_of_sum(max(tens, 0), max(twos, 0))
-  prove pow2(max(tens, 0)) == pow2(tens) and pow2(max(twos, 0)) == pow2(twos)
 }
 
 proof fn bits_of_fives(fives: Int) {
   require fives >= 0
   claim pow5(fives) <= pow2(fives * 7 / 3 + 1)
 
-  if fives >= 3 {
-    bits_of_fives(fives - 3)
-    pow2_of_sum((fives - 3) * 7 / 3 + 1, 7)
-    prove pow5(fives) == 125 * pow5(fives - 3) by { unfold pow5(fives) 3 }
-  } else {
-    prove pow5(fives) <= pow2(fives * 7 / 3 + 1) by { cases fives }
-  }
+  if fives >= 3 { bits_of_fives(fives - 3) }
 }
 
 proof fn shift_is_enough(number: Int, width: Int, shift: Int, fives: Int) {
@@ -50,7 +40,6 @@ proof fn shift_is_enough(number: Int, width: Int, shift: Int, fives: Int) {
   pow2_of_sum(width - 1, shift)
   pow2_of_sum(63, fives * 7 / 3 + 1)
   pow2_grows(64 + fives * 7 / 3, width - 1 + shift)
-  cancel(pow2(width - 1), number, pow2(shift))
 }
 
 // The value and mantissa * 2^twos compare as their leading bits do, at the value's scale.
@@ -68,22 +57,15 @@ proof fn compare_at_scale(leading: Binary, value: Value, mantissa: Int, twos: In
   powers_gather(-own, apart)
   powers_gather(-twos, shared)
   powers_gather(twos, shared)
-  prove pow2(own) * pow2(-apart) == pow2(-twos) * pow2(shared)
-  prove pow2(-own) * pow2(apart) == pow2(twos) * pow2(shared)
   multiply_both_sides(pow2(own) * pow2(-apart), pow2(-twos) * pow2(shared), value.top())
   multiply_both_sides(
     pow2(-own) * pow2(apart),
     pow2(twos) * pow2(shared),
     mantissa * value.bottom(),
   )
-  cancel(value.top() * pow2(-twos), mantissa * value.bottom() * pow2(twos), pow2(shared))
 }
 
-proof fn powers_gather(m: Int, n: Int) {
-  claim pow2(m) * pow2(n) == pow2(max(m, 0) + max(n, 0))
-
-  pow2_of_sum(max(m, 0), max(n, 0))
-}
+proof fn powers_gather(m: Int, n: Int) { claim pow2(m) * pow2(n) == pow2(max(m, 0) + max(n, 0)) }
 
 // Leading bits tell how a value compares with any number that has no lower bit than they do.
 pub proof fn compare_with_leading(leading: Binary, value: Value, mantissa: Int, twos: Int) {
@@ -96,23 +78,6 @@ pub proof fn compare_with_leading(leading: Binary, value: Value, mantissa: Int, 
 
   compare_at_scale(leading, value, mantissa, twos)
   prove pow2(-(twos + 64 - leading.width)) == 1
-  unit = value.bottom() * pow2(leading.width - 64)
-  compare_quotient(
-    leading.top,
-    leading.is_cut,
-    value.top() * pow2(64 - leading.width),
-    unit,
-    mantissa * pow2(twos + 64 - leading.width),
-  )
-}
-
-proof fn compare_quotient(whole: Int, is_cut: Bool, top: Int, bottom: Int, other: Int) {
-  require bottom > 0, is_quotient(whole, is_cut, top, bottom)
-  claim (top < other * bottom) == (whole < other)
-  claim (top == other * bottom) == (whole == other and not is_cut)
-
-  cancel(whole, other, bottom)
-  cancel(other, whole + 1, bottom)
 }
 
 // A value is above any number of up to 64 bits that has a lower bit than its leading ones do.
@@ -122,10 +87,8 @@ pub proof fn is_above_finer(leading: Binary, value: Value, mantissa: u64, twos: 
 
   compare_at_scale(leading, value, mantissa, twos)
   gap = twos + 64 - leading.width
-  prove pow2(gap) == 1 and pow2(-gap) >= 2
   (scaled, unit) =
     (value.top() * pow2(64 - leading.width), value.bottom() * pow2(leading.width - 64))
-  prove unit > 0
   cancel(1 << 63, leading.top, unit)
   cancel(mantissa, 1 << 64, unit)
   cancel(2, pow2(-gap), scaled)
@@ -169,10 +132,8 @@ pub proof fn leading_bits_are_unique(a: Binary, b: Binary, value: Value) {
   width_is_exact(b, value, a.width)
   width_is_exact(a, value, b.width)
   width_is_exact(b, value, b.width)
-  compare_with_leading(a, value, a.top, a.width - 64)
   compare_with_leading(b, value, a.top, a.width - 64)
   compare_with_leading(a, value, b.top, a.width - 64)
-  compare_with_leading(b, value, b.top, a.width - 64)
 }
 
 // A digit is worth more than three bits.
@@ -180,10 +141,7 @@ proof fn bits_of_tens(tens: Int) {
   require tens >= 0
   claim pow2(3 * tens) <= pow10(tens)
 
-  if tens > 0 {
-    bits_of_tens(tens - 1)
-    pow2_of_sum(3 * (tens - 1), 3)
-  }
+  if tens > 0 { bits_of_tens(tens - 1) }
 }
 
 pub proof fn large_is_wide(value: Value, count: Int, tens: Int) {
@@ -196,8 +154,6 @@ pub proof fn large_is_wide(value: Value, count: Int, tens: Int) {
   pow10_of_sum(count - 1, up)
   pow10_of_sum(tens, down)
   pow10_grows(tens + down, count - 1 + up)
-  cancel(pow10(count - 1), value.digits, pow10(up))
-  cancel(pow2(3 * tens), pow10(tens), pow10(down))
 }
 
 proof fn small_is_narrow(value: Value, count: Int, tens: Int) {
@@ -210,7 +166,6 @@ proof fn small_is_narrow(value: Value, count: Int, tens: Int) {
   bits_of_tens(tens)
   pow10_of_sum(count, tens)
   cancel(value.digits, pow10(count), pow10(tens))
-  product_grows(value.digits, pow2(3 * tens), value.digits, pow10(tens))
 }
 
 pub proof fn is_within_reach_if_binary(value: Value, count: Int, mantissa: u64, twos: Int) {
@@ -219,7 +174,6 @@ pub proof fn is_within_reach_if_binary(value: Value, count: Int, mantissa: u64, 
 
   point = count + value.exponent
   prove value.top() > 0
-  prove mantissa > 0
   leading = Binary {
     top: mantissa <<% mantissa.leading_zeros(),
     width: mantissa.bit_width() + twos,
@@ -251,7 +205,6 @@ proof fn binary_leads(value: Value, mantissa: u64, twos: Int, leading: Binary) {
   pow2_is_shift(gap)
   prove leading.top == mantissa * pow2(gap) and pow2(-gap) == 1
   compare_at_scale(leading, value, mantissa, twos)
-  prove value.bottom() * pow2(leading.width - 64) > 0
 }
 
 // A binary fraction ends within as many places as it has bits after the point.
@@ -264,10 +217,7 @@ proof fn fraction_is_short(digits: Int, places: Int, mantissa: u64, twos: Int, m
   prove pow2(-twos) == pow2(bits)
   if places > bits {
     pow10_of_sum(places - bits - 1, bits)
-    tens_are_fives_and_twos(bits)
     tenth = mantissa * pow10(places - bits - 1) * pow5(bits) * pow2(twos)
-    prove pow10(places) == 10 * pow10(places - bits - 1) * pow5(bits) * pow2(bits)
-    prove digits * pow2(bits) == 10 * tenth * pow2(bits)
     cancel(digits, 10 * tenth, pow2(bits))
   } else {
     tens_are_fives_and_twos(places)
@@ -275,11 +225,9 @@ proof fn fraction_is_short(digits: Int, places: Int, mantissa: u64, twos: Int, m
     prove pow2(twos) == 1
     cancel(pow2(places), pow2(bits), digits)
     prove digits * pow2(places) <= mantissa * pow5(places) * pow2(places)
-    cancel(mantissa * pow5(places), digits, pow2(places))
     bits_of_fives(places)
     pow2_grows(places * 7 / 3 + 1, most * 7 / 3 + 1)
     pow2_of_sum(64, most * 7 / 3 + 1)
-    pow2_is_shift(64)
     cancel(mantissa, 1 << 64, pow5(places))
   }
 }

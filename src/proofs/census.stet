@@ -76,9 +76,7 @@ pub proof fn censuses_join(
   } else if Census.of(seam) returns between
       and between.is_of(seam, format, is_tied)
       and earlier.joined(between) returns bridged {
-    runs_join(earlier, between, below, seam, format, is_tied)
     runs_join(bridged, later, below + seam[1..], above, format, is_tied)
-    prove below + seam[1..] + above[1..] == below + above
   }
 }
 
@@ -93,17 +91,9 @@ proof fn runs_join(
   require earlier.is_of(below, format, is_tied),
     later.is_of(above, format, is_tied),
     earlier.last.key == later.first.key
-  claim if earlier.joined(later) returns whole {
-    whole.is_of(below + above[1..], format, is_tied)
-  } by {
-    cases format
-  }
+  claim if earlier.joined(later) returns whole { whole.is_of(below + above[1..], format, is_tied) }
 
-  if above.size == 1 {
-    prove below + above[1..] == below
-  } else {
-    counts_add_up(below, above, is_tied)
-  }
+  if above.size == 1 {} else { counts_add_up(below, above, is_tied) }
 }
 
 proof fn counts_add_up(below: [Entry], above: [Entry], is_tied: fn(i128, i128) -> Bool) {
@@ -126,10 +116,5 @@ proof fn counts_add_up(below: [Entry], above: [Entry], is_tied: fn(i128, i128) -
       })
 
   before = above[..above.size - 1]
-  prove both[..both.size - 1] == below + before[1..]
-  if above.size > 2 {
-    counts_add_up(below, before, is_tied)
-  } else {
-    prove below + before[1..] == below
-  }
+  if above.size > 2 { counts_add_up(below, before, is_tied) }
 }

@@ -30,7 +30,6 @@ pub proof fn the_first_named_wins_a_tie(groups: [Group], offered: [Candidate], p
   prove every k in 0..order.size { assessments[k].storage == offered[order[k]].resolve(groups) }
   if assessments.find_where(it => it.breach is none) is some(winner) {
     best = offered[order[winner]].resolve(groups)
-    prove recommend(assessments) == best
     prove every k in 0..winner { not fits(offered[order[k]].resolve(groups), groups, promise) }
     prove every i in 0..order[winner] {
       offered[i].resolve(groups).bytes() != best.bytes()

@@ -28,10 +28,6 @@ proof fn read_in_parts(text: [u8], start: Int, point: Int, end: Int) {
   } else {
     written(text) is none
   }
-
-  first_end = end_of_digits(text, start)
-  prove first_end <= point
-  if first_end == point and point < end { prove end_of_digits(text, point + 1) <= end }
 }
 
 proof fn first_digit_weighs_most(digits: [Digit]) {
@@ -53,7 +49,6 @@ proof fn first_digit_leads(digits: [Digit], length: Int) {
 
   first_digit_weighs_most(digits)
   pow10_of_sum(digits.size - 1, length - digits.size)
-  exact.cancel(spelled(digits[1..]), pow10(digits.size - 1), pow10(length - digits.size))
 }
 
 proof fn lists_compare_as_numbers(a: [Digit], b: [Digit], length: Int) {
@@ -64,10 +59,5 @@ proof fn lists_compare_as_numbers(a: [Digit], b: [Digit], length: Int) {
     first_digit_leads(a, length)
     first_digit_leads(b, length)
     lists_compare_as_numbers(a[1..], b[1..], length - 1)
-    exact.cancel(a[0] + 1, b[0], pow10(length - 1))
-    exact.cancel(b[0] + 1, a[0], pow10(length - 1))
-    prove (a < b) == (a[0] < b[0] or (a[0] == b[0] and a[1..] < b[1..]))
-  } else if b.size > 0 {
-    prove spelled(b) > 0
   }
 }

@@ -29,14 +29,12 @@ proof fn is_a_multiple(number: Int, spread: Int) {
 
   spec shift = u64(spread).trailing_zeros()
   claim (number >> shift) * (1 << shift) == number by { cases shift }
-  claim number >> shift < 1 << u64(spread >> shift).bit_width() by { cases shift }
+  claim number >> shift < 1 << u64(spread >> shift).bit_width()
 }
 
 proof fn bits_of_word(bytes: [u8], at: Int) {
   require 0 <= at, at + 8 <= bytes.size
-  claim every k in 0..64 { has_bit(bytes.load_le64(at), k) == bit_at(bytes, 8 * at + k) } by {
-    cases k
-  }
+  claim every k in 0..64 { has_bit(bytes.load_le64(at), k) == bit_at(bytes, 8 * at + k) }
 }
 
 proof fn field_reads_back(bytes: [u8], from: Int, width: Int, number: u64) {
@@ -46,15 +44,7 @@ proof fn field_reads_back(bytes: [u8], from: Int, width: Int, number: u64) {
     has_field(bytes, from, width, number)
   claim (bytes.load_le64(from / 8) >> (from % 8)) & ((u64(1) << width) - 1) == number
 
-  word = bytes.load_le64(from / 8)
-  read = (word >> (from % 8)) & ((u64(1) << width) - 1)
   bits_of_word(bytes, from / 8)
-  prove every k in 0..64 {
-    has_bit(read, k) == (k < width and has_bit(word, from % 8 + k))
-  }
-
-  prove every k in 0..64 { has_bit(read, k) == has_bit(number, k) }
-  lemmas.same_bits_are_equal(read, number)
 }
 
 proof fn field_is_added(
@@ -77,25 +67,8 @@ proof fn field_is_added(
     from + width,
   )
 
-  (used, start) = (from % 8, from - from % 8)
-  word = waited | (number <<% used)
-  whole = (used + width) & ~7
   bits_of_word(after, from / 8)
   prove every k in 0..64 { k < width or not has_bit(number, k) }
-  prove every k in 0..64 {
-    has_bit(word, k) == (has_bit(waited, k) or (k >= used and has_bit(number, k - used)))
-  }
-
-  prove every k in 0..width { bit_at(after, from + k) == has_bit(word, used + k) }
-  prove every position in start..from {
-    bit_at(after, position) == has_bit(word, position - start)
-      and bit_at(before, position) == has_bit(waited, position - start)
-  }
-
-  prove whole == used + width - (from + width) % 8
-  prove every k in 0..64 {
-    has_bit(word >> whole, k) == (k + whole < 64 and has_bit(word, k + whole))
-  }
 }
 
 proof fn field_is_kept(before: [u8], after: [u8], from: Int, width: Int, number: u64, end: Int) {
@@ -105,13 +78,6 @@ proof fn field_is_kept(before: [u8], after: [u8], from: Int, width: Int, number:
 }
 
 spec fn gap_between(entry: Entry, next: Entry) -> Int { next.key - entry.key }
-
-spec fn is_gap(entry: Entry, next: Entry, low: Int, high: Int, lines: Int) -> Bool {
-  gap = gap_between(entry, next)
-  low == gap.floor_mod(1 << 56)
-    and high == gap.floor_div(1 << 56)
-    and lines == next.line - entry.line
-}
 
 spec fn Block.has(self, entries: [Entry]) -> Bool {
   @count == entries.size

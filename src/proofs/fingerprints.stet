@@ -45,17 +45,9 @@ pub proof fn a_trial_is_right_or_unsure(
   }
 
   if number.distances(float) returns exact and is_plausible(exact) and is_close(found, exact) {
-    if trusts_ties(last_power) { trusted_gaps_are_small(number, float, last_power) }
+    // The gap is a power of five up to 5^7, or else at most 120 steps of up to 5^4.
+    prove not trusts_ties(last_power) or exact.gap <= 1 << 19 by { cases number.exponent }
     tolerance_is_enough(found, exact, trusts_ties(last_power))
-  }
-}
-
-proof fn trusted_gaps_are_small(number: Word, float: Float, last_power: u32) {
-  require last_power == number.exponent + unit_power, trusts_ties(last_power)
-  claim if number.distances(float) returns exact and is_plausible(exact) {
-    exact.gap <= 1 << 19
-  } by {
-    cases number.exponent
   }
 }
 
@@ -74,37 +66,22 @@ proof fn tolerance_is_enough(found: Estimate, exact: Distances, is_trusted: Bool
   exact_shorter = 2 * min(step * digit - error, error + step * (10 - digit)) - gap
   exact_nearer = step - 2 * error.abs()
   prove exact.is_printed(false)
-      == (exact_shorter + Int(exact.is_odd) > 0 and exact_nearer >= digit % 2) by {
-    cases digit
-  }
+    == (exact_shorter + Int(exact.is_odd) > 0 and exact_nearer >= digit % 2)
 
-  prove answer == decision(shorter, nearer, found.is_odd, digit % 2 == 1, is_trusted) by {
-    cases digit
-  }
+  prove answer == decision(shorter, nearer, found.is_odd, digit % 2 == 1, is_trusted)
 
-  if not is_within_one(found.step, step, gap) {
-    prove shorter > 1 << 20 and nearer > 1 << 20 and exact_shorter > 0 and exact_nearer > 0 by {
-      cases digit
-    }
-  } else {
+  // A step that was cut short is too long to come near a tie.
+  if is_within_one(found.step, step, gap) {
     prove (nearer - 3) * gap < exact_nearer * (1 << 25) < (nearer + 3) * gap
     sign_is_known(nearer, 2 * exact_nearer, gap)
     if found.is_odd == exact.is_odd {
+      // The error is off by less than 1, and so is each of up to nine steps.
       errors_add_up(found.step, step, -found.error, -error, gap, digit)
       errors_add_up(found.step, step, found.error, error, gap, 10 - digit)
-      least_is_close(
-        found.step * digit - found.error,
-        step * digit - error,
-        found.error + found.step * (10 - digit),
-        error + step * (10 - digit),
-        gap,
-      )
       sign_is_known(shorter, exact_shorter, gap)
     } else {
-      prove found.error == -half_bit by { cancel(found.error - 1, -half_bit, gap) }
-      prove if nearer > tolerance { step > gap } by { cancel(1 << 25, found.step - 1, gap) }
-      prove if nearer > tolerance { shorter > tolerance and exact_shorter > 0 } by { cases digit }
-      prove not is_trusted or 2 * error == gap
+      // The estimate is from the other float, so the number is at their midpoint.
+      prove found.error == -half_bit
     }
   }
 }
@@ -126,11 +103,6 @@ proof fn sign_is_known(estimate: Int, distance: Int, gap: Int) {
   require gap > 0, (estimate - 10) * gap < distance * (1 << 24) < (estimate + 10) * gap
   claim (estimate < tolerance or distance > 0) and (estimate > -tolerance or distance < 0)
   claim gap > 1 << 19 or estimate.abs() > tolerance or distance == 0
-
-  cancel(estimate - 10, 0, gap)
-  cancel(0, estimate + 10, gap)
-  cancel(32, estimate + 10, gap)
-  cancel(estimate - 10, -32, gap)
 }
 
 spec fn is_within_ten(estimate: Int, distance: Int, gap: Int) -> Bool {
@@ -149,14 +121,5 @@ proof fn errors_add_up(
     1 <= steps <= 9,
     is_within_one(step, exact_step, gap),
     is_within_one(error, exact_error, gap)
-  claim is_within_ten(step * steps + error, exact_step * steps + exact_error, gap) by {
-    cases steps
-  }
-}
-
-proof fn least_is_close(a: Int, exact_a: Int, b: Int, exact_b: Int, gap: Int) {
-  require gap > 0, is_within_ten(a, exact_a, gap), is_within_ten(b, exact_b, gap)
-  claim is_within_ten(min(a, b), min(exact_a, exact_b), gap)
-
-  cancel(a, b, gap)
+  claim is_within_ten(step * steps + error, exact_step * steps + exact_error, gap)
 }

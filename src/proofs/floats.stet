@@ -1,12 +1,8 @@
 part of floats
 
 proof fn overflow_by_bits(format: Format, leading: Binary) {
-  claim (format.round(leading) is none) == not leading.is_under(
-    (2 << format.precision) - 1,
-    format.max_width - format.precision - 1,
-  ) by {
-    cases format
-  }
+  claim (format.round(leading) is none)
+    == not leading.is_under((2 << format.precision) - 1, format.max_width - format.precision - 1)
 
   gap = format.max_width - format.precision + 63 - leading.width
   if gap >= 0 { pow2_is_shift(gap) }
@@ -16,19 +12,14 @@ proof fn overflow_by_bits(format: Format, leading: Binary) {
 proof fn nearest_by_bits(format: Format, leading: Binary) {
   claim if format.round(leading) is some(rounded) {
     is_nearest_by_bits(format, leading, rounded.float)
-  } by {
-    cases format
   }
 
   claim if format.round(leading) is some(rounded) {
     rounded.is_exact == leading.is_exactly(rounded.float.mantissa, rounded.float.exponent)
-  } by {
-    cases format
   }
 
   if format.round(leading) is some(rounded) {
     gap = rounded.float.exponent + 62 - leading.width
-    prove gap >= 0
     pow2_is_shift(gap)
     pow2_is_shift(gap + 2)
     if gap > 62 { pow2_grows(63, gap) }
@@ -54,24 +45,19 @@ proof fn exact_by_bits(format: Format, leading: Binary, float: Float) {
 
   gap = float.exponent + 64 - leading.width
   if gap > 63 { pow2_grows(64, gap) }
-  prove gap <= 63
   pow2_is_shift(gap)
-  prove gap >= 64 - format.precision by { cases gap }
+  prove gap >= 64 - format.precision
   exponent = max(leading.width - format.precision, format.min_exponent)
   dropped = 64 - (leading.width - exponent)
   prove 64 - format.precision <= dropped <= gap
-  shift_of_sum(gap - dropped, dropped)
   kept = float.mantissa * (1 << (gap - dropped))
-  prove leading.top == kept * (1 << dropped)
   drops_nothing(leading.top, dropped, kept)
-  prove kept < 1 << format.precision by { cases dropped }
+  prove kept < 1 << format.precision
 }
 
 proof fn drops_nothing(word: u64, count: Int, kept: Int) {
   require 2 <= count <= 63, word == kept * (1 << count)
-  claim drop_bits(word, count, false).0 == kept and drop_bits(word, count, false).1 by {
-    cases count
-  }
+  claim drop_bits(word, count, false).0 == kept and drop_bits(word, count, false).1
 }
 
 // So the digits and the exponents that Binary.of leaves out can't belong to a float.
@@ -98,7 +84,6 @@ pub proof fn exact_just_if_held(format: Format, leading: Binary, value: Value) {
   nearest_by_bits(format, leading)
   if format.round(leading) is some(rounded) {
     leading_bits_decide(leading, value, rounded.float.mantissa, rounded.float.exponent)
-    prove format.has_float(rounded.float)
   }
 
   prove every float: Float {

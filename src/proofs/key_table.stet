@@ -77,9 +77,6 @@ spec fn is_excused(table: Table, key: Key) -> Bool { not is_valid(key) or table.
 proof fn reads_back(key: Key, at: Int, width: Width, homes: Homes) {
   require is_valid(key), fits(key, width), 0 <= at - home_of(key, width, homes) < max_probes
   claim stands_for(stored_of(key, width), key, at, width, homes) by { cases width }
-
-  second = key[1] | (key[2] <<% 28)
-  prove second & 0x0fff_ffff == key[1] and second >> 28 == key[2] & 15 by bits
 }
 
 proof fn found_at(table: Table, key: Key, at: Int) {
@@ -93,7 +90,6 @@ proof fn found_at(table: Table, key: Key, at: Int) {
       and 0 <= at < table.buckets.size
       and is_stored(stored_of(key, table.width), table.buckets[at], table.width) {
     reads_back(key, at, table.width, table.homes)
-    prove is_in_bucket(key, table.buckets[at], at, table.width, table.homes)
   }
 }
 
@@ -117,6 +113,4 @@ proof fn adds_one_key(
       is_in_bucket(key, before, at, width, homes) or key == added
     }
   }
-
-  reads_back(added, at, width, homes)
 }

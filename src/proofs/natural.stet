@@ -11,8 +11,8 @@ proof fn one_word_changes(before: [u64], after: [u64], at: Int) {
 
 pub proof fn tables_hold_powers(n: Int) {
   require 0 <= n <= word_fives
-  claim powers_of_five[n] == pow5(n) by { cases n }
-  claim n > word_digits or powers_of_ten[n] == pow10(n) by { cases n }
+  claim powers_of_five[n] == pow5(n)
+  claim n > word_digits or powers_of_ten[n] == pow10(n)
 }
 
 proof fn spelled_in_two(decimal: [Digit], at: Int) {
@@ -44,7 +44,6 @@ pub proof fn width_of_word(word: u64) {
   claim pow2(word.bit_width() - 1) <= word < pow2(word.bit_width())
 
   pow2_is_shift(word.bit_width() - 1)
-  pow2_is_shift(word.bit_width())
 }
 
 proof fn width_of(words: [u64]) {
@@ -57,9 +56,6 @@ proof fn width_of(words: [u64]) {
   weight_is_power(last)
   width_of_word(highest)
   pow2_of_sum(64 * last, highest.bit_width() - 1)
-  pow2_of_sum(64 * last, highest.bit_width())
-  cancel(pow2(highest.bit_width() - 1), highest, weight(last))
-  cancel(highest + 1, pow2(highest.bit_width()), weight(last))
 }
 
 proof fn is_zero_throughout(words: [u64]) {
@@ -85,10 +81,6 @@ proof fn two_words_lead(words: [u64], shift: Int, top: u64, rest: u64) {
   last = words.size - 1
   (lower, unit) = (value_of(words[..last - 1]), weight(last - 1))
   two = words[last] * (1 << 64) + words[last - 1]
-  prove words[..last][..last - 1] == words[..last - 1]
-  prove value_of(words[..last]) == lower + words[last - 1] * unit
-  prove weight(last) == unit * (1 << 64)
-  prove value_of(words) == two * unit + lower
   moved_up(two, unit, lower, pow2(shift), top, rest)
   weight_is_power(last)
   rescale(top, rest != 0 or lower != 0, value_of(words), 1, shift, 64 * last)
@@ -98,10 +90,4 @@ proof fn moved_up(two: Int, unit: Int, lower: Int, factor: Int, top: Int, rest: 
   require 0 <= lower < unit, factor > 0, rest >= 0, rest + factor <= 1 << 64
   require two * factor == top * (1 << 64) + rest
   claim is_quotient(top, rest != 0 or lower != 0, (two * unit + lower) * factor, unit * (1 << 64))
-
-  multiply_both_sides(two * factor, top * (1 << 64) + rest, unit)
-  cancel(lower, unit, factor)
-  cancel(0, lower, factor)
-  cancel(0, rest, unit)
-  cancel(rest + factor, 1 << 64, unit)
 }

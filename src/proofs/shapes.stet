@@ -25,7 +25,6 @@ proof fn bits_are_counted(shape: Shape, value: Value, leading: Binary) {
 
   prove every n in 0..255 { (shape.bits <= n) == fits_bits(value, n) } by {
     width_is_exact(leading, value, n)
-    prove pow2(-n) == 1
   }
 }
 
@@ -35,20 +34,7 @@ proof fn bits_overflow(shape: Shape, value: Value, count: Int) {
   claim shape.counts_bits_of(value)
 
   large_is_wide(value, count, 85)
-  prove every n in 0..255 { not fits_bits(value, n) } by {
-    pow2_grows(n + 1, 255)
-    cancel(pow2(n), pow2(255), value.bottom())
-  }
-}
-
-proof fn zero_is_held(value: Value) {
-  require value.digits == 0
-  claim every format: Format { format.has(value) }
-
-  zero = Float { mantissa: 0, exponent: 0 }
-  prove every format: Format {
-    format.has_float(zero) and value.is_binary(zero.mantissa, zero.exponent)
-  }
+  prove every n in 0..255 { not fits_bits(value, n) } by { pow2_grows(n + 1, 255) }
 }
 
 proof fn floats_are_found(shape: Shape, value: Value, leading: Binary) {
@@ -89,7 +75,4 @@ proof fn one_shape_fits(a: Shape, b: Shape, value: Value) {
   (places, whole, bits) =
     (min(a.places, b.places), min(a.whole_digits, b.whole_digits), min(a.bits, b.bits))
   prove places == 255 or value.fits_places(places)
-  prove whole == 255 or value.is_under(pow10(whole))
-  prove a.places == b.places
-  prove bits == 255 or a.places > 0 or fits_bits(value, bits)
 }

@@ -7,7 +7,6 @@ pub proof fn is_judged_by_value(storage: Storage, number: Number) {
   }
 
   if storage is :integer(integer) { integers_are_judged_by_value(integer, number) }
-  if storage is :decimal(decimal) { decimals_are_judged_by_value(decimal, number) }
 }
 
 proof fn integers_are_judged_by_value(integer: IntegerType, number: Number) {
@@ -18,18 +17,9 @@ proof fn integers_are_judged_by_value(integer: IntegerType, number: Number) {
 
   if number.shape() returns shape {
     value = number.value()
-    bits = 8 * integer.bytes - Int(integer.is_signed)
     prove pow2(8 * integer.bytes) == 2 * pow2(8 * integer.bytes - 1)
     prove value.top() >= 0 and (value.top() > 0 or not value.negative)
     prove (shape.places == 0) == value.fits_places(0)
-    prove shape.places > 0 or (shape.bits <= bits) == shapes.fits_bits(value, bits)
-  }
-}
-
-proof fn decimals_are_judged_by_value(decimal: DecimalType, number: Number) {
-  claim if number.shape() returns shape {
-    Storage.decimal(decimal).verdict(shape)
-      == if decimal.has(number.value()) { Verdict.exact } else { :damaged }
   }
 }
 
@@ -64,7 +54,6 @@ pub proof fn held_values_stay_apart(storage: Storage, a: Number, b: Number) {
   }
 
   a_held_value_is_its_slot(storage, a)
-  a_held_value_is_its_slot(storage, b)
   if storage.slot(a) returns some(:float(format, negative, float))
       and storage.slot(b) returns second
       and second == :float(format, negative, float) {

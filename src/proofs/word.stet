@@ -25,18 +25,9 @@ proof fn eight_more(text: [u8], first: Int, at: Size) {
     == 100_000_000 * digits_in(text, first, at) + spelled_by(text.load_le64(at))
 
   bytes = text.load_le64(at)
-  prove every k in 0..8 { byte_of(bytes, k) == text[at + k] } by { cases k }
-  prove every i in at..at + 8 { text[i] == byte_of(bytes, i - at) }
   prove every k in 0..8 {
     digits_in(text, first, at + k + 1)
       == 10 * digits_in(text, first, at + k) + byte_of(bytes, k) - '0'
-  }
-}
-
-proof fn wraps_along(word: u64, whole: Int, factor: u64, addend: u64) {
-  require whole >= 0, word == whole % (1 << 64), factor == 10 or factor == 100_000_000
-  claim (word *% factor) +% addend == (whole * factor + addend) % (1 << 64) by {
-    cases factor == 10
   }
 }
 
@@ -49,7 +40,6 @@ proof fn nothing_wrapped(text: [u8], start: Int, point: Int, end: Int, skipped: 
   claim digits_in(text, start, end) < 1 << 64
 
   if end - skipped <= 19 {
-    notation.zeros_add_nothing(text, start, min(skipped, end))
     notation.each_byte_adds_at_most_a_digit(text, start, min(skipped, end), end, 0)
     pow10_grows(end - min(skipped, end), 19)
   } else {
