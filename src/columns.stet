@@ -22,6 +22,8 @@ pub fn Column.new(tracking: Tracking) -> Column {
 
 // Tallies a cell, and returns its shape.
 pub inline fn Column.count(edit self, line: Int, text: [u8], value: Number?) -> Shape? {
+  proved require value == Number.parse(text)
+
   claim if value is some(number) { result == number.shape() } else { result is none }
   claim @tally.first_with(result) == ((old @tally).first_with(result) else Cell { line, text })
   claim every other: Shape? {
