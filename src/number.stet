@@ -86,6 +86,8 @@ pub inline fn Number.to_binary(self) -> (Bool, Binary)? {
 }
 
 pub fn Number.is_below(self, other: Number) -> Bool {
+  claim (self is :word(_)) != (other is :word(_)) or result == @value().is_below(other.value())
+
   if self is :word(a) and other is :word(b) { return a.is_below(b) }
   if self is :long(a) and other is :long(b) { return a.is_below(b) }
   @to_digits().is_below(other.to_digits())
