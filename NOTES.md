@@ -20,6 +20,8 @@
 5. A value gets the same answer on a fast path as it would on the slow one.
 6. The identifiers that are shown as merged are just those that would become equal.
 7. The recommended type never makes two different values equal.
+8. A report never mixes two readings of a row that differ.
+9. Memory stays in proportion to the different identifiers, however often they repeat.
 
 ## Other rules
 - A number has an optional sign, digits with an optional point, and an optional exponent. Spaces

@@ -84,23 +84,63 @@ longer.
 | With merges, from a pipe | 1.9 s | 87 MB |
 
 ## What's proved
-- Given a column's tally of shapes, the recommended type keeps the promise for each of them and
-  damages none, and no smaller candidate keeps it. A type is recommended whenever one fits.
-- Each rejected type comes with a tallied cell whose shape breaks the promise.
-- A fitted decimal is only rejected if no scale would do.
-- Adding a cell to a tally, counting its repeats or joining two tallies loses no shape, and keeps
-  each one's first cell.
-- Multiplying and dividing a multiword number by a word are exact, and dropping a word's low bits
-  rounds to the nearest, with ties to even.
+The claims are beside the code, and src/proofs/ has the longer arguments. src/notation.stet and
+src/exact.stet define a cell's value, as an exact fraction. A claim covers the calls that return,
+and each type's size and range are taken from the program's own tables.
+
+**A value,** on the single-word path and on the multiword one:
+- A cell is read as just the value that it spells, and is refused just if it isn't a number.
+- An integer type, a decimal or a float is said to hold a value exactly just if it does, however
+  many digits the value has. An integer or a decimal is said to damage any other.
+- A value of up to 1,000 digits, between 10^-400 and 10^400, is rounded to the nearest float, with
+  ties to even, and is out of range just if it overflows.
+- The two paths find the same shape, apart from whether a float prints the value back.
+- Two values that take the same path are put in the order of their exact values.
+
+**A column,** given the cells that were added to its tally:
+- Adding a cell, counting its repeats and joining two runs of rows lose no shape, and keep each
+  one's count and first cell. A later run's lines move down by just the amount that's given.
+- The recommended type keeps the promise for every shape, and no smaller candidate does. A type is
+  recommended whenever one fits, and of those of one size, it's the first in the list.
+- Each rejected type comes with the earliest of the shapes' first cells that breaks the promise. A
+  fitted decimal is only rejected if no scale would do.
+- The recommended type holds each tallied value exactly and stores no two different ones alike, and
+  a rejected type can't hold any value that has the shape of the cell that's shown. These three
+  leave out floats under `-p prints`.
+
+**Parts of the fast paths:**
+- When the vector code tries whether a float prints a value back, it's either unsure or agrees with
+  the single-word path. So its tolerance is wide enough, and it only trusts ties where it can. This
+  supposes that its estimate is within one unit, and that the float is the nearest and isn't a power
+  of two, which are only tested.
+- A filter's set never has a key that it wasn't taught, and a well-formed key is only dropped if
+  that set has it. No two identifiers have the same key, if it's made without vectors.
+- A block of packed identifiers gives back just those that went in, with their lines.
+- Given the right counts of merges in two runs, and between the two identifiers where they meet,
+  joining them gives the right counts and the first example for both.
+- After each piece, the number of identifiers that a column keeps is at most 2^20 or eight times the
+  whole ones that its last sort left, plus twice the others that it left.
 
 ## What's only tested
-- Reading a value, finding its shape and each type's verdict on it, and finding merges. These are
-  compared with a model in exact fractions, and for float16, float64 and a decimal, with Python.
-- That the single-word path agrees with the multiword one, and the vector code with both. So it's
-  only tested that a cell which is just counted has the shape that it's counted under.
-- That the report is the same however a file is cut into pieces, and whether identifiers are kept,
-  dropped as repeats or only counted.
-- That the recommended type never merges different values.
-- Reading CSV, counting rows, numbering lines, and writing the report and the listings.
+- Whether a float prints a value back, on every path, and so the `prints` promise for floats and
+  that it merges no values. Also what's shown as held and as printed, how an integer or a decimal
+  rounds, and the order of a short value and a long one. These are compared with a model in exact
+  fractions and with Python.
+- That a cell which the vector code just counts has the shape that it's counted under. The error
+  bounds of its leading bits and of its estimate are checked against exact arithmetic. A search
+  finds the closest calls at every power of ten (src/ties.tests), and slow/short_numerals.stet
+  tries every run of up to nine digits with the point in every place.
+- That every cell is tallied once, in the order of the rows and under its own line, and that a cell
+  which is set aside as text isn't a number.
+- That the merges which are shown are the right ones. The proofs above leave out sorting the
+  identifiers, counting one run's merges, keys that are made by vectors, teaching a filter only
+  earlier rows, and forgetting and reading again. All that is compared with models that keep every
+  row (src/survey.tests and test/oracle.py).
+- That a sort leaves just the different identifiers, so that memory stays in proportion to them,
+  with the real threshold and once a filter has given up. Bytes of memory are measured by hand.
+- Reading CSV, the order of the default candidates, and writing the report and the listings.
 
-Indexes and overflow that the compiler can't rule out are checked at run time.
+## What's checked at run time
+- Rows that are read twice have to have the same CRC-64 both times. That catches an edit, but not
+  one that's crafted to keep the checksum.
+- Indexes and overflow that the compiler can't rule out.
