@@ -66,7 +66,7 @@ fn check_printing(format: Format, text: Str) {
   expect (text, verdict is :exact | :prints_back) == (text, model.prints_back(format.name, value))
 }
 
-test "each format prints back some of its longest decimals, and not all that are past the safe ones" {
+test "a format prints back some of its longest decimals, and not all that are past the safe ones" {
   (format, longest, unsafe) = each(
     (Format.float16, "1000.5", "2049"),
     (Format.float32, "1000.00006", "8.589973e9"),

@@ -68,7 +68,8 @@ def verdict(name, cell):
 
 
 def rising(first, step):
-    return [str(n) for n in itertools.accumulate(rng.choices(range(step), k=ROWS - 1), initial=first)]
+    gaps = rng.choices(range(step), k=ROWS - 1)
+    return [str(n) for n in itertools.accumulate(gaps, initial=first)]
 
 
 def with_odd_rows(cells, *odd):
@@ -104,7 +105,9 @@ IDENTIFIERS = {
 
 # Each odd cell is the first that breaks some type.
 VALUES = {
-    "late": with_odd_rows(drawn(0, 128, 99), "128", "-1", "2049", "65536", "16777217", "1e19", "1e40"),
+    "late": with_odd_rows(
+        drawn(0, 128, 99), "128", "-1", "2049", "65536", "16777217", "1e19", "1e40"
+    ),
     "fractions": with_odd_rows(drawn(0, 99, 99), "0.5", "0.1", "0.1234567", "0.30000000000000004"),
     "long": with_odd_rows(drawn(0, 99, 99), "1." + "0" * 30 + "412345678", "n/a", "", " 7 "),
     "short_decimals": decimals(8),
@@ -158,7 +161,8 @@ def check_types(section, cells, promise):
             fitting.append((int(size), name))
 
     best = min(fitting, key=lambda it: it[0], default=None)
-    assert section.splitlines()[0].endswith(f"use {best[1]}" if best else "no candidate fits"), section
+    heading = f"use {best[1]}" if best else "no candidate fits"
+    assert section.splitlines()[0].endswith(heading), section
 
 
 def check_merges(section, cells):
@@ -166,7 +170,8 @@ def check_merges(section, cells):
     for row, cell in enumerate(cells):
         zeros = len(re.match(r"-?(0*)\d", cell)[1])
         firsts.setdefault((int(cell.split(".")[0]), zeros), row)
-    assert re.search(r"different identifiers: ([\d,]*\d)", section)[1] == f"{len(firsts):,}", section
+    different = re.search(r"different identifiers: ([\d,]*\d)", section)[1]
+    assert different == f"{len(firsts):,}", section
 
     stories = re.findall(r"    in (.*?): (.*)", section)
     for name in (*FLOATS, "int16", "uint128"):
@@ -180,7 +185,9 @@ def check_merges(section, cells):
         expected = []
         if merged:
             held, members = merged[0]
-            pair = " and ".join(f"{'0' * zeros}{value} ({places[row]})" for value, zeros, row in members[:2])
+            pair = " and ".join(
+                f"{'0' * zeros}{value} ({places[row]})" for value, zeros, row in members[:2]
+            )
             count = sum(len(members) for _, members in merged)
             expected = [f"{count:,} merge into {len(merged):,}, as {pair} both become {held}"]
         found = [story for names, story in stories if name in names.split(", ")]
