@@ -1,4 +1,5 @@
 // These tests run the real main on a simulated machine.
+import sim
 import server/scenarios { CommandResult, run_command, start_command, write_file }
 
 const orders: [u8] = embed "../examples/orders.csv"
@@ -172,5 +173,30 @@ test "a first row that looks like data isn't skipped in silence" with scenarios 
     ran = run_command("", input: "300\n1\n")
     expect ran.exit_code == 0 and ran.stdout.contains("300: use int8")
     expect ran.stderr == "coltype: the first row was read as names. If it's data, add --no-header\n"
+  })
+}
+
+// It's large enough to be read in pieces.
+fn large_file(header: Str, row: Str) -> Text {
+  "{header},note\n" + "{row},{"x".repeat(1000)}\n".repeat(2200)
+}
+
+// Gives the name to a new file, and leaves the old one to whoever has it open.
+fn replace_file(path: Path, contents: Str) {
+  write_file("new", contents)
+  io.rename("new", path)
+}
+
+test "a file that's replaced as it's opened doesn't lend its header to the new one" with scenarios {
+  with_tool(() => {
+    write_file("a", large_file("size,count", "300,1"))
+    (ran, _) = sim.pause_at_file_operation(
+      each(1..=6),
+      1m,
+      () => run_command("-t int8 -c count a"),
+      _ => replace_file("a", large_file("count,size", "1,300")),
+    )
+
+    expect ran.stdout.contains("count: use int8")
   })
 }
