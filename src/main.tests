@@ -200,3 +200,47 @@ test "a file that's replaced as it's opened doesn't lend its header to the new o
     expect ran.stdout.contains("count: use int8")
   })
 }
+
+// Runs the command on file a once for each of its file operations, with `change` just before that
+// one. Returns each different result.
+fn results_with_change(
+  command: Str,
+  contents: Str,
+  change: concurrent fn(),
+) -> List<CommandResult> {
+  var results = List<CommandResult>(), operation = 1
+  loop {
+    write_file("a", contents)
+    (ran, changed) =
+      sim.pause_at_file_operation(operation, 1m, () => run_command(command), _ => change())
+    if changed is none { return results }
+    results.push_unique(ran)
+    operation += 1
+  }
+}
+
+fn result_on(command: Str, contents: Str) -> CommandResult {
+  write_file("a", contents)
+  run_command(command)
+}
+
+fn any_command() -> Text {
+  "{each("", "--changes float16", "--merges float16")} -c id a"
+}
+
+// The first size is read in several chunks, and the second in pieces. The ids rise.
+fn any_row_count() -> Int { each(20, 2200) }
+
+fn export_of(rows: Int, first_id: Int) -> Text {
+  "id,note\n" + List.filled_by(rows, row => "{first_id + row},{"x".repeat(1000)}\n").join("")
+}
+
+test "whenever a file is replaced, the output is that of the old one or the new" with scenarios {
+  set_time_limit(120s)
+  with_tool(() => {
+    (command, rows) = (any_command(), any_row_count())
+    (before, after) = (export_of(rows, 3000), export_of(rows + each(-1, 0, 1), 7000))
+    expect results_with_change(command, before, () => replace_file("a", after))
+      == [result_on(command, after), result_on(command, before)]
+  })
+}
