@@ -134,16 +134,14 @@ fn OpenFile.open(path: Path?, dialect: Dialect, lines_before: Int) -> (OpenFile,
   (file, if dialect.has_header { cells } else { List.filled_by(cells.size, at => "{at + 1}") })
 }
 
-// Also opens it as a File, if it's a regular one of more than `large_bytes`.
+// Also returns the File that it reads, if that's a regular one of more than `large_bytes`. A path
+// is only opened once, since it may name another file a moment later.
 fn open_reader(path: Path?, large_bytes: Int) -> (io.Reader, io.File?) {
-  if path is some(named) {
-    reader = io.reader(named)
-    is_large = reader.size() is some(size) and size > large_bytes
-    return (reader, if is_large { io.open(named) } else { none })
-  }
-
-  file = io.open_stdin() else return (io.stdin(), none)
-  if file.size() > large_bytes { (file.reader(), file) } else { (file.into_reader(), none) }
+  opened: io.File? = if path is some(named) { io.open(named) } else { io.open_stdin() }
+  file = take opened else return (io.stdin(), none)
+  reader = file.reader()
+  is_large = reader.size() is some(size) and size > large_bytes
+  if is_large { (reader, file) } else { (file.into_reader(), none) }
 }
 
 fn OpenFile.next(edit self, batch_bytes: Int) -> Block? {
