@@ -1,5 +1,6 @@
 // These tests run the real main on a simulated machine.
 import sim
+import tasks
 import server/scenarios { CommandResult, run_command, start_command, write_file }
 
 const orders: [u8] = embed "../examples/orders.csv"
@@ -242,5 +243,21 @@ test "whenever a file is replaced, the output is that of the old one or the new"
     (before, after) = (export_of(rows, 3000), export_of(rows + each(-1, 0, 1), 7000))
     expect results_with_change(command, before, () => replace_file("a", after))
       == [result_on(command, after), result_on(command, before)]
+  })
+}
+
+// A disk's clock only tells two writes apart if they're some time apart.
+fn write_later(path: Path, at: Int, bytes: Str) {
+  _ = tasks.sleep(1s)
+  io.open_to_write(path).write_at(at, bytes)
+}
+
+test "a cell that's overwritten as it's read doesn't become a value nobody wrote" with scenarios {
+  with_tool(() => {
+    // The first read ends after a cell's first digit, so the two files could make 199.
+    (before, after) = ("id\n" + "100\n".repeat(2000), "id\n" + "099\n".repeat(2000))
+    for ran in results_with_change("-t int8 a", before, () => write_later("a", 0, after)) {
+      if ran.exit_code != 2 { expect ran.stdout.contains("id: use int8") }
+    }
   })
 }
