@@ -261,3 +261,28 @@ test "a cell that's overwritten as it's read doesn't become a value nobody wrote
     }
   })
 }
+
+test "whenever a file is edited, the output is the old or the new, or it stops" with scenarios {
+  set_time_limit(120s)
+  with_tool(() => {
+    (command, rows) = (any_command(), any_row_count())
+    before = export_of(rows, 3000)
+
+    // It's exported again, with fewer rows, as many or more, or else a row is added to it.
+    (more_rows, first_id) = each((-1, 7000), (0, 7000), (1, 7000), (1, 3000))
+    after = export_of(rows + more_rows, first_id)
+    whole = [result_on(command, before), result_on(command, after)]
+    results = results_with_change(command, before, () => {
+      write_later("a", 0, after)
+      io.open_to_write("a").resize(after.size)
+    })
+
+    for ran in results.filter(it => not whole.has(it)) {
+      expect ran.exit_code == 2 and ran.stderr.starts_with(`coltype: "a": `)
+
+      // Only --changes prints as it reads.
+      expect ran.stdout == "" or command.contains("--changes")
+      expect whole[0].stdout.starts_with(ran.stdout)
+    }
+  })
+}
