@@ -11,6 +11,8 @@
   different identifiers, so the report warns of the zeros and shows the two as merged.
 - **Which types are candidates?** The spec names no database, so they're close to those of Arrow and
   ClickHouse, and the user can narrow them.
+- **Should a file that's still growing get a report?** Here it doesn't, since added rows can't be
+  told from a new export over the old one. `cat FILE | coltype` reports on the rows so far.
 
 ## Rules that must always hold
 1. The type that's recommended keeps my promise for every row.
@@ -20,7 +22,7 @@
 5. A value gets the same answer on a fast path as it would on the slow one.
 6. The identifiers that are shown as merged are just those that would become equal.
 7. The recommended type never makes two different values equal.
-8. A report never mixes two readings of a row that differ.
+8. A report never mixes two states of a file, or two files that had one name.
 9. Memory stays in proportion to the different identifiers, however often they repeat.
 
 ## Other rules
@@ -44,7 +46,9 @@
 - A malformed row, an empty file or a file with other columns stops the run with no report.
   `--changes` prints as it reads, so it may have listed earlier rows by then.
 - A header that has a number for a name gets a warning, in case it's really data.
+- If a file's size or modification time changes while it's being read, the run stops with exit
+  code 2 and no report. A pipe isn't checked, and nor is standard input that was partly read before.
 - Part of a large file may be read twice, if its identifiers rise for a while and then stop. If
   those rows have changed since the first reading, as a 64-bit checksum tells, the run stops with
   exit code 2 and no report.
-- A file isn't locked. If it's edited during a run, each row is reported as it was when it was read.
+- A file that's replaced during a run, as by `mv`, is read to its end as it was when it was opened.

@@ -54,7 +54,8 @@ The types are `int8` to `int128`, `uint8` to `uint128`, `float16`, `float32`, `f
 to each column. You can also name one such as `'decimal(12,2)'`, as the listings require.
 
 It exits with 0 once it has answered, even if no type fits a column. It exits with 1 for malformed
-CSV, 2 for a wrong option or an unreadable file, and 3 if output was lost.
+CSV, 2 for a wrong option or a file that's unreadable or changes meanwhile, and 3 if output was
+lost.
 
 ## How it works
 A value of up to 19 digits is converted in a single word (src/word.stet), and any other by multiword
@@ -141,6 +142,8 @@ and each type's size and range are taken from the program's own tables.
 - Reading CSV, the order of the default candidates, and writing the report and the listings.
 
 ## What's checked at run time
+- After each batch or piece, a file has to have the size and modification time that it was opened
+  with. That misses an edit that puts the time back, or comes within a tick of the disk's clock.
 - Rows that are read twice have to have the same CRC-64 both times. That catches an edit, but not
   one that's crafted to keep the checksum.
 - Indexes and overflow that the compiler can't rule out.

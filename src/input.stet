@@ -33,6 +33,15 @@ pub fn Source.explain(self, malformed: Malformed) -> BadInput {
   BadInput { message: "{@name}:{malformed.line}: {malformed.problem.message}" }
 }
 
+// A regular file, and how it was when it was opened.
+type Watched { file: io.File, opened: io.Stat }
+
+// Call this after a read, and before its bytes are trusted.
+fn Watched.check_unchanged(self) {
+  now = @file.stat()
+  if now.size != @opened.size or now.modified != @opened.modified { fail @file.error(:changed) }
+}
+
 // What's left of a large file, from the start of a row on the given line.
 pub type Remainder {
   pub readonly source: Source,
@@ -40,15 +49,17 @@ pub type Remainder {
   pub readonly start: Int,
   pub readonly end: Int,
   pub readonly piece_bytes: Size,
-  file: io.File,
+  watched: Watched,
 }
 
 // Like a Reader, it fails if the file has become shorter.
 pub fn Remainder.read(self, at: Int, edit buffer: [u8]) {
-  if @file.read_at(at, edit buffer) < buffer.size { fail @file.error(:busy) }
+  if @watched.file.read_at(at, edit buffer) < buffer.size { fail @watched.file.error(:busy) }
 }
 
-pub fn Remainder.changed(self) -> io.Error { @file.error(:changed) }
+pub fn Remainder.check_unchanged(self) { @watched.check_unchanged() }
+
+pub fn Remainder.changed(self) -> io.Error { @watched.file.error(:changed) }
 
 pub type Input {
   pub readonly names: List<Text>,
@@ -70,19 +81,20 @@ fn Input.batch_bytes(self) -> Size { @dialect.batch_bytes * (1 + min(@names.size
 
 // Like `next`, but it also returns none at the remainder of a large file.
 pub fn Input.next_unless_large(edit self) -> Batch? {
-  if @file.large is not none and @file.first_block is none { none } else { @next() }
+  if @file.is_large and @file.first_block is none { none } else { @next() }
 }
 
 // The caller has to read it, and then call `end_file`.
 pub fn Input.take_remainder(edit self) -> Remainder? {
-  file = try @file.large.take()
+  if not replace(edit @file.is_large, false) { return none }
+  watched = @file.watched.take() else panic("a large file is a regular one")
   Remainder {
     source: @file.source,
     line: @file.splitter.line,
     start: @file.reader.position() - @file.splitter.pending_size(),
-    end: @file.reader.size() else panic("a large file has a size"),
+    end: watched.opened.size,
     piece_bytes: @batch_bytes(),
-    file,
+    watched,
   }
 }
 
@@ -114,34 +126,35 @@ type OpenFile {
   source: Source,
   reader: io.Reader,
   splitter: Splitter,
-  large: io.File?,             // The same file, if it's worth reading in pieces.
+  watched: Watched?,           // The reader's file, if it's a regular one.
+  is_large: Bool,              // Whether what's left is worth reading in pieces.
   first_block: Block? = none,  // The rows that were read along with the header.
   has_ended: Bool = false,
 }
 
 // Also returns the names of the file's columns.
 fn OpenFile.open(path: Path?, dialect: Dialect, lines_before: Int) -> (OpenFile, List<Text>) {
-  var (reader, large) = open_reader(path, 4 * dialect.batch_bytes)
-  first_bytes = if large is none { dialect.batch_bytes } else { 1 }
+  var (reader, watched) = open_reader(path)
+  is_large = watched is some(it) and it.opened.size > 4 * dialect.batch_bytes
+  first_bytes = if is_large { 1 } else { dialect.batch_bytes }
   _ = reader.fill(byte_order_mark.size)
   if reader.buffered().starts_with(byte_order_mark) { reader.skip(byte_order_mark.size) }
 
   source = Source { name: reader.name, lines_before }
-  var file = OpenFile { source, reader, splitter: Splitter(dialect.separator), large }
+  var file = OpenFile { source, reader, splitter: Splitter(dialect.separator), watched, is_large }
   block = file.next(first_bytes) else fail BadInput { message: "{source.name}: it's empty" }
   (cells, rest) = block.split_first_row() catch e { fail source.explain(e) }
   file.first_block = if dialect.has_header { rest } else { block }
   (file, if dialect.has_header { cells } else { List.filled_by(cells.size, at => "{at + 1}") })
 }
 
-// Also returns the File that it reads, if that's a regular one of more than `large_bytes`. A path
-// is only opened once, since it may name another file a moment later.
-fn open_reader(path: Path?, large_bytes: Int) -> (io.Reader, io.File?) {
-  opened: io.File? = if path is some(named) { io.open(named) } else { io.open_stdin() }
-  file = take opened else return (io.stdin(), none)
-  reader = file.reader()
-  is_large = reader.size() is some(size) and size > large_bytes
-  if is_large { (reader, file) } else { (file.into_reader(), none) }
+// A path is only opened once, since it may name another file a moment later.
+fn open_reader(path: Path?) -> (io.Reader, Watched?) {
+  found: io.File? = if path is some(named) { io.open(named) } else { io.open_stdin() }
+  file = take found else return (io.stdin(), none)
+  opened = file.stat()
+  if opened.kind is not :file { return (file.into_reader(), none) }
+  (file.reader(), Watched { file, opened })
 }
 
 fn OpenFile.next(edit self, batch_bytes: Int) -> Block? {
@@ -153,6 +166,7 @@ fn OpenFile.next(edit self, batch_bytes: Int) -> Block? {
     @has_ended = size == 0
   }
 
+  if @watched is some(it) { it.check_unchanged() }
   if @has_ended { @splitter.finish() }
   if @splitter.ready > 0 { @splitter.take_block() } else { none }
 }

@@ -101,6 +101,7 @@ fn scan(rest: Remainder, range: Range, plan: Plan) -> Piece {
 }
 
 fn Progress.add(edit self, take piece: Piece, rest: Remainder) {
+  rest.check_unchanged()
   if piece.malformed is some(malformed) {
     fail rest.source.explain(Malformed { ..malformed, line: @line + malformed.line })
   }
