@@ -286,3 +286,11 @@ test "whenever a file is edited, the output is the old or the new, or it stops" 
     }
   })
 }
+
+test "a blank line before the first row is skipped like any other" with scenarios {
+  with_tool(() => {
+    row = "int8 1 0 0 1 line 3: 300 is out of range"
+    expect printed("-c b", "\na,b\n1,300\n").has(row)
+    expect printed("-c 2 --no-header", "\r\n\r\n1,300\r\n").has(row)
+  })
+}
