@@ -1,0 +1,45 @@
+import random
+import system { FakeDisk }
+
+with Fs, Disk, FileInfo, FileControl = FakeDisk.new()
+
+fn cells_of(take input: Input) -> List<(Int, Text)> {
+  var unread = input, cells = List<(Int, Text)>()
+  while unread.next() is some(batch) {
+    batch.each_cell((line, _, text) => cells.push((line, text.utf8_lossy())))
+  }
+
+  cells
+}
+
+// The longest run of blank lines is more than a file's first read.
+test "wherever blank lines are, they only move the rows down" (seed: u64, has_header: Bool) {
+  var rng = random.new(seed)
+  (width, line_end) = (2 + rng.below(2), ["\n", "\r\n"][rng.below(2)])
+  var text: Text = ["", "\u{feff}"][rng.below(2)], line = 1, cells = List<(Int, Text)>()
+  for _ in 0..1 + rng.below(3) {
+    blanks = [0, 1, 2, 5000][rng.below(4)]
+    row: List<Text> = List.filled_by(width, _ => ["", "7", "x"][rng.below(3)])
+    text.add(line_end.repeat(blanks) + row.join(",") + line_end)
+    for cell in row { cells.push((line + blanks, cell)) }
+    line += blanks + 1
+  }
+
+  io.save("a", text + line_end.repeat(rng.below(2)))
+  batch_bytes = [1, 1 << 19][rng.below(2)]
+  input = Input.open([some("a")], Dialect { separator: ',', has_header, batch_bytes })
+  if has_header { expect input.names == cells[..width].map(cell => cell.1) }
+  expect cells_of(input) == cells[if has_header { width } else { 0 }..]
+}
+
+test "with one column, or none to be seen, a blank line at the top is a row" {
+  (blanks, last) = (each(1, 5000), each("", "7", `""`))
+  io.save("a", "\n".repeat(blanks) + last)
+  has_header = each(false, true)
+  input = Input.open([some("a")], Dialect { separator: ',', has_header, batch_bytes: 1 })
+  expect input.names == [if has_header { "" } else { "1" }]
+
+  var cells = List.filled_by(blanks, at => (at + 1, Text()))
+  if last != "" { cells.push((blanks + 1, last.replace(`"`, ""))) }
+  expect cells_of(input) == cells[Int(has_header)..]
+}
