@@ -142,7 +142,7 @@ fn OpenFile.open(path: Path?, dialect: Dialect, lines_before: Int) -> (OpenFile,
 
   source = Source { name: reader.name, lines_before }
   var file = OpenFile { source, reader, splitter: Splitter(dialect.separator), watched, is_large }
-  block = file.next(first_bytes) else fail BadInput { message: "{source.name}: it's empty" }
+  block = file.first_rows(first_bytes) else fail BadInput { message: "{source.name}: it's empty" }
   (cells, rest) = block.split_first_row() catch e { fail source.explain(e) }
   file.first_block = if dialect.has_header { rest } else { block }
   (file, if dialect.has_header { cells } else { List.filled_by(cells.size, at => "{at + 1}") })
@@ -155,6 +155,18 @@ fn open_reader(path: Path?) -> (io.Reader, Watched?) {
   opened = file.stat()
   if opened.kind is not :file { return (file.into_reader(), none) }
   (file.reader(), Watched { file, opened })
+}
+
+// Reads on past any blank lines, since they don't show how many columns there are.
+fn OpenFile.first_rows(edit self, batch_bytes: Int) -> Block? {
+  var block = try @next(batch_bytes)
+  var is_blank = block.is_blank()
+  while is_blank and @next(batch_bytes) is some(more) {
+    is_blank = more.is_blank()
+    block.bytes.extend(more.bytes)
+  }
+
+  block
 }
 
 fn OpenFile.next(edit self, batch_bytes: Int) -> Block? {

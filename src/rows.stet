@@ -31,10 +31,19 @@ pub inline fn Block.each_cell(self, width: Int, visit: fn(Int, Int, [u8])) {
   }
 }
 
-// Returns the cells of the first row, trimmed, and a block of the other rows.
+pub fn Block.is_blank(self) -> Bool { @bytes.all(byte => byte is '\n' | '\r') }
+
+// Returns the cells of the first row, trimmed, and a block of the other rows. Blank lines before it
+// are skipped, unless there's just one column.
 pub fn Block.split_first_row(self) -> (List<Text>, Block) {
-  var cursor = @cursor(), cells = List<Text>()
-  _ = cursor.read_row((_, text) => cells.push(text.trim().utf8_lossy()))
+  var cursor = @cursor()
+  while cursor.at < @bytes.size and cursor.skip_line_end() {}
+  var cells = cursor.read_trimmed()
+  if cells.size == 1 {
+    cursor = @cursor()
+    cells = cursor.read_trimmed()
+  }
+
   (cells, Block { bytes: @bytes[cursor.at..], separator: @separator, first_line: cursor.line })
 }
 
@@ -42,6 +51,12 @@ type Cursor { bytes: [u8], separator: Separator, line: Int, at: Size = 0 }
 
 fn Block.cursor(self) -> Cursor {
   Cursor { bytes: @bytes, separator: @separator, line: @first_line }
+}
+
+fn Cursor.read_trimmed(edit self) -> List<Text> {
+  var cells = List<Text>()
+  _ = @read_row((_, text) => cells.push(text.trim().utf8_lossy()))
+  cells
 }
 
 // Returns how many cells the row has.
