@@ -294,3 +294,13 @@ test "a blank line before the first row is skipped like any other" with scenario
     expect printed("-c 2 --no-header", "\r\n\r\n1,300\r\n").has(row)
   })
 }
+
+test "spaces around a null or a name are ignored in an option, as in a file" with scenarios {
+  with_tool(() => {
+    (left, right) = (each("", "  "), each("", " ", "\t"))
+    input = "a, b \n1, -999 \n2,   7 \n"
+    for (option, text) in [("--null", "-999"), ("-c", "b"), ("--id", "b")] {
+      expect printed("{option} '{left}{text}{right}'", input) == printed("{option} {text}", input)
+    }
+  })
+}
