@@ -26,9 +26,11 @@
 9. Memory stays in proportion to the different identifiers, however often they repeat.
 
 ## Other rules
-- A number has an optional sign, digits with an optional point, and an optional exponent. Spaces
-  around a cell or a column's name are ignored. `NaN`, `inf`, `1,000` and `$5` aren't numbers, and
-  nor is one whose exponent has over 18 significant digits.
+- A number has an optional sign, digits with an optional point, and an optional exponent. `NaN`,
+  `inf`, `1,000` and `$5` aren't numbers, and nor is one whose exponent has over 18 significant
+  digits.
+- Spaces around a cell or a column's name are ignored, in a file and in an option. But a quoted cell
+  can't have any outside its quotes.
 - A cell that isn't a number rejects every type. A column with no numbers gets one line for them
   all.
 - A missing value rejects no type, so an empty column gets the smallest candidate.

@@ -7,14 +7,18 @@ pub data Selection { is_wanted: List<Bool>, nulls: List<Text> }
 // With no `wanted` names, every column is wanted.
 pub fn Selection.new(names: [Text], wanted: [Text], nulls: [Text]) -> Selection {
   is_wanted = if wanted.is_empty() { names.map(_ => true) } else { marks(names, wanted) }
-  Selection { is_wanted, nulls }
+  Selection { is_wanted, nulls: trimmed(nulls) }
 }
 
 // Says for each of the names whether it's among the chosen.
 pub fn marks(names: [Text], chosen: [Text]) -> List<Bool> {
-  if chosen.first_where(it => not names.has(it)) is some(name) { fail UnknownColumn { name } }
-  names.map(name => chosen.has(name))
+  sought = trimmed(chosen)
+  if sought.first_where(it => not names.has(it)) is some(name) { fail UnknownColumn { name } }
+  names.map(name => sought.has(name))
 }
+
+// Cells and names are trimmed as they're read, so what they're compared with has to be.
+fn trimmed(texts: [Text]) -> List<Text> { texts.map(text => "{text.trim()}") }
 
 pub inline fn Selection.is_missing(self, text: [u8]) -> Bool {
   text.is_empty() or @nulls.any(null => null.bytes == text)
