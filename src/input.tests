@@ -43,3 +43,11 @@ test "with one column, or none to be seen, a blank line at the top is a row" {
   if last != "" { cells.push((blanks + 1, last.replace(`"`, ""))) }
   expect cells_of(input) == cells[Int(has_header)..]
 }
+
+// A listing asks once for each of its rows. Searching all the files each time would take minutes.
+test "a line is found among many files without trying them all" {
+  sources = List.filled_by(500_000, at => Source { name: "{at}", lines_before: 3 * at })
+  for line in 1..=3 * sources.size {
+    expect locate(sources, line) == (sources[(line - 1) / 3].name[..], (line - 1) % 3 + 1)
+  }
+}
