@@ -14,7 +14,7 @@ pub data Source { name: Text, lines_before: Int }
 
 // Returns the name of the file that has this line, and the line's number there.
 pub fn locate(sources: [Source], line: Int) -> (Str, Int) {
-  source = sources.last_where(it => it.lines_before < line) else panic("lines count from 1")
+  source = sources[sources.partition_point(it => it.lines_before < line) - 1]
   (source.name, line - source.lines_before)
 }
 
