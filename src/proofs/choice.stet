@@ -14,6 +14,38 @@ pub proof fn recommends_the_smallest_fit(groups: [Group], offered: [Candidate], 
   }
 }
 
+// The types that a candidate stands for. This doesn't use `resolve`, which picks one of them.
+spec fn Candidate.allows(self, storage: Storage) -> Bool {
+  match self {
+    :given(given) => storage == given
+    :fitted(precision) => storage is :decimal(decimal) and decimal.precision == precision
+  }
+}
+
+// Nobody is told to use a type that they didn't offer, or a larger one than some scale would allow.
+pub proof fn no_scale_is_overlooked(
+  groups: [Group],
+  offered: [Candidate],
+  promise: Promise,
+  storage: Storage,
+) {
+  claim every it in assess(groups, offered, promise) {
+    any candidate in offered { candidate.allows(it.storage) }
+  }
+
+  claim every candidate in offered {
+    if candidate.allows(storage) and fits(storage, groups, promise) {
+      (any it in assess(groups, offered, promise) {
+        candidate.allows(it.storage) and it.breach is none
+      })
+        and recommend(assess(groups, offered, promise)) is some(best)
+        and best.bytes() <= storage.bytes()
+    }
+  }
+
+  recommends_the_smallest_fit(groups, offered, promise)
+}
+
 pub proof fn the_first_named_wins_a_tie(groups: [Group], offered: [Candidate], promise: Promise) {
   claim if recommend(assess(groups, offered, promise)) is some(best) {
     any at in 0..offered.size {
