@@ -115,7 +115,8 @@ and each type's size and range are taken from the program's own tables.
   supposes that its estimate is within one unit, and that the float is the nearest and isn't a power
   of two, which are only tested.
 - A filter's set never has a key that it wasn't taught, and a well-formed key is only dropped if
-  that set has it. No two identifiers have the same key, if it's made without vectors.
+  that set has it. A key that's made without vectors stands for just its identifier's value and
+  count of leading zeros.
 - A block of packed identifiers gives back just those that went in, with their lines.
 - Given the right counts of merges in two runs, and between the two identifiers where they meet,
   joining them gives the right counts and the first example for both.
@@ -133,12 +134,14 @@ and each type's size and range are taken from the program's own tables.
   tries every run of up to nine digits with the point in every place.
 - That every cell is tallied once, in the order of the rows and under its own line, and that a cell
   which is set aside as text isn't a number.
-- That the merges which are shown are the right ones. The proofs above leave out sorting the
-  identifiers, counting one run's merges, keys that are made by vectors, teaching a filter only
-  earlier rows, and forgetting and reading again. All that is compared with models that keep every
-  row (src/survey.tests and test/oracle.py).
+- That the merges which are shown are the right ones. The proofs above leave out counting leading
+  zeros, that equal values always take the same path, sorting the identifiers, counting one run's
+  merges, keys that are made by vectors, teaching a filter only earlier rows, and forgetting and
+  reading again. All that is compared with models that keep every row (src/survey.tests and
+  test/oracle.py).
 - That a sort leaves just the different identifiers, so that memory stays in proportion to them,
   with the real threshold and once a filter has given up. Bytes of memory are measured by hand.
+- That a report is of one state of a file, whichever file operation it's edited or replaced before.
 - Reading CSV, the order of the default candidates, and writing the report and the listings.
 
 ## What's checked at run time

@@ -13,6 +13,10 @@ pub spec fn Value.equals(self, other: Value) -> Bool {
   @negative == other.negative and @top() * other.bottom() == other.top() * @bottom()
 }
 
+pub spec fn Value.is_whole(self, whole: Int) -> Bool {
+  whole * @bottom() == if @negative { -@top() } else { @top() }
+}
+
 pub spec fn Value.is_below(self, other: Value) -> Bool {
   (if @negative { -@top() } else { @top() }) * other.bottom()
     < (if other.negative { -other.top() } else { other.top() }) * @bottom()

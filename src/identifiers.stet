@@ -26,6 +26,10 @@ pub fn Identifier.of(entry: Entry) -> Identifier {
 
 // Returns none unless it's a whole number that an entry has room for.
 pub inline fn Identifier.to_entry(self) -> Entry? {
+  claim if result is some(entry) {
+    @value.value().is_whole(entry.value()) and entry.zeros() == @zeros and entry.line == @line
+  }
+
   if @zeros > max_zeros { none } else { Entry(try @value.to_whole(max_digits), @zeros, @line) }
 }
 

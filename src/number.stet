@@ -1,6 +1,6 @@
 // A number in whichever form suits its length.
 import ./binary { Binary }
-import ./digits { Digits }
+import ./digits { Digits, spelled }
 import ./exact { Value }
 import ./notation { written }
 import ./shapes { Shape }
@@ -49,6 +49,7 @@ pub fn Number.from_whole(value: i128) -> Number {
 // Returns none unless it's a whole number of at most this many digits.
 pub inline fn Number.to_whole(self, max_digits: Int) -> i128? {
   require max_digits <= 38
+  claim if result is some(whole) { @value().is_whole(whole) }
 
   match self {
     :word(short) => {
@@ -58,13 +59,20 @@ pub inline fn Number.to_whole(self, max_digits: Int) -> i128? {
     :long(long) => {
       if not (long.digits.size <= long.point <= max_digits) { return none }
       var digits: i128 = 0
-      for digit in long.digits { digits = 10 * digits + digit }
+      for at, digit in long.digits {
+        invariant digits == spelled(long.digits[..at])
+
+        digits = 10 * digits + digit
+      }
+
       scaled(long.negative, digits, long.point - long.digits.size)
     }
   }
 }
 
 inline fn scaled(negative: Bool, digits: i128, zeros: Int) -> i128 {
+  claim result == (if negative { -digits } else { digits }) * pow10(zeros)
+
   var magnitude = digits
   for _ in 0..zeros { magnitude *= 10 }
   if negative { -magnitude } else { magnitude }
