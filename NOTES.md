@@ -9,6 +9,11 @@
   both would recommend a type that merges them.
 - **Are `007` and `7` the same?** They're the same value, so leading zeros reject no type. They're
   different identifiers, so the report warns of the zeros and shows the two as merged.
+- **Are `1.10` and `1.1`, `+44` and `44`, or `12E3` and `12000` different identifiers?** Here they
+  aren't, so they're never shown as merged, even with `--id`. As codes or phone numbers they differ,
+  and any numeric type would make them equal. The alternative is to compare identifiers as text.
+- **Do two values that overflow a float merge?** Here they don't, since they aren't stored, as in
+  PostgreSQL. In NumPy or Arrow, both would become infinity.
 - **Which types are candidates?** The spec names no database, so they're close to those of Arrow and
   ClickHouse, and the user can narrow them.
 - **Should a file that's still growing get a report?** Here it doesn't, since added rows can't be
@@ -34,7 +39,9 @@
 - A cell that isn't a number rejects every type. A column with no numbers gets one line for them
   all.
 - A missing value rejects no type, so an empty column gets the smallest candidate.
-- `-0` is the value 0, and `7`, `+7`, `7.0` and `0.7e1` are one identifier.
+- `-0` is the value 0, and `7`, `+7`, `7.0` and `0.7e1` are one identifier. It's shown as its value
+  after any leading zeros, and not as it was written, so `07e2` is shown as `0700`.
+- `--id` doesn't bring back a column that `-c` leaves out.
 - Among types of one size, the first named by `-t` wins, or else int, uint, decimal and then float.
 - A decimal takes 4 bytes for up to 9 digits, 8 for 18, 16 for 38 and 32 for 76.
 - If no scale holds a column's numbers, a decimal is shown with the largest scale that leaves room
