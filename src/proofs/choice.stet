@@ -42,8 +42,6 @@ pub proof fn no_scale_is_overlooked(
         and best.bytes() <= storage.bytes()
     }
   }
-
-  recommends_the_smallest_fit(groups, offered, promise)
 }
 
 pub proof fn the_first_named_wins_a_tie(groups: [Group], offered: [Candidate], promise: Promise) {
