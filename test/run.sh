@@ -33,3 +33,5 @@ expect_text err 'no such file or folder'
 
 expect_exit 0 "$PROGRAM" --help
 expect_text out usage
+
+expect_exit 3 sh -c '"$PROGRAM" --help > /dev/full'
