@@ -25,13 +25,16 @@ expect_text out 'price: use decimal(9,2)'
 printf 'a,b\n1\n' | expect_exit 1 "$PROGRAM"
 expect_text err ":2: this row doesn't have as many cells"
 
-expect_exit 3 sh -c '"$PROGRAM" in > /dev/full'
-expect_text err 'the output is incomplete'
+# Whatever it prints, and however that's lost, it says so.
+for arguments in in '--changes int8 in' '--merges int8 in' --help -h 'in --help'; do
+  for loss in '> /dev/full' '>&-'; do
+    expect_exit 3 sh -c "\"\$PROGRAM\" $arguments $loss"
+    expect_text err 'the output is incomplete'
+  done
+done
 
 expect_exit 2 "$PROGRAM" missing
 expect_text err 'no such file or folder'
 
 expect_exit 0 "$PROGRAM" --help
 expect_text out usage
-
-expect_exit 3 sh -c '"$PROGRAM" --help > /dev/full'
