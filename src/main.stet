@@ -84,10 +84,22 @@ fn complain(exit_code: u8, message: Str) -> u8 {
   io.report(exit_code, "coltype: {system.unquoted_line(message)}")
 }
 
+// The library would print the help in a way that can't report its loss.
+fn answer_command_line() {
+  options = cli.read<Options>(
+    "coltype",
+    prints_help: false,
+  ) catch cli.Error { reason: :help, help, .. } {
+    return print(help.map(line => "{line}\n").join(""))
+  }
+
+  run(options)
+}
+
 fn main() -> u8 {
-  options = cli.read<Options>("coltype") catch e { return cli.report(e) }
-  run(options) catch failure {
+  answer_command_line() catch failure {
     return match failure {
+      cli.Error(e) => cli.report(e)
       BadInput(bad) => complain(1, bad.message)
       UnknownColumn(column) => complain(2, "there's no column named {column.name}")
       io.Error(e) => complain(2, "{e}")

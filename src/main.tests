@@ -81,7 +81,7 @@ test "input that can't all be read gives no report" with scenarios {
 
 test "a reader that goes away ends the tool with 141" with scenarios {
   with_tool(() => {
-    process = start_command("orders.csv")
+    process = start_command(each("orders.csv", "--help"))
     process.close_output()
     expect process.wait_for_exit(1m) == 141
   })
