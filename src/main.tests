@@ -304,3 +304,28 @@ test "spaces around a null or a name are ignored in an option, as in a file" wit
     }
   })
 }
+
+test "candidates that come to one type are shown once, in the earliest place" with scenarios {
+  with_tool(() => {
+    expect printed("-t decimal32 -t decimal(9,0) --no-ids", "a\n1\n")[5..]
+      == ["decimal(9,0) 4 1 0 0 recommended"]
+
+    expect printed("-t decimal32 -t int32 -t decimal(9,0)", "a,b\n1,0.5\n01,2\n")[2..] == [
+      "a: use decimal(9,0)",
+      "values: 2, missing: 0",
+      "line 3: 01 has leading zeros, which no numeric type keeps",
+      "type bytes exact prints back damaged result",
+      "decimal(9,0) 4 2 0 0 recommended",
+      "int32 4 2 0 0 fits",
+      "different identifiers: 2",
+      "in decimal(9,0), int32: 2 merge into 1, as 1 (line 2) and 01 (line 3) both become 1",
+      "",
+      "b: use decimal(9,1)",
+      "values: 2, missing: 0",
+      "type bytes exact prints back damaged result",
+      "decimal(9,1) 4 2 0 0 recommended",
+      "int32 4 1 0 1 line 2: 0.5 comes back as 1",
+      "decimal(9,0) 4 1 0 1 line 2: 0.5 comes back as 1",
+    ]
+  })
+}
