@@ -103,6 +103,11 @@ pub fn assess(groups: [Group], candidates: [Candidate], promise: Promise) -> Lis
     every i in 0..j { result[i].storage.bytes() <= result[j].storage.bytes() }
   }
 
+  // No type is shown twice.
+  claim every j in 0..result.size {
+    every i in 0..j { result[i].storage != result[j].storage }
+  }
+
   by_size(groups, candidates)
     .map(at => assess_type(groups, candidates[at].resolve(groups), promise))
 }
