@@ -43,6 +43,8 @@
   after any leading zeros, and not as it was written, so `07e2` is shown as `0700`.
 - `--id` doesn't bring back a column that `-c` leaves out.
 - Among types of one size, the first named by `-t` wins, or else int, uint, decimal and then float.
+- Candidates that come to the same type for a column are shown once, in the earliest of their
+  places.
 - A decimal takes 4 bytes for up to 9 digits, 8 for 18, 16 for 38 and 32 for 76.
 - If no scale holds a column's numbers, a decimal is shown with the largest scale that leaves room
   for the biggest of them, or else 0.

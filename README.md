@@ -103,6 +103,7 @@ and each type's size and range are taken from the program's own tables.
   one's count and first cell. A later run's lines move down by just the amount that's given.
 - The recommended type keeps the promise for every shape, and no smaller candidate does. A type is
   recommended whenever one fits, and of those of one size, it's the first in the list.
+- Each candidate's type is assessed, and just once, however many candidates come to it.
 - Each rejected type comes with the earliest of the shapes' first cells that breaks the promise. A
   fitted decimal is only rejected if no scale would do.
 - The recommended type holds each tallied value exactly and stores no two different ones alike, and

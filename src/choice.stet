@@ -88,7 +88,7 @@ spec fn is_justified(assessment: Assessment, groups: [Group], promise: Promise) 
   }
 }
 
-// Assesses the candidates, smallest first. Those of one size keep their order.
+// Assesses the candidates' types, smallest first. Those of one size keep their order.
 pub fn assess(groups: [Group], candidates: [Candidate], promise: Promise) -> List<Assessment> {
   claim every it in result { is_justified(it, groups, promise) }
   claim every it in result {
@@ -112,19 +112,32 @@ pub fn assess(groups: [Group], candidates: [Candidate], promise: Promise) -> Lis
     .map(at => assess_type(groups, candidates[at].resolve(groups), promise))
 }
 
-// Returns the candidates' positions, in order of size and then of position.
+// Returns the position of the first candidate that comes to each type, in order of size and then of
+// position.
 fn by_size(groups: [Group], candidates: [Candidate]) -> List<Int> {
   claim every at in result { 0 <= at < candidates.size }
-  claim every at in 0..candidates.size { result.has(at) }
-  claim every j in 0..result.size {
-    every i in 0..j {
-      (candidates[result[i]].resolve(groups).bytes(), result[i])
-        <= (candidates[result[j]].resolve(groups).bytes(), result[j])
+  claim every at in 0..candidates.size {
+    result.has(at) == every i in 0..at {
+      candidates[i].resolve(groups) != candidates[at].resolve(groups)
     }
   }
 
-  sizes = candidates.map(candidate => candidate.resolve(groups).bytes())
-  List.filled_by(sizes.size, at => at).sorted_by(at => (sizes[at], at))
+  claim every candidate in candidates {
+    any at in result { candidates[at].resolve(groups) == candidate.resolve(groups) }
+  }
+
+  claim every j in 0..result.size {
+    every i in 0..j {
+      (candidates[result[i]].resolve(groups).bytes(), result[i])
+        < (candidates[result[j]].resolve(groups).bytes(), result[j])
+    }
+  }
+
+  types = candidates.map(candidate => candidate.resolve(groups))
+  List
+    .filled_by(types.size, at => at)
+    .filter(at => not types[..at].has(types[at]))
+    .sorted_by(at => (types[at].bytes(), at))
 }
 
 pub fn recommend(assessments: [Assessment]) -> Storage? {
