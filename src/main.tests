@@ -329,3 +329,11 @@ test "candidates that come to one type are shown once, in the earliest place" wi
     ]
   })
 }
+
+test "a file with over 100,000 columns is refused" with scenarios {
+  with_tool(() => {
+    write_file("a", "1,".repeat(100_000) + "1\n")
+    expect run_command("--no-header -c 1 a")
+      == refusal(1, "a:1: too many columns (the most is 100,000)")
+  })
+}
