@@ -68,6 +68,7 @@ pub type Input {
   pub readonly dialect: Dialect,
   file: OpenFile,
 }
+  claim @names.size <= 100_000  // Each column will take several kilobytes.
 
 pub fn Input.open(take paths: List<Path?>, dialect: Dialect) -> Input {
   require paths.size > 0

@@ -44,6 +44,39 @@ test "with one column, or none to be seen, a blank line at the top is a row" {
   expect cells_of(input) == cells[Int(has_header)..]
 }
 
+test "only the first row's cells count toward the limit, however they're written" {
+  (width, has_header) = (each(100_000, 100_001), each(false, true))
+  (cell, top, end) = (each("", "\"1,\n\"\"\""), each("", "\r\n\n"), each("", "\n"))
+  io.save("a", top + "{cell},".repeat(width - 1) + cell + end)
+  dialect = Dialect { separator: ',', has_header, batch_bytes: each(1, 1 << 19) }
+  if width == 100_000 {
+    expect Input.open([some("a")], dialect).names.size == width
+  } else {
+    message = "a:{1 + top.count("\n")}: too many columns (the most is 100,000)"
+    expect complaint(["a"], dialect) == message
+  }
+}
+
+fn complaint(paths: [Path], dialect: Dialect) -> Text {
+  _ = cells_of(Input.open(paths.map(path => some(path)), dialect)) catch BadInput(bad) {
+    return bad.message
+  }
+
+  ""
+}
+
+test "a later file can have too many columns, but a later row only has the wrong number" {
+  dialect = Dialect { separator: ',', has_header: true, batch_bytes: each(1, 1 << 19) }
+  commas = ",".repeat(300_000)
+  io.save("a", "x\n")
+  io.save("b", commas)
+  io.save("c", "x\n{commas}")
+  io.save("d", "x\r{commas}")
+  expect complaint(["a", "b"], dialect) == "b:1: too many columns (the most is 100,000)"
+  expect complaint(["c"], dialect) == "c:2: this row doesn't have as many cells as the first"
+  expect complaint(["d"], dialect) == "d:1: lines have to end in LF or CR LF, and not in CR alone"
+}
+
 // A listing asks once for each of its rows. Searching all the files each time would take minutes.
 test "a line is found among many files without trying them all" {
   sources = List.filled_by(500_000, at => Source { name: "{at}", lines_before: 3 * at })

@@ -74,3 +74,23 @@ expect(
 
 row = ",".join(str(n) for n in range(1, 5001)) + "\n"
 expect(run(row * 200, "--no-header"), "255: use uint8", "5000: use int16")
+
+row = ",".join(["1"] * 99_999 + ["300"]) + "\n"
+expect(run(row * 2, "--no-header", "-c", "100000"), "100000: use int16")
+
+# A first row that has too many cells is refused long before its end.
+for top, cell in [(b"", b","), (b"\n" * 700_000, b"12345,"), (b"", b'"1,\n",')]:
+    process = subprocess.Popen(
+        [os.environ["PROGRAM"]], bufsize=0,
+        stdin=subprocess.PIPE, stdout=subprocess.PIPE, stderr=subprocess.PIPE,
+    )
+    try:
+        process.stdin.write(top)
+        for _ in range(500):
+            process.stdin.write(cell * 10_000)
+    except BrokenPipeError:
+        output, error = process.communicate()
+        assert (process.returncode, output) == (1, b"") and b"too many columns" in error, error
+    else:
+        process.kill()
+        raise AssertionError(f"it read five million cells of {cell}")
