@@ -57,6 +57,10 @@ It exits with 0 once it has answered, even if no type fits a column. It exits wi
 CSV, 2 for a wrong option or a file that's unreadable or changes meanwhile, and 3 if output was
 lost.
 
+A file can have up to 100,000 columns, which take about 1 GB. One whose first row has more cells is
+refused with exit code 1. An unclosed quote, or lines that end in CR alone, may hold the rest of a
+file in memory before the error.
+
 ## How it works
 A value of up to 19 digits is converted in a single word (src/word.stet), and any other by multiword
 arithmetic (src/natural.stet). No floating-point instruction decides anything. Each value is reduced

@@ -1,6 +1,6 @@
 // Reads the files, one after another, as a single table.
 import io
-import ./rows { Block, Malformed, Separator, Splitter }
+import ./rows { Block, Malformed, Separator, Splitter, max_columns }
 
 const byte_order_mark = "\u{feff}"
 
@@ -160,9 +160,9 @@ fn open_reader(path: Path?) -> (io.Reader, Watched?) {
 
 // Reads on past any blank lines, since they don't show how many columns there are.
 fn OpenFile.first_rows(edit self, batch_bytes: Int) -> Block? {
-  var block = try @next(batch_bytes)
+  var block = try @next(batch_bytes, is_first: true)
   var is_blank = block.is_blank()
-  while is_blank and @next(batch_bytes) is some(more) {
+  while is_blank and @next(batch_bytes, is_first: true) is some(more) {
     is_blank = more.is_blank()
     block.bytes.extend(more.bytes)
   }
@@ -170,16 +170,28 @@ fn OpenFile.first_rows(edit self, batch_bytes: Int) -> Block? {
   block
 }
 
-fn OpenFile.next(edit self, batch_bytes: Int) -> Block? {
+// With `is_first`, the first row's width is checked each time that the pending bytes double, so a
+// row that's too wide is refused without being read to its end.
+fn OpenFile.next(edit self, batch_bytes: Int, is_first: Bool = false) -> Block? {
   if @first_block is not none { return @first_block.take() }
+  var next_check = max_columns
   while @splitter.ready < batch_bytes and not @has_ended {
     size = @reader.fill(1)
     @splitter.add(@reader.buffered())
     @reader.skip(@reader.buffered().size)
     @has_ended = size == 0
+    if is_first and @splitter.pending_size() >= next_check {
+      @check_unchanged()
+      @splitter.check_width() catch e { fail @source.explain(e) }
+      next_check = 2 * @splitter.pending_size()
+    }
   }
 
-  if @watched is some(it) { it.check_unchanged() }
+  @check_unchanged()
   if @has_ended { @splitter.finish() }
   if @splitter.ready > 0 { @splitter.take_block() } else { none }
+}
+
+fn OpenFile.check_unchanged(self) {
+  if @watched is some(it) { it.check_unchanged() }
 }

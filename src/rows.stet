@@ -5,11 +5,15 @@
 
 pub type Separator = Ascii where it != '"' and it != '\r' and it != '\n'
 
+// Each column takes several kilobytes, so a file that has lost its line ends would fill the memory.
+pub const max_columns = 100_000
+
 pub table Problem  | message: Str {
   unclosed_quote   | "a quote isn't closed"
   text_after_quote | "there's text after a closing quote"
   wrong_width      | "this row doesn't have as many cells as the first"
   bare_return      | "lines have to end in LF or CR LF, and not in CR alone"
+  too_many_columns | "too many columns (the most is 100,000)"
 }
 
 pub data Malformed { line: Int, problem: Problem }
@@ -37,7 +41,7 @@ pub fn Block.is_blank(self) -> Bool { @bytes.all(byte => byte is '\n' | '\r') }
 // are skipped, unless there's just one column.
 pub fn Block.split_first_row(self) -> (List<Text>, Block) {
   var cursor = @cursor()
-  while cursor.at < @bytes.size and cursor.skip_line_end() {}
+  cursor.skip_blank_lines()
   var cells = cursor.read_trimmed()
   if cells.size == 1 {
     cursor = @cursor()
@@ -53,14 +57,23 @@ fn Block.cursor(self) -> Cursor {
   Cursor { bytes: @bytes, separator: @separator, line: @first_line }
 }
 
+fn Cursor.skip_blank_lines(edit self) {
+  while @at < @bytes.size and @skip_line_end() {}
+}
+
 fn Cursor.read_trimmed(edit self) -> List<Text> {
+  line = @line
   var cells = List<Text>()
-  _ = @read_row((_, text) => cells.push(text.trim().utf8_lossy()))
+  _ = @read_row((_, text) => {
+    if cells.size == max_columns { fail Malformed { line, problem: :too_many_columns } }
+    cells.push(text.trim().utf8_lossy())
+  })
+
   cells
 }
 
 // Returns how many cells the row has.
-inline fn Cursor.read_row(edit self, visit: fn(Int, [u8])) -> Int {
+inline fn Cursor.read_row<E>(edit self, visit: fn(Int, [u8]) fails E) -> Int {
   bytes = @bytes
   var count = 0
   loop {
@@ -178,6 +191,17 @@ table after_quote(position: Position) -> Position {
 pub fn Splitter.finish(edit self) { @ready = @pending.size }
 
 pub fn Splitter.pending_size(self) -> Size { @pending.size }
+
+// Fails if the first pending row has too many cells already. It may not all be here yet, so any
+// other problem is left until it is.
+pub fn Splitter.check_width(self) {
+  var cursor = Cursor { bytes: @pending, separator: @separator, line: @line }
+  cursor.skip_blank_lines()
+  _ = cursor.read_trimmed() catch e {
+    if e.problem is :too_many_columns { fail e }
+    return
+  }
+}
 
 // Drops what's pending, once the input has been read in some other way up to this line.
 pub fn Splitter.skip_to(edit self, line: Int) { self = Splitter { separator: @separator, line } }
