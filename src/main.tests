@@ -337,3 +337,69 @@ test "a file with over 100,000 columns is refused" with scenarios {
       == refusal(1, "a:1: too many columns (the most is 100,000)")
   })
 }
+
+test "in a column that --id names, codes that are written differently are different"
+    with scenarios {
+  with_tool(() => {
+    codes = "code\n250.1\n250.10\n250.00\n250.0\n"
+    expect printed("--id code -t int32 -t decimal32", codes)[2..] == [
+      "code: use decimal(9,1)",
+      "values: 4, missing: 0",
+      "type bytes exact prints back damaged result",
+      "int32 4 2 0 2 line 2: 250.1 comes back as 250",
+      "decimal(9,1) 4 4 0 0 recommended",
+      "different identifiers: 4",
+      "in int32: 4 merge into 1, as 250.00 (line 4) and 250.0 (line 5) both become 250",
+      "in decimal(9,1): 4 merge into 2, as 250.00 (line 4) and 250.0 (line 5) both become 250",
+    ]
+
+    write_file("codes.csv", codes)
+    expect printed("--merges decimal(9,1) --id code codes.csv")[1..] == [
+      "code,codes.csv,4,250.00,1,250",
+      "code,codes.csv,5,250.0,1,250",
+      "code,codes.csv,2,250.1,2,250.1",
+      "code,codes.csv,3,250.10,2,250.1",
+    ]
+  })
+}
+
+test "so are phone numbers and lots, which go by value, zeros and first row" with scenarios {
+  with_tool(() => {
+    input = "phone,qty\n+4420,7\n4420,7.0\n+4421,+7\n+4420,7\n"
+    expect printed("--id phone -t int8 -t int16", input)[2..] == [
+      "phone: use int16",
+      "values: 4, missing: 0",
+      "type bytes exact prints back damaged result",
+      "int8 1 0 0 4 line 2: +4420 is out of range",
+      "int16 2 4 0 0 recommended",
+      "different identifiers: 3",
+      "in int16: 2 merge into 1, as +4420 (line 2) and 4420 (line 3) both become 4420",
+      "",
+      "qty: use int8",
+      "values: 4, missing: 0",
+      "type bytes exact prints back damaged result",
+      "int8 1 4 0 0 recommended",
+      "int16 2 4 0 0 fits",
+    ]
+
+    write_file("a.csv", "lot\n012000\n12E3\n-0\n\"12E3\"\n\n+70000\n")
+    write_file("b.csv", "lot\n 12000 \n12e3\n0\nn/a\n70000\n12000\n+5\n")
+    expect printed("--merges int16 --id lot a.csv b.csv")[1..] == [
+      "lot,a.csv,4,-0,1,0",
+      "lot,b.csv,4,0,1,0",
+      "lot,a.csv,3,12E3,2,12000",
+      "lot,b.csv,2,12000,2,12000",
+      "lot,b.csv,3,12e3,2,12000",
+      "lot,a.csv,2,012000,2,12000",
+    ]
+  })
+}
+
+test "in any other column, an identifier is just its value and its leading zeros" with scenarios {
+  with_tool(() => {
+    write_file("q.csv", "qty\n7\n7.0\n+7\n07e2\n700.0\n")
+    expect printed("--merges int16 q.csv")[1..]
+      == ["qty,q.csv,6,700,1,700", "qty,q.csv,5,0700,1,700"]
+    expect printed("-t int16 q.csv").has("different identifiers: 3")
+  })
+}
