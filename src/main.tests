@@ -1,7 +1,10 @@
 // These tests run the real main on a simulated machine.
+import random
 import sim
 import tasks
 import server/scenarios { CommandResult, run_command, start_command, write_file }
+import ./model { value_of }
+import ./samples
 
 const orders: [u8] = embed "../examples/orders.csv"
 const orders_report: [u8] = embed "../examples/orders.txt"
@@ -401,5 +404,55 @@ test "in any other column, an identifier is just its value and its leading zeros
     expect printed("--merges int16 q.csv")[1..]
       == ["qty,q.csv,6,700,1,700", "qty,q.csv,5,0700,1,700"]
     expect printed("-t int16 q.csv").has("different identifiers: 3")
+  })
+}
+
+fn padding(cell: Str) -> Int {
+  whole = cell.trim_chars(ascii_set("+-")).cut_in(ascii_set(".eE")).0
+  max(whole.size - max(whole.size - whole.bytes.skip(0, "0"), 1), 0)
+}
+
+// Returns the sets of different cells that the model stores alike, each cell as its first row.
+fn sets_of(cells: [Text], storage: Str) -> List<List<Int>> {
+  var rows = List.filled_by(cells.size, row => row).filter(row => not cells[..row].has(cells[row]))
+  values = cells.map(cell => value_of(cell))
+  rows.sort_with((a, b) => {
+    (values[a].compare(values[b]), padding(cells[a]), a) < (0, padding(cells[b]), b)
+  })
+
+  held = values.map(value => model.held(storage, value))
+  sets = rows.map(a => {
+    rows.filter(b => held[a] is some(x) and held[b] is some(y) and x.equals(y))
+  })
+
+  Set.of(sets.filter(set => set.size > 1)).keys()
+}
+
+test "a named column's numbers merge just if they're stored alike" (seed: u64) with scenarios {
+  set_time_limit(120s)
+  var rng = random.new(seed)
+  cells = samples.spellings(edit rng, 1 + rng.below(30))
+  storage = ["uint8", "int128", "decimal(9,1)", "float16"][rng.below(4)]
+  wrapping = [("", ""), ("", ""), ("\"", "\""), (" ", "\r")][rng.below(4)]
+  input = "id\n" + cells.map(cell => "{wrapping.0}{cell}{wrapping.1}\n").join("")
+  sets = sets_of(cells, storage)
+  var expected = List<Text>()
+  for at, set in sets {
+    for row in set { expected.push("{row + 2},{cells[row]},{at + 1}") }
+  }
+
+  with_tool(() => {
+    listed = printed("--id id --merges {storage}", input)[1..]
+    expect listed.map(row => row.split(',').list()[2..5].join(",")) == expected
+
+    report = printed("--id id -t {storage}", input).join("\n")
+    heading = "different identifiers: {Set.of(cells).size}"
+    expect report.contains(
+      if sets.is_empty() {
+        "{heading}, and no candidate merges"
+      } else {
+        "{heading}\nin {storage}: {expected.size} merge into {sets.size}, as "
+      }
+    )
   })
 }

@@ -54,6 +54,23 @@ pub fn neighbors(seed: u64, count: Size) -> List<Text> {
   List.filled_by(count, _ => "{stem}{rng.below(100).zero_pad(2)}e{exponent}")
 }
 
+// A few values, each written in many ways. Only some parts of the numerals vary in any one list.
+pub fn spellings(edit rng: Rng, count: Size) -> List<Text> {
+  parts: List<List<Text>> = [
+    ["", "-", "+"],
+    ["", "0", "00", "0".repeat(32)],
+    ["0", "1", "10", "2048", "2049", "1" + "0".repeat(30)],
+    ["", ".", ".0", ".5", ".50"],
+    ["", "e0", "E0", "e+0", "e-0", "e1", "e01", "e-1"],
+  ]
+
+  choices = parts.map(part => if rng.below(2) == 0 { 1 } else { 1 + rng.below(part.size) })
+  List.filled_by(count, _ => {
+    cell = List.filled_by(parts.size, at => parts[at][rng.below(choices[at])]).join("")
+    if cell.starts_with("0.5") and rng.below(2) == 0 { "{cell[1..]}" } else { cell }
+  })
+}
+
 const words: List<Text> = ["", "", " ", "NA", "2024-02-29", "a, b", "two\nlines", `5" disk`, "\r"]
 
 fn any_cell(edit rng: Rng, take text: Text) -> Text {

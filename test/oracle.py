@@ -101,6 +101,12 @@ IDENTIFIERS = {
     "two_words": drawn(-(10**11), 10**11, 30_000),
     "three_words": drawn(2**66, 2**66 + 10**9, 30_000),
     "widest": with_odd_rows(drawn(10**23, 10**23 + 10**12, 30_000), "1" + "0" * 30, "7", "7.0"),
+    "signed_once": with_odd_rows(rising(1000, 3), "+2049", "2049.", "+2049", "2049.0", "+2049"),
+    "minus_zero": with_odd_rows(drawn(-3000, 3000, 30_000), "-0", "-00", "0"),
+    "spelled": [
+        rng.choice(["", "+"]) + cell + rng.choice(["", ".", ".0", "e0", "E0"])
+        for cell in drawn(0, 5000, 5000)
+    ],
 }
 
 # Each odd cell is the first that breaks some type.
@@ -165,29 +171,29 @@ def check_types(section, cells, promise):
     assert section.splitlines()[0].endswith(heading), section
 
 
-def check_merges(section, cells):
+def check_merges(section, cells, is_named):
     firsts = {}
     for row, cell in enumerate(cells):
-        zeros = len(re.match(r"-?(0*)\d", cell)[1])
-        firsts.setdefault((int(cell.split(".")[0]), zeros), row)
+        sign, zeros, digits = re.match(r"([-+]?)(0*)(\d+)", cell).groups()
+        value = int(sign + digits)
+        shown = cell if is_named else f"{'-' * (value < 0)}{zeros}{digits}"
+        firsts.setdefault(shown, (value, len(zeros), row, shown))
     different = re.search(r"different identifiers: ([\d,]*\d)", section)[1]
     assert different == f"{len(firsts):,}", section
 
     stories = re.findall(r"    in (.*?): (.*)", section)
     for name in (*FLOATS, "int16", "uint128"):
         sets = collections.defaultdict(list)
-        for (value, zeros), row in sorted(firsts.items()):
+        for value, _, row, shown in sorted(firsts.values()):
             held = whole_to_float(value, name) if name in FLOATS else value
             if held is not None and (name in FLOATS or holds(name, value)):
-                sets[held].append((value, zeros, row))
+                sets[held].append((shown, row))
 
         merged = [(held, members) for held, members in sets.items() if len(members) > 1]
         expected = []
         if merged:
             held, members = merged[0]
-            pair = " and ".join(
-                f"{'0' * zeros}{value} ({places[row]})" for value, zeros, row in members[:2]
-            )
+            pair = " and ".join(f"{shown} ({places[row]})" for shown, row in members[:2])
             count = sum(len(members) for _, members in merged)
             expected = [f"{count:,} merge into {len(merged):,}, as {pair} both become {held}"]
         found = [story for names, story in stories if name in names.split(", ")]
@@ -199,5 +205,7 @@ for promise in ("exact", "prints"):
     for column, cells in VALUES.items():
         check_types(report[column], cells, promise)
 
+named = sections(*(f"--id={column}" for column in IDENTIFIERS))
 for column, cells in IDENTIFIERS.items():
-    check_merges(report[column], cells)
+    check_merges(report[column], cells, is_named=False)
+    check_merges(named[column], cells, is_named=True)
