@@ -9,9 +9,6 @@
   both would recommend a type that merges them.
 - **Are `007` and `7` the same?** They're the same value, so leading zeros reject no type. They're
   different identifiers, so the report warns of the zeros and shows the two as merged.
-- **Are `1.10` and `1.1`, `+44` and `44`, or `12E3` and `12000` different identifiers?** Here they
-  aren't, so they're never shown as merged, even with `--id`. As codes or phone numbers they differ,
-  and any numeric type would make them equal. The alternative is to compare identifiers as text.
 - **Do two values that overflow a float merge?** Here they don't, since they aren't stored, as in
   PostgreSQL. In NumPy or Arrow, both would become infinity.
 - **Which types are candidates?** The spec names no database, so they're close to those of Arrow and
@@ -28,7 +25,10 @@
 6. The identifiers that are shown as merged are just those that would become equal.
 7. The recommended type never makes two different values equal.
 8. A report never mixes two states of a file, or two files that had one name.
-9. Memory stays in proportion to the different identifiers, however often they repeat.
+9. Memory stays in proportion to the different identifiers, however they're written and however
+   often they repeat.
+10. In a column that I name with `--id`, numbers that are written differently are shown as merged by
+    just those types that would store them alike.
 
 ## Other rules
 - A number has an optional sign, digits with an optional point, and an optional exponent. `NaN`,
@@ -39,8 +39,14 @@
 - A cell that isn't a number rejects every type. A column with no numbers gets one line for them
   all.
 - A missing value rejects no type, so an empty column gets the smallest candidate.
-- `-0` is the value 0, and `7`, `+7`, `7.0` and `0.7e1` are one identifier. It's shown as its value
-  after any leading zeros, and not as it was written, so `07e2` is shown as `0700`.
+- In a column that `--id` names, two numbers are one identifier only if they're written alike, once
+  quotes and spaces are gone. So `-0` and `0` differ, as do `12e3` and `12E3`. Each is shown as it
+  was written.
+- In any other column, `7`, `+7`, `7.0` and `0.7e1` are one identifier, as are `-0` and `0`. It's
+  shown as its value after any leading zeros, so `07e2` is shown as `0700`.
+- Identifiers are ordered by value, then by fewest leading zeros, and then by first row. A missing
+  value isn't one, and nor is a cell that isn't a number.
+- The table of types and the recommendation are about values, however those are written.
 - `--id` doesn't bring back a column that `-c` leaves out.
 - Among types of one size, the first named by `-t` wins, or else int, uint, decimal and then float.
 - Candidates that come to the same type for a column are shown once, in the earliest of their

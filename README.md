@@ -35,6 +35,10 @@ To list every value that one type would change or merge, as CSV:
 A change's verdict is `prints_back`, `misprinted` (held exactly, but printed as a shorter number),
 `damaged`, `out_of_range` or `not_a_number`.
 
+**If a column has codes or phone numbers, name it with `--id`.** Its numbers are then told apart as
+they're written, so you'll see that a type makes 250.1 and 250.10 equal, or +4420 and 4420. In other
+columns, identifiers only differ by value and by leading zeros.
+
 ## Options
 It reads several files with the same columns as one table, or standard input if none is named.
 
@@ -44,7 +48,7 @@ It reads several files with the same columns as one table, or standard input if 
 | `-p prints` | Promise that every value prints back as the same number, as 0.1 does from a float. |
 | `-t TYPE` | Try only these types, or families: `int`, `uint`, `decimal` and `float`. |
 | `-c NAME` | Judge only these columns. |
-| `--id NAME` | Treat just these columns as identifiers. By default, every column of whole numbers is. |
+| `--id NAME` | Treat just these columns as identifiers, as they're written. By default, every column of whole numbers is, by value. |
 | `--no-ids` | Don't look for merges, so that memory doesn't grow with the rows. |
 | `--null TEXT` | Treat this text as missing, like an empty cell. |
 | `-s tab`, `--no-header` | Read other dialects. The separator may also be `semicolon` or `pipe`. |
@@ -75,6 +79,8 @@ others are counted. A cell with an exponent, or one that's too close to call, is
 Each core reads its own pieces of a large file (src/pieces.stet). Repeated identifiers are dropped
 as they're read (src/filter.stet), and the rest are packed. Those that rise from row to row are only
 counted, and if they stop rising, their rows are read a second time. A pipe's are always kept.
+In a column that `--id` names, only bare whole numbers go that way. Any other, such as +4420 or
+1.10, is kept once as text, which takes about 130 bytes.
 
 ## Speed
 `python3 bench/orders.py 20000000` writes 20 million orders in twelve columns (2.6 GB). These are
@@ -126,7 +132,8 @@ and each type's size and range are taken from the program's own tables.
 - Given the right counts of merges in two runs, and between the two identifiers where they meet,
   joining them gives the right counts and the first example for both.
 - After each piece, the number of identifiers that a column keeps is at most 2^20 or eight times the
-  whole ones that its last sort left, plus twice the others that it left.
+  whole ones that its last sort left, plus twice the others that it left, plus one for each
+  different text that it keeps as written.
 
 ## What's only tested
 - Whether a float prints a value back, on every path, and so the `prints` promise for floats and
@@ -140,10 +147,10 @@ and each type's size and range are taken from the program's own tables.
 - That every cell is tallied once, in the order of the rows and under its own line, and that a cell
   which is set aside as text isn't a number.
 - That the merges which are shown are the right ones. The proofs above leave out counting leading
-  zeros, that equal values always take the same path, sorting the identifiers, counting one run's
-  merges, keys that are made by vectors, teaching a filter only earlier rows, and forgetting and
-  reading again. All that is compared with models that keep every row (src/survey.tests and
-  test/oracle.py).
+  zeros, telling a named column's spellings apart, that equal values always take the same path,
+  sorting the identifiers, counting one run's merges, keys that are made by vectors, teaching a
+  filter only earlier rows, and forgetting and reading again. All that is compared with models that
+  keep every row (src/main.tests, src/survey.tests and test/oracle.py).
 - That a sort leaves just the different identifiers, so that memory stays in proportion to them,
   with the real threshold and once a filter has given up. Bytes of memory are measured by hand.
 - That a report is of one state of a file, whichever file operation it's edited or replaced before.

@@ -5,8 +5,9 @@ import ./number { Number }
 import ./shapes { Shape }
 import ./tally { Cell, Tally, is_moved }
 
-// When a column's values count as identifiers.
-pub type Tracking = off | if_all_whole | on
+// When a column's values count as identifiers. With `as_written` they always do, and two are only
+// the same if their text is.
+pub type Tracking = off | if_all_whole | on | as_written
 
 pub data Column {
   tracking: Tracking,

@@ -2,7 +2,7 @@
 import ./collector
 import ./columns { Column }
 import ./fingerprints { Fingerprint }
-import ./identifiers { Identifier, leading_zeros }
+import ./identifiers { Identifier, is_bare, leading_zeros }
 import ./keys { Keys }
 import ./number { Number }
 import ./shapes { Shape }
@@ -30,7 +30,14 @@ pub fn Counter.add(edit self, line: Int, text: [u8]) {
 pub inline fn Counter.identify(edit self, line: Int, text: [u8], value: Number) {
   edit seen = @column.identifiers else return
   identifier = Identifier { value, zeros: leading_zeros(text), line }
-  if identifier.to_entry() is some(entry) { @keys.push(entry) } else { seen.add(identifier) }
+  is_as_written = @column.tracking is :as_written
+  if identifier.to_entry() is some(entry) and (not is_as_written or is_bare(text)) {
+    @keys.push(entry)
+  } else if is_as_written {
+    seen.add_spelling(text, line)
+  } else {
+    seen.add(identifier)
+  }
 }
 
 // Sifts the keys, if there are at least this many.

@@ -4,15 +4,20 @@ import ./census { Census, join_all }
 import ./entries { Entry, Store, max_digits, max_zeros }
 import ./number { Number }
 
-// 007 and 7 are different identifiers, but 7 and 7.0 are the same. `line` is where it first
-// appears.
-pub data Identifier { value: Number, zeros: Int, line: Int }
+// 007 and 7 are different identifiers, but 7 and 7.0 are the same, unless one has its `spelling`.
+// `line` is where it first appears.
+pub data Identifier { value: Number, zeros: Int, line: Int, spelling: Box<Text>? = none }
 
 pub Identifier is Shown {
   fn text(self) -> Text {
+    if @spelling is some(text) { return text }
     value = @value.to_digits()
     "{if value.negative { "-" } else { "" }}{"0".repeat(@zeros)}{value.with_sign(false)}"
   }
+}
+
+fn Identifier.is_same(self, other: Identifier) -> Bool {
+  @value == other.value and @zeros == other.zeros and @spelling == other.spelling
 }
 
 fn Identifier.is_before(self, other: Identifier) -> Bool {
@@ -22,6 +27,12 @@ fn Identifier.is_before(self, other: Identifier) -> Bool {
 
 pub fn Identifier.of(entry: Entry) -> Identifier {
   Identifier { value: Number.from_whole(entry.value()), zeros: entry.zeros(), line: entry.line }
+}
+
+fn Identifier.spelled(take text: List<u8>, line: Int) -> Identifier {
+  value = Number.parse(text) else panic("only a number's spelling is kept")
+  zeros = leading_zeros(text)
+  Identifier { value, zeros, line, spelling: Box.of(text.into_text() else panic("it's ASCII")) }
 }
 
 // Returns none unless it's a whole number that an entry has room for.
@@ -39,6 +50,13 @@ pub inline fn leading_zeros(text: [u8]) -> Int {
   var at = start
   while at + 1 < text.size and text[at] == '0' and text[at + 1].is_digit() { at += 1 }
   at - start
+}
+
+// Whether a number is just digits, after a minus if it's below zero. That's how an entry is shown,
+// so an entry loses nothing of such a text.
+pub inline fn is_bare(text: [u8]) -> Bool {
+  digits = text.strip_prefix("-") else return text.all(byte => byte.is_digit())
+  digits.all(byte => byte.is_digit()) and digits.any(byte => byte != '0')
 }
 
 // Entries are sorted and packed once there are this many.
@@ -77,6 +95,9 @@ pub type Identifiers {
   had_repeats: Bool = false,      // Whether the last sort dropped many entries.
   sorted_entries: Int = 0,        // How many of each there were after the last sort.
   sorted_others: Int = 0,
+
+  // The first line of each text that has to be kept as it is. A sort moves these to the others.
+  spellings: Map<List<u8>, Int> = Map(),
 }
 
 pub fn Identifiers.new() -> Identifiers { Identifiers {} }
@@ -84,18 +105,25 @@ pub fn Identifiers.new() -> Identifiers { Identifiers {} }
 // This includes repeats, until they're sorted.
 pub fn Identifiers.count(self) -> Int { @census?.count else @kept() }
 
-pub fn Identifiers.kept(self) -> Int { @pending.size + @store.count + @others.size }
+pub fn Identifiers.kept(self) -> Int {
+  @pending.size + @store.count + @others.size + @spellings.size
+}
 
 pub fn Identifiers.forget(edit self, run: Census) { @forgotten.append(:counted(run)) }
 
 // Makes up for what was forgotten, which `again` has all of.
 pub fn Identifiers.recall(edit self, take again: Identifiers) {
   @forgotten = :nothing
-  @append(again)
+  @append(Identifiers { ..again, spellings: Map() })  // Those were kept the first time.
 }
 
 pub inline fn Identifiers.add(edit self, take identifier: Identifier) {
   if identifier.to_entry() is some(entry) { @add_entry(entry) } else { @others.push(identifier) }
+}
+
+// Adds a number that's only the same as one with the same text. Call it in the order of the rows.
+pub fn Identifiers.add_spelling(edit self, text: [u8], line: Int) {
+  _ = @spellings.get_or_insert(text, line)
 }
 
 pub inline fn Identifiers.add_entry(edit self, entry: Entry) {
@@ -121,13 +149,15 @@ pub fn Identifiers.move_down(edit self, lines: Int) {
   @store.move_down(lines)
   if edit @forgotten is :counted(census) { census.move_down(lines) }
   for edit identifier in @others { identifier.line += lines }
+  for _, edit line in @spellings { line += lines }
 }
 
 // Sorting whenever the count has multiplied keeps memory in proportion to the different
 // identifiers.
 pub fn Identifiers.append(edit self, take later: Identifiers) {
-  // It never holds more than a million, or eight times what was left by the last sort.
-  claim @kept() <= max(1 << 20, 8 * @sorted_entries) + 2 * @sorted_others
+  // It never holds more than a million, or eight times what was left by the last sort, apart from
+  // each different spelling once.
+  claim @kept() <= max(1 << 20, 8 * @sorted_entries) + 2 * @sorted_others + @spellings.size
 
   @added += later.added
   @pending.append(take later.pending)
@@ -139,6 +169,7 @@ pub fn Identifiers.append(edit self, take later: Identifiers) {
   @forgotten.append(later.forgotten)
   @store.append(take later.store)
   @others.append(take later.others)
+  for text, line in later.spellings { @add_spelling(text, line) }
   growth = if @had_repeats { 2 } else { 8 }
   if @store.count + @pending.size >= max(growth * @sorted_entries, ample_entries) {
     @sort_entries()
@@ -150,6 +181,10 @@ pub fn Identifiers.append(edit self, take later: Identifiers) {
 // Sorts them, and drops repeats. Each keeps its first line.
 pub fn Identifiers.sort(edit self) {
   @sort_entries()
+  for (text, line) in take replace(edit @spellings, Map()).into_list() {
+    @others.push(Identifier.spelled(text, line))
+  }
+
   @sort_others()
   @census = @take_census()
 
@@ -170,7 +205,16 @@ fn Identifiers.sort_entries(edit self) {
 fn Identifiers.sort_others(edit self) {
   if @others.size == @sorted_others { return }
   parallel.sort_owned(edit @others, (a, b) => a.is_before(b))
-  @others.dedup_by(it => (it.value, it.zeros))
+
+  // `dedup_by` would copy each value and spelling.
+  var kept = 1
+  for at in 1..@others.size {
+    if @others[at].is_same(@others[kept - 1]) { continue }
+    @others.swap(kept, at)
+    kept += 1
+  }
+
+  @others.truncate(kept)
   @sorted_others = @others.size
 }
 
@@ -216,7 +260,7 @@ inline fn census_of(store: Store, is_included: pure fn(Entry) -> Bool) -> Census
   }))
 }
 
-// Whether any two differ only in their leading zeros.
+// Whether any two differ only in how they're written.
 pub fn Identifiers.has_equal_values(self) -> Bool {
   var previous: Number? = none, found = false
   @each_in_order(identifier => {

@@ -6,6 +6,16 @@ test leading_zeros {
   "100"   => 0
 }
 
+test is_bare {
+  "007"  => true
+  "-070" => true
+  "00"   => true
+  "-00"  => false
+  "+7"   => false
+  "7."   => false
+  "7e0"  => false
+}
+
 test "each identifier is listed once, in order, with its first line" {
   cells = "7 007 1e30 -2.5 7.0 -03 007.00 6.5 1000000000000000000000000000000 -3 7".words().list()
   batch_size = each(1, 4, 99)
@@ -60,6 +70,22 @@ test "nor do those that can't be entries" {
     all.append(batch)
     expect all.kept() < 20
   }
+}
+
+test "a spelling is only kept once, even before a sort" {
+  var all = Identifiers(), batch = Identifiers()
+  for line in 0..300 { batch.add_spelling("1.{"0".repeat(line % 3)}", line) }
+  expect batch.kept() == 3
+  for _ in 0..100 {
+    all.append(batch)
+    batch.move_down(300)
+    expect all.kept() == 3
+  }
+
+  all.sort()
+  var listed = List<Text>()
+  all.each_in_order(it => listed.push("{it}@{it.line}"))
+  expect listed == ["1.@0", "1.0@1", "1.00@2"]
 }
 
 test "an identifier can have more zeros than an entry has room for" {

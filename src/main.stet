@@ -22,7 +22,7 @@ data Options {
   changes: Storage?,  // list every value that this type changes, in place of the report
   merges: Storage?,  // list every set of values that this type makes equal
   columns: List<Text>,  // judge only these columns
-  ids: List<Text>,  // look for merges in these columns, and not in all of whole numbers
+  ids: List<Text>,  // look for merges in just these columns, where 1.10 and 1.1 differ
   no_ids: Bool,  // don't look for merges, so that memory doesn't grow
   nulls: List<Text>,  // treat this text as a missing value, like an empty cell
   separator: SeparatorName = :comma,  // what's between the cells
@@ -77,7 +77,7 @@ fn Options.tracking(self, names: [Text]) -> List<Tracking> {
     :if_all_whole
   }
 
-  marks(names, @ids).map(is_named => if is_named { Tracking.on } else { usual })
+  marks(names, @ids).map(is_named => if is_named { Tracking.as_written } else { usual })
 }
 
 fn complain(exit_code: u8, message: Str) -> u8 {

@@ -45,7 +45,11 @@ fn add_cell(edit column: Column, line: Int, text: [u8]) {
   number = Number.parse(text)
   _ = column.count(line, text, number)
   if edit column.identifiers is some(seen) and number is some(value) {
-    seen.add(Identifier { value, zeros: leading_zeros(text), line })
+    if column.tracking is :as_written {
+      seen.add_spelling(text, line)
+    } else {
+      seen.add(Identifier { value, zeros: leading_zeros(text), line })
+    }
   }
 }
 
@@ -96,6 +100,12 @@ test "text is told from numbers in a column that begins with it" {
     1,
     :on,
   )
+}
+
+test "no short spelling is lost among cells that have only digits" {
+  symbols = ["", "+", "-", ".", "0", "1", "e"]
+  cell = List.filled_by(4, _ => symbols[each(0..symbols.size)]).join("")
+  compare("0\n1\n{cell}\n00\n10\n", 1, :as_written)
 }
 
 test "rows that are longer than a window, between short ones" {

@@ -6,7 +6,7 @@ import ./counter { Counter, Repeat }
 import ./fingerprints { Fingerprint, Fingerprints, unsure, unused }
 import ./grid { Grid, Span, Window, size_of, sizes_of }
 import ./number { Number }
-import ./numerals { Numerals }
+import ./numerals { Numerals, negative }
 import ./selection { Selection }
 import ./text_cells { is_clearly_text, text_marks }
 import ./vectors {
@@ -57,13 +57,29 @@ pub fn Strip.tally(
 }
 
 fn Strip.identify(self, grid: Grid, place: Place, edit counter: Counter) {
-  if not @numbers.are_whole { return @identify_singly(grid, place, edit counter) }
+  if not @numbers.are_whole or (counter.column.tracking is :as_written and not @are_bare()) {
+    return @identify_singly(grid, place, edit counter)
+  }
+
   first = counter.keys.size()
   counter.keys.extend(@numbers, @count)
   is_one_stretch = @line(grid, place, @count - 1) - @line(grid, place, 0) == @count - 1
   for lane in 0..if is_one_stretch { 1 } else { @count } {
     counter.keys.set_line(first + lane, @line(grid, place, lane))
   }
+}
+
+// Whether each of these whole numbers is bare, and so has no byte that its key would lose.
+simd fn Strip.are_bare(self) -> Bool {
+  if @numbers.has_only_digits { return true }
+  var extra: u32 = 0
+  for lane in 0..@count {
+    digits = @numbers.digits[lane]
+    minus = u32(((@numbers.flags[lane] & negative) != 0) & (digits != 0))
+    extra |= u32(size_of(@spans[lane])) ^ (minus + @numbers.zeros[lane] + max(digits, 1))
+  }
+
+  extra == 0
 }
 
 fn Strip.identify_singly(self, grid: Grid, place: Place, edit counter: Counter) {

@@ -14,12 +14,11 @@ import ./storage { Storage }
 with Fs, Disk, FileInfo, FileControl = FakeDisk.new()
 
 // Returns the report, or else the complaint.
-fn outcome(paths: [Path], batch_bytes: Size) -> Text {
+fn outcome(paths: [Path], batch_bytes: Size, each_column: Tracking = :if_all_whole) -> Text {
   dialect = Dialect { separator: ',', has_header: false, batch_bytes }
   {
     input = Input.open(paths.map(path => some(path)), dialect)
-    (selection, tracking) =
-      (Selection(input.names, [], []), input.names.map(_ => Tracking.if_all_whole))
+    (selection, tracking) = (Selection(input.names, [], []), input.names.map(_ => each_column))
     report.write(
       Survey.of(input, selection, tracking, keeps_all: false),
       choice.candidates([]),
@@ -36,7 +35,9 @@ fn save(path: Path, width: Int, rows: Text) {
 }
 
 fn compare(paths: [Path], batch_bytes: Size) {
-  expect outcome(paths, batch_bytes) == outcome(paths, 1 << 20)
+  for tracking in [Tracking.if_all_whole, :as_written] {
+    expect outcome(paths, batch_bytes, tracking) == outcome(paths, 1 << 20, tracking)
+  }
 }
 
 test "the report doesn't depend on how the files are cut" (seed: u64) {
@@ -89,6 +90,12 @@ test "identifiers that stop rising are read again" (seed: u64) {
   save("c", 1, rising(first + rng.below(400) - 100, 2, -1, ""))
   paths: List<Path> = ["b", "a", "c", "b"]
   compare(paths[rng.below(2)..2 + rng.below(3)], 10 + rng.below(100))
+}
+
+test "a spelling in rows that are read again is still one identifier, with its first line" {
+  save("a", 1, rising(2000, 2, 149, "2001").replace("0\n", "0\n+7\n7.\n"))
+  expect outcome(["a"], 50, :as_written).contains("different identifiers: 151\n")
+  compare(["a"], 50)
 }
 
 test "the report is the same whichever core gets to the filters first" {

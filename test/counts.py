@@ -62,10 +62,6 @@ for storage in TYPES:
         for row in (line.split(",") for line in run("--changes", storage).splitlines()[1:])
         if row[4] != "misprinted"
     )
-    merged = collections.defaultdict(list)
-    for line in run("--merges", storage, "--id", "short", "--id", "long").splitlines()[1:]:
-        merged[line.split(",")[0]].append(line.split(",")[4])
-
     for section in run("-t", storage).split("\n\n")[1:]:
         name = section.split(":")[0]
         cells = next(row for row in map(str.split, section.splitlines()) if row[0] == storage)
@@ -73,7 +69,11 @@ for storage in TYPES:
         wrong = [changed[name, "prints_back"], changed[name, "damaged"]]
         assert counts == [ROWS - sum(wrong), *wrong], (storage, name, counts, wrong)
 
-        if name in ("short", "long"):
-            sets = merged[name]
+    # Only --id tells -0 from 0.
+    for name in ("short", "long"):
+        for chosen in (["-c", name], ["-c", name, "--id", name]):
+            listed = run("--merges", storage, *chosen).splitlines()[1:]
+            sets = [line.split(",")[4] for line in listed]
             expected = [f"{len(sets):,} merge into {len(set(sets)):,}"] if sets else []
-            assert re.findall(r"[\d,]+ merge into [\d,]*\d", section) == expected, (storage, name)
+            found = re.findall(r"[\d,]+ merge into [\d,]*\d", run("-t", storage, *chosen))
+            assert found == expected, (storage, chosen)
