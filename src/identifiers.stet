@@ -138,10 +138,12 @@ pub inline fn Identifiers.each_entry(self, visit: fn(Entry)) {
   for entry in @pending { visit(entry) }
 }
 
-// Packs the pending entries, unless they're too few to make a good run.
+// Packs the pending entries, unless they're too few to make a good run, and drops the others'
+// repeats. Each core does this for its own rows.
 pub fn Identifiers.pack(edit self) {
   if @pending.size >= short_run or @store.count > 0 { @store.add(edit @pending) }
   @pending.shrink_to_fit()
+  @sort_others()
 }
 
 pub fn Identifiers.move_down(edit self, lines: Int) {

@@ -72,6 +72,16 @@ test "nor do those that can't be entries" {
   }
 }
 
+test "a core drops the repeats among those, and keeps each one's first line" {
+  var batch = Identifiers()
+  for line in 0..30 {
+    batch.add(Identifier { value: Number.from_int(2 - line % 3), zeros: 40, line })
+  }
+
+  batch.pack()
+  expect batch.others.map(it => it.line) == [2, 1, 0]
+}
+
 test "a spelling is only kept once, even before a sort" {
   var all = Identifiers(), batch = Identifiers()
   for line in 0..300 { batch.add_spelling("1.{"0".repeat(line % 3)}", line) }
