@@ -1,20 +1,7 @@
 # Notes
 
 ## Open questions
-- **What does "prints it back" mean for a binary float?** Here it means that the shortest decimal
-  which reads back as the same float equals the value, as in Python, JavaScript and PostgreSQL. So
-  `0.10000000000000001`, exported with `%.17g`, is damaged by float64, which prints it as `0.1`.
-- **Does a value that's held exactly always keep the `prints` promise?** Here it doesn't. float32
-  holds 1073741824 exactly but prints it as 1073741800, and 1073741800 prints back too. Accepting
-  both would recommend a type that merges them.
-- **Are `007` and `7` the same?** They're the same value, so leading zeros reject no type. They're
-  different identifiers, so the report warns of the zeros and shows the two as merged.
-- **Do two values that overflow a float merge?** Here they don't, since they aren't stored, as in
-  PostgreSQL. In NumPy or Arrow, both would become infinity.
-- **Which types are candidates?** The spec names no database, so they're close to those of Arrow and
-  ClickHouse, and the user can narrow them.
-- **Should a file that's still growing get a report?** Here it doesn't, since added rows can't be
-  told from a new export over the old one. `cat FILE | coltype` reports on the rows so far.
+None.
 
 ## Rules that must always hold
 1. The type that's recommended keeps my promise for every row.
@@ -34,6 +21,13 @@
 - A number has an optional sign, digits with an optional point, and an optional exponent. `NaN`,
   `inf`, `1,000` and `$5` aren't numbers, and nor is one whose exponent has over 18 significant
   digits.
+- A float prints a value back if the shortest decimal that reads back as the same float equals it.
+  So `0.10000000000000001` is damaged by float64, which prints it as `0.1`.
+- A value that's held exactly but prints as another number breaks the `prints` promise. float32
+  holds 1073741824, but prints it as 1073741800.
+- `007` and `7` are one value, so leading zeros reject no type. They're two identifiers, so the
+  report warns of the zeros and shows the two as merged.
+- The candidates are the types that README.md lists, and follow no one database.
 - Spaces around a cell or a column's name are ignored, in a file and in an option. But a quoted cell
   can't have any outside its quotes.
 - A cell that isn't a number rejects every type. A column with no numbers gets one line for them
@@ -55,16 +49,18 @@
 - If no scale holds a column's numbers, a decimal is shown with the largest scale that leaves room
   for the biggest of them, or else 0.
 - Integers and decimals round a half away from zero, and floats round it to even.
-- A value that's out of range counts as damaged. It isn't stored, so it merges with nothing.
+- A value that's out of range counts as damaged. It isn't stored, so it merges with nothing. That
+  includes one that overflows a float.
 - The report's "exact" count includes values that are held exactly but print as another number.
 - The report shows a value of over 64 bytes without its middle. The listings show every digit.
 - A row is named by the line on which it begins, and an identifier by its first row.
 - Blank lines are skipped, but in a file with one column they're missing values.
-- A malformed row, an empty file or a file with other columns stops the run with no report.
-  `--changes` prints as it reads, so it may have listed earlier rows by then.
+- A malformed row, an empty file or a file with other columns or too many stops the run with no
+  report. `--changes` prints as it reads, so it may have listed earlier rows by then.
 - A header that has a number for a name gets a warning, in case it's really data.
 - If a file's size or modification time changes while it's being read, the run stops with exit
-  code 2 and no report. A pipe isn't checked, and nor is standard input that was partly read before.
+  code 2 and no report. So a file that's still growing gets none. A pipe isn't checked, and nor is
+  standard input that was partly read before.
 - Part of a large file may be read twice, if its identifiers rise for a while and then stop. If
   those rows have changed since the first reading, as a 64-bit checksum tells, the run stops with
   exit code 2 and no report.
