@@ -72,7 +72,26 @@ test "nor do those that can't be entries" {
   }
 }
 
-test "a core drops the repeats among those, and keeps each one's first line" {
+test "nor do their digits, however much longer a repeated one is than the rest" {
+  (count, length) = (each(0, 10, 300), each(30, 1000, 20_000))
+  var all = Identifiers(), short = Identifiers(), long = Identifiers()
+  for line in 0..count {
+    short.add(identifier_of("{line + 100}{"7".repeat(27)}", line))
+  }
+
+  long.add(identifier_of("9".repeat(length), count))
+  all.append(short)
+  for _ in 0..400 {
+    all.append(long)
+    expect all.others.sum(it => it.value.to_digits().digits.size) <= 2 * (30 * count + length)
+  }
+}
+
+fn identifier_of(text: Str, line: Int) -> Identifier {
+  Identifier { value: Number.parse(text) else panic("not a number"), zeros: 0, line }
+}
+
+test "a core drops the others' repeats, and keeps each one's first line" {
   var batch = Identifiers()
   for line in 0..30 {
     batch.add(Identifier { value: Number.from_int(2 - line % 3), zeros: 40, line })
