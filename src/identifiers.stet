@@ -95,6 +95,7 @@ pub type Identifiers {
   had_repeats: Bool = false,      // Whether the last sort dropped many entries.
   sorted_entries: Int = 0,        // How many of each there were after the last sort.
   sorted_others: Int = 0,
+  spare_digits: Int = 0,  // How many digits can be added before the others have twice as many.
 
   // The first line of each text that has to be kept as it is. A sort moves these to the others.
   spellings: Map<List<u8>, Int> = Map(),
@@ -154,8 +155,8 @@ pub fn Identifiers.move_down(edit self, lines: Int) {
   for _, edit line in @spellings { line += lines }
 }
 
-// Sorting whenever the count has multiplied keeps memory in proportion to the different
-// identifiers.
+// Sorting whenever the count or the digits have multiplied keeps memory in proportion to the
+// different identifiers.
 pub fn Identifiers.append(edit self, take later: Identifiers) {
   // It never holds more than a million, or eight times what was left by the last sort, apart from
   // each different spelling once.
@@ -170,6 +171,7 @@ pub fn Identifiers.append(edit self, take later: Identifiers) {
 
   @forgotten.append(later.forgotten)
   @store.append(take later.store)
+  @spare_digits -= digits_in(later.others)
   @others.append(take later.others)
   for text, line in later.spellings { @add_spelling(text, line) }
   growth = if @had_repeats { 2 } else { 8 }
@@ -177,8 +179,10 @@ pub fn Identifiers.append(edit self, take later: Identifiers) {
     @sort_entries()
   }
 
-  if @others.size >= 2 * @sorted_others { @sort_others() }
+  if @others.size >= 2 * @sorted_others or @spare_digits < 0 { @sort_others() }
 }
+
+fn digits_in(others: [Identifier]) -> Int { others.sum(it => it.value.digit_count()) }
 
 // Sorts them, and drops repeats. Each keeps its first line.
 pub fn Identifiers.sort(edit self) {
@@ -217,7 +221,7 @@ fn Identifiers.sort_others(edit self) {
   }
 
   @others.truncate(kept)
-  @sorted_others = @others.size
+  (@sorted_others, @spare_digits) = (kept, digits_in(@others))
 }
 
 pub inline fn Identifiers.each_in_order<E>(self, visit: fn(Identifier) fails E) {

@@ -78,6 +78,14 @@ inline fn scaled(negative: Bool, digits: i128, zeros: Int) -> i128 {
   if negative { -magnitude } else { magnitude }
 }
 
+// Counts its significant digits.
+pub fn Number.digit_count(self) -> Int {
+  match self {
+    :word(short) => short.count
+    :long(long) => long.digits.size
+  }
+}
+
 pub fn Number.to_digits(self) -> Digits {
   match self {
     :word(short) => short.to_digits()
