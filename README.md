@@ -79,8 +79,8 @@ others are counted. A cell with an exponent, or one that's too close to call, is
 Each core reads its own pieces of a large file (src/pieces.stet). Repeated identifiers are dropped
 as they're read (src/filter.stet), and the rest are packed. Those that rise from row to row are only
 counted, and if they stop rising, their rows are read a second time. A pipe's are always kept.
-In a column that `--id` names, only bare whole numbers go that way. Any other, such as +4420 or
-1.10, is kept once as text, which takes about 130 bytes.
+In a column that `--id` names, only plain whole numbers of up to 24 digits go that way. Any other,
+such as +4420 or 1.10, is kept once as text, which takes about 130 bytes and is slower.
 
 ## Speed
 `python3 bench/orders.py 20000000` writes 20 million orders in twelve columns (2.6 GB). These are
@@ -120,6 +120,8 @@ and each type's size and range are taken from the program's own tables.
   a rejected type can't hold any value that has the shape of the cell that's shown. These three
   leave out floats under `-p prints`.
 
+**A table** that's accepted has at most 100,000 columns.
+
 **Parts of the fast paths:**
 - When the vector code tries whether a float prints a value back, it's either unsure or agrees with
   the single-word path. So its tolerance is wide enough, and it only trusts ties where it can. This
@@ -152,7 +154,10 @@ and each type's size and range are taken from the program's own tables.
   filter only earlier rows, and forgetting and reading again. All that is compared with models that
   keep every row (src/main.tests, src/survey.tests and test/oracle.py).
 - That a sort leaves just the different identifiers, so that memory stays in proportion to them,
-  with the real threshold and once a filter has given up. Bytes of memory are measured by hand.
+  with the real threshold, once a filter has given up, and when a very long one repeats. Bytes of
+  memory are measured by hand.
+- That 100,000 columns are accepted, and that a wider first row is refused without being read to its
+  end.
 - That a report is of one state of a file, whichever file operation it's edited or replaced before.
 - Reading CSV, the order of the default candidates, and writing the report and the listings.
 
