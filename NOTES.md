@@ -1,7 +1,9 @@
 # Notes
 
 ## Open questions
-None.
+- With `--room`, does `0` have a whole digit? It's taken to have none, like 0.5.
+- Should `--sql` refuse `-t float` with `--room`? The database has those types, so it isn't refused,
+  and each column of numbers is text with `no type fits`.
 
 ## Rules that must always hold
 1. The type that's recommended keeps my promise for every row.
@@ -16,6 +18,12 @@ None.
    often they repeat.
 10. In a column that I name with `--id`, numbers that are written differently are shown as merged by
     just those types that would store them alike.
+11. The table that `--sql` defines loses nothing. A numeric column keeps my promise for every row,
+    is an integer only if every value is written as one, and never drops leading zeros or makes two
+    named identifiers equal.
+12. Whatever my cells and names hold, `--sql` prints one valid statement.
+13. `--sql` takes about the time of `--no-ids`, and its memory doesn't grow with the rows, even with
+    `--id`. It costs the report no time.
 
 ## Other rules
 - A number has an optional sign, digits with an optional point, and an optional exponent. `NaN`,
@@ -27,7 +35,8 @@ None.
   holds 1073741824, but prints it as 1073741800.
 - `007` and `7` are one value, so leading zeros reject no type. They're two identifiers, so the
   report warns of the zeros and shows the two as merged.
-- The candidates are the types that README.md lists, and follow no one database.
+- The report's candidates are the types that README.md lists, and follow no one database. `--sql`
+  leaves out those that the database lacks, even if `-t` names them.
 - Spaces around a cell or a column's name are ignored, in a file and in an option. But a quoted cell
   can't have any outside its quotes.
 - A cell that isn't a number rejects every type. A column with no numbers gets one line for them
@@ -65,3 +74,11 @@ None.
   those rows have changed since the first reading, as a 64-bit checksum tells, the run stops with
   exit code 2 and no report.
 - A file that's replaced during a run, as by `mv`, is read to its end as it was when it was opened.
+- In a name for `--sql`, the control characters are U+0000 to U+001F and U+007F to U+009F. Bytes
+  that aren't UTF-8 become U+FFFD before the name is measured.
+- Spaces around a table's name are kept.
+- A name gets `_N` just once, even if it's both taken and one of PostgreSQL's own.
+- `--sql` refuses a name or too many columns as soon as it has the first row, so it doesn't report a
+  malformed row further down.
+- In a comment, as in the report, a file's name has U+FFFD for each character that's unsafe to
+  print.
