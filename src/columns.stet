@@ -1,13 +1,13 @@
 // What's known of one column.
 import ./collector
-import ./identifiers { Identifiers, leading_zeros }
+import ./identifiers { Identifiers, is_bare, leading_zeros }
 import ./number { Number }
 import ./shapes { Shape }
 import ./tally { Cell, Tally, is_moved }
 
 // When a column's values count as identifiers. With `as_written` they always do, and two are only
-// the same if their text is.
-pub type Tracking = off | if_all_whole | on | as_written
+// the same if their text is. With `bareness` they never do, but the first that isn't bare is noted.
+pub type Tracking = off | bareness | if_all_whole | on | as_written
 
 pub data Column {
   tracking: Tracking,
@@ -15,11 +15,14 @@ pub data Column {
   tally: Tally = Tally(),
   missing: Int = 0,
   first_padded: Cell? = none,  // The first number that has leading zeros.
+  first_unbare: Int? = none,   // The line of the first number that isn't bare, if that's tracked.
 }
 
 pub fn Column.new(tracking: Tracking) -> Column {
-  Column { tracking, identifiers: if tracking is :off { none } else { Identifiers() } }
+  Column { tracking, identifiers: if tracking is :off | :bareness { none } else { Identifiers() } }
 }
+
+pub inline fn Column.seeks_unbare(self) -> Bool { @tracking is :bareness and @first_unbare is none }
 
 // Tallies a cell, and returns its shape.
 pub inline fn Column.count(edit self, line: Int, text: [u8], value: Number?) -> Shape? {
@@ -40,6 +43,7 @@ pub inline fn Column.count(edit self, line: Int, text: [u8], value: Number?) -> 
   shape = number.shape()
   @tally.add(shape, line, text)
   if @first_padded is none and leading_zeros(text) > 0 { @first_padded = Cell { line, text } }
+  if @seeks_unbare() and not is_bare(text) { @first_unbare = line }
   if shape.places > 0 and @tracking is :if_all_whole { @identifiers = none }
   shape
 }
@@ -49,6 +53,7 @@ fn Column.moved_down(take self, lines: Int) -> Column {
   var column = self
   column.tally.move_down(lines)
   if edit column.first_padded is some(cell) { cell.line += lines }
+  if edit column.first_unbare is some(line) { line += lines }
   if edit column.identifiers is some(seen) { seen.move_down(lines) }
   column
 }
@@ -57,6 +62,7 @@ fn Column.append(edit self, take later: Column) {
   @missing += later.missing
   @tally.append(later.tally)
   if @first_padded is none { @first_padded = later.first_padded }
+  if @first_unbare is none { @first_unbare = later.first_unbare }
   if edit @identifiers is some(seen) and take later.identifiers is some(more) {
     seen.append(more)
   } else {

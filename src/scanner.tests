@@ -8,7 +8,13 @@ import ./tally { Cell, Group }
 
 with Seen = Filter()
 
-data Outcome { groups: List<Group>, missing: Int, padded: Cell?, identifiers: List<(Text, Int)>? }
+data Outcome {
+  groups: List<Group>,
+  missing: Int,
+  padded: Cell?,
+  unbare: Int?,
+  identifiers: List<(Text, Int)>?,
+}
 
 fn outcome(take column: Column) -> Outcome {
   column.finish()
@@ -22,6 +28,7 @@ fn outcome(take column: Column) -> Outcome {
     groups: column.tally.groups(),
     missing: column.missing,
     padded: column.first_padded,
+    unbare: column.first_unbare,
     identifiers,
   }
 }
@@ -105,7 +112,23 @@ test "text is told from numbers in a column that begins with it" {
 test "no short spelling is lost among cells that have only digits" {
   symbols = ["", "+", "-", ".", "0", "1", "e"]
   cell = List.filled_by(4, _ => symbols[each(0..symbols.size)]).join("")
-  compare("0\n1\n{cell}\n00\n10\n", 1, :as_written)
+  compare("0\n1\n{cell}\n00\n10\n", 1, each(:as_written, :bareness))
+}
+
+test "the first number that isn't bare is found behind a bare one of the same value" {
+  cell = each("7.0", "7.", "+7", "-0", "7e0", " +7", `"7.0"`, "+{"7".repeat(30)}")
+  other = each("-7", "n/a", " 7", "7".repeat(30))
+  row = each(3, 15, 16, 511, 512, 1500)
+  text = "0\n7\n{other}\n{"7\n".repeat(row - 3)}{cell}\n+7\n7e0\n"
+  selection = Selection { is_wanted: [true], nulls: [] }
+  expect scanned(text, selection, [Column(:bareness)])[0].unbare == row
+}
+
+test "bareness is tracked as on the plain path, and keeps no identifiers" (seed: u64) {
+  var rng = random.new(seed)
+  cells = samples.spellings(edit rng, 1 + rng.below(40))
+  compare("{"-1\n".repeat(rng.below(600))}{cells.join("\n")}\n", 1, :bareness)
+  expect Column(:bareness).identifiers is none
 }
 
 test "rows that are longer than a window, between short ones" {

@@ -6,7 +6,7 @@ import ./counter { Counter, Repeat }
 import ./fingerprints { Fingerprint, Fingerprints, unsure, unused }
 import ./grid { Grid, Span, Window, size_of, sizes_of }
 import ./number { Number }
-import ./numerals { Numerals, negative }
+import ./numerals { Numerals, negative, not_plain }
 import ./selection { Selection }
 import ./text_cells { is_clearly_text, text_marks }
 import ./vectors {
@@ -52,6 +52,9 @@ pub fn Strip.tally(
   counter.had_only_digits = @numbers.has_only_digits
   fingerprints.find(@numbers, @vectors(), edit @fingerprints)
   @fingerprints[@count..@count.round_up(64)].fill(unused)
+
+  // A fingerprint doesn't tell 7 from +7 or 7.0, so the first of those has to take the plain path.
+  if counter.column.seeks_unbare() and not @are_bare() { @fingerprints[@first_unbare()] = unsure }
   @count_numbers(grid, place, selection, edit counter)
   if counter.column.identifiers is not none { @identify(grid, place, edit counter) }
 }
@@ -69,17 +72,26 @@ fn Strip.identify(self, grid: Grid, place: Place, edit counter: Counter) {
   }
 }
 
-// Whether each of these whole numbers is bare, and so has no byte that its key would lose.
+// Whether each plain numeral is bare, and so has no byte that its key would lose.
 simd fn Strip.are_bare(self) -> Bool {
   if @numbers.has_only_digits { return true }
   var extra: u32 = 0
-  for lane in 0..@count {
-    digits = @numbers.digits[lane]
-    minus = u32(((@numbers.flags[lane] & negative) != 0) & (digits != 0))
-    extra |= u32(size_of(@spans[lane])) ^ (minus + @numbers.zeros[lane] + max(digits, 1))
-  }
-
+  for lane in 0..@count { extra |= @unbareness(lane) }
   extra == 0
+}
+
+fn Strip.first_unbare(self) -> Int {
+  var lane = 0
+  while @unbareness(lane) == 0 { lane += 1 }
+  lane
+}
+
+// It's 0 unless the cell is a plain numeral that has a point, a plus, or a minus before zero.
+inline fn Strip.unbareness(self, lane: Int) -> u32 {
+  (digits, flags) = (@numbers.digits[lane], @numbers.flags[lane])
+  minus = u32(((flags & negative) != 0) & (digits != 0))
+  extra = u32(size_of(@spans[lane])) ^ (minus + @numbers.zeros[lane] + max(digits, 1))
+  if flags >= not_plain { 0 } else { extra }
 }
 
 fn Strip.identify_singly(self, grid: Grid, place: Place, edit counter: Counter) {

@@ -3,7 +3,7 @@ import io
 import random { Rng }
 import system { FakeDisk }
 import ./choice
-import ./input { BadInput, Dialect }
+import ./input { BadInput, Dialect, locate }
 import ./identifiers { Identifier }
 import ./merges { Merges }
 import ./number { Number }
@@ -48,6 +48,17 @@ test "the report doesn't depend on how the files are cut" (seed: u64) {
   save("c", width, samples.damaged(edit rng, samples.any_rows(edit rng, width, 30)))
   paths: List<Path> = ["a", "b", "c"]
   compare(paths[..1 + rng.below(3)], 20 + rng.below(300))
+}
+
+test "the first number that isn't bare has the same line however the files are cut" {
+  row = each(0, 70, 149)
+  save("a", 1, rising(1000, 2, -1, ""))
+  save("b", 1, rising(1000, 2, row, each("1001.0", "1e3")) + "+5\n")
+  dialect = Dialect { separator: ',', has_header: false, batch_bytes: each(50, 1 << 20) }
+  input = Input.open([some("a"), some("b")], dialect)
+  survey = Survey.of(input, Selection(input.names, [], []), [:bareness], keeps_all: false)
+  line = survey.columns[0].1.first_unbare else panic("there's one")
+  expect locate(survey.sources, line) == ("b", 10 + row)
 }
 
 test "a quoted cell that looks like rows isn't taken for them" {
