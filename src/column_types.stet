@@ -1,0 +1,45 @@
+// Chooses the type that a column gets in a database's table.
+import ./choice { Candidate, Promise }
+import ./columns { Column }
+import ./storage { Storage }
+
+// What the user asks of every column's type.
+pub data Demands { candidates: List<Candidate>, promise: Promise }
+
+pub type ColumnType = numeric(Storage) | text(Reason)
+
+// Why a column is text. Each line is that of the first such row.
+pub type Reason =
+  | no_values
+  | not_a_number(line: Int)
+  | leading_zeros(line: Int)
+  | not_plain(line: Int)
+  | no_type_fits
+
+// `is_id` says whether --id names the column.
+pub fn choose(column: Column, is_id: Bool, demands: Demands) -> ColumnType {
+  require column.tracking is :bareness
+
+  groups = column.tally.groups()
+  if groups.is_empty() { return :text(:no_values) }
+  if groups.first_where(it => it.shape is none) is some(group) {
+    return :text(:not_a_number(group.first.line))
+  }
+
+  if column.first_padded is some(cell) { return :text(:leading_zeros(cell.line)) }
+  if is_id and column.first_unbare is some(line) { return :text(:not_plain(line)) }
+
+  allowed = choice.assess(groups, demands.candidates, demands.promise).filter(it => {
+    match it.storage {
+      :integer(_) => column.first_unbare is none
+      :decimal(_) => true
+      :float(_) => not is_id
+    }
+  })
+
+  if choice.recommend(allowed) is some(best) { :numeric(best) } else { :text(:no_type_fits) }
+}
+
+pub fn is_not_null(column: Column) -> Bool {
+  column.missing == 0 and not column.tally.groups().is_empty()
+}
