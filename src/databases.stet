@@ -1,4 +1,4 @@
-// The databases that a table can be defined for, and which of the types each has.
+// The databases that a table can be defined for, and the types and names that each allows.
 import ./choice { Candidate }
 import ./floats { Format }
 import ./storage { IntegerType, Precision, Storage }
@@ -15,6 +15,11 @@ pub fn Database.has(self, candidate: Candidate) -> Bool {
     :given(:float(format)) => format is not :float16
     :fitted(precision) => precision <= @max_precision
   }
+}
+
+// Whether each of its tables already has a hidden column of this name.
+pub fn Database.reserves(self, name: Str) -> Bool {
+  self is :postgres and name is "tableoid" | "xmin" | "cmin" | "xmax" | "cmax" | "ctid"
 }
 
 // A type has the same name in each database that has it.

@@ -1,0 +1,60 @@
+// Gives a table and its columns names that the database will take as they are.
+import system
+import ./databases { Database }
+
+// PostgreSQL would cut a longer name short.
+const max_name_bytes = 63
+
+const max_postgres_columns = 1600
+
+// Why there can be no table.
+pub type Refusal =
+  | bad_table_name
+  | too_many_columns(count: Int)
+  | name_taken(place: Int, name: Text)
+  | name_too_long(place: Int, name: Text)
+
+pub fn Refusal.message(self) -> Text {
+  match self {
+    :bad_table_name => "--table needs a name of 1 to 63 bytes, with no control character"
+    :too_many_columns(count) =>
+      "PostgreSQL allows 1,600 columns, but {count.with_commas()} are chosen. Choose fewer with -c"
+    :name_taken(place, name) =>
+      "column {place} would be named {quoted(name)}, but an earlier column has that name"
+    :name_too_long(place, name) =>
+      "column {place} would be named {quoted(name)}, but that's over 63 bytes"
+  }
+}
+
+fn is_usable(name: Str) -> Bool { 1 <= name.size <= max_name_bytes and not name.has_controls() }
+
+// Bytes that aren't UTF-8 are replaced, as they are in a file's first row.
+pub fn table_name(argument: Str) -> Text {
+  name = system.raw_name_bytes(argument).utf8_lossy()
+  if not is_usable(name) { fail Refusal.bad_table_name }
+  name
+}
+
+// Returns a name for each of the file's columns that's wanted.
+pub fn column_names(database: Database, names: [Text], is_wanted: [Bool]) -> List<Text> {
+  require is_wanted.size == names.size
+
+  count = is_wanted.count(it => it)
+  if database is :postgres and count > max_postgres_columns { fail Refusal.too_many_columns(count) }
+
+  var given = List<Text>(), taken = Set<Text>()
+  for at, own in names {
+    if not is_wanted[at] { continue }
+    place = at + 1
+    var name: Text = if is_usable(own) { own } else { "column_{place}" }
+    if taken.has(name.lower_ascii()) or database.reserves(name) { name.add("_{place}") }
+    if taken.has(name.lower_ascii()) { fail Refusal.name_taken(place, name) }
+    if name.size > max_name_bytes { fail Refusal.name_too_long(place, name) }
+    taken.add(name.lower_ascii())
+    given.push(name)
+  }
+
+  given
+}
+
+pub fn quoted(name: Str) -> Text { "\"{name.replace(`"`, `""`)}\"" }
