@@ -2,7 +2,10 @@ import cli
 import io
 import system
 import ./choice { Candidates, Promise }
+import ./column_types { Demands }
 import ./columns { Tracking }
+import ./databases { Database }
+import ./definition { Request }
 import ./input { BadInput, Dialect, Input }
 import ./listings
 import ./number { Number }
@@ -10,6 +13,7 @@ import ./output { OutputLost, print }
 import ./report
 import ./rows { Separator }
 import ./selection { Selection, UnknownColumn, marks }
+import ./sql_names { Refusal }
 import ./storage { Storage }
 import ./survey { Survey }
 
@@ -21,6 +25,8 @@ data Options {
   types: List<Candidates>,  // try only these: int, uint, decimal, float, int32, decimal(12,2)...
   changes: Storage?,  // list every value that this type changes, in place of the report
   merges: Storage?,  // list every set of values that this type makes equal
+  sql: Database?,  // print this database's CREATE TABLE, in place of the report
+  table_name: Text?,  // with --sql, call the table this and not imported
   columns: List<Text>,  // judge only these columns
   ids: List<Text>,  // look for merges in just these columns, where 1.10 and 1.1 differ
   no_ids: Bool,  // don't look for merges, so that memory doesn't grow
@@ -29,7 +35,9 @@ data Options {
   no_header: Bool,  // the first row is data, and the columns are named 1, 2, 3...
 }
   where changes is none or merges is none, "--changes and --merges can't be used together",
-    not no_ids or (ids.is_empty() and merges is none), "--no-ids rules out --id and --merges"
+    not no_ids or (ids.is_empty() and merges is none), "--no-ids rules out --id and --merges",
+    sql is none or (changes is none and merges is none), "--sql rules out --changes and --merges",
+    sql is not none or table_name is none, "--table needs --sql"
 
 Options is cli.Cli {
   files as "FILE",
@@ -37,6 +45,8 @@ Options is cli.Cli {
   types as "-t --type TYPE",
   changes as "--changes TYPE",
   merges as "--merges TYPE",
+  sql as "--sql DATABASE",
+  table_name as "--table NAME",
   columns as "-c --column NAME",
   ids as "--id NAME",
   nulls as "--null TEXT",
@@ -51,6 +61,7 @@ table SeparatorName | byte: Separator {
 }
 
 fn run(options: Options) {
+  request = options.table_request()
   var paths = options.files.map(file => file.path())
   if paths.is_empty() { paths.push(none) }
   dialect = Dialect { separator: options.separator.byte, has_header: not options.no_header }
@@ -60,12 +71,28 @@ fn run(options: Options) {
   }
 
   selection = Selection(input.names, options.columns, options.nulls)
+  if request is some(wanted) {
+    is_id = marks(input.names, options.ids)
+    return print(definition.write(wanted, input, selection, is_id))
+  }
+
   tracking = options.tracking(input.names)
   if options.changes is some(storage) { return listings.print_changes(input, selection, storage) }
 
   survey = Survey.of(input, selection, tracking, keeps_all: options.merges is not none)
   if options.merges is some(storage) { return listings.print_merges(survey, storage) }
   print(report.write(survey, choice.candidates(options.types), options.promise))
+}
+
+fn Options.table_request(self) -> Request? {
+  database = try @sql
+  candidates = choice.candidates(@types).filter(candidate => database.has(candidate))
+  if candidates.is_empty() { fail Refusal.no_types(database) }
+  Request {
+    database,
+    name: sql_names.table_name(@table_name else "imported"),
+    demands: Demands { candidates, promise: @promise },
+  }
 }
 
 fn Options.tracking(self, names: [Text]) -> List<Tracking> {
@@ -102,6 +129,7 @@ fn main() -> u8 {
       cli.Error(e) => cli.report(e)
       BadInput(bad) => complain(1, bad.message)
       UnknownColumn(column) => complain(2, "there's no column named {column.name}")
+      Refusal(reason) => complain(2, reason.message())
       io.Error(e) => complain(2, "{e}")
       OutputLost(lost) if lost.cause.reason is :closed => 141  // As after SIGPIPE.
       OutputLost(lost) => complain(3, "the output is incomplete: {lost.cause}")

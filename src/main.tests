@@ -84,7 +84,7 @@ test "input that can't all be read gives no report" with scenarios {
 
 test "a reader that goes away ends the tool with 141" with scenarios {
   with_tool(() => {
-    process = start_command(each("orders.csv", "--help"))
+    process = start_command(each("orders.csv", "--sql duckdb orders.csv", "--help"))
     process.close_output()
     expect process.wait_for_exit(1m) == 141
   })
@@ -454,5 +454,209 @@ test "a named column's numbers merge just if they're stored alike" (seed: u64) w
         "{heading}\nin {storage}: {expected.size} merge into {sets.size}, as "
       }
     )
+  })
+}
+
+// Returns what a successful run prints, without its last line end.
+fn statement(arguments: Str, input: Str = "") -> Text {
+  ran = run_command(arguments, input: input)
+  expect ran.exit_code == 0 and ran.stderr == "" and ran.stdout.ends_with("\n")
+  "{ran.stdout.trim_suffix("\n")}"
+}
+
+test "--sql defines a table, and says why a column is text" with scenarios {
+  with_tool(() => {
+    write_file(
+      "orders.csv",
+      """
+        order_id,qty,price,weight,zip,phone,note,spare
+        9007199254740992,3,19.99,0.5,90210,4420,,
+        9007199254740993,40,1250.00,12.25,02134,+4420,gift,
+        9007199254741001,1,167772.17,,2134,4421,7,
+        """,
+    )
+
+    expect statement("--sql postgres --table orders --id order_id --id phone orders.csv") == """
+      CREATE TABLE "orders" (
+        "order_id" bigint NOT NULL,
+        "qty" smallint NOT NULL,
+        "price" numeric(9,2) NOT NULL,
+        "weight" numeric(9,2),
+        "zip" text NOT NULL, -- line 3 has leading zeros
+        "phone" text NOT NULL, -- line 3 isn't a plain integer
+        "note" text, -- line 3 isn't a number
+        "spare" text -- no values
+      );
+      """
+  })
+}
+
+test "DuckDB has more integers and shorter decimals" with scenarios {
+  with_tool(() => {
+    input = """
+      small,byte,age,count,delta,serial,wide,huge
+      -128,255,7,1e3,+5,89014103211100000000,1000000000000000000000000000000000000001,1e400
+      127,0,31.0,2,-5,1,1,1
+      """
+
+    expect statement("--sql duckdb", input) == """
+      CREATE TABLE "imported" (
+        "small" tinyint NOT NULL,
+        "byte" utinyint NOT NULL,
+        "age" numeric(9,0) NOT NULL,
+        "count" numeric(9,0) NOT NULL,
+        "delta" numeric(9,0) NOT NULL,
+        "serial" hugeint NOT NULL,
+        "wide" text NOT NULL, -- no type fits
+        "huge" text NOT NULL -- no type fits
+      );
+      """
+  })
+}
+
+test "--sql follows the promise and the nulls, and names a row by its file" with scenarios {
+  with_tool(() => {
+    write_file(
+      "a.csv",
+      """
+        score,n,key,code,wide,tiny
+        0.1234567891,NA,10000000000,01,1000000000000000000000000000000000000001,1e-20
+        """,
+    )
+
+    write_file(
+      "b.csv",
+      """
+        score,n,key,code,wide,tiny
+        1234567890.5,-32768,-1,x,1,2e10
+        """,
+    )
+
+    expect statement("--sql postgres -p prints --null NA --id key a.csv b.csv") == """
+      CREATE TABLE "imported" (
+        "score" double precision NOT NULL,
+        "n" smallint,
+        "key" bigint NOT NULL,
+        "code" text NOT NULL, -- b.csv:2 isn't a number
+        "wide" numeric(76,0) NOT NULL,
+        "tiny" real NOT NULL
+      );
+      """
+  })
+}
+
+test "names are quoted, and replaced or numbered if need be" with scenarios {
+  with_tool(() => {
+    input = """
+      ,xmin,Price,price,"say ""hi"");--","net
+      total",éééééééééééééééééééééééééééééééé,order
+      0,1,2,3,4,5,6,07
+      """
+
+    expect statement("--sql postgres --table 'my \"raw\" data'", input) == """
+      CREATE TABLE "my ""raw"" data" (
+        "column_1" smallint NOT NULL,
+        "xmin_2" smallint NOT NULL,
+        "Price" smallint NOT NULL,
+        "price_4" smallint NOT NULL,
+        "say ""hi"");--" smallint NOT NULL,
+        "column_6" smallint NOT NULL,
+        "column_7" smallint NOT NULL,
+        "order" text NOT NULL -- line 3 has leading zeros
+      );
+      """
+  })
+}
+
+test "the table has the chosen columns in the file's order, and the chosen types" with scenarios {
+  with_tool(() => {
+    input = """
+      x,1,1.5,0.125
+      y,2,2,1
+      """
+
+    expect statement(
+      "--sql postgres --no-header -t uint -t int64 -t decimal(12,2) -c 4 -c 2 -c 3",
+      input,
+    ) == """
+      CREATE TABLE "imported" (
+        "2" bigint NOT NULL,
+        "3" numeric(12,2) NOT NULL,
+        "4" text NOT NULL -- no type fits
+      );
+      """
+  })
+}
+
+test "--id follows its column past those that are left out or renamed" with scenarios {
+  with_tool(() => {
+    expect statement("--sql postgres -c xmin -c b --id a --id xmin", "a,xmin,b\n+1,+1,+1\n") == """
+      CREATE TABLE "imported" (
+        "xmin_2" text NOT NULL, -- line 2 isn't a plain integer
+        "b" numeric(9,0) NOT NULL
+      );
+      """
+  })
+}
+
+test "a file's name can't end a comment" with scenarios {
+  with_tool(() => {
+    write_file("a\n);\r", "n\nx\n")
+    expect statement("--sql duckdb 'a\n);\r' -", "n\n").lines()[1..]
+      == ["  \"n\" text NOT NULL -- a\u{fffd});\u{fffd}:2 isn't a number", ");"]
+  })
+}
+
+test "--sql says why it refuses, and prints nothing" with scenarios {
+  with_tool(() => {
+    long = "x".repeat(62)
+    for (arguments, input, message) in [
+      ("--sql postgres -t uint", "a\n1\n", "PostgreSQL has none of the types that -t names"),
+      (
+        "--sql duckdb -t decimal256 -t float16",
+        "a\n",
+        "DuckDB has none of the types that -t names",
+      ),
+      (
+        "--sql duckdb",
+        "a,a_3,A\n1,2,3\n",
+        `column 3 would be named "A_3", but an earlier column has that name`,
+      ),
+      (
+        "--sql duckdb",
+        "{long},{long}\n",
+        "column 2 would be named \"{long}_2\", but that's over 63 bytes",
+      ),
+      (
+        "--sql postgres",
+        ",".repeat(1600),
+        "PostgreSQL allows 1,600 columns, but 1,601 are chosen. Choose fewer with -c",
+      ),
+      (
+        "--sql duckdb --table=",
+        "a\n",
+        "--table needs a name of 1 to 63 bytes, with no control character",
+      ),
+      ("--sql duckdb --id b", "a\n", "there's no column named b"),
+      ("--sql mysql", "a\n", "--sql has to be one of postgres, duckdb (see --help)"),
+      ("--table t", "a\n", "--table needs --sql (see --help)"),
+      ("--sql duckdb --changes int8", "a\n", "--sql rules out --changes and --merges (see --help)"),
+      ("--sql duckdb --merges int8", "a\n", "--sql rules out --changes and --merges (see --help)"),
+    ] {
+      expect run_command(arguments, input: input) == refusal(2, message)
+    }
+  })
+}
+
+test "a file that's malformed or changes gives no table" with scenarios {
+  with_tool(() => {
+    expect result_on("--sql postgres a", "a,b\n1,2\n3\n")
+      == refusal(1, "a:3: this row doesn't have as many cells as the first")
+
+    (command, rows) = ("--sql postgres -c id a", any_row_count())
+    (before, after) = (export_of(rows, 3000), export_of(rows, 3000).replace("\n3", "\n0"))
+    changed = refusal(2, `"a": it has changed since it was read`)
+    expect results_with_change(command, before, () => write_later("a", 0, after))
+      == [result_on(command, after), changed]
   })
 }

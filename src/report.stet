@@ -143,7 +143,7 @@ fn fate(storage: Storage, number: Number) -> Text {
   }
 }
 
-fn place(line: Int, sources: [Source]) -> Text {
+pub fn place(line: Int, sources: [Source]) -> Text {
   if sources.size == 1 { return "line {line}" }
   (file, line_in_file) = locate(sources, line)
   "{printf.replace_control_chars(file)}:{line_in_file}"

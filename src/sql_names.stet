@@ -9,6 +9,7 @@ const max_postgres_columns = 1600
 
 // Why there can be no table.
 pub type Refusal =
+  | no_types(Database)
   | bad_table_name
   | too_many_columns(count: Int)
   | name_taken(place: Int, name: Text)
@@ -16,6 +17,7 @@ pub type Refusal =
 
 pub fn Refusal.message(self) -> Text {
   match self {
+    :no_types(database) => "{database.title} has none of the types that -t names"
     :bad_table_name => "--table needs a name of 1 to 63 bytes, with no control character"
     :too_many_columns(count) =>
       "PostgreSQL allows 1,600 columns, but {count.with_commas()} are chosen. Choose fewer with -c"

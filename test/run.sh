@@ -26,7 +26,8 @@ printf 'a,b\n1\n' | expect_exit 1 "$PROGRAM"
 expect_text err ":2: this row doesn't have as many cells"
 
 # Whatever it prints, and however that's lost, it says so.
-for arguments in in '--changes int8 in' '--merges int8 in' --help -h 'in --help'; do
+for arguments in in '--changes int8 in' '--merges int8 in' '--sql postgres in' \
+    --help -h 'in --help'; do
   for loss in '> /dev/full' '>&-'; do
     expect_exit 3 sh -c "\"\$PROGRAM\" $arguments $loss"
     expect_text err 'the output is incomplete'
