@@ -173,7 +173,7 @@ fn fit_decimal(groups: [Group], precision: Precision) -> DecimalType {
   DecimalType { precision, scale: min(places, max(precision - whole_digits, 0)) }
 }
 
-inline fn most(groups: [Group], measure: pure fn(Shape) -> u8) -> Int {
+pub inline fn most(groups: [Group], measure: pure fn(Shape) -> u8) -> Int {
   claim every group in groups {
     if group.shape is some(shape) { measure(shape) <= result }
   }

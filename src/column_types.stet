@@ -2,9 +2,13 @@
 import ./choice { Candidate, Promise }
 import ./columns { Column }
 import ./storage { Storage }
+import ./tally { Group }
+
+// How many more whole digits a type has to hold than its column has.
+pub type Room = Int where 1 <= it <= 9, "must be from 1 to 9"
 
 // What the user asks of every column's type.
-pub data Demands { candidates: List<Candidate>, promise: Promise }
+pub data Demands { candidates: List<Candidate>, promise: Promise, room: Room? }
 
 pub type ColumnType = numeric(Storage) | text(Reason)
 
@@ -29,15 +33,22 @@ pub fn choose(column: Column, is_id: Bool, demands: Demands) -> ColumnType {
   if column.first_padded is some(cell) { return :text(:leading_zeros(cell.line)) }
   if is_id and column.first_unbare is some(line) { return :text(:not_plain(line)) }
 
+  digits = digits_to_hold(groups, demands.room)
   allowed = choice.assess(groups, demands.candidates, demands.promise).filter(it => {
     match it.storage {
-      :integer(_) => column.first_unbare is none
-      :decimal(_) => true
-      :float(_) => not is_id
+      :integer(integer) => column.first_unbare is none and digits <= integer.safe_digits
+      :decimal(decimal) => digits <= decimal.precision - decimal.scale
+      :float(_) => not is_id and demands.room is none
     }
   })
 
   if choice.recommend(allowed) is some(best) { :numeric(best) } else { :text(:no_type_fits) }
+}
+
+// The type has to hold every positive whole number of up to this many digits.
+fn digits_to_hold(groups: [Group], room: Room?) -> Int {
+  more = room else return 0
+  choice.most(groups, shape => shape.whole_digits) + more
 }
 
 pub fn is_not_null(column: Column) -> Bool {

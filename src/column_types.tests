@@ -11,9 +11,9 @@ fn column_of(cells: [Text]) -> Column {
   counter.finish()
 }
 
-fn demands_of(types: Str, promise: Promise = :exact) -> Demands {
+fn demands_of(types: Str, promise: Promise = :exact, room: Room? = none) -> Demands {
   named = types.words().filter_map(name => Candidates.read(name))
-  Demands { candidates: choice.candidates(named), promise }
+  Demands { candidates: choice.candidates(named), promise, room }
 }
 
 fn chosen(cells: Str, is_id: Bool, types: Str) -> ColumnType {
@@ -42,6 +42,28 @@ test "a named column never gets a float" {
   expect chosen("1 2", true, "float") == :text(:no_type_fits)
 }
 
+fn with_room(cells: Str, room: Room, types: Str) -> Text {
+  column = column_of(cells.words().map(cell => "{cell}"))
+  :numeric(storage) = choose(column, false, demands_of(types, room: room)) else return "text"
+  "{storage}"
+}
+
+test with_room {
+  "0", 2, ""                          => "int8"
+  "1", 2, ""                          => "int16"
+  "-99", 2, ""                        => "int16"
+  "-100", 2, ""                       => "int32"
+  "0.5", 8, ""                        => "decimal(9,1)"
+  "0.5", 9, ""                        => "decimal(18,1)"
+  "1e3", 5, ""                        => "decimal(9,0)"
+  "1e3", 6, ""                        => "decimal(18,0)"
+  "1000000000", 9, ""                 => "uint64"
+  "1e66", 9, ""                       => "decimal(76,0)"
+  "1e67", 9, ""                       => "text"
+  "1", 1, "float"                     => "text"
+  "1", 3, "decimal(5,2) decimal(6,2)" => "decimal(6,2)"
+}
+
 test "a column is NOT NULL if it has values and none is missing" {
   cells: List<Text> = each([], ["1"], ["x"])
   missing = each(0, 1)
@@ -53,7 +75,7 @@ fn is_canonical(cell: Str) -> Bool {
   cell.find_in(ascii_set(".eE")) is none and "{value_of(cell).top}" == cell
 }
 
-test "a numeric column loses nothing" (seed: u64, is_id: Bool, promise: Promise) {
+test "a numeric column loses nothing" (seed: u64, is_id: Bool, promise: Promise, room: Room?) {
   var rng = random.new(seed)
   count = 1 + rng.below(4)
   cells = match rng.below(3) {
@@ -62,7 +84,7 @@ test "a numeric column loses nothing" (seed: u64, is_id: Bool, promise: Promise)
     else => samples.numbers(seed, count)
   }
 
-  :numeric(storage) = choose(column_of(cells), is_id, demands_of("", promise)) else return
+  :numeric(storage) = choose(column_of(cells), is_id, demands_of("", promise, room)) else return
   for cell in cells {
     if promise is :exact or is_id { expect model.is_exact("{storage}", value_of(cell)) }
     if promise is :prints { expect model.prints_back("{storage}", value_of(cell)) }

@@ -2,7 +2,7 @@ import cli
 import io
 import system
 import ./choice { Candidates, Promise }
-import ./column_types { Demands }
+import ./column_types { Demands, Room }
 import ./columns { Tracking }
 import ./databases { Database }
 import ./definition { Request }
@@ -27,6 +27,7 @@ data Options {
   merges: Storage?,  // list every set of values that this type makes equal
   sql: Database?,  // print this database's CREATE TABLE, in place of the report
   table_name: Text?,  // with --sql, call the table this and not imported
+  room: Room?,  // with --sql, leave room for 1 to 9 more whole digits
   columns: List<Text>,  // judge only these columns
   ids: List<Text>,  // look for merges in just these columns, where 1.10 and 1.1 differ
   no_ids: Bool,  // don't look for merges, so that memory doesn't grow
@@ -37,7 +38,8 @@ data Options {
   where changes is none or merges is none, "--changes and --merges can't be used together",
     not no_ids or (ids.is_empty() and merges is none), "--no-ids rules out --id and --merges",
     sql is none or (changes is none and merges is none), "--sql rules out --changes and --merges",
-    sql is not none or table_name is none, "--table needs --sql"
+    sql is not none or table_name is none, "--table needs --sql",
+    sql is not none or room is none, "--room needs --sql"
 
 Options is cli.Cli {
   files as "FILE",
@@ -47,6 +49,7 @@ Options is cli.Cli {
   merges as "--merges TYPE",
   sql as "--sql DATABASE",
   table_name as "--table NAME",
+  room as "--room N",
   columns as "-c --column NAME",
   ids as "--id NAME",
   nulls as "--null TEXT",
@@ -91,7 +94,7 @@ fn Options.table_request(self) -> Request? {
   Request {
     database,
     name: sql_names.table_name(@table_name else "imported"),
-    demands: Demands { candidates, promise: @promise },
+    demands: Demands { candidates, promise: @promise, room: @room },
   }
 }
 

@@ -545,6 +545,28 @@ test "--sql follows the promise and the nulls, and names a row by its file" with
   })
 }
 
+test "--room leaves space for more whole digits" with scenarios {
+  with_tool(() => {
+    input = """
+      qty,stock,id,price,total,rate,big
+      99,100,9999999,99999.99,100000.01,0.5,10000000000
+      -1,0,1,0.01,1,0.25,0
+      """
+
+    expect statement("--sql postgres --room 2", input) == """
+      CREATE TABLE "imported" (
+        "qty" smallint NOT NULL,
+        "stock" integer NOT NULL,
+        "id" integer NOT NULL,
+        "price" numeric(9,2) NOT NULL,
+        "total" numeric(18,2) NOT NULL,
+        "rate" numeric(9,2) NOT NULL,
+        "big" bigint NOT NULL
+      );
+      """
+  })
+}
+
 test "names are quoted, and replaced or numbered if need be" with scenarios {
   with_tool(() => {
     input = """
@@ -639,6 +661,9 @@ test "--sql says why it refuses, and prints nothing" with scenarios {
       ),
       ("--sql duckdb --id b", "a\n", "there's no column named b"),
       ("--sql mysql", "a\n", "--sql has to be one of postgres, duckdb (see --help)"),
+      ("--sql duckdb --room 0", "a\n", "--room: must be from 1 to 9 (see --help)"),
+      ("--sql duckdb --room 10", "a\n", "--room: must be from 1 to 9 (see --help)"),
+      ("--room 1", "a\n", "--room needs --sql (see --help)"),
       ("--table t", "a\n", "--table needs --sql (see --help)"),
       ("--sql duckdb --changes int8", "a\n", "--sql rules out --changes and --merges (see --help)"),
       ("--sql duckdb --merges int8", "a\n", "--sql rules out --changes and --merges (see --help)"),

@@ -7,17 +7,18 @@ import ./floats { Float, Format }
 import ./number { Number }
 import ./shapes { Shape, Verdict }
 
-pub table IntegerType | bytes: Int | is_signed: Bool {
-  int8                | 1          | true
-  uint8               | 1          | false
-  int16               | 2          | true
-  uint16              | 2          | false
-  int32               | 4          | true
-  uint32              | 4          | false
-  int64               | 8          | true
-  uint64              | 8          | false
-  int128              | 16         | true
-  uint128             | 16         | false
+// A type holds every positive number of up to `safe_digits`.
+pub table IntegerType | bytes: Int | is_signed: Bool | safe_digits: Int {
+  int8                | 1          | true            | 2
+  uint8               | 1          | false           | 2
+  int16               | 2          | true            | 4
+  uint16              | 2          | false           | 4
+  int32               | 4          | true            | 9
+  uint32              | 4          | false           | 9
+  int64               | 8          | true            | 18
+  uint64              | 8          | false           | 19
+  int128              | 16         | true            | 38
+  uint128             | 16         | false           | 38
 }
 
 pub type Precision = Int where 1 <= it <= 76
