@@ -61,6 +61,13 @@ assert shared == run(text, cores=1)
 counts = [line.split()[2].rstrip(",") for line in shared if line.startswith("different")]
 assert counts == [f"{len(set(column)):,}" for column in drawn], counts
 
+table = run(rows, "--sql", "postgres", "--id", "id", "--id", "size")
+assert table[1:-1] == [
+    '"id" integer NOT NULL,',
+    '"note" text, -- line 2 isn\'t a number',
+    '"size" text NOT NULL -- line 4000002 isn\'t a plain integer',
+], table
+
 changed = [int(line.split(",")[2]) for line in run(rows, "--changes", "float32", "-c", "id")[1:]]
 assert changed == [2 * n + 2 for n in range(777_217, count, 2)] + [2 * count + 2]
 
@@ -77,6 +84,11 @@ expect(run(row * 200, "--no-header"), "255: use uint8", "5000: use int16")
 
 row = ",".join(["1"] * 99_999 + ["300"]) + "\n"
 expect(run(row * 2, "--no-header", "-c", "100000"), "100000: use int16")
+
+# These are the widest tables. Their columns all have one name, and so each gets its place.
+for database, width in [("postgres", 1600), ("duckdb", 100_000)]:
+    table = run(",".join(["a"] * width) + "\n" + ",".join(["300"] * width), "--sql", database)
+    assert len(table) == width + 2 and table[-2] == f'"a_{width}" smallint NOT NULL', table[-2:]
 
 # A first row that has too many cells is refused long before its end.
 for top, cell in [(b"", b","), (b"\n" * 700_000, b"12345,"), (b"", b'"1,\n",')]:

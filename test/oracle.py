@@ -1,12 +1,15 @@
 #!/usr/bin/env python3
 """Works out the report on some large files in Python's fractions, and compares the built program's.
 
+It does the same for the table that --sql defines.
+
 It shares no code with the program, and keeps every row. The files are large enough to be read in
 pieces, and their columns take each way of keeping identifiers.
 """
 import collections
 import functools
 import itertools
+import math
 import os
 import random
 import re
@@ -209,3 +212,77 @@ named = sections(*(f"--id={column}" for column in IDENTIFIERS))
 for column, cells in IDENTIFIERS.items():
     check_merges(report[column], cells, is_named=False)
     check_merges(named[column], cells, is_named=True)
+
+
+# Each type has its bytes, its name in SQL and its name in the report. Of one size, the first wins.
+def sql_types(database, places):
+    integers = ["tinyint", "smallint", "integer", "bigint", "hugeint"]
+    for power, name in enumerate(integers):
+        if database == "duckdb" or name in integers[1:4]:
+            yield 2**power, name, f"int{8 << power}"
+        if database == "duckdb":
+            yield 2**power, f"u{name}", f"uint{8 << power}"
+    for size, digits in [(4, 9), (8, 18), (16, 38), (32, 76)]:
+        if places <= digits and (digits <= 38 or database == "postgres"):
+            yield size, f"numeric({digits},{places})", f"decimal({digits},{places})"
+    yield from [(4, "real", "float32"), (8, "double precision", "float64")]
+
+
+@functools.cache
+def facts(column):
+    firsts = first_rows([cell.strip() for cell in COLUMNS[column]])
+    is_complete = firsts.pop("", None) is None
+
+    def first(test):
+        return min((row for cell, row in firsts.items() if test(cell)), default=None)
+
+    faults = {
+        "isn't a number": first(lambda cell: cell == "n/a"),
+        "has leading zeros": first(lambda cell: re.match(r"[-+]?0\d", cell)),
+        "isn't a plain integer": first(lambda cell: cell == "-0" or not re.match(r"-?\d+$", cell)),
+    }
+
+    # The widest come first, since they're the likeliest to reject a type.
+    return sorted(firsts, key=len, reverse=True), is_complete, faults
+
+
+@functools.cache
+def extent(column):
+    """The most digits that a value needs before its point, and after it."""
+    values = [Fraction(cell) for cell in facts(column)[0]]
+    bottom = math.lcm(*(value.denominator for value in values))
+    whole = str(int(max(map(abs, values)))).lstrip("0")
+    return len(whole), next(n for n in itertools.count() if 10**n % bottom == 0)
+
+
+def sql_column(column, database, promise, is_named, room):
+    """Returns its type and its comment."""
+    cells, _, faults = facts(column)
+    for fault, row in faults.items():
+        if row is not None and (is_named or "plain" not in fault):
+            return "text", f" -- {places[row]} {fault}"
+
+    whole_digits, scale = extent(column)
+    largest = ["9" * (whole_digits + room)] if room else []
+    for _, sql_name, name in sorted(sql_types(database, scale), key=lambda it: it[0]):
+        if "int" in name and faults["isn't a plain integer"] is not None:
+            continue
+        if name in FLOATS and (is_named or room):
+            continue
+        if all(verdict(name, cell)[promise == "prints"] for cell in largest + cells):
+            return sql_name, ""
+    return "text", " -- no type fits"
+
+
+for database, (promise, is_named, room) in itertools.product(
+    ["postgres", "duckdb"],
+    [("exact", False, 0), ("prints", False, 0), ("prints", True, 0), ("prints", False, 3)],
+):
+    options = [f"--id={column}" for column in COLUMNS if is_named] + [f"--room={room}"] * (room > 0)
+    command = [os.environ["PROGRAM"], "--sql", database, "-p", promise, *options, *FILES]
+    lines = subprocess.check_output(command, text=True).splitlines()
+    assert len(lines) == len(COLUMNS) + 3, lines
+    for column, line in zip(COLUMNS, lines[1:]):
+        sql_type, comment = sql_column(column, database, promise, is_named, room)
+        expected = f'  "{column}" {sql_type}{" NOT NULL" * facts(column)[1]},{comment}'
+        assert line == expected, (command, line, expected)
