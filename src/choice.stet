@@ -74,7 +74,7 @@ spec fn suits(storage: Storage, group: Group, promise: Promise) -> Bool {
   }
 }
 
-spec fn fits(storage: Storage, groups: [Group], promise: Promise) -> Bool {
+pub spec fn fits(storage: Storage, groups: [Group], promise: Promise) -> Bool {
   every group in groups { suits(storage, group, promise) }
 }
 
@@ -151,7 +151,7 @@ fn assess_type(groups: [Group], storage: Storage, promise: Promise) -> Assessmen
   Assessment { storage, breach }
 }
 
-fn Candidate.resolve(self, groups: [Group]) -> Storage {
+pub fn Candidate.resolve(self, groups: [Group]) -> Storage {
   match self {
     :given(storage) => storage
     :fitted(precision) => :decimal(fit_decimal(groups, precision))
@@ -164,7 +164,7 @@ fn fit_decimal(groups: [Group], precision: Precision) -> DecimalType {
   claim result.precision == precision
   claim every other: DecimalType, promise: Promise {
     if other.precision == precision and fits(:decimal(other), groups, promise) {
-      fits(:decimal(result), groups, promise)
+      fits(:decimal(result), groups, promise) and result.scale <= other.scale
     }
   }
 

@@ -1,7 +1,10 @@
 // Chooses the type that a column gets in a database's table.
-import ./choice { Candidate, Promise }
+part proofs/column_types
+
+import ./choice { Candidate, Promise, fits, is_tallied, must_hold }
 import ./columns { Column }
-import ./storage { Storage }
+import ./number { Number }
+import ./storage { Storage, held_values_stay_apart, is_judged_by_value, room_is_counted_in_digits }
 import ./tally { Group }
 
 // How many more whole digits a type has to hold than its column has.

@@ -30,6 +30,12 @@ pub inline fn Column.count(edit self, line: Int, text: [u8], value: Number?) -> 
 
   claim if value is some(number) { result == number.shape() } else { result is none }
   claim @tally.first_with(result) == ((old @tally).first_with(result) else Cell { line, text })
+  claim if (old self).seeks_unbare() and value is not none and not is_bare(text) {
+    @first_unbare == line
+  } else {
+    @first_unbare == old @first_unbare
+  }
+
   claim every other: Shape? {
     @tally.count_with(other) == (old @tally).count_with(other) + Int(other == result)
       and (other == result or @tally.first_with(other) == (old @tally).first_with(other))
@@ -77,14 +83,22 @@ pub fn Column.finish(edit self) {
 // Whether it has the cells of `earlier`, and then those of `later`, whose lines count from
 // `first_line`.
 spec fn Column.is_join(self, earlier: Column, later: Column, first_line: Int) -> Bool {
-  @missing == earlier.missing + later.missing and every shape: Shape? {
-    @tally.count_with(shape) == earlier.tally.count_with(shape) + later.tally.count_with(shape)
-      and if earlier.tally.first_with(shape) is some(first) {
-        @tally.first_with(shape) == first
-      } else {
-        is_moved(@tally.first_with(shape), later.tally.first_with(shape), first_line)
-      }
-  }
+  @missing == earlier.missing + later.missing
+    and @first_unbare
+      == (earlier.first_unbare else later.first_unbare.map(line => line + first_line))
+    and if earlier.first_padded is some(first) {
+      @first_padded == first
+    } else {
+      is_moved(@first_padded, later.first_padded, first_line)
+    }
+    and every shape: Shape? {
+      @tally.count_with(shape) == earlier.tally.count_with(shape) + later.tally.count_with(shape)
+        and if earlier.tally.first_with(shape) is some(first) {
+          @tally.first_with(shape) == first
+        } else {
+          is_moved(@tally.first_with(shape), later.tally.first_with(shape), first_line)
+        }
+    }
 }
 
 // Adds the tally of the rows that come next, whose lines count from 0, and begin on `first_line`.

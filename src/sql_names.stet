@@ -32,6 +32,8 @@ fn is_usable(name: Str) -> Bool { 1 <= name.size <= max_name_bytes and not name.
 
 // Bytes that aren't UTF-8 are replaced, as they are in a file's first row.
 pub fn table_name(argument: Str) -> Text {
+  claim if succeeds { 1 <= result.size <= 63 and not result.has_controls() }
+
   name = system.raw_name_bytes(argument).utf8_lossy()
   if not is_usable(name) { fail Refusal.bad_table_name }
   name
@@ -40,12 +42,26 @@ pub fn table_name(argument: Str) -> Text {
 // Returns a name for each of the file's columns that's wanted.
 pub fn column_names(database: Database, names: [Text], is_wanted: [Bool]) -> List<Text> {
   require is_wanted.size == names.size
+  claim if succeeds { result.size == is_wanted.count(it => it) }
+  claim if succeeds and database is :postgres { result.size <= 1600 }
+  claim if succeeds {
+    every name in result { 1 <= name.size <= 63 and not database.reserves(name) }
+  }
+
+  claim if succeeds {
+    every j in 0..result.size {
+      every i in 0..j { result[i].lower_ascii() != result[j].lower_ascii() }
+    }
+  }
 
   count = is_wanted.count(it => it)
   if database is :postgres and count > max_postgres_columns { fail Refusal.too_many_columns(count) }
 
   var given = List<Text>(), taken = Set<Text>()
   for at, own in names {
+    invariant given.size == is_wanted[..at].count(it => it)
+    invariant every name in given { taken.has(name.lower_ascii()) }
+
     if not is_wanted[at] { continue }
     place = at + 1
     var name: Text = if is_usable(own) { own } else { "column_{place}" }

@@ -91,6 +91,11 @@ pub spec fn Storage.has(self, value: Value) -> Bool {
   }
 }
 
+// Whether it has every positive whole number of up to this many digits.
+pub spec fn Storage.has_wholes(self, digits: Int) -> Bool {
+  every n in 1..pow10(digits) { @has(Value { negative: false, digits: n, exponent: 0 }) }
+}
+
 // A whole number from the type's least to its greatest.
 pub spec fn IntegerType.has(self, value: Value) -> Bool {
   range = pow2(8 * @bytes)

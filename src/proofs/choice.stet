@@ -15,7 +15,7 @@ pub proof fn recommends_the_smallest_fit(groups: [Group], offered: [Candidate], 
 }
 
 // The types that a candidate stands for. This doesn't use `resolve`, which picks one of them.
-spec fn Candidate.allows(self, storage: Storage) -> Bool {
+pub spec fn Candidate.allows(self, storage: Storage) -> Bool {
   match self {
     :given(given) => storage == given
     :fitted(precision) => storage is :decimal(decimal) and decimal.precision == precision
@@ -89,12 +89,12 @@ pub proof fn never_recommends_damage(groups: [Group], offered: [Candidate], prom
 
 // The rest speak of values, and of which values a type has, with no verdicts in between.
 
-spec fn is_tallied(number: Number, column: Tally) -> Bool {
+pub spec fn is_tallied(number: Number, column: Tally) -> Bool {
   number.shape() returns _ and column.first_with(number.shape()) is not none
 }
 
 // Only a float can keep the `prints` promise without holding a value exactly.
-spec fn must_hold(storage: Storage, promise: Promise) -> Bool {
+pub spec fn must_hold(storage: Storage, promise: Promise) -> Bool {
   promise is :exact or storage is not :float(_)
 }
 

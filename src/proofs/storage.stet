@@ -60,3 +60,52 @@ pub proof fn held_values_stay_apart(storage: Storage, a: Number, b: Number) {
     exact.same_binary(a.value(), b.value(), float.mantissa, float.exponent)
   }
 }
+
+pub proof fn room_is_counted_in_digits(storage: Storage, digits: Int) {
+  require digits >= 1
+  claim if storage is :integer(integer) {
+    storage.has_wholes(digits) == (digits <= integer.safe_digits)
+  }
+
+  claim if storage is :decimal(decimal) {
+    storage.has_wholes(digits) == (digits <= decimal.precision - decimal.scale)
+  }
+
+  if storage is :integer(integer) { an_integer_has_its_safe_digits(integer, digits) }
+  if storage is :decimal(decimal) { a_decimal_has_its_whole_digits(decimal, digits) }
+}
+
+spec fn positive(n: Int) -> Value { Value { negative: false, digits: n, exponent: 0 } }
+
+proof fn an_integer_has_its_safe_digits(integer: IntegerType, digits: Int) {
+  require digits >= 1
+  claim Storage.integer(integer).has_wholes(digits) == (digits <= integer.safe_digits)
+
+  (most, end) = (integer.safe_digits, pow2(8 * integer.bytes - Int(integer.is_signed)))
+  prove pow10(most) <= end < pow10(most + 1) by { cases integer }
+  prove every n: Int {
+    if n >= 1 { integer.has(positive(n)) == (n < end) }
+  } by {
+    cases integer
+  }
+
+  if digits <= most {
+    pow10_grows(digits, most)
+  } else {
+    pow10_grows(most + 1, digits)
+    prove not Storage.integer(integer).has(positive(end))
+  }
+}
+
+proof fn a_decimal_has_its_whole_digits(decimal: DecimalType, digits: Int) {
+  require digits >= 1
+  claim Storage.decimal(decimal).has_wholes(digits) == (digits <= decimal.precision - decimal.scale)
+
+  most = decimal.precision - decimal.scale
+  if digits <= most {
+    pow10_grows(digits, most)
+  } else {
+    pow10_grows(most + 1, digits)
+    prove not Storage.decimal(decimal).has(positive(pow10(most)))
+  }
+}
