@@ -29,8 +29,6 @@ proof fn room_is_measured(storage: Storage, groups: [Group], room: Room) {
   } by {
     room_is_counted_in_digits(storage, digits)
   }
-
-  prove groups[0].shape is not none
 }
 
 // These are all the rules for a numeric column, apart from being the smallest.

@@ -75,26 +75,15 @@ pub proof fn room_is_counted_in_digits(storage: Storage, digits: Int) {
   if storage is :decimal(decimal) { a_decimal_has_its_whole_digits(decimal, digits) }
 }
 
-spec fn positive(n: Int) -> Value { Value { negative: false, digits: n, exponent: 0 } }
-
 proof fn an_integer_has_its_safe_digits(integer: IntegerType, digits: Int) {
   require digits >= 1
   claim Storage.integer(integer).has_wholes(digits) == (digits <= integer.safe_digits)
 
+  // The least positive number that it lacks has one digit more than is safe.
   (most, end) = (integer.safe_digits, pow2(8 * integer.bytes - Int(integer.is_signed)))
   prove pow10(most) <= end < pow10(most + 1) by { cases integer }
-  prove every n: Int {
-    if n >= 1 { integer.has(positive(n)) == (n < end) }
-  } by {
-    cases integer
-  }
 
-  if digits <= most {
-    pow10_grows(digits, most)
-  } else {
-    pow10_grows(most + 1, digits)
-    prove not Storage.integer(integer).has(positive(end))
-  }
+  if digits <= most { pow10_grows(digits, most) }
 }
 
 proof fn a_decimal_has_its_whole_digits(decimal: DecimalType, digits: Int) {
@@ -102,10 +91,5 @@ proof fn a_decimal_has_its_whole_digits(decimal: DecimalType, digits: Int) {
   claim Storage.decimal(decimal).has_wholes(digits) == (digits <= decimal.precision - decimal.scale)
 
   most = decimal.precision - decimal.scale
-  if digits <= most {
-    pow10_grows(digits, most)
-  } else {
-    pow10_grows(most + 1, digits)
-    prove not Storage.decimal(decimal).has(positive(pow10(most)))
-  }
+  if digits <= most { pow10_grows(digits, most) }
 }
