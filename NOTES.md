@@ -4,6 +4,9 @@
 - With `--room`, does `0` have a whole digit? It's taken to have none, like 0.5.
 - Should `--sql` refuse `-t float` with `--room`? The database has those types, so it isn't refused,
   and each column of numbers is text with `no type fits`.
+- Under `-p prints`, should `--sql` go by how the database prints a float? It goes by the rule
+  below, as the report does. PostgreSQL is thought to differ for a number that's exactly halfway
+  between two floats, printing 1e23 as 9.999999999999999e+22, though that hasn't been tried.
 
 ## Rules that must always hold
 1. The type that's recommended keeps my promise for every row.

@@ -39,6 +39,47 @@ A change's verdict is `prints_back`, `misprinted` (held exactly, but printed as 
 they're written, so you'll see that a type makes 250.1 and 250.10 equal, or +4420 and 4420. In other
 columns, identifiers only differ by value and by leading zeros.
 
+## Loading a file into a database
+`--sql postgres` or `--sql duckdb` prints a table's definition in place of the report.
+
+    $ tmp/coltype --sql postgres --table orders --id order_id examples/orders.csv | tee tmp/t.sql
+    CREATE TABLE "orders" (
+      "order_id" bigint NOT NULL,
+      "price" numeric(9,2) NOT NULL,
+      "weight" numeric(9,2),
+      "zip" text NOT NULL -- line 2 has leading zeros
+    );
+    $ psql -f tmp/t.sql
+    $ psql -c "\copy orders FROM 'examples/orders.csv' WITH (FORMAT csv, HEADER, NULL '')"
+
+**The loader must be told what's missing,** since the statement doesn't say. If you gave
+`--null NA`, give `\copy` `NULL 'NA'`. It takes just one such text, only matches a quoted cell in
+the columns that `FORCE_NULL` lists, and doesn't ignore spaces around it. So if a file marks missing
+values in several ways, make them alike first. The loader also needs the separator, and a file with
+no blank lines and just the chosen columns.
+
+A column is NOT NULL if it has values and none is missing. Its type is chosen as in the report, but
+only among the database's:
+
+| Database | Types |
+|-|-|
+| Both | `smallint`, `integer`, `bigint`, `real`, `double precision` and `numeric(p,s)` |
+| DuckDB | Also `tinyint`, `hugeint`, and `utinyint` to `uhugeint`. Its `numeric` stops at 38 digits. |
+
+An integer type is only used if every value is a *plain integer*: digits with at most a minus, other
+than `-0`. A column that `--id` names never gets a float. With `--room N`, no column does, and the
+type also holds every positive whole number with N more digits than the column's longest whole part.
+
+A column is `text`, with the first of these reasons as its comment, if it has no values, a cell
+isn't a number, a number has leading zeros, `--id` names it and a number isn't a plain integer, or
+no type fits.
+
+A name that's empty, is over 63 bytes or has a control character becomes `column_N`, where N is its
+place in the file. Then `_N` is added if an earlier column got that name, ignoring ASCII case, or if
+it's one of PostgreSQL's own, such as `xmin`. `-c` and `--id` take the file's names. It exits with 2
+if a name is still taken or too long, if the table's name would have been replaced, if `-t` leaves
+the database no type, or if over 1,600 columns are chosen for PostgreSQL.
+
 ## Options
 It reads several files with the same columns as one table, or standard input if none is named.
 
@@ -51,6 +92,9 @@ It reads several files with the same columns as one table, or standard input if 
 | `--id NAME` | Treat just these columns as identifiers, as they're written. By default, every column of whole numbers is, by value. |
 | `--no-ids` | Don't look for merges, so that memory doesn't grow with the rows. |
 | `--null TEXT` | Treat this text as missing, like an empty cell. |
+| `--sql postgres`, `--sql duckdb` | Print `CREATE TABLE` for this database. Memory doesn't grow with the rows, even with `--id`. |
+| `--table NAME` | With `--sql`, call the table this, and not `imported`. |
+| `--room N` | With `--sql`, leave room for 1 to 9 more whole digits. |
 | `-s tab`, `--no-header` | Read other dialects. The separator may also be `semicolon` or `pipe`. |
 
 The types are `int8` to `int128`, `uint8` to `uint128`, `float16`, `float32`, `float64` and
@@ -90,7 +134,7 @@ longer.
 | Run | Time | Memory |
 |-|-|-|
 | The report, with merges | 0.6 s | 27 MB |
-| With `--no-ids` | 0.4 s | 5 MB |
+| With `--no-ids` or `--sql` | 0.4 s | 5 MB |
 | With merges, if the last row repeats an order id from the middle | 1.3 s | 150 MB |
 | With merges, from a pipe | 1.9 s | 87 MB |
 
@@ -121,6 +165,18 @@ and each type's size and range are taken from the program's own tables.
   leave out floats under `-p prints`.
 
 **A table** that's accepted has at most 100,000 columns.
+
+**With `--sql`,** given a column's tally, and what was noted of its leading zeros and of numbers
+that aren't plain integers:
+- A numeric type is one of the candidates, keeps the promise for every shape, and has the room that
+  was asked for. No leading zeros were noted. If it's an integer or `--id` names the column, every
+  number was noted as plain, and a named column's type isn't a float.
+- No smaller candidate meets those rules at any scale, and a column is only text if none does.
+- That type holds each tallied value exactly and stores no two different ones alike. This leaves out
+  floats under `-p prints`.
+- Joining two runs of rows keeps the first row of each kind that was noted.
+- Unless they're refused, each chosen column gets a name of 1 to 63 bytes, and no two are alike,
+  ignoring ASCII case. For PostgreSQL there are at most 1,600, and none is on the list of its own.
 
 **Parts of the fast paths:**
 - When the vector code tries whether a float prints a value back, it's either unsure or agrees with
@@ -159,6 +215,11 @@ and each type's size and range are taken from the program's own tables.
 - That 100,000 columns are accepted, and that a wider first row is refused without being read to its
   end.
 - That a report is of one state of a file, whichever file operation it's edited or replaced before.
+- For `--sql`: finding the first leading zeros and the first number that isn't a plain integer, that
+  two plain integers without leading zeros only have one value if they're written alike, which types
+  each database has, ties, a text column's reason, NOT NULL, which name a column gets and when names
+  are refused. Also that the output is one valid statement, which SQLite reads back
+  (test/statements.py). No test runs PostgreSQL or DuckDB.
 - Reading CSV, the order of the default candidates, and writing the report and the listings.
 
 ## What's checked at run time
