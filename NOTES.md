@@ -1,12 +1,9 @@
 # Notes
 
 ## Open questions
-- With `--room`, does `0` have a whole digit? It's taken to have none, like 0.5.
-- Should `--sql` refuse `-t float` with `--room`? The database has those types, so it isn't refused,
-  and each column of numbers is text with `no type fits`.
-- Under `-p prints`, should `--sql` go by how the database prints a float? It goes by the rule
-  below, as the report does. PostgreSQL is thought to differ for a number that's exactly halfway
-  between two floats, printing 1e23 as 9.999999999999999e+22, though that hasn't been tried.
+- With `--thousands`, should `--sql` give a column such as `1,000` an integer type? It doesn't, by
+  rule 11, since that isn't a plain integer. It gets a decimal or a float, or is text if `--id`
+  names it. The commas have to be removed before the file is loaded.
 
 ## Rules that must always hold
 1. The type that's recommended keeps my promise for every row.
@@ -27,11 +24,17 @@
 12. Whatever my cells and names hold, `--sql` prints one valid statement.
 13. `--sql` takes about the time of `--no-ids`, and its memory doesn't grow with the rows, even with
     `--id`. It costs the report no time.
+14. With `--thousands`, each type gives a number with commas the same verdict as that number without
+    them, however long it is.
+15. Without `--thousands`, no cell with a comma is a number, and the option costs no time.
 
 ## Other rules
 - A number has an optional sign, digits with an optional point, and an optional exponent. `NaN`,
-  `inf`, `1,000` and `$5` aren't numbers, and nor is one whose exponent has over 18 significant
-  digits.
+  `inf` and `$5` aren't numbers, and nor is one whose exponent has over 18 significant digits.
+- With `--thousands`, a number's whole part may be one to three digits that don't begin with 0, and
+  then groups of a comma and exactly three digits. No other cell with a comma is a number.
+- A rejecting row and the `value` in `--changes` show a cell with its commas. What a type holds or
+  prints has none. `--null` matches a cell's text, so `--null 1000` doesn't match `1,000`.
 - A float prints a value back if the shortest decimal that reads back as the same float equals it.
   So `0.10000000000000001` is damaged by float64, which prints it as `0.1`.
 - A value that's held exactly but prints as another number breaks the `prints` promise. float32
@@ -46,10 +49,10 @@
   all.
 - A missing value rejects no type, so an empty column gets the smallest candidate.
 - In a column that `--id` names, two numbers are one identifier only if they're written alike, once
-  quotes and spaces are gone. So `-0` and `0` differ, as do `12e3` and `12E3`. Each is shown as it
-  was written.
+  quotes and spaces are gone. So `-0` and `0` differ, as do `12e3` and `12E3`, and `1,000` and
+  `1000`. Each is shown as it was written.
 - In any other column, `7`, `+7`, `7.0` and `0.7e1` are one identifier, as are `-0` and `0`. It's
-  shown as its value after any leading zeros, so `07e2` is shown as `0700`.
+  shown as its value after any leading zeros, so `07e2` is shown as `0700`, and `1,000` as `1000`.
 - Identifiers are ordered by value, then by fewest leading zeros, and then by first row. A missing
   value isn't one, and nor is a cell that isn't a number.
 - The table of types and the recommendation are about values, however those are written.
@@ -69,7 +72,8 @@
 - Blank lines are skipped, but in a file with one column they're missing values.
 - A malformed row, an empty file or a file with other columns or too many stops the run with no
   report. `--changes` prints as it reads, so it may have listed earlier rows by then.
-- A header that has a number for a name gets a warning, in case it's really data.
+- A header that has a number for a name gets a warning, in case it's really data. With
+  `--thousands`, that includes `1,000`.
 - If a file's size or modification time changes while it's being read, the run stops with exit
   code 2 and no report. So a file that's still growing gets none. A pipe isn't checked, and nor is
   standard input that was partly read before.
@@ -77,6 +81,9 @@
   those rows have changed since the first reading, as a 64-bit checksum tells, the run stops with
   exit code 2 and no report.
 - A file that's replaced during a run, as by `mv`, is read to its end as it was when it was opened.
+- With `--room`, `0` has no whole digit, like 0.5.
+- `-t float` with `--room` isn't refused. Each column of numbers is then text, with `no type fits`.
+- With `--sql`, `-p prints` goes by the report's rule for every database.
 - In a name for `--sql`, the control characters are U+0000 to U+001F and U+007F to U+009F. Bytes
   that aren't UTF-8 become U+FFFD before the name is measured.
 - Spaces around a table's name are kept.
