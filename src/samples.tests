@@ -45,6 +45,19 @@ pub fn numbers(seed: u64, count: Size) -> List<Text> {
   List.filled_by(count, _ => any_number(edit rng))
 }
 
+// Puts commas between a number's thousands, unless it has leading zeros.
+pub fn with_commas(text: Str) -> Text {
+  start = Int(text.starts_with("-") or text.starts_with("+"))
+  if text.get(start) == '0' { return text }
+  var grouped = "{text}", at = text.bytes.skip(start, ascii_set("0123456789")) - 3
+  while at > start {
+    grouped.insert(at, ",")
+    at -= 3
+  }
+
+  grouped
+}
+
 // Unpadded numbers that differ only in their last two digits.
 pub fn neighbors(seed: u64, count: Size) -> List<Text> {
   var rng = random.new(seed)
