@@ -39,6 +39,12 @@ A change's verdict is `prints_back`, `misprinted` (held exactly, but printed as 
 they're written, so you'll see that a type makes 250.1 and 250.10 equal, or +4420 and 4420. In other
 columns, identifiers only differ by value and by leading zeros.
 
+**If amounts are written as `1,234.50`, add `--thousands`.** A number's whole part may then be one to
+three digits that don't begin with 0, followed by groups of a comma and exactly three digits. Any
+other cell with a comma, such as `1,23` or `12,34,567`, still isn't a number. In a comma-separated
+file, such a number has to be in quotes. **The option is wrong for files where `1,234` means a
+little over one:** it would be read as 1234, with no warning.
+
 ## Loading a file into a database
 `--sql postgres` or `--sql duckdb` prints a table's definition in place of the report.
 
@@ -56,7 +62,8 @@ columns, identifiers only differ by value and by leading zeros.
 `--null NA`, give `\copy` `NULL 'NA'`. It takes just one such text, only matches a quoted cell in
 the columns that `FORCE_NULL` lists, and doesn't ignore spaces around it. So if a file marks missing
 values in several ways, make them alike first. The loader also needs the separator, and a file with
-no blank lines and just the chosen columns.
+no blank lines and just the chosen columns. If you gave `--thousands`, take the commas out of the
+numeric columns before you load them.
 
 A column is NOT NULL if it has values and none is missing. Its type is chosen as in the report, but
 only among the database's:
@@ -67,8 +74,9 @@ only among the database's:
 | DuckDB | Also `tinyint`, `hugeint`, and `utinyint` to `uhugeint`. Its `numeric` stops at 38 digits. |
 
 An integer type is only used if every value is a *plain integer*: digits with at most a minus, other
-than `-0`. A column that `--id` names never gets a float. With `--room N`, no column does, and the
-type also holds every positive whole number with N more digits than the column's longest whole part.
+than `-0`. So `1,000` isn't one. A column that `--id` names never gets a float. With `--room N`, no
+column does, and the type also holds every positive whole number with N more digits than the
+column's longest whole part.
 
 A column is `text`, with the first of these reasons as its comment, if it has no values, a cell
 isn't a number, a number has leading zeros, `--id` names it and a number isn't a plain integer, or
@@ -92,6 +100,7 @@ It reads several files with the same columns as one table, or standard input if 
 | `--id NAME` | Treat just these columns as identifiers, as they're written. By default, every column of whole numbers is, by value. |
 | `--no-ids` | Don't look for merges, so that memory doesn't grow with the rows. |
 | `--null TEXT` | Treat this text as missing, like an empty cell. |
+| `--thousands` | Read numbers that have commas between the thousands. Don't use it if a comma marks a fraction. |
 | `--sql postgres`, `--sql duckdb` | Print `CREATE TABLE` for this database. Memory doesn't grow with the rows, even with `--id`. |
 | `--table NAME` | With `--sql`, call the table this, and not `imported`. |
 | `--room N` | With `--sql`, leave room for 1 to 9 more whole digits. |

@@ -1,5 +1,6 @@
 // What's known of one column.
 import ./collector
+import ./grouping { Grouping }
 import ./identifiers { Identifiers, is_bare, leading_zeros }
 import ./number { Number }
 import ./shapes { Shape }
@@ -11,6 +12,7 @@ pub type Tracking = off | bareness | if_all_whole | on | as_written
 
 pub data Column {
   tracking: Tracking,
+  grouping: Grouping = :ungrouped,
   identifiers: Identifiers?,
   tally: Tally = Tally(),
   missing: Int = 0,
@@ -18,15 +20,19 @@ pub data Column {
   first_unbare: Int? = none,   // The line of the first number that isn't bare, if that's tracked.
 }
 
-pub fn Column.new(tracking: Tracking) -> Column {
-  Column { tracking, identifiers: if tracking is :off | :bareness { none } else { Identifiers() } }
+pub fn Column.new(tracking: Tracking, grouping: Grouping = :ungrouped) -> Column {
+  Column {
+    tracking,
+    grouping,
+    identifiers: if tracking is :off | :bareness { none } else { Identifiers() },
+  }
 }
 
 pub inline fn Column.seeks_unbare(self) -> Bool { @tracking is :bareness and @first_unbare is none }
 
 // Tallies a cell, and returns its shape.
 pub inline fn Column.count(edit self, line: Int, text: [u8], value: Number?) -> Shape? {
-  proved require value == Number.parse(text)
+  proved require value == @grouping.parse(text)
 
   claim if value is some(number) { result == number.shape() } else { result is none }
   claim @tally.first_with(result) == ((old @tally).first_with(result) else Cell { line, text })

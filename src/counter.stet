@@ -22,7 +22,7 @@ pub fn Counter.new(take column: Column) -> Counter { Counter { column } }
 
 // This is the plain path. The text has been trimmed, and isn't missing.
 pub fn Counter.add(edit self, line: Int, text: [u8]) {
-  value = Number.parse(text)
+  value = @column.grouping.parse(text)
   _ = @column.count(line, text, value)
   if value is some(number) { @identify(line, text, number) }
 }

@@ -2,6 +2,7 @@
 import parallel
 import ./census { Census, join_all }
 import ./entries { Entry, Store, max_digits, max_zeros }
+import ./grouping { Grouping }
 import ./number { Number }
 
 // 007 and 7 are different identifiers, but 7 and 7.0 are the same, unless one has its `spelling`.
@@ -29,8 +30,9 @@ pub fn Identifier.of(entry: Entry) -> Identifier {
   Identifier { value: Number.from_whole(entry.value()), zeros: entry.zeros(), line: entry.line }
 }
 
+// The text was read as a number once, so any commas in it were allowed.
 fn Identifier.spelled(take text: List<u8>, line: Int) -> Identifier {
-  value = Number.parse(text) else panic("only a number's spelling is kept")
+  value = Grouping.thousands.parse(text) else panic("only a number's spelling is kept")
   zeros = leading_zeros(text)
   Identifier { value, zeros, line, spelling: Box.of(text.into_text() else panic("it's ASCII")) }
 }

@@ -1,11 +1,17 @@
 // Reads the files, one after another, as a single table.
 import io
+import ./grouping { Grouping }
 import ./rows { Block, Malformed, Separator, Splitter, max_columns }
 
 const byte_order_mark = "\u{feff}"
 
 // A core is given about `batch_bytes` at a time. Only tests change that.
-pub data Dialect { separator: Separator, has_header: Bool, batch_bytes: Size = 1 << 19 }
+pub data Dialect {
+  separator: Separator,
+  has_header: Bool,
+  grouping: Grouping = :ungrouped,
+  batch_bytes: Size = 1 << 19,
+}
 
 pub data BadInput { message: Text }
 

@@ -1,9 +1,9 @@
 // Lists, as CSV, every value that one type would change or merge.
 import cores
 import csv
+import ./grouping { Grouping }
 import ./input { Batch, Input, locate }
 import ./merges
-import ./number { Number }
 import ./output { print }
 import ./selection { Selection }
 import ./storage { Storage }
@@ -13,23 +13,29 @@ const flush_bytes = 1 << 16
 
 pub fn print_changes(take input: Input, selection: Selection, storage: Storage) {
   print("column,file,line,value,verdict,held_as,prints_as\n")
-  names = input.names
+  (names, grouping) = (input.names, input.dialect.grouping)
   _ = cores.fold_stream(
     input,
     Input.next,
     :in_order,
     (),
-    batch => changes_in(batch, names, selection, storage),
+    batch => changes_in(batch, names, selection, grouping, storage),
     (edit _, take rows) => print(rows),
   )
 }
 
-fn changes_in(batch: Batch, names: [Text], selection: Selection, storage: Storage) -> Text {
+fn changes_in(
+  batch: Batch,
+  names: [Text],
+  selection: Selection,
+  grouping: Grouping,
+  storage: Storage,
+) -> Text {
   var rows = ""
   batch.each_cell((line, at, cell) => {
     text = cell.trim()
     if not selection.is_wanted[at] or selection.is_missing(text) { return }
-    (verdict, held, printed) = change(storage, text) else return
+    (verdict, held, printed) = change(storage, grouping, text) else return
     (file, line_in_file) = (batch.source.name, "{line - batch.source.lines_before}")
     add_row(edit rows, [names[at], file, line_in_file, text.utf8_lossy(), verdict, held, printed])
   })
@@ -38,8 +44,8 @@ fn changes_in(batch: Batch, names: [Text], selection: Selection, storage: Storag
 }
 
 // Returns the verdict, what's held and what that prints as, or none if the value doesn't change.
-fn change(storage: Storage, text: [u8]) -> (Text, Text, Text)? {
-  number = Number.parse(text) else return ("not_a_number", "", "")
+fn change(storage: Storage, grouping: Grouping, text: [u8]) -> (Text, Text, Text)? {
+  number = grouping.parse(text) else return ("not_a_number", "", "")
   verdict = storage.verdict(number.shape())
   if verdict is :exact { return none }
   stored = storage.store(number) else return ("out_of_range", "", "")

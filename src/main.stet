@@ -8,7 +8,6 @@ import ./databases { Database }
 import ./definition { Request }
 import ./input { BadInput, Dialect, Input }
 import ./listings
-import ./number { Number }
 import ./output { OutputLost, print }
 import ./report
 import ./rows { Separator }
@@ -32,6 +31,7 @@ data Options {
   ids: List<Text>,  // look for merges in just these columns, where 1.10 and 1.1 differ
   no_ids: Bool,  // don't look for merges, so that memory doesn't grow
   nulls: List<Text>,  // treat this text as a missing value, like an empty cell
+  thousands: Bool,  // read numbers that have commas between the thousands, such as 1,234.50
   separator: SeparatorName = :comma,  // what's between the cells
   no_header: Bool,  // the first row is data, and the columns are named 1, 2, 3...
 }
@@ -67,9 +67,14 @@ fn run(options: Options) {
   request = options.table_request()
   var paths = options.files.map(file => file.path())
   if paths.is_empty() { paths.push(none) }
-  dialect = Dialect { separator: options.separator.byte, has_header: not options.no_header }
+  dialect = Dialect {
+    separator: options.separator.byte,
+    has_header: not options.no_header,
+    grouping: if options.thousands { :thousands } else { :ungrouped },
+  }
+
   input = Input.open(paths, dialect)
-  if dialect.has_header and input.names.any(name => Number.parse(name) is not none) {
+  if dialect.has_header and input.names.any(name => dialect.grouping.parse(name) is not none) {
     io.print_error("coltype: the first row was read as names. If it's data, add --no-header")
   }
 

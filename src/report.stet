@@ -3,6 +3,7 @@ import printf
 import unicode
 import ./choice { Assessment, Candidate, Promise }
 import ./columns { Column }
+import ./grouping { Grouping }
 import ./identifiers { Identifier, Identifiers }
 import ./input { Source, locate }
 import ./merges { Merges }
@@ -51,7 +52,7 @@ fn section(
     lines.push("{cite(cell, sources)} has leading zeros, which no numeric type keeps")
   }
 
-  lines.append(type_table(groups, assessments, sources))
+  lines.append(type_table(groups, assessments, column.grouping, sources))
   if column.identifiers is some(seen) and seen.count() > 0 {
     lines.append(merge_lines(seen, groups, assessments.map(it => it.storage), sources))
   }
@@ -59,7 +60,12 @@ fn section(
   lines
 }
 
-fn type_table(groups: [Group], assessments: [Assessment], sources: [Source]) -> List<Text> {
+fn type_table(
+  groups: [Group],
+  assessments: [Assessment],
+  grouping: Grouping,
+  sources: [Source],
+) -> List<Text> {
   best = choice.recommend(assessments)
   var cells: List<List<Text>> = [["type", "bytes", "exact", "prints back", "damaged", "result"]]
   for assessment in assessments {
@@ -70,7 +76,7 @@ fn type_table(groups: [Group], assessments: [Assessment], sources: [Source]) -> 
       count(groups, storage, [:exact, :misprinted]),
       count(groups, storage, [:prints_back]),
       count(groups, storage, [:damaged]),
-      outcome(assessment, best, sources),
+      outcome(assessment, best, grouping, sources),
     ])
   }
 
@@ -120,10 +126,10 @@ fn count(groups: [Group], storage: Storage, verdicts: [Verdict]) -> Text {
     .with_commas()
 }
 
-fn outcome(assessment: Assessment, best: Storage?, sources: [Source]) -> Text {
+fn outcome(assessment: Assessment, best: Storage?, grouping: Grouping, sources: [Source]) -> Text {
   cell = assessment.breach
     else return if best == assessment.storage { "recommended" } else { "fits" }
-  number = Number.parse(cell.text) else return not_a_number(cell, sources)
+  number = grouping.parse(cell.text) else return not_a_number(cell, sources)
   "{cite(cell, sources)} {fate(assessment.storage, number)}"
 }
 

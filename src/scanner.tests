@@ -2,7 +2,6 @@ import random
 import ./columns { Tracking }
 import ./filter { Filter, Seen }
 import ./identifiers { Identifier, leading_zeros }
-import ./number { Number }
 import ./samples
 import ./tally { Cell, Group }
 
@@ -49,7 +48,7 @@ fn plainly(text: Str, selection: Selection, take columns: List<Column>) -> List<
 }
 
 fn add_cell(edit column: Column, line: Int, text: [u8]) {
-  number = Number.parse(text)
+  number = column.grouping.parse(text)
   _ = column.count(line, text, number)
   if edit column.identifiers is some(seen) and number is some(value) {
     if column.tracking is :as_written {

@@ -5,7 +5,6 @@ import ./columns { Column }
 import ./counter { Counter, Repeat }
 import ./fingerprints { Fingerprint, Fingerprints, unsure, unused }
 import ./grid { Grid, Span, Window, size_of, sizes_of }
-import ./number { Number }
 import ./numerals { Numerals, negative, not_plain }
 import ./selection { Selection }
 import ./text_cells { is_clearly_text, text_marks }
@@ -97,7 +96,7 @@ inline fn Strip.unbareness(self, lane: Int) -> u32 {
 fn Strip.identify_singly(self, grid: Grid, place: Place, edit counter: Counter) {
   for lane in 0..@count {
     @with_cell(grid, place, lane, (line, text) => {
-      if Number.parse(text) is some(value) { counter.identify(line, text, value) }
+      if counter.column.grouping.parse(text) is some(value) { counter.identify(line, text, value) }
     })
   }
 }
@@ -220,7 +219,7 @@ fn Strip.count_numbers(
           return
         }
 
-        shape = counter.column.count(line, text, Number.parse(text))
+        shape = counter.column.count(line, text, counter.column.grouping.parse(text))
         if fingerprint != unsure { counter.repeats.push(Repeat { fingerprint, shape }) }
       })
     }

@@ -24,7 +24,8 @@ pub fn Survey.of(
   tracking: [Tracking],
   keeps_all: Bool,
 ) -> Survey {
-  plan = Plan { separator: input.dialect.separator, selection, columns: tracking.map(Column.new) }
+  empty = tracking.map(it => Column(it, input.dialect.grouping))
+  plan = Plan { separator: input.dialect.separator, selection, columns: empty }
   var open_files = List<Rereadable>()
   var (columns, finished) = with Seen = tracking.map(_ => Filter()) {
     tally(input, plan, if keeps_all { 0 } else { most_open_files }, edit open_files)
