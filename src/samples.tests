@@ -163,6 +163,20 @@ pub fn any_table(edit rng: Rng, width: Size, count: Size) -> Text {
   text
 }
 
+// One column, in which some numbers have their commas, and a few cells have a stray one.
+pub fn column_with_commas(edit rng: Rng, count: Size) -> Text {
+  (usual, rarity, quotes_all) = (rng.below(10), [1, 2, 50][rng.below(3)], rng.below(2) == 0)
+  var text = ""
+  for row in 0..count {
+    var cell = cell_of_kind(edit rng, if rng.below(50) == 0 { rng.below(10) } else { usual }, row)
+    if rng.below(rarity) == 0 { cell = with_commas(cell) }
+    if rng.below(50) == 0 { cell.insert(rng.below(cell.size + 1), ",") }
+    text.add("{if quotes_all { quoted(cell) } else { any_cell(edit rng, cell) }}\n")
+  }
+
+  text
+}
+
 pub fn keys_of(entries: [Entry]) -> Keys {
   var keys = Keys()
   for entry in entries { keys.push(entry) }

@@ -1,6 +1,7 @@
 import random
 import ./columns { Tracking }
 import ./filter { Filter, Seen }
+import ./grouping { Grouping }
 import ./identifiers { Identifier, leading_zeros }
 import ./samples
 import ./tally { Cell, Group }
@@ -70,9 +71,15 @@ fn scanned(text: Str, selection: Selection, columns: [Column]) -> List<Outcome> 
   scanner.finish().map(column => outcome(column))
 }
 
-fn compare(text: Str, width: Int, tracking: Tracking, nulls: [Text] = []) {
+fn compare(
+  text: Str,
+  width: Int,
+  tracking: Tracking,
+  nulls: [Text] = [],
+  grouping: Grouping = :ungrouped,
+) {
   selection = Selection { is_wanted: List.filled(width, true), nulls }
-  columns = List.filled(width, Column(tracking))
+  columns = List.filled(width, Column(tracking, grouping))
   expected = plainly(text, selection, columns) catch e {
     expect scanned(text, selection, columns) fails Malformed { .. }
     _ = scanned(text, selection, columns) catch found {
@@ -92,6 +99,23 @@ test "tables are tallied as on the plain path" (seed: u64, tracking: Tracking) {
   text = samples.any_table(edit rng, width, [1, 17, 70, 600][rng.below(4)])
   nulls: List<List<Text>> = [[], [], ["NA", "7"], [`5" disk`]]
   compare(text, width, tracking, nulls[rng.below(4)])
+}
+
+test "cells with commas are tallied as on the plain path" (
+  seed: u64,
+  tracking: Tracking,
+  grouping: Grouping,
+) {
+  var rng = random.new(seed)
+  text = samples.column_with_commas(edit rng, [1, 17, 70, 600][rng.below(4)])
+  nulls: List<List<Text>> = [[], [], ["1,000", "7"]]
+  compare(text, 1, tracking, nulls[rng.below(3)], grouping)
+}
+
+test "no comma is overlooked among cells that have only digits" {
+  digits = "1".repeat(each(0..27))
+  cell = "{digits},{"0".repeat(each(0, 2, 3, 4, 24))}"
+  compare("\"1\"\n\"{cell}\"\n\"10\"\n", 1, :as_written, grouping: each(Grouping.all))
 }
 
 test "damaged tables are tallied or refused as on the plain path" (seed: u64) {
