@@ -16,6 +16,22 @@ pub spec fn written(text: [u8]) -> Value? {
   shortest(text[0] == '-', digits_in(text, start, end), exponent - places)
 }
 
+// Each comma is in the whole part, which doesn't begin with 0. It has exactly three digits after
+// it, and one to three before it.
+pub spec fn has_proper_commas(text: [u8]) -> Bool {
+  start = Int(text.first() is some('-' | '+'))
+  every at in 0..text.size {
+    if text[at] == ',' {
+      '1' <= text[start] <= '9'
+        and end_of_digits(text, start) <= start + 3
+        and end_of_digits(text, at + 1) == at + 4
+        and every i in start..at { '0' <= text[i] <= '9' or text[i] == ',' }
+    }
+  }
+}
+
+pub spec fn without_commas(text: [u8]) -> [u8] { text.filter(byte => byte != ',') }
+
 pub spec fn end_of_digits(text: [u8], from: Int) -> Int {
   require 0 <= from <= text.size
   decreases text.size - from
