@@ -78,6 +78,9 @@ than `-0`. So `1,000` isn't one. A column that `--id` names never gets a float. 
 column does, and the type also holds every positive whole number with N more digits than the
 column's longest whole part.
 
+`-p prints` goes by the report's rule for every database: a float prints as the shortest decimal
+that reads back as it. A database may print a float differently. `-p exact` doesn't depend on that.
+
 A column is `text`, with the first of these reasons as its comment, if it has no values, a cell
 isn't a number, a number has leading zeros, `--id` names it and a number isn't a plain integer, or
 no type fits.

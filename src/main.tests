@@ -567,6 +567,20 @@ test "--room leaves space for more whole digits" with scenarios {
   })
 }
 
+test "with --room, 0 has no whole digit, and floats alone leave text" with scenarios {
+  with_tool(() => {
+    expect statement("--sql postgres --room 4", "none,one\n0,1\n") == """
+      CREATE TABLE "imported" (
+        "none" smallint NOT NULL,
+        "one" integer NOT NULL
+      );
+      """
+
+    expect printed("--sql postgres --room 4 -t float", "one\n1\n")[1]
+      == `"one" text NOT NULL -- no type fits`
+  })
+}
+
 test "names are quoted, and replaced or numbered if need be" with scenarios {
   with_tool(() => {
     input = """
