@@ -130,7 +130,9 @@ of its shapes, along with its different identifiers.
 Most cells never take either path themselves. Regular rows are read a column at a time, sixteen
 cells to a vector, and each plain numeral of up to 24 bytes gets a *fingerprint* that stands for
 just one shape (src/strips.stet). The first cell with a fingerprint is judged as above, and the
-others are counted. A cell with an exponent, or one that's too close to call, is judged by itself.
+others are counted. A cell with an exponent or a comma, or one that's too close to call, is judged
+by itself. So with `--thousands`, a file in which most numbers have commas takes about nine times as
+long as it would without them.
 
 Each core reads its own pieces of a large file (src/pieces.stet). Repeated identifiers are dropped
 as they're read (src/filter.stet), and the rest are packed. Those that rise from row to row are only
@@ -157,6 +159,9 @@ and each type's size and range are taken from the program's own tables.
 
 **A value,** on the single-word path and on the multiword one:
 - A cell is read as just the value that it spells, and is refused just if it isn't a number.
+- With `--thousands`, a cell whose commas are all in their places is read just as it would be
+  without them, however long it is, and so each type gives it the same verdict. No other cell with a
+  comma is read as a number, and without the option, none is (src/grouping.stet).
 - An integer type, a decimal or a float is said to hold a value exactly just if it does, however
   many digits the value has. An integer or a decimal is said to damage any other.
 - A value of up to 1,000 digits, between 10^-400 and 10^400, is rounded to the nearest float, with
@@ -214,6 +219,9 @@ that aren't plain integers:
   bounds of its leading bits and of its estimate are checked against exact arithmetic. A search
   finds the closest calls at every power of ten (src/ties.tests), and slow/short_numerals.stet
   tries every run of up to nine digits with the point in every place.
+- That the vector code leaves each cell with a comma to be judged by itself, and that `--thousands`
+  reaches the report, the listings and `--sql`. Large files are compared with and without their
+  commas (test/thousands.py).
 - That every cell is tallied once, in the order of the rows and under its own line, and that a cell
   which is set aside as text isn't a number.
 - That the merges which are shown are the right ones. The proofs above leave out counting leading
