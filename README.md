@@ -39,8 +39,8 @@ A change's verdict is `prints_back`, `misprinted` (held exactly, but printed as 
 they're written, so you'll see that a type makes 250.1 and 250.10 equal, or +4420 and 4420. In other
 columns, identifiers only differ by value and by leading zeros.
 
-**If amounts are written as `1,234.50`, add `--thousands`.** A number's whole part may then be one to
-three digits that don't begin with 0, followed by groups of a comma and exactly three digits. Any
+**If amounts are written as `1,234.50`, add `--thousands`.** A number's whole part may then be one
+to three digits that don't begin with 0, followed by groups of a comma and exactly three digits. Any
 other cell with a comma, such as `1,23` or `12,34,567`, still isn't a number. In a comma-separated
 file, such a number has to be in quotes. **The option is wrong for files where `1,234` means a
 little over one:** it would be read as 1234, with no warning.
