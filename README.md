@@ -153,62 +153,65 @@ longer.
 | With merges, from a pipe | 1.9 s | 87 MB |
 
 ## What's proved
-The claims are beside the code, and src/proofs/ has the longer arguments. src/notation.stet and
-src/exact.stet define a cell's value, as an exact fraction. A claim covers the calls that return,
-and each type's size and range are taken from the program's own tables.
+The claims are beside the code, and src/proofs/ has the longer arguments. They take a cell's value
+to be an exact fraction (src/notation.stet and src/exact.stet). These limits apply to all of them:
+- **The path from a file to the answer isn't proved as a whole.** Reading the CSV, counting most
+  cells by the vector code, finding the merges and printing the answer are only tested. So the rules
+  for a column are about the values that were counted for it.
+- **Whether a float prints a value back is only tested.** So under `-p prints`, the rules below take
+  that verdict on trust, and don't show that a float keeps different values apart.
+- Each type's size and range come from the program's own tables.
+- Nothing is proved about time, or that the program won't crash.
 
-**A value,** on the single-word path and on the multiword one:
-- A cell is read as just the value that it spells, and is refused just if it isn't a number.
-- With `--thousands`, a cell whose commas are all in their places is read just as it would be
-  without them, however long it is, and so each type gives it the same verdict. No other cell with a
-  comma is read as a number, and without the option, none is (src/grouping.stet).
-- An integer type, a decimal or a float is said to hold a value exactly just if it does, however
-  many digits the value has. An integer or a decimal is said to damage any other.
+**A value that's judged by itself:**
+- A cell is read as exactly the value that it spells, and is refused only if it isn't a number.
+- With `--thousands`, a cell whose commas are all in their places gets the same verdict from each
+  type as it would without them, however long it is. No other cell with a comma is read as a number,
+  and without the option, none is.
+- A type is said to hold a value exactly if it does, and only then, however many digits the value
+  has. An integer or a decimal is said to damage any other.
 - A value of up to 1,000 digits, between 10^-400 and 10^400, is rounded to the nearest float, with
-  ties to even, and is out of range just if it overflows.
-- The two paths find the same shape, apart from whether a float prints the value back.
-- Two values that take the same path are put in the order of their exact values.
+  ties to even. It's out of range if it overflows, and only then.
+- The single-word path and the multiword one agree on a value, and on which types hold it.
+- Two values that take the same path are compared exactly.
 
-**A column,** given the cells that were added to its tally:
-- Adding a cell, counting its repeats and joining two runs of rows lose no shape, and keep each
-  one's count and first cell. A later run's lines move down by just the amount that's given.
-- The recommended type keeps the promise for every shape, and no smaller candidate does. A type is
-  recommended whenever one fits, and of those of one size, it's the first in the list.
-- Each candidate's type is assessed, and just once, however many candidates come to it.
-- Each rejected type comes with the earliest of the shapes' first cells that breaks the promise. A
-  fitted decimal is only rejected if no scale would do.
-- The recommended type holds each tallied value exactly and stores no two different ones alike, and
-  a rejected type can't hold any value that has the shape of the cell that's shown. These three
-  leave out floats under `-p prints`.
+**A column's type in the report:**
+- Adding up the counts from the parts of a file loses none, and keeps the first row of each shape.
+- The recommended type keeps the promise for every value, and no smaller candidate does. A type is
+  recommended whenever one fits. Among those of one size, it's the first candidate.
+- The recommended type never makes two different values equal. It can still merge identifiers that
+  have one value, such as `007` and `7`.
+- Every candidate is tried, and no type is listed twice.
+- Each rejected type comes with the first counted row that breaks the promise. A decimal whose scale
+  is fitted to the column is only rejected if no scale would do.
 
-**A table** that's accepted has at most 100,000 columns.
+**With `--sql`:**
+- A numeric type is one of the candidates, keeps the promise for every value, never makes two
+  different values equal, and has the room that was asked for.
+- A column is text if leading zeros were found in it. If a number was found that isn't a plain
+  integer, the column gets no integer type, and is text if `--id` names it. Finding those two kinds
+  of number is only tested.
+- A column that `--id` names never gets a float, and with `--room`, no column does.
+- No smaller candidate meets those rules at any scale, and a column is only text if no candidate
+  meets them.
+- Unless the names are refused, each chosen column gets one of 1 to 63 bytes, and no two are alike,
+  ignoring ASCII case. For PostgreSQL there are at most 1,600, and none is on the program's list of
+  PostgreSQL's own names.
 
-**With `--sql`,** given a column's tally, and what was noted of its leading zeros and of numbers
-that aren't plain integers:
-- A numeric type is one of the candidates, keeps the promise for every shape, and has the room that
-  was asked for. No leading zeros were noted. If it's an integer or `--id` names the column, every
-  number was noted as plain, and a named column's type isn't a float.
-- No smaller candidate meets those rules at any scale, and a column is only text if none does.
-- That type holds each tallied value exactly and stores no two different ones alike. This leaves out
-  floats under `-p prints`.
-- Joining two runs of rows keeps the first row of each kind that was noted.
-- Unless they're refused, each chosen column gets a name of 1 to 63 bytes, and no two are alike,
-  ignoring ASCII case. For PostgreSQL there are at most 1,600, and none is on the list of its own.
+**A file** that's accepted has at most 100,000 columns.
 
-**Parts of the fast paths:**
-- When the vector code tries whether a float prints a value back, it's either unsure or agrees with
-  the single-word path. So its tolerance is wide enough, and it only trusts ties where it can. This
-  supposes that its estimate is within one unit, and that the float is the nearest and isn't a power
-  of two, which are only tested.
-- A filter's set never has a key that it wasn't taught, and a well-formed key is only dropped if
-  that set has it. A key that's made without vectors stands for just its identifier's value and
-  count of leading zeros.
-- A block of packed identifiers gives back just those that went in, with their lines.
-- Given the right counts of merges in two runs, and between the two identifiers where they meet,
-  joining them gives the right counts and the first example for both.
-- After each piece, the number of identifiers that a column keeps is at most 2^20 or eight times the
-  whole ones that its last sort left, plus twice the others that it left, plus one for each
-  different text that it keeps as written.
+**Some steps of the fast paths,** which don't add up to a proof of those paths:
+- When the vector code checks whether a float prints a value back, it either agrees with the
+  single-word path or leaves the cell to it. This assumes that its estimate is within one unit, and
+  that the float is the nearest and isn't a power of two. Those are only tested.
+- The filter that drops repeated identifiers only drops one that it was given before. For those that
+  the vector code reads, this assumes that they're encoded correctly, which is only tested.
+- Packing identifiers and unpacking them gives back the same ones, with their lines.
+- If the merges were counted correctly in two runs of identifiers, and where the runs meet, then
+  their total and its first example are correct.
+- After each piece of a file, a column keeps at most 2^20 short whole identifiers, or eight times as
+  many as its last sort left if that's more. To that, add twice the other identifiers that the sort
+  left, and one for each different text that's kept as written.
 
 ## What's only tested
 - Whether a float prints a value back, on every path, and so the `prints` promise for floats and
@@ -240,7 +243,8 @@ that aren't plain integers:
   each database has, ties, a text column's reason, NOT NULL, which name a column gets and when names
   are refused. Also that the output is one valid statement, which SQLite reads back
   (test/statements.py). No test runs PostgreSQL or DuckDB.
-- Reading CSV, the order of the default candidates, and writing the report and the listings.
+- Reading CSV, refusing a file whose columns differ from the first's, which candidates `-t` and the
+  defaults give and in what order, and writing the report, the listings and each type's name in SQL.
 
 ## What's checked at run time
 - After each batch or piece, a file has to have the size and modification time that it was opened
