@@ -59,3 +59,79 @@ Each of these follows the present rules, but can give a wrong type with exit cod
   that way. Should it warn?
 - **Without `--id`, `--sql` drops a plus with no comment.** The phone numbers `+4420` and `4420` get
   `numeric(9,0)`, which makes them equal. Leading zeros would have made the column text.
+
+## 2027-01-08, second review, at 1abab90
+The code is the same as in the first review, so its bugs are still open, and aren't repeated here.
+
+### What was tried
+- 5,200 files with arbitrary bytes in their cells, cells of many lines and up to 9,000 columns were
+  compared with a new CSV reader in Python, as a file, through a pipe and with `--changes`. About
+  2,000 were malformed, and 200 were large enough to be read in pieces. The counts, the first row
+  that int16 rejects and each error's line all agreed.
+- The vector code and the plain path gave the same output for 110 million values at and beside
+  floats' ties and powers of two. 8 million of those ran with only AVX2, under valgrind.
+  test/oracle.py passes that way too, and on one core.
+- 4.4 billion rows, a 5 GB file of identifiers that had to be read twice, 60,000 files, a 200 MB
+  cell and a stray quote in 1 GB all worked. So did pipes that stall for over five minutes,
+  non-blocking pipes, a socket, a named pipe, a stop and continue, and a full or closed output.
+- Columns of 128-bit and 256-bit identifiers, tiny floats and huge exponents were timed. None took
+  over 6 s for 2 million rows.
+- Again, no PostgreSQL or DuckDB was run.
+
+### Bugs
+None of these recommends a type that would damage a value.
+
+**4. `--null` silently matches nothing if its text isn't UTF-8.** In Windows-1252, the dash that
+often marks a missing amount is the byte 0x97.
+
+    printf 'price\n19.99\n\x97\n' > dash.csv
+    tmp/main --sql postgres --null $'\x97' dash.csv
+
+- Right: `"price" numeric(9,2)`, as for the same file and option in UTF-8. The option has exactly
+  the cell's bytes, and NOTES.md says that `--null` matches a cell's text.
+- Seen: exit code 0, and `"price" text NOT NULL -- line 3 isn't a number`. The report says
+  `no candidate fits` and `missing: 0`. Giving the dash in UTF-8, or the U+FFFD that the report
+  shows for it, doesn't match either.
+- `-c` and `--id` miss such a name too, but they say so. With the header `Gr\xf6\xdfe`,
+  `-c $'Gr\xf6\xdfe'` exits with 2 and `there's no column named Gr\x{f6}\x{df}e`.
+
+**5. One identifier that repeats can take 450 MB.** This file has 1.2 GB, and was run on four cores.
+
+    (echo rate; yes 0.5 | head -n 300000000) > rate.csv
+    tmp/main --merges float32 rate.csv
+
+- Right: a few MB. By rule 9, memory stays in proportion to the different identifiers, "however
+  they're written and however often they repeat". It takes 4 MB with `--id rate`, and 8 MB if the
+  value is `500`.
+- Seen: 33 MB for a million rows, 96 MB for 30 million, 235 MB for 100 million and 450 MB for 300
+  million, where it levels off. With `.5`, 300 million rows took 635 MB. The plain report does it
+  too: 100 million rows of `1e30` took 450 MB.
+
+**6. The listings name a file that doesn't exist, if its name isn't UTF-8.**
+
+    printf 'a\n300\n0300\n' > $'M\xe4rz.csv'
+    tmp/main --changes int8 M*rz.csv
+
+- Right: the name's own bytes in the `file` column, or else U+FFFD for the odd one, as in the
+  comments of `--sql` and for a cell in the same listing.
+- Seen: the byte 0xE4 comes out as the private-use character U+10FEE4 (`f4 8f bb a4`). `--merges`
+  does the same.
+
+### For the owner to decide
+Each of these exits with 0 and gives no warning.
+- **Plain whole numbers can get a float that prints them as other numbers.** The sizes `8589934592`
+  and `17179869184` get `use float32`, and `real` with `--sql postgres`. They're held exactly, as
+  promised, but print as 8589935000 and 17179870000. The report counts them as exact, and only
+  `--changes` or `-p prints` shows it. Should the report and `--sql` say so?
+- **Two stray quotes hide the rows between them.** Tab-separated exports often have no quoting, and
+  a cell may be a ditto mark or begin with a quote. This gives `n` a `tinyint`, though line 4 has
+  70000. Should there be a way to turn quoting off?
+
+      printf 'n\tnote\n1\tbolt\n2\t"\n70000\t"\n3\tnut\n' | tmp/main -s tab --sql duckdb
+
+- **A file that's still growing can get an answer,** though NOTES.md says that it "gets none". That
+  only holds if a write falls within the run. A file that gained a row every 0.1 s got `tinyint`,
+  and needed `integer` once it was finished. Should NOTES.md promise less?
+- **In a file with one column, a blank first line is taken for the header.** So
+  `printf '\nprice\n1\n2\n' | tmp/main --sql duckdb` gives `"column_1" text`, because `price` isn't
+  a number. With two columns, the blank line is skipped. Should it be here?
