@@ -905,3 +905,14 @@ test "a name with commas only looks like data with --thousands" with scenarios {
       == "coltype: the first row was read as names. If it's data, add --no-header\n"
   })
 }
+
+test "files whose names differ only in bytes that aren't UTF-8 aren't one table" with scenarios {
+  with_tool(() => {
+    // These are Цена and Срок in Windows-1251.
+    (price, term) = ([u8(0xd6), 0xe5, 0xed, 0xe0], [u8(0xd1), 0xf0, 0xee, 0xea])
+    write_file("a.csv", concat([price, ",", term, "\n19.99,30\n"]))
+    write_file("b.csv", concat([term, ",", price, "\n60,5.25\n"]))
+    expect run_command("{each("", "--sql postgres", "--merges int8")} a.csv b.csv")
+      == refusal(1, "b.csv: its columns differ from a.csv's")
+  })
+}
