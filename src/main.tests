@@ -916,3 +916,19 @@ test "files whose names differ only in bytes that aren't UTF-8 aren't one table"
       == refusal(1, "b.csv: its columns differ from a.csv's")
   })
 }
+
+test "files are read together just if their names have the same bytes" (seed: u64) with scenarios {
+  set_time_limit(120s)
+  var rng = random.new(seed)
+  first = List.filled_by(2, _ => samples.any_word(edit rng))
+  second = first.map(name => if rng.below(2) == 0 { name } else { samples.any_word(edit rng) })
+  (a, b) = (samples.any_row_of(edit rng, first), samples.any_row_of(edit rng, second))
+  output = ["", "--sql duckdb", "--changes int8", "--merges int8"][rng.below(4)]
+  with_tool(() => {
+    write_file("a", concat([a, "1,2\n"]))
+    write_file("b", concat([b, "3,4\n"]))
+    ran = run_command("{output} a b")
+    expect (ran.exit_code, ran.stderr)
+      == if first == second { (0, "") } else { (1, "coltype: b: its columns differ from a's\n") }
+  })
+}

@@ -198,3 +198,24 @@ pub fn any_entry(edit rng: Rng, groups: Int, line: Int) -> Entry {
     line,
   )
 }
+
+// A name or a word in some encoding. Many are shown alike, and none has a space at either end.
+pub fn any_word(edit rng: Rng) -> List<u8> {
+  valid = ["a", "A", "é", "e\u{301}", "\u{1b}", "\u{fffd}", "\u{10fee9}", "\""]
+  invalid: List<List<u8>> = [[0xe9], [0xe8], [0x85], [0xa0], [0xc3], [0xe2, 0x80]]
+  parts = valid.map(part => copy part.bytes) + invalid
+  List.filled_by(1 + rng.below(4) / 3, _ => parts[rng.below(parts.size)]).flat_map(part => part)
+}
+
+// A row of these cells, some of which get quotes and spaces that they don't need.
+pub fn any_row_of(edit rng: Rng, cells: [List<u8>]) -> List<u8> {
+  var row = List<u8>()
+  for at, cell in cells {
+    spaced = concat([" ".repeat(rng.below(2)), cell, " ".repeat(rng.below(2))])
+    quote = if cell.has('"') or rng.below(2) == 0 { `"` } else { "" }
+    end = if at + 1 < cells.size { "," } else { "\n" }
+    row.append(concat([quote, spaced.replace(`"`, `""`), quote, end]))
+  }
+
+  row
+}
