@@ -27,6 +27,8 @@
 14. With `--thousands`, each type gives a number with commas the same verdict as that number without
     them, however long it is.
 15. Without `--thousands`, no cell with a comma is a number, and the option costs no time.
+16. Whatever the encoding, files are only read together if their columns' names have the same bytes,
+    once quotes and spaces are gone.
 
 ## Other rules
 - A number has an optional sign, digits with an optional point, and an optional exponent. `NaN`,

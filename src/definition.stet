@@ -13,7 +13,8 @@ pub data Request { database: Database, name: Text, demands: Demands }
 // `is_id` says for each of the file's columns whether --id names it.
 pub fn write(request: Request, take input: Input, selection: Selection, is_id: [Bool]) -> Text {
   // The names come first, so that a refusal doesn't wait for the rows.
-  names = sql_names.column_names(request.database, input.names, selection.is_wanted)
+  own_names = input.names.map(name => name.utf8_lossy())
+  names = sql_names.column_names(request.database, own_names, selection.is_wanted)
   wanted = List.filled_by(is_id.size, at => at).filter(at => selection.is_wanted[at])
   survey = Survey.of(input, selection, is_id.map(_ => :bareness), keeps_all: false)
 

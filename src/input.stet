@@ -15,6 +15,10 @@ pub data Dialect {
 
 pub data BadInput { message: Text }
 
+// A column's name, in the file's own encoding. Decoding can make two names alike, so it's left
+// until one is printed.
+pub type Name = List<u8>
+
 // Lines are numbered on from one file to the next, so that one number says where a cell is.
 pub data Source { name: Text, lines_before: Int }
 
@@ -68,7 +72,7 @@ pub fn Remainder.check_unchanged(self) { @watched.check_unchanged() }
 pub fn Remainder.changed(self) -> io.Error { @watched.file.error(:changed) }
 
 pub type Input {
-  pub readonly names: List<Text>,
+  pub readonly names: List<Name>,
   pub readonly sources: List<Source>,  // The files that have been opened so far.
   paths: List<Path?>,                  // None is standard input.
   pub readonly dialect: Dialect,
@@ -140,7 +144,7 @@ type OpenFile {
 }
 
 // Also returns the names of the file's columns.
-fn OpenFile.open(path: Path?, dialect: Dialect, lines_before: Int) -> (OpenFile, List<Text>) {
+fn OpenFile.open(path: Path?, dialect: Dialect, lines_before: Int) -> (OpenFile, List<Name>) {
   var (reader, watched) = open_reader(path)
   is_large = watched is some(it) and it.opened.size > 4 * dialect.batch_bytes
   first_bytes = if is_large { 1 } else { dialect.batch_bytes }
@@ -152,7 +156,8 @@ fn OpenFile.open(path: Path?, dialect: Dialect, lines_before: Int) -> (OpenFile,
   block = file.first_rows(first_bytes) else fail BadInput { message: "{source.name}: it's empty" }
   (cells, rest) = block.split_first_row() catch e { fail source.explain(e) }
   file.first_block = if dialect.has_header { rest } else { block }
-  (file, if dialect.has_header { cells } else { List.filled_by(cells.size, at => "{at + 1}") })
+  if dialect.has_header { return (file, cells) }
+  (file, List.filled_by(cells.size, at => "{at + 1}".into_bytes()))
 }
 
 // A path is only opened once, since it may name another file a moment later.

@@ -13,7 +13,7 @@ const flush_bytes = 1 << 16
 
 pub fn print_changes(take input: Input, selection: Selection, storage: Storage) {
   print("column,file,line,value,verdict,held_as,prints_as\n")
-  (names, grouping) = (input.names, input.dialect.grouping)
+  (names, grouping) = (input.names.map(name => name.utf8_lossy()), input.dialect.grouping)
   _ = cores.fold_stream(
     input,
     Input.next,

@@ -6,7 +6,7 @@ import ./column_types { Demands, Room }
 import ./columns { Tracking }
 import ./databases { Database }
 import ./definition { Request }
-import ./input { BadInput, Dialect, Input }
+import ./input { BadInput, Dialect, Input, Name }
 import ./listings
 import ./output { OutputLost, print }
 import ./report
@@ -103,7 +103,7 @@ fn Options.table_request(self) -> Request? {
   }
 }
 
-fn Options.tracking(self, names: [Text]) -> List<Tracking> {
+fn Options.tracking(self, names: [Name]) -> List<Tracking> {
   usual: Tracking = if @no_ids or not @ids.is_empty() {
     :off
   } else if @merges is not none {

@@ -39,7 +39,7 @@ pub fn Block.is_blank(self) -> Bool { @bytes.all(byte => byte is '\n' | '\r') }
 
 // Returns the cells of the first row, trimmed, and a block of the other rows. Blank lines before it
 // are skipped, unless there's just one column.
-pub fn Block.split_first_row(self) -> (List<Text>, Block) {
+pub fn Block.split_first_row(self) -> (List<List<u8>>, Block) {
   var cursor = @cursor()
   cursor.skip_blank_lines()
   var cells = cursor.read_trimmed()
@@ -61,12 +61,12 @@ fn Cursor.skip_blank_lines(edit self) {
   while @at < @bytes.size and @skip_line_end() {}
 }
 
-fn Cursor.read_trimmed(edit self) -> List<Text> {
+fn Cursor.read_trimmed(edit self) -> List<List<u8>> {
   line = @line
-  var cells = List<Text>()
+  var cells = List<List<u8>>()
   _ = @read_row((_, text) => {
     if cells.size == max_columns { fail Malformed { line, problem: :too_many_columns } }
-    cells.push(text.trim().utf8_lossy())
+    cells.push(text.trim())
   })
 
   cells

@@ -36,7 +36,7 @@ pub fn Survey.of(
 
   var wanted = List<(Text, Column)>()
   for at, column in take columns {
-    if selection.is_wanted[at] { wanted.push((finished.names[at], column)) }
+    if selection.is_wanted[at] { wanted.push((finished.names[at].utf8_lossy(), column)) }
   }
 
   Survey { columns: wanted, sources: finished.sources }
