@@ -1,5 +1,6 @@
 // These tests run the real main on a simulated machine.
 import random
+import shlex
 import sim
 import tasks
 import server/scenarios { CommandResult, run_command, start_command, write_file }
@@ -930,5 +931,21 @@ test "files are read together just if their names have the same bytes" (seed: u6
     ran = run_command("{output} a b")
     expect (ran.exit_code, ran.stderr)
       == if first == second { (0, "") } else { (1, "coltype: b: its columns differ from a's\n") }
+  })
+}
+
+// Quotes these bytes as one argument, in the form in which the system passes them on.
+fn argument(bytes: [u8]) -> Text { shlex.quote(system.decode_file_name(bytes)) }
+
+test "--null, -c and --id take text in Windows-1252" with scenarios {
+  with_tool(() => {
+    (dash, size) = ([u8(0x97)], concat(["Gr", [0xf6, 0xdf], "e"]))
+    write_file("dash.csv", concat(["price\n19.99\n", dash, "\n"]))
+    expect printed("--sql postgres --null {argument(dash)} dash.csv")[1] == `"price" numeric(9,2)`
+
+    write_file("size.csv", concat(["n,", size, "\n1,+1\n"]))
+    name = argument(size)
+    expect printed("--sql postgres -c {name} --id {name} size.csv")[1..]
+      == ["\"Gr\u{fffd}\u{fffd}e\" text NOT NULL -- line 2 isn't a plain integer", ");"]
   })
 }
