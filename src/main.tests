@@ -949,3 +949,42 @@ test "--null, -c and --id take text in Windows-1252" with scenarios {
       == ["\"Gr\u{fffd}\u{fffd}e\" text NOT NULL -- line 2 isn't a plain integer", ");"]
   })
 }
+
+test "--null matches just the cells that have its bytes" (seed: u64) with scenarios {
+  set_time_limit(120s)
+  var rng = random.new(seed)
+  cells = List.filled_by(60, _ => samples.any_word(edit rng))
+  null = cells[rng.below(cells.size)]
+  rows = cells.flat_map(cell => samples.any_row_of(edit rng, [cell]))
+  kept = List.filled_by(cells.size, row => row).filter(row => cells[row] != null)
+  with_tool(() => {
+    write_file("a", concat(["x\n", rows]))
+    expect printed("--null {argument(null)} a")[3]
+      == "values: {kept.size}, missing: {cells.size - kept.size}"
+
+    listed = printed("--null {argument(null)} --changes int8 a")[1..]
+    expect listed.map(row => "{row.split(',').list()[2]}") == kept.map(row => "{row + 2}")
+  })
+}
+
+test "-c and --id take a name's bytes, or the name as it's printed" (seed: u64) with scenarios {
+  set_time_limit(120s)
+  var rng = random.new(seed)
+  names = List.filled_by(5, _ => samples.any_word(edit rng))
+  header = samples.any_row_of(edit rng, names)
+  (option, form, other) = (["-c", "--id"][rng.below(2)], rng.below(3), samples.any_word(edit rng))
+  with_tool(() => {
+    // Each column merges two identifiers into the number of its place.
+    write_file("a", concat([header, "0,1,2,3,4\n00,01,02,03,04\n"]))
+    shown = printed("a").filter_map(line => line.strip_suffix(": use int8").map(it => "{it}"))
+    given = [names[0], copy shown[0].bytes, other][form]
+    places = List.filled_by(names.size, at => at).filter(at => {
+      given == names[at] or given == shown[at].bytes or given == names[at].utf8_lossy().bytes
+    })
+
+    ran = run_command("--merges int8 {option} {argument(given)} a")
+    expect ran.exit_code == if places.is_empty() { 2 } else { 0 }
+    expect ran.stdout.lines().filter_map(row => row.cut_last(',').1?.to_int())
+      == places.flat_map(at => [at, at])
+  })
+}
