@@ -29,6 +29,7 @@
 15. Without `--thousands`, no cell with a comma is a number, and the option costs no time.
 16. Whatever the encoding, files are only read together if their columns' names have the same bytes,
     once quotes and spaces are gone.
+17. Whatever the encoding, `--null` matches just the cells that have its bytes.
 
 ## Other rules
 - A number has an optional sign, digits with an optional point, and an optional exponent. `NaN`,
@@ -47,6 +48,9 @@
   leaves out those that the database lacks, even if `-t` names them.
 - Spaces around a cell or a column's name are ignored, in a file and in an option. But a quoted cell
   can't have any outside its quotes.
+- `-c` and `--id` take a name's own bytes, or the name as the report or a listing shows it. That has
+  U+FFFD for bytes that aren't UTF-8, and in the report for control characters too, so it picks
+  every column that's shown that way.
 - A cell that isn't a number rejects every type. A column with no numbers gets one line for them
   all.
 - A missing value rejects no type, so an empty column gets the smallest candidate.

@@ -3,6 +3,7 @@ import ./columns { Tracking }
 import ./filter { Filter, Seen }
 import ./grouping { Grouping }
 import ./identifiers { Identifier, leading_zeros }
+import ./input { Name }
 import ./samples
 import ./tally { Cell, Group }
 
@@ -78,7 +79,7 @@ fn compare(
   nulls: [Text] = [],
   grouping: Grouping = :ungrouped,
 ) {
-  selection = Selection { is_wanted: List.filled(width, true), nulls }
+  selection = Selection(List.filled(width, Name()), [], nulls)
   columns = List.filled(width, Column(tracking, grouping))
   expected = plainly(text, selection, columns) catch e {
     expect scanned(text, selection, columns) fails Malformed { .. }

@@ -1,28 +1,42 @@
 // Which cells the user wants judged.
+import printf
+import system
 import ./input { Name }
 
 pub data UnknownColumn { name: Text }
 
-pub data Selection { is_wanted: List<Bool>, nulls: List<Text> }
+pub data Selection { is_wanted: List<Bool>, nulls: List<List<u8>> }
 
 // With no `wanted` names, every column is wanted.
 pub fn Selection.new(names: [Name], wanted: [Text], nulls: [Text]) -> Selection {
   is_wanted = if wanted.is_empty() { names.map(_ => true) } else { marks(names, wanted) }
-  Selection { is_wanted, nulls: trimmed(nulls) }
+  Selection { is_wanted, nulls: nulls.map(null => bytes_of(null)) }
 }
 
 // Says for each of the names whether it's among the chosen.
 pub fn marks(names: [Name], chosen: [Text]) -> List<Bool> {
-  (sought, decoded) = (trimmed(chosen), names.map(name => name.utf8_lossy()))
-  if sought.first_where(it => not decoded.has(it)) is some(name) { fail UnknownColumn { name } }
-  decoded.map(name => sought.has(name))
+  forms = names.map(name => forms_of(name))
+  known = Set.of(forms.flat_map(own => own))
+  if chosen.first_where(it => not known.has(bytes_of(it))) is some(unknown) {
+    fail UnknownColumn { name: unknown.trim() }
+  }
+
+  sought = Set.of(chosen.map(it => bytes_of(it)))
+  forms.map(own => own.any(form => sought.has(form)))
 }
 
-// Cells and names are trimmed as they're read, so what they're compared with has to be.
-fn trimmed(texts: [Text]) -> List<Text> { texts.map(text => "{text.trim()}") }
+// A column goes by its name's own bytes, and by that name as the listings and the report show it.
+fn forms_of(name: Name) -> List<List<u8>> {
+  listed = name.utf8_lossy()
+  [name, listed.bytes, printf.replace_control_chars(listed).into_bytes()]
+}
+
+// An argument comes with escapes for any bytes that aren't UTF-8. Cells and names are trimmed as
+// they're read, so what they're compared with has to be.
+fn bytes_of(argument: Str) -> List<u8> { system.raw_name_bytes(argument.trim()) }
 
 pub inline fn Selection.is_missing(self, text: [u8]) -> Bool {
-  text.is_empty() or @nulls.any(null => null.bytes == text)
+  text.is_empty() or @nulls.any(null => null == text)
 }
 
 pub fn Selection.has_nulls(self) -> Bool { not @nulls.is_empty() }
