@@ -988,3 +988,84 @@ test "-c and --id take a name's bytes, or the name as it's printed" (seed: u64) 
       == places.flat_map(at => [at, at])
   })
 }
+
+test "the report warns if its type prints a value as another number" with scenarios {
+  with_tool(() => {
+    expect statement("-t int32 -t float32 -t int64", "size\n8589934592\n17179869184\n") == """
+      Promise: every value is held exactly
+
+      size: use float32
+        values: 2, missing: 0
+        line 2: 8589934592 is held exactly, but float32 prints it as 8589935000
+        type     bytes  exact  prints back  damaged  result
+        int32        4      0            0        2  line 2: 8589934592 is out of range
+        float32      4      2            0        0  recommended
+        int64        8      2            0        0  fits
+        different identifiers: 2, and no candidate merges any that it can store
+      """
+
+    write_file("a.csv", "load\n0.5\n12.25\n")
+    write_file("b.csv", "load\n\"65,504\"\n300.25\n07\n")
+    expect statement("--thousands --no-ids -t int16 -t float16 a.csv b.csv") == """
+      Promise: every value is held exactly
+
+      load: use float16
+        values: 5, missing: 0
+        b.csv:4: 07 has leading zeros, which no numeric type keeps
+        b.csv:2: 65,504 is held exactly, but float16 prints it as 65500
+        type     bytes  exact  prints back  damaged  result
+        int16        2      1            0        4  a.csv:2: 0.5 comes back as 1
+        float16      2      5            0        0  recommended
+      """
+  })
+}
+
+test "so does --sql" with scenarios {
+  with_tool(() => {
+    input = """
+      size,round,n,spare
+      10000000000,10000000000,1073741824,
+      8589934592,20000000000,1,17179869184
+      """
+
+    expect statement("--sql postgres", input) == """
+      CREATE TABLE "imported" (
+        "size" real NOT NULL, -- line 3 prints as another number
+        "round" real NOT NULL,
+        "n" integer NOT NULL,
+        "spare" real -- line 3 prints as another number
+      );
+      """
+
+    write_file("a.csv", "size,key,zip\n4096,8589934592,8589934592\n")
+    write_file("b.csv", "size,key,zip\n-17179869184,1,01\n")
+    expect statement("--sql duckdb --id key a.csv b.csv") == """
+      CREATE TABLE "imported" (
+        "size" real NOT NULL, -- b.csv:2 prints as another number
+        "key" bigint NOT NULL,
+        "zip" text NOT NULL -- b.csv:2 has leading zeros
+      );
+      """
+  })
+}
+
+test "a type that isn't chosen gets no such warning" with scenarios {
+  with_tool(() => {
+    input = "fits,none\n1073741824,8589934592\n1,0.1\n"
+    expect statement("--no-ids -t int32 -t float32", input) == """
+      Promise: every value is held exactly
+
+      fits: use int32
+        values: 2, missing: 0
+        type     bytes  exact  prints back  damaged  result
+        int32        4      2            0        0  recommended
+        float32      4      2            0        0  fits
+
+      none: no candidate fits
+        values: 2, missing: 0
+        type     bytes  exact  prints back  damaged  result
+        int32        4      0            0        2  line 2: 8589934592 is out of range
+        float32      4      1            1        0  line 3: 0.1 prints back, but is held as 0.100000001490116119384765625
+      """
+  })
+}
