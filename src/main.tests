@@ -4,7 +4,7 @@ import shlex
 import sim
 import tasks
 import server/scenarios { CommandResult, run_command, start_command, write_file }
-import ./model { value_of }
+import ./model { Fraction, value_of }
 import ./samples
 
 const orders: [u8] = embed "../examples/orders.csv"
@@ -1067,5 +1067,42 @@ test "a type that isn't chosen gets no such warning" with scenarios {
         int32        4      0            0        2  line 2: 8589934592 is out of range
         float32      4      1            1        0  line 3: 0.1 prints back, but is held as 0.100000001490116119384765625
       """
+  })
+}
+
+// Returns the first of the cells that the model prints as another number, and that number.
+fn first_misprinted(cells: [Text], storage: Str) -> (Int, Fraction)? {
+  row = try cells.find_where(cell => not model.prints_back(storage, value_of(cell)))
+  (row, model.printed(storage, value_of(cells[row])) else panic("a chosen type stores them all"))
+}
+
+test "there's a warning just if the chosen type would misprint a value" (seed: u64) with scenarios {
+  set_time_limit(120s)
+  var rng = random.new(seed)
+  bits = [4, 11, 24, 53][rng.below(4)]
+  cells = List.filled_by(1 + rng.below(4), _ => samples.any_float(edit rng, bits))
+  input = "x\n{cells.join("\n")}\n"
+  options = ["", "-t float", "-t float64", "-p prints"][rng.below(4)]
+  with_tool(() => {
+    report = printed(options, input)
+    warnings = report.filter(line => line.starts_with("line "))
+    if report[2].strip_prefix("x: use ") is some(best)
+        and first_misprinted(cells, best) is some((row, other)) {
+      expect warnings.size == 1
+      (start, number) = warnings[0].cut_text(" is held exactly, but {best} prints it as ")
+      expect start.starts_with("line {row + 2}: {cells[row].first_bytes(41)}")
+      expect number is some(text) and value_of(text).equals(other)
+    } else {
+      expect warnings.is_empty()
+    }
+
+    column = printed("--sql postgres {options}", input)[1]
+    float = if column.contains(" real ") { "float32" } else { "float64" }
+    is_float = column.contains(" real ") or column.contains(" double precision ")
+    if is_float and first_misprinted(cells, float) is some((row, _)) {
+      expect column.ends_with(" NOT NULL -- line {row + 2} prints as another number")
+    } else {
+      expect not column.contains("prints")
+    }
   })
 }

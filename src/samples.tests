@@ -45,6 +45,14 @@ pub fn numbers(seed: u64, count: Size) -> List<Text> {
   List.filled_by(count, _ => any_number(edit rng))
 }
 
+// A number that a float with this many bits holds, unless it's out of range.
+pub fn any_float(edit rng: Rng, bits: Int) -> Text {
+  mantissa = Integer.from_int(rng.below(1 << (1 + rng.below(bits))))
+  twos = rng.below(3 * bits) - bits
+  exact = mantissa.mul(Integer.from_int(if twos < 0 { 5 } else { 2 }).pow(twos.abs()))
+  "{["", "-"][rng.below(2)]}{exact}{if twos < 0 { "e{twos}" } else { "" }}"
+}
+
 // Puts commas between a number's thousands, unless it has leading zeros.
 pub fn with_commas(text: Str) -> Text {
   start = Int(text.starts_with("-") or text.starts_with("+"))

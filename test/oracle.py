@@ -119,6 +119,8 @@ VALUES = {
     ),
     "fractions": with_odd_rows(drawn(0, 99, 99), "0.5", "0.1", "0.1234567", "0.30000000000000004"),
     "long": with_odd_rows(drawn(0, 99, 99), "1." + "0" * 30 + "412345678", "n/a", "", " 7 "),
+    "halves": with_odd_rows(drawn(0, 2048, 99), "0.5", "65504", "4112", "300.25"),
+    "sizes": with_odd_rows(drawn(0, 2**24, 99), "10000000000", "8589934592", "-17179869184"),
     "short_decimals": decimals(8),
     "long_decimals": decimals(22),
 }
@@ -148,6 +150,11 @@ def first_rows(cells):
     return {cell: row for row, cell in reversed(list(enumerate(cells)))}
 
 
+def first_misprinted(name, cells):
+    rows = (row for row, cell in enumerate(cells) if cell and not verdict(name, cell)[1])
+    return next(rows, None)
+
+
 def check_types(section, cells, promise):
     cells = [cell.strip() for cell in cells]
     counts, firsts = collections.Counter(filter(None, cells)), first_rows(cells)
@@ -172,6 +179,14 @@ def check_types(section, cells, promise):
     best = min(fitting, key=lambda it: it[0], default=None)
     heading = f"use {best[1]}" if best else "no candidate fits"
     assert section.splitlines()[0].endswith(heading), section
+
+    warning = r"^  (\S+): (\S+) is held exactly, but (\S+) prints it as (\S+)$"
+    found = [(*it[:3], Fraction(it[3])) for it in re.findall(warning, section, re.MULTILINE)]
+    if best and (row := first_misprinted(best[1], cells)) is not None:
+        printed = shortest(Fraction(cells[row]), best[1])
+        assert found == [(places[row], cells[row], best[1], printed)], section
+    else:
+        assert not found, section
 
 
 def check_merges(section, cells, is_named):
@@ -270,7 +285,8 @@ def sql_column(column, database, promise, is_named, room):
         if name in FLOATS and (is_named or room):
             continue
         if all(verdict(name, cell)[promise == "prints"] for cell in largest + cells):
-            return sql_name, ""
+            row = first_misprinted(name, map(str.strip, COLUMNS[column]))
+            return sql_name, "" if row is None else f" -- {places[row]} prints as another number"
     return "text", " -- no type fits"
 
 
