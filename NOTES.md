@@ -30,6 +30,7 @@
 16. Whatever the encoding, files are only read together if their columns' names have the same bytes,
     once quotes and spaces are gone.
 17. Whatever the encoding, `--null` matches just the cells that have its bytes.
+18. I'm warned if, and only if, the chosen type would print one of my values as another number.
 
 ## Other rules
 - A number has an optional sign, digits with an optional point, and an optional exponent. `NaN`,

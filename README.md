@@ -20,6 +20,11 @@ would become equal.
       different identifiers: 3
         in float64: 2 merge into 1, as 9007199254740992 (line 2) and 9007199254740993 (line 3) both become 9007199254740992
 
+A float can hold a value exactly and still print it as another number. If the recommended type
+would, the report names the first such row, above the table:
+
+      line 2: 8589934592 is held exactly, but float32 prints it as 8589935000
+
 To list every value that one type would change or merge, as CSV:
 
     $ tmp/coltype --changes float32 -c price examples/orders.csv
@@ -79,7 +84,10 @@ column does, and the type also holds every positive whole number with N more dig
 column's longest whole part.
 
 `-p prints` goes by the report's rule for every database: a float prints as the shortest decimal
-that reads back as it. A database may print a float differently. `-p exact` doesn't depend on that.
+that reads back as it. A database may print a float differently. With `-p exact`, the type doesn't
+depend on that, but a column whose float would print a value as another number gets a comment:
+
+      "size" real NOT NULL -- line 2 prints as another number
 
 A column is `text`, with the first of these reasons as its comment, if it has no values, a cell
 isn't a number, a number has leading zeros, `--id` names it and a number isn't a plain integer, or

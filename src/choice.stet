@@ -144,6 +144,11 @@ pub fn recommend(assessments: [Assessment]) -> Storage? {
   assessments.first_where(assessment => assessment.breach is none)?.storage
 }
 
+// Returns the first cell that the type holds exactly, but prints as another number.
+pub fn first_misprint(groups: [Group], storage: Storage) -> Cell? {
+  groups.first_where(group => verdict_on(storage, group) is :misprinted)?.first
+}
+
 fn assess_type(groups: [Group], storage: Storage, promise: Promise) -> Assessment {
   claim result.storage == storage and is_justified(result, groups, promise)
 

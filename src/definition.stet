@@ -1,10 +1,13 @@
 // Writes the CREATE TABLE statement.
+import ./choice
 import ./column_types { Demands, Reason, choose, is_not_null }
+import ./columns { Column }
 import ./databases { Database, type_name }
 import ./input { Input, Source }
 import ./report { place }
 import ./selection { Selection }
 import ./sql_names { quoted }
+import ./storage { Storage }
 import ./survey { Survey }
 
 // The table that the user asked for.
@@ -21,7 +24,7 @@ pub fn write(request: Request, take input: Input, selection: Selection, is_id: [
   var statement = "CREATE TABLE {quoted(request.name)} (\n"
   for at, (_, column) in survey.columns {
     (sql_type, comment) = match choose(column, is_id[wanted[at]], request.demands) {
-      :numeric(storage) => (type_name(storage), Text())
+      :numeric(storage) => (type_name(storage), warning(column, storage, survey.sources))
       :text(reason) => ("text", " -- {wording(reason, survey.sources)}")
     }
 
@@ -31,6 +34,11 @@ pub fn write(request: Request, take input: Input, selection: Selection, is_id: [
   }
 
   statement + ");\n"
+}
+
+fn warning(column: Column, storage: Storage, sources: [Source]) -> Text {
+  cell = choice.first_misprint(column.tally.groups(), storage) else return ""
+  " -- {place(cell.line, sources)} prints as another number"
 }
 
 // A place has no line break, whatever its file is named, so it can't end the comment.

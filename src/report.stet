@@ -52,12 +52,22 @@ fn section(
     lines.push("{cite(cell, sources)} has leading zeros, which no numeric type keeps")
   }
 
+  if best is some(storage) and choice.first_misprint(groups, storage) is some(cell) {
+    lines.push("{cite(cell, sources)} {misprint(storage, cell, column.grouping)}")
+  }
+
   lines.append(type_table(groups, assessments, column.grouping, sources))
   if column.identifiers is some(seen) and seen.count() > 0 {
     lines.append(merge_lines(seen, groups, assessments.map(it => it.storage), sources))
   }
 
   lines
+}
+
+fn misprint(storage: Storage, cell: Cell, grouping: Grouping) -> Text {
+  number = grouping.parse(cell.text) else panic("only a number is misprinted")
+  stored = storage.store(number) else panic("it's held exactly")
+  "is held exactly, but {storage} prints it as {shortened("{stored.printed}")}"
 }
 
 fn type_table(
