@@ -8,7 +8,7 @@ import subprocess
 def run(text, *arguments, cores=4):
     ran = subprocess.run(
         [os.environ["PROGRAM"], *arguments], env={**os.environ, "STET_CORES": str(cores)},
-        input=text, stdout=subprocess.PIPE, text=True, check=True,
+        input=text, stdout=subprocess.PIPE, text=True, check=True, timeout=60,
     )
     return [" ".join(line.split()) for line in ran.stdout.splitlines()]
 
@@ -106,3 +106,7 @@ for top, cell in [(b"", b","), (b"\n" * 700_000, b"12345,"), (b"", b'"1,\n",')]:
     else:
         process.kill()
         raise AssertionError(f"it read five million cells of {cell}")
+
+# Each identifier is compared with the long number, which mustn't cost its length each time.
+ids = "".join(f"{n}\n" for n in range(1, 4_000_001))
+expect(run(f"id\n{'7' * 1_000_000}\n{ids}"), "different identifiers: 4,000,001")
