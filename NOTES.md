@@ -31,6 +31,7 @@
     once quotes and spaces are gone.
 17. Whatever the encoding, `--null` matches just the cells that have its bytes.
 18. I'm warned if, and only if, the chosen type would print one of my values as another number.
+19. A long cell costs about its own time, however many rows there are.
 
 ## Other rules
 - A number has an optional sign, digits with an optional point, and an optional exponent. `NaN`,

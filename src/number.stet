@@ -104,9 +104,13 @@ pub inline fn Number.to_binary(self) -> (Bool, Binary)? {
 pub fn Number.is_below(self, other: Number) -> Bool {
   claim (self is :word(_)) != (other is :word(_)) or result == @value().is_below(other.value())
 
-  if self is :word(a) and other is :word(b) { return a.is_below(b) }
-  if self is :long(a) and other is :long(b) { return a.is_below(b) }
-  @to_digits().is_below(other.to_digits())
+  // A long number may be compared with every row, so its digits mustn't be copied.
+  match (self, other) {
+    (:word(a), :word(b)) => a.is_below(b)
+    (:word(a), :long(b)) => a.to_digits().is_below(b)
+    (:long(a), :word(b)) => a.is_below(b.to_digits())
+    (:long(a), :long(b)) => a.is_below(b)
+  }
 }
 
 // Rounds to `places` digits after the point, and a half away from zero.
