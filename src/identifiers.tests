@@ -148,3 +148,10 @@ test "one that's kept beside forgotten ones leaves their count right, or else sp
     expect seen.forgotten == :spoiled and not is_apart
   }
 }
+
+test "one that isn't a short whole number isn't kept for each of a piece's rows" {
+  var piece = Identifiers()
+  text = each("0.5", "1e30")
+  for line in 0..100_000 { piece.add(identifier_of(text, line)) }
+  expect piece.kept() == 1
+}
