@@ -102,6 +102,10 @@ pub type Identifiers {
   // The first line of each text that has to be kept as it is. A sort moves these to the others.
   spellings: Map<List<u8>, Int> = Map(),
 }
+  // However the others come in, they never pile up.
+  claim every pub method {
+    if old @others.size <= 2 * old @sorted_others { @others.size <= 2 * @sorted_others }
+  }
 
 pub fn Identifiers.new() -> Identifiers { Identifiers {} }
 

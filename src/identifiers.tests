@@ -1,3 +1,8 @@
+import random
+import ./columns { Column, Tracking }
+import ./counter { Counter }
+import ./samples
+
 test leading_zeros {
   "007"   => 2
   "-00.5" => 1
@@ -154,4 +159,23 @@ test "one that isn't a short whole number isn't kept for each of a piece's rows"
   text = each("0.5", "1e30")
   for line in 0..100_000 { piece.add(identifier_of(text, line)) }
   expect piece.kept() == 1
+}
+
+test "after every row, a core has at most twice the different identifiers and digits" (seed: u64) {
+  var rng = random.new(seed)
+  long = "9".repeat(1 + rng.below(500))
+  cells = samples.spellings(edit rng, 1 + rng.below(20)) + samples.numbers(seed, 2) + [long]
+  tracking = [Tracking.if_all_whole, :on, :as_written][rng.below(3)]
+  var counter = Counter(Column(tracking)), different = Set<(Number, Int, Text)>(), cell = cells[0]
+  for line in 0..300 {
+    if rng.below(10) == 0 { cell = cells[rng.below(cells.size)] }
+    counter.add(line, cell)
+    spelling: Text = if tracking is :as_written { cell } else { "" }
+    different.add((identifier_of(cell, line).value, leading_zeros(cell), spelling))
+
+    seen = counter.column.identifiers else return
+    expect seen.kept() <= 2 * different.size
+    expect seen.others.sum(it => it.value.to_digits().digits.size)
+      <= 2 * different.keys().sum(it => it.0.to_digits().digits.size)
+  }
 }
