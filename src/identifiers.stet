@@ -125,7 +125,10 @@ pub fn Identifiers.recall(edit self, take again: Identifiers) {
 }
 
 pub inline fn Identifiers.add(edit self, take identifier: Identifier) {
-  if identifier.to_entry() is some(entry) { @add_entry(entry) } else { @others.push(identifier) }
+  if identifier.to_entry() is some(entry) { return @add_entry(entry) }
+  @spare_digits -= identifier.value.digit_count()
+  @others.push(identifier)
+  @sort_others_if_doubled()
 }
 
 // Adds a number that's only the same as one with the same text. Call it in the order of the rows.
@@ -185,7 +188,7 @@ pub fn Identifiers.append(edit self, take later: Identifiers) {
     @sort_entries()
   }
 
-  if @others.size >= 2 * @sorted_others or @spare_digits < 0 { @sort_others() }
+  @sort_others_if_doubled()
 }
 
 fn digits_in(others: [Identifier]) -> Int { others.sum(it => it.value.digit_count()) }
@@ -212,6 +215,10 @@ fn Identifiers.sort_entries(edit self) {
   @store.sort()
   @had_repeats = 8 * @store.count < 7 * before
   @sorted_entries = @store.count
+}
+
+fn Identifiers.sort_others_if_doubled(edit self) {
+  if @others.size >= 2 * @sorted_others or @spare_digits < 0 { @sort_others() }
 }
 
 fn Identifiers.sort_others(edit self) {
