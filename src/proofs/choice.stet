@@ -87,6 +87,19 @@ pub proof fn never_recommends_damage(groups: [Group], offered: [Candidate], prom
   }
 }
 
+// Whichever promise a type was chosen for, a misprint is found just if some cell wouldn't print
+// back, and it's the earliest such cell.
+pub proof fn no_misprint_is_silent(column: Tally, chosen: Storage, promise: Promise) {
+  require fits(chosen, column.groups(), promise)
+  claim (first_misprint(column.groups(), chosen) is none) == fits(chosen, column.groups(), :prints)
+  claim if first_misprint(column.groups(), chosen) is some(cell) {
+    (any group in column.groups() { group.first == cell and not suits(chosen, group, :prints) })
+      and every group in column.groups() {
+        suits(chosen, group, :prints) or cell.line <= group.first.line
+      }
+  }
+}
+
 // The rest speak of values, and of which values a type has, with no verdicts in between.
 
 pub spec fn is_tallied(number: Number, column: Tally) -> Bool {
