@@ -1106,3 +1106,35 @@ test "there's a warning just if the chosen type would misprint a value" (seed: u
     }
   })
 }
+
+test "names and nulls in UTF-8 go by their bytes too" with scenarios {
+  with_tool(() => {
+    write_file("a.csv", "Цена,Срок\n19.99,30\n")
+    write_file("b.csv", "Срок,Цена\n60,5.25\n")
+    expect run_command("--sql postgres a.csv b.csv")
+      == refusal(1, "b.csv: its columns differ from a.csv's")
+
+    write_file("b.csv", "\"Цена\", Срок\n—,–\n")
+    expect statement("--sql postgres --null — a.csv b.csv") == """
+      CREATE TABLE "imported" (
+        "Цена" numeric(9,2),
+        "Срок" text NOT NULL -- b.csv:2 isn't a number
+      );
+      """
+  })
+}
+
+test "long numbers and repeated fractions keep their places among the merges" with scenarios {
+  with_tool(() => {
+    (huge, near) = ("7".repeat(1200), "2048.{"0".repeat(1200)}1")
+    write_file("in.csv", "id\n{huge}\n2048\n0.5\n2049\n.5\n{near}\n00.50\n1e30\n1e30\n0.5\n")
+    expect printed("--merges float16 in.csv") == [
+      "column,file,line,value,set,held_as",
+      "id,in.csv,4,0.5,1,0.5",
+      "id,in.csv,8,00.5,1,0.5",
+      "id,in.csv,3,2048,2,2048",
+      "id,in.csv,7,{near},2,2048",
+      "id,in.csv,5,2049,2,2048",
+    ]
+  })
+}
