@@ -1,9 +1,10 @@
 # Notes
 
 ## Open questions
-- With `--thousands`, should `--sql` give a column such as `1,000` an integer type? It doesn't, by
-  rule 11, since that isn't a plain integer. It gets a decimal or a float, or is text if `--id`
-  names it. The commas have to be removed before the file is loaded.
+- How should the listings write a file's name that isn't UTF-8? Each odd byte comes out as a
+  private-use character, where the report has U+FFFD. No ticket has asked for that to change.
+- Should rule 13 hold for the very widest tables? With 100,000 columns of varied numbers, memory
+  grows with the first rows, from 0.6 GB for two to about 3 GB for a thousand.
 
 ## Rules that must always hold
 1. The type that's recommended keeps my promise for every row.
@@ -83,12 +84,14 @@
 - A header that has a number for a name gets a warning, in case it's really data. With
   `--thousands`, that includes `1,000`.
 - If a file's size or modification time changes while it's being read, the run stops with exit
-  code 2 and no report. So a file that's still growing gets none. A pipe isn't checked, and nor is
-  standard input that was partly read before.
+  code 2 and no report. A pipe isn't checked, and nor is standard input that was partly read before.
 - Part of a large file may be read twice, if its identifiers rise for a while and then stop. If
   those rows have changed since the first reading, as a 64-bit checksum tells, the run stops with
   exit code 2 and no report.
 - A file that's replaced during a run, as by `mv`, is read to its end as it was when it was opened.
+- With `--thousands`, `--sql` gives a column such as `1,000` a decimal or a float, or text if `--id`
+  names it.
+- In a column that `--id` doesn't name, `--sql` drops a plus with no comment.
 - With `--room`, `0` has no whole digit, like 0.5.
 - `-t float` with `--room` isn't refused. Each column of numbers is then text, with `no type fits`.
 - With `--sql`, `-p prints` goes by the report's rule for every database.

@@ -100,7 +100,9 @@ if a name is still taken or too long, if the table's name would have been replac
 the database no type, or if over 1,600 columns are chosen for PostgreSQL.
 
 ## Options
-It reads several files with the same columns as one table, or standard input if none is named.
+It reads several files with the same columns as one table, or standard input if none is named. Names
+and nulls are compared by their bytes, so files in an older encoding such as Windows-1252 work too.
+`-c` and `--id` also take a name as the report shows it.
 
 | Option | Meaning |
 |-|-|
@@ -125,9 +127,15 @@ It exits with 0 once it has answered, even if no type fits a column. It exits wi
 CSV, 2 for a wrong option or a file that's unreadable or changes meanwhile, and 3 if output was
 lost.
 
-A file can have up to 100,000 columns, which take about 1 GB. One whose first row has more cells is
-refused with exit code 1. An unclosed quote, or lines that end in CR alone, may hold the rest of a
-file in memory before the error.
+## Limits
+- Input that's cut short in its last cell looks whole.
+- A growing file is only refused if it's written during the run.
+- Quotes count with every separator, so two stray ones can hide the rows between them.
+- In a one-column file, a blank first line is the header.
+- A file can have up to 100,000 columns, which take from 0.6 GB to about 3.5 GB on four cores. One
+  whose first row has more cells is refused with exit code 1.
+- An unclosed quote, or lines that end in CR alone, may hold the rest of a file in memory before the
+  error.
 
 ## How it works
 A value of up to 19 digits is converted in a single word (src/word.stet), and any other by multiword
@@ -192,6 +200,9 @@ to be an exact fraction (src/notation.stet and src/exact.stet). These limits app
 - Every candidate is tried, and no type is listed twice.
 - Each rejected type comes with the first counted row that breaks the promise. A decimal whose scale
   is fitted to the column is only rejected if no scale would do.
+- For a type that keeps the promise, the search for a misprint finds a row just if some value was
+  judged not to print back, and finds the first such row. That judgment is only tested, and so is
+  the warning that the report and `--sql` make of the row.
 
 **With `--sql`:**
 - A numeric type is one of the candidates, keeps the promise for every value, never makes two
@@ -220,6 +231,7 @@ to be an exact fraction (src/notation.stet and src/exact.stet). These limits app
 - After each piece of a file, a column keeps at most 2^20 short whole identifiers, or eight times as
   many as its last sort left if that's more. To that, add twice the other identifiers that the sort
   left, and one for each different text that's kept as written.
+- Within a piece too, no row takes those other identifiers past twice what their last sort left.
 
 ## What's only tested
 - Whether a float prints a value back, on every path, and so the `prints` promise for floats and
@@ -243,6 +255,9 @@ to be an exact fraction (src/notation.stet and src/exact.stet). These limits app
 - That a sort leaves just the different identifiers, so that memory stays in proportion to them,
   with the real threshold, once a filter has given up, and when a very long one repeats. Bytes of
   memory are measured by hand.
+- That a long cell costs about its own time, whatever rows it's among (test/long_cells.py).
+- That files are only read together if their names have the same bytes, and that `--null`, `-c` and
+  `--id` match the right cells and names, in any encoding.
 - That 100,000 columns are accepted, and that a wider first row is refused without being read to its
   end.
 - That a report is of one state of a file, whichever file operation it's edited or replaced before.
@@ -251,8 +266,8 @@ to be an exact fraction (src/notation.stet and src/exact.stet). These limits app
   each database has, ties, a text column's reason, NOT NULL, which name a column gets and when names
   are refused. Also that the output is one valid statement, which SQLite reads back
   (test/statements.py). No test runs PostgreSQL or DuckDB.
-- Reading CSV, refusing a file whose columns differ from the first's, which candidates `-t` and the
-  defaults give and in what order, and writing the report, the listings and each type's name in SQL.
+- Reading CSV, which candidates `-t` and the defaults give and in what order, and writing the
+  report, the listings and each type's name in SQL.
 
 ## What's checked at run time
 - After each batch or piece, a file has to have the size and modification time that it was opened
