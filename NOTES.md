@@ -1,11 +1,5 @@
 # Notes
 
-## Open questions
-- How should the listings write a file's name that isn't UTF-8? Each odd byte comes out as a
-  private-use character, where the report has U+FFFD. No ticket has asked for that to change.
-- Should rule 13 hold for the very widest tables? With 100,000 columns of varied numbers, memory
-  grows with the first rows, from 0.6 GB for two to about 3 GB for a thousand.
-
 ## Rules that must always hold
 1. The type that's recommended keeps my promise for every row.
 2. No smaller candidate would have kept it.
@@ -23,8 +17,8 @@
     is an integer only if every value is written as one, and never drops leading zeros or makes two
     named identifiers equal.
 12. Whatever my cells and names hold, `--sql` prints one valid statement.
-13. `--sql` takes about the time of `--no-ids`, and its memory doesn't grow with the rows, even with
-    `--id`. It costs the report no time.
+13. `--sql` takes about the time of `--no-ids`, and costs the report no time. Its memory doesn't grow
+    with the rows, even with `--id`, except that a very wide table's grows with its first rows.
 14. With `--thousands`, each type gives a number with commas the same verdict as that number without
     them, however long it is.
 15. Without `--thousands`, no cell with a comma is a number, and the option costs no time.

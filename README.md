@@ -132,8 +132,10 @@ lost.
 - A growing file is only refused if it's written during the run.
 - Quotes count with every separator, so two stray ones can hide the rows between them.
 - In a one-column file, a blank first line is the header.
-- A file can have up to 100,000 columns, which take from 0.6 GB to about 3.5 GB on four cores. One
-  whose first row has more cells is refused with exit code 1.
+- In the listings, a file's name that isn't UTF-8 has a private-use character for each odd byte.
+- A file can have up to 100,000 columns. One whose first row has more is refused with exit code 1.
+- A very wide table's memory grows with its first rows, even with `--sql`. On four cores, 100,000
+  columns of varied numbers take 0.6 GB for two rows, and about 3.5 GB for a few thousand.
 - An unclosed quote, or lines that end in CR alone, may hold the rest of a file in memory before the
   error.
 
