@@ -2,7 +2,7 @@ import random
 import ./entries { Entry }
 import ./samples { any_entry, keys_of }
 
-test "it knows what it was taught, and nothing else, as its keys get wider" (seed: u64) {
+test "a filter knows what it was taught, and nothing else, as its keys get wider" (seed: u64) {
   var rng = random.new(seed), memory = Memory {}, taught = List<Entry>(), known = Set<Text>()
   var left_out = List<Entry>()
   for round in 0..5 {
@@ -34,7 +34,7 @@ test "it knows what it was taught, and nothing else, as its keys get wider" (see
   }
 }
 
-test "it gives up on a column that has no repeats" {
+test "a filter gives up on a column that has no repeats" {
   var memory = Memory { count: trial_keys }
   keys = keys_of([Entry(7, 0, 0)])
   memory.learn(keys, 0)

@@ -52,7 +52,7 @@ fn batch_of(values: [Int]) -> Identifiers {
   batch
 }
 
-test "repeats don't pile up" {
+test "repeated entries don't pile up" {
   set_time_limit(120s)
   var all = Identifiers()
   batch = batch_of(List.filled_by(10_000, at => 7 * at))
@@ -65,7 +65,7 @@ test "repeats don't pile up" {
   expect all.kept() == 10_000
 }
 
-test "nor do those that can't be entries" {
+test "repeated identifiers that can't be entries don't pile up" {
   var all = Identifiers(), batch = Identifiers()
   for line in 0..10 {
     batch.add(Identifier { value: Number.from_int(line), zeros: 40, line })
@@ -77,7 +77,7 @@ test "nor do those that can't be entries" {
   }
 }
 
-test "nor do their digits, however much longer a repeated one is than the rest" {
+test "digits don't pile up, however much longer a repeated identifier is than the rest" {
   (count, length) = (each(0, 10, 300), each(30, 1000, 20_000))
   var all = Identifiers(), short = Identifiers(), long = Identifiers()
   for line in 0..count {
@@ -135,7 +135,7 @@ test "an identifier can have more zeros than an entry has room for" {
   expect listed == [(30, 30), (31, 31), (32, 32), (33, 33), (0, 1)]
 }
 
-test "one that's kept beside forgotten ones leaves their count right, or else spoils it" {
+test "an entry that's kept beside forgotten ones leaves their count right, or else spoils it" {
   (first, last) = each((2048, 2048), (2048, 2049), (2049, 2052), (2051, 2052))
   kept = Entry(each(2047..2055), each(0, 1), each(1, 99))
   run = List.filled_by(last - first + 1, at => Entry(first + at, 0, 10 + at))
@@ -154,7 +154,7 @@ test "one that's kept beside forgotten ones leaves their count right, or else sp
   }
 }
 
-test "one that isn't a short whole number isn't kept for each of a piece's rows" {
+test "a long or fractional identifier isn't kept for each of a piece's rows" {
   var piece = Identifiers()
   text = each("0.5", "1e30")
   for line in 0..100_000 { piece.add(identifier_of(text, line)) }

@@ -17,18 +17,33 @@ fn with_tool(scene: fn()) {
   })
 }
 
-// Returns the lines that a successful run prints, without the spaces that align them.
-fn printed(arguments: Str, input: Str = "") -> List<Text> {
+// Returns what a successful run prints, without its last line end.
+fn output_of(arguments: Str, input: Str = "") -> Text {
   ran = run_command(arguments, input: input)
-  expect ran.exit_code == 0 and ran.stderr == ""
-  ran.stdout.lines().map(line => line.words().list().join(" "))
+  expect ran.exit_code == 0 and ran.stderr == "" and ran.stdout.ends_with("\n")
+  "{ran.stdout.trim_suffix("\n")}"
+}
+
+// Returns the lines that a successful run prints, without the spaces that align them.
+fn lines_of(arguments: Str, input: Str = "") -> List<Text> {
+  output_of(arguments, input).lines().map(line => line.words().list().join(" "))
+}
+
+fn merge_lines(arguments: Str, input: Str) -> List<Text> {
+  lines_of(arguments, input).filter(line => line.contains("merge"))
+}
+
+// Runs the command once file a has these contents.
+fn result_on(command: Str, contents: Str) -> CommandResult {
+  write_file("a", contents)
+  run_command(command)
 }
 
 fn refusal(exit_code: u8, message: Str) -> CommandResult {
   CommandResult { exit_code, stderr: "coltype: {message}\n" }
 }
 
-test "the whole report on the example" with scenarios {
+test "the report on the example is examples/orders.txt" with scenarios {
   with_tool(() => {
     expect run_command("orders.csv") == CommandResult { stdout: orders_report.utf8_lossy() }
   })
@@ -37,10 +52,10 @@ test "the whole report on the example" with scenarios {
 test "the promise decides what breaks a float" with scenarios {
   with_tool(() => {
     input = "x\n0.1\n4112\n"
-    expect printed("", input)
+    expect lines_of("", input)
       .has("float16 2 1 1 0 line 2: 0.1 prints back, but is held as 0.0999755859375")
 
-    lines = printed("--promise prints", input)
+    lines = lines_of("--promise prints", input)
     expect lines.has("x: use decimal(9,1)")
     expect lines.has("float16 2 1 1 0 line 3: 4112 is held exactly, but prints as 4110")
   })
@@ -48,7 +63,7 @@ test "the promise decides what breaks a float" with scenarios {
 
 test "text rejects every type, and an empty cell rejects none" with scenarios {
   with_tool(() => {
-    lines = printed("", "\u{feff}name,size,count\n\u{1b}[2J, 5 ,\nbo,n/a,7\n")
+    lines = lines_of("", "\u{feff}name,size,count\n\u{1b}[2J, 5 ,\nbo,n/a,7\n")
     expect lines[2..5] == [
       "name: no candidate fits",
       "values: 2, missing: 0",
@@ -65,7 +80,7 @@ test "several files are one table, and a row is named by its file" with scenario
     write_file("a", "n\n1\n200")
     write_file("b", "n\n")
     write_file("c", "n\n300\n")
-    lines = printed("a b c")
+    lines = lines_of("a b c")
     expect lines.has("int8 1 1 0 2 a:3: 200 is out of range")
     expect lines.has("uint8 1 2 0 1 c:2: 300 is out of range")
     expect run_command("a orders.csv") == refusal(1, "orders.csv: its columns differ from a's")
@@ -93,7 +108,7 @@ test "a reader that goes away ends the tool with 141" with scenarios {
 
 test "--type chooses the candidates, and the first named wins a tie" with scenarios {
   with_tool(() => {
-    expect printed(
+    expect lines_of(
       "--no-ids -t float32 -t int32 -t decimal64 -t decimal(3,1) -t float32",
       "x\n100\n",
     )[5..]
@@ -104,7 +119,7 @@ test "--type chooses the candidates, and the first named wins a tie" with scenar
         "decimal(18,0) 8 1 0 0 fits",
       ]
 
-    expect printed("-t int -t decimal", "x\n200\n").has("x: use int16")
+    expect lines_of("-t int -t decimal", "x\n200\n").has("x: use int16")
     for name in ["int7", "in", "decimal(77,0)", "decimal(2,3)", "decimal(2,-1)"] {
       expect run_command("-t {name} orders.csv").exit_code == 2
     }
@@ -113,7 +128,7 @@ test "--type chooses the candidates, and the first named wins a tie" with scenar
 
 test "columns, nulls and the dialect can be chosen" with scenarios {
   with_tool(() => {
-    expect printed(
+    expect lines_of(
       "--no-header -s tab -c 2 --null NA --null -999 -t int8",
       "a,b\t5\nc\tNA\nd\t-999",
     )[2..4] == ["2: use int8", "values: 1, missing: 2"]
@@ -132,15 +147,11 @@ test "whole numbers are identifiers, unless the user says which columns are" wit
   })
 }
 
-fn merge_lines(arguments: Str, input: Str) -> List<Text> {
-  printed(arguments, input).filter(line => line.contains("merge"))
-}
-
 test "--changes lists each value that a type changes" with scenarios {
   with_tool(() => {
     write_file("a", "x\n0.50\n0.1\n\n4112\n")
     write_file("b", "x\n-2049\n1e5\n\"1,5\"\n")
-    expect printed("--changes float16 a b") == [
+    expect lines_of("--changes float16 a b") == [
       "column,file,line,value,verdict,held_as,prints_as",
       "x,a,3,0.1,prints_back,0.0999755859375,0.1",
       "x,a,5,4112,misprinted,4112,4110",
@@ -149,7 +160,7 @@ test "--changes lists each value that a type changes" with scenarios {
       `x,b,4,"1,5",not_a_number,,`,
     ]
 
-    expect printed("--changes decimal(9,1) -c price -c weight --null 19.99 orders.csv")[1..] == [
+    expect lines_of("--changes decimal(9,1) -c price -c weight --null 19.99 orders.csv")[1..] == [
       "weight,orders.csv,3,12.25,damaged,12.3,12.3",
       "price,orders.csv,4,167772.17,damaged,167772.2,167772.2",
     ]
@@ -160,7 +171,7 @@ test "--merges lists each set of values that become equal" with scenarios {
   with_tool(() => {
     write_file("a", "x\n1.24\n7\n1.15\n1.25\n")
     write_file("b", "x\n1.240\n07\n")
-    expect printed("--merges decimal(3,1) a b") == [
+    expect lines_of("--merges decimal(3,1) a b") == [
       "column,file,line,value,set,held_as",
       "x,a,4,1.15,1,1.2",
       "x,a,2,1.24,1,1.2",
@@ -222,11 +233,6 @@ fn results_with_change(
     results.push_unique(ran)
     operation += 1
   }
-}
-
-fn result_on(command: Str, contents: Str) -> CommandResult {
-  write_file("a", contents)
-  run_command(command)
 }
 
 fn any_command() -> Text {
@@ -291,11 +297,11 @@ test "whenever a file is edited, the output is the old or the new, or it stops" 
   })
 }
 
-test "a blank line before the first row is skipped like any other" with scenarios {
+test "a blank line before the first row is skipped" with scenarios {
   with_tool(() => {
     row = "int8 1 0 0 1 line 3: 300 is out of range"
-    expect printed("-c b", "\na,b\n1,300\n").has(row)
-    expect printed("-c 2 --no-header", "\r\n\r\n1,300\r\n").has(row)
+    expect lines_of("-c b", "\na,b\n1,300\n").has(row)
+    expect lines_of("-c 2 --no-header", "\r\n\r\n1,300\r\n").has(row)
   })
 }
 
@@ -304,17 +310,17 @@ test "spaces around a null or a name are ignored in an option, as in a file" wit
     (left, right) = (each("", "  "), each("", " ", "\t"))
     input = "a, b \n1, -999 \n2,   7 \n"
     for (option, text) in [("--null", "-999"), ("-c", "b"), ("--id", "b")] {
-      expect printed("{option} '{left}{text}{right}'", input) == printed("{option} {text}", input)
+      expect lines_of("{option} '{left}{text}{right}'", input) == lines_of("{option} {text}", input)
     }
   })
 }
 
 test "candidates that come to one type are shown once, in the earliest place" with scenarios {
   with_tool(() => {
-    expect printed("-t decimal32 -t decimal(9,0) --no-ids", "a\n1\n")[5..]
+    expect lines_of("-t decimal32 -t decimal(9,0) --no-ids", "a\n1\n")[5..]
       == ["decimal(9,0) 4 1 0 0 recommended"]
 
-    expect printed("-t decimal32 -t int32 -t decimal(9,0)", "a,b\n1,0.5\n01,2\n")[2..] == [
+    expect lines_of("-t decimal32 -t int32 -t decimal(9,0)", "a,b\n1,0.5\n01,2\n")[2..] == [
       "a: use decimal(9,0)",
       "values: 2, missing: 0",
       "line 3: 01 has leading zeros, which no numeric type keeps",
@@ -346,7 +352,7 @@ test "in a column that --id names, codes that are written differently are differ
     with scenarios {
   with_tool(() => {
     codes = "code\n250.1\n250.10\n250.00\n250.0\n"
-    expect printed("--id code -t int32 -t decimal32", codes)[2..] == [
+    expect lines_of("--id code -t int32 -t decimal32", codes)[2..] == [
       "code: use decimal(9,1)",
       "values: 4, missing: 0",
       "type bytes exact prints back damaged result",
@@ -358,7 +364,7 @@ test "in a column that --id names, codes that are written differently are differ
     ]
 
     write_file("codes.csv", codes)
-    expect printed("--merges decimal(9,1) --id code codes.csv")[1..] == [
+    expect lines_of("--merges decimal(9,1) --id code codes.csv")[1..] == [
       "code,codes.csv,4,250.00,1,250",
       "code,codes.csv,5,250.0,1,250",
       "code,codes.csv,2,250.1,2,250.1",
@@ -367,10 +373,10 @@ test "in a column that --id names, codes that are written differently are differ
   })
 }
 
-test "so are phone numbers and lots, which go by value, zeros and first row" with scenarios {
+test "--id tells phones and lots apart, and orders them by value, zeros and row" with scenarios {
   with_tool(() => {
     input = "phone,qty\n+4420,7\n4420,7.0\n+4421,+7\n+4420,7\n"
-    expect printed("--id phone -t int8 -t int16", input)[2..] == [
+    expect lines_of("--id phone -t int8 -t int16", input)[2..] == [
       "phone: use int16",
       "values: 4, missing: 0",
       "type bytes exact prints back damaged result",
@@ -388,7 +394,7 @@ test "so are phone numbers and lots, which go by value, zeros and first row" wit
 
     write_file("a.csv", "lot\n012000\n12E3\n-0\n\"12E3\"\n\n+70000\n")
     write_file("b.csv", "lot\n 12000 \n12e3\n0\nn/a\n70000\n12000\n+5\n")
-    expect printed("--merges int16 --id lot a.csv b.csv")[1..] == [
+    expect lines_of("--merges int16 --id lot a.csv b.csv")[1..] == [
       "lot,a.csv,4,-0,1,0",
       "lot,b.csv,4,0,1,0",
       "lot,a.csv,3,12E3,2,12000",
@@ -399,12 +405,12 @@ test "so are phone numbers and lots, which go by value, zeros and first row" wit
   })
 }
 
-test "in any other column, an identifier is just its value and its leading zeros" with scenarios {
+test "without --id, an identifier is just its value and its leading zeros" with scenarios {
   with_tool(() => {
     write_file("q.csv", "qty\n7\n7.0\n+7\n07e2\n700.0\n")
-    expect printed("--merges int16 q.csv")[1..]
+    expect lines_of("--merges int16 q.csv")[1..]
       == ["qty,q.csv,6,700,1,700", "qty,q.csv,5,0700,1,700"]
-    expect printed("-t int16 q.csv").has("different identifiers: 3")
+    expect lines_of("-t int16 q.csv").has("different identifiers: 3")
   })
 }
 
@@ -443,10 +449,10 @@ test "a named column's numbers merge just if they're stored alike" (seed: u64) w
   }
 
   with_tool(() => {
-    listed = printed("--id id --merges {storage}", input)[1..]
+    listed = lines_of("--id id --merges {storage}", input)[1..]
     expect listed.map(row => row.split(',').list()[2..5].join(",")) == expected
 
-    report = printed("--id id -t {storage}", input).join("\n")
+    report = lines_of("--id id -t {storage}", input).join("\n")
     heading = "different identifiers: {Set.of(cells).size}"
     expect report.contains(
       if sets.is_empty() {
@@ -456,13 +462,6 @@ test "a named column's numbers merge just if they're stored alike" (seed: u64) w
       }
     )
   })
-}
-
-// Returns what a successful run prints, without its last line end.
-fn statement(arguments: Str, input: Str = "") -> Text {
-  ran = run_command(arguments, input: input)
-  expect ran.exit_code == 0 and ran.stderr == "" and ran.stdout.ends_with("\n")
-  "{ran.stdout.trim_suffix("\n")}"
 }
 
 test "--sql defines a table, and says why a column is text" with scenarios {
@@ -477,7 +476,7 @@ test "--sql defines a table, and says why a column is text" with scenarios {
         """,
     )
 
-    expect statement("--sql postgres --table orders --id order_id --id phone orders.csv") == """
+    expect output_of("--sql postgres --table orders --id order_id --id phone orders.csv") == """
       CREATE TABLE "orders" (
         "order_id" bigint NOT NULL,
         "qty" smallint NOT NULL,
@@ -500,7 +499,7 @@ test "DuckDB has more integers and shorter decimals" with scenarios {
       127,0,31.0,2,-5,1,1,1
       """
 
-    expect statement("--sql duckdb", input) == """
+    expect output_of("--sql duckdb", input) == """
       CREATE TABLE "imported" (
         "small" tinyint NOT NULL,
         "byte" utinyint NOT NULL,
@@ -533,7 +532,7 @@ test "--sql follows the promise and the nulls, and names a row by its file" with
         """,
     )
 
-    expect statement("--sql postgres -p prints --null NA --id key a.csv b.csv") == """
+    expect output_of("--sql postgres -p prints --null NA --id key a.csv b.csv") == """
       CREATE TABLE "imported" (
         "score" double precision NOT NULL,
         "n" smallint,
@@ -554,7 +553,7 @@ test "--room leaves space for more whole digits" with scenarios {
       -1,0,1,0.01,1,0.25,0
       """
 
-    expect statement("--sql postgres --room 2", input) == """
+    expect output_of("--sql postgres --room 2", input) == """
       CREATE TABLE "imported" (
         "qty" smallint NOT NULL,
         "stock" integer NOT NULL,
@@ -570,19 +569,19 @@ test "--room leaves space for more whole digits" with scenarios {
 
 test "with --room, 0 has no whole digit, and floats alone leave text" with scenarios {
   with_tool(() => {
-    expect statement("--sql postgres --room 4", "none,one\n0,1\n") == """
+    expect output_of("--sql postgres --room 4", "none,one\n0,1\n") == """
       CREATE TABLE "imported" (
         "none" smallint NOT NULL,
         "one" integer NOT NULL
       );
       """
 
-    expect printed("--sql postgres --room 4 -t float", "one\n1\n")[1]
+    expect lines_of("--sql postgres --room 4 -t float", "one\n1\n")[1]
       == `"one" text NOT NULL -- no type fits`
   })
 }
 
-test "names are quoted, and replaced or numbered if need be" with scenarios {
+test "--sql quotes names, and replaces or numbers them if need be" with scenarios {
   with_tool(() => {
     input = """
       ,xmin,Price,price,"say ""hi"");--","net
@@ -590,7 +589,7 @@ test "names are quoted, and replaced or numbered if need be" with scenarios {
       0,1,2,3,4,5,6,07
       """
 
-    expect statement("--sql postgres --table 'my \"raw\" data'", input) == """
+    expect output_of("--sql postgres --table 'my \"raw\" data'", input) == """
       CREATE TABLE "my ""raw"" data" (
         "column_1" smallint NOT NULL,
         "xmin_2" smallint NOT NULL,
@@ -612,7 +611,7 @@ test "the table has the chosen columns in the file's order, and the chosen types
       y,2,2,1
       """
 
-    expect statement(
+    expect output_of(
       "--sql postgres --no-header -t uint -t int64 -t decimal(12,2) -c 4 -c 2 -c 3",
       input,
     ) == """
@@ -627,7 +626,7 @@ test "the table has the chosen columns in the file's order, and the chosen types
 
 test "--id follows its column past those that are left out or renamed" with scenarios {
   with_tool(() => {
-    expect statement("--sql postgres -c xmin -c b --id a --id xmin", "a,xmin,b\n+1,+1,+1\n") == """
+    expect output_of("--sql postgres -c xmin -c b --id a --id xmin", "a,xmin,b\n+1,+1,+1\n") == """
       CREATE TABLE "imported" (
         "xmin_2" text NOT NULL, -- line 2 isn't a plain integer
         "b" numeric(9,0) NOT NULL
@@ -636,10 +635,10 @@ test "--id follows its column past those that are left out or renamed" with scen
   })
 }
 
-test "a file's name can't end a comment" with scenarios {
+test "a file's name can't end a comment of --sql" with scenarios {
   with_tool(() => {
     write_file("a\n);\r", "n\nx\n")
-    expect statement("--sql duckdb 'a\n);\r' -", "n\n").lines()[1..]
+    expect output_of("--sql duckdb 'a\n);\r' -", "n\n").lines()[1..]
       == ["  \"n\" text NOT NULL -- a\u{fffd});\u{fffd}:2 isn't a number", ");"]
   })
 }
@@ -714,7 +713,7 @@ test "amounts with commas get a type with --thousands, and only with it" with sc
         """,
     )
 
-    expect statement("--thousands -t int16 -t int32 -t decimal32 -t float16 -t float32 in.csv")
+    expect output_of("--thousands -t int16 -t int32 -t decimal32 -t float16 -t float32 in.csv")
       == """
         Promise: every value is held exactly
 
@@ -728,7 +727,7 @@ test "amounts with commas get a type with --thousands, and only with it" with sc
           float32           4      4            0        0  fits
         """
 
-    expect statement("-t decimal32 in.csv") == """
+    expect output_of("-t decimal32 in.csv") == """
       Promise: every value is held exactly
 
       amount: no candidate fits
@@ -739,7 +738,7 @@ test "amounts with commas get a type with --thousands, and only with it" with sc
   })
 }
 
-test "--thousands takes no other cell with a comma for a number" with scenarios {
+test "with --thousands, a cell with a misplaced comma isn't a number" with scenarios {
   with_tool(() => {
     write_file(
       "in.csv",
@@ -760,7 +759,7 @@ test "--thousands takes no other cell with a comma for a number" with scenarios 
         """,
     )
 
-    expect statement("--thousands --changes int32 in.csv") == """
+    expect output_of("--thousands --changes int32 in.csv") == """
       column,file,line,value,verdict,held_as,prints_as
       n,in.csv,3,"1,23",not_a_number,,
       n,in.csv,4,"0,123",not_a_number,,
@@ -788,7 +787,7 @@ test "--changes shows a value with its commas, and what's held without" with sce
         """,
     )
 
-    expect statement("--thousands -s semicolon --changes float16 in.csv") == """
+    expect output_of("--thousands -s semicolon --changes float16 in.csv") == """
       column,file,line,value,verdict,held_as,prints_as
       b,in.csv,2,"2,049",damaged,2048,2048
       a,in.csv,3,"1,000e2",out_of_range,,
@@ -810,7 +809,7 @@ test "numbers with commas are exact beyond one word" with scenarios {
         """,
     )
 
-    expect statement("--thousands --no-ids -t uint64 -t int128 -t decimal128 in.csv") == """
+    expect output_of("--thousands --no-ids -t uint64 -t int128 -t decimal128 in.csv") == """
       Promise: every value is held exactly
 
       total: use int128
@@ -835,7 +834,7 @@ test "--thousands goes with the promise, the nulls and the separator" with scena
         """,
     )
 
-    expect statement("--thousands --no-ids -s tab --null n/a -p prints -t int16 -t float32 in.csv")
+    expect output_of("--thousands --no-ids -s tab --null n/a -p prints -t int16 -t float32 in.csv")
       == """
         Promise: every value prints back as the same number
 
@@ -854,7 +853,7 @@ test "--thousands goes with the promise, the nulls and the separator" with scena
   })
 }
 
-test "a comma outside quotes still ends a cell" with scenarios {
+test "with --thousands, a comma outside quotes ends a cell" with scenarios {
   with_tool(() => {
     expect result_on("--thousands a", "item,amount\npen,1,234.50\n")
       == refusal(1, "a:2: this row doesn't have as many cells as the first")
@@ -864,20 +863,20 @@ test "a comma outside quotes still ends a cell" with scenarios {
 test "--null matches a cell's text, with its commas" with scenarios {
   with_tool(() => {
     input = "n\n\"1,000\"\n1000\n1000\n"
-    expect printed("--thousands --null 1,000", input).has("values: 2, missing: 1")
-    expect printed("--thousands --null 1000", input).has("values: 1, missing: 2")
+    expect lines_of("--thousands --null 1,000", input).has("values: 2, missing: 1")
+    expect lines_of("--thousands --null 1000", input).has("values: 1, missing: 2")
   })
 }
 
 test "commas only tell identifiers apart in a column that --id names" with scenarios {
   with_tool(() => {
     write_file("a", "n\n\"2,049\"\n2048\n2049\n\"2,049\"\n")
-    expect printed("--thousands --merges float16 a")[1..]
+    expect lines_of("--thousands --merges float16 a")[1..]
       == ["n,a,3,2048,1,2048", "n,a,2,2049,1,2048"]
-    expect printed("--thousands -t int16 a")
+    expect lines_of("--thousands -t int16 a")
       .has("different identifiers: 2, and no candidate merges any that it can store")
 
-    expect printed("--thousands --id n --merges int16 a")[1..]
+    expect lines_of("--thousands --id n --merges int16 a")[1..]
       == [`n,a,2,"2,049",1,2049`, "n,a,4,2049,1,2049"]
     expect merge_lines("--thousands --id n -t int16 a", "")
       == ["in int16: 2 merge into 1, as 2,049 (line 2) and 2049 (line 4) both become 2049"]
@@ -887,7 +886,7 @@ test "commas only tell identifiers apart in a column that --id names" with scena
 test "for --sql, a number with commas isn't a plain integer" with scenarios {
   with_tool(() => {
     input = "qty|code|amount|odd\n1000|1000|0.5|1,000\n1,000|1,000|1,234.50|0,123\n"
-    expect statement("--thousands -s pipe --sql postgres --id code", input) == """
+    expect output_of("--thousands -s pipe --sql postgres --id code", input) == """
       CREATE TABLE "imported" (
         "qty" numeric(9,0) NOT NULL,
         "code" text NOT NULL, -- line 3 isn't a plain integer
@@ -941,11 +940,11 @@ test "--null, -c and --id take text in Windows-1252" with scenarios {
   with_tool(() => {
     (dash, size) = ([u8(0x97)], concat(["Gr", [0xf6, 0xdf], "e"]))
     write_file("dash.csv", concat(["price\n19.99\n", dash, "\n"]))
-    expect printed("--sql postgres --null {argument(dash)} dash.csv")[1] == `"price" numeric(9,2)`
+    expect lines_of("--sql postgres --null {argument(dash)} dash.csv")[1] == `"price" numeric(9,2)`
 
     write_file("size.csv", concat(["n,", size, "\n1,+1\n"]))
     name = argument(size)
-    expect printed("--sql postgres -c {name} --id {name} size.csv")[1..]
+    expect lines_of("--sql postgres -c {name} --id {name} size.csv")[1..]
       == ["\"Gr\u{fffd}\u{fffd}e\" text NOT NULL -- line 2 isn't a plain integer", ");"]
   })
 }
@@ -959,10 +958,10 @@ test "--null matches just the cells that have its bytes" (seed: u64) with scenar
   kept = List.filled_by(cells.size, row => row).filter(row => cells[row] != null)
   with_tool(() => {
     write_file("a", concat(["x\n", rows]))
-    expect printed("--null {argument(null)} a")[3]
+    expect lines_of("--null {argument(null)} a")[3]
       == "values: {kept.size}, missing: {cells.size - kept.size}"
 
-    listed = printed("--null {argument(null)} --changes int8 a")[1..]
+    listed = lines_of("--null {argument(null)} --changes int8 a")[1..]
     expect listed.map(row => "{row.split(',').list()[2]}") == kept.map(row => "{row + 2}")
   })
 }
@@ -976,7 +975,7 @@ test "-c and --id take a name's bytes, or the name as it's printed" (seed: u64) 
   with_tool(() => {
     // Each column merges two identifiers into the number of its place.
     write_file("a", concat([header, "0,1,2,3,4\n00,01,02,03,04\n"]))
-    shown = printed("a").filter_map(line => line.strip_suffix(": use int8").map(it => "{it}"))
+    shown = lines_of("a").filter_map(line => line.strip_suffix(": use int8").map(it => "{it}"))
     given = [names[0], copy shown[0].bytes, other][form]
     places = List.filled_by(names.size, at => at).filter(at => {
       given == names[at] or given == shown[at].bytes or given == names[at].utf8_lossy().bytes
@@ -991,7 +990,7 @@ test "-c and --id take a name's bytes, or the name as it's printed" (seed: u64) 
 
 test "the report warns if its type prints a value as another number" with scenarios {
   with_tool(() => {
-    expect statement("-t int32 -t float32 -t int64", "size\n8589934592\n17179869184\n") == """
+    expect output_of("-t int32 -t float32 -t int64", "size\n8589934592\n17179869184\n") == """
       Promise: every value is held exactly
 
       size: use float32
@@ -1006,7 +1005,7 @@ test "the report warns if its type prints a value as another number" with scenar
 
     write_file("a.csv", "load\n0.5\n12.25\n")
     write_file("b.csv", "load\n\"65,504\"\n300.25\n07\n")
-    expect statement("--thousands --no-ids -t int16 -t float16 a.csv b.csv") == """
+    expect output_of("--thousands --no-ids -t int16 -t float16 a.csv b.csv") == """
       Promise: every value is held exactly
 
       load: use float16
@@ -1020,7 +1019,7 @@ test "the report warns if its type prints a value as another number" with scenar
   })
 }
 
-test "so does --sql" with scenarios {
+test "--sql warns if its type prints a value as another number" with scenarios {
   with_tool(() => {
     input = """
       size,round,n,spare
@@ -1028,7 +1027,7 @@ test "so does --sql" with scenarios {
       8589934592,20000000000,1,17179869184
       """
 
-    expect statement("--sql postgres", input) == """
+    expect output_of("--sql postgres", input) == """
       CREATE TABLE "imported" (
         "size" real NOT NULL, -- line 3 prints as another number
         "round" real NOT NULL,
@@ -1039,7 +1038,7 @@ test "so does --sql" with scenarios {
 
     write_file("a.csv", "size,key,zip\n4096,8589934592,8589934592\n")
     write_file("b.csv", "size,key,zip\n-17179869184,1,01\n")
-    expect statement("--sql duckdb --id key a.csv b.csv") == """
+    expect output_of("--sql duckdb --id key a.csv b.csv") == """
       CREATE TABLE "imported" (
         "size" real NOT NULL, -- b.csv:2 prints as another number
         "key" bigint NOT NULL,
@@ -1049,10 +1048,10 @@ test "so does --sql" with scenarios {
   })
 }
 
-test "a type that isn't chosen gets no such warning" with scenarios {
+test "a type that isn't chosen gets no warning of a misprint" with scenarios {
   with_tool(() => {
     input = "fits,none\n1073741824,8589934592\n1,0.1\n"
-    expect statement("--no-ids -t int32 -t float32", input) == """
+    expect output_of("--no-ids -t int32 -t float32", input) == """
       Promise: every value is held exactly
 
       fits: use int32
@@ -1084,7 +1083,7 @@ test "there's a warning just if the chosen type would misprint a value" (seed: u
   input = "x\n{cells.join("\n")}\n"
   options = ["", "-t float", "-t float64", "-p prints"][rng.below(4)]
   with_tool(() => {
-    report = printed(options, input)
+    report = lines_of(options, input)
     warnings = report.filter(line => line.starts_with("line "))
     if report[2].strip_prefix("x: use ") is some(best)
         and first_misprinted(cells, best) is some((row, other)) {
@@ -1096,7 +1095,7 @@ test "there's a warning just if the chosen type would misprint a value" (seed: u
       expect warnings.is_empty()
     }
 
-    column = printed("--sql postgres {options}", input)[1]
+    column = lines_of("--sql postgres {options}", input)[1]
     float = if column.contains(" real ") { "float32" } else { "float64" }
     is_float = column.contains(" real ") or column.contains(" double precision ")
     if is_float and first_misprinted(cells, float) is some((row, _)) {
@@ -1107,7 +1106,7 @@ test "there's a warning just if the chosen type would misprint a value" (seed: u
   })
 }
 
-test "names and nulls in UTF-8 go by their bytes too" with scenarios {
+test "names and nulls in UTF-8 go by their bytes" with scenarios {
   with_tool(() => {
     write_file("a.csv", "Цена,Срок\n19.99,30\n")
     write_file("b.csv", "Срок,Цена\n60,5.25\n")
@@ -1115,7 +1114,7 @@ test "names and nulls in UTF-8 go by their bytes too" with scenarios {
       == refusal(1, "b.csv: its columns differ from a.csv's")
 
     write_file("b.csv", "\"Цена\", Срок\n—,–\n")
-    expect statement("--sql postgres --null — a.csv b.csv") == """
+    expect output_of("--sql postgres --null — a.csv b.csv") == """
       CREATE TABLE "imported" (
         "Цена" numeric(9,2),
         "Срок" text NOT NULL -- b.csv:2 isn't a number
@@ -1128,7 +1127,7 @@ test "long numbers and repeated fractions keep their places among the merges" wi
   with_tool(() => {
     (huge, near) = ("7".repeat(1200), "2048.{"0".repeat(1200)}1")
     write_file("in.csv", "id\n{huge}\n2048\n0.5\n2049\n.5\n{near}\n00.50\n1e30\n1e30\n0.5\n")
-    expect printed("--merges float16 in.csv") == [
+    expect lines_of("--merges float16 in.csv") == [
       "column,file,line,value,set,held_as",
       "id,in.csv,4,0.5,1,0.5",
       "id,in.csv,8,00.5,1,0.5",
