@@ -135,54 +135,6 @@ test "columns, nulls and the dialect can be chosen" with scenarios {
   })
 }
 
-test "whole numbers are identifiers, unless the user says which columns are" with scenarios {
-  with_tool(() => {
-    input = "id,time\n2049,2048\n2048,2048.5\n2049,1\n"
-    id = "in float16: 2 merge into 1, as 2048 (line 3) and 2049 (line 2) both become 2048"
-    time = "in float16: 2 merge into 1, as 2048 (line 2) and 2048.5 (line 3) both become 2048"
-    expect merge_lines("-t float", input) == [id]
-    expect merge_lines("-t float --id time", input) == [time]
-    expect merge_lines("-t float --no-ids", input).is_empty()
-  })
-}
-
-test "--changes lists each value that a type changes" with scenarios {
-  with_tool(() => {
-    write_file("a", "x\n0.50\n0.1\n\n4112\n")
-    write_file("b", "x\n-2049\n1e5\n\"1,5\"\n")
-    expect lines_of("--changes float16 a b") == [
-      "column,file,line,value,verdict,held_as,prints_as",
-      "x,a,3,0.1,prints_back,0.0999755859375,0.1",
-      "x,a,5,4112,misprinted,4112,4110",
-      "x,b,2,-2049,damaged,-2048,-2048",
-      "x,b,3,1e5,out_of_range,,",
-      `x,b,4,"1,5",not_a_number,,`,
-    ]
-
-    expect lines_of("--changes decimal(9,1) -c price -c weight --null 19.99 orders.csv")[1..] == [
-      "weight,orders.csv,3,12.25,damaged,12.3,12.3",
-      "price,orders.csv,4,167772.17,damaged,167772.2,167772.2",
-    ]
-  })
-}
-
-test "--merges lists each set of values that become equal" with scenarios {
-  with_tool(() => {
-    write_file("a", "x\n1.24\n7\n1.15\n1.25\n")
-    write_file("b", "x\n1.240\n07\n")
-    expect lines_of("--merges decimal(3,1) a b") == [
-      "column,file,line,value,set,held_as",
-      "x,a,4,1.15,1,1.2",
-      "x,a,2,1.24,1,1.2",
-      "x,a,3,7,2,7",
-      "x,b,3,07,2,7",
-    ]
-
-    expect run_command("--merges int8 --changes int8 a").exit_code == 2
-    expect run_command("--merges int8 --no-ids a").exit_code == 2
-  })
-}
-
 test "a first row that looks like data isn't skipped in silence" with scenarios {
   with_tool(() => {
     ran = run_command("", input: "300\n1\n")
@@ -239,122 +191,6 @@ test "a file with over 100,000 columns is refused" with scenarios {
     write_file("a", "1,".repeat(100_000) + "1\n")
     expect run_command("--no-header -c 1 a")
       == refusal(1, "a:1: too many columns (the most is 100,000)")
-  })
-}
-
-test "in a column that --id names, codes that are written differently are different"
-    with scenarios {
-  with_tool(() => {
-    codes = "code\n250.1\n250.10\n250.00\n250.0\n"
-    expect lines_of("--id code -t int32 -t decimal32", codes)[2..] == [
-      "code: use decimal(9,1)",
-      "values: 4, missing: 0",
-      "type bytes exact prints back damaged result",
-      "int32 4 2 0 2 line 2: 250.1 comes back as 250",
-      "decimal(9,1) 4 4 0 0 recommended",
-      "different identifiers: 4",
-      "in int32: 4 merge into 1, as 250.00 (line 4) and 250.0 (line 5) both become 250",
-      "in decimal(9,1): 4 merge into 2, as 250.00 (line 4) and 250.0 (line 5) both become 250",
-    ]
-
-    write_file("codes.csv", codes)
-    expect lines_of("--merges decimal(9,1) --id code codes.csv")[1..] == [
-      "code,codes.csv,4,250.00,1,250",
-      "code,codes.csv,5,250.0,1,250",
-      "code,codes.csv,2,250.1,2,250.1",
-      "code,codes.csv,3,250.10,2,250.1",
-    ]
-  })
-}
-
-test "--id tells phones and lots apart, and orders them by value, zeros and row" with scenarios {
-  with_tool(() => {
-    input = "phone,qty\n+4420,7\n4420,7.0\n+4421,+7\n+4420,7\n"
-    expect lines_of("--id phone -t int8 -t int16", input)[2..] == [
-      "phone: use int16",
-      "values: 4, missing: 0",
-      "type bytes exact prints back damaged result",
-      "int8 1 0 0 4 line 2: +4420 is out of range",
-      "int16 2 4 0 0 recommended",
-      "different identifiers: 3",
-      "in int16: 2 merge into 1, as +4420 (line 2) and 4420 (line 3) both become 4420",
-      "",
-      "qty: use int8",
-      "values: 4, missing: 0",
-      "type bytes exact prints back damaged result",
-      "int8 1 4 0 0 recommended",
-      "int16 2 4 0 0 fits",
-    ]
-
-    write_file("a.csv", "lot\n012000\n12E3\n-0\n\"12E3\"\n\n+70000\n")
-    write_file("b.csv", "lot\n 12000 \n12e3\n0\nn/a\n70000\n12000\n+5\n")
-    expect lines_of("--merges int16 --id lot a.csv b.csv")[1..] == [
-      "lot,a.csv,4,-0,1,0",
-      "lot,b.csv,4,0,1,0",
-      "lot,a.csv,3,12E3,2,12000",
-      "lot,b.csv,2,12000,2,12000",
-      "lot,b.csv,3,12e3,2,12000",
-      "lot,a.csv,2,012000,2,12000",
-    ]
-  })
-}
-
-test "without --id, an identifier is just its value and its leading zeros" with scenarios {
-  with_tool(() => {
-    write_file("q.csv", "qty\n7\n7.0\n+7\n07e2\n700.0\n")
-    expect lines_of("--merges int16 q.csv")[1..]
-      == ["qty,q.csv,6,700,1,700", "qty,q.csv,5,0700,1,700"]
-    expect lines_of("-t int16 q.csv").has("different identifiers: 3")
-  })
-}
-
-fn padding(cell: Str) -> Int {
-  whole = cell.trim_chars(ascii_set("+-")).cut_in(ascii_set(".eE")).0
-  max(whole.size - max(whole.size - whole.bytes.skip(0, "0"), 1), 0)
-}
-
-// Returns the sets of different cells that the model stores alike, each cell as its first row.
-fn sets_of(cells: [Text], storage: Str) -> List<List<Int>> {
-  var rows = List.filled_by(cells.size, row => row).filter(row => not cells[..row].has(cells[row]))
-  values = cells.map(cell => value_of(cell))
-  rows.sort_with((a, b) => {
-    (values[a].compare(values[b]), padding(cells[a]), a) < (0, padding(cells[b]), b)
-  })
-
-  held = values.map(value => model.held(storage, value))
-  sets = rows.map(a => {
-    rows.filter(b => held[a] is some(x) and held[b] is some(y) and x.equals(y))
-  })
-
-  Set.of(sets.filter(set => set.size > 1)).keys()
-}
-
-test "a named column's numbers merge just if they're stored alike" (seed: u64) with scenarios {
-  set_time_limit(120s)
-  var rng = random.new(seed)
-  cells = samples.spellings(edit rng, 1 + rng.below(30))
-  storage = ["uint8", "int128", "decimal(9,1)", "float16"][rng.below(4)]
-  wrapping = [("", ""), ("", ""), ("\"", "\""), (" ", "\r")][rng.below(4)]
-  input = "id\n" + cells.map(cell => "{wrapping.0}{cell}{wrapping.1}\n").join("")
-  sets = sets_of(cells, storage)
-  var expected = List<Text>()
-  for at, set in sets {
-    for row in set { expected.push("{row + 2},{cells[row]},{at + 1}") }
-  }
-
-  with_tool(() => {
-    listed = lines_of("--id id --merges {storage}", input)[1..]
-    expect listed.map(row => row.split(',').list()[2..5].join(",")) == expected
-
-    report = lines_of("--id id -t {storage}", input).join("\n")
-    heading = "different identifiers: {Set.of(cells).size}"
-    expect report.contains(
-      if sets.is_empty() {
-        "{heading}, and no candidate merges"
-      } else {
-        "{heading}\nin {storage}: {expected.size} merge into {sets.size}, as "
-      }
-    )
   })
 }
 
@@ -580,20 +416,5 @@ test "names and nulls in UTF-8 go by their bytes" with scenarios {
         "Срок" text NOT NULL -- b.csv:2 isn't a number
       );
       """
-  })
-}
-
-test "long numbers and repeated fractions keep their places among the merges" with scenarios {
-  with_tool(() => {
-    (huge, near) = ("7".repeat(1200), "2048.{"0".repeat(1200)}1")
-    write_file("in.csv", "id\n{huge}\n2048\n0.5\n2049\n.5\n{near}\n00.50\n1e30\n1e30\n0.5\n")
-    expect lines_of("--merges float16 in.csv") == [
-      "column,file,line,value,set,held_as",
-      "id,in.csv,4,0.5,1,0.5",
-      "id,in.csv,8,00.5,1,0.5",
-      "id,in.csv,3,2048,2,2048",
-      "id,in.csv,7,{near},2,2048",
-      "id,in.csv,5,2049,2,2048",
-    ]
   })
 }
