@@ -1,7 +1,6 @@
 // Runs the real main on a simulated machine. The tests in end_to_end/ use these helpers, and have a
 // file for each subject.
 import random
-import shlex
 import server/scenarios { CommandResult, run_command, start_command, write_file }
 import ./model { Fraction, value_of }
 import ./samples
@@ -74,29 +73,6 @@ test "text rejects every type, and an empty cell rejects none" with scenarios {
   })
 }
 
-test "several files are one table, and a row is named by its file" with scenarios {
-  with_tool(() => {
-    write_file("a", "n\n1\n200")
-    write_file("b", "n\n")
-    write_file("c", "n\n300\n")
-    lines = lines_of("a b c")
-    expect lines.has("int8 1 1 0 2 a:3: 200 is out of range")
-    expect lines.has("uint8 1 2 0 1 c:2: 300 is out of range")
-    expect run_command("a orders.csv") == refusal(1, "orders.csv: its columns differ from a's")
-  })
-}
-
-test "input that can't all be read gives no report" with scenarios {
-  with_tool(() => {
-    write_file("short", "a,b\n1,2\n3\n")
-    write_file("empty", "")
-    expect run_command("short")
-      == refusal(1, "short:3: this row doesn't have as many cells as the first")
-    expect run_command("empty") == refusal(1, "empty: it's empty")
-    expect run_command("orders.csv x") == refusal(2, `"x": no such file or folder`)
-  })
-}
-
 test "a reader that goes away ends the tool with 141" with scenarios {
   with_tool(() => {
     process = start_command(each("orders.csv", "--sql duckdb orders.csv", "--help"))
@@ -125,42 +101,6 @@ test "--type chooses the candidates, and the first named wins a tie" with scenar
   })
 }
 
-test "columns, nulls and the dialect can be chosen" with scenarios {
-  with_tool(() => {
-    expect lines_of(
-      "--no-header -s tab -c 2 --null NA --null -999 -t int8",
-      "a,b\t5\nc\tNA\nd\t-999",
-    )[2..4] == ["2: use int8", "values: 1, missing: 2"]
-    expect run_command("-c cost orders.csv") == refusal(2, "there's no column named cost")
-  })
-}
-
-test "a first row that looks like data isn't skipped in silence" with scenarios {
-  with_tool(() => {
-    ran = run_command("", input: "300\n1\n")
-    expect ran.exit_code == 0 and ran.stdout.contains("300: use int8")
-    expect ran.stderr == "coltype: the first row was read as names. If it's data, add --no-header\n"
-  })
-}
-
-test "a blank line before the first row is skipped" with scenarios {
-  with_tool(() => {
-    row = "int8 1 0 0 1 line 3: 300 is out of range"
-    expect lines_of("-c b", "\na,b\n1,300\n").has(row)
-    expect lines_of("-c 2 --no-header", "\r\n\r\n1,300\r\n").has(row)
-  })
-}
-
-test "spaces around a null or a name are ignored in an option, as in a file" with scenarios {
-  with_tool(() => {
-    (left, right) = (each("", "  "), each("", " ", "\t"))
-    input = "a, b \n1, -999 \n2,   7 \n"
-    for (option, text) in [("--null", "-999"), ("-c", "b"), ("--id", "b")] {
-      expect lines_of("{option} '{left}{text}{right}'", input) == lines_of("{option} {text}", input)
-    }
-  })
-}
-
 test "candidates that come to one type are shown once, in the earliest place" with scenarios {
   with_tool(() => {
     expect lines_of("-t decimal32 -t decimal(9,0) --no-ids", "a\n1\n")[5..]
@@ -183,104 +123,6 @@ test "candidates that come to one type are shown once, in the earliest place" wi
       "int32 4 1 0 1 line 2: 0.5 comes back as 1",
       "decimal(9,0) 4 1 0 1 line 2: 0.5 comes back as 1",
     ]
-  })
-}
-
-test "a file with over 100,000 columns is refused" with scenarios {
-  with_tool(() => {
-    write_file("a", "1,".repeat(100_000) + "1\n")
-    expect run_command("--no-header -c 1 a")
-      == refusal(1, "a:1: too many columns (the most is 100,000)")
-  })
-}
-
-test "--null matches a cell's text, with its commas" with scenarios {
-  with_tool(() => {
-    input = "n\n\"1,000\"\n1000\n1000\n"
-    expect lines_of("--thousands --null 1,000", input).has("values: 2, missing: 1")
-    expect lines_of("--thousands --null 1000", input).has("values: 1, missing: 2")
-  })
-}
-
-test "files whose names differ only in bytes that aren't UTF-8 aren't one table" with scenarios {
-  with_tool(() => {
-    // These are Цена and Срок in Windows-1251.
-    (price, term) = ([u8(0xd6), 0xe5, 0xed, 0xe0], [u8(0xd1), 0xf0, 0xee, 0xea])
-    write_file("a.csv", concat([price, ",", term, "\n19.99,30\n"]))
-    write_file("b.csv", concat([term, ",", price, "\n60,5.25\n"]))
-    expect run_command("{each("", "--sql postgres", "--merges int8")} a.csv b.csv")
-      == refusal(1, "b.csv: its columns differ from a.csv's")
-  })
-}
-
-test "files are read together just if their names have the same bytes" (seed: u64) with scenarios {
-  set_time_limit(120s)
-  var rng = random.new(seed)
-  first = List.filled_by(2, _ => samples.any_word(edit rng))
-  second = first.map(name => if rng.below(2) == 0 { name } else { samples.any_word(edit rng) })
-  (a, b) = (samples.any_row_of(edit rng, first), samples.any_row_of(edit rng, second))
-  output = ["", "--sql duckdb", "--changes int8", "--merges int8"][rng.below(4)]
-  with_tool(() => {
-    write_file("a", concat([a, "1,2\n"]))
-    write_file("b", concat([b, "3,4\n"]))
-    ran = run_command("{output} a b")
-    expect (ran.exit_code, ran.stderr)
-      == if first == second { (0, "") } else { (1, "coltype: b: its columns differ from a's\n") }
-  })
-}
-
-// Quotes these bytes as one argument, in the form in which the system passes them on.
-fn argument(bytes: [u8]) -> Text { shlex.quote(system.decode_file_name(bytes)) }
-
-test "--null, -c and --id take text in Windows-1252" with scenarios {
-  with_tool(() => {
-    (dash, size) = ([u8(0x97)], concat(["Gr", [0xf6, 0xdf], "e"]))
-    write_file("dash.csv", concat(["price\n19.99\n", dash, "\n"]))
-    expect lines_of("--sql postgres --null {argument(dash)} dash.csv")[1] == `"price" numeric(9,2)`
-
-    write_file("size.csv", concat(["n,", size, "\n1,+1\n"]))
-    name = argument(size)
-    expect lines_of("--sql postgres -c {name} --id {name} size.csv")[1..]
-      == ["\"Gr\u{fffd}\u{fffd}e\" text NOT NULL -- line 2 isn't a plain integer", ");"]
-  })
-}
-
-test "--null matches just the cells that have its bytes" (seed: u64) with scenarios {
-  set_time_limit(120s)
-  var rng = random.new(seed)
-  cells = List.filled_by(60, _ => samples.any_word(edit rng))
-  null = cells[rng.below(cells.size)]
-  rows = cells.flat_map(cell => samples.any_row_of(edit rng, [cell]))
-  kept = List.filled_by(cells.size, row => row).filter(row => cells[row] != null)
-  with_tool(() => {
-    write_file("a", concat(["x\n", rows]))
-    expect lines_of("--null {argument(null)} a")[3]
-      == "values: {kept.size}, missing: {cells.size - kept.size}"
-
-    listed = lines_of("--null {argument(null)} --changes int8 a")[1..]
-    expect listed.map(row => "{row.split(',').list()[2]}") == kept.map(row => "{row + 2}")
-  })
-}
-
-test "-c and --id take a name's bytes, or the name as it's printed" (seed: u64) with scenarios {
-  set_time_limit(120s)
-  var rng = random.new(seed)
-  names = List.filled_by(5, _ => samples.any_word(edit rng))
-  header = samples.any_row_of(edit rng, names)
-  (option, form, other) = (["-c", "--id"][rng.below(2)], rng.below(3), samples.any_word(edit rng))
-  with_tool(() => {
-    // Each column merges two identifiers into the number of its place.
-    write_file("a", concat([header, "0,1,2,3,4\n00,01,02,03,04\n"]))
-    shown = lines_of("a").filter_map(line => line.strip_suffix(": use int8").map(it => "{it}"))
-    given = [names[0], copy shown[0].bytes, other][form]
-    places = List.filled_by(names.size, at => at).filter(at => {
-      given == names[at] or given == shown[at].bytes or given == names[at].utf8_lossy().bytes
-    })
-
-    ran = run_command("--merges int8 {option} {argument(given)} a")
-    expect ran.exit_code == if places.is_empty() { 2 } else { 0 }
-    expect ran.stdout.lines().filter_map(row => row.cut_last(',').1?.to_int())
-      == places.flat_map(at => [at, at])
   })
 }
 
@@ -399,22 +241,5 @@ test "there's a warning just if the chosen type would misprint a value" (seed: u
     } else {
       expect not column.contains("prints")
     }
-  })
-}
-
-test "names and nulls in UTF-8 go by their bytes" with scenarios {
-  with_tool(() => {
-    write_file("a.csv", "Цена,Срок\n19.99,30\n")
-    write_file("b.csv", "Срок,Цена\n60,5.25\n")
-    expect run_command("--sql postgres a.csv b.csv")
-      == refusal(1, "b.csv: its columns differ from a.csv's")
-
-    write_file("b.csv", "\"Цена\", Срок\n—,–\n")
-    expect output_of("--sql postgres --null — a.csv b.csv") == """
-      CREATE TABLE "imported" (
-        "Цена" numeric(9,2),
-        "Срок" text NOT NULL -- b.csv:2 isn't a number
-      );
-      """
   })
 }
