@@ -1,6 +1,6 @@
 // What --changes and --merges list.
 import server/scenarios { run_command, write_file }
-import /src/main { lines_of, with_tool }
+import /src/main { lines_of, output_of, with_tool }
 
 test "--changes lists each value that a type changes" with scenarios {
   with_tool(() => {
@@ -51,5 +51,21 @@ test "long numbers and repeated fractions keep their places among the merges" wi
       "id,in.csv,7,{near},2,2048",
       "id,in.csv,5,2049,2,2048",
     ]
+  })
+}
+
+test "--merges orders a set by its leading zeros, however many there are" with scenarios {
+  with_tool(() => {
+    (padded, long) = ("{"0".repeat(32)}7", "1{"0".repeat(24)}")
+    write_file("in.csv", "n\n7\n{padded}\n+7\n007\n0{long}\n{long}\n+7\n{padded}\n8\n")
+    expect output_of("--merges int128 --id n in.csv") == """
+      column,file,line,value,set,held_as
+      n,in.csv,2,7,1,7
+      n,in.csv,4,+7,1,7
+      n,in.csv,5,007,1,7
+      n,in.csv,3,{padded},1,7
+      n,in.csv,7,{long},2,{long}
+      n,in.csv,6,0{long},2,{long}
+      """
   })
 }

@@ -105,3 +105,28 @@ test "-c and --id take a name's bytes, or the name as it's printed" (seed: u64) 
       == places.flat_map(at => [at, at])
   })
 }
+
+test "-c takes a name as the report shows it, and a listing keeps its line break" with scenarios {
+  with_tool(() => {
+    write_file("in.csv", "a,\"net\ntotal\"\n300,-129\n300,-2.5\n300,-128\n")
+    expect output_of("--changes int8 -c net\u{fffd}total in.csv") == """
+      column,file,line,value,verdict,held_as,prints_as
+      "net
+      total",in.csv,3,-129,out_of_range,,
+      "net
+      total",in.csv,4,-2.5,damaged,-3,-3
+      """
+  })
+}
+
+test "-c and --id take a name as the report shows it, though --sql replaces it" with scenarios {
+  with_tool(() => {
+    (name, input) = ("net\u{fffd}total", "a,\"net\ntotal\",b\n+1,+1,+1\n")
+    expect output_of("--sql duckdb -c b -c {name} --id a --id {name}", input) == """
+      CREATE TABLE "imported" (
+        "column_2" text NOT NULL, -- line 3 isn't a plain integer
+        "b" numeric(9,0) NOT NULL
+      );
+      """
+  })
+}

@@ -1,7 +1,7 @@
 // Reading one or several files as a table, and refusing those that aren't one.
 import random
-import server/scenarios { run_command, write_file }
-import /src/main { lines_of, refusal, with_tool }
+import server/scenarios { CommandResult, run_command, write_file }
+import /src/main { lines_of, output_of, refusal, with_tool }
 import /src/samples
 
 test "several files are one table, and a row is named by its file" with scenarios {
@@ -51,11 +51,43 @@ test "a blank line before the first row is skipped" with scenarios {
   })
 }
 
+test "a row is named by its first line, whatever the rows before it hold" with scenarios {
+  with_tool(() => {
+    write_file("in.csv", "\u{feff}note|qty\r\n\"two\r\nlines\"|5\r\n\r\n5\" disk|200\r\nx|\r\n")
+    expect output_of("-s pipe --no-ids -t int8 -t uint8 in.csv") == """
+      Promise: every value is held exactly
+
+      note: no candidate fits
+        values: 3, missing: 0
+        line 2: "two\u{fffd}\u{fffd}lines" isn't a number
+
+      qty: use uint8
+        values: 2, missing: 1
+        type   bytes  exact  prints back  damaged  result
+        int8       1      1            0        1  line 5: 200 is out of range
+        uint8      1      2            0        0  recommended
+      """
+  })
+}
+
 test "a first row that looks like data isn't skipped in silence" with scenarios {
   with_tool(() => {
     ran = run_command("", input: "300\n1\n")
     expect ran.exit_code == 0 and ran.stdout.contains("300: use int8")
     expect ran.stderr == "coltype: the first row was read as names. If it's data, add --no-header\n"
+
+    report = """
+      Promise: every value is held exactly
+
+      300: use int8
+        values: 1, missing: 0
+        type  bytes  exact  prints back  damaged  result
+        int8      1      1            0        0  recommended
+        different identifiers: 1, and no candidate merges any that it can store
+      """
+
+    expect run_command("-t int8", input: "300\n1\n")
+      == CommandResult { stdout: "{report}\n", stderr: ran.stderr }
   })
 }
 
@@ -67,6 +99,13 @@ test "input that can't all be read gives no report" with scenarios {
       == refusal(1, "short:3: this row doesn't have as many cells as the first")
     expect run_command("empty") == refusal(1, "empty: it's empty")
     expect run_command("orders.csv x") == refusal(2, `"x": no such file or folder`)
+  })
+}
+
+test "a quote that isn't closed is named by the line where it opens" with scenarios {
+  with_tool(() => {
+    write_file("in.csv", "a,b\n1,2\n3,\"4\n5,6\n")
+    expect run_command("in.csv") == refusal(1, "in.csv:3: a quote isn't closed")
   })
 }
 

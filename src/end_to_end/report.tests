@@ -1,6 +1,6 @@
 // The table of types in the report, and the type that it recommends.
 import server/scenarios { run_command }
-import /src/main { lines_of, with_tool }
+import /src/main { lines_of, output_of, with_tool }
 
 test "the promise decides what breaks a float" with scenarios {
   with_tool(() => {
@@ -70,5 +70,40 @@ test "candidates that come to one type are shown once, in the earliest place" wi
       "int32 4 1 0 1 line 2: 0.5 comes back as 1",
       "decimal(9,0) 4 1 0 1 line 2: 0.5 comes back as 1",
     ]
+  })
+}
+
+test "the prints promise takes a float that prints each value back" with scenarios {
+  with_tool(() => {
+    expect output_of("-p prints -t float16 -t int16 -t float32", "x\n4112\n0.1\n") == """
+      Promise: every value prints back as the same number
+
+      x: use float32
+        values: 2, missing: 0
+        type     bytes  exact  prints back  damaged  result
+        float16      2      1            1        0  line 2: 4112 is held exactly, but prints as 4110
+        int16        2      1            0        1  line 3: 0.1 comes back as 0
+        float32      4      1            1        0  recommended
+      """
+  })
+}
+
+test "a long value is shown without its middle, and an empty column fits any type" with scenarios {
+  with_tool(() => {
+    expect output_of("-t int8 -t decimal256", "long,empty\n1.{"0".repeat(70)}1,\n") == """
+      Promise: every value is held exactly
+
+      long: use decimal(76,71)
+        values: 1, missing: 0
+        type            bytes  exact  prints back  damaged  result
+        int8                1      0            0        1  line 2: 1.{"0".repeat(39)}...{"0".repeat(19)}1 comes back as 1
+        decimal(76,71)     32      1            0        0  recommended
+
+      empty: use int8
+        values: 0, missing: 1
+        type           bytes  exact  prints back  damaged  result
+        int8               1      0            0        0  recommended
+        decimal(76,0)     32      0            0        0  fits
+      """
   })
 }
