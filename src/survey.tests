@@ -13,25 +13,39 @@ import ./storage { Storage }
 
 with Fs, Disk, FileInfo, FileControl = FakeDisk.new()
 
-// Returns the report, or else the complaint.
-fn outcome(paths: [Path], batch_bytes: Size, each_column: Tracking = :if_all_whole) -> Text {
+fn opened(paths: [Path], batch_bytes: Size) -> Input {
   dialect = Dialect { separator: ',', has_header: false, batch_bytes }
-  {
-    input = Input.open(paths.map(path => some(path)), dialect)
-    (selection, tracking) = (Selection(input.names, [], []), input.names.map(_ => each_column))
-    report.write(
-      Survey.of(input, selection, tracking, keeps_all: false),
-      choice.candidates([]),
-      :exact,
-    )
-  } catch BadInput(bad) {
-    bad.message
-  }
+  Input.open(paths.map(path => some(path)), dialect)
+}
+
+// Surveys every column, and tracks them all alike.
+fn survey_of(
+  paths: [Path],
+  batch_bytes: Size,
+  tracking: Tracking = :if_all_whole,
+  keeps_all: Bool = false,
+) -> Survey {
+  input = opened(paths, batch_bytes)
+  Survey.of(input, Selection(input.names, [], []), input.names.map(_ => tracking), keeps_all)
+}
+
+fn report_on(survey: Survey) -> Text { report.write(survey, choice.candidates([]), :exact) }
+
+// Returns the report, or else the complaint.
+fn outcome(paths: [Path], batch_bytes: Size, tracking: Tracking = :if_all_whole) -> Text {
+  report_on(survey_of(paths, batch_bytes, tracking)) catch BadInput(bad) { bad.message }
 }
 
 // A file's first few kilobytes are read along with its header, so this fills those.
 fn save(path: Path, width: Int, rows: Text) {
   io.save(path, "{"{" ".repeat(500)}{",".repeat(width - 1)}\n".repeat(9)}{rows}")
+}
+
+// Rising identifiers, with `odd` in the place of one of them.
+fn rising(first: Int, step: Int, odd_row: Int, odd: Str) -> Text {
+  List
+    .filled_by(150, row => if row == odd_row { "{odd}\n" } else { "{first + row * step / 2}\n" })
+    .join("")
 }
 
 fn compare(paths: [Path], batch_bytes: Size) {
@@ -54,9 +68,7 @@ test "the first number that isn't bare has the same line however the files are c
   row = each(0, 70, 149)
   save("a", 1, rising(1000, 2, -1, ""))
   save("b", 1, rising(1000, 2, row, each("1001.0", "1e3")) + "+5\n")
-  dialect = Dialect { separator: ',', has_header: false, batch_bytes: each(50, 1 << 20) }
-  input = Input.open([some("a"), some("b")], dialect)
-  survey = Survey.of(input, Selection(input.names, [], []), [:bareness], keeps_all: false)
+  survey = survey_of(["a", "b"], each(50, 1 << 20), :bareness)
   line = survey.columns[0].1.first_unbare else panic("there's one")
   expect locate(survey.sources, line) == ("b", 10 + row)
 }
@@ -66,25 +78,15 @@ test "a quoted cell that looks like rows isn't taken for them" {
   compare(["a", "a"], each(8, 100))
 }
 
-// Rising identifiers, with `odd` in the place of one of them.
-fn rising(first: Int, step: Int, odd_row: Int, odd: Str) -> Text {
-  List
-    .filled_by(150, row => if row == odd_row { "{odd}\n" } else { "{first + row * step / 2}\n" })
-    .join("")
-}
-
 test "rising identifiers are counted without being kept" {
   save("a", 1, rising(16_777_200, each(1, 2), -1, ""))
-  input = Input.open([some("a")], Dialect { separator: ',', has_header: false, batch_bytes: 50 })
-  survey = Survey.of(input, Selection(input.names, [], []), [:if_all_whole], keeps_all: false)
-  expect survey.columns[0].1.identifiers?.kept() == 0
+  expect survey_of(["a"], 50).columns[0].1.identifiers?.kept() == 0
   compare(["a"], 50)
 }
 
 test "rising identifiers are all kept for a listing" {
   save("a", 1, rising(2048, 2, -1, ""))
-  input = Input.open([some("a")], Dialect { separator: ',', has_header: false, batch_bytes: 50 })
-  survey = Survey.of(input, Selection(input.names, [], []), [:on], keeps_all: true)
+  survey = survey_of(["a"], 50, :on, keeps_all: true)
   seen = survey.columns[0].1.identifiers else panic("they were asked for")
   var lines = List<Int>()
   seen.each_in_order(identifier => lines.push(identifier.line))
@@ -118,8 +120,7 @@ test "the report is the same whichever core gets to the filters first" {
 
 // Returns the report on a file that has `bytes` written into it between its two readings.
 fn report_with_edit(path: Path, at: Int, bytes: [u8]) -> Text {
-  var input =
-    Input.open([some(path)], Dialect { separator: ',', has_header: false, batch_bytes: 50 })
+  input = opened([path], 50)
   selection = Selection(input.names, [], [])
   plan = Plan { separator: ',', selection, columns: [Column(:if_all_whole)] }
   var open_files = List<Rereadable>()
@@ -129,8 +130,7 @@ fn report_with_edit(path: Path, at: Int, bytes: [u8]) -> Text {
 
   io.open_to_write(path).write_at(at, bytes)
   recall_forgotten(edit columns, open_files, plan)
-  survey = Survey { columns: [("1", columns[0])], sources: finished.sources }
-  report.write(survey, choice.candidates([]), :exact)
+  report_on(Survey { columns: [("1", columns[0])], sources: finished.sources })
 }
 
 test "a file that has changed by its second reading gives no report" {
@@ -208,9 +208,7 @@ fn plain_merges(rows: [(Int, Int)], first_line: Int, types: [Storage]) -> (Int, 
 }
 
 fn surveyed_merges(batch_bytes: Size, types: [Storage]) -> (Int, List<Merges?>) {
-  input = Input.open([some("a")], Dialect { separator: ',', has_header: false, batch_bytes })
-  survey = Survey.of(input, Selection(input.names, [], []), [:if_all_whole], keeps_all: false)
-  column = survey.columns[0].1
+  column = survey_of(["a"], batch_bytes).columns[0].1
   seen = column.identifiers else panic("they're whole")
   (seen.count(), merges.summarize(seen, column.tally.groups(), types))
 }
