@@ -46,10 +46,25 @@ def seconds(command, cells):
     return resource.getrusage(resource.RUSAGE_CHILDREN).ru_utime - before
 
 
-for command, (kind, cell) in itertools.product(COMMANDS, CELLS.items()):
-    own = seconds(command, [cell(LENGTH)])
-    for name, rows in ROWS.items():
-        at = rng.choice([0, COUNT // 2, COUNT])
-        short = seconds(command, [*rows[:at], cell(40), *rows[at:]])
-        long = seconds(command, [*rows[:at], cell(LENGTH), *rows[at:]])
-        assert long < 3 * (own + short) + 1, (command, kind, name, at, own, short, long)
+def test_each_kind_of_cell_among_each_kind_of_row():
+    for command, (kind, cell) in itertools.product(COMMANDS, CELLS.items()):
+        own = seconds(command, [cell(LENGTH)])
+        for name, rows in ROWS.items():
+            at = rng.choice([0, COUNT // 2, COUNT])
+            short = seconds(command, [*rows[:at], cell(40), *rows[at:]])
+            long = seconds(command, [*rows[:at], cell(LENGTH), *rows[at:]])
+            assert long < 3 * (own + short) + 1, (command, kind, name, at, own, short, long)
+
+
+def test_a_million_digits_among_millions_of_identifiers():
+    # Each identifier is compared with the long number, which mustn't cost its length each time.
+    ids = "".join(f"{n}\n" for n in range(1, 4_000_001))
+    report = subprocess.check_output(
+        [os.environ["PROGRAM"]], env={**os.environ, "STET_CORES": "4"},
+        input=f"id\n{'7' * 1_000_000}\n{ids}", text=True, timeout=60,
+    )
+    assert "  different identifiers: 4,000,001" in report.splitlines(), report
+
+
+test_each_kind_of_cell_among_each_kind_of_row()
+test_a_million_digits_among_millions_of_identifiers()
