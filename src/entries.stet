@@ -8,10 +8,10 @@ import parallel
 pub data Entry { key: i128, line: Int }
 
 pub const max_digits = 24
-pub const max_zeros = 31
+pub const max_entry_zeros = 31
 
 pub inline fn Entry.new(value: i128, zeros: Int, line: Int) -> Entry {
-  require 0 <= zeros <= max_zeros
+  require 0 <= zeros <= max_entry_zeros
   claim result.value() == value and result.zeros() == zeros and result.line == line
 
   Entry { key: 32 * value + zeros, line }
@@ -163,7 +163,7 @@ inline fn Packed.get(self, at: Size) -> Int {
 const block_size = 256
 
 // Entries in order of key, each but the first as its difference from the one before.
-pub type Block {
+pub type EntryBlock {
   pub readonly count: Size,
   first: Entry,
   last_key: i128,
@@ -172,7 +172,7 @@ pub type Block {
   line_gaps: Packed,
 }
 
-fn Block.new(entries: [Entry]) -> Block {
+fn EntryBlock.new(entries: [Entry]) -> EntryBlock {
   claim result.has(entries)
 
   var low = [0; block_size], high = [0; block_size], lines = [0; block_size]
@@ -183,7 +183,7 @@ fn Block.new(entries: [Entry]) -> Block {
     lines[at] = entries[at + 1].line - entries[at].line
   }
 
-  Block {
+  EntryBlock {
     count: entries.size,
     first: entries[0],
     last_key: entries[gaps].key,
@@ -193,9 +193,11 @@ fn Block.new(entries: [Entry]) -> Block {
   }
 }
 
-pub inline fn Block.each<E>(self, visit: fn(Entry) fails E) { @each_below(i128.max_value(), visit) }
+pub inline fn EntryBlock.each<E>(self, visit: fn(Entry) fails E) {
+  @each_below(i128.max_value(), visit)
+}
 
-inline fn Block.each_below<E>(self, limit: i128, visit: fn(Entry) fails E) {
+inline fn EntryBlock.each_below<E>(self, limit: i128, visit: fn(Entry) fails E) {
   var entry = @first, at = 0
   while entry.key < limit {
     invariant every made_of: List<Entry> {
@@ -211,14 +213,14 @@ inline fn Block.each_below<E>(self, limit: i128, visit: fn(Entry) fails E) {
 }
 
 // Its blocks may overlap and repeat each other, until it's sorted.
-pub type Store { pub readonly blocks: List<Block> = [], pub readonly count: Int = 0 }
+pub type Store { pub readonly blocks: List<EntryBlock> = [], pub readonly count: Int = 0 }
 
 pub fn Store.new() -> Store { Store {} }
 
 // This leaves `entries` empty.
 pub fn Store.add(edit self, edit entries: List<Entry>) {
   sort_and_dedup(edit entries)
-  for chunk in entries.chunks(block_size) { @blocks.push(Block(chunk)) }
+  for chunk in entries.chunks(block_size) { @blocks.push(EntryBlock(chunk)) }
   @count += entries.size
   entries.clear()
 }

@@ -1,8 +1,8 @@
 // Remembers which identifiers a column has had, so that the cores can drop repeats as they read.
 // It may forget one, which only costs time, but it never knows one that it wasn't taught.
-import ./key_bitmap { Bitmap, Spread, max_zeros }
-import ./key_table { Table }
-import ./keys { Key, Keys, Width, is_valid, largest }
+import ./key_bitmap { Bitmap, Spread, max_bitmap_zeros }
+import ./key_table { KeyTable }
+import ./keys { Key, Keys, KeyWidth, is_valid, largest }
 
 // All cores share a Filter for each column. Only rows before those being read have been taught.
 pub port Seen {
@@ -42,7 +42,7 @@ pub Filter is Seen {
   fn note_fall(edit self, _column: Int) { @has_fallen = true }
 }
 
-type KeySet = empty | dense(Bitmap) | hashed(Table)
+type KeySet = empty | dense(Bitmap) | hashed(KeyTable)
 
 spec fn KeySet.has(self, key: Key) -> Bool {
   match self {
@@ -60,7 +60,7 @@ type Memory {
   expected: Int = 0,  // How many the column seems to have in all, or 0 if there's no telling.
 
   // These describe every key that it has been taught.
-  width: Width = 1,
+  width: KeyWidth = 1,
   spread: Spread = Spread {},
   most_third: u32 = 0,
 }
@@ -119,10 +119,10 @@ fn Memory.rebuild(edit self, needed: Int) {
   }
 
   range = @spread.most - @spread.least
-  fresh: KeySet = if @width == 1 and @spread.most_zeros <= max_zeros and range <= 8 * room {
+  fresh: KeySet = if @width == 1 and @spread.most_zeros <= max_bitmap_zeros and range <= 8 * room {
     :dense(Bitmap(@spread.least - min(range / 4, @spread.least), @spread.most + range / 4))
   } else {
-    :hashed(Table(room, @width, @most_third))
+    :hashed(KeyTable(room, @width, @most_third))
   }
 
   var batch = Keys()

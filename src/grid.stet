@@ -18,7 +18,7 @@ pub const capacity = 63 * 1024
 
 const max_blocks = capacity / 64
 
-pub type Width = Int where it >= 1
+pub type RowWidth = Int where it >= 1
 
 // A cell is after the position in the low half, and before the one in the high half.
 pub type Span = u32
@@ -49,14 +49,14 @@ type Masks {
 pub type Grid {
   pub bytes: Box<Window> = Box.of([0; (1 << 16) + margin]),
   pub readonly rows: Size = 0,
-  pub readonly width: Width,
+  pub readonly width: RowWidth,
   separator: Separator,
   masks: Box<Masks> = Box.of(Masks {}),
   ends: List<u8> = [],    // A u16 for where each cell ends, after one for where the first begins.
   lines: List<u16> = [],  // How many lines precede each row, or nothing if each row is one line.
 }
 
-pub fn Grid.new(separator: Separator, width: Width) -> Grid { Grid { separator, width } }
+pub fn Grid.new(separator: Separator, width: RowWidth) -> Grid { Grid { separator, width } }
 
 // Finds the whole rows among the `size` bytes after the margin, and returns how many bytes they
 // take. That's 0 if there are none, or if any is irregular.
@@ -244,7 +244,7 @@ simd fn list_ends(found: Masks, blocks: Size, edit ends: [u8]) {
 
 inline fn in_each_quarter(position: Int) -> u64 { u64(u16(position)) * 0x0001_0001_0001_0001 }
 
-fn every_row_ends_a_line(bytes: Window, ends: [u8], rows: Int, width: Width) -> Bool {
+fn every_row_ends_a_line(bytes: Window, ends: [u8], rows: Int, width: RowWidth) -> Bool {
   for row in 1..=rows {
     if bytes[origin + Int(ends.load_le16(2 * row * width))] != '\n' { return false }
   }

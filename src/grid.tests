@@ -1,9 +1,9 @@
 import random
-import ./rows { Block }
+import ./rows { RowBlock }
 import ./samples
 
 // Returns how many bytes the grid took, once it has checked them against the plain reader.
-fn bytes_taken(text: Str, width: Width) -> Int {
+fn bytes_taken(text: Str, width: RowWidth) -> Int {
   var grid = Grid(',', width)
   grid.bytes[margin..margin + text.size].copy_from(text.bytes)
   used = grid.index(text.size)
@@ -17,7 +17,7 @@ fn bytes_taken(text: Str, width: Width) -> Int {
     }
   }
 
-  block = Block { bytes: text.bytes[..used], separator: ',', first_line: 0 }
+  block = RowBlock { bytes: text.bytes[..used], separator: ',', first_line: 0 }
   block.each_cell(width, (line, column, cell) => expected.push((line, column, cell.utf8_lossy())))
   expect found == expected
   expect used == 0 or grid.lines_before(grid.rows) == rows.count_lines(block.bytes)

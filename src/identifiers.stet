@@ -1,7 +1,7 @@
 // The different identifiers in a column, in order of value.
 import parallel
 import ./census { Census, join_all }
-import ./entries { Entry, Store, max_digits, max_zeros }
+import ./entries { Entry, Store, max_digits, max_entry_zeros }
 import ./grouping { Grouping }
 import ./number { Number }
 
@@ -43,7 +43,11 @@ pub inline fn Identifier.to_entry(self) -> Entry? {
     @value.value().is_whole(entry.value()) and entry.zeros() == @zeros and entry.line == @line
   }
 
-  if @zeros > max_zeros { none } else { Entry(try @value.to_whole(max_digits), @zeros, @line) }
+  if @zeros > max_entry_zeros {
+    none
+  } else {
+    Entry(try @value.to_whole(max_digits), @zeros, @line)
+  }
 }
 
 // Counts the zeros that pad a number's text. The one in 0 or 0.5 doesn't.

@@ -1,7 +1,7 @@
 // Reads the files, one after another, as a single table.
 import io
 import ./grouping { Grouping }
-import ./rows { Block, Malformed, Separator, Splitter, max_columns }
+import ./rows { RowBlock, Malformed, Separator, Splitter, max_columns }
 
 const byte_order_mark = "\u{feff}"
 
@@ -29,7 +29,7 @@ pub fn locate(sources: [Source], line: Int) -> (Str, Int) {
 }
 
 // Whole rows from one file.
-pub type Batch { pub readonly source: Source, pub readonly block: Block, width: Int }
+pub type Batch { pub readonly source: Source, pub readonly block: RowBlock, width: Int }
 
 // Passes each cell's line, column and text to `visit`.
 pub inline fn Batch.each_cell(self, visit: fn(Int, Int, [u8])) {
@@ -137,9 +137,9 @@ type OpenFile {
   source: Source,
   reader: io.Reader,
   splitter: Splitter,
-  watched: Watched?,           // The reader's file, if it's a regular one.
-  is_large: Bool,              // Whether what's left is worth reading in pieces.
-  first_block: Block? = none,  // The rows that were read along with the header.
+  watched: Watched?,              // The reader's file, if it's a regular one.
+  is_large: Bool,                 // Whether what's left is worth reading in pieces.
+  first_block: RowBlock? = none,  // The rows that were read along with the header.
   has_ended: Bool = false,
 }
 
@@ -170,7 +170,7 @@ fn open_reader(path: Path?) -> (io.Reader, Watched?) {
 }
 
 // Reads on past any blank lines, since they don't show how many columns there are.
-fn OpenFile.first_rows(edit self, batch_bytes: Int) -> Block? {
+fn OpenFile.first_rows(edit self, batch_bytes: Int) -> RowBlock? {
   var block = try @next(batch_bytes, is_first: true)
   var is_blank = block.is_blank()
   while is_blank and @next(batch_bytes, is_first: true) is some(more) {
@@ -183,7 +183,7 @@ fn OpenFile.first_rows(edit self, batch_bytes: Int) -> Block? {
 
 // With `is_first`, the first row's width is checked each time that the pending bytes double, so a
 // row that's too wide is refused without being read to its end.
-fn OpenFile.next(edit self, batch_bytes: Int, is_first: Bool = false) -> Block? {
+fn OpenFile.next(edit self, batch_bytes: Int, is_first: Bool = false) -> RowBlock? {
   if @first_block is not none { return @first_block.take() }
   var next_check = max_columns
   while @splitter.ready < batch_bytes and not @has_ended {

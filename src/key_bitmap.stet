@@ -32,12 +32,12 @@ pub simd fn Spread.with_keys(self, keys: Keys) -> Spread {
   Spread { least, most, most_zeros }
 }
 
-pub const max_zeros: u32 = 7
+pub const max_bitmap_zeros: u32 = 7
 
 pub fn Bitmap.can_hold(self, keys: Keys) -> Bool {
   spread = Spread {}.with_keys(keys)
   keys.width == 1
-    and spread.most_zeros <= max_zeros
+    and spread.most_zeros <= max_bitmap_zeros
     and @least <= spread.least
     and spread.most < @least + @marks.size
 }

@@ -2,7 +2,7 @@
 part proofs/key_table
 
 import masks
-import ./keys { Key, Keys, Width, is_valid, largest }
+import ./keys { Key, Keys, KeyWidth, is_valid, largest }
 
 // A bucket has its keys' first words, then their second words, and so on.
 type Bucket = [u32; 16]
@@ -20,8 +20,8 @@ const spare_bits = 4
 // How many buckets a hash can pick. A filter stops growing long before this limit.
 type Homes = u32 where it < 1 << 31
 
-pub type Table {
-  width: Width,     // How many words it stores of each key.
+pub type KeyTable {
+  width: KeyWidth,  // How many words it stores of each key.
   most_third: u32,  // The largest third word that it can hold.
   homes: Homes,
   buckets: List<Bucket>,
@@ -29,19 +29,19 @@ pub type Table {
 }
   claim @width > 1 or @most_third == 0
 
-pub spec fn Table.has(self, key: Key) -> Bool {
+pub spec fn KeyTable.has(self, key: Key) -> Bool {
   any at in 0..@buckets.size { is_in_bucket(key, @buckets[at], at, @width, @homes) }
 }
 
 // Makes room for `room` keys of this width, whose third words are at most about `third`.
-pub fn Table.new(room: Int, key_width: Width, third: u32) -> Table {
+pub fn KeyTable.new(room: Int, key_width: KeyWidth, third: u32) -> KeyTable {
   claim every key: Key { not result.has(key) }
 
   moves = (third >> spare_bits) + 1
   most_moves = if third == 0 { 1 } else { moves + moves / 4 }
-  width: Width = if key_width == 3 and room >= 200 * Int(most_moves) { 2 } else { key_width }
+  width: KeyWidth = if key_width == 3 and room >= 200 * Int(most_moves) { 2 } else { key_width }
   homes = u32((8 * room).ceil_div(7 * (16 / width)))
-  Table {
+  KeyTable {
     width,
     most_third: match width {
       1 => 0
@@ -57,14 +57,14 @@ pub fn Table.new(room: Int, key_width: Width, third: u32) -> Table {
   }
 }
 
-pub fn Table.can_hold(self, keys: Keys) -> Bool {
+pub fn KeyTable.can_hold(self, keys: Keys) -> Bool {
   claim if result { all_fit(keys, @width) }
 
   (@width > 1 or keys.width == 1) and largest(keys.words[2]) <= @most_third
 }
 
 // Returns the positions of the keys that it doesn't have.
-pub fn Table.missing(self, keys: Keys) -> List<u32> {
+pub fn KeyTable.missing(self, keys: Keys) -> List<u32> {
   claim keys.only_drop(result, key => @has(key))
 
   if not @can_hold(keys) { return keys.positions() }
@@ -76,7 +76,7 @@ pub fn Table.missing(self, keys: Keys) -> List<u32> {
 }
 
 // Returns how many of them were new.
-pub fn Table.insert(edit self, keys: Keys) -> Int {
+pub fn KeyTable.insert(edit self, keys: Keys) -> Int {
   proved require keys.are_valid()
   claim every key: Key {
     if @has(key) { (old self).has(key) or keys.has(key) }
@@ -90,7 +90,7 @@ pub fn Table.insert(edit self, keys: Keys) -> Int {
   }
 }
 
-pub inline fn Table.each(self, visit: fn(Key)) {
+pub inline fn KeyTable.each(self, visit: fn(Key)) {
   slots = 16 / @width
   for at, bucket in @buckets {
     for slot in 0..slots {
@@ -168,7 +168,7 @@ const lead = 24
 
 // The first loop doesn't branch on what it finds, so that many buckets can be on their way from
 // memory at once.
-simd fn missing_in<width>(table: Table, keys: Keys) -> List<u32> {
+simd fn missing_in<width>(table: KeyTable, keys: Keys) -> List<u32> {
   proved require table.width == width and all_fit(keys, width)
   claim keys.only_drop(result, key => table.has(key))
 
@@ -205,7 +205,7 @@ inline fn holds<width>(bucket: Bucket, stored: Key) -> Bool {
   found != 0
 }
 
-inline fn is_further_on<width>(table: Table, keys: Keys, located: Located, at: Int) -> Bool {
+inline fn is_further_on<width>(table: KeyTable, keys: Keys, located: Located, at: Int) -> Bool {
   spec is_sound =
     table.width == width and all_fit(keys, width) and is_located(located, keys, width, table.homes)
   claim if result and is_sound { is_excused(table, keys.key(at)) }
@@ -220,7 +220,7 @@ inline fn is_further_on<width>(table: Table, keys: Keys, located: Located, at: I
   false
 }
 
-simd fn insert_in<width>(edit table: Table, keys: Keys) -> Int {
+simd fn insert_in<width>(edit table: KeyTable, keys: Keys) -> Int {
   proved require table.width == width and all_fit(keys, width) and keys.are_valid()
   claim every key: Key {
     if table.has(key) { (old table).has(key) or keys.has(key) }

@@ -3,7 +3,7 @@ import ./entries { Entry }
 import ./samples { any_entry, keys_of }
 
 test "a key is only left out if every bucket that it could be in is full" (seed: u64) {
-  var rng = random.new(seed), table = Table(100, 3, 99)
+  var rng = random.new(seed), table = KeyTable(100, 3, 99)
   keys = keys_of(List.filled_by(rng.below(300), _ => any_entry(edit rng, 3, 0)))
   _ = table.insert(keys)
   homes = locate<3>(keys, table.homes).homes
@@ -17,7 +17,7 @@ test "a table that stores two words tells apart keys that differ only in their t
   unit = i128(10_000_000_000_000_000)
   taught = List.filled_by(40, at => Entry(2 * at * unit + 7, 0, 0))
   others = List.filled_by(40, at => Entry((2 * at + 1) * unit + 7, 0, 0))
-  var table = Table(2000, 3, 79), listed = Keys()
+  var table = KeyTable(2000, 3, 79), listed = Keys()
   expect table.insert(keys_of(taught)) == 40
   expect table.missing(keys_of(taught + others)) == List.filled_by(40, at => u32(40 + at))
   table.each(key => listed.push_key(key))

@@ -9,7 +9,7 @@ import ./vectors { strip_size }
 pub type Key = [u32; 3]
 
 // How many words a key needs.
-pub type Width = Int where 1 <= it <= 3
+pub type KeyWidth = Int where 1 <= it <= 3
 
 const group: u32 = 100_000_000
 pub const group_bits = 27
@@ -40,7 +40,7 @@ pub spec fn entry_key(key: Key) -> Int {
 data Stretch { first: Int, line: Int }
 
 pub type Keys {
-  pub readonly width: Width = 1,
+  pub readonly width: KeyWidth = 1,
   pub readonly words: [List<u32>; 3] = [[], [], []],  // Those past the width are empty.
   stretches: List<Stretch> = [],
 }
@@ -94,7 +94,7 @@ pub inline fn Keys.entry(self, at: Int) -> Entry {
   )
 }
 
-pub fn Keys.widen(edit self, width: Width) {
+pub fn Keys.widen(edit self, width: KeyWidth) {
   claim @width == max(old @width, width) and @size() == (old self).size()
   claim every at in 0..@size() { @key(at) == (old self).key(at) }
 

@@ -18,11 +18,11 @@ pub table Problem  | message: Str {
 
 pub data Malformed { line: Int, problem: Problem }
 
-pub data Block { bytes: List<u8>, separator: Separator, first_line: Int }
+pub data RowBlock { bytes: List<u8>, separator: Separator, first_line: Int }
 
 // Passes each cell's line, column and text to `visit`. A cell's line is where its row begins. Blank
 // lines are skipped, unless there's just one column, when they're empty cells.
-pub inline fn Block.each_cell(self, width: Int, visit: fn(Int, Int, [u8])) {
+pub inline fn RowBlock.each_cell(self, width: Int, visit: fn(Int, Int, [u8])) {
   var cursor = @cursor()
   while cursor.at < @bytes.size {
     if width > 1 and cursor.skip_line_end() { continue }
@@ -35,11 +35,11 @@ pub inline fn Block.each_cell(self, width: Int, visit: fn(Int, Int, [u8])) {
   }
 }
 
-pub fn Block.is_blank(self) -> Bool { @bytes.all(byte => byte is '\n' | '\r') }
+pub fn RowBlock.is_blank(self) -> Bool { @bytes.all(byte => byte is '\n' | '\r') }
 
 // Returns the cells of the first row, trimmed, and a block of the other rows. Blank lines before it
 // are skipped, unless there's just one column.
-pub fn Block.split_first_row(self) -> (List<List<u8>>, Block) {
+pub fn RowBlock.split_first_row(self) -> (List<List<u8>>, RowBlock) {
   var cursor = @cursor()
   cursor.skip_blank_lines()
   var cells = cursor.read_trimmed()
@@ -48,12 +48,12 @@ pub fn Block.split_first_row(self) -> (List<List<u8>>, Block) {
     cells = cursor.read_trimmed()
   }
 
-  (cells, Block { bytes: @bytes[cursor.at..], separator: @separator, first_line: cursor.line })
+  (cells, RowBlock { bytes: @bytes[cursor.at..], separator: @separator, first_line: cursor.line })
 }
 
 type Cursor { bytes: [u8], separator: Separator, line: Int, at: Size = 0 }
 
-fn Block.cursor(self) -> Cursor {
+fn RowBlock.cursor(self) -> Cursor {
   Cursor { bytes: @bytes, separator: @separator, line: @first_line }
 }
 
@@ -207,9 +207,9 @@ pub fn Splitter.check_width(self) {
 pub fn Splitter.skip_to(edit self, line: Int) { self = Splitter { separator: @separator, line } }
 
 // Removes the rows that are ready.
-pub fn Splitter.take_block(edit self) -> Block {
+pub fn Splitter.take_block(edit self) -> RowBlock {
   rest = @pending.split_off(@ready)
-  block = Block { bytes: replace(edit @pending, rest), separator: @separator, first_line: @line }
+  block = RowBlock { bytes: replace(edit @pending, rest), separator: @separator, first_line: @line }
   @ready = 0
   @line += count_lines(block.bytes)
   block

@@ -2,7 +2,7 @@ import csv
 
 // Reads the input in pieces of `step` bytes, taking a block after each.
 fn cells_of(input: [u8], width: Int, step: Int) -> List<(Int, Int, Text)> {
-  var splitter = Splitter(','), blocks = List<Block>(), cells = List<(Int, Int, Text)>()
+  var splitter = Splitter(','), blocks = List<RowBlock>(), cells = List<(Int, Int, Text)>()
   for chunk in input.chunks(step) {
     splitter.add(chunk)
     blocks.push(splitter.take_block())

@@ -4,8 +4,8 @@ import crc
 import ./collector
 import ./columns { Column }
 import ./counter { Counter }
-import ./grid { Grid, Width, capacity, margin }
-import ./rows { Block, Malformed, Separator, Splitter }
+import ./grid { Grid, RowWidth, capacity, margin }
+import ./rows { RowBlock, Malformed, Separator, Splitter }
 import ./selection { Selection }
 import ./strips { Place, Strip }
 import ./vectors { strip_size }
@@ -89,7 +89,7 @@ pub fn Scanner.advance<E>(
   }
 
   if is_last and at == end { splitter.finish() }
-  block = Block { ..splitter.take_block(), first_line: @lines }
+  block = RowBlock { ..splitter.take_block(), first_line: @lines }
   @checksum = @checksum.map(sum => crc.crc64(sum, block.bytes))
   @tally_block(block)
   @lines += splitter.line - 1
@@ -117,7 +117,7 @@ fn Scanner.tally_grid(edit self) {
   @lines += @grid.lines_before(@grid.rows)
 }
 
-fn Scanner.tally_block(edit self, block: Block) {
+fn Scanner.tally_block(edit self, block: RowBlock) {
   block.each_cell(@counters.size, (line, at, cell) => {
     if not @selection.is_wanted[at] { return }
     text = cell.trim()

@@ -36,7 +36,7 @@ fn outcome(take column: Column) -> Outcome {
 
 // This is how every cell used to be read.
 fn plainly(text: Str, selection: Selection, take columns: List<Column>) -> List<Outcome> {
-  block = Block { bytes: text.bytes, separator: ',', first_line: 0 }
+  block = RowBlock { bytes: text.bytes, separator: ',', first_line: 0 }
   block.each_cell(columns.size, (line, at, cell) => {
     if not selection.is_wanted[at] { return }
     if selection.is_missing(cell.trim()) {

@@ -56,14 +56,14 @@ pub inline fn to_bytes(row: Lanes) -> LaneBytes {
 pub inline fn to_lanes(row: LaneBytes) -> Lanes { lanes(k => row.load_le32(4 * k)) }
 
 // A table has an entry for every value that five bits can have.
-pub type Table = [u32; 32]
+pub type LookupTable = [u32; 32]
 
-pub fn table_of(entry: fn(Int) -> u32) -> Table {
+pub fn table_of(entry: fn(Int) -> u32) -> LookupTable {
   var entries = [u32(0); 32]
   for at in 0..32 { entries[at] = entry(at) }
   entries
 }
 
-pub inline fn look_up(entries: Table, index: Lanes) -> Lanes {
+pub inline fn look_up(entries: LookupTable, index: Lanes) -> Lanes {
   lanes(k => entries[Int(index[k] & 31)])
 }

@@ -79,7 +79,7 @@ proof fn field_is_kept(before: [u8], after: [u8], from: Int, width: Int, number:
 
 spec fn gap_between(entry: Entry, next: Entry) -> Int { next.key - entry.key }
 
-spec fn Block.has(self, entries: [Entry]) -> Bool {
+spec fn EntryBlock.has(self, entries: [Entry]) -> Bool {
   @count == entries.size
     and entries.first() == @first
     and entries.last()?.key == @last_key
@@ -97,7 +97,7 @@ pub fn packed_and_unpacked(entries: List<Entry>) -> List<Entry> {
   claim result == entries
 
   var unpacked = List<Entry>()
-  Block(entries).each(entry => {
+  EntryBlock(entries).each(entry => {
     invariant unpacked.size <= entries.size and unpacked == entries[..unpacked.size]
 
     unpacked.push(entry)

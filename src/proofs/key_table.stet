@@ -49,12 +49,12 @@ spec fn slots_for(width: Int) -> Int {
   if width == 1 { 16 } else if width == 2 { 8 } else { 5 }
 }
 
-spec fn is_stored(stored: Key, bucket: Bucket, width: Width) -> Bool {
+spec fn is_stored(stored: Key, bucket: Bucket, width: KeyWidth) -> Bool {
   any slot in 0..slots_for(width) { in_slot(bucket, slot, width) == stored }
 }
 
 // Whether these words stand for the key, in the bucket at this position.
-spec fn stands_for(stored: Key, key: Key, at: Int, width: Width, homes: Homes) -> Bool {
+spec fn stands_for(stored: Key, key: Key, at: Int, width: KeyWidth, homes: Homes) -> Bool {
   stored[0] != vacant
     and if width != 2 {
       key == stored
@@ -66,20 +66,20 @@ spec fn stands_for(stored: Key, key: Key, at: Int, width: Width, homes: Homes) -
     }
 }
 
-spec fn is_in_bucket(key: Key, bucket: Bucket, at: Int, width: Width, homes: Homes) -> Bool {
+spec fn is_in_bucket(key: Key, bucket: Bucket, at: Int, width: KeyWidth, homes: Homes) -> Bool {
   any slot in 0..slots_for(width) {
     stands_for(in_slot(bucket, slot, width), key, at, width, homes)
   }
 }
 
-spec fn is_excused(table: Table, key: Key) -> Bool { not is_valid(key) or table.has(key) }
+spec fn is_excused(table: KeyTable, key: Key) -> Bool { not is_valid(key) or table.has(key) }
 
-proof fn reads_back(key: Key, at: Int, width: Width, homes: Homes) {
+proof fn reads_back(key: Key, at: Int, width: KeyWidth, homes: Homes) {
   require is_valid(key), fits(key, width), 0 <= at - home_of(key, width, homes) < max_probes
   claim stands_for(stored_of(key, width), key, at, width, homes) by { cases width }
 }
 
-proof fn found_at(table: Table, key: Key, at: Int) {
+proof fn found_at(table: KeyTable, key: Key, at: Int) {
   require fits(key, table.width), 0 <= at - home_of(key, table.width, table.homes) < max_probes
   claim if 0 <= at < table.buckets.size
       and is_stored(stored_of(key, table.width), table.buckets[at], table.width) {
@@ -99,7 +99,7 @@ proof fn adds_one_key(
   slot: Int,
   added: Key,
   at: Int,
-  width: Width,
+  width: KeyWidth,
   homes: Homes,
 ) {
   require is_valid(added), fits(added, width), 0 <= at - home_of(added, width, homes) < max_probes
