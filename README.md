@@ -146,7 +146,7 @@ to a small *shape* that settles every type's verdict (src/shapes.stet), and a co
 of its shapes, along with its different identifiers.
 
 Most cells never take either path themselves. Regular rows are read a column at a time, sixteen
-cells to a vector, and each plain numeral of up to 24 bytes gets a *fingerprint* that stands for
+cells to a vector, and each simple numeral of up to 24 bytes gets a *fingerprint* that stands for
 just one shape (src/strips.stet). The first cell with a fingerprint is judged as above, and the
 others are counted. A cell with an exponent or a comma, or one that's too close to call, is judged
 by itself. So with `--thousands`, a file in which most numbers have commas takes about nine times as

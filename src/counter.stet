@@ -20,7 +20,8 @@ pub data Counter {
 
 pub fn Counter.new(take column: Column) -> Counter { Counter { column } }
 
-// This is the plain path. The text has been trimmed, and isn't missing.
+// This is the slow path, which judges a cell by itself. The text has been trimmed, and isn't
+// missing.
 pub fn Counter.add(edit self, line: Int, text: [u8]) {
   value = @column.grouping.parse(text)
   _ = @column.count(line, text, value)

@@ -10,7 +10,7 @@ import masks
 import ./exact { cancel }
 import ./floats { Float, Format }
 import ./leading { Leading, bias, power_tops, power_widths, too_high, unit_power }
-import ./numerals { Numerals, negative, not_plain, padded }
+import ./numerals { Numerals, negative, not_simple, padded }
 import ./vectors { Lanes, Vectors, lanes, load, look_up, strip_size, table_of }
 import ./word { Distances, Word }
 
@@ -148,7 +148,7 @@ inline fn fingerprint(numbers: Numerals, vector: Int, value: Leading, known: Kno
       min(key[k], unsure)
     }
 
-    if (not known.is_whole) & (flags[k] >= not_plain) { u32(unsure) } else { found }
+    if (not known.is_whole) & (flags[k] >= not_simple) { u32(unsure) } else { found }
   })
 }
 

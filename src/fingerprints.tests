@@ -67,7 +67,7 @@ fn each_sure(cells: [Text], visit: fn(Str, Fingerprint, Leading, Int, Known)) ->
   count
 }
 
-// Compares each kernel that applies with the plain path, and returns how many cells they're sure
+// Compares each kernel that applies with the slow path, and returns how many cells they're sure
 // of.
 fn sure_count(cells: [Text]) -> Int {
   each_sure(cells, (cell, key, _, _, _) => {
@@ -147,7 +147,7 @@ test "runs of consecutive numbers" (seed: u64) {
   _ = sure_count(List.filled_by(32, at => written(edit rng, "{first + at}", exponent)))
 }
 
-test "ordinary values hardly ever need the plain path" {
+test "ordinary values hardly ever need the slow path" {
   var rng = random.new(1)
   cells = List.filled_by(1000, at => {
     digits = 1 + at % 18
@@ -172,9 +172,9 @@ test "whole numbers that have few bits set, and their neighbors" (seed: u64) {
 
 // Each list is short, so that its cells often suit a kernel for short or whole numbers.
 fn close_calls(edit rng: Rng, format: Format, exponent: Int) -> List<Text> {
-  is_plain = rng.below(2) == 0
+  has_no_exponent = rng.below(2) == 0
   ties.near_a_tie(edit rng, format, exponent).map(digits => {
-    if is_plain {
+    if has_no_exponent {
       without_exponent("{digits}", exponent)
     } else {
       written(edit rng, "{digits}", exponent)

@@ -2,7 +2,7 @@ import random
 import ./rows { RowBlock }
 import ./samples
 
-// Returns how many bytes the grid took, once it has checked them against the plain reader.
+// Returns how many bytes the grid took, once it has checked them against the slow reader.
 fn bytes_taken(text: Str, width: RowWidth) -> Int {
   var grid = Grid(',', width)
   grid.bytes[margin..margin + text.size].copy_from(text.bytes)

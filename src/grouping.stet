@@ -57,11 +57,11 @@ fn is_grouped(text: [u8]) -> Bool {
 }
 
 // Commas never change what a number is read as, and so what any type does with it.
-pub proof fn commas_change_no_verdict(grouped: [u8], plain: [u8], storage: Storage) {
-  require has_proper_commas(grouped), plain == without_commas(grouped)
-  claim Grouping.thousands.parse(grouped) == Grouping.ungrouped.parse(plain)
+pub proof fn commas_change_no_verdict(grouped: [u8], ungrouped: [u8], storage: Storage) {
+  require has_proper_commas(grouped), ungrouped == without_commas(grouped)
+  claim Grouping.thousands.parse(grouped) == Grouping.ungrouped.parse(ungrouped)
   claim if Grouping.thousands.parse(grouped) is some(a)
-      and Grouping.ungrouped.parse(plain) is some(b) {
+      and Grouping.ungrouped.parse(ungrouped) is some(b) {
     storage.verdict(a.shape()) == storage.verdict(b.shape())
   }
 }

@@ -2,7 +2,7 @@ import random
 import ./samples
 
 test "a number with commas is the number without them" {
-  (grouped, plain) = each(
+  (grouped, ungrouped) = each(
     ("1,234.50", "1234.5"),
     ("-1,200,000", "-1200000"),
     ("+1,024.", "1024"),
@@ -11,7 +11,7 @@ test "a number with commas is the number without them" {
     ("10{",000".repeat(500)},001", "1{"0".repeat(1503)}1"),
   )
 
-  number = Number.parse(plain) else panic("not a number")
+  number = Number.parse(ungrouped) else panic("not a number")
   expect Grouping.thousands.parse(grouped) == number
   expect Grouping.ungrouped.parse(grouped) is none
 }
@@ -42,8 +42,8 @@ test "a comma only belongs where a writer of groups would put it" (seed: u64) {
   for text in samples.numbers(seed, 60) {
     var cell = samples.with_commas(text)
     cell.insert(rng.below(cell.size + 1), [",", ",", "0", "1", ".", ",000", "e"][rng.below(7)])
-    plain = cell.replace(",", "")
-    is_right = cell == plain or cell == samples.with_commas(plain)
-    expect Grouping.thousands.parse(cell) == if is_right { Number.parse(plain) } else { none }
+    ungrouped = cell.replace(",", "")
+    is_right = cell == ungrouped or cell == samples.with_commas(ungrouped)
+    expect Grouping.thousands.parse(cell) == if is_right { Number.parse(ungrouped) } else { none }
   }
 }

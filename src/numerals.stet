@@ -1,4 +1,4 @@
-// Reads plain numerals, sixteen at a time. A plain one has up to 24 bytes, which are an optional
+// Reads simple numerals, sixteen at a time. A simple one has up to 24 bytes, which are an optional
 // sign, and digits with an optional point. Any other cell leaves nonsense in its lane, apart from
 // its flags, so the arithmetic here wraps.
 import ./grid { Window }
@@ -12,7 +12,7 @@ pub const max_bytes = 24
 // These are the flags.
 pub const padded: u32 = 1
 pub const negative: u32 = 2
-pub const not_plain: u32 = 4
+pub const not_simple: u32 = 4
 
 // A numeral's digits, without its point, spell high * 10^16 + middle * 10^8 + low.
 pub data Numerals {
@@ -28,7 +28,7 @@ pub data Numerals {
   // The cells' bytes, from the last eight back.
 
   most_digits: u32 = 0,
-  are_whole: Bool = false,  // Whether all are plain, and have no digits after a point.
+  are_whole: Bool = false,  // Whether all are simple, and have no digits after a point.
   any_flags: u32 = 0,
   has_only_digits: Bool = false,  // Whether they're whole, and have no sign or point.
 
@@ -146,11 +146,11 @@ inline fn convert<quads>(edit out: Numerals, spans: Plane, vectors: Vectors, onl
     zeros = lanes(k => max(written[k], needed[k]) - needed[k])
     strays = to_lanes(bytes(k => max(worst[k], 9) - 9))
     flags = lanes(k => {
-      is_plain = (strays[k] == 0) & (only_digits | ((written[k] != 0) & (size[k] <= max_bytes)))
-      if is_plain {
+      is_simple = (strays[k] == 0) & (only_digits | ((written[k] != 0) & (size[k] <= max_bytes)))
+      if is_simple {
         min(zeros[k], padded) | (if first[k] == '-' { negative } else { 0 })
       } else {
-        not_plain
+        not_simple
       }
     })
 
@@ -170,7 +170,7 @@ inline fn convert<quads>(edit out: Numerals, spans: Plane, vectors: Vectors, onl
 
   out.most_digits = largest(most_digits)
   out.any_flags = union(all_flags)
-  out.are_whole = (out.any_flags & not_plain) == 0 and union(all_places) == 0
+  out.are_whole = (out.any_flags & not_simple) == 0 and union(all_places) == 0
   out.has_only_digits = out.are_whole and union(symbols) == 0
 }
 

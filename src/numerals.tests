@@ -3,8 +3,8 @@ import ./digits { Digits }
 import ./identifiers { leading_zeros }
 import ./samples
 
-// Says of each cell whether it's plain, once it has checked those that are.
-fn are_plain(cells: [Text]) -> List<Bool> {
+// Says of each cell whether it's simple, once it has checked those that are.
+fn are_simple(cells: [Text]) -> List<Bool> {
   sheet = samples.sheet_of(cells)
   var read = Numerals {}
   longest = cells.map(cell => cell.size).max() else 0
@@ -12,7 +12,7 @@ fn are_plain(cells: [Text]) -> List<Bool> {
   expect read.has_only_digits
     == cells.all(it => it.size <= max_bytes and it.bytes.all(byte => byte.is_digit()))
   List.filled_by(cells.size, at => {
-    if (read.flags[at] & not_plain) != 0 { return false }
+    if (read.flags[at] & not_simple) != 0 { return false }
     spelled = [read.high[at], read.middle[at], read.low[at]].map(it => it.zero_pad(8)).join("")
     sign = if (read.flags[at] & negative) != 0 { "-" } else { "" }
     expect Digits.parse("{sign}{spelled}e-{read.places[at]}") == Digits.parse(cells[at])
@@ -26,9 +26,9 @@ fn are_plain(cells: [Text]) -> List<Bool> {
   })
 }
 
-fn is_plain(cell: Str) -> Bool { are_plain([cell])[0] }
+fn is_simple(cell: Str) -> Bool { are_simple([cell])[0] }
 
-test is_plain {
+test is_simple {
   "0"                         => true
   "-.5"                       => true
   "+007."                     => true
@@ -48,10 +48,10 @@ test is_plain {
 }
 
 test "a cell of 256 digits and more isn't mistaken for a short one" {
-  expect not is_plain("1".repeat(each(255..260)))
+  expect not is_simple("1".repeat(each(255..260)))
 }
 
-test "just the plain numerals are read" (seed: u64) {
+test "just the simple numerals are read" (seed: u64) {
   var rng = random.new(seed)
   limit = 1 + rng.below(28)
   cells = List.filled_by(20, _ => {
@@ -59,7 +59,7 @@ test "just the plain numerals are read" (seed: u64) {
     if rng.below(5) == 0 { samples.damaged(edit rng, number) } else { number }
   })
 
-  expect are_plain(cells) == cells.map(cell => {
+  expect are_simple(cells) == cells.map(cell => {
     cell.size <= max_bytes and not cell.has('e') and Digits.parse(cell) is not none
   })
 }

@@ -94,7 +94,7 @@ fn compare(
   expect scanned(text, selection, columns) == expected
 }
 
-test "tables are tallied as on the plain path" (seed: u64, tracking: Tracking) {
+test "tables are tallied as on the slow path" (seed: u64, tracking: Tracking) {
   var rng = random.new(seed)
   width = 1 + rng.below(3)
   text = samples.any_table(edit rng, width, [1, 17, 70, 600][rng.below(4)])
@@ -102,7 +102,7 @@ test "tables are tallied as on the plain path" (seed: u64, tracking: Tracking) {
   compare(text, width, tracking, nulls[rng.below(4)])
 }
 
-test "cells with commas are tallied as on the plain path" (
+test "cells with commas are tallied as on the slow path" (
   seed: u64,
   tracking: Tracking,
   grouping: Grouping,
@@ -119,7 +119,7 @@ test "no comma is overlooked among cells that have only digits" {
   compare("\"1\"\n\"{cell}\"\n\"10\"\n", 1, :as_written, grouping: each(Grouping.all))
 }
 
-test "damaged tables are tallied or refused as on the plain path" (seed: u64) {
+test "damaged tables are tallied or refused as on the slow path" (seed: u64) {
   var rng = random.new(seed)
   width = 1 + rng.below(3)
   compare(samples.damaged(edit rng, samples.any_rows(edit rng, width, 20)), width, :if_all_whole)
@@ -148,7 +148,7 @@ test "the first number that isn't bare is found behind a bare one of the same va
   expect scanned(text, selection, [Column(:bareness)])[0].unbare == row
 }
 
-test "bareness is tracked as on the plain path, and keeps no identifiers" (seed: u64) {
+test "bareness is tracked as on the slow path, and keeps no identifiers" (seed: u64) {
   var rng = random.new(seed)
   cells = samples.spellings(edit rng, 1 + rng.below(40))
   compare("{"-1\n".repeat(rng.below(600))}{cells.join("\n")}\n", 1, :bareness)

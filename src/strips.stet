@@ -1,11 +1,11 @@
 // Tallies a strip, which is one column's cells in some rows of a grid. The first cell that has a
-// fingerprint takes the plain path, as does any that has none, and the others are only counted.
+// fingerprint takes the slow path, as does any that has none, and the others are only counted.
 import masks
 import ./columns { Column }
 import ./counter { Counter, Repeat }
 import ./fingerprints { Fingerprint, Fingerprints, unsure, unused }
 import ./grid { Grid, Span, Window, size_of, sizes_of }
-import ./numerals { Numerals, negative, not_plain }
+import ./numerals { Numerals, negative, not_simple }
 import ./selection { Selection }
 import ./text_cells { is_clearly_text, text_marks }
 import ./vectors {
@@ -52,7 +52,7 @@ pub fn Strip.tally(
   fingerprints.find(@numbers, @vectors(), edit @fingerprints)
   @fingerprints[@count..@count.round_up(64)].fill(unused)
 
-  // A fingerprint doesn't tell 7 from +7 or 7.0, so the first of those has to take the plain path.
+  // A fingerprint doesn't tell 7 from +7 or 7.0, so the first of those has to take the slow path.
   if counter.column.seeks_unbare() and not @are_bare() { @fingerprints[@first_unbare()] = unsure }
   @count_numbers(grid, place, selection, edit counter)
   if counter.column.identifiers is not none { @identify(grid, place, edit counter) }
@@ -71,7 +71,7 @@ fn Strip.identify(self, grid: Grid, place: Place, edit counter: Counter) {
   }
 }
 
-// Whether each plain numeral is bare, and so has no byte that its key would lose.
+// Whether each simple numeral is bare, and so has no byte that its key would lose.
 simd fn Strip.are_bare(self) -> Bool {
   if @numbers.has_only_digits { return true }
   var extra: u32 = 0
@@ -85,12 +85,12 @@ fn Strip.first_unbare(self) -> Int {
   lane
 }
 
-// It's 0 unless the cell is a plain numeral that has a point, a plus, or a minus before zero.
+// It's 0 unless the cell is a simple numeral that has a point, a plus, or a minus before zero.
 inline fn Strip.unbareness(self, lane: Int) -> u32 {
   (digits, flags) = (@numbers.digits[lane], @numbers.flags[lane])
   minus = u32(((flags & negative) != 0) & (digits != 0))
   extra = u32(size_of(@spans[lane])) ^ (minus + @numbers.zeros[lane] + max(digits, 1))
-  if flags >= not_plain { 0 } else { extra }
+  if flags >= not_simple { 0 } else { extra }
 }
 
 fn Strip.identify_singly(self, grid: Grid, place: Place, edit counter: Counter) {
@@ -156,7 +156,7 @@ simd fn Strip.remove(edit self, marks: Marks) {
 }
 
 // Whether the cells seem to have quotes, spaces or CRs around them. If only a few do, it's quicker
-// to leave those to the plain path.
+// to leave those to the slow path.
 fn Strip.is_wrapped(self, grid: Grid) -> Bool {
   [0, @count / 2, @count - 1].all(lane => trimmed(grid, @spans[lane]) != @spans[lane])
 }

@@ -183,7 +183,7 @@ fn any_identifiers(edit rng: Rng) -> List<(Int, Int)> {
 }
 
 // It keeps every row, and compares what each pair of neighbors becomes.
-fn plain_merges(rows: [(Int, Int)], first_line: Int, types: [Storage]) -> (Int, List<Merges?>) {
+fn modeled_merges(rows: [(Int, Int)], first_line: Int, types: [Storage]) -> (Int, List<Merges?>) {
   var lines = Map<(Int, Int), Int>()
   for at, row in rows { _ = lines.get_or_insert(row, first_line + at) }
   different = lines.keys().sorted().map(row => {
@@ -238,13 +238,13 @@ test "filtering, forgetting and reading again find what keeping every row does" 
   rows = any_identifiers(edit rng)
   save_identifiers(rows)
   expect surveyed_merges(200 + rng.below(3000), merging_types)
-    == plain_merges(rows, 10, merging_types)
+    == modeled_merges(rows, 10, merging_types)
 }
 
 test "a filter that cores share drops no first row, whichever of them is ahead" {
   set_time_limit(120s)
   rows = List.filled_by(4000, row => (2000 + row * 7919 % 2600, 0))
   save_identifiers(rows)
-  expected = plain_merges(rows, 10, merging_types[..1])
+  expected = modeled_merges(rows, 10, merging_types[..1])
   simulate(only: [], () => { expect surveyed_merges(2500, merging_types[..1]) == expected })
 }

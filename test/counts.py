@@ -1,7 +1,7 @@
 #!/usr/bin/env python3
 """Checks the report's counts, which come from vector code, against the listings, which don't.
 
-The listings judge each cell on the plain path, and --merges visits every identifier in turn.
+The listings judge each cell on the slow path, and --merges visits every identifier in turn.
 """
 import collections
 import math

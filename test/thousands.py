@@ -41,20 +41,20 @@ rows += [
     for n in range(150_000)
 ]
 rows.append(("16,700,001", "", "", ""))
-plain = without_commas(rows)
+ungrouped = without_commas(rows)
 for promise in ("exact", "prints"):
     report = run(rows, "--thousands", "-p", promise)
     assert "line 100001: 70,001 is out of range" in report, report
-    assert report.replace(",", "") == run(plain, "-p", promise).replace(",", ""), report
+    assert report.replace(",", "") == run(ungrouped, "-p", promise).replace(",", ""), report
 
 for storage in ("int32", "decimal(18,1)", "float32"):
-    expected = listed(plain[:20_000], "--changes", storage)
+    expected = listed(ungrouped[:20_000], "--changes", storage)
     for change in expected:
         change[3] = rows[int(change[2]) - 1][rows[0].index(change[0])]
     assert expected and listed(rows[:20_000], "--thousands", "--changes", storage) == expected
 
 merged = run(rows, "--thousands", "--merges", "float32")
-assert merged.count("\n") > 1000 and merged == run(plain, "--merges", "float32")
+assert merged.count("\n") > 1000 and merged == run(ungrouped, "--merges", "float32")
 
 # Every short cell that has a comma, with a sign before some. Nine bytes can hold two groups.
 cells = [
