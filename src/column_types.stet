@@ -25,7 +25,7 @@ pub type Reason =
 
 // `is_id` says whether --id names the column.
 pub fn choose(column: Column, is_id: Bool, demands: Demands) -> ColumnType {
-  require column.tracking is :bareness
+  require column.checks_plain
 
   groups = column.tally.groups()
   if groups.is_empty() { return :text(:no_values) }
@@ -34,12 +34,12 @@ pub fn choose(column: Column, is_id: Bool, demands: Demands) -> ColumnType {
   }
 
   if column.first_padded is some(cell) { return :text(:leading_zeros(cell.line)) }
-  if is_id and column.first_unbare is some(line) { return :text(:not_plain(line)) }
+  if is_id and column.first_not_plain is some(line) { return :text(:not_plain(line)) }
 
   digits = digits_to_hold(groups, demands.room)
   allowed = choice.assess(groups, demands.candidates, demands.promise).filter(it => {
     match it.storage {
-      :integer(integer) => column.first_unbare is none and digits <= integer.safe_digits
+      :integer(integer) => column.first_not_plain is none and digits <= integer.safe_digits
       :decimal(decimal) => digits <= decimal.precision - decimal.scale
       :float(_) => not is_id and demands.room is none
     }

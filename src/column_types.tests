@@ -6,7 +6,7 @@ import ./samples
 
 // Its lines count from 0.
 fn column_of(cells: [Text]) -> Column {
-  var counter = Counter(Column(:bareness))
+  var counter = Counter(Column(:off, checks_plain: true))
   for line, cell in cells { counter.add(line, cell) }
   counter.finish()
 }

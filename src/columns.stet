@@ -1,34 +1,40 @@
 // What's known of one column.
 import ./collector
 import ./grouping { Grouping }
-import ./identifiers { Identifiers, is_bare, leading_zeros }
+import ./identifiers { Identifiers, is_plain_integer, leading_zeros }
 import ./number { Number }
 import ./shapes { Shape }
 import ./tally { Cell, Tally, is_moved }
 
 // When a column's values count as identifiers. With `as_written` they always do, and two are only
-// the same if their text is. With `bareness` they never do, but the first that isn't bare is noted.
-pub type Tracking = off | bareness | if_all_whole | on | as_written
+// the same if their text is.
+pub type Tracking = off | if_all_whole | on | as_written
 
 pub data Column {
   tracking: Tracking,
   grouping: Grouping = :ungrouped,
+  checks_plain: Bool = false,  // Whether to look for `first_not_plain`, which only --sql needs.
   identifiers: Identifiers?,
   tally: Tally = Tally(),
   missing: Int = 0,
-  first_padded: Cell? = none,  // The first number that has leading zeros.
-  first_unbare: Int? = none,   // The line of the first number that isn't bare, if that's tracked.
+  first_padded: Cell? = none,    // The first number that has leading zeros.
+  first_not_plain: Int? = none,  // The line of the first number that isn't a plain integer.
 }
 
-pub fn Column.new(tracking: Tracking, grouping: Grouping = :ungrouped) -> Column {
+pub fn Column.new(
+  tracking: Tracking,
+  grouping: Grouping = :ungrouped,
+  checks_plain: Bool = false,
+) -> Column {
   Column {
     tracking,
     grouping,
-    identifiers: if tracking is :off | :bareness { none } else { Identifiers() },
+    checks_plain,
+    identifiers: if tracking is :off { none } else { Identifiers() },
   }
 }
 
-pub inline fn Column.seeks_unbare(self) -> Bool { @tracking is :bareness and @first_unbare is none }
+pub inline fn Column.seeks_not_plain(self) -> Bool { @checks_plain and @first_not_plain is none }
 
 // Tallies a cell, and returns its shape.
 pub inline fn Column.count(edit self, line: Int, text: [u8], value: Number?) -> Shape? {
@@ -36,10 +42,10 @@ pub inline fn Column.count(edit self, line: Int, text: [u8], value: Number?) -> 
 
   claim if value is some(number) { result == number.shape() } else { result is none }
   claim @tally.first_with(result) == ((old @tally).first_with(result) else Cell { line, text })
-  claim if (old self).seeks_unbare() and value is not none and not is_bare(text) {
-    @first_unbare == line
+  claim if (old self).seeks_not_plain() and value is not none and not is_plain_integer(text) {
+    @first_not_plain == line
   } else {
-    @first_unbare == old @first_unbare
+    @first_not_plain == old @first_not_plain
   }
 
   claim every other: Shape? {
@@ -55,7 +61,7 @@ pub inline fn Column.count(edit self, line: Int, text: [u8], value: Number?) -> 
   shape = number.shape()
   @tally.add(shape, line, text)
   if @first_padded is none and leading_zeros(text) > 0 { @first_padded = Cell { line, text } }
-  if @seeks_unbare() and not is_bare(text) { @first_unbare = line }
+  if @seeks_not_plain() and not is_plain_integer(text) { @first_not_plain = line }
   if shape.places > 0 and @tracking is :if_all_whole { @identifiers = none }
   shape
 }
@@ -65,7 +71,7 @@ fn Column.moved_down(take self, lines: Int) -> Column {
   var column = self
   column.tally.move_down(lines)
   if edit column.first_padded is some(cell) { cell.line += lines }
-  if edit column.first_unbare is some(line) { line += lines }
+  if edit column.first_not_plain is some(line) { line += lines }
   if edit column.identifiers is some(seen) { seen.move_down(lines) }
   column
 }
@@ -74,7 +80,7 @@ fn Column.append(edit self, take later: Column) {
   @missing += later.missing
   @tally.append(later.tally)
   if @first_padded is none { @first_padded = later.first_padded }
-  if @first_unbare is none { @first_unbare = later.first_unbare }
+  if @first_not_plain is none { @first_not_plain = later.first_not_plain }
   if edit @identifiers is some(seen) and take later.identifiers is some(more) {
     seen.append(more)
   } else {
@@ -90,8 +96,8 @@ pub fn Column.finish(edit self) {
 // `first_line`.
 spec fn Column.is_join(self, earlier: Column, later: Column, first_line: Int) -> Bool {
   @missing == earlier.missing + later.missing
-    and @first_unbare
-      == (earlier.first_unbare else later.first_unbare.map(line => line + first_line))
+    and @first_not_plain
+      == (earlier.first_not_plain else later.first_not_plain.map(line => line + first_line))
     and if earlier.first_padded is some(first) {
       @first_padded == first
     } else {

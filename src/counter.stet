@@ -2,7 +2,7 @@
 import ./collector
 import ./columns { Column }
 import ./fingerprints { Fingerprint }
-import ./identifiers { Identifier, is_bare, leading_zeros }
+import ./identifiers { Identifier, is_plain_integer, leading_zeros }
 import ./keys { Keys }
 import ./number { Number }
 import ./shapes { Shape }
@@ -32,7 +32,7 @@ pub inline fn Counter.identify(edit self, line: Int, text: [u8], value: Number) 
   edit seen = @column.identifiers else return
   identifier = Identifier { value, zeros: leading_zeros(text), line }
   is_as_written = @column.tracking is :as_written
-  if identifier.to_entry() is some(entry) and (not is_as_written or is_bare(text)) {
+  if identifier.to_entry() is some(entry) and (not is_as_written or is_plain_integer(text)) {
     @keys.push(entry)
   } else if is_as_written {
     seen.add_spelling(text, line)

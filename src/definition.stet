@@ -19,7 +19,7 @@ pub fn write(request: Request, take input: Input, selection: Selection, is_id: [
   own_names = input.names.map(name => name.utf8_lossy())
   names = sql_names.column_names(request.database, own_names, selection.is_wanted)
   wanted = List.filled_by(is_id.size, at => at).filter(at => selection.is_wanted[at])
-  survey = Survey.of(input, selection, is_id.map(_ => :bareness), keeps_all: false)
+  survey = Survey.of(input, selection, is_id.map(_ => :off), checks_plain: true)
 
   var statement = "CREATE TABLE {quoted(request.name)} (\n"
   for at, (_, column) in survey.columns {

@@ -58,9 +58,9 @@ pub inline fn leading_zeros(text: [u8]) -> Int {
   at - start
 }
 
-// Whether a number is just digits, after a minus if it's below zero. That's how an entry is shown,
+// A plain integer is just digits, after a minus if it's below zero. That's how an entry is shown,
 // so an entry loses nothing of such a text.
-pub inline fn is_bare(text: [u8]) -> Bool {
+pub inline fn is_plain_integer(text: [u8]) -> Bool {
   digits = text.strip_prefix("-") else return text.all(byte => byte.is_digit())
   digits.all(byte => byte.is_digit()) and digits.any(byte => byte != '0')
 }

@@ -11,7 +11,7 @@ test leading_zeros {
   "100"   => 0
 }
 
-test is_bare {
+test is_plain_integer {
   "007"  => true
   "-070" => true
   "00"   => true

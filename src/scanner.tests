@@ -13,7 +13,7 @@ data Outcome {
   groups: List<Group>,
   missing: Int,
   padded: Cell?,
-  unbare: Int?,
+  not_plain: Int?,
   identifiers: List<(Text, Int)>?,
 }
 
@@ -29,7 +29,7 @@ fn outcome(take column: Column) -> Outcome {
     groups: column.tally.groups(),
     missing: column.missing,
     padded: column.first_padded,
-    unbare: column.first_unbare,
+    not_plain: column.first_not_plain,
     identifiers,
   }
 }
@@ -72,15 +72,10 @@ fn scanned(text: Str, selection: Selection, columns: [Column]) -> List<Outcome> 
   scanner.finish().map(column => outcome(column))
 }
 
-fn compare(
-  text: Str,
-  width: Int,
-  tracking: Tracking,
-  nulls: [Text] = [],
-  grouping: Grouping = :ungrouped,
-) {
+// Each column begins as `empty`.
+fn compare(text: Str, width: Int, empty: Column, nulls: [Text] = []) {
   selection = Selection(List.filled(width, Name()), [], nulls)
-  columns = List.filled(width, Column(tracking, grouping))
+  columns = List.filled(width, empty)
   expected = plainly(text, selection, columns) catch e {
     expect scanned(text, selection, columns) fails Malformed { .. }
     _ = scanned(text, selection, columns) catch found {
@@ -94,68 +89,75 @@ fn compare(
   expect scanned(text, selection, columns) == expected
 }
 
-test "tables are tallied as on the slow path" (seed: u64, tracking: Tracking) {
+test "tables are tallied as on the slow path" (seed: u64, tracking: Tracking, checks_plain: Bool) {
   var rng = random.new(seed)
   width = 1 + rng.below(3)
   text = samples.any_table(edit rng, width, [1, 17, 70, 600][rng.below(4)])
   nulls: List<List<Text>> = [[], [], ["NA", "7"], [`5" disk`]]
-  compare(text, width, tracking, nulls[rng.below(4)])
+  compare(text, width, Column(tracking, :ungrouped, checks_plain), nulls[rng.below(4)])
 }
 
 test "cells with commas are tallied as on the slow path" (
   seed: u64,
   tracking: Tracking,
   grouping: Grouping,
+  checks_plain: Bool,
 ) {
   var rng = random.new(seed)
   text = samples.column_with_commas(edit rng, [1, 17, 70, 600][rng.below(4)])
   nulls: List<List<Text>> = [[], [], ["1,000", "7"]]
-  compare(text, 1, tracking, nulls[rng.below(3)], grouping)
+  compare(text, 1, Column(tracking, grouping, checks_plain), nulls[rng.below(3)])
 }
 
 test "no comma is overlooked among cells that have only digits" {
   digits = "1".repeat(each(0..27))
   cell = "{digits},{"0".repeat(each(0, 2, 3, 4, 24))}"
-  compare("\"1\"\n\"{cell}\"\n\"10\"\n", 1, :as_written, grouping: each(Grouping.all))
+  compare("\"1\"\n\"{cell}\"\n\"10\"\n", 1, Column(:as_written, each(Grouping.all)))
 }
 
 test "damaged tables are tallied or refused as on the slow path" (seed: u64) {
   var rng = random.new(seed)
   width = 1 + rng.below(3)
-  compare(samples.damaged(edit rng, samples.any_rows(edit rng, width, 20)), width, :if_all_whole)
+  text = samples.damaged(edit rng, samples.any_rows(edit rng, width, 20))
+  compare(text, width, Column(:if_all_whole))
 }
 
 test "text is told from numbers in a column that begins with it" {
   compare(
     "id\n1e5\n1E-5\n-1\n1e1_0\n1-1\n1/2\n1.2.3\n \n\"5\"\n5 \n123456789x\nx12345678\n",
     1,
-    :on,
+    Column(:on),
   )
 }
 
 test "no short spelling is lost among cells that have only digits" {
   symbols = ["", "+", "-", ".", "0", "1", "e"]
   cell = List.filled_by(4, _ => symbols[each(0..symbols.size)]).join("")
-  compare("0\n1\n{cell}\n00\n10\n", 1, each(:as_written, :bareness))
+  compare("0\n1\n{cell}\n00\n10\n", 1, each(Column(:as_written), Column(:off, checks_plain: true)))
 }
 
-test "the first number that isn't bare is found behind a bare one of the same value" {
+test "the first number that isn't a plain integer is found behind one of its value that is" {
   cell = each("7.0", "7.", "+7", "-0", "7e0", " +7", `"7.0"`, "+{"7".repeat(30)}")
   other = each("-7", "n/a", " 7", "7".repeat(30))
   row = each(3, 15, 16, 511, 512, 1500)
   text = "0\n7\n{other}\n{"7\n".repeat(row - 3)}{cell}\n+7\n7e0\n"
   selection = Selection { is_wanted: [true], nulls: [] }
-  expect scanned(text, selection, [Column(:bareness)])[0].unbare == row
+  expect scanned(text, selection, [Column(:off, checks_plain: true)])[0].not_plain == row
 }
 
-test "bareness is tracked as on the slow path, and keeps no identifiers" (seed: u64) {
+test "plain integers are checked as on the slow path, with no identifiers kept" (seed: u64) {
   var rng = random.new(seed)
   cells = samples.spellings(edit rng, 1 + rng.below(40))
-  compare("{"-1\n".repeat(rng.below(600))}{cells.join("\n")}\n", 1, :bareness)
-  expect Column(:bareness).identifiers is none
+  empty = Column(:off, checks_plain: true)
+  compare("{"-1\n".repeat(rng.below(600))}{cells.join("\n")}\n", 1, empty)
+  expect empty.identifiers is none
 }
 
 test "rows that are longer than a window, between short ones" {
   short = "1,2\n".repeat(600)
-  compare("{short}3,\"{"x\n".repeat(capacity)}\"\n{short}{"0".repeat(2000)}1,5\n{short}6,7", 2, :on)
+  compare(
+    "{short}3,\"{"x\n".repeat(capacity)}\"\n{short}{"0".repeat(2000)}1,5\n{short}6,7",
+    2,
+    Column(:on),
+  )
 }

@@ -53,13 +53,17 @@ pub fn Strip.tally(
   @fingerprints[@count..@count.round_up(64)].fill(unused)
 
   // A fingerprint doesn't tell 7 from +7 or 7.0, so the first of those has to take the slow path.
-  if counter.column.seeks_unbare() and not @are_bare() { @fingerprints[@first_unbare()] = unsure }
+  if counter.column.seeks_not_plain() and not @are_plain_integers() {
+    @fingerprints[@first_not_plain()] = unsure
+  }
+
   @count_numbers(grid, place, selection, edit counter)
   if counter.column.identifiers is not none { @identify(grid, place, edit counter) }
 }
 
 fn Strip.identify(self, grid: Grid, place: Place, edit counter: Counter) {
-  if not @numbers.are_whole or (counter.column.tracking is :as_written and not @are_bare()) {
+  if not @numbers.are_whole
+      or (counter.column.tracking is :as_written and not @are_plain_integers()) {
     return @identify_singly(grid, place, edit counter)
   }
 
@@ -71,22 +75,22 @@ fn Strip.identify(self, grid: Grid, place: Place, edit counter: Counter) {
   }
 }
 
-// Whether each simple numeral is bare, and so has no byte that its key would lose.
-simd fn Strip.are_bare(self) -> Bool {
+// Whether each simple numeral is a plain integer, and so has no byte that its key would lose.
+simd fn Strip.are_plain_integers(self) -> Bool {
   if @numbers.has_only_digits { return true }
   var extra: u32 = 0
-  for lane in 0..@count { extra |= @unbareness(lane) }
+  for lane in 0..@count { extra |= @extra_symbols(lane) }
   extra == 0
 }
 
-fn Strip.first_unbare(self) -> Int {
+fn Strip.first_not_plain(self) -> Int {
   var lane = 0
-  while @unbareness(lane) == 0 { lane += 1 }
+  while @extra_symbols(lane) == 0 { lane += 1 }
   lane
 }
 
 // It's 0 unless the cell is a simple numeral that has a point, a plus, or a minus before zero.
-inline fn Strip.unbareness(self, lane: Int) -> u32 {
+inline fn Strip.extra_symbols(self, lane: Int) -> u32 {
   (digits, flags) = (@numbers.digits[lane], @numbers.flags[lane])
   minus = u32(((flags & negative) != 0) & (digits != 0))
   extra = u32(size_of(@spans[lane])) ^ (minus + @numbers.zeros[lane] + max(digits, 1))

@@ -22,9 +22,10 @@ pub fn Survey.of(
   take input: Input,
   selection: Selection,
   tracking: [Tracking],
-  keeps_all: Bool,
+  keeps_all: Bool = false,
+  checks_plain: Bool = false,
 ) -> Survey {
-  empty = tracking.map(it => Column(it, input.dialect.grouping))
+  empty = tracking.map(it => Column(it, input.dialect.grouping, checks_plain))
   plan = Plan { separator: input.dialect.separator, selection, columns: empty }
   var open_files = List<Rereadable>()
   var (columns, finished) = with Seen = tracking.map(_ => Filter()) {

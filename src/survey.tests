@@ -24,9 +24,11 @@ fn survey_of(
   batch_bytes: Size,
   tracking: Tracking = :if_all_whole,
   keeps_all: Bool = false,
+  checks_plain: Bool = false,
 ) -> Survey {
   input = opened(paths, batch_bytes)
-  Survey.of(input, Selection(input.names, [], []), input.names.map(_ => tracking), keeps_all)
+  selection = Selection(input.names, [], [])
+  Survey.of(input, selection, input.names.map(_ => tracking), keeps_all, checks_plain)
 }
 
 fn report_on(survey: Survey) -> Text { report.write(survey, choice.candidates([]), :exact) }
@@ -64,12 +66,12 @@ test "the report doesn't depend on how the files are cut" (seed: u64) {
   compare(paths[..1 + rng.below(3)], 20 + rng.below(300))
 }
 
-test "the first number that isn't bare has the same line however the files are cut" {
+test "the first number that isn't a plain integer has one line however the files are cut" {
   row = each(0, 70, 149)
   save("a", 1, rising(1000, 2, -1, ""))
   save("b", 1, rising(1000, 2, row, each("1001.0", "1e3")) + "+5\n")
-  survey = survey_of(["a", "b"], each(50, 1 << 20), :bareness)
-  line = survey.columns[0].1.first_unbare else panic("there's one")
+  survey = survey_of(["a", "b"], each(50, 1 << 20), :off, checks_plain: true)
+  line = survey.columns[0].1.first_not_plain else panic("there's one")
   expect locate(survey.sources, line) == ("b", 10 + row)
 }
 

@@ -38,7 +38,7 @@ spec fn is_acceptable(storage: Storage, column: Column, is_id: Bool, demands: De
     and (any candidate in demands.candidates { candidate.allows(storage) })
     and fits(storage, groups, demands.promise)
     and column.first_padded is none
-    and (if is_id or storage is :integer(_) { column.first_unbare is none })
+    and (if is_id or storage is :integer(_) { column.first_not_plain is none })
     and (if is_id { storage is not :float(_) })
     and (if demands.room is some(room) {
       storage is not :float(_) and has_room(storage, groups, room)
@@ -46,7 +46,7 @@ spec fn is_acceptable(storage: Storage, column: Column, is_id: Bool, demands: De
 }
 
 pub proof fn a_numeric_type_is_acceptable(column: Column, is_id: Bool, demands: Demands) {
-  require column.tracking is :bareness
+  require column.checks_plain
   claim if choose(column, is_id, demands) returns :numeric(best) {
     is_acceptable(best, column, is_id, demands)
   }
@@ -64,7 +64,7 @@ pub proof fn no_smaller_type_is_acceptable(
   demands: Demands,
   other: Storage,
 ) {
-  require column.tracking is :bareness, is_acceptable(other, column, is_id, demands)
+  require column.checks_plain, is_acceptable(other, column, is_id, demands)
   claim if choose(column, is_id, demands) returns chosen {
     chosen is :numeric(best) and best.bytes() <= other.bytes()
   }
@@ -88,7 +88,7 @@ pub proof fn a_numeric_column_loses_no_value(
   a: Number,
   b: Number,
 ) {
-  require column.tracking is :bareness, is_tallied(a, column.tally), is_tallied(b, column.tally)
+  require column.checks_plain, is_tallied(a, column.tally), is_tallied(b, column.tally)
   claim if choose(column, is_id, demands) returns :numeric(best)
       and (is_id or must_hold(best, demands.promise))
       and best.slot(a) returns first
