@@ -1,7 +1,8 @@
 // What's known of one column.
 import ./collector
 import ./grouping { Grouping }
-import ./identifiers { Identifiers, is_plain_integer, leading_zeros }
+import ./identifiers { Identifiers }
+import ./identity { is_plain_integer, leading_zeros }
 import ./number { Number }
 import ./shapes { Shape }
 import ./tally { Cell, Tally, is_moved }
@@ -61,6 +62,7 @@ pub inline fn Column.count(edit self, line: Int, text: [u8], value: Number?) -> 
   shape = number.shape()
   @tally.add(shape, line, text)
   if @first_padded is none and leading_zeros(text) > 0 { @first_padded = Cell { line, text } }
+
   if @seeks_not_plain() and not is_plain_integer(text) { @first_not_plain = line }
   if shape.places > 0 and @tracking is :if_all_whole { @identifiers = none }
   shape

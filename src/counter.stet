@@ -2,7 +2,8 @@
 import ./collector
 import ./columns { Column }
 import ./fingerprints { Fingerprint }
-import ./identifiers { Identifier, is_plain_integer, leading_zeros }
+import ./identifiers
+import ./identity { Identifier, is_plain_integer, leading_zeros }
 import ./keys { Keys }
 import ./number { Number }
 import ./shapes { Shape }

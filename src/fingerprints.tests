@@ -1,6 +1,6 @@
 import random { Rng }
 import ./floats { Float }
-import ./identifiers { leading_zeros }
+import ./identity { leading_zeros }
 import ./model
 import ./number { Number }
 import ./samples

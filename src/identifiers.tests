@@ -1,25 +1,8 @@
 import random
 import ./columns { Column, Tracking }
 import ./counter { Counter }
+import ./identity { leading_zeros }
 import ./samples
-
-test leading_zeros {
-  "007"   => 2
-  "-00.5" => 1
-  "000"   => 2
-  "0.05"  => 0
-  "100"   => 0
-}
-
-test is_plain_integer {
-  "007"  => true
-  "-070" => true
-  "00"   => true
-  "-00"  => false
-  "+7"   => false
-  "7."   => false
-  "7e0"  => false
-}
 
 test "each identifier is listed once, in order, with its first line" {
   cells = "7 007 1e30 -2.5 7.0 -03 007.00 6.5 1000000000000000000000000000000 -3 7".words().list()

@@ -3,7 +3,8 @@
 import parallel
 import ./census { Ties }
 import ./digits { Digits }
-import ./identifiers { Identifier, Identifiers }
+import ./identifiers { Identifiers }
+import ./identity { Identifier }
 import ./storage { Slot, Storage }
 import ./tally { Group }
 

@@ -1,6 +1,7 @@
 import random
 import ./choice
-import ./identifiers { leading_zeros }
+import ./identifiers
+import ./identity { leading_zeros }
 import ./model { value_of }
 import ./number { Number }
 import ./samples

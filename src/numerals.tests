@@ -1,6 +1,6 @@
 import random
 import ./digits { Digits }
-import ./identifiers { leading_zeros }
+import ./identity { leading_zeros }
 import ./samples
 
 // Says of each cell whether it's simple, once it has checked those that are.

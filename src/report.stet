@@ -4,7 +4,8 @@ import unicode
 import ./choice { Assessment, Candidate, Promise }
 import ./columns { Column }
 import ./grouping { Grouping }
-import ./identifiers { Identifier, Identifiers }
+import ./identifiers { Identifiers }
+import ./identity { Identifier }
 import ./input { Source, locate }
 import ./merges { Merges }
 import ./number { Number }

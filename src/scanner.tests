@@ -2,7 +2,7 @@ import random
 import ./columns { Tracking }
 import ./filter { Filter, Seen }
 import ./grouping { Grouping }
-import ./identifiers { Identifier, leading_zeros }
+import ./identity { Identifier, leading_zeros }
 import ./input { Name }
 import ./samples
 import ./tally { Cell, Group }

@@ -3,8 +3,8 @@ import io
 import random { Rng }
 import system { FakeDisk }
 import ./choice
+import ./identity { Identifier }
 import ./input { BadInput, Dialect, locate }
-import ./identifiers { Identifier }
 import ./merges { Merges }
 import ./number { Number }
 import ./report
