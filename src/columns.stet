@@ -62,7 +62,6 @@ pub inline fn Column.count(edit self, line: Int, text: [u8], value: Number?) -> 
   shape = number.shape()
   @tally.add(shape, line, text)
   if @first_padded is none and leading_zeros(text) > 0 { @first_padded = Cell { line, text } }
-
   if @seeks_not_plain() and not is_plain_integer(text) { @first_not_plain = line }
   if shape.places > 0 and @tracking is :if_all_whole { @identifiers = none }
   shape

@@ -2,7 +2,6 @@
 import ./collector
 import ./columns { Column }
 import ./fingerprints { Fingerprint }
-import ./identifiers
 import ./identity { Identifier, is_plain_integer, leading_zeros }
 import ./keys { Keys }
 import ./number { Number }
@@ -29,6 +28,7 @@ pub fn Counter.add(edit self, line: Int, text: [u8]) {
   if value is some(number) { @identify(line, text, number) }
 }
 
+// Chooses where a number's identifier is kept. An entry waits among the keys, to be sifted first.
 pub inline fn Counter.identify(edit self, line: Int, text: [u8], value: Number) {
   edit seen = @column.identifiers else return
   identifier = Identifier { value, zeros: leading_zeros(text), line }
@@ -38,7 +38,7 @@ pub inline fn Counter.identify(edit self, line: Int, text: [u8], value: Number) 
   } else if is_as_written {
     seen.add_spelling(text, line)
   } else {
-    seen.add(identifier)
+    seen.add_other(identifier)
   }
 }
 

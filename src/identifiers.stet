@@ -68,8 +68,8 @@ pub fn Identifiers.recall(edit self, take again: Identifiers) {
   @append(Identifiers { ..again, spellings: Map() })  // Those were kept the first time.
 }
 
-pub inline fn Identifiers.add(edit self, take identifier: Identifier) {
-  if identifier.to_entry() is some(entry) { return @add_entry(entry) }
+// Adds one that can't be an entry.
+pub inline fn Identifiers.add_other(edit self, take identifier: Identifier) {
   @spare_digits -= identifier.value.digit_count()
   @others.push(identifier)
   @sort_others_if_doubled()

@@ -4,6 +4,12 @@ import ./counter { Counter }
 import ./identity { leading_zeros }
 import ./samples
 
+// Adds it with no Counter, and so with no filter.
+pub fn add_directly(edit seen: Identifiers, take identifier: Identifier) {
+  entry = identifier.to_entry() else return seen.add_other(identifier)
+  seen.add_entry(entry)
+}
+
 test "each identifier is listed once, in order, with its first line" {
   cells = "7 007 1e30 -2.5 7.0 -03 007.00 6.5 1000000000000000000000000000000 -3 7".words().list()
   batch_size = each(1, 4, 99)
@@ -13,7 +19,7 @@ test "each identifier is listed once, in order, with its first line" {
     for text in texts {
       line += 1
       value = Number.parse(text) else panic("not a number")
-      batch.add(Identifier { value, zeros: leading_zeros(text), line })
+      add_directly(edit batch, Identifier { value, zeros: leading_zeros(text), line })
     }
 
     all.append(batch)
@@ -28,7 +34,7 @@ test "each identifier is listed once, in order, with its first line" {
 fn batch_of(values: [Int]) -> Identifiers {
   var batch = Identifiers()
   for line, value in values {
-    batch.add(Identifier { value: Number.from_int(value), zeros: 0, line })
+    add_directly(edit batch, Identifier { value: Number.from_int(value), zeros: 0, line })
   }
 
   batch.pack()
@@ -51,7 +57,7 @@ test "repeated entries don't pile up" {
 test "repeated identifiers that can't be entries don't pile up" {
   var all = Identifiers(), batch = Identifiers()
   for line in 0..10 {
-    batch.add(Identifier { value: Number.from_int(line), zeros: 40, line })
+    add_directly(edit batch, Identifier { value: Number.from_int(line), zeros: 40, line })
   }
 
   for _ in 0..100 {
@@ -64,10 +70,10 @@ test "digits don't pile up, however much longer a repeated identifier is than th
   (count, length) = (each(0, 10, 300), each(30, 1000, 20_000))
   var all = Identifiers(), short = Identifiers(), long = Identifiers()
   for line in 0..count {
-    short.add(identifier_of("{line + 100}{"7".repeat(27)}", line))
+    add_directly(edit short, identifier_of("{line + 100}{"7".repeat(27)}", line))
   }
 
-  long.add(identifier_of("9".repeat(length), count))
+  add_directly(edit long, identifier_of("9".repeat(length), count))
   all.append(short)
   for _ in 0..400 {
     all.append(long)
@@ -82,7 +88,7 @@ fn identifier_of(text: Str, line: Int) -> Identifier {
 test "a core drops the others' repeats, and keeps each one's first line" {
   var batch = Identifiers()
   for line in 0..30 {
-    batch.add(Identifier { value: Number.from_int(2 - line % 3), zeros: 40, line })
+    add_directly(edit batch, Identifier { value: Number.from_int(2 - line % 3), zeros: 40, line })
   }
 
   batch.pack()
@@ -108,10 +114,10 @@ test "a spelling is only kept once, even before a sort" {
 test "an identifier can have more zeros than an entry has room for" {
   var all = Identifiers()
   for zeros in reverse 30..34 {
-    all.add(Identifier { value: Number.from_int(7), zeros, line: zeros })
+    add_directly(edit all, Identifier { value: Number.from_int(7), zeros, line: zeros })
   }
 
-  all.add(Identifier { value: Number.from_int(8), zeros: 0, line: 1 })
+  add_directly(edit all, Identifier { value: Number.from_int(8), zeros: 0, line: 1 })
   all.sort()
   var listed = List<(Int, Int)>()
   all.each_in_order(it => listed.push((it.zeros, it.line)))
@@ -140,7 +146,7 @@ test "an entry that's kept beside forgotten ones leaves their count right, or el
 test "a long or fractional identifier isn't kept for each of a piece's rows" {
   var piece = Identifiers()
   text = each("0.5", "1e30")
-  for line in 0..100_000 { piece.add(identifier_of(text, line)) }
+  for line in 0..100_000 { add_directly(edit piece, identifier_of(text, line)) }
   expect piece.kept() == 1
 }
 

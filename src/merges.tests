@@ -1,6 +1,6 @@
 import random
 import ./choice
-import ./identifiers
+import ./identifiers { add_directly }
 import ./identity { leading_zeros }
 import ./model { value_of }
 import ./number { Number }
@@ -12,7 +12,7 @@ fn column_of(cells: [Text]) -> (Identifiers, List<Group>) {
   for line, text in cells {
     value = Number.parse(text) else panic("not a number")
     counted.add(value.shape(), line, text)
-    column.add(Identifier { value, zeros: leading_zeros(text), line })
+    add_directly(edit column, Identifier { value, zeros: leading_zeros(text), line })
   }
 
   column.sort()

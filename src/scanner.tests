@@ -2,6 +2,7 @@ import random
 import ./columns { Tracking }
 import ./filter { Filter, Seen }
 import ./grouping { Grouping }
+import ./identifiers { add_directly }
 import ./identity { Identifier, leading_zeros }
 import ./input { Name }
 import ./samples
@@ -56,7 +57,7 @@ fn add_cell(edit column: Column, line: Int, text: [u8]) {
     if column.tracking is :as_written {
       seen.add_spelling(text, line)
     } else {
-      seen.add(Identifier { value, zeros: leading_zeros(text), line })
+      add_directly(edit seen, Identifier { value, zeros: leading_zeros(text), line })
     }
   }
 }
