@@ -18,7 +18,8 @@ pub fn sift(column: Int, edit keys: Keys, edit seen: Identifiers, can_reread: Bo
   } else {
     unknown = Seen.unknown(column, keys)
     for at in unknown { seen.add_entry(keys.entry(at)) }
-    seen.dropped += keys.size() - unknown.size
+    seen.sifted.passed += unknown.size
+    seen.sifted.dropped += keys.size() - unknown.size
   }
 
   keys.clear()
@@ -31,12 +32,12 @@ fn is_worth_forgetting(run: Census, keys: Keys, seen: Identifiers) -> Bool {
 
 // Call this in the order of the rows, once it's certain that they were read correctly.
 pub fn teach(column: Int, earlier: Identifiers, found: Identifiers) {
+  passed = earlier.sifted.passed + found.sifted.passed
+
   // In a table that's wide and short, filters would cost more than they save.
-  if found.kept() == 0 or earlier.added + found.added < batch_size or Seen.is_full(column) {
-    return
-  }
+  if found.kept() == 0 or passed < batch_size or Seen.is_full(column) { return }
 
   var keys = Keys()
-  found.each_entry(entry => keys.push_value(entry))
-  Seen.learn(column, keys, found.dropped)
+  found.entries.each(entry => keys.push_value(entry))
+  Seen.learn(column, keys, found.sifted.dropped)
 }

@@ -77,7 +77,7 @@ test "digits don't pile up, however much longer a repeated identifier is than th
   all.append(short)
   for _ in 0..400 {
     all.append(long)
-    expect all.others.sum(it => it.value.to_digits().digits.size) <= 2 * (30 * count + length)
+    expect all.others.items.sum(it => it.value.to_digits().digits.size) <= 2 * (30 * count + length)
   }
 }
 
@@ -92,7 +92,7 @@ test "a core drops the others' repeats, and keeps each one's first line" {
   }
 
   batch.pack()
-  expect batch.others.map(it => it.line) == [2, 1, 0]
+  expect batch.others.items.map(it => it.line) == [2, 1, 0]
 }
 
 test "a spelling is only kept once, even before a sort" {
@@ -164,7 +164,7 @@ test "after every row, a core has at most twice the different identifiers and di
 
     seen = counter.column.identifiers else return
     expect seen.kept() <= 2 * different.size
-    expect seen.others.sum(it => it.value.to_digits().digits.size)
+    expect seen.others.items.sum(it => it.value.to_digits().digits.size)
       <= 2 * different.keys().sum(it => it.0.to_digits().digits.size)
   }
 }
