@@ -16,14 +16,14 @@ pub data Request { database: Database, name: Text, demands: Demands }
 // `is_id` says for each of the file's columns whether --id names it.
 pub fn write(request: Request, take input: Input, selection: Selection, is_id: [Bool]) -> Text {
   // The names come first, so that a refusal doesn't wait for the rows.
-  own_names = input.names.map(name => name.utf8_lossy())
+  own_names = input.names.map(name => name.text)
   names = sql_names.column_names(request.database, own_names, selection.is_wanted)
-  wanted = List.filled_by(is_id.size, at => at).filter(at => selection.is_wanted[at])
   survey = Survey.of(input, selection, is_id.map(_ => :off), checks_plain: true)
 
   var statement = "CREATE TABLE {quoted(request.name)} (\n"
-  for at, (_, column) in survey.columns {
-    (sql_type, comment) = match choose(column, is_id[wanted[at]], request.demands) {
+  for at, surveyed in survey.columns {
+    column = surveyed.column
+    (sql_type, comment) = match choose(column, is_id[surveyed.position], request.demands) {
       :numeric(storage) => (type_name(storage), warning(column, storage, survey.sources))
       :text(reason) => ("text", " -- {wording(reason, survey.sources)}")
     }

@@ -1,6 +1,7 @@
 // Reads the files, one after another, as a single table.
 import io
 import ./grouping { Grouping }
+import ./names { Name }
 import ./rows { RowBlock, Malformed, Separator, Splitter, max_columns }
 
 const byte_order_mark = "\u{feff}"
@@ -14,10 +15,6 @@ pub data Dialect {
 }
 
 pub data BadInput { message: Text }
-
-// A column's name, in the file's own encoding. Decoding can make two names alike, so it's left
-// until one is printed.
-pub type Name = List<u8>
 
 // Lines are numbered on from one file to the next, so that one number says where a cell is.
 pub data Source { name: Text, lines_before: Int }
@@ -83,7 +80,8 @@ pub type Input {
 pub fn Input.open(take paths: List<Path?>, dialect: Dialect) -> Input {
   require paths.size > 0
 
-  (file, names) = OpenFile.open(paths[0], dialect, 0)
+  (file, header) = OpenFile.open(paths[0], dialect, 0)
+  names = header.map(bytes => Name(bytes))
   Input { names, sources: [file.source], paths, dialect, file }
 }
 
@@ -123,14 +121,18 @@ pub fn Input.next(edit self) -> Batch? {
     if @sources.size == @paths.size { return none }
 
     lines_before = @file.source.lines_before + @file.splitter.line
-    (file, names) = OpenFile.open(@paths[@sources.size], @dialect, lines_before)
-    if names != @names {
+    (file, header) = OpenFile.open(@paths[@sources.size], @dialect, lines_before)
+    if not @has_names(header) {
       fail BadInput { message: "{file.source.name}: its columns differ from {@sources[0].name}'s" }
     }
 
     @sources.push(file.source)
     @file = file
   }
+}
+
+fn Input.has_names(self, header: [List<u8>]) -> Bool {
+  header.size == @names.size and every at, name in @names { name.bytes == header[at] }
 }
 
 type OpenFile {
@@ -143,8 +145,8 @@ type OpenFile {
   has_ended: Bool = false,
 }
 
-// Also returns the names of the file's columns.
-fn OpenFile.open(path: Path?, dialect: Dialect, lines_before: Int) -> (OpenFile, List<Name>) {
+// Also returns the bytes of the names of the file's columns.
+fn OpenFile.open(path: Path?, dialect: Dialect, lines_before: Int) -> (OpenFile, List<List<u8>>) {
   var (reader, watched) = open_reader(path)
   is_large = watched is some(it) and it.opened.size > 4 * dialect.batch_bytes
   first_bytes = if is_large { 1 } else { dialect.batch_bytes }

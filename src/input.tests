@@ -29,7 +29,7 @@ test "wherever blank lines are, they only move the rows down" (seed: u64, has_he
   batch_bytes = [1, 1 << 19][rng.below(2)]
   input = Input.open([some("a")], Dialect { separator: ',', has_header, batch_bytes })
   if has_header {
-    expect input.names == cells[..width].map(cell => copy cell.1.bytes)
+    expect input.names.map(name => name.bytes) == cells[..width].map(cell => copy cell.1.bytes)
   }
 
   expect cells_of(input) == cells[if has_header { width } else { 0 }..]
@@ -40,7 +40,7 @@ test "with one column, or none to be seen, a blank line at the top is a row" {
   io.save("a", "\n".repeat(blanks) + last)
   has_header = each(false, true)
   input = Input.open([some("a")], Dialect { separator: ',', has_header, batch_bytes: 1 })
-  expect input.names.map(name => name.utf8_lossy()) == [if has_header { "" } else { "1" }]
+  expect input.names.map(name => name.text) == [if has_header { "" } else { "1" }]
 
   var cells = List.filled_by(blanks, at => (at + 1, Text()))
   if last != "" { cells.push((blanks + 1, last.replace(`"`, ""))) }

@@ -4,6 +4,7 @@ import csv
 import ./grouping { Grouping }
 import ./input { Batch, Input, locate }
 import ./merges
+import ./names { Name }
 import ./output { print }
 import ./selection { Selection }
 import ./storage { Storage }
@@ -13,7 +14,7 @@ const flush_bytes = 1 << 16
 
 pub fn print_changes(take input: Input, selection: Selection, storage: Storage) {
   print("column,file,line,value,verdict,held_as,prints_as\n")
-  (names, grouping) = (input.names.map(name => name.utf8_lossy()), input.dialect.grouping)
+  (names, grouping) = (input.names, input.dialect.grouping)
   _ = cores.fold_stream(
     input,
     Input.next,
@@ -26,7 +27,7 @@ pub fn print_changes(take input: Input, selection: Selection, storage: Storage) 
 
 fn changes_in(
   batch: Batch,
-  names: [Text],
+  names: [Name],
   selection: Selection,
   grouping: Grouping,
   storage: Storage,
@@ -37,7 +38,15 @@ fn changes_in(
     if not selection.is_wanted[at] or selection.is_missing(text) { return }
     (verdict, held, printed) = change(storage, grouping, text) else return
     (file, line_in_file) = (batch.source.name, "{line - batch.source.lines_before}")
-    add_row(edit rows, [names[at], file, line_in_file, text.utf8_lossy(), verdict, held, printed])
+    add_row(edit rows, [
+      names[at].text,
+      file,
+      line_in_file,
+      text.utf8_lossy(),
+      verdict,
+      held,
+      printed,
+    ])
   })
 
   rows
@@ -54,8 +63,8 @@ fn change(storage: Storage, grouping: Grouping, text: [u8]) -> (Text, Text, Text
 
 pub fn print_merges(survey: Survey, storage: Storage) {
   var rows = "column,file,line,value,set,held_as\n"
-  for (name, column) in survey.columns {
-    seen = column.identifiers else continue
+  for surveyed in survey.columns {
+    seen = surveyed.column.identifiers else continue
     var last_set = 0, held = ""
     merges.each_merged(seen, storage, (set, identifier) => {
       if set != last_set {
@@ -63,7 +72,7 @@ pub fn print_merges(survey: Survey, storage: Storage) {
       }
 
       (file, line) = locate(survey.sources, identifier.line)
-      add_row(edit rows, [name, file, "{line}", "{identifier}", "{set}", held])
+      add_row(edit rows, [surveyed.name.text, file, "{line}", "{identifier}", "{set}", held])
       if rows.size >= flush_bytes { print(replace(edit rows, "")) }
     })
   }

@@ -6,8 +6,9 @@ import ./column_types { Demands, Room }
 import ./columns { Tracking }
 import ./databases { Database }
 import ./definition { Request }
-import ./input { BadInput, Dialect, Input, Name }
+import ./input { BadInput, Dialect, Input }
 import ./listings
+import ./names { Name }
 import ./output { OutputLost, print }
 import ./report
 import ./rows { Separator }
@@ -74,7 +75,8 @@ fn run(options: Options) {
   }
 
   input = Input.open(paths, dialect)
-  if dialect.has_header and input.names.any(name => dialect.grouping.parse(name) is not none) {
+  if dialect.has_header
+      and input.names.any(name => dialect.grouping.parse(name.bytes) is not none) {
     io.print_error("coltype: the first row was read as names. If it's data, add --no-header")
   }
 

@@ -19,9 +19,9 @@ const max_shown_bytes = 64
 
 pub fn write(survey: Survey, candidates: [Candidate], promise: Promise) -> Text {
   var report = "Promise: {wording(promise)}\n"
-  for (name, column) in survey.columns {
-    report.add("\n{printf.replace_control_chars(name)}: ")
-    report.add(section(column, candidates, promise, survey.sources).join("\n  ") + "\n")
+  for surveyed in survey.columns {
+    report.add("\n{surveyed.name.in_report()}: ")
+    report.add(section(surveyed.column, candidates, promise, survey.sources).join("\n  ") + "\n")
   }
 
   report

@@ -4,7 +4,7 @@ import ./filter { Filter, Seen }
 import ./grouping { Grouping }
 import ./identifiers { add_directly }
 import ./identity { Identifier, leading_zeros }
-import ./input { Name }
+import ./names { Name }
 import ./samples
 import ./tally { Cell, Group }
 
@@ -75,7 +75,7 @@ fn scanned(text: Str, selection: Selection, columns: [Column]) -> List<Outcome> 
 
 // Each column begins as `empty`.
 fn compare(text: Str, width: Int, empty: Column, nulls: [Text] = []) {
-  selection = Selection(List.filled(width, Name()), [], nulls)
+  selection = Selection(List.filled(width, Name([])), [], nulls)
   columns = List.filled(width, empty)
   expected = plainly(text, selection, columns) catch e {
     expect scanned(text, selection, columns) fails Malformed { .. }

@@ -1,7 +1,6 @@
 // Which cells the user wants judged.
-import printf
 import system
-import ./input { Name }
+import ./names { Name }
 
 pub data UnknownColumn { name: Text }
 
@@ -15,7 +14,7 @@ pub fn Selection.new(names: [Name], wanted: [Text], nulls: [Text]) -> Selection 
 
 // Says for each of the names whether it's among the chosen.
 pub fn marks(names: [Name], chosen: [Text]) -> List<Bool> {
-  forms = names.map(name => forms_of(name))
+  forms = names.map(name => name.forms())
   known = Set.of(forms.flat_map(own => own))
   if chosen.first_where(it => not known.has(bytes_of(it))) is some(unknown) {
     fail UnknownColumn { name: unknown.trim() }
@@ -23,12 +22,6 @@ pub fn marks(names: [Name], chosen: [Text]) -> List<Bool> {
 
   sought = Set.of(chosen.map(it => bytes_of(it)))
   forms.map(own => own.any(form => sought.has(form)))
-}
-
-// A column goes by its name's own bytes, and by that name as the listings and the report show it.
-fn forms_of(name: Name) -> List<List<u8>> {
-  listed = name.utf8_lossy()
-  [name, listed.bytes, printf.replace_control_chars(listed).into_bytes()]
 }
 
 // An argument comes with escapes for any bytes that aren't UTF-8. Cells and names are trimmed as

@@ -3,13 +3,17 @@ import cores
 import ./columns { Column, Tracking, append_all }
 import ./filter { Filter, Seen }
 import ./input { Batch, Input, Remainder, Source }
+import ./names { Name }
 import ./pieces { Lapse }
 import ./rows { Malformed }
 import ./scanner { Plan, Scanner }
 import ./selection { Selection }
 
-// It has the wanted columns, each with its name.
-pub data Survey { columns: List<(Text, Column)>, sources: List<Source> }
+// It only has the wanted columns.
+pub data Survey { columns: List<Surveyed>, sources: List<Source> }
+
+// `position` is its place among all of the file's columns, from 0.
+pub data Surveyed { position: Int, name: Name, column: Column }
 
 // A file stays open if it may have to be read again, and a process can only have so many.
 const most_open_files = 64
@@ -35,9 +39,10 @@ pub fn Survey.of(
   columns.parallel_each((_, edit column) => column.finish())
   recall_forgotten(edit columns, open_files, plan)
 
-  var wanted = List<(Text, Column)>()
-  for at, column in take columns {
-    if selection.is_wanted[at] { wanted.push((finished.names[at].utf8_lossy(), column)) }
+  var wanted = List<Surveyed>()
+  for position, column in take columns {
+    if not selection.is_wanted[position] { continue }
+    wanted.push(Surveyed { position, name: finished.names[position], column })
   }
 
   Survey { columns: wanted, sources: finished.sources }

@@ -71,7 +71,7 @@ test "the first number that isn't a plain integer has one line however the files
   save("a", 1, rising(1000, 2, -1, ""))
   save("b", 1, rising(1000, 2, row, each("1001.0", "1e3")) + "+5\n")
   survey = survey_of(["a", "b"], each(50, 1 << 20), :off, checks_plain: true)
-  line = survey.columns[0].1.first_not_plain else panic("there's one")
+  line = survey.columns[0].column.first_not_plain else panic("there's one")
   expect locate(survey.sources, line) == ("b", 10 + row)
 }
 
@@ -82,14 +82,14 @@ test "a quoted cell that looks like rows isn't taken for them" {
 
 test "rising identifiers are counted without being kept" {
   save("a", 1, rising(16_777_200, each(1, 2), -1, ""))
-  expect survey_of(["a"], 50).columns[0].1.identifiers?.kept() == 0
+  expect survey_of(["a"], 50).columns[0].column.identifiers?.kept() == 0
   compare(["a"], 50)
 }
 
 test "rising identifiers are all kept for a listing" {
   save("a", 1, rising(2048, 2, -1, ""))
   survey = survey_of(["a"], 50, :on, keeps_all: true)
-  seen = survey.columns[0].1.identifiers else panic("they were asked for")
+  seen = survey.columns[0].column.identifiers else panic("they were asked for")
   var lines = List<Int>()
   seen.each_in_order(identifier => lines.push(identifier.line))
   expect lines == List.filled_by(150, row => 10 + row)
@@ -132,7 +132,10 @@ fn report_with_edit(path: Path, at: Int, bytes: [u8]) -> Text {
 
   io.open_to_write(path).write_at(at, bytes)
   recall_forgotten(edit columns, open_files, plan)
-  report_on(Survey { columns: [("1", columns[0])], sources: finished.sources })
+  report_on(Survey {
+    columns: [Surveyed { position: 0, name: finished.names[0], column: columns[0] }],
+    sources: finished.sources,
+  })
 }
 
 test "a file that has changed by its second reading gives no report" {
@@ -210,7 +213,7 @@ fn modeled_merges(rows: [(Int, Int)], first_line: Int, types: [Storage]) -> (Int
 }
 
 fn surveyed_merges(batch_bytes: Size, types: [Storage]) -> (Int, List<Merges?>) {
-  column = survey_of(["a"], batch_bytes).columns[0].1
+  column = survey_of(["a"], batch_bytes).columns[0].column
   seen = column.identifiers else panic("they're whole")
   (seen.count(), merges.summarize(seen, column.tally.groups(), types))
 }
