@@ -28,6 +28,5 @@ test "repeats don't pile up once the filter has given up" with Seen = Filter() {
     expect total[0].identifiers is some(seen) and seen.kept() < 1 << 20
   }
 
-  total[0].finish()
-  expect total[0].identifiers?.count() == size * different
+  expect total[0].take_identifiers()?.count() == size * different
 }

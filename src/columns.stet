@@ -1,7 +1,7 @@
 // What's known of one column.
 import ./collector
 import ./grouping { Grouping }
-import ./identifiers { Identifiers }
+import ./identifiers { Identifiers, SortedIdentifiers }
 import ./identity { is_plain_integer, leading_zeros }
 import ./number { Number }
 import ./shapes { Shape }
@@ -89,8 +89,9 @@ fn Column.append(edit self, take later: Column) {
   }
 }
 
-pub fn Column.finish(edit self) {
-  if edit @identifiers is some(seen) { seen.sort() }
+// Call this once all the rows have been read. It leaves the column with no identifiers.
+pub fn Column.take_identifiers(edit self) -> SortedIdentifiers? {
+  (try @identifiers.take()).into_sorted()
 }
 
 // Whether it has the cells of `earlier`, and then those of `later`, whose lines count from

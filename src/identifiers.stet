@@ -1,4 +1,4 @@
-// The different identifiers in a column, in order of value.
+// A column's identifiers. They're gathered in any order while its rows are read, and then sorted.
 import parallel
 import ./census { Census, join_all }
 import ./entries { Entry, Store }
@@ -25,6 +25,7 @@ fn Forgotten.append(edit self, later: Forgotten) {
 // How many entries the filter let through, with their repeats, and how many repeats it dropped.
 pub data Sifted { passed: Int = 0, dropped: Int = 0 }
 
+// Those that have been read so far.
 pub type Identifiers {
   // Each identifier is in one of these three, unless it was forgotten.
   pub readonly entries: EntryPile = EntryPile(),
@@ -33,14 +34,11 @@ pub type Identifiers {
 
   pub readonly forgotten: Forgotten = :nothing,
   pub sifted: Sifted = Sifted {},
-  pub readonly census: Census? = none,  // After a sort, it covers them all, if they're all entries.
 }
 
 pub fn Identifiers.new() -> Identifiers { Identifiers {} }
 
-// This includes repeats, until they're sorted.
-pub fn Identifiers.count(self) -> Int { @census?.count else @kept() }
-
+// This includes repeats.
 pub fn Identifiers.kept(self) -> Int { @entries.count() + @others.items.size + @spellings.size }
 
 pub inline fn Identifiers.add_entry(edit self, entry: Entry) { @entries.add(entry) }
@@ -56,12 +54,6 @@ pub fn Identifiers.add_spelling(edit self, text: [u8], line: Int) {
 }
 
 pub fn Identifiers.forget(edit self, run: Census) { @forgotten.append(:counted(run)) }
-
-// Makes up for what was forgotten, which `again` has all of. Only entries are ever forgotten.
-pub fn Identifiers.recall(edit self, take again: Identifiers) {
-  @forgotten = :nothing
-  @entries.append(take again.entries)
-}
 
 // Makes them smaller before they're appended. Each core does this for its own rows.
 pub fn Identifiers.pack(edit self) {
@@ -90,15 +82,44 @@ pub fn Identifiers.append(edit self, take later: Identifiers) {
   @sifted.dropped += later.sifted.dropped
 }
 
-// Sorts them, and drops repeats. Each keeps its first line.
-pub fn Identifiers.sort(edit self) {
-  @entries.sort()
+pub fn Identifiers.into_sorted(take self) -> SortedIdentifiers {
   var spelled = List<Identifier>()
-  for (text, line) in take replace(edit @spellings, Map()).into_list() {
+  for (text, line) in take (take @spellings).into_list() {
     spelled.push(Identifier.spelled(text, line))
   }
 
-  @others.sort_with(spelled)
+  var sorted = SortedIdentifiers {
+    entries: (take @entries).into_store(),
+    others: (take @others).into_sorted(spelled),
+    forgotten: @forgotten,
+  }
+
+  sorted.sort_and_count_entries()
+  sorted
+}
+
+// The different identifiers in a whole column, in order of value, each with its first line.
+pub type SortedIdentifiers {
+  entries: Store,
+  others: List<Identifier>,
+  pub readonly forgotten: Forgotten,    // If it's spoiled, some are missing until they're recalled.
+  pub readonly census: Census? = none,  // It covers them all, if they're all entries.
+}
+
+pub fn SortedIdentifiers.count(self) -> Int { @census?.count else @kept() }
+
+// This leaves out those that were forgotten.
+pub fn SortedIdentifiers.kept(self) -> Int { @entries.count + @others.size }
+
+// Makes up for what was forgotten, which `again` has all of. Only entries are ever forgotten.
+pub fn SortedIdentifiers.recall(edit self, take again: Identifiers) {
+  @forgotten = :nothing
+  @entries.append((take again.entries).into_store())
+  @sort_and_count_entries()
+}
+
+fn SortedIdentifiers.sort_and_count_entries(edit self) {
+  @entries.sort()
   @census = @take_census()
 
   // With equal values, every type merges some, and only floats' merges were counted.
@@ -107,15 +128,15 @@ pub fn Identifiers.sort(edit self) {
   }
 }
 
-pub inline fn Identifiers.each_in_order<E>(self, visit: fn(Identifier) fails E) {
-  require @kept() == @entries.sorted_count + @others.sorted_count, @forgotten is :nothing
+pub inline fn SortedIdentifiers.each_in_order<E>(self, visit: fn(Identifier) fails E) {
+  require @forgotten is :nothing
 
   var next = 0
-  for block in @entries.store.blocks {
+  for block in @entries.blocks {
     block.each(entry => {
       identifier = Identifier.of(entry)
-      while next < @others.items.size and @others.items[next].is_before(identifier) {
-        visit(@others.items[next])
+      while next < @others.size and @others[next].is_before(identifier) {
+        visit(@others[next])
         next += 1
       }
 
@@ -123,16 +144,16 @@ pub inline fn Identifiers.each_in_order<E>(self, visit: fn(Identifier) fails E) 
     })
   }
 
-  for identifier in @others.items[next..] { visit(identifier) }
+  for identifier in @others[next..] { visit(identifier) }
 }
 
-fn Identifiers.take_census(self) -> Census? {
-  if not @others.items.is_empty() or @forgotten is :spoiled { return none }
-  :counted(middle) = @forgotten else return census_of(@entries.store, _ => true)
+fn SortedIdentifiers.take_census(self) -> Census? {
+  if not @others.is_empty() or @forgotten is :spoiled { return none }
+  :counted(middle) = @forgotten else return census_of(@entries, _ => true)
 
-  below = census_of(@entries.store, it => (it.key, it.line) < (middle.first.key, middle.first.line))
-  above = census_of(@entries.store, it => (it.key, it.line) > (middle.last.key, middle.last.line))
-  if (below?.count else 0) + (above?.count else 0) < @entries.store.count { return none }
+  below = census_of(@entries, it => (it.key, it.line) < (middle.first.key, middle.first.line))
+  above = census_of(@entries, it => (it.key, it.line) > (middle.last.key, middle.last.line))
+  if (below?.count else 0) + (above?.count else 0) < @entries.count { return none }
   join_all([below, middle, above])
 }
 
@@ -150,7 +171,7 @@ inline fn census_of(store: Store, is_included: pure fn(Entry) -> Bool) -> Census
 }
 
 // Whether any two differ only in how they're written.
-pub fn Identifiers.has_equal_values(self) -> Bool {
+pub fn SortedIdentifiers.has_equal_values(self) -> Bool {
   var previous: Number? = none, found = false
   @each_in_order(identifier => {
     if previous == identifier.value { found = true }

@@ -25,9 +25,8 @@ test "each identifier is listed once, in order, with its first line" {
     all.append(batch)
   }
 
-  all.sort()
   var listed = List<Text>()
-  all.each_in_order(it => listed.push("{it}@{it.line}"))
+  all.into_sorted().each_in_order(it => listed.push("{it}@{it.line}"))
   expect listed.join(" ") == "-3@10 -03@6 -2.5@4 6.5@8 7@1 007@2 1e30@3"
 }
 
@@ -50,8 +49,7 @@ test "repeated entries don't pile up" {
     expect all.kept() < 1 << 20
   }
 
-  all.sort()
-  expect all.kept() == 10_000
+  expect all.into_sorted().kept() == 10_000
 }
 
 test "repeated identifiers that can't be entries don't pile up" {
@@ -105,9 +103,8 @@ test "a spelling is only kept once, even before a sort" {
     expect all.kept() == 3
   }
 
-  all.sort()
   var listed = List<Text>()
-  all.each_in_order(it => listed.push("{it}@{it.line}"))
+  all.into_sorted().each_in_order(it => listed.push("{it}@{it.line}"))
   expect listed == ["1.@0", "1.0@1", "1.00@2"]
 }
 
@@ -118,9 +115,8 @@ test "an identifier can have more zeros than an entry has room for" {
   }
 
   add_directly(edit all, Identifier { value: Number.from_int(8), zeros: 0, line: 1 })
-  all.sort()
   var listed = List<(Int, Int)>()
-  all.each_in_order(it => listed.push((it.zeros, it.line)))
+  all.into_sorted().each_in_order(it => listed.push((it.zeros, it.line)))
   expect listed == [(30, 30), (31, 31), (32, 32), (33, 33), (0, 1)]
 }
 
@@ -131,15 +127,14 @@ test "an entry that's kept beside forgotten ones leaves their count right, or el
   var seen = Identifiers(), all = Identifiers()
   seen.forget(Census.of(run))
   seen.add_entry(kept)
-  seen.sort()
+  sorted = seen.into_sorted()
   for entry in run + [kept] { all.add_entry(entry) }
-  all.sort()
 
   is_apart = kept.value() < first or kept.value() > last
-  if seen.census is some(census) and all.census is some(expected) {
+  if sorted.census is some(census) and all.into_sorted().census is some(expected) {
     expect (census.count, census.by_format) == (expected.count, expected.by_format)
   } else {
-    expect seen.forgotten == :spoiled and not is_apart
+    expect sorted.forgotten == :spoiled and not is_apart
   }
 }
 

@@ -38,15 +38,8 @@ fn changes_in(
     if not selection.is_wanted[at] or selection.is_missing(text) { return }
     (verdict, held, printed) = change(storage, grouping, text) else return
     (file, line_in_file) = (batch.source.name, "{line - batch.source.lines_before}")
-    add_row(edit rows, [
-      names[at].text,
-      file,
-      line_in_file,
-      text.utf8_lossy(),
-      verdict,
-      held,
-      printed,
-    ])
+    (name, value) = (names[at].text, text.utf8_lossy())
+    add_row(edit rows, [name, file, line_in_file, value, verdict, held, printed])
   })
 
   rows
@@ -64,7 +57,7 @@ fn change(storage: Storage, grouping: Grouping, text: [u8]) -> (Text, Text, Text
 pub fn print_merges(survey: Survey, storage: Storage) {
   var rows = "column,file,line,value,set,held_as\n"
   for surveyed in survey.columns {
-    seen = surveyed.column.identifiers else continue
+    seen = surveyed.identifiers else continue
     var last_set = 0, held = ""
     merges.each_merged(seen, storage, (set, identifier) => {
       if set != last_set {

@@ -3,7 +3,7 @@
 import parallel
 import ./census { Ties }
 import ./digits { Digits }
-import ./identifiers { Identifiers }
+import ./identifiers { SortedIdentifiers }
 import ./identity { Identifier }
 import ./storage { Slot, Storage }
 import ./tally { Group }
@@ -13,7 +13,11 @@ pub data Merges { count: Int, values: Int, example: (Identifier, Identifier) }
 
 // Visits each identifier that becomes equal to another, in order, with the number of its set. The
 // sets are numbered from 1.
-pub fn each_merged<E>(column: Identifiers, storage: Storage, visit: fn(Int, Identifier) fails E) {
+pub fn each_merged<E>(
+  column: SortedIdentifiers,
+  storage: Storage,
+  visit: fn(Int, Identifier) fails E,
+) {
   var sets = 0, shared_slot: Slot? = none
   var alone: Identifier? = none  // The first in that slot, until a second joins it.
   column.each_in_order(identifier => {
@@ -38,7 +42,7 @@ pub fn merged_value(identifier: Identifier, storage: Storage) -> Digits {
 }
 
 // Says what each of the types merges in a column with this tally.
-pub fn summarize(column: Identifiers, groups: [Group], types: [Storage]) -> List<Merges?> {
+pub fn summarize(column: SortedIdentifiers, groups: [Group], types: [Storage]) -> List<Merges?> {
   census = column.census
   has_equal_values = census?.has_equal_values else column.has_equal_values()
   parallel.map(types, storage => {
@@ -58,7 +62,7 @@ fn Merges.of(ties: Ties) -> Merges? {
   Merges { count: ties.count + ties.sets, values: ties.sets, example }
 }
 
-fn count_merged(column: Identifiers, storage: Storage) -> Merges? {
+fn count_merged(column: SortedIdentifiers, storage: Storage) -> Merges? {
   var count = 0, values = 0, lowest = List<Identifier>()
   each_merged(column, storage, (set, identifier) => {
     if count < 2 { lowest.push(identifier) }

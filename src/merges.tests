@@ -1,13 +1,13 @@
 import random
 import ./choice
-import ./identifiers { add_directly }
+import ./identifiers { Identifiers, add_directly }
 import ./identity { leading_zeros }
 import ./model { value_of }
 import ./number { Number }
 import ./samples
 import ./tally { Tally }
 
-fn column_of(cells: [Text]) -> (Identifiers, List<Group>) {
+fn column_of(cells: [Text]) -> (SortedIdentifiers, List<Group>) {
   var column = Identifiers(), counted = Tally()
   for line, text in cells {
     value = Number.parse(text) else panic("not a number")
@@ -15,8 +15,7 @@ fn column_of(cells: [Text]) -> (Identifiers, List<Group>) {
     add_directly(edit column, Identifier { value, zeros: leading_zeros(text), line })
   }
 
-  column.sort()
-  (column, counted.groups())
+  (column.into_sorted(), counted.groups())
 }
 
 fn merged(name: Str, cells: Str) -> Text {

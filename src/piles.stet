@@ -16,7 +16,7 @@ const ample_entries = 1 << 20
 // The short whole identifiers, which are packed.
 pub type EntryPile {
   pending: List<Entry> = [],  // Those that are yet to be packed.
-  pub readonly store: Store = Store(),
+  store: Store = Store(),
   pub readonly sorted_count: Int = 0,  // How many the last sort left.
   had_repeats: Bool = false,           // Whether it dropped many.
 }
@@ -61,12 +61,19 @@ pub fn EntryPile.append(edit self, take later: EntryPile) {
   if @count() >= max(growth * @sorted_count, ample_entries) { @sort() }
 }
 
-pub fn EntryPile.sort(edit self) {
+fn EntryPile.sort(edit self) {
   @store.add(edit @pending)
   before = @store.count
   @store.sort()
   @had_repeats = 8 * @store.count < 7 * before
   @sorted_count = @store.count
+}
+
+// The result isn't sorted.
+pub fn EntryPile.into_store(take self) -> Store {
+  var store = take @store, pending = take @pending
+  store.add(edit pending)
+  store
 }
 
 // The identifiers that can't be entries. One may have any number of digits, so it's sorted when
@@ -106,26 +113,33 @@ inline fn OtherPile.sort_if_doubled(edit self, added: Int) {
   if @items.size >= 2 * @sorted_count or @spare_digits < 0 { @sort() }
 }
 
-// Sorts `more` in with them.
-pub fn OtherPile.sort_with(edit self, take more: List<Identifier>) {
-  @items.append(more)
-  @sort()
-}
-
 pub fn OtherPile.sort(edit self) {
   if @items.size == @sorted_count { return }
-  parallel.sort_owned(edit @items, (a, b) => a.is_before(b))
+  sort_and_dedup(edit @items)
+  (@sorted_count, @spare_digits) = (@items.size, digits_in(@items))
+}
+
+// Returns them and `more`, in order and with no repeats.
+pub fn OtherPile.into_sorted(take self, take more: List<Identifier>) -> List<Identifier> {
+  var items = take @items
+  items.append(more)
+  if items.size != @sorted_count { sort_and_dedup(edit items) }
+  items
+}
+
+// Each keeps its first line.
+fn sort_and_dedup(edit items: List<Identifier>) {
+  parallel.sort_owned(edit items, (a, b) => a.is_before(b))
 
   // `dedup_by` would copy each value and spelling.
   var kept = 1
-  for at in 1..@items.size {
-    if @items[at].is_same(@items[kept - 1]) { continue }
-    @items.swap(kept, at)
+  for at in 1..items.size {
+    if items[at].is_same(items[kept - 1]) { continue }
+    items.swap(kept, at)
     kept += 1
   }
 
-  @items.truncate(kept)
-  (@sorted_count, @spare_digits) = (kept, digits_in(@items))
+  items.truncate(kept)
 }
 
 inline fn digits_in(items: [Identifier]) -> Int { items.sum(it => it.value.digit_count()) }

@@ -2,16 +2,15 @@
 import printf
 import unicode
 import ./choice { Assessment, Candidate, Promise }
-import ./columns { Column }
 import ./grouping { Grouping }
-import ./identifiers { Identifiers }
+import ./identifiers { SortedIdentifiers }
 import ./identity { Identifier }
 import ./input { Source, locate }
 import ./merges { Merges }
 import ./number { Number }
 import ./shapes { Verdict }
 import ./storage { Storage }
-import ./survey { Survey }
+import ./survey { Survey, Surveyed }
 import ./tally { Cell, Group }
 
 // A longer value is shown without its middle.
@@ -21,7 +20,7 @@ pub fn write(survey: Survey, candidates: [Candidate], promise: Promise) -> Text 
   var report = "Promise: {wording(promise)}\n"
   for surveyed in survey.columns {
     report.add("\n{surveyed.name.in_report()}: ")
-    report.add(section(surveyed.column, candidates, promise, survey.sources).join("\n  ") + "\n")
+    report.add(section(surveyed, candidates, promise, survey.sources).join("\n  ") + "\n")
   }
 
   report
@@ -33,11 +32,12 @@ table wording(promise: Promise) -> Str {
 }
 
 fn section(
-  column: Column,
+  surveyed: Surveyed,
   candidates: [Candidate],
   promise: Promise,
   sources: [Source],
 ) -> List<Text> {
+  column = surveyed.column
   groups = column.tally.groups()
   values = groups.sum(group => group.count)
   census = "values: {values.with_commas()}, missing: {column.missing.with_commas()}"
@@ -58,7 +58,7 @@ fn section(
   }
 
   lines.append(type_table(groups, assessments, column.grouping, sources))
-  if column.identifiers is some(seen) and seen.count() > 0 {
+  if surveyed.identifiers is some(seen) and seen.count() > 0 {
     lines.append(merge_lines(seen, groups, assessments.map(it => it.storage), sources))
   }
 
@@ -97,7 +97,7 @@ fn type_table(
 
 // Types that have the same story share a line.
 fn merge_lines(
-  seen: Identifiers,
+  seen: SortedIdentifiers,
   groups: [Group],
   types: [Storage],
   sources: [Source],

@@ -19,8 +19,7 @@ data Outcome {
 }
 
 fn outcome(take column: Column) -> Outcome {
-  column.finish()
-  identifiers = column.identifiers.map(seen => {
+  identifiers = column.take_identifiers().map(seen => {
     var listed = List<(Text, Int)>()
     seen.each_in_order(it => listed.push(("{it}", it.line)))
     listed

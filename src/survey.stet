@@ -2,6 +2,7 @@
 import cores
 import ./columns { Column, Tracking, append_all }
 import ./filter { Filter, Seen }
+import ./identifiers { SortedIdentifiers }
 import ./input { Batch, Input, Remainder, Source }
 import ./names { Name }
 import ./pieces { Lapse }
@@ -12,8 +13,13 @@ import ./selection { Selection }
 // It only has the wanted columns.
 pub data Survey { columns: List<Surveyed>, sources: List<Source> }
 
-// `position` is its place among all of the file's columns, from 0.
-pub data Surveyed { position: Int, name: Name, column: Column }
+// A column, once all its rows have been read.
+pub data Surveyed {
+  position: Int,  // Among all of the file's columns, from 0.
+  name: Name,
+  column: Column,
+  identifiers: SortedIdentifiers? = none,  // These are taken out of the column as they're sorted.
+}
 
 // A file stays open if it may have to be read again, and a process can only have so many.
 const most_open_files = 64
@@ -32,20 +38,28 @@ pub fn Survey.of(
   empty = tracking.map(it => Column(it, input.dialect.grouping, checks_plain))
   plan = Plan { separator: input.dialect.separator, selection, columns: empty }
   var open_files = List<Rereadable>()
-  var (columns, finished) = with Seen = tracking.map(_ => Filter()) {
+  (columns, finished) = with Seen = tracking.map(_ => Filter()) {
     tally(input, plan, if keeps_all { 0 } else { most_open_files }, edit open_files)
   }
 
-  columns.parallel_each((_, edit column) => column.finish())
-  recall_forgotten(edit columns, open_files, plan)
+  var wanted = finish_wanted(columns, finished.names, selection)
+  recall_forgotten(edit wanted, open_files, plan)
+  Survey { columns: wanted, sources: finished.sources }
+}
 
+fn finish_wanted(
+  take columns: List<Column>,
+  names: [Name],
+  selection: Selection,
+) -> List<Surveyed> {
   var wanted = List<Surveyed>()
   for position, column in take columns {
     if not selection.is_wanted[position] { continue }
-    wanted.push(Surveyed { position, name: finished.names[position], column })
+    wanted.push(Surveyed { position, name: names[position], column })
   }
 
-  Survey { columns: wanted, sources: finished.sources }
+  wanted.parallel_each((_, edit it) => { it.identifiers = it.column.take_identifiers() })
+  wanted
 }
 
 fn tally(
@@ -69,20 +83,23 @@ fn tally(
 }
 
 // Reads the rows again whose identifiers shouldn't have been forgotten.
-fn recall_forgotten(edit columns: [Column], open_files: [Rereadable], first_plan: Plan) {
-  is_wanted = columns.map(column => column.identifiers?.forgotten == :spoiled)
+fn recall_forgotten(edit columns: [Surveyed], open_files: [Rereadable], first_plan: Plan) {
+  var is_wanted = first_plan.columns.map(_ => false)
+  for it in columns {
+    is_wanted[it.position] = it.identifiers?.forgotten == :spoiled
+  }
+
   if not is_wanted.has(true) { return }
 
   plan = Plan { ..first_plan, selection: Selection { ..first_plan.selection, is_wanted } }
   var again = copy plan.columns
-  with Seen = columns.map(_ => Filter()) {
+  with Seen = plan.columns.map(_ => Filter()) {
     for file in open_files { again = pieces.reread(file.rest, file.lapses, plan, again) }
   }
 
-  for at, column in take again {
-    if is_wanted[at] and edit columns[at].identifiers is some(seen) {
-      seen.recall(take column.identifiers else fail open_files[0].rest.changed())
-      seen.sort()
+  for edit it in columns {
+    if is_wanted[it.position] and edit it.identifiers is some(seen) {
+      seen.recall(again[it.position].identifiers.take() else fail open_files[0].rest.changed())
     }
   }
 }

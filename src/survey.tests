@@ -82,14 +82,14 @@ test "a quoted cell that looks like rows isn't taken for them" {
 
 test "rising identifiers are counted without being kept" {
   save("a", 1, rising(16_777_200, each(1, 2), -1, ""))
-  expect survey_of(["a"], 50).columns[0].column.identifiers?.kept() == 0
+  expect survey_of(["a"], 50).columns[0].identifiers?.kept() == 0
   compare(["a"], 50)
 }
 
 test "rising identifiers are all kept for a listing" {
   save("a", 1, rising(2048, 2, -1, ""))
   survey = survey_of(["a"], 50, :on, keeps_all: true)
-  seen = survey.columns[0].column.identifiers else panic("they were asked for")
+  seen = survey.columns[0].identifiers else panic("they were asked for")
   var lines = List<Int>()
   seen.each_in_order(identifier => lines.push(identifier.line))
   expect lines == List.filled_by(150, row => 10 + row)
@@ -126,16 +126,13 @@ fn report_with_edit(path: Path, at: Int, bytes: [u8]) -> Text {
   selection = Selection(input.names, [], [])
   plan = Plan { separator: ',', selection, columns: [Column(:if_all_whole)] }
   var open_files = List<Rereadable>()
-  var (columns, finished) = with Seen = Filter() { tally(input, plan, 1, edit open_files) }
-  columns[0].finish()
+  (tallied, finished) = with Seen = Filter() { tally(input, plan, 1, edit open_files) }
+  var columns = finish_wanted(tallied, finished.names, selection)
   expect columns[0].identifiers?.forgotten == :spoiled
 
   io.open_to_write(path).write_at(at, bytes)
   recall_forgotten(edit columns, open_files, plan)
-  report_on(Survey {
-    columns: [Surveyed { position: 0, name: finished.names[0], column: columns[0] }],
-    sources: finished.sources,
-  })
+  report_on(Survey { columns, sources: finished.sources })
 }
 
 test "a file that has changed by its second reading gives no report" {
@@ -213,9 +210,9 @@ fn modeled_merges(rows: [(Int, Int)], first_line: Int, types: [Storage]) -> (Int
 }
 
 fn surveyed_merges(batch_bytes: Size, types: [Storage]) -> (Int, List<Merges?>) {
-  column = survey_of(["a"], batch_bytes).columns[0].column
-  seen = column.identifiers else panic("they're whole")
-  (seen.count(), merges.summarize(seen, column.tally.groups(), types))
+  surveyed = survey_of(["a"], batch_bytes).columns[0]
+  seen = surveyed.identifiers else panic("they're whole")
+  (seen.count(), merges.summarize(seen, surveyed.column.tally.groups(), types))
 }
 
 const merging_types: List<Storage> = [
