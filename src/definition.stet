@@ -3,8 +3,7 @@ import ./choice
 import ./column_types { Demands, Reason, choose, is_not_null }
 import ./columns { Column }
 import ./databases { Database, type_name }
-import ./input { Input, Source }
-import ./report { place }
+import ./input { Input, Source, place }
 import ./selection { Selection }
 import ./sql_names { quoted }
 import ./storage { Storage }

@@ -1,5 +1,6 @@
 // Reads the files, one after another, as a single table.
 import io
+import printf
 import ./grouping { Grouping }
 import ./names { Name }
 import ./rows { RowBlock, Malformed, Separator, Splitter, max_columns }
@@ -23,6 +24,13 @@ pub data Source { name: Text, lines_before: Int }
 pub fn locate(sources: [Source], line: Int) -> (Str, Int) {
   source = sources[sources.partition_point(it => it.lines_before < line) - 1]
   (source.name, line - source.lines_before)
+}
+
+// Names a line for a person. Whatever its file is called, the result has no line break.
+pub fn place(line: Int, sources: [Source]) -> Text {
+  if sources.size == 1 { return "line {line}" }
+  (file, line_in_file) = locate(sources, line)
+  "{printf.replace_control_chars(file)}:{line_in_file}"
 }
 
 // Whole rows from one file.

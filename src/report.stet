@@ -5,7 +5,7 @@ import ./choice { Assessment, Candidate, Promise }
 import ./grouping { Grouping }
 import ./identifiers { SortedIdentifiers }
 import ./identity { Identifier }
-import ./input { Source, locate }
+import ./input { Source, place }
 import ./merges { Merges }
 import ./number { Number }
 import ./shapes { Verdict }
@@ -158,12 +158,6 @@ fn fate(storage: Storage, number: Number) -> Text {
   } else {
     "comes back as {printed}"
   }
-}
-
-pub fn place(line: Int, sources: [Source]) -> Text {
-  if sources.size == 1 { return "line {line}" }
-  (file, line_in_file) = locate(sources, line)
-  "{printf.replace_control_chars(file)}:{line_in_file}"
 }
 
 fn shortened(text: Str) -> Text {
