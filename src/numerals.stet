@@ -25,7 +25,6 @@ pub data Numerals {
   ending: Plane = [0; strip_size],
   zeros: Plane = [0; strip_size],  // How many zeros pad it.
   flags: Plane = [0; strip_size],
-  // The cells' bytes, from the last eight back.
 
   most_digits: u32 = 0,
   are_whole: Bool = false,  // Whether all are simple, and have no digits after a point.

@@ -71,6 +71,8 @@ pub fn Scanner.advance<E>(
     @window = (used * (strip_size - 4) / @grid.rows).clamp(1024, capacity)
   }
 
+  // A strip matches nulls against the grid's bytes, in which a cell's quotes are still doubled. So
+  // it would get a null wrong that has a quote.
   if used > 0
       and (@grid.rows >= fewest_rows or size < capacity)
       and not @selection.has_quoted_null() {

@@ -34,7 +34,7 @@ fn outcome(take column: Column) -> Outcome {
   }
 }
 
-// This is how every cell used to be read.
+// This is the slow model. It judges each cell by itself, with no grid, fingerprints or filter.
 fn plainly(text: Str, selection: Selection, take columns: List<Column>) -> List<Outcome> {
   block = RowBlock { bytes: text.bytes, separator: ',', first_line: 0 }
   block.each_cell(columns.size, (line, at, cell) => {
