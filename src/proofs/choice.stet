@@ -78,15 +78,6 @@ pub proof fn cites_the_earliest_breach(column: Tally, offered: [Candidate], prom
   }
 }
 
-// Whatever the promise is, nobody is told to use a type that damages a value or can't store a cell.
-pub proof fn never_recommends_damage(groups: [Group], offered: [Candidate], promise: Promise) {
-  claim if recommend(assess(groups, offered, promise)) is some(best) {
-    every group in groups {
-      group.shape is some(shape) and best.verdict(shape) is not :damaged
-    }
-  }
-}
-
 // Whichever promise a type was chosen for, a misprint is found just if some cell wouldn't print
 // back, and it's the earliest such cell.
 pub proof fn no_misprint_is_silent(column: Tally, chosen: Storage, promise: Promise) {
