@@ -155,6 +155,8 @@ type OpenFile {
 
 // Also returns the bytes of the names of the file's columns.
 fn OpenFile.open(path: Path?, dialect: Dialect, lines_before: Int) -> (OpenFile, List<List<u8>>) {
+  claim if succeeds { result.1.size <= max_columns }
+
   var (reader, watched) = open_reader(path)
   is_large = watched is some(it) and it.opened.size > 4 * dialect.batch_bytes
   first_bytes = if is_large { 1 } else { dialect.batch_bytes }
