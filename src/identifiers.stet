@@ -4,7 +4,7 @@ import ./census { Census, join_all }
 import ./entries { Entry, Store }
 import ./identity { Identifier }
 import ./number { Number }
-import ./piles { EntryPile, OtherPile }
+import ./piles { EntryPile, OtherPile, Spellings }
 
 // Identifiers that rise from row to row can be counted as they pass, and then forgotten. If others
 // turn out to fall among them, the count is `spoiled`, and their rows have to be read again.
@@ -30,7 +30,7 @@ pub type Identifiers {
   // Each identifier is in one of these three, unless it was forgotten.
   pub readonly entries: EntryPile = EntryPile(),
   others: OtherPile = OtherPile(),
-  spellings: Map<List<u8>, Int> = Map(),  // The first line of each text that's kept as written.
+  spellings: Spellings = Map(),
 
   pub readonly forgotten: Forgotten = :nothing,
   pub sifted: Sifted = Sifted {},
@@ -83,14 +83,9 @@ pub fn Identifiers.append(edit self, take later: Identifiers) {
 }
 
 pub fn Identifiers.into_sorted(take self) -> SortedIdentifiers {
-  var spelled = List<Identifier>()
-  for (text, line) in take (take @spellings).into_list() {
-    spelled.push(Identifier.spelled(text, line))
-  }
-
   var sorted = SortedIdentifiers {
     entries: (take @entries).into_store(),
-    others: (take @others).into_sorted(spelled),
+    others: (take @others).into_sorted(take @spellings),
     forgotten: @forgotten,
   }
 

@@ -76,6 +76,9 @@ pub fn EntryPile.into_store(take self) -> Store {
   store
 }
 
+// The first line of each text that has to be kept as it's written. These never repeat.
+pub type Spellings = Map<List<u8>, Int>
+
 // The identifiers that can't be entries. One may have any number of digits, so it's sorted when
 // either their count or their digits have doubled.
 pub type OtherPile {
@@ -91,25 +94,26 @@ pub type OtherPile {
 pub fn OtherPile.new() -> OtherPile { OtherPile {} }
 
 pub inline fn OtherPile.add(edit self, take identifier: Identifier) {
+  digits = identifier.value.digit_count()
   @items.push(identifier)
-  @sort_if_doubled(added: 1)
+  @count_growth(digits)
 }
 
 pub fn OtherPile.append(edit self, take later: OtherPile) {
   claim @items.size <= 2 * @sorted_count
 
-  added = later.items.size
+  digits = digits_in(later.items)
   @items.append(take later.items)
-  @sort_if_doubled(added)
+  @count_growth(digits)
 }
 
 pub fn OtherPile.move_down(edit self, lines: Int) {
   for edit identifier in @items { identifier.line += lines }
 }
 
-// The last `added` items have just been added.
-inline fn OtherPile.sort_if_doubled(edit self, added: Int) {
-  @spare_digits -= digits_in(@items[@items.size - added..])
+// Call this once items with this many digits have been added. It sorts them if they've doubled.
+inline fn OtherPile.count_growth(edit self, digits: Int) {
+  @spare_digits -= digits
   if @items.size >= 2 * @sorted_count or @spare_digits < 0 { @sort() }
 }
 
@@ -119,16 +123,16 @@ pub fn OtherPile.sort(edit self) {
   (@sorted_count, @spare_digits) = (@items.size, digits_in(@items))
 }
 
-// Returns them and `more`, in order and with no repeats.
-pub fn OtherPile.into_sorted(take self, take more: List<Identifier>) -> List<Identifier> {
+// Returns them and the spellings, in order and with no repeats.
+pub fn OtherPile.into_sorted(take self, take spellings: Spellings) -> List<Identifier> {
   var items = take @items
-  items.append(more)
+  for (text, line) in take spellings.into_list() { items.push(Identifier.spelled(text, line)) }
   if items.size != @sorted_count { sort_and_dedup(edit items) }
   items
 }
 
-// Each keeps its first line.
-fn sort_and_dedup(edit items: List<Identifier>) {
+// Each keeps its first line. It's inline because a lone value that repeats is sorted on every row.
+inline fn sort_and_dedup(edit items: List<Identifier>) {
   parallel.sort_owned(edit items, (a, b) => a.is_before(b))
 
   // `dedup_by` would copy each value and spelling.
@@ -142,4 +146,4 @@ fn sort_and_dedup(edit items: List<Identifier>) {
   items.truncate(kept)
 }
 
-inline fn digits_in(items: [Identifier]) -> Int { items.sum(it => it.value.digit_count()) }
+fn digits_in(items: [Identifier]) -> Int { items.sum(it => it.value.digit_count()) }
