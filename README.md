@@ -1,31 +1,56 @@
 # coltype
-Reads columns of decimal text from CSV files, and recommends the smallest numeric type for each.
-Every type that it rejects comes with the first row that breaks it, and it shows which identifiers
-would become equal.
+coltype helps you choose column types for numbers that were exported as text. It reads CSV files,
+and recommends the smallest integer, decimal or float that suits every row of each column. Every
+type that it rejects comes with the first row that breaks it, and it shows which identifiers would
+become equal.
 
-    stet build -o tmp/coltype
-    tmp/coltype examples/orders.csv
+## Getting a report
+Build it in this folder, and then give it a file. This run looks at two columns and four types.
 
-[examples/orders.txt](examples/orders.txt) is that whole report. Here's a part of it:
-
-    $ tmp/coltype -c order_id -t int32 -t int64 -t float64 examples/orders.csv
+    $ stet build -o tmp/coltype
+    $ tmp/coltype -c order_id -c price -t int32 -t int64 -t float32 -t decimal32 examples/orders.csv
     Promise: every value is held exactly
 
     order_id: use int64
       values: 3, missing: 0
-      type     bytes  exact  prints back  damaged  result
-      int32        4      0            0        3  line 2: 9007199254740992 is out of range
-      int64        8      3            0        0  recommended
-      float64      8      1            0        2  line 3: 9007199254740993 comes back as 9007199254740992
+      type          bytes  exact  prints back  damaged  result
+      int32             4      0            0        3  line 2: 9007199254740992 is out of range
+      float32           4      1            0        2  line 3: 9007199254740993 comes back as 9007199000000000
+      decimal(9,0)      4      0            0        3  line 2: 9007199254740992 is out of range
+      int64             8      3            0        0  recommended
       different identifiers: 3
-        in float64: 2 merge into 1, as 9007199254740992 (line 2) and 9007199254740993 (line 3) both become 9007199254740992
+        in float32: 3 merge into 1, as 9007199254740992 (line 2) and 9007199254740993 (line 3) both become 9007199254740992
 
-A float can hold a value exactly and still print it as another number. If the recommended type
-would, the report names the first such row, above the table:
+    price: use decimal(9,2)
+      values: 3, missing: 0
+      type          bytes  exact  prints back  damaged  result
+      int32             4      1            0        2  line 2: 19.99 comes back as 20
+      float32           4      1            2        0  line 2: 19.99 prints back, but is held as 19.9899997711181640625
+      decimal(9,2)      4      3            0        0  recommended
+      int64             8      1            0        2  line 2: 19.99 comes back as 20
+
+The table counts what each type does with the column's values:
+- **exact** counts the values that the type holds just as they are.
+- **prints back** counts those that a float holds only nearly, but prints as the same number. It
+  prints the shortest decimal that reads back as that float, so you'd see 19.99 again.
+- **damaged** counts the rest. They come back as another number, are out of range or aren't numbers.
+
+The recommended type is the smallest that keeps your *promise*. By default, the promise is that
+every value is held exactly. With `-p prints`, it's only that every value prints back as the same
+number, and `price` would then get float32. The last lines of `order_id` show a *merge*: two
+different identifiers that a type would store as one.
+
+With no options, it tries every type on every column. [examples/orders.txt](examples/orders.txt) is
+that report for the same file.
+
+A float can hold a value exactly and still print it as another number. Such a value counts as exact,
+but breaks the `prints` promise. If the recommended type would do that, the report names the first
+such row, above the table:
 
       line 2: 8589934592 is held exactly, but float32 prints it as 8589935000
 
-To list every value that one type would change or merge, as CSV:
+## Listing the values that a type would change
+`--changes` and `--merges` list, as CSV, every value that one type would change or merge.
 
     $ tmp/coltype --changes float32 -c price examples/orders.csv
     column,file,line,value,verdict,held_as,prints_as
@@ -40,6 +65,7 @@ To list every value that one type would change or merge, as CSV:
 A change's verdict is `prints_back`, `misprinted` (held exactly, but printed as a shorter number),
 `damaged`, `out_of_range` or `not_a_number`.
 
+## Codes and amounts
 **If a column has codes or phone numbers, name it with `--id`.** Its numbers are then told apart as
 they're written, so you'll see that a type makes 250.1 and 250.10 equal, or +4420 and 4420. In other
 columns, identifiers only differ by value and by leading zeros.
@@ -47,8 +73,8 @@ columns, identifiers only differ by value and by leading zeros.
 **If amounts are written as `1,234.50`, add `--thousands`.** A number's whole part may then be one
 to three digits that don't begin with 0, followed by groups of a comma and exactly three digits. Any
 other cell with a comma, such as `1,23` or `12,34,567`, still isn't a number. In a comma-separated
-file, such a number has to be in quotes. **The option is wrong for files where `1,234` means a
-little over one:** it would be read as 1234, with no warning.
+file, such a number has to be in quotes, or it's read as two cells. **The option is wrong for files
+where `1,234` means a little over one:** it would be read as 1234, with no warning.
 
 ## Loading a file into a database
 `--sql postgres` or `--sql duckdb` prints a table's definition in place of the report.
@@ -60,6 +86,9 @@ little over one:** it would be read as 1234, with no warning.
       "weight" numeric(9,2),
       "zip" text NOT NULL -- line 2 has leading zeros
     );
+
+With a PostgreSQL database of your own, you'd then load the file like this:
+
     $ psql -f tmp/t.sql
     $ psql -c "\copy orders FROM 'examples/orders.csv' WITH (FORMAT csv, HEADER, NULL '')"
 
@@ -109,12 +138,13 @@ and nulls are compared by their bytes, so files in an older encoding such as Win
 | `-p exact` | Promise that every value is held exactly. This is the default. |
 | `-p prints` | Promise that every value prints back as the same number, as 0.1 does from a float. |
 | `-t TYPE` | Try only these types, or families: `int`, `uint`, `decimal` and `float`. |
+| `--changes TYPE`, `--merges TYPE` | List what this type changes or merges, in place of the report. |
 | `-c NAME` | Judge only these columns. |
 | `--id NAME` | Treat just these columns as identifiers, as they're written. By default, every column of whole numbers is, by value. |
-| `--no-ids` | Don't look for merges, so that memory doesn't grow with the rows. |
+| `--no-ids` | Don't look for merges, so that memory doesn't grow with the identifiers. |
 | `--null TEXT` | Treat this text as missing, like an empty cell. |
 | `--thousands` | Read numbers that have commas between the thousands. Don't use it if a comma marks a fraction. |
-| `--sql postgres`, `--sql duckdb` | Print `CREATE TABLE` for this database. Memory doesn't grow with the rows, even with `--id`. |
+| `--sql postgres`, `--sql duckdb` | Print `CREATE TABLE` for this database. Like `--no-ids`, it keeps no identifiers, even with `--id`. |
 | `--table NAME` | With `--sql`, call the table this, and not `imported`. |
 | `--room N` | With `--sql`, leave room for 1 to 9 more whole digits. |
 | `-s tab`, `--no-header` | Read other dialects. The separator may also be `semicolon` or `pipe`. |
@@ -135,28 +165,9 @@ lost.
 - In the listings, a file's name that isn't UTF-8 has a private-use character for each odd byte.
 - A file can have up to 100,000 columns. One whose first row has more is refused with exit code 1.
 - A very wide table's memory grows with its first rows, even with `--sql`. On four cores, 100,000
-  columns of varied numbers take 0.6 GB for two rows, and about 3.5 GB for a few thousand.
+  columns of varied numbers take about 0.4 GB for two rows, and 3 to 3.5 GB for a few thousand.
 - An unclosed quote, or lines that end in CR alone, may hold the rest of a file in memory before the
   error.
-
-## How it works
-A value of up to 19 digits is converted in a single word (src/word.stet), and any other by multiword
-arithmetic (src/natural.stet). No floating-point instruction decides anything. Each value is reduced
-to a small *shape* that settles every type's verdict (src/shapes.stet), and a column is just a count
-of its shapes, along with its different identifiers.
-
-Most cells never take either path themselves. Regular rows are read a column at a time, sixteen
-cells to a vector, and each simple numeral of up to 24 bytes gets a *fingerprint* that stands for
-just one shape (src/strips.stet). The first cell with a fingerprint is judged as above, and the
-others are counted. A cell with an exponent or a comma, or one that's too close to call, is judged
-by itself. So with `--thousands`, a file in which most numbers have commas takes about nine times as
-long as it would without them.
-
-Each core reads its own pieces of a large file (src/pieces.stet). Repeated identifiers are dropped
-as they're read (src/filter.stet), and the rest are packed. Those that rise from row to row are only
-counted, and if they stop rising, their rows are read a second time. A pipe's are always kept.
-In a column that `--id` names, only plain whole numbers of up to 24 digits go that way. Any other,
-such as +4420 or 1.10, is kept once as text, which takes about 130 bytes and is slower.
 
 ## Speed
 `python3 bench/orders.py 20000000` writes 20 million orders in twelve columns (2.6 GB). These are
@@ -170,18 +181,24 @@ longer.
 | With merges, if the last row repeats an order id from the middle | 1.3 s | 150 MB |
 | With merges, from a pipe | 1.9 s | 87 MB |
 
+Two things are slower. With `--thousands`, a file in which most numbers have commas takes about nine
+times as long as it would without them. And in a column that `--id` names, each different number
+that isn't a plain integer of up to 24 digits, such as +4420 or 1.10, takes longer and about 130
+bytes.
+
 ## What's proved
-The claims are beside the code, and src/proofs/ has the longer arguments. They take a cell's value
-to be an exact fraction (src/notation.stet and src/exact.stet). These limits apply to all of them:
-- **The path from a file to the answer isn't proved as a whole.** Reading the CSV, counting most
-  cells by the vector code, finding the merges and printing the answer are only tested. So the rules
-  for a column are about the values that were counted for it.
-- **Whether a float prints a value back is only tested.** So under `-p prints`, the rules below take
-  that verdict on trust, and don't show that a float keeps different values apart.
+The compiler proves the promises below for every input, with each value taken as an exact fraction.
+These limits apply to all of them:
+- **The way from a file to the answer isn't proved as a whole.** Reading the CSV, finding the merges
+  and printing the answer are only tested. So is the fast code that counts most cells in bulk, in
+  place of judging each by itself. The promises for a column are therefore about the values that
+  were counted for it.
+- **Whether a float prints a value back is only tested.** So under `-p prints`, the promises take
+  that on trust, and don't show that a float keeps different values apart.
 - Each type's size and range come from the program's own tables.
 - Nothing is proved about time, or that the program won't crash.
 
-**A value that's judged by itself:**
+**For a value that's judged by itself:**
 - A cell is read as exactly the value that it spells, and is refused only if it isn't a number.
 - With `--thousands`, a cell whose commas are all in their places gets the same verdict from each
   type as it would without them, however long it is. No other cell with a comma is read as a number,
@@ -190,11 +207,12 @@ to be an exact fraction (src/notation.stet and src/exact.stet). These limits app
   has. An integer or a decimal is said to damage any other.
 - A value of up to 1,000 digits, between 10^-400 and 10^400, is rounded to the nearest float, with
   ties to even. It's out of range if it overflows, and only then.
-- The single-word path and the multiword one agree on a value, and on which types hold it.
-- Two values that take the same path are compared exactly.
+- Short values, which have up to 19 digits and a modest exponent, take a quicker route than long
+  ones. The two routes agree on a value, and on which types hold it.
+- Two short values are compared exactly, and so are two long ones. Comparing a short value with a
+  long one is only tested.
 
-**A column's type in the report:**
-- Adding up the counts from the parts of a file loses none, and keeps the first row of each shape.
+**For a column's type in the report:**
 - The recommended type keeps the promise for every value, and no smaller candidate does. A type is
   recommended whenever one fits. Among those of one size, it's the first candidate.
 - The recommended type never makes two different values equal. It can still merge identifiers that
@@ -202,9 +220,10 @@ to be an exact fraction (src/notation.stet and src/exact.stet). These limits app
 - Every candidate is tried, and no type is listed twice.
 - Each rejected type comes with the first counted row that breaks the promise. A decimal whose scale
   is fitted to the column is only rejected if no scale would do.
-- For a type that keeps the promise, the search for a misprint finds a row just if some value was
-  judged not to print back, and finds the first such row. That judgment is only tested, and so is
-  the warning that the report and `--sql` make of the row.
+- When a file is read in parts, adding up their counts loses no value, and keeps the first rows.
+- If a type that keeps the promise was judged to print some value as another number, the first such
+  row is found, and otherwise none is. That judgment is only tested, and so is the warning that the
+  report and `--sql` make of the row.
 
 **With `--sql`:**
 - A numeric type is one of the candidates, keeps the promise for every value, never makes two
@@ -219,61 +238,55 @@ to be an exact fraction (src/notation.stet and src/exact.stet). These limits app
   ignoring ASCII case. For PostgreSQL there are at most 1,600, and none is on the program's list of
   PostgreSQL's own names.
 
-**A file** that's accepted has at most 100,000 columns.
+**About size:**
+- A file that's accepted has at most 100,000 columns.
+- There's a limit on how many identifiers a column keeps before their repeats are cleared out. After
+  each part of a file, it has at most about a million short whole ones, or eight times as many as
+  the last clearing left if that's more. It never has over twice as many long or fractional ones as
+  their last clearing left. Those that `--id` keeps as text are extra. That a clearing removes every
+  repeat is only tested, and bytes of memory are measured by hand.
 
-**Some steps of the fast paths,** which don't add up to a proof of those paths:
-- When the vector code checks whether a float prints a value back, it either agrees with the
-  single-word path or leaves the cell to it. This assumes that its estimate is within one unit, and
-  that the float is the nearest and isn't a power of two. Those are only tested.
-- The filter that drops repeated identifiers only drops one that it was given before. For those that
-  the vector code reads, this assumes that they're encoded correctly, which is only tested.
-- Packing identifiers and unpacking them gives back the same ones, with their lines.
-- If the merges were counted correctly in two runs of identifiers, and where the runs meet, then
-  their total and its first example are correct.
-- After each piece of a file, a column keeps at most 2^20 short whole identifiers, or eight times as
-  many as its last sort left if that's more. To that, add twice the other identifiers that the sort
-  left, and one for each different text that's kept as written.
-- Within a piece too, no row takes those other identifiers past twice what their last sort left.
+Some steps of the fast code, and of finding merges, are proved too. They rest on others that are
+only tested, so take both jobs as tested.
 
 ## What's only tested
-- Whether a float prints a value back, on every path, and so the `prints` promise for floats and
-  that it merges no values. Also what's shown as held and as printed, how an integer or a decimal
-  rounds, and the order of a short value and a long one. These are compared with a model in exact
-  fractions and with Python.
-- That a cell which the vector code just counts has the shape that it's counted under. The error
-  bounds of its leading bits and of its estimate are checked against exact arithmetic. A search
-  finds the closest calls at every power of ten (src/ties.tests), and slow/short_numerals.stet
-  tries every run of up to nine digits with the point in every place.
-- That the vector code leaves each cell with a comma to be judged by itself, and that `--thousands`
-  reaches the report, the listings and `--sql`. Large files are compared with and without their
-  commas (test/thousands.py).
-- That every cell is tallied once, in the order of the rows and under its own line, and that a cell
-  which is set aside as text isn't a number.
-- That the merges which are shown are the right ones. The proofs above leave out counting leading
-  zeros, telling a named column's spellings apart, that equal values always take the same path,
-  sorting the identifiers, counting one run's merges, keys that are made by vectors, teaching a
-  filter only earlier rows, and forgetting and reading again. All that is compared with models that
-  keep every row (src/main.tests, src/survey.tests and test/oracle.py).
-- That a sort leaves just the different identifiers, so that memory stays in proportion to them,
-  with the real threshold, once a filter has given up, and when a very long one repeats. Bytes of
-  memory are measured by hand.
-- That a long cell costs about its own time, whatever rows it's among (test/long_cells.py).
-- That files are only read together if their names have the same bytes, and that `--null`, `-c` and
-  `--id` match the right cells and names, in any encoding.
-- That 100,000 columns are accepted, and that a wider first row is refused without being read to its
-  end.
-- That a report is of one state of a file, whichever file operation it's edited or replaced before.
-- For `--sql`: finding the first leading zeros and the first number that isn't a plain integer, that
-  two plain integers without leading zeros only have one value if they're written alike, which types
-  each database has, ties, a text column's reason, NOT NULL, which name a column gets and when names
-  are refused. Also that the output is one valid statement, which SQLite reads back
-  (test/statements.py). No test runs PostgreSQL or DuckDB.
-- Reading CSV, which candidates `-t` and the defaults give and in what order, and writing the
-  report, the listings and each type's name in SQL.
+Most of these tests compare the program with slow, simple models in Stet or Python.
+- **Printing and rounding.** Tests cover whether a float prints a value back, and so the `prints`
+  promise for floats and that it merges no values. They also cover what's shown as held and as
+  printed, and how an integer or a decimal rounds.
+- **Counting.** They check that every cell is counted once, under its own line, and gets the same
+  answer in bulk as it would by itself, with commas or without. They seek out the closest calls at
+  every power of ten, and a slow test tries every run of up to nine digits, with the point
+  in every place.
+- **Merges.** They check that the merges which are shown are the right ones, with `--id` or without,
+  however a file is shared among the cores.
+- **Time and memory.** They check that memory stays in proportion to the different identifiers, and
+  that a long cell costs about its own time, whatever rows it's among.
+- **Reading files.** They cover the CSV rules, that files are only read together if their names have
+  the same bytes, and that `--null`, `-c` and `--id` match the right cells and names in any
+  encoding. They check that 100,000 columns are accepted, and that a wider first row is refused
+  without being read to its end.
+- **Files that change.** They check that a report is of one state of a file, whenever it's edited or
+  replaced.
+- **The rest of `--sql`.** They cover which types each database has, ties, a text column's reason,
+  NOT NULL, which name a column gets and when names are refused. They check that an integer column,
+  or one that `--id` names, keeps differently written numbers apart, and that the output is one
+  valid statement, which SQLite reads back. No test runs PostgreSQL or DuckDB.
+- **Options and output.** They cover which candidates `-t` and the defaults give and in what order,
+  that `--thousands` reaches every kind of output, and the wording of that output.
 
-## What's checked at run time
-- After each batch or piece, a file has to have the size and modification time that it was opened
-  with. That misses an edit that puts the time back, or comes within a tick of the disk's clock.
-- Rows that are read twice have to have the same CRC-64 both times. That catches an edit, but not
-  one that's crafted to keep the checksum.
-- Indexes and overflow that the compiler can't rule out.
+## What's checked as it runs
+If one of the first two checks fails, the run stops with exit code 2 and no report.
+- While a file is read, it has to keep the size and modification time that it was opened with. That
+  misses an edit that puts the time back, or comes within a tick of the disk's clock. A pipe isn't
+  checked, and nor is standard input that was partly read before.
+- Part of a large file is read twice if its identifiers rise for a while and then stop. Those rows
+  have to have the same checksum both times. That catches an edit, but not one that's crafted to
+  keep the checksum.
+- Wherever the compiler can't rule out an overflow or a bad index, the program checks for it, and
+  crashes instead of going on with a wrong number.
+
+## Changing the program
+[src/README.md](src/README.md) says how the code works, and [NOTES.md](NOTES.md) has the rules that
+it must keep. To check a change, run `stet prove --thorough` and then
+`stet test --thorough --scripts`.
